@@ -1,0 +1,11 @@
+// Types that several routes read or send.
+import json { Json }
+import sql { Row }
+import unicode
+
+// The name of a person or a company, or a book's title.
+pub type Name = Text
+  where it.char_count() <= 300 and not unicode.trim(it).is_empty(),
+    "must have 1 to 300 characters, and not be blank"
+
+pub data Added is Json, Row { id: Int }
