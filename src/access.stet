@@ -1,28 +1,61 @@
 // Who is calling, and which rows they may reach. A statement takes each table from one of these
 // functions, so a handler can't forget the check.
 
+import error
+import json { Json }
 import keys
-import sql
+import sql { Row }
 import server/auth
-import server/http { Staff }
+import server/db { Tx }
+import server/http { SignedIn, Staff }
 import server/tables
 
 // ## Callers
 
 // In order of rank, since the library knows a role by its number.
 pub type Role = publisher | judge | admin
+pub Role is Json
+pub Role is Row
 
 pub type Admin = Staff<Text>
 
-// The id of whoever has ADMIN_TOKEN.
+// The id of whoever has ADMIN_TOKEN, which has no account.
 const first_admin_id: Str = "admin"
 
+pub type Accounts {}
+
+Accounts is tables.Shared {
+  name = "account"
+  fixed = ["role", "publisher_id"]
+}
+
+pub fn edit_accounts(_: Admin) -> Editable<Accounts> { Accounts.rows() }
+
+data TokenOwner is Row { id: Int, role: Role }
+
+// ADMIN_TOKEN is a setting. Every other token is stored, as its hash.
 pub fn sign_in(request: http.SignInRequest, admin_token: keys.Key) -> auth.SignIn<Text> {
   proof = auth.verify_key("ADMIN_TOKEN", request.bearer(), admin_token) catch e {
     return auth.key_unavailable(e)
   }
 
-  auth.by_proof_lookup(proof, _ => :found(copy first_admin_id, Int(Role.admin)))
+  if proof is not none {
+    return auth.by_proof_lookup(proof, _ => :found(copy first_admin_id, Int(Role.admin)))
+  }
+
+  auth.by_hash(request.bearer(), hash => {
+    owner = Accounts.whole().find_by_token<TokenOwner>("token_hash", hash) else return :unknown
+    :found("{owner.id}", Int(owner.role))
+  })
+}
+
+pub data Identity is Json, Row { role: Role, publisher_id: Int? }
+
+// Fails with 401 if the account has been removed since the request signed in.
+pub fn identify(edit tx: Tx, caller: SignedIn<Text>) -> Identity {
+  if caller.id == first_admin_id { return Identity { role: :admin, publisher_id: none } }
+  id = caller.id.to_int() else panic("sign_in gives every other caller an account's id")
+  tx.one<Identity>("select * from {Accounts.rows()} where id = {id}") else fail error.new(401)
 }
 
 // ## The register
@@ -32,4 +65,5 @@ pub type Editable<T> = sql.Writable<T, sql.Everyone>
 
 pub type Publishers {}
 Publishers is tables.Shared { name = "publisher" }
+pub fn publishers() -> sql.Rows<Publishers> { Publishers.rows().read_only() }
 pub fn edit_publishers(_: Admin) -> Editable<Publishers> { Publishers.rows() }

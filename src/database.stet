@@ -17,5 +17,17 @@ pub Migrations is db.Schema {
       "create_publisher",
       "create table publisher (id bigserial primary key, name text not null unique)",
     ),
+    db.step(
+      "create_account",
+      """
+        create table account (
+          id bigserial primary key,
+          name text not null,
+          role text not null,
+          publisher_id bigint references publisher,
+          token_hash bytea unique,
+          check ((role = 'publisher') = (publisher_id is not null)))
+        """,
+    ),
   ]
 }

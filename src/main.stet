@@ -10,10 +10,12 @@ import server/db { Db, Tx }
 import server/http
 import ./access { Role }
 import ./database
+import ./accounts
 import ./publishers
 
 fn add_routes(edit router: http.Router<Text>) {
   publishers.add_routes(edit router)
+  accounts.add_routes(edit router)
   router.health("/healthz", () => true)
 }
 

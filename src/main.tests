@@ -1,5 +1,6 @@
 // These tests run the real server beside an empty database, on a simulated network and clock,
 // which starts on 2027-03-01.
+import json
 import keys { FakeKeys }
 import server/db { Schema }
 import server/scenarios { Reply, TestClient, anonymous, as_user }
@@ -30,5 +31,46 @@ test "an administrator registers each publisher once" {
     expect admin().post("/publishers", `{"name":"Alder"}`).text_at("code") == "name_taken"
     expect admin().post("/publishers", `{"name":" "}`).status() == 400
     expect admin().post("/publishers", `{"name":"a\u0000"}`).status() == 400
+  })
+}
+
+fn add_account(name: Str, role: Str, publisher_id: Int? = none) -> TestClient {
+  body = json.object().put("name", name).put("role", role).put("publisher_id", publisher_id)
+  id = admin().post("/accounts", body.finish()).int_at("id")
+  with_token(name, admin().post("/accounts/{id}/token", "").text_at("token"))
+}
+
+data Publisher { id: Int, client: TestClient }
+
+fn add_publisher(name: Str) -> Publisher {
+  id = admin().post("/publishers", json.object().put("name", name).finish()).int_at("id")
+  Publisher { id, client: add_account(name, "publisher", id) }
+}
+
+test "an account says who its holder is" {
+  with_server(() => {
+    alder = add_publisher("Alder")
+    expect alder.client.get("/me").body == `{"role":"publisher","publisher_id":1}`
+    expect alder.client.get("/publishers").json_at("items") == `[{"id":1,"name":"Alder"}]`
+    expect add_account("Jo", "judge").get("/me").body == `{"role":"judge"}`
+    expect admin().get("/me").body == `{"role":"admin"}`
+    expect add_account("Al", "admin").get("/accounts").int_at("items.size") == 3
+
+    expect admin().post("/accounts", `{"name":"x","role":"publisher"}`).status() == 400
+    expect admin().post("/accounts", `{"name":"x","role":"judge","publisher_id":1}`).status() == 400
+    unknown = admin().post("/accounts", `{"name":"x","role":"publisher","publisher_id":9}`)
+    expect unknown.text_at("code") == "unknown_publisher"
+  })
+}
+
+test "only administrators hand out tokens, and a token ends when it's replaced or removed" {
+  with_server(() => {
+    (alder, judge) = (add_publisher("Alder").client, add_account("Jo", "judge"))
+    expect alder.post("/accounts/2/token", "").status() == 403
+    expect judge.post("/accounts/1/token", "").status() == 403
+    expect admin().post("/accounts/1/token", "").status() == 201
+    expect alder.get("/me").status() == 401
+    expect admin().delete("/accounts/2").status() == 204
+    expect judge.get("/me").status() == 401
   })
 }

@@ -1,14 +1,16 @@
 // The companies that own imprints and enter books.
 import error
 import json { Json }
-import server/db { Tx }
-import server/http { Created }
+import sql { Row }
+import server/db { Page, Tx }
+import server/http { Created, SignedIn }
 import server/verbs { Verbs }
 import ./access { Admin }
-import ./wire { Added, Name }
+import ./wire { Added, Name, Paging }
 
 pub fn add_routes(edit router: http.Router<Text>) {
   router.change("POST /publishers", add_publisher)
+  router.read("GET /publishers", list_publishers)
 }
 
 data NewPublisher is Json { name: Name }
@@ -19,4 +21,17 @@ fn add_publisher(admin: Admin, edit tx: Tx, new: NewPublisher) -> Created<Added>
     on conflict (name) do nothing returning id
     """)
   Created(added else fail error.conflict("A publisher has that name.", code: "name_taken"))
+}
+
+data Publisher is Json, Row { id: Int, name: Text }
+
+fn list_publishers(_: SignedIn<Text>, paging: Paging) -> Page<Publisher> {
+  db.page<Publisher>(access.publishers(), "id", paging.page())
+}
+
+// For an id in a request's body.
+pub fn check_exists(edit tx: Tx, id: Int) {
+  if tx.find<Publisher>(access.publishers(), id) is none {
+    fail error.new(422, "There is no publisher {id}.", code: "unknown_publisher")
+  }
 }

@@ -2,6 +2,7 @@
 import json { Json }
 import sql { Row }
 import unicode
+import server/owned
 
 // The name of a person or a company, or a book's title.
 pub type Name = Text
@@ -9,3 +10,6 @@ pub type Name = Text
     "must have 1 to 300 characters, and not be blank"
 
 pub data Added is Json, Row { id: Int }
+
+// Reads a list's `after` and `limit` from the query string.
+pub type Paging = owned.Wanted<100>
