@@ -67,3 +67,13 @@ pub type Publishers {}
 Publishers is tables.Shared { name = "publisher" }
 pub fn publishers() -> sql.Rows<Publishers> { Publishers.rows().read_only() }
 pub fn edit_publishers(_: Admin) -> Editable<Publishers> { Publishers.rows() }
+
+pub type Imprints {}
+Imprints is tables.Shared { name = "imprint" }
+pub fn imprints() -> sql.Rows<Imprints> { Imprints.rows().read_only() }
+pub fn edit_imprints(_: Admin) -> Editable<Imprints> { Imprints.rows() }
+
+pub type Sales {}
+Sales is tables.Shared { name = "sale" }
+pub fn sales() -> sql.Rows<Sales> { Sales.rows().read_only() }
+pub fn edit_sales(_: Admin) -> Editable<Sales> { Sales.rows() }

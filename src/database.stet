@@ -29,5 +29,19 @@ pub Migrations is db.Schema {
           check ((role = 'publisher') = (publisher_id is not null)))
         """,
     ),
+    db.step(
+      "create_imprint",
+      """
+        create table imprint (
+          id bigserial primary key,
+          name text not null unique,
+          first_owner_id bigint not null references publisher);
+        create table sale (
+          imprint_id bigint not null references imprint,
+          date date not null,
+          buyer_id bigint not null references publisher,
+          primary key (imprint_id, date))
+        """,
+    ),
   ]
 }

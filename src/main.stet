@@ -10,12 +10,14 @@ import server/db { Db, Tx }
 import server/http
 import ./access { Role }
 import ./database
+import ./imprints
 import ./accounts
 import ./publishers
 
 fn add_routes(edit router: http.Router<Text>) {
   publishers.add_routes(edit router)
   accounts.add_routes(edit router)
+  imprints.add_routes(edit router)
   router.health("/healthz", () => true)
 }
 
