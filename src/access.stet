@@ -77,3 +77,8 @@ pub type Sales {}
 Sales is tables.Shared { name = "sale" }
 pub fn sales() -> sql.Rows<Sales> { Sales.rows().read_only() }
 pub fn edit_sales(_: Admin) -> Editable<Sales> { Sales.rows() }
+
+pub type Years {}
+Years is tables.Shared { name = "prize_year" }
+pub fn years() -> sql.Rows<Years> { Years.rows().read_only() }
+pub fn edit_years(_: Admin) -> Editable<Years> { Years.rows() }

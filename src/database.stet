@@ -43,5 +43,22 @@ pub Migrations is db.Schema {
           primary key (imprint_id, date))
         """,
     ),
+    db.step(
+      "create_prize_year",
+      """
+        create table prize_year (
+          year integer primary key,
+          closes_on date not null,
+          published_from date not null,
+          published_to date not null,
+          countries text[] not null,
+          resident_from date not null,
+          resident_to date not null,
+          min_resident_days integer not null,
+          base_entries integer not null,
+          entries_per_shortlisting integer not null,
+          lookback_years integer not null)
+        """,
+    ),
   ]
 }

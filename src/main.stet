@@ -10,6 +10,7 @@ import server/db { Db, Tx }
 import server/http
 import ./access { Role }
 import ./database
+import ./years
 import ./imprints
 import ./accounts
 import ./publishers
@@ -18,6 +19,7 @@ fn add_routes(edit router: http.Router<Text>) {
   publishers.add_routes(edit router)
   accounts.add_routes(edit router)
   imprints.add_routes(edit router)
+  years.add_routes(edit router)
   router.health("/healthz", () => true)
 }
 

@@ -118,3 +118,45 @@ test "a sale needs an administrator, an imprint, a buyer and a date" {
     expect admin().put("/imprints/2", `{"name":"Wren","first_owner_id":1}`).status() == 409
   })
 }
+
+// ## Years
+
+fn usual_rules(year: Int) -> Text {
+  """
+    \{"closes_on":"{year}-03-31","published_from":"{year - 1}-04-01","published_to":"{year}-03-31",
+    "countries":["GB","IE"],"resident_from":"{year - 1}-01-01","resident_to":"{year - 1}-12-31",
+    "min_resident_days":183,"base_entries":1,"entries_per_shortlisting":1,"lookback_years":3}
+    """
+}
+
+fn set_rules(year: Int, body: Str) { expect admin().put("/years/{year}", body).status() == 204 }
+fn open_year(year: Int) { set_rules(year, usual_rules(year)) }
+
+test "each year has its own rules, which can be changed" {
+  with_server(() => {
+    alder = add_publisher("Alder").client
+    open_year(2027)
+    open_year(2028)
+    set_rules(2027, usual_rules(2027).replace("183", "365").replace(`"GB",`, ""))
+    expect alder.get("/years/2027").int_at("rules.min_resident_days") == 365
+    expect alder.get("/years/2027").json_at("rules.countries") == `["IE"]`
+    expect alder.get("/years").int_at("items.1.rules.min_resident_days") == 183
+    expect alder.get("/years/2029").status() == 404
+    expect alder.put("/years/2027", usual_rules(2027)).status() == 403
+  })
+}
+
+test "rules that no book could meet are refused" {
+  with_server(() => {
+    for (usual, wrong) in [
+      ("2026-04-01", "2027-04-01"),
+      ("2026-12-31", "2025-12-31"),
+      (`"GB","IE"`, ""),
+      ("GB", "gb"),
+      ("183", "366"),
+      ("183", "-1"),
+    ] {
+      expect admin().put("/years/2027", usual_rules(2027).replace(usual, wrong)).status() == 400
+    }
+  })
+}

@@ -1,0 +1,41 @@
+// The prize's years, and the rules of each.
+import error
+import json { Json }
+import sql { Row }
+import server/db { Page, Tx }
+import server/http { SignedIn }
+import server/verbs { Verbs }
+import ./access { Admin }
+import ./rules { Rules, Year }
+import ./wire { Paging }
+
+pub fn add_routes(edit router: http.Router<Text>) {
+  router.change("PUT /years/:year", set_rules)
+  router.read("GET /years", list_years)
+  router.query("GET /years/:year", show_year)
+}
+
+pub data PrizeYear { year: Year, rules: Rules }
+pub PrizeYear is Json
+pub PrizeYear is Row { keyed_by = ["year"] }
+
+fn set_rules(admin: Admin, edit tx: Tx, year: Year, rules: Rules) {
+  rules.check()
+  years = access.edit_years(admin)
+  if tx.find<PrizeYear>(years, year) is some(prize) {
+    tx.save(years, prize, PrizeYear { ..copy prize, rules })
+  } else {
+    tx.insert(years, PrizeYear { year, rules })
+  }
+}
+
+fn list_years(_: SignedIn<Text>, paging: Paging) -> Page<PrizeYear> {
+  db.page<PrizeYear>(access.years(), "year", paging.page())
+}
+
+fn show_year(_: SignedIn<Text>, edit tx: Tx, year: Year) -> PrizeYear { load(edit tx, year) }
+
+// Fails with 404 if the year has no rules.
+pub fn load(edit tx: Tx, year: Year) -> PrizeYear {
+  error.found(tx.find<PrizeYear>(access.years(), year))
+}
