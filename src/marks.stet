@@ -1,0 +1,52 @@
+// A mark is something that a book is recognized by: an edition's ISBN, or its title together with
+// one of its authors. Marks are stored, so a change to how they're made needs a migration.
+import codec
+import sha256
+import unicode
+import ./isbn { Isbn }
+
+pub type Mark = Text
+
+pub fn of_isbn(number: Isbn) -> Mark { "isbn:{number}" }
+
+// It's a hash because a long title wouldn't fit in an index.
+pub fn of_title(title: Str, author: Str) -> Mark {
+  "title:{codec.hex(sha256.sha256("{plain(title)} {plain(author)}"))}"
+}
+
+// Leaves out what often differs between editions: case, accents, spaces and punctuation.
+fn plain(name: Str) -> Text {
+  var letters = "", signs = ""
+  for char in unicode.fold_full(unicode.nfkd(name)).chars {
+    is_accent = char is '\u{300}'..='\u{36f}'
+    if is_accent or char.is_space() or unicode.is_default_ignorable(char) { continue }
+    if char == '&' {
+      letters.add("and")
+    } else if unicode.is_punctuation_or_symbol(char) {
+      signs.push_char(char)
+    } else {
+      letters.push_char(char)
+    }
+  }
+
+  // A title such as "?" has nothing else to go by.
+  if letters.is_empty() { signs } else { letters }
+}
+
+test "a title's mark ignores how it was typed" {
+  title = each(
+    "SALT & THE SEA’S EDGE",
+    " Salt and the Sea's Edge.",
+    "Salt and\u{2028}the Seas\u{200b} Edge",
+  )
+  author = each("E.J. Brontë", "e j bronte", "E. J.\u{a0}Bronte\u{308}")
+  expect of_title(title, author) == of_title("Salt and the Sea's Edge", "E. J. Bronte")
+}
+
+test "other titles and other authors have other marks" {
+  expect of_title("Salt", "Ann Lee") != of_title("Salt", "Ann Leigh")
+  expect of_title("Salt 1", "Ann Lee") != of_title("Salt 2", "Ann Lee")
+  expect of_title("Salt Ann", "Lee") != of_title("Salt", "Ann Lee")
+  expect of_title("?", "Ann Lee") != of_title("!", "Ann Lee")
+  expect of_title("कल", "Ann Lee") != of_title("काल", "Ann Lee")
+}
