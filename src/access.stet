@@ -82,3 +82,8 @@ pub type Years {}
 Years is tables.Shared { name = "prize_year" }
 pub fn years() -> sql.Rows<Years> { Years.rows().read_only() }
 pub fn edit_years(_: Admin) -> Editable<Years> { Years.rows() }
+
+pub type Shortlistings {}
+Shortlistings is tables.Shared { name = "shortlisting" }
+pub fn shortlistings() -> sql.Rows<Shortlistings> { Shortlistings.rows().read_only() }
+pub fn edit_shortlistings(_: Admin) -> Editable<Shortlistings> { Shortlistings.rows() }

@@ -60,5 +60,17 @@ pub Migrations is db.Schema {
           lookback_years integer not null)
         """,
     ),
+    db.step(
+      "create_shortlisting",
+      """
+        create table shortlisting (
+          id bigserial primary key,
+          year integer not null,
+          imprint_id bigint not null references imprint,
+          title text not null,
+          author text not null,
+          mark text not null unique)
+        """,
+    ),
   ]
 }

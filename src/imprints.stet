@@ -66,6 +66,14 @@ fn remove_sale(admin: Admin, edit tx: Tx, id: Int, date: Date) {
   tx.must_change("delete from {access.edit_sales(admin)} where imprint_id = {id} and date = {date}")
 }
 
+// For ids in a request's body.
+pub fn check_exist(edit tx: Tx, ids: [Int]) {
+  known = tx.all<Int>("select id from {access.imprints()} where id = any({ids})")
+  if ids.first_where(id => not known.has(id)) is some(unknown) {
+    fail error.new(422, "There is no imprint {unknown}.", code: "unknown_imprint")
+  }
+}
+
 data SaleRow is Row { imprint_id: Int, date: Date, buyer_id: Int }
 
 // Returns those of the imprints that exist, by id.

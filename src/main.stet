@@ -10,6 +10,7 @@ import server/db { Db, Tx }
 import server/http
 import ./access { Role }
 import ./database
+import ./shortlistings
 import ./years
 import ./imprints
 import ./accounts
@@ -20,6 +21,7 @@ fn add_routes(edit router: http.Router<Text>) {
   accounts.add_routes(edit router)
   imprints.add_routes(edit router)
   years.add_routes(edit router)
+  shortlistings.add_routes(edit router)
   router.health("/healthz", () => true)
 }
 

@@ -160,3 +160,23 @@ test "rules that no book could meet are refused" {
     }
   })
 }
+
+// ## Shortlistings and allowances
+
+fn shortlist(year: Int, imprint: Int, title: Str) -> Reply {
+  body = json.object().put("year", year).put("imprint_id", imprint).put("title", title)
+  admin().post("/shortlistings", body.put("author", "Ann Lee").finish())
+}
+
+test "a book's shortlisting is recorded once" {
+  with_server(() => {
+    alder = add_publisher("Alder")
+    (wren, lark) = (add_imprint("Wren", alder), add_imprint("Lark", alder))
+    id = shortlist(2026, wren, "Salt").int_at("id")
+    expect shortlist(2025, lark, "SALT!").text_at("code") == "already_shortlisted"
+    expect shortlist(2026, 9, "Stone").text_at("code") == "unknown_imprint"
+    expect alder.client.get("/shortlistings").text_at("items.0.title") == "Salt"
+    expect admin().delete("/shortlistings/{id}").status() == 204
+    expect shortlist(2025, lark, "Salt").status() == 201
+  })
+}

@@ -1,0 +1,49 @@
+// The register of past shortlistings, which may go back to before this service was used.
+import error
+import json { Json }
+import sql { Row }
+import server/db { Page, Tx }
+import server/http { Created, SignedIn }
+import server/verbs { Verbs }
+import ./access { Admin }
+import ./imprints
+import ./marks
+import ./rules { Year }
+import ./wire { Added, Name, Paging }
+
+pub fn add_routes(edit router: http.Router<Text>) {
+  router.change("POST /shortlistings", add_shortlisting)
+  router.read("GET /shortlistings", list_shortlistings)
+  router.change("DELETE /shortlistings/:id", remove_shortlisting)
+}
+
+// It names an imprint and no publisher, since the credit goes wherever the imprint does. For a book
+// with several authors, `author` is the first.
+data NewShortlisting is Json { year: Year, imprint_id: Int, title: Name, author: Name }
+
+fn add_shortlisting(admin: Admin, edit tx: Tx, new: NewShortlisting) -> Created<Added> {
+  imprints.check_exist(edit tx, [new.imprint_id])
+  mark = marks.of_title(new.title, new.author)
+  added = tx.execute_one<Added>("""
+    insert into {access.edit_shortlistings(admin)} (year, imprint_id, title, author, mark)
+    values ({new.year}, {new.imprint_id}, {new.title}, {new.author}, {mark})
+    on conflict (mark) do nothing returning id
+    """)
+  Created(added else fail error.conflict("That book is recorded.", code: "already_shortlisted"))
+}
+
+data ShortlistingRow is Json, Row {
+  id: Int,
+  year: Year,
+  imprint_id: Int,
+  title: Text,
+  author: Text,
+}
+
+fn list_shortlistings(_: SignedIn<Text>, paging: Paging) -> Page<ShortlistingRow> {
+  db.page<ShortlistingRow>(access.shortlistings(), "id", paging.page())
+}
+
+fn remove_shortlisting(admin: Admin, edit tx: Tx, id: Int) {
+  tx.must_change("delete from {access.edit_shortlistings(admin)} where id = {id}")
+}
