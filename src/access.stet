@@ -9,6 +9,7 @@ import server/auth
 import server/db { Tx }
 import server/http { SignedIn, Staff }
 import server/tables
+import server/verbs
 
 // ## Callers
 
@@ -56,6 +57,23 @@ pub fn identify(edit tx: Tx, caller: SignedIn<Text>) -> Identity {
   if caller.id == first_admin_id { return Identity { role: :admin, publisher_id: none } }
   id = caller.id.to_int() else panic("sign_in gives every other caller an account's id")
   tx.one<Identity>("select * from {Accounts.rows()} where id = {id}") else fail error.new(401)
+}
+
+// A caller who may act for the publisher in the path: one of its own accounts, or an administrator.
+pub check ForPublisher { pub readonly publisher_id: Int, pub readonly is_admin: Bool }
+
+pub data PublisherInPath { publisher: Int }
+
+pub ForPublisher is verbs.Caller<Text> {
+  checks = ["own publisher or admin"]
+
+  fn admit(take by: SignedIn<Text>, given: PublisherInPath, edit tx: Tx) -> ForPublisher {
+    caller = identify(edit tx, by)
+    is_admin = caller.role is :admin
+    if not is_admin and caller.publisher_id != given.publisher { fail error.forbidden() }
+    id = error.found(tx.one<Int>("select id from {publishers()} where id = {given.publisher}"))
+    ForPublisher { publisher_id: id, is_admin }
+  }
 }
 
 // ## The register

@@ -10,6 +10,7 @@ import server/db { Db, Tx }
 import server/http
 import ./access { Role }
 import ./database
+import ./results
 import ./shortlistings
 import ./years
 import ./imprints
@@ -22,6 +23,7 @@ fn add_routes(edit router: http.Router<Text>) {
   imprints.add_routes(edit router)
   years.add_routes(edit router)
   shortlistings.add_routes(edit router)
+  results.add_routes(edit router)
   router.health("/healthz", () => true)
 }
 

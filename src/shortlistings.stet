@@ -6,6 +6,7 @@ import server/db { Page, Tx }
 import server/http { Created, SignedIn }
 import server/verbs { Verbs }
 import ./access { Admin }
+import ./allowance { Shortlisting }
 import ./imprints
 import ./marks
 import ./rules { Year }
@@ -46,4 +47,14 @@ fn list_shortlistings(_: SignedIn<Text>, paging: Paging) -> Page<ShortlistingRow
 
 fn remove_shortlisting(admin: Admin, edit tx: Tx, id: Int) {
   tx.must_change("delete from {access.edit_shortlistings(admin)} where id = {id}")
+}
+
+// Returns all of them, which is a handful for each year.
+pub fn load(edit tx: Tx) -> List<Shortlisting> {
+  rows = tx.all<ShortlistingRow>("select * from {access.shortlistings()} order by year, id")
+  by_id = imprints.load(edit tx, rows.map(row => row.imprint_id))
+  rows.map(row => {
+    imprint = by_id.get(row.imprint_id) else panic("a shortlisting's imprint exists")
+    Shortlisting { year: row.year, title: row.title, imprint }
+  })
 }
