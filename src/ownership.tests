@@ -1,4 +1,4 @@
-import ./dates { date }
+import ./samples { date }
 
 test "an imprint changes hands on the day of each sale, in whatever order they were recorded" {
   sales: List<Sale> = [
