@@ -105,3 +105,17 @@ pub type Shortlistings {}
 Shortlistings is tables.Shared { name = "shortlisting" }
 pub fn shortlistings() -> sql.Rows<Shortlistings> { Shortlistings.rows().read_only() }
 pub fn edit_shortlistings(_: Admin) -> Editable<Shortlistings> { Shortlistings.rows() }
+
+// ## Entries
+// These are private to their publisher and the administrators.
+
+pub type Entries {}
+
+Entries is tables.Shared {
+  name = "entry"
+  fixed = ["year", "publisher_id"]
+}
+
+pub fn own_entries(caller: ForPublisher) -> Editable<Entries> {
+  Entries.rows().restrict_to("publisher_id = {caller.publisher_id}")
+}

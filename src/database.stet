@@ -72,5 +72,20 @@ pub Migrations is db.Schema {
           mark text not null unique)
         """,
     ),
+    db.step(
+      "create_entry",
+      """
+        create table entry (
+          id bigserial primary key,
+          year integer not null references prize_year,
+          publisher_id bigint not null references publisher,
+          rank integer not null,
+          title text not null,
+          imprint_id bigint not null references imprint,
+          editions jsonb not null,
+          authors jsonb not null,
+          unique (year, publisher_id, rank))
+        """,
+    ),
   ]
 }

@@ -10,6 +10,7 @@ import server/db { Db, Tx }
 import server/http
 import ./access { Role }
 import ./database
+import ./entries
 import ./results
 import ./shortlistings
 import ./years
@@ -24,6 +25,7 @@ fn add_routes(edit router: http.Router<Text>) {
   years.add_routes(edit router)
   shortlistings.add_routes(edit router)
   results.add_routes(edit router)
+  entries.add_routes(edit router)
   router.health("/healthz", () => true)
 }
 

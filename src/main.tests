@@ -3,7 +3,7 @@
 import json
 import keys { FakeKeys }
 import server/db { Schema }
-import server/scenarios { Reply, TestClient, anonymous, as_user }
+import server/scenarios { Reply, TestClient, anonymous, as_user, day, kill, start, wait }
 import server/test_db
 
 with scenarios
@@ -217,5 +217,94 @@ test "only recent shortlistings count, and the publisher is told which" {
     expect birch.client.get(path).status() == 403
     expect add_account("Jo", "judge").get(path).status() == 403
     expect admin().get("/years/2027/publishers/9/allowance").status() == 404
+  })
+}
+
+// ## Entries
+
+// An entry that meets the usual rules of 2027, unless it's changed.
+data Book {
+  title: Text,
+  imprint: Int,
+  editions: Text = `{"published_on":"2026-09-01"}`,
+  author: Text = "Ann Lee",
+  residence: Text = `{"country":"GB","from":"2020-01-01"}`,
+}
+
+fn ranking(books: [Book]) -> Text {
+  listed = books.map(book => {
+    "\{\"title\":\"{book.title}\",\"imprint_id\":{book.imprint},\"editions\":[{book.editions}],"
+      + "\"authors\":[\{\"name\":\"{book.author}\",\"residence\":[{book.residence}]}]}"
+  })
+
+  "\{\"entries\":[{listed.join(",")}]}"
+}
+
+fn Publisher.try_to_enter(self, year: Int, books: [Book]) -> Reply {
+  @client.put(@path(year, "entries"), ranking(books))
+}
+
+fn Publisher.enter(self, year: Int, books: [Book]) {
+  expect @try_to_enter(year, books).status() == 204
+}
+
+// Time passes quickest while the server is off.
+fn skip(time: Duration) {
+  kill()
+  wait(time)
+  start([])
+}
+
+test "a publisher replaces its own ranking, and no other" {
+  with_server(() => {
+    (alder, birch) = (add_publisher("Alder"), add_publisher("Birch"))
+    imprint = add_imprint("Wren", alder)
+    (salt, stone) = (Book { title: "Salt", imprint }, Book { title: "Stone", imprint })
+    open_year(2027)
+    open_year(2028)
+    alder.enter(2027, [salt, stone])
+    alder.enter(2027, [stone, salt])
+    alder.enter(2028, [])
+    birch.enter(2027, [])
+
+    path = alder.path(2027, "entries")
+    expect birch.client.get(path).status() == 403
+    expect birch.client.put(path, ranking([])).status() == 403
+    expect alder.client.get(path).body == ranking([stone, salt])
+    alder.enter(2027, [])
+    expect alder.client.get(path).body == ranking([])
+  })
+}
+
+test "a malformed list is refused, and leaves the last one" {
+  with_server(() => {
+    alder = add_publisher("Alder")
+    salt = Book { title: "Salt", imprint: add_imprint("Wren", alder) }
+    open_year(2027)
+    alder.enter(2027, [salt])
+    for wrong in [
+      Book { ..copy salt, editions: "" },
+      Book { ..copy salt, editions: `{"isbn":"9780804429574","published_on":"2026-09-01"}` },
+      Book { ..copy salt, residence: `{"country":"GB","from":"2026-02-01","to":"2026-01-31"}` },
+      Book { ..copy salt, author: `a\u0000` },
+    ] {
+      expect alder.try_to_enter(2027, [wrong]).status() == 400
+    }
+
+    expect alder.try_to_enter(2027, [Book { ..copy salt, imprint: 9 }]).status() == 422
+    expect alder.try_to_enter(2028, [salt]).status() == 404
+    expect alder.client.get(alder.path(2027, "entries")).body == ranking([salt])
+  })
+}
+
+test "after the closing date, only an administrator can change a list" {
+  with_server(() => {
+    alder = add_publisher("Alder")
+    open_year(2027)
+    skip(day * 30 + 14h + 50m)
+    alder.enter(2027, [])
+    skip(10m)
+    expect alder.try_to_enter(2027, []).text_at("code") == "closed"
+    expect admin().put(alder.path(2027, "entries"), ranking([])).status() == 204
   })
 }

@@ -4,7 +4,10 @@ import time { Date, DayNumber }
 import ./rules { Country, Rules }
 
 // Both ends count. With no `to`, the author still lives there.
-pub data Period is Json { country: Country, from: Date, to: Date? }
+pub data Period { country: Country, from: Date, to: Date? }
+  where (to else from) >= from, "can't end before it begins"
+
+pub Period is Json { is_saved = true }
 
 // The periods may overlap, and be in any order.
 pub fn days_resident(periods: [Period], rules: Rules) -> Int {

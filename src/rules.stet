@@ -43,3 +43,5 @@ pub fn Rules.check(self) {
     "min_resident_days is more than the days from resident_from to resident_to.",
   )
 }
+
+pub fn Rules.is_closed(self, today: Date) -> Bool { today > @closes_on }

@@ -1,0 +1,80 @@
+// Each publisher's ranked list of entries for a year.
+import error
+import json { AsText, Json }
+import sql { Row }
+import time
+import server/db { Tx }
+import server/http
+import server/verbs { Verbs }
+import ./access { ForPublisher }
+import ./entry { Authors, Editions, Entry }
+import ./imprints
+import ./rules { Year }
+import ./wire { Name }
+import ./years
+
+pub fn add_routes(edit router: http.Router<Text>) {
+  router.query("GET /years/:year/publishers/:publisher/entries", show_entries)
+  router.with(http.Options { max_body: 256 << 10 }, group => {
+    group.change("PUT /years/:year/publishers/:publisher/entries", replace_entries)
+  })
+}
+
+type Ranked = List<Entry> where it.size <= 200, "must have at most 200 entries"
+
+// The publisher's first choice comes first.
+data Ranking is Json { entries: Ranked }
+
+data EntryRow is Row {
+  year: Year,
+  publisher_id: Int,
+  rank: Int,
+  title: Name,
+  imprint_id: Int,
+  editions: AsText<Editions>,
+  authors: AsText<Authors>,
+}
+
+fn EntryRow.entry(self) -> Entry {
+  Entry {
+    title: @title,
+    imprint_id: @imprint_id,
+    editions: @editions.value,
+    authors: @authors.value,
+  }
+}
+
+// A list is only replaced as a whole, so its ranks never have a gap or a tie. An administrator may
+// still correct it after the closing date.
+fn replace_entries(caller: ForPublisher, edit tx: Tx, year: Year, ranking: Ranking) {
+  prize = years.load(edit tx, year)
+  if not caller.is_admin and prize.rules.is_closed(time.date(Clock.now())) {
+    fail error.conflict("The closing date has passed.", code: "closed")
+  }
+
+  imprints.check_exist(edit tx, ranking.entries.map(one => one.imprint_id))
+
+  var rows = List<EntryRow>()
+  for at, one in ranking.entries {
+    rows.push(EntryRow {
+      year,
+      publisher_id: caller.publisher_id,
+      rank: at + 1,
+      title: one.title,
+      imprint_id: one.imprint_id,
+      editions: AsText(one.editions),
+      authors: AsText(one.authors),
+    })
+  }
+
+  own = access.own_entries(caller)
+  tx.execute("delete from {own} where year = {year}")
+  _ = tx.insert_all(own, rows)
+}
+
+fn show_entries(caller: ForPublisher, edit tx: Tx, year: Year) -> Ranking {
+  _ = years.load(edit tx, year)
+  rows =
+    tx.all<EntryRow>("select * from {access.own_entries(caller)} where year = {year} order by rank")
+  Ranking { entries: rows.map(row => row.entry()) }
+}

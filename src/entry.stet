@@ -1,0 +1,20 @@
+// What a publisher states about a book that it enters.
+import json { Json }
+import time { Date }
+import ./isbn { Isbn }
+import ./residence { Period }
+import ./wire { Name }
+
+// An edition that has no ISBN still counts toward first publication.
+pub data Edition { isbn: Isbn?, published_on: Date }
+pub Edition is Json { is_saved = true }
+
+pub type Periods = List<Period> where it.size <= 200, "must have at most 200 periods"
+
+pub data Author { name: Name, residence: Periods }
+pub Author is Json { is_saved = true }
+
+pub type Editions = List<Edition> where 1 <= it.size <= 100, "must have 1 to 100 editions"
+pub type Authors = List<Author> where 1 <= it.size <= 20, "must have 1 to 20 authors"
+
+pub data Entry is Json { title: Name, imprint_id: Int, editions: Editions, authors: Authors }
