@@ -1,7 +1,9 @@
 // What a publisher states about a book that it enters.
 import json { Json }
 import time { Date }
+import ./books { Mention }
 import ./isbn { Isbn }
+import ./marks { Mark }
 import ./residence { Period }
 import ./wire { Name }
 
@@ -18,3 +20,18 @@ pub type Editions = List<Edition> where 1 <= it.size <= 100, "must have 1 to 100
 pub type Authors = List<Author> where 1 <= it.size <= 20, "must have 1 to 20 authors"
 
 pub data Entry is Json { title: Name, imprint_id: Int, editions: Editions, authors: Authors }
+
+// Each mark is listed once.
+pub fn Entry.marks(self) -> List<Mark> {
+  var found = Set.of(@authors.map(author => marks.of_title(@title, author.name)))
+  for edition in @editions {
+    if edition.isbn is some(number) { found.add(marks.of_isbn(number)) }
+  }
+
+  found.keys()
+}
+
+pub fn Entry.mention(self) -> Mention {
+  first = @editions.map(edition => edition.published_on).min() else panic("an entry has an edition")
+  Mention { marks: @marks(), fact: :published(first) }
+}
