@@ -119,3 +119,5 @@ Entries is tables.Shared {
 pub fn own_entries(caller: ForPublisher) -> Editable<Entries> {
   Entries.rows().restrict_to("publisher_id = {caller.publisher_id}")
 }
+
+pub fn all_entries(_: Admin) -> Editable<Entries> { Entries.rows() }

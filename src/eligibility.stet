@@ -17,8 +17,9 @@ pub data Context {
   history: List<Mention>,      // What was known of these books before this year's entries.
 }
 
-// An entry is eligible if it has no refusals.
 pub data Verdict { submission: Submission, first_published: Date, refusals: List<Refusal> }
+
+pub fn Verdict.is_eligible(self) -> Bool { @refusals.is_empty() }
 
 // Returns the verdicts with every publisher's first choice first, then the second choices, and so
 // on. So a book that two publishers enter goes to the one that ranks it higher.

@@ -6,7 +6,8 @@ import time
 import server/db { Tx }
 import server/http
 import server/verbs { Verbs }
-import ./access { ForPublisher }
+import ./access { Editable, Entries, ForPublisher }
+import ./eligibility { Submission }
 import ./entry { Authors, Editions, Entry }
 import ./imprints
 import ./rules { Year }
@@ -33,15 +34,6 @@ data EntryRow is Row {
   imprint_id: Int,
   editions: AsText<Editions>,
   authors: AsText<Authors>,
-}
-
-fn EntryRow.entry(self) -> Entry {
-  Entry {
-    title: @title,
-    imprint_id: @imprint_id,
-    editions: @editions.value,
-    authors: @authors.value,
-  }
 }
 
 // A list is only replaced as a whole, so its ranks never have a gap or a tie. An administrator may
@@ -74,7 +66,18 @@ fn replace_entries(caller: ForPublisher, edit tx: Tx, year: Year, ranking: Ranki
 
 fn show_entries(caller: ForPublisher, edit tx: Tx, year: Year) -> Ranking {
   _ = years.load(edit tx, year)
-  rows =
-    tx.all<EntryRow>("select * from {access.own_entries(caller)} where year = {year} order by rank")
-  Ranking { entries: rows.map(row => row.entry()) }
+  Ranking { entries: load(edit tx, access.own_entries(caller), year).map(one => one.entry) }
+}
+
+data SavedEntry is Row { id: Int, row: EntryRow }
+
+pub fn load(edit tx: Tx, rows: Editable<Entries>, year: Year) -> List<Submission> {
+  var submissions = List<Submission>()
+  for saved in take tx.all<SavedEntry>("select * from {rows} where year = {year} order by rank") {
+    EntryRow { publisher_id, rank, title, imprint_id, editions, authors, .. } = take saved.row
+    stated = Entry { title, imprint_id, editions: editions.value, authors: authors.value }
+    submissions.push(Submission { id: saved.id, publisher_id, rank, entry: stated })
+  }
+
+  submissions
 }

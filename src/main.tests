@@ -5,6 +5,7 @@ import keys { FakeKeys }
 import server/db { Schema }
 import server/scenarios { Reply, TestClient, anonymous, as_user, day, kill, start, wait }
 import server/test_db
+import ./assessment
 
 with scenarios
 
@@ -306,5 +307,73 @@ test "after the closing date, only an administrator can change a list" {
     skip(10m)
     expect alder.try_to_enter(2027, []).text_at("code") == "closed"
     expect admin().put(alder.path(2027, "entries"), ranking([])).status() == 204
+  })
+}
+
+// ## Results
+
+// For each entry in order of rank, "eligible" or the codes of its reasons.
+fn outcomes(report: Str) -> List<Text> {
+  json.decode<assessment.Report>(report).entries.map(one => {
+    expect one.is_eligible == one.reasons.is_empty()
+    if one.is_eligible { "eligible" } else { one.reasons.map(reason => reason.code).join(" ") }
+  })
+}
+
+fn Publisher.outcomes(self, year: Int) -> List<Text> {
+  outcomes(@client.get(@path(year, "results")).body)
+}
+
+test "a publisher is told why each entry is refused, and the excess goes from the bottom" {
+  with_server(() => {
+    (alder, birch) = (add_publisher("Alder"), add_publisher("Birch"))
+    (imprint, sold) = (add_imprint("Wren", alder), add_imprint("Lark", alder))
+    sell(sold, "2027-03-31", birch)
+    _ = shortlist(2026, imprint, "Smoke")
+    open_year(2027)
+
+    spring = `{"country":"GB","from":"2026-01-01","to":"2026-05-31"}`
+    alder.enter(2027, [
+      Book { title: "Moved", imprint, residence: "{spring},{spring}" },
+      Book { title: "Salt", imprint },
+      Book { title: "Sold", imprint: sold, editions: `{"published_on":"2027-04-01"}` },
+      Book {
+        title: "Reissued",
+        imprint,
+        editions: `{"published_on":"2026-09-01"},{"published_on":"2026-03-31"}`,
+      },
+      Book { title: "SALT", imprint },
+      Book { title: "Stone", imprint },
+      Book { title: "Snow", imprint },
+    ])
+    expect alder.outcomes(2027) == [
+      "not_resident",
+      "eligible",
+      "imprint_not_owned published_too_late",
+      "published_too_early",
+      "duplicate",
+      "eligible",
+      "over_allowance",
+    ]
+    expect alder.client.get(alder.path(2027, "results")).contains("for 151 of the 183 days")
+  })
+}
+
+test "an administrator sees where publishers' entries meet, and a publisher doesn't" {
+  with_server(() => {
+    (alder, birch) = (add_publisher("Alder"), add_publisher("Birch"))
+    (wren, lark) = (add_imprint("Wren", alder), add_imprint("Lark", birch))
+    open_year(2027)
+    alder.enter(2027, [Book { title: "Salt", imprint: wren }])
+    birch.enter(2027, [
+      Book { title: "Salt", imprint: lark },
+      Book { title: "Snow", imprint: lark },
+    ])
+
+    expect birch.outcomes(2027) == ["eligible", "over_allowance"]
+    review = admin().get("/years/2027/results")
+    expect outcomes(review.json_at("publishers.0")) == ["eligible"]
+    expect outcomes(review.json_at("publishers.1")) == ["duplicate", "eligible"]
+    expect birch.client.get("/years/2027/results").status() == 403
   })
 }

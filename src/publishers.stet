@@ -35,3 +35,7 @@ pub fn check_exists(edit tx: Tx, id: Int) {
     fail error.new(422, "There is no publisher {id}.", code: "unknown_publisher")
   }
 }
+
+pub fn ids(edit tx: Tx) -> List<Int> {
+  tx.all<Int>("select id from {access.publishers()} order by id")
+}
