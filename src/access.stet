@@ -19,6 +19,7 @@ pub Role is Json
 pub Role is Row
 
 pub type Admin = Staff<Text>
+pub type Judge = verbs.HasRole<Text, 1>  // Or an administrator.
 
 // The id of whoever has ADMIN_TOKEN, which has no account.
 const first_admin_id: Str = "admin"
@@ -106,7 +107,7 @@ Shortlistings is tables.Shared { name = "shortlisting" }
 pub fn shortlistings() -> sql.Rows<Shortlistings> { Shortlistings.rows().read_only() }
 pub fn edit_shortlistings(_: Admin) -> Editable<Shortlistings> { Shortlistings.rows() }
 
-// ## Entries
+// ## Entries and reports
 // These are private to their publisher and the administrators.
 
 pub type Entries {}
@@ -121,3 +122,19 @@ pub fn own_entries(caller: ForPublisher) -> Editable<Entries> {
 }
 
 pub fn all_entries(_: Admin) -> Editable<Entries> { Entries.rows() }
+
+pub type Reports {}
+Reports is tables.Shared { name = "report" }
+
+pub fn own_reports(caller: ForPublisher) -> sql.Rows<Reports> {
+  Reports.rows().where("publisher_id = {caller.publisher_id}").read_only()
+}
+
+pub fn all_reports(_: Admin) -> Editable<Reports> { Reports.rows() }
+
+// ## The judges' list
+
+pub type EligibleBooks {}
+EligibleBooks is tables.Shared { name = "eligible_book" }
+pub fn eligible_books(_: Judge) -> sql.Rows<EligibleBooks> { EligibleBooks.rows().read_only() }
+pub fn edit_eligible_books(_: Admin) -> Editable<EligibleBooks> { EligibleBooks.rows() }

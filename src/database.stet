@@ -1,5 +1,6 @@
 // The tables. `stet test` checks every statement in the program against them.
 import server/db
+import server/db_rules
 import server/idempotency_sql
 
 pub type Migrations {}
@@ -87,5 +88,30 @@ pub Migrations is db.Schema {
           unique (year, publisher_id, rank))
         """,
     ),
+    db.step(
+      "create_decision",
+      """
+        alter table prize_year add is_decided boolean not null default false;
+        create table report (
+          year integer not null references prize_year,
+          publisher_id bigint not null references publisher,
+          report jsonb not null,
+          primary key (year, publisher_id));
+        create table eligible_book (
+          entry_id bigint primary key references entry,
+          year integer not null references prize_year,
+          title text not null,
+          authors text[] not null,
+          imprint text not null,
+          isbns text[] not null,
+          first_published date not null);
+        create index eligible_book_by_year on eligible_book (year)
+        """,
+    ),
+    db_rules.on_update("decided_year_is_final", "prize_year", "not old.is_decided"),
+    db_rules.on_update("report_is_final", "report", "false"),
+    db_rules.on_delete("report_is_kept", "report", "false"),
+    db_rules.on_update("eligible_book_is_final", "eligible_book", "false"),
+    db_rules.on_delete("eligible_book_is_kept", "eligible_book", "false"),
   ]
 }

@@ -17,7 +17,12 @@ pub data Context {
   history: List<Mention>,      // What was known of these books before this year's entries.
 }
 
-pub data Verdict { submission: Submission, first_published: Date, refusals: List<Refusal> }
+pub data Verdict {
+  submission: Submission,
+  imprint_name: Text,
+  first_published: Date,
+  refusals: List<Refusal>,
+}
 
 pub fn Verdict.is_eligible(self) -> Bool { @refusals.is_empty() }
 
@@ -64,5 +69,5 @@ fn check_alone(take submission: Submission, book: Book, context: Context) -> Ver
   }
 
   broken = refusals.broken_rules(findings, submission.entry.authors, context.rules)
-  Verdict { submission, first_published, refusals: broken }
+  Verdict { submission, imprint_name: imprint.name, first_published, refusals: broken }
 }

@@ -37,9 +37,10 @@ data EntryRow is Row {
 }
 
 // A list is only replaced as a whole, so its ranks never have a gap or a tie. An administrator may
-// still correct it after the closing date.
+// still correct it after the closing date, until the year is decided.
 fn replace_entries(caller: ForPublisher, edit tx: Tx, year: Year, ranking: Ranking) {
   prize = years.load(edit tx, year)
+  prize.check_undecided()
   if not caller.is_admin and prize.rules.is_closed(time.date(Clock.now())) {
     fail error.conflict("The closing date has passed.", code: "closed")
   }

@@ -10,6 +10,7 @@ import server/db { Db, Tx }
 import server/http
 import ./access { Role }
 import ./database
+import ./decisions
 import ./entries
 import ./results
 import ./shortlistings
@@ -26,6 +27,7 @@ fn add_routes(edit router: http.Router<Text>) {
   shortlistings.add_routes(edit router)
   results.add_routes(edit router)
   entries.add_routes(edit router)
+  decisions.add_routes(edit router)
   router.health("/healthz", () => true)
 }
 

@@ -2,6 +2,7 @@
 // which starts on 2027-03-01.
 import json
 import keys { FakeKeys }
+import tasks
 import server/db { Schema }
 import server/scenarios { Reply, TestClient, anonymous, as_user, day, kill, start, wait }
 import server/test_db
@@ -375,5 +376,107 @@ test "an administrator sees where publishers' entries meet, and a publisher does
     expect outcomes(review.json_at("publishers.0")) == ["eligible"]
     expect outcomes(review.json_at("publishers.1")) == ["duplicate", "eligible"]
     expect birch.client.get("/years/2027/results").status() == 403
+  })
+}
+
+// ## Decisions
+
+fn decide(year: Int) -> Reply { admin().post("/years/{year}/decision", "") }
+
+fn eligible_titles(year: Int) -> List<Text> {
+  list = admin().get("/years/{year}/eligible")
+  List.filled_by(list.int_at("books.size"), at => list.text_at("books.{at}.title"))
+}
+
+test "judges receive the eligible books once the year has closed and been decided" {
+  with_server(() => {
+    (alder, judge) = (add_publisher("Alder"), add_account("Jo", "judge"))
+    imprint = add_imprint("Wren", alder)
+    _ = shortlist(2026, imprint, "Smoke")
+    open_year(2027)
+    alder.enter(2027, [
+      Book { title: "Stone", imprint },
+      Book {
+        title: "Salt",
+        imprint,
+        editions: `{"isbn":"0-8044-2957-X","published_on":"2026-05-01"}`,
+      },
+      Book { title: "Snow", imprint },
+    ])
+
+    skip(day * 30)
+    expect decide(2027).text_at("code") == "still_open"
+    skip(day)
+    expect judge.get("/years/2027/eligible").text_at("code") == "not_decided"
+    expect judge.post("/years/2027/decision", "").status() == 403
+    expect decide(2027).status() == 204
+
+    expect judge.get("/years/2027/eligible").json_at("books.0")
+      == `{"title":"Salt","authors":["Ann Lee"],"imprint":"Wren","isbns":["9780804429573"],`
+        + `"first_published":"2026-05-01"}`
+    expect eligible_titles(2027) == ["Salt", "Stone"]
+    expect alder.outcomes(2027) == ["eligible", "eligible", "over_allowance"]
+    expect alder.client.get("/years/2027/eligible").status() == 403
+  })
+}
+
+// Alder has entered Salt for 2027, which has closed.
+fn closed_year() -> Publisher {
+  alder = add_publisher("Alder")
+  open_year(2027)
+  alder.enter(2027, [Book { title: "Salt", imprint: add_imprint("Wren", alder) }])
+  skip(day * 31)
+  alder
+}
+
+test "nothing that's recorded later changes a decided year" {
+  with_server(() => {
+    (alder, birch) = (closed_year(), add_publisher("Birch"))
+    expect decide(2027).status() == 204
+    paths = [
+      "/years/2027/eligible",
+      "/years/2027/results",
+      alder.path(2027, "results"),
+      birch.path(2027, "allowance"),
+    ]
+    before = paths.map(path => admin().get(path).body)
+
+    sell(1, "2020-01-01", birch)
+    expect shortlist(2026, 1, "Smoke").status() == 201
+    expect admin().put("/imprints/1", `{"name":"Lark","first_owner_id":2}`).status() == 204
+    expect admin().put("/years/2027", usual_rules(2027)).text_at("code") == "decided"
+    expect admin().put(alder.path(2027, "entries"), ranking([])).text_at("code") == "decided"
+    expect decide(2027).text_at("code") == "decided"
+    cedar = add_publisher("Cedar")
+    expect cedar.client.get(cedar.path(2027, "results")).status() == 404
+    expect paths.map(path => admin().get(path).body) == before
+    expect admin().get(alder.path(2027, "results")).json_at("is_final") == "true"
+  })
+}
+
+test "a correction that races two decisions is either in the results or refused" {
+  with_server(() => {
+    alder = closed_year()
+    corrected = ranking([Book { title: "Stone", imprint: 1 }])
+    statuses = simulate(only: [], () => tasks.map_index(3, at => {
+      if at > 0 { return decide(2027).status() }
+      admin().put(alder.path(2027, "entries"), corrected).status()
+    }))
+
+    expect statuses[1..].sorted() == [204, 409] and statuses[0] is 204 | 409
+    title = if statuses[0] == 204 { "Stone" } else { "Salt" }
+    expect eligible_titles(2027) == [title]
+    expect admin().get(alder.path(2027, "entries")).text_at("entries.0.title") == title
+  })
+}
+
+test "a decision is saved whole or not at all, whatever fails" {
+  set_time_limit(120s)
+  with_server(() => {
+    alder = closed_year()
+    retrying = admin().with_header("idempotency-key", "once")
+    _ = simulate(() => retrying.post("/years/2027/decision", ""))
+    expect retrying.post("/years/2027/decision", "").status() == 204
+    expect eligible_titles(2027) == ["Salt"] and alder.outcomes(2027) == ["eligible"]
   })
 }

@@ -15,17 +15,24 @@ pub fn add_routes(edit router: http.Router<Text>) {
   router.query("GET /years/:year", show_year)
 }
 
-pub data PrizeYear { year: Year, rules: Rules }
+pub data PrizeYear { year: Year, is_decided: Bool, rules: Rules }
 pub PrizeYear is Json
 pub PrizeYear is Row { keyed_by = ["year"] }
+
+pub fn PrizeYear.check_undecided(self) {
+  if @is_decided {
+    fail error.conflict("That year has been decided.", code: "decided")
+  }
+}
 
 fn set_rules(admin: Admin, edit tx: Tx, year: Year, rules: Rules) {
   rules.check()
   years = access.edit_years(admin)
   if tx.find<PrizeYear>(years, year) is some(prize) {
+    prize.check_undecided()
     tx.save(years, prize, PrizeYear { ..copy prize, rules })
   } else {
-    tx.insert(years, PrizeYear { year, rules })
+    tx.insert(years, PrizeYear { year, is_decided: false, rules })
   }
 }
 

@@ -1,0 +1,84 @@
+// Deciding a year, which saves its results for good, and the list that the judges then receive.
+import error
+import json { AsText, Json }
+import sql { Row }
+import time { Date }
+import server/db { Tx }
+import server/http
+import server/verbs { Verbs }
+import ./access { Admin, Judge }
+import ./assessment { Report }
+import ./eligibility { Verdict }
+import ./entries
+import ./publishers
+import ./rules { Year }
+import ./years
+
+pub fn add_routes(edit router: http.Router<Text>) {
+  router.change("POST /years/:year/decision", decide)
+  router.query("GET /years/:year/eligible", list_eligible)
+}
+
+data ReportRow is Row { year: Year, publisher_id: Int, report: AsText<Report> }
+
+// All that a judge is told of a book.
+data EligibleBook is Json, Row {
+  title: Text,
+  authors: List<Text>,
+  imprint: Text,
+  isbns: List<Text>,
+  first_published: Date,
+}
+
+data EligibleRow is Row { entry_id: Int, year: Year, book: EligibleBook }
+
+fn decide(admin: Admin, edit tx: Tx, year: Year) {
+  prize = years.load(edit tx, year)
+  prize.check_undecided()
+  if not prize.rules.is_closed(time.date(Clock.now())) {
+    fail error.conflict("Entries are open until the end of the closing date.", code: "still_open")
+  }
+
+  submissions = entries.load(edit tx, access.all_entries(admin), year)
+  assessed = assessment.assess(edit tx, prize, publishers.ids(edit tx), submissions)
+
+  reports = assessed.reports(prize, is_final: true).map(report => {
+    ReportRow { year, publisher_id: report.publisher_id, report: AsText(report) }
+  })
+
+  _ = tx.insert_all(access.all_reports(admin), reports)
+
+  eligible = assessed.verdicts.filter(verdict => verdict.is_eligible()).map(verdict => {
+    EligibleRow { entry_id: verdict.submission.id, year, book: for_judges(verdict) }
+  })
+
+  _ = tx.insert_all(access.edit_eligible_books(admin), eligible)
+
+  tx.must_change("update {access.edit_years(admin)} set is_decided = true where year = {year}")
+}
+
+fn for_judges(verdict: Verdict) -> EligibleBook {
+  stated = verdict.submission.entry
+  EligibleBook {
+    title: stated.title,
+    authors: stated.authors.map(author => Text(author.name)),
+    imprint: verdict.imprint_name,
+    isbns: stated.editions.filter_map(edition => edition.isbn?.text()),
+    first_published: verdict.first_published,
+  }
+}
+
+data EligibleList is Json { books: List<EligibleBook> }
+
+// It's in order of title, which says nothing of the publishers' rankings.
+fn list_eligible(judge: Judge, edit tx: Tx, year: Year) -> EligibleList {
+  if not years.load(edit tx, year).is_decided {
+    fail error.conflict("That year hasn't been decided.", code: "not_decided")
+  }
+
+  books = tx.all<EligibleBook>("""
+    select * from {access.eligible_books(judge)} where year = {year}
+    order by lower(title), authors
+    """)
+  EligibleList { books }
+}
