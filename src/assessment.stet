@@ -4,6 +4,7 @@ import time { Date }
 import server/db { Tx }
 import ./allowance { Allowance }
 import ./eligibility { Context, Submission, Verdict }
+import ./history
 import ./imprints
 import ./refusals { Reason }
 import ./shortlistings
@@ -27,7 +28,7 @@ pub fn assess(
     rules: prize.rules,
     imprints: imprints.load(edit tx, submissions.map(one => one.entry.imprint_id)),
     allowances: Map.of_pairs(allowances.map((id, allowed) => (id, Size(allowed.total)))),
-    history: [],
+    history: history.load(edit tx, prize.year, submissions),
   }
 
   Assessment { allowances, verdicts: eligibility.decide(submissions, context) }

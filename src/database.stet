@@ -113,5 +113,18 @@ pub Migrations is db.Schema {
     db_rules.on_delete("report_is_kept", "report", "false"),
     db_rules.on_update("eligible_book_is_final", "eligible_book", "false"),
     db_rules.on_delete("eligible_book_is_kept", "eligible_book", "false"),
+    db.step(
+      "create_entry_mark",
+      """
+        create table entry_mark (
+          mark text not null,
+          entry_id bigint not null references entry,
+          published_on date not null,
+          eligible_in integer references prize_year,
+          primary key (mark, entry_id));
+        create index entry_mark_by_entry on entry_mark (entry_id);
+        create unique index eligible_once on entry_mark (mark) where eligible_in is not null
+        """,
+    ),
   ]
 }

@@ -10,6 +10,7 @@ import ./access { Admin, Judge }
 import ./assessment { Report }
 import ./eligibility { Verdict }
 import ./entries
+import ./history
 import ./publishers
 import ./rules { Year }
 import ./years
@@ -54,6 +55,7 @@ fn decide(admin: Admin, edit tx: Tx, year: Year) {
 
   _ = tx.insert_all(access.edit_eligible_books(admin), eligible)
 
+  history.record(edit tx, admin, year, assessed.verdicts)
   tx.must_change("update {access.edit_years(admin)} set is_decided = true where year = {year}")
 }
 

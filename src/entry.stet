@@ -31,7 +31,10 @@ pub fn Entry.marks(self) -> List<Mark> {
   found.keys()
 }
 
+pub fn Entry.earliest_edition(self) -> Date {
+  @editions.map(edition => edition.published_on).min() else panic("an entry has an edition")
+}
+
 pub fn Entry.mention(self) -> Mention {
-  first = @editions.map(edition => edition.published_on).min() else panic("an entry has an edition")
-  Mention { marks: @marks(), fact: :published(first) }
+  Mention { marks: @marks(), fact: :published(@earliest_edition()) }
 }

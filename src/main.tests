@@ -2,8 +2,9 @@
 // which starts on 2027-03-01.
 import json
 import keys { FakeKeys }
+import sql
 import tasks
-import server/db { Schema }
+import server/db { Db, Schema }
 import server/scenarios { Reply, TestClient, anonymous, as_user, day, kill, start, wait }
 import server/test_db
 import ./assessment
@@ -478,5 +479,108 @@ test "a decision is saved whole or not at all, whatever fails" {
     _ = simulate(() => retrying.post("/years/2027/decision", ""))
     expect retrying.post("/years/2027/decision", "").status() == 204
     expect eligible_titles(2027) == ["Salt"] and alder.outcomes(2027) == ["eligible"]
+  })
+}
+
+// ## Books that come back
+
+const hardback: Str = `{"isbn":"9780804429573","published_on":"2026-09-01"}`
+const paperback: Str = `{"isbn":"9780306406157","published_on":"2027-09-01"}`
+
+// Enters a list whatever the date is.
+fn Publisher.enter_by_admin(self, year: Int, books: [Book]) {
+  expect admin().put(@path(year, "entries"), ranking(books)).status() == 204
+}
+
+test "a new edition isn't eligible again, even at another publisher that doesn't mention the old" {
+  with_server(() => {
+    (alder, birch) = (closed_year(), add_publisher("Birch"))
+    imprint = add_imprint("Lark", birch)
+    alder.enter_by_admin(2027, [
+      Book { title: "Salt", imprint: 1, editions: hardback },
+      Book { title: "Dropped", imprint: 1 },
+    ])
+    expect decide(2027).status() == 204
+    _ = shortlist(2015, 1, "Classic")
+
+    open_year(2028)
+    new = `{"published_on":"2027-09-01"}`
+    birch.enter(2028, [
+      Book { title: "salt.", imprint, editions: new },
+      Book { title: "Brine", imprint, editions: hardback.replace("2026", "2027") },
+      Book { title: "Dropped", imprint, editions: new },
+      Book { title: "Classic", imprint, editions: new },
+      Book { title: "Salt", imprint, editions: new, author: "Bo Day" },
+    ])
+    expect birch.outcomes(2028) == [
+      "already_eligible published_too_early",
+      "already_eligible published_too_early",
+      "published_too_early",
+      "already_eligible",
+      "eligible",
+    ]
+  })
+}
+
+// Has the same window of publication as 2027, and closes with it.
+fn open_overlapping_year(year: Int) { set_rules(year, usual_rules(2027)) }
+
+test "a book is followed through a change of title, in years whose windows overlap" {
+  with_server(() => {
+    alder = closed_year()
+    for (year, title, editions) in [
+      (2027, "Salt", hardback),
+      (2028, "Brine", "{hardback},{paperback}"),
+      (2029, "Brine", `{"published_on":"2026-09-01"}`),
+    ] {
+      open_overlapping_year(year)
+      alder.enter_by_admin(year, [Book { title, imprint: 1, editions }])
+      expect decide(year).status() == 204
+      expect alder.outcomes(year) == [if year == 2027 { "eligible" } else { "already_eligible" }]
+    }
+  })
+}
+
+test "a book that was dropped for want of room may be entered again" {
+  with_server(() => {
+    alder = closed_year()
+    (salt, stone) = (Book { title: "Salt", imprint: 1 }, Book { title: "Stone", imprint: 1 })
+    alder.enter_by_admin(2027, [salt, stone])
+    expect decide(2027).status() == 204
+    open_overlapping_year(2028)
+    alder.enter_by_admin(2028, [salt, stone])
+    expect alder.outcomes(2028) == ["already_eligible", "eligible"]
+  })
+}
+
+test "two years that are decided at once don't both take a book" {
+  with_server(() => {
+    alder = closed_year()
+    open_overlapping_year(2028)
+    alder.enter_by_admin(2028, [Book { title: "Salt", imprint: 1 }])
+    expect simulate(only: [], () => tasks.map_index(2, at => decide(2027 + at).status()))
+      == [204, 204]
+    expect eligible_titles(2027) + eligible_titles(2028) == ["Salt"]
+  })
+}
+
+test "the database itself refuses a second eligibility, and a change to a decided year" {
+  with_server(() => {
+    alder = closed_year()
+    open_overlapping_year(2028)
+    alder.enter_by_admin(2028, [Book { title: "Salt", imprint: 1 }])
+    expect decide(2027).status() == 204 and decide(2028).status() == 204
+    statements: List<sql.Statement> = [
+      "update entry_mark set eligible_in = 2028 where eligible_in is null",
+      "update prize_year set is_decided = false",
+      "update report set report = '1'",
+      "delete from report",
+      "update eligible_book set title = 'Stone'",
+      "delete from eligible_book",
+    ]
+    with db.Pool = db.new_pool(), Db = test_db.of_scene() {
+      db.transaction(tx => tx.execute("update publisher set name = 'Allowed'"))
+      for statement in statements { expect db.transaction(tx => tx.execute(statement)) fails _ }
+    }
   })
 }

@@ -1,0 +1,62 @@
+// What the prize remembers of books from one year to the next, so that leaving an old edition out
+// of an entry doesn't make the book new.
+import sql { Row }
+import time { Date }
+import server/db { Tx }
+import ./access { Admin }
+import ./books { Mention }
+import ./eligibility { Submission, Verdict }
+import ./marks { Mark }
+import ./rules { Year }
+
+data MarkRow is Row { mark: Mark, entry_id: Int, published_on: Date, eligible_in: Year? }
+
+// Remembers a decided year's entries, including the refused ones.
+pub fn record(edit tx: Tx, admin: Admin, year: Year, verdicts: [Verdict]) {
+  rows = verdicts.flat_map(verdict => {
+    published_on = verdict.submission.entry.earliest_edition()
+    eligible_in: Year? = if verdict.is_eligible() { year } else { none }
+    verdict.submission.entry.marks().map(mark => {
+      MarkRow { mark, entry_id: verdict.submission.id, published_on, eligible_in }
+    })
+  })
+
+  _ = tx.insert_all(access.edit_entry_marks(admin), rows)
+}
+
+data Shortlisted is Row { mark: Mark, year: Year }
+data PastEntry is Row { marks: List<Mark>, published_on: Date, eligible_in: Year? }
+
+// Returns all that other years say of these submissions' books.
+pub fn load(edit tx: Tx, year: Year, submissions: [Submission]) -> List<Mention> {
+  // A shortlisted book was eligible, even if that was before this service was used.
+  var mentions = tx.all<Shortlisted>(
+    "select mark, year from {access.shortlistings()} where year <> {year}"
+  ).map(row => Mention { marks: [row.mark], fact: :eligible_in(row.year) })
+
+  for past in linked_entries(edit tx, submissions.flat_map(one => one.entry.marks())) {
+    mentions.push(Mention { marks: past.marks, fact: :published(past.published_on) })
+    if past.eligible_in is some(earlier) {
+      mentions.push(Mention { marks: past.marks, fact: :eligible_in(earlier) })
+    }
+  }
+
+  mentions
+}
+
+// Returns the past entries that have one of these marks, those that share a mark with them, and so
+// on.
+fn linked_entries(edit tx: Tx, wanted: [Mark]) -> List<PastEntry> {
+  known = access.entry_marks()
+  tx.all<PastEntry>("""
+    with recursive linked (entry_id) as (
+      select entry_id from {known} where mark = any({wanted})
+      union
+      select other.entry_id from linked
+      join {known} own on own.entry_id = linked.entry_id
+      join {known} other on other.mark = own.mark)
+    select array_agg(mark) as marks, published_on, eligible_in from {known}
+    where entry_id in (select entry_id from linked)
+    group by entry_id, published_on, eligible_in
+    """)
+}
