@@ -7,5 +7,5 @@ limits src/main.stet
 
   // One file says which rows a statement can reach. Plain SQL can reach any (stet doc POSTGRES).
   only src/access may use server/tables
-  only src/history may use src/access.entry_marks
+  only src/history may use src/access.entry_marks, src/access.rulings
   nobody may use db.unchecked

@@ -139,10 +139,15 @@ EligibleBooks is tables.Shared { name = "eligible_book" }
 pub fn eligible_books(_: Judge) -> sql.Rows<EligibleBooks> { EligibleBooks.rows().read_only() }
 pub fn edit_eligible_books(_: Admin) -> Editable<EligibleBooks> { EligibleBooks.rows() }
 
-// ## Past years' entries
+// ## Past years' entries, and rulings
 // These are read for every publisher's results, so package.stet lets only history.stet have them.
 
 pub type EntryMarks {}
 EntryMarks is tables.Shared { name = "entry_mark" }
 pub fn entry_marks() -> sql.Rows<EntryMarks> { EntryMarks.rows().read_only() }
 pub fn edit_entry_marks(_: Admin) -> Editable<EntryMarks> { EntryMarks.rows() }
+
+pub type Rulings {}
+Rulings is tables.Shared { name = "ruling" }
+pub fn rulings() -> sql.Rows<Rulings> { Rulings.rows().read_only() }
+pub fn edit_rulings(_: Admin) -> Editable<Rulings> { Rulings.rows() }

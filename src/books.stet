@@ -3,12 +3,19 @@ import time { Date }
 import ./marks { Mark }
 import ./rules { Year }
 
-pub type Fact = published(Date) | eligible_in(Year)
+pub type Fact = published(Date) | ruled_first_published(Date) | eligible_in(Year)
 
 // Something that's known of whichever book has these marks.
 pub data Mention { marks: List<Mark>, fact: Fact }
 
-pub data Book { number: Size, first_published: Date? = none, eligible_in: Year? = none }
+pub data Book {
+  number: Size,
+  earliest_edition: Date? = none,
+  ruling: Date? = none,
+  eligible_in: Year? = none,
+}
+
+pub fn Book.first_published(self) -> Date? { @ruling else @earliest_edition }
 
 // Returns each mention's book. Two mentions are of one book if they share a mark, or if a chain of
 // other mentions joins them, as one that lists both the hardback and a retitled paperback does.
@@ -21,7 +28,8 @@ pub fn identify(mentions: [Mention]) -> List<Book> {
 
 fn Book.learn(edit self, fact: Fact) {
   match fact {
-    :published(date) => @first_published = min(@first_published else date, date)
+    :published(date) => @earliest_edition = min(@earliest_edition else date, date)
+    :ruled_first_published(date) => @ruling = min(@ruling else date, date)
     :eligible_in(year) => @eligible_in = min(@eligible_in else year, year)
   }
 }

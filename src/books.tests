@@ -7,8 +7,8 @@ test "a chain of editions is one book, first published on its earliest date" {
     Mention { marks: ["hardback"], fact: :published(date("2025-01-01")) },
     Mention { marks: ["hardback", "paperback"], fact: :eligible_in(2026) },
   ])
-  joined = Book { number: 0, first_published: date("2025-01-01"), eligible_in: 2026 }
-  expect books == [joined, Book { number: 1, first_published: date("2020-01-01") }, joined, joined]
+  joined = Book { number: 0, earliest_edition: date("2025-01-01"), eligible_in: 2026 }
+  expect books == [joined, Book { number: 1, earliest_edition: date("2020-01-01") }, joined, joined]
 }
 
 type SmallMark = Int where 0 <= it <= 11

@@ -126,5 +126,16 @@ pub Migrations is db.Schema {
         create unique index eligible_once on entry_mark (mark) where eligible_in is not null
         """,
     ),
+    db.step(
+      "create_ruling",
+      """
+        create table ruling (
+          id bigserial primary key,
+          title text not null,
+          author text not null,
+          first_published date not null,
+          mark text not null unique)
+        """,
+    ),
   ]
 }

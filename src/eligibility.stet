@@ -60,7 +60,7 @@ pub fn decide(take submissions: List<Submission>, context: Context) -> List<Verd
 fn check_alone(take submission: Submission, book: Book, context: Context) -> Verdict {
   imprint =
     context.imprints.get(submission.entry.imprint_id) else panic("an entry's imprint exists")
-  first_published = book.first_published else panic("an entry has an edition")
+  first_published = book.first_published() else panic("an entry has an edition")
   findings = Findings {
     publisher_id: submission.publisher_id,
     owner_id: imprint.owner_on(context.rules.closes_on),

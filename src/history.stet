@@ -4,7 +4,7 @@ import sql { Row }
 import time { Date }
 import server/db { Tx }
 import ./access { Admin }
-import ./books { Mention }
+import ./books { Fact, Mention }
 import ./eligibility { Submission, Verdict }
 import ./marks { Mark }
 import ./rules { Year }
@@ -25,14 +25,20 @@ pub fn record(edit tx: Tx, admin: Admin, year: Year, verdicts: [Verdict]) {
 }
 
 data Shortlisted is Row { mark: Mark, year: Year }
+data Ruled is Row { mark: Mark, first_published: Date }
 data PastEntry is Row { marks: List<Mark>, published_on: Date, eligible_in: Year? }
 
-// Returns all that other years say of these submissions' books.
+// Returns all that other years and rulings say of these submissions' books.
 pub fn load(edit tx: Tx, year: Year, submissions: [Submission]) -> List<Mention> {
   // A shortlisted book was eligible, even if that was before this service was used.
   var mentions = tx.all<Shortlisted>(
     "select mark, year from {access.shortlistings()} where year <> {year}"
   ).map(row => Mention { marks: [row.mark], fact: :eligible_in(row.year) })
+
+  for ruled in tx.all<Ruled>("select mark, first_published from {access.rulings()}") {
+    fact = Fact.ruled_first_published(ruled.first_published)
+    mentions.push(Mention { marks: [ruled.mark], fact })
+  }
 
   for past in linked_entries(edit tx, submissions.flat_map(one => one.entry.marks())) {
     mentions.push(Mention { marks: past.marks, fact: :published(past.published_on) })

@@ -10,6 +10,7 @@ import server/db { Db, Tx }
 import server/http
 import ./access { Role }
 import ./database
+import ./rulings
 import ./decisions
 import ./entries
 import ./results
@@ -28,6 +29,7 @@ fn add_routes(edit router: http.Router<Text>) {
   results.add_routes(edit router)
   entries.add_routes(edit router)
   decisions.add_routes(edit router)
+  rulings.add_routes(edit router)
   router.health("/healthz", () => true)
 }
 

@@ -584,3 +584,52 @@ test "the database itself refuses a second eligibility, and a change to a decide
     }
   })
 }
+
+// ## Rulings
+
+fn rule(title: Str, first_published: Str) -> Reply {
+  body = json.object().put("title", title).put("author", "Ann Lee")
+  admin().post("/rulings", body.put("first_published", first_published).finish())
+}
+
+test "a ruling overrides a rival's false date, until it's removed" {
+  with_server(() => {
+    (alder, birch) = (closed_year(), add_publisher("Birch"))
+    false_date = `{"published_on":"1999-01-01"}`
+    birch.enter_by_admin(2027, [Book { title: "Salt", imprint: 1, editions: false_date }])
+    review = "/years/2027/results"
+    expect outcomes(admin().get(review).json_at("publishers.0")) == ["published_too_early"]
+
+    id = rule("Salt", "2026-09-01").int_at("id")
+    expect outcomes(admin().get(review).json_at("publishers.0")) == ["eligible"]
+    expect rule("SALT", "2026-09-02").text_at("code") == "already_ruled"
+    expect admin().get("/rulings").int_at("items.size") == 1
+    expect alder.client.get("/rulings").status() == 403
+
+    expect admin().delete("/rulings/{id}").status() == 204
+    expect outcomes(admin().get(review).json_at("publishers.0")) == ["published_too_early"]
+  })
+}
+
+test "a ruling mends a date from a decided year, but doesn't make a book eligible twice" {
+  with_server(() => {
+    alder = closed_year()
+    alder.enter_by_admin(2027, [
+      Book { title: "Salt", imprint: 1 },
+      Book { title: "Mistyped", imprint: 1, editions: `{"published_on":"2017-09-01"}` },
+    ])
+    expect decide(2027).status() == 204
+
+    open_year(2028)
+    titles = ["Salt", "Mistyped"]
+    alder.enter(2028, titles.map(title => Book {
+      title,
+      imprint: 1,
+      editions: `{"published_on":"2027-09-01"}`,
+    }))
+
+    expect alder.outcomes(2028) == ["already_eligible published_too_early", "published_too_early"]
+    for title in titles { expect rule(title, "2027-09-01").status() == 201 }
+    expect alder.outcomes(2028) == ["already_eligible", "eligible"]
+  })
+}
