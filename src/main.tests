@@ -4,6 +4,7 @@ import json
 import keys { FakeKeys }
 import sql
 import tasks
+import server/access_test { Customer }
 import server/db { Db, Schema }
 import server/scenarios { Reply, TestClient, anonymous, as_user, day, kill, start, wait }
 import server/test_db
@@ -631,5 +632,92 @@ test "a ruling mends a date from a decided year, but doesn't make a book eligibl
     expect alder.outcomes(2028) == ["already_eligible published_too_early", "published_too_early"]
     for title in titles { expect rule(title, "2027-09-01").status() == 201 }
     expect alder.outcomes(2028) == ["already_eligible", "eligible"]
+  })
+}
+
+// ## Who may do what
+
+// The admin's part of the set-up is shared by both customers.
+fn with_prize(scene: fn()) {
+  with_server(() => {
+    open_year(2027)
+    scene()
+  })
+}
+
+fn set_up_publisher(name: Str) -> Customer {
+  // The register is public, so only what's private has the customer's name in it.
+  number = admin().get("/publishers").int_at("items.size") + 1
+  id = admin().post("/publishers", "\{\"name\":\"House {number}\"}").int_at("id")
+  publisher = Publisher { id, client: add_account(name, "publisher", id) }
+  imprint = add_imprint("Imprint {number}", publisher)
+  sell(imprint, "2020-01-01", publisher)
+  _ = shortlist(2026, imprint, "Shortlisted {number}")
+  _ = rule("Ruled {number}", "2026-09-01")
+
+  books = [Book { title: "A book by {name}", imprint, author: name, editions: hardback }]
+  publisher.enter(2027, books)
+  past = 2020 + number
+  open_year(past)
+  publisher.enter_by_admin(past, books)
+  expect decide(past).status() == 204
+  for year in [past, 2027] {
+    for what in ["entries", "allowance", "results"] {
+      expect publisher.client.get(publisher.path(year, what)).status() == 200
+    }
+  }
+
+  _ = add_account("Judge {number}", "judge")
+
+  Customer {
+    people: [publisher.client],
+    staff: [admin(), add_account("Clerk {number}", "admin")],
+    staff_only: [
+      "/accounts/*", "/rulings/*", "/years/:year/results", "/years/:year/eligible",
+      "/years/:year/decision",
+    ],
+  }
+}
+
+// This finds each route by itself, including any that's added later, and fails if one publisher can
+// see or change another's data.
+test "each route keeps publishers apart" {
+  set_time_limit(5m)
+  access_test.run(with_prize, set_up_publisher, [
+    :shared("/publishers"),
+    :shared("/imprints/*"),
+    :shared("/shortlistings/*"),
+    :shared("/years"),
+    :shared("/years/:year"),
+    :shared_input("PUT /years/:year/publishers/:publisher/entries", "imprint_id"),
+  ])
+}
+
+test "publishers and judges can't administer, and judges can't see entries" {
+  with_server(() => {
+    (alder, judge) = (closed_year(), add_account("Jo", "judge"))
+    for (method, path) in [
+      ("POST", "/publishers"),
+      ("POST", "/accounts"),
+      ("GET", "/accounts"),
+      ("DELETE", "/accounts/1"),
+      ("POST", "/imprints"),
+      ("PUT", "/imprints/1"),
+      ("PUT", "/imprints/1/sales/2027-01-01"),
+      ("DELETE", "/imprints/1/sales/2027-01-01"),
+      ("POST", "/shortlistings"),
+      ("DELETE", "/shortlistings/1"),
+      ("POST", "/rulings"),
+      ("GET", "/rulings"),
+      ("DELETE", "/rulings/1"),
+      ("PUT", "/years/2027"),
+      ("GET", "/years/2027/results"),
+      ("POST", "/years/2027/decision"),
+    ] {
+      for client in [alder.client, judge] { expect client.call(method, path, "").status() == 403 }
+    }
+
+    expect judge.put(alder.path(2027, "entries"), ranking([])).status() == 403
+    for what in ["entries", "results"] { expect judge.get(alder.path(2027, what)).status() == 403 }
   })
 }
