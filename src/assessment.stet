@@ -2,6 +2,7 @@
 import json { Json }
 import time { Date }
 import server/db { Tx }
+import server/http
 import ./allowance { Allowance }
 import ./eligibility { Context, Submission, Verdict }
 import ./history
@@ -9,6 +10,9 @@ import ./imprints
 import ./refusals { Reason }
 import ./shortlistings
 import ./years { PrizeYear }
+
+// The limits of an administrator's route that assesses all of a year's entries at once.
+pub const whole_year = http.Options { cpu: 30s, memory: 4 << 30, time_limit: 5m }
 
 pub data Assessment { allowances: Map<Int, Allowance>, verdicts: List<Verdict> }
 

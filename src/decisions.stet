@@ -16,7 +16,7 @@ import ./rules { Year }
 import ./years
 
 pub fn add_routes(edit router: http.Router<Text>) {
-  router.change("POST /years/:year/decision", decide)
+  router.with(assessment.whole_year, group => group.change("POST /years/:year/decision", decide))
   router.query("GET /years/:year/eligible", list_eligible)
 }
 

@@ -23,7 +23,7 @@ pub data Entry is Json { title: Name, imprint_id: Int, editions: Editions, autho
 
 // Each mark is listed once.
 pub fn Entry.marks(self) -> List<Mark> {
-  var found = Set.of(@authors.map(author => marks.of_title(@title, author.name)))
+  var found = Set.of(marks.of_authors(@title, @authors.map(author => author.name[..])))
   for edition in @editions {
     if edition.isbn is some(number) { found.add(marks.of_isbn(number)) }
   }

@@ -9,10 +9,16 @@ pub type Mark = Text
 
 pub fn of_isbn(number: Isbn) -> Mark { "isbn:{number}" }
 
-// It's a hash because a long title wouldn't fit in an index.
-pub fn of_title(title: Str, author: Str) -> Mark {
-  "title:{codec.hex(sha256.sha256("{plain(title)} {plain(author)}"))}"
+pub fn of_title(title: Str, author: Str) -> Mark { of_authors(title, [author])[0] }
+
+// Returns one for each author.
+pub fn of_authors(title: Str, authors: [Str]) -> List<Mark> {
+  title_hash = hash(title)
+  authors.map(author => "title:{title_hash}:{hash(author)}")
 }
+
+// A long title wouldn't fit in an index.
+fn hash(name: Str) -> Text { codec.hex(sha256.sha256(plain(name))[..16]) }
 
 // Leaves out what often differs between editions: case, accents, spaces and punctuation.
 fn plain(name: Str) -> Text {

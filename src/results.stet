@@ -17,7 +17,9 @@ import ./years
 pub fn add_routes(edit router: http.Router<Text>) {
   router.query("GET /years/:year/publishers/:publisher/allowance", show_allowance)
   router.query("GET /years/:year/publishers/:publisher/results", show_report)
-  router.query("GET /years/:year/results", show_all_reports)
+  router.with(assessment.whole_year, group => {
+    group.query("GET /years/:year/results", show_all_reports)
+  })
 }
 
 fn show_allowance(caller: ForPublisher, edit tx: Tx, year: Year) -> Allowance {
