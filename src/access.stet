@@ -19,7 +19,7 @@ pub Role is Json
 pub Role is Row
 
 pub type Admin = Staff<Text>
-pub type Judge = verbs.HasRole<Text, 1>  // Or an administrator.
+pub type Judge = verbs.HasRole<Text, 1>  // That's the rank of a judge, so it lets in an admin too.
 
 // The id of whoever has ADMIN_TOKEN, which has no account.
 const first_admin_id: Str = "admin"

@@ -9,16 +9,16 @@ import server/config
 import server/db { Db, Tx }
 import server/http
 import ./access { Role }
+import ./accounts
 import ./database
-import ./rulings
 import ./decisions
 import ./entries
+import ./imprints
+import ./publishers
 import ./results
+import ./rulings
 import ./shortlistings
 import ./years
-import ./imprints
-import ./accounts
-import ./publishers
 
 fn add_routes(edit router: http.Router<Text>) {
   publishers.add_routes(edit router)
@@ -26,8 +26,8 @@ fn add_routes(edit router: http.Router<Text>) {
   imprints.add_routes(edit router)
   years.add_routes(edit router)
   shortlistings.add_routes(edit router)
-  results.add_routes(edit router)
   entries.add_routes(edit router)
+  results.add_routes(edit router)
   decisions.add_routes(edit router)
   rulings.add_routes(edit router)
   router.health("/healthz", () => true)
@@ -54,8 +54,7 @@ fn main() {
   opened.migrate<database.Migrations>()
 
   // Up to four cores serve requests. They share what's created above, and the database's
-  // connections. Each has its own copy of anything that's created inside this call
-  // (`stet doc SERVICE.cores`).
+  // connections. Each has its own copy of anything that's created inside this call.
   cores.each(config.core_count(port), _ => {
     with Db = opened {
       http.serve(
