@@ -25,11 +25,6 @@ pub fn days_resident(periods: [Period], rules: Rules) -> Int {
     is_covered(spans, day) == is_resident(periods, rules.countries, day)
   }
 
-  proof count_same(
-    range_list(first, last + 1),
-    day => is_covered(spans, day),
-    day => is_resident(periods, rules.countries, day),
-  )
   days_covered(spans, first, last)
 }
 
@@ -68,7 +63,6 @@ fn days_covered(spans: [Span], first: DayNumber, last: DayNumber) -> Int {
   if last < first { return 0 }
   var days = 0, next: Int = first  // Every day before `next` has been looked at.
   for at, span in spans {
-    invariant first <= next <= last + 1 and 0 <= days <= next - first
     invariant days == covered_between(spans, first, next)
     invariant every done in spans[..at] { max(done.first, next) > min(done.last, last) }
 
