@@ -9,6 +9,9 @@ import ./wire { Name }
 
 // An edition that has no ISBN still counts toward first publication.
 pub data Edition { isbn: Isbn?, published_on: Date }
+  // A decision saves this date in a column, and Postgres has no year 0.
+  where published_on.year >= 1, "can't be published in the year 0"
+
 pub Edition is Json { is_saved = true }
 
 pub type Periods = List<Period> where it.size <= 200, "must have at most 200 periods"

@@ -456,6 +456,19 @@ test "nothing that's recorded later changes a decided year" {
   })
 }
 
+test "no date that an entry may have can block the decision" {
+  with_server(() => {
+    alder = closed_year()
+    for (date, status) in [("0001-01-01", 204), ("9999-12-31", 204), ("0000-01-01", 400)] {
+      year = 2000 + admin().get("/years").int_at("items.size")
+      open_year(year)
+      book = Book { title: date, imprint: 1, editions: "\{\"published_on\":\"{date}\"}" }
+      entered = admin().put(alder.path(year, "entries"), ranking([book]))
+      expect decide(year).status() == 204 and entered.status() == status
+    }
+  })
+}
+
 test "a correction that races two decisions is either in the results or refused" {
   with_server(() => {
     alder = closed_year()
