@@ -16,3 +16,18 @@
 5. Every entry is either on the judges' list or refused with its reasons.
 6. Once a year is decided, its results never change.
 7. A publisher never sees or changes another's entries, and judges see no rankings, residence or refusals.
+
+## Other rules
+- Every range of dates includes both ends. A period of residence with no end runs through the rules' whole range, even days still to come.
+- An imprint's first owner owns it on every day before its first sale. To record the sale of a whole publisher, record a sale of each imprint.
+- A shortlisting is recent if its year is one of the `lookback_years` before the prize's year. There's no cap on an allowance.
+- A book can be recorded as shortlisted only once, and then counts as eligible in that year, even one from before this service.
+- An entry has to be under an imprint that its publisher owns on the closing date. Entries don't move with a sale, so the buyer enters the book itself.
+- First publication is the earliest date of any edition in any entry of the book, this year or in a decided year, even a refused entry. A ruling replaces that, and of several rulings the earliest does.
+- A book that was only ever refused may be entered again.
+- Titles and names are compared without case, accents, spaces or punctuation, and with "&" as "and". A ten-digit ISBN equals its thirteen-digit form.
+- Of two entries of one book in the same list, the higher that meets the rules is taken.
+- Until a year is decided, a publisher's own results leave out other publishers' entries for that year, so the final ones can differ. They do use what decided years say of the same books.
+- Until then an administrator may also change the rules, including the closing date, and any publisher's list.
+- A sale, shortlisting or ruling that's recorded after a decision affects only undecided years. A publisher that's registered after it has no results for that year.
+- A list has at most 200 entries and 256 KiB, an entry 100 editions and 20 authors, and an author 200 periods. A name or title has at most 300 characters. The rules' counts of entries and years are at most 1,000.
