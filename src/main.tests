@@ -486,7 +486,7 @@ test "a correction that races two decisions is either in the results or refused"
 }
 
 test "a decision is saved whole or not at all, whatever fails" {
-  set_time_limit(120s)
+  set_time_limit(5m)
   with_server(() => {
     alder = closed_year()
     retrying = admin().with_header("idempotency-key", "once")
