@@ -167,9 +167,9 @@ test "rules that no book could meet are refused" {
 
 // ## Shortlistings and allowances
 
-fn shortlist(year: Int, imprint: Int, title: Str) -> Reply {
+fn shortlist(year: Int, imprint: Int, title: Str, author: Str = "Ann Lee") -> Reply {
   body = json.object().put("year", year).put("imprint_id", imprint).put("title", title)
-  admin().post("/shortlistings", body.put("author", "Ann Lee").finish())
+  admin().post("/shortlistings", body.put("author", author).finish())
 }
 
 test "a book's shortlisting is recorded once" {
@@ -231,14 +231,15 @@ data Book {
   title: Text,
   imprint: Int,
   editions: Text = `{"published_on":"2026-09-01"}`,
-  author: Text = "Ann Lee",
+  authors: List<Text> = ["Ann Lee"],
   residence: Text = `{"country":"GB","from":"2020-01-01"}`,
 }
 
 fn ranking(books: [Book]) -> Text {
   listed = books.map(book => {
+    authors = book.authors.map(name => "\{\"name\":\"{name}\",\"residence\":[{book.residence}]}")
     "\{\"title\":\"{book.title}\",\"imprint_id\":{book.imprint},\"editions\":[{book.editions}],"
-      + "\"authors\":[\{\"name\":\"{book.author}\",\"residence\":[{book.residence}]}]}"
+      + "\"authors\":[{authors.join(",")}]}"
   })
 
   "\{\"entries\":[{listed.join(",")}]}"
@@ -290,7 +291,7 @@ test "a malformed list is refused, and leaves the last one" {
       Book { ..copy salt, editions: "" },
       Book { ..copy salt, editions: `{"isbn":"9780804429574","published_on":"2026-09-01"}` },
       Book { ..copy salt, residence: `{"country":"GB","from":"2026-02-01","to":"2026-01-31"}` },
-      Book { ..copy salt, author: `a\u0000` },
+      Book { ..copy salt, authors: [`a\u0000`] },
     ] {
       expect alder.try_to_enter(2027, [wrong]).status() == 400
     }
@@ -524,7 +525,7 @@ test "a new edition isn't eligible again, even at another publisher that doesn't
       Book { title: "Brine", imprint, editions: hardback.replace("2026", "2027") },
       Book { title: "Dropped", imprint, editions: new },
       Book { title: "Classic", imprint, editions: new },
-      Book { title: "Salt", imprint, editions: new, author: "Bo Day" },
+      Book { title: "Salt", imprint, editions: new, authors: ["Bo Day"] },
     ])
     expect birch.outcomes(2028) == [
       "already_eligible published_too_early",
@@ -551,6 +552,48 @@ test "a book is followed through a change of title, in years whose windows overl
       alder.enter_by_admin(year, [Book { title, imprint: 1, editions }])
       expect decide(year).status() == 204
       expect alder.outcomes(year) == [if year == 2027 { "eligible" } else { "already_eligible" }]
+    }
+  })
+}
+
+test "a book is recognized by any one of its authors, or of its ISBNs" {
+  with_server(() => {
+    alder = closed_year()
+    authors: List<Text> = ["Ed One", "Flo Two", "Gil Three"]
+    duet = Book { title: "Duet", imprint: 1, authors, editions: "{paperback},{hardback}" }
+    alder.enter_by_admin(2027, [duet])
+    expect decide(2027).status() == 204 and eligible_titles(2027) == ["Duet"]
+
+    // One at a time, or each would be recognized through the others.
+    open_overlapping_year(2028)
+    for again in [
+      Book { title: "Duet", imprint: 1, authors: ["Ed One"] },
+      Book { title: "Duet", imprint: 1, authors: ["Hal Four", "Flo Two"] },
+      Book { title: "Duet", imprint: 1, authors: ["Gil Three"] },
+      Book { title: "Trio", imprint: 1, editions: hardback },
+      Book {
+        title: "Trio",
+        imprint: 1,
+        editions: "\{\"published_on\":\"2026-09-01\"},{paperback}",
+      },
+    ] {
+      alder.enter_by_admin(2028, [again])
+      expect alder.outcomes(2028) == ["already_eligible"]
+    }
+  })
+}
+
+test "a shortlisting rules its book out of every year but its own" {
+  with_server(() => {
+    alder = closed_year()
+    for (year, outcome) in [
+      (2026, "already_eligible"),
+      (2027, "eligible"),
+      (2028, "already_eligible"),
+    ] {
+      id = shortlist(year, 1, "Salt").int_at("id")
+      expect alder.outcomes(2027) == [outcome]
+      expect admin().delete("/shortlistings/{id}").status() == 204
     }
   })
 }
@@ -601,8 +644,8 @@ test "the database itself refuses a second eligibility, and a change to a decide
 
 // ## Rulings
 
-fn rule(title: Str, first_published: Str) -> Reply {
-  body = json.object().put("title", title).put("author", "Ann Lee")
+fn rule(title: Str, first_published: Str, author: Str = "Ann Lee") -> Reply {
+  body = json.object().put("title", title).put("author", author)
   admin().post("/rulings", body.put("first_published", first_published).finish())
 }
 
@@ -648,6 +691,23 @@ test "a ruling mends a date from a decided year, but doesn't make a book eligibl
   })
 }
 
+test "of several rulings on a book the earliest counts, whenever it was made" {
+  with_server(() => {
+    alder = closed_year()
+    authors: List<Text> = ["Ed One", "Flo Two", "Gil Three"]
+    alder.enter_by_admin(2027, [Book { title: "Duet", imprint: 1, authors }])
+    for (author, ruled, first_published) in [
+      ("Ed One", "2026-11-01", "2026-11-01"),
+      ("Flo Two", "2026-10-01", "2026-10-01"),
+      ("Gil Three", "2026-12-01", "2026-10-01"),
+    ] {
+      expect rule("Duet", ruled, author).status() == 201
+      results = alder.client.get(alder.path(2027, "results"))
+      expect results.text_at("entries.0.first_published") == first_published
+    }
+  })
+}
+
 // ## Who may do what
 
 // The admin's part of the set-up is shared by both customers.
@@ -668,7 +728,7 @@ fn set_up_publisher(name: Str) -> Customer {
   _ = shortlist(2026, imprint, "Shortlisted {number}")
   _ = rule("Ruled {number}", "2026-09-01")
 
-  books = [Book { title: "A book by {name}", imprint, author: name, editions: hardback }]
+  books = [Book { title: "A book by {name}", imprint, authors: [name], editions: hardback }]
   publisher.enter(2027, books)
   past = 2020 + number
   open_year(past)
