@@ -6,6 +6,7 @@
 - **Who has a book that two publishers enter?** Taken as the one that ranks it higher, and on a tie the one that was registered first. The other keeps that place for its next entry.
 - **Must every co-author be resident?** Taken as yes.
 - **Who verifies what publishers state?** Taken as the administrators, who review a year before they decide it. A false edition date in one publisher's entry counts against another's entry of the same book until they correct it, or rule on the date. A false ISBN that gets into a decided year joins two books for good: should there be a way to part them?
+- **What if an entry shows two recorded shortlistings to be one book?** Taken as a reason to hold up the decision, since counting them once would let a false entry cost a rival a place. If a decided year has wrongly joined two shortlisted books, the second has to be recorded under a changed title.
 - **When does the closing date end?** Taken as midnight UTC.
 
 ## Rules that must always hold
@@ -21,7 +22,8 @@
 - Every range of dates includes both ends. A period of residence with no end runs through the rules' whole range, even days still to come.
 - An imprint's first owner owns it on every day before its first sale. To record the sale of a whole publisher, record a sale of each imprint.
 - A shortlisting is recent if its year is one of the `lookback_years` before the prize's year. There's no cap on an allowance.
-- A book can be recorded as shortlisted only once, and then counts as eligible in that year, even one from before this service.
+- A book can be recorded as shortlisted only once, under any title or author that decided years' entries give it. It then counts as eligible in that year, even one from before this service.
+- Two records that nothing has yet joined both count in provisional results. But a year can't be decided (409, `shortlisted_twice`) while its entries or earlier ones join them, so an administrator has to remove one or correct the entry.
 - An entry has to be under an imprint that its publisher owns on the closing date. Entries don't move with a sale, so the buyer enters the book itself.
 - First publication is the earliest date of any edition in any entry of the book, this year or in a decided year, even a refused entry. A ruling replaces that, and of several rulings the earliest does.
 - A book that was only ever refused may be entered again.

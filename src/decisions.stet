@@ -13,6 +13,7 @@ import ./entries
 import ./history
 import ./publishers
 import ./rules { Year }
+import ./shortlistings
 import ./years
 
 pub fn add_routes(edit router: http.Router<Text>) {
@@ -56,6 +57,7 @@ fn decide(admin: Admin, edit tx: Tx, year: Year) {
   _ = tx.insert_all(access.edit_eligible_books(admin), eligible)
 
   history.record(edit tx, admin, year, assessed.verdicts)
+  shortlistings.check_each_book_once(edit tx)  // This has to see what was just recorded.
   tx.must_change("update {access.edit_years(admin)} set is_decided = true where year = {year}")
 }
 

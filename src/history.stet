@@ -24,23 +24,43 @@ pub fn record(edit tx: Tx, admin: Admin, year: Year, verdicts: [Verdict]) {
   _ = tx.insert_all(access.edit_entry_marks(admin), rows)
 }
 
-data Shortlisted is Row { mark: Mark, year: Year }
+data Shortlisted is Row { id: Int, mark: Mark, year: Year }
+
+// A shortlisted book was eligible, even if that was before this service was used.
+fn Shortlisted.mention(self) -> Mention { Mention { marks: [@mark], fact: :eligible_in(@year) } }
+
 data Ruled is Row { mark: Mark, first_published: Date }
 data PastEntry is Row { marks: List<Mark>, published_on: Date, eligible_in: Year? }
 
 // Returns all that other years and rulings say of these submissions' books.
 pub fn load(edit tx: Tx, year: Year, submissions: [Submission]) -> List<Mention> {
-  // A shortlisted book was eligible, even if that was before this service was used.
-  var mentions = tx.all<Shortlisted>(
-    "select mark, year from {access.shortlistings()} where year <> {year}"
-  ).map(row => Mention { marks: [row.mark], fact: :eligible_in(row.year) })
+  var mentions = tx.all<Shortlisted>("select * from {access.shortlistings()} where year <> {year}")
+    .map(row => row.mention())
 
   for ruled in tx.all<Ruled>("select mark, first_published from {access.rulings()}") {
     fact = Fact.ruled_first_published(ruled.first_published)
     mentions.push(Mention { marks: [ruled.mark], fact })
   }
 
-  for past in linked_entries(edit tx, submissions.flat_map(one => one.entry.marks())) {
+  mentions + past_mentions(edit tx, submissions.flat_map(one => one.entry.marks()))
+}
+
+// Returns the shortlistings' ids for each book that has more than one. Their marks differ, so it's
+// the decided years' entries that show them to be one book.
+pub fn repeated_shortlistings(edit tx: Tx) -> List<List<Int>> {
+  recorded = tx.all<Shortlisted>("select * from {access.shortlistings()} order by id")
+  links = past_mentions(edit tx, recorded.map(row => row.mark))
+  found = books.identify(recorded.map(row => row.mention()) + links)
+
+  var by_book = Map<Size, List<Int>>()
+  for at, row in recorded { by_book.get_or_insert(found[at].number, []).push(row.id) }
+  by_book.values().filter(ids => ids.size > 1)
+}
+
+// Returns what decided years' entries say of the books that have these marks.
+fn past_mentions(edit tx: Tx, wanted: [Mark]) -> List<Mention> {
+  var mentions = List<Mention>()
+  for past in linked_entries(edit tx, wanted) {
     mentions.push(Mention { marks: past.marks, fact: :published(past.published_on) })
     if past.eligible_in is some(earlier) {
       mentions.push(Mention { marks: past.marks, fact: :eligible_in(earlier) })

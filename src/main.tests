@@ -642,6 +642,78 @@ test "the database itself refuses a second eligibility, and a change to a decide
   })
 }
 
+// ## A book that's shortlisted under two names
+
+fn duet() -> Book {
+  Book { title: "Duet", imprint: 1, authors: ["Ed One", "Flo Two"], editions: hardback }
+}
+
+test "a book isn't shortlisted again under another of its authors or titles" {
+  with_server(() => {
+    alder = closed_year()
+    alder.enter_by_admin(2027, [duet(), Book { title: "Duo", imprint: 1, editions: hardback }])
+    expect decide(2027).status() == 204
+    open_year(2028)
+
+    expect shortlist(2027, 1, "Duet", "Ed One").status() == 201
+    expect shortlist(2027, 1, "Duet", "Flo Two").text_at("code") == "already_shortlisted"
+    expect shortlist(2026, 1, "Duo").text_at("code") == "already_shortlisted"
+    expect alder.allowance(2028) == 2
+
+    // These are other books.
+    expect shortlist(2027, 1, "Duet").status() == 201
+    expect shortlist(2027, 1, "Solo", "Flo Two").status() == 201
+    expect alder.allowance(2028) == 4
+  })
+}
+
+test "two records of one book that are sent at once aren't both taken" {
+  with_server(() => {
+    alder = closed_year()
+    alder.enter_by_admin(2027, [duet()])
+    expect decide(2027).status() == 204
+    statuses = simulate(only: [], () => {
+      tasks.map_index(2, at => shortlist(2027, 1, "Duet", duet().authors[at]).status())
+    })
+
+    expect statuses.sorted() == [201, 409]
+  })
+}
+
+test "a year isn't decided while its entries show two shortlistings to be of one book" {
+  with_server(() => {
+    alder = closed_year()
+    for author in duet().authors { expect shortlist(2026, 1, "Duet", author).status() == 201 }
+    alder.enter_by_admin(2027, [duet()])
+    refusal = decide(2027)
+    expect refusal.text_at("code") == "shortlisted_twice" and refusal.contains("1 and 2")
+
+    // Either the second record is a repeat, or the entry is false and there are two books.
+    is_repeat = each(true, false)
+    if is_repeat {
+      expect admin().delete("/shortlistings/2").status() == 204
+    } else {
+      alder.enter_by_admin(2027, [Book { ..duet(), authors: ["Ed One"] }])
+    }
+
+    expect decide(2027).status() == 204
+    expect alder.allowance(2027) == if is_repeat { 2 } else { 3 }
+  })
+}
+
+test "a second record that races the decision which would expose it is refused, or stops it" {
+  with_server(() => {
+    alder = closed_year()
+    alder.enter_by_admin(2027, [duet()])
+    expect shortlist(2027, 1, "Duet", "Ed One").status() == 201
+    statuses = simulate(only: [], () => tasks.map_index(2, at => {
+      if at == 0 { decide(2027).status() } else { shortlist(2027, 1, "Duet", "Flo Two").status() }
+    }))
+
+    expect statuses == [204, 409] or statuses == [409, 201]
+  })
+}
+
 // ## Rulings
 
 fn rule(title: Str, first_published: Str, author: Str = "Ann Lee") -> Reply {

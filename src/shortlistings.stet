@@ -7,6 +7,7 @@ import server/http { Created, SignedIn }
 import server/verbs { Verbs }
 import ./access { Admin }
 import ./allowance { Shortlisting }
+import ./history
 import ./imprints
 import ./marks
 import ./rules { Year }
@@ -30,7 +31,29 @@ fn add_shortlisting(admin: Admin, edit tx: Tx, new: NewShortlisting) -> Created<
     values ({new.year}, {new.imprint_id}, {new.title}, {new.author}, {mark})
     on conflict (mark) do nothing returning id
     """)
-  Created(added else fail error.conflict("That book is recorded.", code: "already_shortlisted"))
+    else fail already_shortlisted()
+
+  // The index only knows one title and one author, and the book may have others.
+  if history.repeated_shortlistings(edit tx).any(ids => ids.has(added.id)) {
+    fail already_shortlisted()
+  }
+
+  Created(added)
+}
+
+fn already_shortlisted() -> error.Error {
+  error.conflict("That book is recorded.", code: "already_shortlisted")
+}
+
+// A year's entries can show that two records are of one book. Only an administrator can tell
+// whether a record is repeated or an entry is false, so this doesn't choose between them.
+pub fn check_each_book_once(edit tx: Tx) {
+  if history.repeated_shortlistings(edit tx) is [[first, second, ..], ..] {
+    fail error.conflict(
+      "Entries show shortlistings {first} and {second} as one book. Remove one, or mend the entry.",
+      code: "shortlisted_twice",
+    )
+  }
 }
 
 data ShortlistingRow is Json, Row {
