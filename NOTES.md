@@ -15,7 +15,7 @@
 3. A day of residence counts once, however many periods cover it.
 4. No publisher has more eligible entries than its allowance, and the excess is dropped from the bottom of its ranking.
 5. Every entry is either on the judges' list or refused with its reasons.
-6. Once a year is decided, its results never change.
+6. Once a year is decided, its rules, entries and results never change, and nor does what later years remember of its entries.
 7. A publisher never sees or changes another's entries, and judges see no rankings, residence or refusals.
 
 ## Other rules

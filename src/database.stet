@@ -137,5 +137,59 @@ pub Migrations is db.Schema {
           mark text not null unique)
         """,
     ),
+    db_rules.on_delete("decided_year_is_kept", "prize_year", "not old.is_decided"),
+    db_rules.on_update("entry_mark_is_final", "entry_mark", "false"),
+    db_rules.on_delete("entry_mark_is_kept", "entry_mark", "false"),
+
+    // db_rules only looks at the commit, when the rows of a decision can't be told from ones that
+    // were added later. These triggers look after each statement, and a decision sets is_decided
+    // last. The lock keeps a write that passed from committing after the decision.
+    db.step(
+      "decided_year_is_closed",
+      """
+        create function check_year_undecided() returns trigger language plpgsql as $$
+        declare
+          years integer[];
+        begin
+          if tg_table_name = 'entry_mark' then
+            years = array(select distinct year from entry where id in (select entry_id from changed));
+          else
+            years = array(select distinct year from changed);
+          end if;
+          if (select bool_or(is_decided)
+              from (select is_decided from prize_year where year = any(years) for share) locked) then
+            raise check_violation using
+              message = 'that year has been decided', constraint = 'decided_year_is_closed';
+          end if;
+          return null;
+        end $$;
+        create trigger no_late_insert after insert on report
+          referencing new table as changed execute function check_year_undecided();
+        create trigger no_late_insert after insert on eligible_book
+          referencing new table as changed execute function check_year_undecided();
+        create trigger no_late_insert after insert on entry_mark
+          referencing new table as changed execute function check_year_undecided();
+        create trigger no_late_insert after insert on entry
+          referencing new table as changed execute function check_year_undecided();
+        create trigger no_late_update after update on entry
+          referencing old table as changed execute function check_year_undecided();
+        create trigger no_late_move after update on entry
+          referencing new table as changed execute function check_year_undecided();
+        create trigger no_late_delete after delete on entry
+          referencing old table as changed execute function check_year_undecided()
+        """,
+    ),
+
+    // Nor can a report or an eligible book be added early, so only the decision itself adds any.
+    db_rules.on_insert(
+      "report_needs_decision",
+      "report",
+      "(select is_decided from prize_year where year = new.year)",
+    ),
+    db_rules.on_insert(
+      "eligible_book_needs_decision",
+      "eligible_book",
+      "(select is_decided from prize_year where year = new.year)",
+    ),
   ]
 }

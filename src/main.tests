@@ -621,24 +621,85 @@ test "two years that are decided at once don't both take a book" {
   })
 }
 
-test "the database itself refuses a second eligibility, and a change to a decided year" {
-  with_server(() => {
-    alder = closed_year()
-    open_overlapping_year(2028)
-    alder.enter_by_admin(2028, [Book { title: "Salt", imprint: 1 }])
-    expect decide(2027).status() == 204 and decide(2028).status() == 204
-    statements: List<sql.Statement> = [
-      "update entry_mark set eligible_in = 2028 where eligible_in is null",
-      "update prize_year set is_decided = false",
-      "update report set report = '1'",
-      "delete from report",
-      "update eligible_book set title = 'Stone'",
-      "delete from eligible_book",
-    ]
-    with db.Pool = db.new_pool(), Db = test_db.of_scene() {
-      db.transaction(tx => tx.execute("update publisher set name = 'Allowed'"))
-      for statement in statements { expect db.transaction(tx => tx.execute(statement)) fails _ }
+// ## What the database itself refuses
+
+// Sends the statements in one transaction, as another program might. Returns why it was refused.
+fn refusal_of(statements: [sql.Statement]) -> Text? {
+  with db.Pool = db.new_pool(), Db = test_db.of_scene() {
+    db.transaction(tx => for statement in statements { tx.execute(statement) }) catch e {
+      return "{e.detail()}"
     }
+  }
+
+  none
+}
+
+// 2027 is decided. Its entry 2, Salt, is eligible, and its entry 3 is refused. 2028 is undecided,
+// and has Salt as entry 4. 2020 was decided before there were any publishers, and Birch is new.
+fn one_year_decided() {
+  open_year(2020)
+  expect decide(2020).status() == 204
+  alder = closed_year()
+  salt = Book { title: "Salt", imprint: 1 }
+  alder.enter_by_admin(2027, [salt, Book { title: "Stone", imprint: 1 }])
+  open_overlapping_year(2028)
+  alder.enter_by_admin(2028, [salt])
+  expect decide(2027).status() == 204
+  _ = add_publisher("Birch")
+}
+
+test "the database itself refuses to add to, change or delete anything of a decided year" {
+  with_server(() => {
+    one_year_decided()
+    closed: Str = "decided_year_is_closed"
+    refused: List<(sql.Statement, Str)> = [
+      ("update prize_year set is_decided = false", "decided_year_is_final"),
+      ("delete from prize_year where year = 2020", "decided_year_is_kept"),
+
+      ("insert into report select year, 2, report from report", closed),
+      ("insert into report select 2028, 1, report from report", "report_needs_decision"),
+      ("update report set report = '1'", "report_is_final"),
+      ("delete from report", "report_is_kept"),
+
+      ("insert into eligible_book values (3, 2027, '', '\{}', '', '\{}', '2026-09-01')", closed),
+      (
+        "insert into eligible_book values (4, 2028, '', '\{}', '', '\{}', '2026-09-01')",
+        "eligible_book_needs_decision",
+      ),
+      ("update eligible_book set title = 'Stone'", "eligible_book_is_final"),
+      ("delete from eligible_book", "eligible_book_is_kept"),
+
+      ("insert into entry values (9, 2027, 2, 1, 'Snow', 1, '[]', '[]')", closed),
+      ("update entry set title = 'Snow' where id = 3", closed),
+      ("update entry set year = 2028 where id = 3", closed),
+      ("update entry set year = 2027, rank = 3 where id = 4", closed),
+      ("delete from entry_mark where entry_id = 3", "entry_mark_is_kept"),
+
+      ("insert into entry_mark values ('another', 3, '2026-09-01', null)", closed),
+      ("update entry_mark set eligible_in = null", "entry_mark_is_final"),
+      ("update entry_mark set published_on = '1999-01-01'", "entry_mark_is_final"),
+    ]
+    for (statement, rule) in refused { expect refusal_of([statement])?.contains(rule) == true }
+
+    // With its marks gone, no foreign key would hold the entry.
+    expect refusal_of([
+      "delete from entry_mark where entry_id = 3",
+      "delete from entry where id = 3",
+    ])?.contains(closed) == true
+    expect refusal_of(["update entry set title = 'Allowed' where id = 4"]) is none
+  })
+}
+
+test "the database itself refuses a decision that makes a book eligible again" {
+  with_server(() => {
+    one_year_decided()
+    copy_marks: sql.Statement =
+      "insert into entry_mark select mark, 4, published_on, null from entry_mark where entry_id = 2"
+    make_eligible: sql.Statement =
+      "insert into entry_mark select mark, 4, published_on, 2028 from entry_mark where entry_id = 2"
+    close: sql.Statement = "update prize_year set is_decided = true where year = 2028"
+    expect refusal_of([make_eligible, close])?.contains("eligible_once") == true
+    expect refusal_of([copy_marks, close]) is none
   })
 }
 
