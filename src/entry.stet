@@ -26,8 +26,34 @@ pub data Entry is Json { title: Name, imprint_id: Int, editions: Editions, autho
 
 // Each mark is listed once.
 pub fn Entry.marks(self) -> List<Mark> {
-  var found = Set.of(marks.of_authors(@title, @authors.map(author => author.name[..])))
-  for edition in @editions {
+  // It has one for its title with each author, one for each ISBN, and no other.
+  claim every author in @authors { result.has(marks.of_title(@title, author.name)) }
+  claim every edition in @editions {
+    if edition.isbn is some(number) { result.has(marks.of_isbn(number)) }
+  }
+
+  claim every mark in result {
+    (any author in @authors { mark == marks.of_title(@title, author.name) })
+      or any edition in @editions {
+        edition.isbn is some(number) and mark == marks.of_isbn(number)
+      }
+  }
+
+  by_author = marks.of_authors(@title, @authors.map(author => author.name[..]))
+  prove every at, author in @authors { by_author[at] == marks.of_title(@title, author.name) }
+
+  var found = Set.of(by_author)
+  for at, edition in @editions {
+    invariant every author in @authors { found.has(marks.of_title(@title, author.name)) }
+    invariant every done in @editions[..at] {
+      if done.isbn is some(number) { found.has(marks.of_isbn(number)) }
+    }
+
+    invariant every mark in found {
+      (any author in @authors { mark == marks.of_title(@title, author.name) })
+        or any other in @editions { other.isbn is some(number) and mark == marks.of_isbn(number) }
+    }
+
     if edition.isbn is some(number) { found.add(marks.of_isbn(number)) }
   }
 
@@ -35,6 +61,9 @@ pub fn Entry.marks(self) -> List<Mark> {
 }
 
 pub fn Entry.earliest_edition(self) -> Date {
+  claim every edition in @editions { result <= edition.published_on }
+  claim any edition in @editions { result == edition.published_on }
+
   @editions.map(edition => edition.published_on).min() else panic("an entry has an edition")
 }
 

@@ -9,13 +9,18 @@ pub type Mark = Text
 
 pub fn of_isbn(number: Isbn) -> Mark { "isbn:{number}" }
 
-pub fn of_title(title: Str, author: Str) -> Mark { of_authors(title, [author])[0] }
+pub fn of_title(title: Str, author: Str) -> Mark { of_hashes(hash(title), hash(author)) }
 
 // Returns one for each author.
 pub fn of_authors(title: Str, authors: [Str]) -> List<Mark> {
+  claim result.size == authors.size
+  claim every at, author in authors { result[at] == of_title(title, author) }
+
   title_hash = hash(title)
-  authors.map(author => "title:{title_hash}:{hash(author)}")
+  authors.map(author => of_hashes(title_hash, hash(author)))
 }
+
+fn of_hashes(title: Str, author: Str) -> Mark { "title:{title}:{author}" }
 
 // A long title wouldn't fit in an index.
 fn hash(name: Str) -> Text { codec.hex(sha256.sha256(plain(name))[..16]) }
@@ -47,6 +52,13 @@ test "a title's mark ignores how it was typed" {
   )
   author = each("E.J. Brontë", "e j bronte", "E. J.\u{a0}Bronte\u{308}")
   expect of_title(title, author) == of_title("Salt and the Sea's Edge", "E. J. Bronte")
+}
+
+// If this changed, no book from a decided year would be recognized again.
+test "marks keep the form in which they're stored" {
+  expect of_title("Salt & the Sea’s Edge", "E. J. Brontë")
+    == "title:53fe1cf16de486b2c4758ada3b48fa58:6acc2ae02024c7baa88cb68e03d0fc83"
+  expect of_isbn(Isbn.read("0-8044-2957-X") else panic("it's valid")) == "isbn:9780804429573"
 }
 
 test "other titles and other authors have other marks" {
