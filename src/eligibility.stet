@@ -19,6 +19,7 @@ pub data Context {
 
 pub data Verdict {
   submission: Submission,
+  book: Book,
   imprint_name: Text,
   first_published: Date,
   refusals: List<Refusal>,
@@ -29,35 +30,98 @@ pub fn Verdict.is_eligible(self) -> Bool { @refusals.is_empty() }
 // Returns the verdicts with every publisher's first choice first, then the second choices, and so
 // on. So a book that two publishers enter goes to the one that ranks it higher.
 pub fn decide(take submissions: List<Submission>, context: Context) -> List<Verdict> {
-  submissions.sort_by(one => (one.rank, one.publisher_id))
-  found = books.identify(submissions.map(one => one.entry.mention()) + context.history)
+  // Each entry gets exactly one verdict.
+  claim is_permutation(result.map(verdict => verdict.submission), old submissions)
+  claim is_in_rank_order(result)
 
-  var verdicts = List<Verdict>(), candidates = List<Candidate>()
-  for at, submission in take submissions {
-    verdict = check_alone(submission, found[at], context)
-    candidates.push(Candidate {
-      publisher_id: verdict.submission.publisher_id,
-      book: found[at].number,
-      meets_rules: verdict.refusals.is_empty(),
-    })
+  // Its book is the one that all the entries and the history make out, and it passes its own checks
+  // exactly when that book meets the year's rules.
+  claim result.map(verdict => verdict.book)
+    == find_books(result.map(verdict => verdict.submission), context.history)[..result.size]
+  claim every verdict in result { verdict.is_checked(context) }
 
-    verdicts.push(verdict)
+  // One that does is only refused if an entry ahead of it has its book, or the allowance is full.
+  claim is_refused_for_cause(result, context.allowances)
+  claim keeps_allowances(result, context.allowances)
+  claim drops_from_the_bottom(result)
+
+  // No two eligible entries are one book, or have an ISBN, or a title and an author, in common.
+  claim has_no_book_twice(result)
+  claim every j, later in result {
+    every i in 0..j {
+      if result[i].is_eligible() and later.is_eligible() {
+        not books.share_a_mark(result[i].submission.entry.marks(), later.submission.entry.marks())
+      }
+    }
   }
 
-  for at, selected in selection.select(candidates, context.allowances) {
-    allowance = context.allowances.get(selected.candidate.publisher_id)
-      else panic("each publisher has an allowance")
-    match selected.outcome {
-      :eligible | :broke_rules => {}
-      :duplicate => verdicts[at].refusals.push(:duplicate)
-      :excess => verdicts[at].refusals.push(:over_allowance(allowance))
+  // Nor has one any of those in common with a book that the history says was eligible.
+  claim every verdict in result {
+    every past in context.history {
+      if verdict.is_eligible() and past.fact is :eligible_in(_) {
+        not books.share_a_mark(verdict.submission.entry.marks(), past.marks)
+      }
     }
+  }
+
+  submissions.sort_by(one => (one.rank, one.publisher_id))
+  found = find_books(submissions, context.history)
+
+  var verdicts = List<Verdict>()
+  spec sorted = submissions
+  for at, submission in take submissions {
+    invariant verdicts.size == at
+    invariant every i, verdict in verdicts {
+      verdict.submission == sorted[i]
+        and verdict.book == found[i]
+        and verdict.is_checked(context)
+        and verdict.passes_own_checks() == verdict.is_eligible()
+    }
+
+    verdicts.push(check_alone(submission, found[at], context))
+  }
+
+  fill_allowances(edit verdicts, context.allowances)
+  prove every at, verdict in verdicts {
+    verdict.submission == sorted[at] and verdict.book == found[at]
+  }
+
+  prove verdicts.map(verdict => verdict.submission) == sorted
+  prove every verdict in verdicts { verdict.is_checked(context) }
+  prove every verdict in verdicts {
+    if verdict.is_eligible() { verdict.book.eligible_in is none }
   }
 
   verdicts
 }
 
+// Returns each submission's book, and then those of the history.
+fn find_books(submissions: [Submission], history: [Mention]) -> List<Book> {
+  claim result == books.identify(submissions.map(one => one.entry.mention()) + history)
+  claim result.size == submissions.size + history.size
+  claim every i, one in submissions {
+    every j, other in submissions {
+      if books.share_a_mark(one.entry.marks(), other.entry.marks()) { result[i] == result[j] }
+    }
+  }
+
+  claim every at, one in submissions {
+    every past in history {
+      if books.share_a_mark(one.entry.marks(), past.marks) { result[at].takes_in(past.fact) }
+    }
+  }
+
+  mentions = submissions.map(one => one.entry.mention()) + history
+  prove every at, one in submissions { mentions[at].marks == one.entry.marks() }
+  prove every at, past in history { mentions[submissions.size + at] == past }
+  books.identify(mentions)
+}
+
 fn check_alone(take submission: Submission, book: Book, context: Context) -> Verdict {
+  claim result.submission == old submission and result.book == book
+  claim result.is_checked(context)
+  claim result.passes_own_checks() == result.is_eligible()
+
   imprint =
     context.imprints.get(submission.entry.imprint_id) else panic("an entry's imprint exists")
   first_published = book.first_published() else panic("an entry has an edition")
@@ -69,5 +133,159 @@ fn check_alone(take submission: Submission, book: Book, context: Context) -> Ver
   }
 
   broken = refusals.broken_rules(findings, submission.entry.authors, context.rules)
-  Verdict { submission, imprint_name: imprint.name, first_published, refusals: broken }
+  Verdict { submission, book, imprint_name: imprint.name, first_published, refusals: broken }
+}
+
+// Refuses the entries that pass their own checks, but whose book or allowance is taken.
+fn fill_allowances(edit verdicts: List<Verdict>, allowances: Map<Int, Size>) {
+  proved require every verdict in verdicts { verdict.passes_own_checks() == verdict.is_eligible() }
+  claim verdicts.size == (old verdicts).size
+  claim every at, verdict in verdicts {
+    verdict.submission == (old verdicts)[at].submission
+      and verdict.book == (old verdicts)[at].book
+      and verdict.first_published == (old verdicts)[at].first_published
+      and if (old verdicts)[at].is_eligible() {
+        verdict.passes_own_checks()
+      } else {
+        verdict.refusals == (old verdicts)[at].refusals
+      }
+  }
+
+  claim is_refused_for_cause(verdicts, allowances)
+  claim keeps_allowances(verdicts, allowances)
+  claim drops_from_the_bottom(verdicts)
+  claim has_no_book_twice(verdicts)
+
+  candidates = verdicts.map(verdict => Candidate {
+    publisher_id: verdict.submission.publisher_id,
+    book: verdict.book.number,
+    meets_rules: verdict.refusals.is_empty(),
+  })
+
+  selected = selection.select(candidates, allowances)
+  for at, one in selected {
+    invariant verdicts.size == selected.size
+    invariant every i, verdict in verdicts {
+      verdict.submission == (old verdicts)[i].submission
+        and verdict.book == (old verdicts)[i].book
+        and verdict.first_published == (old verdicts)[i].first_published
+        and if i < at and selected[i].outcome is :duplicate {
+          verdict.refusals is [:duplicate]
+        } else if i < at and selected[i].outcome is :excess {
+          verdict.refusals is [:over_allowance(allowance)]
+            and allowances.get(verdict.submission.publisher_id) is some(n)
+            and n == allowance
+        } else {
+          verdict.refusals == (old verdicts)[i].refusals
+        }
+    }
+
+    allowance =
+      allowances.get(one.candidate.publisher_id) else panic("each publisher has an allowance")
+    match one.outcome {
+      :eligible | :broke_rules => {}
+      :duplicate => verdicts[at].refusals.push(:duplicate)
+      :excess => verdicts[at].refusals.push(:over_allowance(allowance))
+    }
+  }
+
+  prove every at, verdict in verdicts {
+    verdict.is_eligible() == (selected[at].outcome is :eligible)
+      and (verdict.refusals is [:duplicate]) == (selected[at].outcome is :duplicate)
+      and (verdict.refusals is [:over_allowance(_)]) == (selected[at].outcome is :excess)
+      and verdict.submission.publisher_id == selected[at].candidate.publisher_id
+      and verdict.book.number == selected[at].candidate.book
+  }
+
+  prove every id: Int {
+    places_used(verdicts, id) == selection.places_used(selected, id)
+  } by {
+    same_places(verdicts, selected, id)
+  }
+}
+
+proof fn same_places(verdicts: [Verdict], selected: [selection.Selected], id: Int) {
+  require verdicts.size == selected.size
+  require every at, verdict in verdicts {
+    verdict.is_eligible() == (selected[at].outcome is :eligible)
+      and verdict.submission.publisher_id == selected[at].candidate.publisher_id
+  }
+
+  claim places_used(verdicts, id) == selection.places_used(selected, id)
+
+  if verdicts.size > 0 {
+    same_places(verdicts[..verdicts.size - 1], selected[..selected.size - 1], id)
+  }
+}
+
+// ## What the claims mean
+
+spec fn Verdict.passes_own_checks(self) -> Bool {
+  @refusals is [] | [:duplicate] | [:over_allowance(_)]
+}
+
+spec fn Verdict.is_checked(self, context: Context) -> Bool {
+  imprint = context.imprints.get(@submission.entry.imprint_id) else return false
+  findings = Findings {
+    publisher_id: @submission.publisher_id,
+    owner_id: imprint.owner_on(context.rules.closes_on),
+    first_published: @first_published,
+    eligible_in: @book.eligible_in,
+  }
+
+  broken = refusals.broken_rules(findings, @submission.entry.authors, context.rules)
+  @book.first_published() == @first_published
+    and if broken.is_empty() { @passes_own_checks() } else { @refusals == broken }
+}
+
+pub spec fn is_in_rank_order(verdicts: [Verdict]) -> Bool {
+  every j, later in verdicts {
+    every i in 0..j {
+      (verdicts[i].submission.rank, verdicts[i].submission.publisher_id)
+        <= (later.submission.rank, later.submission.publisher_id)
+    }
+  }
+}
+
+pub spec fn places_used(verdicts: [Verdict], publisher_id: Int) -> Int {
+  verdicts.count(one => one.is_eligible() and one.submission.publisher_id == publisher_id)
+}
+
+pub spec fn keeps_allowances(verdicts: [Verdict], allowances: Map<Int, Size>) -> Bool {
+  every publisher_id, allowance in allowances { places_used(verdicts, publisher_id) <= allowance }
+}
+
+pub spec fn is_refused_for_cause(verdicts: [Verdict], allowances: Map<Int, Size>) -> Bool {
+  every at, verdict in verdicts {
+    match verdict.refusals {
+      [:duplicate] => any ahead in verdicts[..at] {
+        ahead.is_eligible() and ahead.book.number == verdict.book.number
+      }
+      [:over_allowance(allowance)] => allowances.get(verdict.submission.publisher_id) is some(own)
+        and allowance == own
+        and places_used(verdicts, verdict.submission.publisher_id) == own
+      else => true
+    }
+  }
+}
+
+// No entry is dropped as excess while a later one of the same publisher's is taken.
+pub spec fn drops_from_the_bottom(verdicts: [Verdict]) -> Bool {
+  every j, later in verdicts {
+    every i in 0..j {
+      if verdicts[i].refusals is [:over_allowance(_)] and later.is_eligible() {
+        verdicts[i].submission.publisher_id != later.submission.publisher_id
+      }
+    }
+  }
+}
+
+pub spec fn has_no_book_twice(verdicts: [Verdict]) -> Bool {
+  every j, later in verdicts {
+    every i in 0..j {
+      if verdicts[i].is_eligible() and later.is_eligible() {
+        verdicts[i].book.number != later.book.number
+      }
+    }
+  }
 }

@@ -68,5 +68,7 @@ pub fn Entry.earliest_edition(self) -> Date {
 }
 
 pub fn Entry.mention(self) -> Mention {
+  claim result.marks == @marks() and result.fact == :published(@earliest_edition())
+
   Mention { marks: @marks(), fact: :published(@earliest_edition()) }
 }

@@ -34,6 +34,22 @@ pub fn broken_rules(found: Findings, authors: [Author], rules: Rules) -> List<Re
         residence.days_resident(author.residence, rules) >= rules.min_resident_days
       })
 
+  // Each reason is true, and says nothing but what's in `found` and this entry's own authors.
+  claim every refusal in result {
+    match refusal {
+      :imprint_not_owned => found.owner_id != found.publisher_id
+      :already_eligible(year) => found.eligible_in == year
+      :published_too_early(first) =>
+        first == found.first_published and first.day_number() < rules.published_from.day_number()
+      :published_too_late(first) =>
+        first == found.first_published and first.day_number() > rules.published_to.day_number()
+      :not_resident(name, days) => days < rules.min_resident_days and any author in authors {
+        author.name == name and days == residence.days_resident(author.residence, rules)
+      }
+      :duplicate | :over_allowance(_) => false
+    }
+  }
+
   var broken = List<Refusal>()
   if found.owner_id != found.publisher_id { broken.push(:imprint_not_owned) }
   if found.eligible_in is some(year) { broken.push(:already_eligible(year)) }

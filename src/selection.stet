@@ -26,6 +26,9 @@ pub fn select(candidates: [Candidate], allowances: Map<Int, Size>) -> List<Selec
 
   // An entry is never dropped in favor of one that its publisher ranked lower.
   claim drops_from_the_bottom(result)
+  claim every one in result {
+    if one.outcome is :excess { is_full(result, one.candidate.publisher_id, allowances) }
+  }
 
   var selected = List<Selected>(), books = Set<Size>(), used = Map<Int, Int>()
   for at, candidate in candidates {
@@ -77,7 +80,7 @@ spec fn is_taken(selected: [Selected], book: Int) -> Bool {
   any one in selected { one.outcome is :eligible and one.candidate.book == book }
 }
 
-spec fn places_used(selected: [Selected], publisher_id: Int) -> Int {
+pub spec fn places_used(selected: [Selected], publisher_id: Int) -> Int {
   selected.count(one => one.outcome is :eligible and one.candidate.publisher_id == publisher_id)
 }
 
