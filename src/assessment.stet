@@ -8,13 +8,23 @@ import ./eligibility { Context, Submission, Verdict }
 import ./history
 import ./imprints
 import ./refusals { Reason }
+import ./rules { Rules }
 import ./shortlistings
 import ./years { PrizeYear }
 
 // The limits of an administrator's route that assesses all of a year's entries at once.
 pub const whole_year = http.Options { cpu: 30s, memory: 4 << 30, time_limit: 5m }
 
-pub data Assessment { allowances: Map<Int, Allowance>, verdicts: List<Verdict> }
+pub type Assessment {
+  pub readonly allowances: Map<Int, Allowance>,  // By publisher.
+  pub readonly verdicts: List<Verdict>,
+}
+  claim eligibility.is_in_rank_order(@verdicts)
+  claim eligibility.drops_from_the_bottom(@verdicts)
+  claim eligibility.has_no_book_twice(@verdicts)
+  claim every publisher_id, allowed in @allowances {
+    eligibility.places_used(@verdicts, publisher_id) <= allowed.total
+  }
 
 // `publisher_ids` has to include every submission's publisher.
 pub fn assess(
@@ -23,6 +33,37 @@ pub fn assess(
   publisher_ids: [Int],
   take submissions: List<Submission>,
 ) -> Assessment {
+  // Each publisher's allowance is the one that the register gives it.
+  claim if succeeds {
+    any shortlistings.load(_) returned shortlisted {
+      every id in publisher_ids {
+        result.allowances.get(id) == allowance.calculate(id, prize.year, prize.rules, shortlisted)
+      }
+    }
+  }
+
+  // Each entry has one verdict.
+  claim if succeeds {
+    is_permutation(result.verdicts.map(verdict => verdict.submission), old submissions)
+  }
+
+  // The verdicts are those of `decide`, given this year's rules, these allowances and the history.
+  claim if succeeds {
+    any eligibility.decide(_, context) returned verdicts {
+      result.verdicts == verdicts
+        and context.rules == prize.rules
+        and every id, allowed in result.allowances {
+          context.allowances.get(id) is some(total) and total == allowed.total
+        }
+    }
+  }
+
+  claim before eligibility.decide(entered, context) {
+    any history.load(_, year, wanted) returned past {
+      year == prize.year and wanted == entered and context.history == past
+    }
+  }
+
   shortlisted = shortlistings.load(edit tx)
   allowances = Map.of(publisher_ids, id => {
     (id, allowance.calculate(id, prize.year, prize.rules, shortlisted))
@@ -57,21 +98,69 @@ pub Report is Json { is_saved = true }
 
 // Returns one for each publisher that was assessed, with its entries in order of rank.
 pub fn Assessment.reports(self, prize: PrizeYear, is_final: Bool) -> List<Report> {
+  claim result.map(report => report.publisher_id) == @allowances.keys()
+
+  // A report has its publisher's allowance, and one line for each of its entries and no other.
+  claim every report in result {
+    @allowances.get(report.publisher_id) == report.allowance
+      and are_told(verdicts_of(@verdicts, report.publisher_id), report.entries)
+  }
+
+  claim every report in result {
+    report.entries.count(line => line.is_eligible) <= report.allowance.total
+  }
+
   var reports = Map<Int, Report>()
   for publisher_id, allowed in @allowances {
     reports[publisher_id] = Report { publisher_id, is_final, allowance: allowed, entries: [] }
   }
 
-  for verdict in @verdicts {
+  for at, verdict in @verdicts {
+    invariant reports.keys() == @allowances.keys()
+    invariant every id, report in reports {
+      report.publisher_id == id and @allowances.get(id) == report.allowance
+    }
+
+    invariant every id, report in reports {
+      are_told(verdicts_of(@verdicts[..at], id), report.entries)
+    }
+
+    invariant every id, report in reports {
+      report.entries.count(line => line.is_eligible) == eligibility.places_used(@verdicts[..at], id)
+    }
+
     edit report = reports.get(verdict.submission.publisher_id) else panic("it was assessed")
-    report.entries.push(EntryResult {
-      rank: verdict.submission.rank,
-      title: verdict.submission.entry.title,
-      first_published: verdict.first_published,
-      is_eligible: verdict.is_eligible(),
-      reasons: verdict.refusals.map(refusal => refusal.reason(prize.rules)),
-    })
+    report.entries.push(result_of(verdict, prize.rules))
   }
 
   reports.values()
+}
+
+fn result_of(verdict: Verdict, rules: Rules) -> EntryResult {
+  claim tells(result, verdict)
+
+  EntryResult {
+    rank: verdict.submission.rank,
+    title: verdict.submission.entry.title,
+    first_published: verdict.first_published,
+    is_eligible: verdict.is_eligible(),
+    reasons: verdict.refusals.map(refusal => refusal.reason(rules)),
+  }
+}
+
+spec fn verdicts_of(verdicts: [Verdict], publisher_id: Int) -> [Verdict] {
+  verdicts.filter(verdict => verdict.submission.publisher_id == publisher_id)
+}
+
+spec fn are_told(verdicts: [Verdict], lines: [EntryResult]) -> Bool {
+  lines.size == verdicts.size and every at, line in lines { tells(line, verdicts[at]) }
+}
+
+// An entry is either eligible, or has a reason for each of its refusals.
+spec fn tells(line: EntryResult, verdict: Verdict) -> Bool {
+  line.rank == verdict.submission.rank
+    and line.title == verdict.submission.entry.title
+    and line.first_published == verdict.first_published
+    and line.is_eligible == verdict.refusals.is_empty()
+    and line.reasons.size == verdict.refusals.size
 }

@@ -50,17 +50,25 @@ fn decide(admin: Admin, edit tx: Tx, year: Year) {
 
   _ = tx.insert_all(access.all_reports(admin), reports)
 
-  eligible = assessed.verdicts.filter(verdict => verdict.is_eligible()).map(verdict => {
-    EligibleRow { entry_id: verdict.submission.id, year, book: for_judges(verdict) }
-  })
-
-  _ = tx.insert_all(access.edit_eligible_books(admin), eligible)
+  _ = tx.insert_all(access.edit_eligible_books(admin), judges_list(year, assessed.verdicts))
 
   history.record(edit tx, admin, year, assessed.verdicts)
   shortlistings.check_each_book_once(edit tx)  // This has to see what was just recorded.
 
   // This comes last, since the database then refuses to add anything to the year.
   tx.must_change("update {access.edit_years(admin)} set is_decided = true where year = {year}")
+}
+
+fn judges_list(year: Year, verdicts: [Verdict]) -> List<EligibleRow> {
+  // It has each entry that has no refusal, once, and no other.
+  claim result.map(row => (row.entry_id, row.book.title))
+    == verdicts
+      .filter(one => one.refusals.is_empty())
+      .map(one => (one.submission.id, Text(one.submission.entry.title)))
+
+  verdicts.filter(verdict => verdict.is_eligible()).map(verdict => {
+    EligibleRow { entry_id: verdict.submission.id, year, book: for_judges(verdict) }
+  })
 }
 
 fn for_judges(verdict: Verdict) -> EligibleBook {
