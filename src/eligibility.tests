@@ -1,4 +1,7 @@
+import random
 import ./entry { Author, Edition }
+import ./marks
+import ./model { Draft, Record }
 import ./ownership { Sale }
 import ./residence { Period }
 import ./samples { date, usual_rules }
@@ -73,4 +76,42 @@ test "the verdicts are those that the brief asks for" (samples: List<Sample>) {
       else => expect breaks_rules
     }
   }
+}
+
+fn Record.mentions(self) -> List<Mention> {
+  known_by = @names.authors.map(name => marks.of_title(@names.title, name))
+    + @names.isbns.map(number => marks.of_isbn(model.read_isbn(number)))
+  var facts = @dates.map(day => books.Fact.published(date(day)))
+  if @ruling is some(day) { facts.push(:ruled_first_published(date(day))) }
+  if @eligible_in is some(year) { facts.push(:eligible_in(year)) }
+  facts.map(fact => Mention { marks: known_by, fact })
+}
+
+test "books with several authors, editions and a past get the model's verdicts" (seed: u64) {
+  var rng = random.new(seed)
+  var past = model.draw_list(edit rng, 1, 1).map(draft => draft.record())
+  for edit record in past {
+    if rng.below(2) == 0 { record.eligible_in = 2026 }
+  }
+
+  for _ in 0..rng.below(12) {
+    past.push(Record { names: model.draw_names(edit rng), ruling: model.draw_date(edit rng) })
+  }
+
+  // In the sample context, publisher 1 has bought imprint 2, and publisher 3 imprint 1.
+  var drafts = model.draw_list(edit rng, 1, 2) + model.draw_list(edit rng, 3, 1)
+  rng.shuffle(edit drafts)
+  submissions = drafts.map(draft => {
+    Submission { id: 0, publisher_id: draft.publisher_id, rank: draft.rank, entry: draft.entry() }
+  })
+
+  context = Context { ..sample_context(), history: past.flat_map(record => record.mentions()) }
+  found = decide(submissions, context).map(verdict => {
+    codes = verdict.refusals.map(refusal => refusal.reason(context.rules).code)
+    outcome: Text = if codes.is_empty() { "eligible" } else { codes.join(" ") }
+    (verdict.submission.entry, "{verdict.first_published}", outcome)
+  })
+
+  expect found == model.judge(drafts, past, owners: [3, 1], allowances: [1, 2, 3])
+    .map(one => { (one.draft.entry(), one.first_published, one.outcome) })
 }

@@ -1,0 +1,167 @@
+// A slow, plain version of the rules about books, written from SPEC.md and NOTES.md, and entries to
+// try it on. It compares titles, authors and ISBNs as they are, and uses none of the rules' code.
+// Its dates are text, and its rules are the usual ones of 2027.
+import random { Rng }
+import ./entry { Author, Edition, Entry }
+import ./isbn { Isbn }
+import ./residence { Period }
+import ./samples { date }
+
+// What a book goes by, in an entry, a shortlisting or a ruling.
+pub data Names { title: Text, authors: List<Text>, isbns: List<Text> = [] }
+
+pub data Draft {
+  publisher_id: Int,
+  rank: Int,
+  imprint_id: Int,
+  title: Text,
+  authors: List<(Text, Bool)>,    // Each has a name, and is resident or not.
+  editions: List<(Text?, Text)>,  // Each has an ISBN and a date.
+}
+
+pub fn Draft.names(self) -> Names {
+  Names {
+    title: @title,
+    authors: @authors.map(((name, _)) => name),
+    isbns: @editions.filter_map(((number, _)) => number),
+  }
+}
+
+// What's on record about a book.
+pub data Record {
+  names: Names,
+  dates: List<Text> = [],
+  ruling: Text? = none,
+  eligible_in: Int? = none,
+}
+
+pub fn Draft.record(self) -> Record {
+  Record { names: @names(), dates: @editions.map(((_, day)) => day) }
+}
+
+// ## The rules
+
+fn Names.meet(self, other: Names) -> Bool {
+  @isbns.any(number => other.isbns.has(number))
+    or (@title == other.title and @authors.any(name => other.authors.has(name)))
+}
+
+// Returns the records that are of the same book as `names`.
+pub fn records_of(names: Names, records: [Record]) -> List<Record> {
+  var found = List<Record>()
+  loop {
+    more =
+      records.filter(one => one.names.meet(names) or found.any(own => own.names.meet(one.names)))
+    if more.size == found.size { return found }
+    found = more
+  }
+}
+
+// `outcome` is "eligible", or the codes of the reasons.
+pub data Judged { draft: Draft, first_published: Text, outcome: Text }
+
+// `owners` has each imprint's owner, and `allowances` each publisher's allowance, from id 1.
+pub fn judge(drafts: [Draft], past: [Record], owners: [Int], allowances: [Int]) -> List<Judged> {
+  records = drafts.map(draft => draft.record()) + past
+  var judged = List<Judged>(), taken = List<Draft>()
+  for draft in drafts.sorted_by(one => (one.rank, one.publisher_id)) {
+    book = records_of(draft.names(), records)
+    first_published = book.filter_map(one => one.ruling).min()
+      else book.flat_map(one => one.dates).min()
+      else panic("it has an edition")
+
+    var codes = List<Text>()
+    if owners[draft.imprint_id - 1] != draft.publisher_id { codes.push("imprint_not_owned") }
+    if book.any(one => one.eligible_in is not none) { codes.push("already_eligible") }
+    if first_published < "2026-04-01" { codes.push("published_too_early") }
+    if first_published > "2027-03-31" { codes.push("published_too_late") }
+    for (_, is_resident) in draft.authors {
+      if not is_resident { codes.push("not_resident") }
+    }
+
+    used = taken.count(other => other.publisher_id == draft.publisher_id)
+    outcome: Text = if not codes.is_empty() {
+      codes.join(" ")
+    } else if taken.any(other => book.has(other.record())) {
+      "duplicate"
+    } else if used == allowances[draft.publisher_id - 1] {
+      "over_allowance"
+    } else {
+      "eligible"
+    }
+
+    if outcome == "eligible" { taken.push(draft) }
+    judged.push(Judged { draft, first_published, outcome })
+  }
+
+  judged
+}
+
+// ## Drawing entries
+// There are few enough names that books often meet, and enough that they don't all become one.
+
+const titles: List<Text> = ["Salt", "Stone", "Smoke", "Snow", "Silk", "Sand", "Slate", "Sleet"]
+const authors: List<Text> = ["Ann", "Bo", "Cy", "Di", "Ed"]
+
+const isbns: List<Text> = [
+  "9780000000002", "9780000000019", "9780000000026", "9780000000033", "9780000000040",
+  "9780000000057", "9780000000064", "9780000000071", "9780000000088", "9780000000095",
+]
+
+fn pick(edit rng: Rng, choices: [Text]) -> Text { choices[rng.below(choices.size)] }
+
+// Most are inside the window of publication.
+pub fn draw_date(edit rng: Rng) -> Text {
+  if rng.below(10) == 0 { return pick(edit rng, ["2026-03-31", "2027-04-01"]) }
+  pick(edit rng, ["2026-04-01", "2026-07-15", "2026-12-31", "2027-03-31"])
+}
+
+// For a shortlisting or a ruling, which has one author and no ISBN.
+pub fn draw_names(edit rng: Rng) -> Names {
+  Names { title: pick(edit rng, titles), authors: [pick(edit rng, authors)] }
+}
+
+// Most of its entries are under imprint `usual_imprint`, of 1 and 2.
+pub fn draw_list(edit rng: Rng, publisher_id: Int, usual_imprint: Int) -> List<Draft> {
+  var drafts = List<Draft>()
+  for rank in 1..=rng.below(6) {
+    imprint_id = if rng.below(10) == 0 { 3 - usual_imprint } else { usual_imprint }
+    var draft = Draft {
+      publisher_id,
+      rank,
+      imprint_id,
+      title: pick(edit rng, titles),
+      authors: [],
+      editions: [],
+    }
+
+    for _ in 0..=rng.below(3) {
+      draft.authors.push((pick(edit rng, authors), rng.below(20) > 0))
+    }
+
+    for _ in 0..=rng.below(3) {
+      number: Text? = if rng.below(4) == 0 { pick(edit rng, isbns) } else { none }
+      draft.editions.push((number, draw_date(edit rng)))
+    }
+
+    drafts.push(draft)
+  }
+
+  drafts
+}
+
+pub fn read_isbn(text: Str) -> Isbn { Isbn.read(text) else panic("a test's ISBN is valid") }
+
+pub fn Draft.entry(self) -> Entry {
+  Entry {
+    title: @title,
+    imprint_id: @imprint_id,
+    editions: @editions.map(((number, day)) => {
+      Edition { isbn: number.map(text => read_isbn(text)), published_on: date(day) }
+    }),
+    authors: @authors.map(((name, is_resident)) => {
+      country = if is_resident { "GB" } else { "FR" }
+      Author { name, residence: [Period { country, from: date("2020-01-01"), to: none }] }
+    }),
+  }
+}
