@@ -2,6 +2,7 @@
 // which starts on 2027-03-01.
 import json
 import keys { FakeKeys }
+import random { Rng }
 import sql
 import tasks
 import server/access_test { Customer }
@@ -9,6 +10,7 @@ import server/db { Db, Schema }
 import server/scenarios { Reply, TestClient, anonymous, as_user, day, kill, start, wait }
 import server/test_db
 import ./assessment
+import ./model { Draft, Judged, Names, Record }
 
 with scenarios
 
@@ -838,6 +840,126 @@ test "of several rulings on a book the earliest counts, whenever it was made" {
       results = alder.client.get(alder.path(2027, "results"))
       expect results.text_at("entries.0.first_published") == first_published
     }
+  })
+}
+
+// ## Several years against the model
+
+data Shortlisted { id: Int, year: Int, imprint_id: Int, names: Names }
+
+// What the server should have on record.
+data Register {
+  owners: List<Int> = [1, 2],  // Of each imprint, on the closing date.
+  shortlisted: List<Shortlisted> = [],
+  rulings: List<Record> = [],
+  decided: List<Record> = [],  // The entries of decided years.
+}
+
+fn Register.allowance(self, year: Int, publisher_id: Int) -> Int {
+  1 + @shortlisted.count(past => {
+    year - 3 <= past.year < year and @owners[past.imprint_id - 1] == publisher_id
+  })
+}
+
+fn Register.judge(self, year: Int, drafts: [Draft]) -> List<Judged> {
+  shortlisted = @shortlisted
+    .filter(past => past.year != year)
+    .map(past => Record { names: past.names, eligible_in: past.year })
+  allowances = [@allowance(year, 1), @allowance(year, 2)]
+  model.judge(drafts, @decided + @rulings + shortlisted, @owners, allowances)
+}
+
+// Returns the shortlistings that the decided years and these entries show to be of this book.
+fn Register.shortlistings_of(self, names: Names, drafts: [Draft] = []) -> List<Shortlisted> {
+  records = @shortlisted.map(past => Record { names: past.names })
+  book = model.records_of(names, records + @decided + drafts.map(draft => draft.record()))
+  @shortlisted.filter(past => book.has(Record { names: past.names }))
+}
+
+fn Register.shortlist_any(edit self, edit rng: Rng) {
+  (year, imprint_id, names) = (2023 + rng.below(7), 1 + rng.below(2), model.draw_names(edit rng))
+  reply = shortlist(year, imprint_id, names.title, names.authors[0])
+  if @shortlistings_of(names).is_empty() {
+    @shortlisted.push(Shortlisted { id: reply.int_at("id"), year, imprint_id, names })
+  } else {
+    expect reply.text_at("code") == "already_shortlisted"
+  }
+}
+
+fn Register.rule_on_any(edit self, edit rng: Rng) {
+  (names, ruling) = (model.draw_names(edit rng), model.draw_date(edit rng))
+  is_new = not @rulings.any(other => other.names == names)
+  expect rule(names.title, ruling, names.authors[0]).status() == if is_new { 201 } else { 409 }
+  if is_new { @rulings.push(Record { names, ruling }) }
+}
+
+// Removes each repeated shortlisting that holds up the decision.
+fn Register.remove_repeats(edit self, year: Int, drafts: [Draft]) {
+  while @shortlisted.first_where(past => @shortlistings_of(past.names, drafts).size > 1)?.id
+      is some(id) {
+    expect decide(year).text_at("code") == "shortlisted_twice"
+    expect admin().delete("/shortlistings/{id}").status() == 204
+    @shortlisted.retain(past => past.id != id)
+  }
+}
+
+fn Register.expect_report(self, year: Int, publisher: Publisher, judged: [Judged]) {
+  body = publisher.client.get(publisher.path(year, "results")).body
+  report = json.decode<assessment.Report>(body)
+  own = judged.filter(one => one.draft.publisher_id == publisher.id)
+  expect report.allowance.total == @allowance(year, publisher.id)
+  expect outcomes(body) == own.map(one => one.outcome)
+  expect report.entries.map(line => (line.rank, line.title, "{line.first_published}"))
+    == own.map(one => (one.draft.rank, one.draft.title, one.first_published))
+}
+
+test "three years of drawn lists, sales, shortlistings and rulings agree with the model" (
+  seed: u64,
+) {
+  set_time_limit(5m)
+  with_server(() => {
+    publishers = [closed_year(), add_publisher("Birch")]
+    _ = add_imprint("Lark", publishers[1])
+    var rng = random.new(seed), register = Register {}, years: List<Int> = [2027, 2028, 2029]
+    var final = List<(Text, Text)>()  // Each path of a decided year, and its reply.
+    rng.shuffle(edit years)
+
+    for at, year in years {
+      open_overlapping_year(year)
+      for _ in 0..rng.below(5) { register.shortlist_any(edit rng) }
+      for _ in 0..rng.below(4) { register.rule_on_any(edit rng) }
+      if rng.below(2) == 0 {
+        register.owners.reverse()
+        for i, owner in register.owners { sell(i + 1, "2027-01-0{at + 1}", publishers[owner - 1]) }
+      }
+
+      var drafts = List<Draft>()
+      for publisher in publishers {
+        imprint = if register.owners[0] == publisher.id { 1 } else { 2 }
+        own = model.draw_list(edit rng, publisher.id, imprint)
+        body = json.object().put("entries", own.map(draft => draft.entry())).finish()
+        expect admin().put(publisher.path(year, "entries"), body).status() == 204
+        register.expect_report(year, publisher, register.judge(year, own))
+        drafts.append(own)
+      }
+
+      register.remove_repeats(year, drafts)
+      review = admin().get("/years/{year}/results").body
+      expect decide(year).status() == 204
+      judged = register.judge(year, drafts)
+      for publisher in publishers { register.expect_report(year, publisher, judged) }
+      expect eligible_titles(year)
+        == judged.filter(one => one.outcome == "eligible").map(one => one.draft.title).sorted()
+
+      final.push(("/years/{year}/results", review.replace(`"is_final":false`, `"is_final":true`)))
+      final.push(("/years/{year}/eligible", admin().get("/years/{year}/eligible").body))
+      for one in judged {
+        eligible_in: Int? = if one.outcome == "eligible" { year } else { none }
+        register.decided.push(Record { ..one.draft.record(), eligible_in })
+      }
+    }
+
+    for (path, body) in final { expect admin().get(path).body == body }
   })
 }
 
