@@ -7,6 +7,7 @@
 - **Must every co-author be resident?** Taken as yes.
 - **Who verifies what publishers state?** Taken as the administrators, who review a year before they decide it. A false edition date in one publisher's entry counts against another's entry of the same book until they correct it, or rule on the date. A false ISBN that gets into a decided year joins two books for good: should there be a way to part them?
 - **What if an entry shows two recorded shortlistings to be one book?** Taken as a reason to hold up the decision, since counting them once would let a false entry cost a rival a place. If a decided year has wrongly joined two shortlisted books, the second has to be recorded under a changed title.
+- **May a publisher look up a rival's book from a decided year?** Taken as yes, within rule 7. By entering a guessed title and author, or ISBN, for an open year, it can learn that the book was entered, and the earliest date that anyone stated, even in a refused entry. Hiding that would leave a refusal without its reason.
 - **When does the closing date end?** Taken as midnight UTC.
 
 ## Rules that must always hold
@@ -16,7 +17,12 @@
 4. No publisher has more eligible entries than its allowance, and the excess is dropped from the bottom of its ranking.
 5. Every entry is either on the judges' list or refused with its reasons.
 6. Once a year is decided, its rules, entries and results never change, and nor does what later years remember of its entries.
-7. A publisher never sees or changes another's entries, and judges see no rankings, residence or refusals.
+7. A publisher never sees or changes another's entries, and judges see no rankings, residence or refusals. Until a year is decided, nothing of a list shows outside its publisher and the administrators. After that, a rival's list shows in a publisher's results only for books that the publisher has entered too, in that year or another, and only as:
+   - the book's first publication, and the year in which it was eligible;
+   - that another entry took the book, which must have ranked it at least as high;
+   - that two entries, or an entry and a ruling or shortlisting, are one book.
+
+   It never shows whose entry it was, or its title, authors, ISBNs, other dates, residence, imprint or reasons.
 
 ## Other rules
 - Every range of dates includes both ends. A period of residence with no end runs through the rules' whole range, even days still to come.

@@ -9,6 +9,7 @@ import server/access_test { Customer }
 import server/db { Db, Schema }
 import server/scenarios { Reply, TestClient, anonymous, as_user, day, kill, start, wait }
 import server/test_db
+import server/two_worlds
 import ./assessment
 import ./model { Draft, Judged, Names, Record }
 
@@ -1047,5 +1048,122 @@ test "publishers and judges can't administer, and judges can't see entries" {
 
     expect judge.put(alder.path(2027, "entries"), ranking([])).status() == 403
     for what in ["entries", "results"] { expect judge.get(alder.path(2027, what)).status() == 403 }
+  })
+}
+
+// ## What a rival's list gives away
+// NOTES.md says how much may show. Each two_worlds test changes everything else about Birch's list,
+// and fails if any route then answers an outsider differently.
+
+// Returns Alder and Birch, whose imprints are 1 and 2. 2027 has closed, and allows two entries
+// each. In it and in 2028, Alder has entered Salt, Stone and Snow.
+fn rivals() -> (Publisher, Publisher) {
+  (alder, birch) = (add_publisher("Alder"), add_publisher("Birch"))
+  _ = (add_imprint("Wren", alder), add_imprint("Lark", birch))
+  closed = usual_rules(2027).replace(`_on":"2027-03-31`, `_on":"2027-02-28`)
+  for year in [2027, 2028] {
+    set_rules(year, closed.replace(`base_entries":1`, `base_entries":2`))
+    alder.enter_by_admin(year, [
+      Book { title: "Salt", imprint: 1 },
+      Book { title: "Stone", imprint: 1, editions: hardback },
+      Book { title: "Snow", imprint: 1 },
+    ])
+  }
+
+  (alder, birch)
+}
+
+fn Publisher.enter_secretly(self, books: [Book]) -> Reply {
+  admin().put(@path(2027, "entries"), ranking(books))
+}
+
+const abroad: Str = `{"country":"FR","from":"2020-01-01"}`
+const old_edition: Str = `{"published_on":"2025-05-05"}`
+
+// It takes Stone from Alder, and gives Salt an earlier date.
+fn rival_list() -> List<Book> {
+  [
+    Book { title: "Stone", imprint: 2 },
+    Book { title: "Salt", imprint: 2, editions: old_edition },
+    Book { title: "Silk", imprint: 2 },
+  ]
+}
+
+test "until the decision, nothing of a rival's list shows, even where it has the same books" {
+  set_time_limit(5m)
+  two_worlds.run(with_server, worlds => {
+    (alder, birch) = rivals()
+    outsiders = [alder.client, add_account("Jo", "judge")]
+    _ = worlds.secretly(birch.client, outsiders, () => birch.enter_secretly(rival_list()))
+  })
+}
+
+test "after the decision, a shared book shows its first date, and that another entry took it" {
+  with_server(() => {
+    (alder, birch) = rivals()
+    birch.enter_by_admin(2027, rival_list())
+    expect decide(2027).status() == 204
+
+    expect alder.client.get(alder.path(2027, "results")).body
+      == `{"publisher_id":1,"is_final":true,`
+        + `"allowance":{"total":2,"base":2,"extra":0,"shortlistings":[]},"entries":[`
+        + `{"rank":1,"title":"Salt","first_published":"2025-05-05","is_eligible":false,`
+        + `"reasons":[{"code":"published_too_early","message":`
+        + `"The book was first published on 2025-05-05, which is before 2026-04-01."}]},`
+        + `{"rank":2,"title":"Stone","first_published":"2026-09-01","is_eligible":false,`
+        + `"reasons":[{"code":"duplicate","message":`
+        + `"Another entry of the same book is eligible this year."}]},`
+        + `{"rank":3,"title":"Snow","first_published":"2026-09-01","is_eligible":true,`
+        + `"reasons":[]}]}`
+    expect alder.outcomes(2028)[..2] == ["published_too_early", "already_eligible"]
+  })
+}
+
+test "after the decision, nothing else of a rival's list shows, in that year or a later one" {
+  set_time_limit(5m)
+  two_worlds.run(with_server, worlds => {
+    (alder, birch) = rivals()
+
+    // This also takes Stone and dates Salt, but with other titles, authors, editions and ranks.
+    other_list = [
+      Book { title: "Rock", imprint: 2, authors: ["Cy Roe"], editions: "{hardback},{paperback}" },
+      Book { title: "Sand", imprint: 2, residence: abroad },
+      Book { title: "Snow", imprint: 1, editions: `{"published_on":"2026-12-01"}` },
+      Book {
+        title: "SALT!",
+        imprint: 1,
+        authors: ["Bo Day", "Ann Lee"],
+        editions: "\{\"published_on\":\"2025-06-06\"},{old_edition}",
+        residence: abroad,
+      },
+    ]
+    _ = worlds.secretly_either(
+      birch.client,
+      [alder.client],
+      () => birch.enter_secretly(rival_list()),
+      () => birch.enter_secretly(other_list),
+    )
+    expect decide(2027).status() == 204
+  })
+}
+
+test "judges can't tell a ranking, a residence or a refused entry" {
+  set_time_limit(5m)
+  two_worlds.run(with_server, worlds => {
+    (_, birch) = rivals()
+    (silk, sand) = (Book { title: "Silk", imprint: 2 }, Book { title: "Sand", imprint: 2 })
+    other_list = [
+      Book { title: "Slate", imprint: 2, residence: abroad },
+      Book { ..copy sand, residence: `{"country":"IE","from":"2026-02-02"}` },
+      silk,
+      Book { title: "Sleet", imprint: 2 },
+    ]
+    _ = worlds.secretly_either(
+      birch.client,
+      [add_account("Jo", "judge")],
+      () => birch.enter_secretly([silk, sand]),
+      () => birch.enter_secretly(other_list),
+    )
+    expect decide(2027).status() == 204
   })
 }
