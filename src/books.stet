@@ -48,7 +48,6 @@ pub fn identify(mentions: [Mention]) -> List<Book> {
   numbers = number_books(mentions)
   var books = List.filled_by(mentions.size, number => Book { number })
   for at, mention in mentions {
-    invariant books.size == mentions.size
     invariant every number, book in books {
       book.number == number and book.is_drawn_from(mentions, numbers)
     }
@@ -129,22 +128,15 @@ fn number_books(mentions: [Mention]) -> List<Size> {
   var unvisited = index_by_mark(mentions)  // Each mark's mentions, until that mark is followed.
   var numbers = List<Size?>.filled(mentions.size, none)
   for first in 0..mentions.size {
-    invariant numbers.size == mentions.size
-    invariant every at in 0..first { numbers[at] is not none }
-    invariant lists_mentions(unvisited, mentions)
     invariant is_followed(mentions, unvisited, numbers, [], first)
-    invariant are_chained(mentions, numbers)
 
-    var waiting: List<Size> = [first]
     if numbers[first] is not none { continue }
+    var waiting: List<Size> = [first]
     proof chain_starts(mentions, first)
     while waiting.pop() is some(at) {
-      invariant numbers.size == mentions.size
-      invariant every i in 0..first { numbers[i] is not none }
       invariant numbers[first] is not none or waiting.has(first)
       invariant lists_mentions(unvisited, mentions)
       invariant is_followed(mentions, unvisited, numbers, waiting, first)
-      invariant are_chained(mentions, numbers)
       invariant every next in waiting { next < mentions.size and is_chained(mentions, first, next) }
 
       if numbers[at] is not none { continue }

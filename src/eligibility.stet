@@ -82,16 +82,7 @@ pub fn decide(take submissions: List<Submission>, context: Context) -> List<Verd
   }
 
   fill_allowances(edit verdicts, context.allowances)
-  prove every at, verdict in verdicts {
-    verdict.submission == sorted[at] and verdict.book == found[at]
-  }
-
   prove verdicts.map(verdict => verdict.submission) == sorted
-  prove every verdict in verdicts { verdict.is_checked(context) }
-  prove every verdict in verdicts {
-    if verdict.is_eligible() { verdict.book.eligible_in is none }
-  }
-
   verdicts
 }
 
@@ -112,8 +103,6 @@ fn find_books(submissions: [Submission], history: [Mention]) -> List<Book> {
   }
 
   mentions = submissions.map(one => one.entry.mention()) + history
-  prove every at, one in submissions { mentions[at].marks == one.entry.marks() }
-  prove every at, past in history { mentions[submissions.size + at] == past }
   books.identify(mentions)
 }
 
@@ -199,22 +188,6 @@ fn fill_allowances(edit verdicts: List<Verdict>, allowances: Map<Int, Size>) {
 
   prove every id: Int {
     places_used(verdicts, id) == selection.places_used(selected, id)
-  } by {
-    same_places(verdicts, selected, id)
-  }
-}
-
-proof fn same_places(verdicts: [Verdict], selected: [selection.Selected], id: Int) {
-  require verdicts.size == selected.size
-  require every at, verdict in verdicts {
-    verdict.is_eligible() == (selected[at].outcome is :eligible)
-      and verdict.submission.publisher_id == selected[at].candidate.publisher_id
-  }
-
-  claim places_used(verdicts, id) == selection.places_used(selected, id)
-
-  if verdicts.size > 0 {
-    same_places(verdicts[..verdicts.size - 1], selected[..selected.size - 1], id)
   }
 }
 

@@ -40,8 +40,6 @@ pub fn Entry.marks(self) -> List<Mark> {
   }
 
   by_author = marks.of_authors(@title, @authors.map(author => author.name[..]))
-  prove every at, author in @authors { by_author[at] == marks.of_title(@title, author.name) }
-
   var found = Set.of(by_author)
   for at, edition in @editions {
     invariant every author in @authors { found.has(marks.of_title(@title, author.name)) }

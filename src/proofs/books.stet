@@ -35,12 +35,6 @@ spec fn lists_mentions(index: Map<Mark, List<Size>>, mentions: [Mention]) -> Boo
   }
 }
 
-spec fn are_chained(mentions: [Mention], numbers: [Size?]) -> Bool {
-  every at, known in numbers {
-    if known is some(number) { number < mentions.size and is_chained(mentions, number, at) }
-  }
-}
-
 // A mark has left `unvisited` once any of its mentions has a number. Whatever shares a mark with a
 // numbered mention has the same number, or is waiting for it.
 spec fn is_followed(
