@@ -827,6 +827,19 @@ test "a ruling mends a date from a decided year, but doesn't make a book eligibl
   })
 }
 
+test "a ruling that's removed after a decision stays in that year's results, and in no other's" {
+  with_server(() => {
+    alder = closed_year()
+    id = rule("Salt", "2020-01-01").int_at("id")
+    expect decide(2027).status() == 204
+    expect admin().delete("/rulings/{id}").status() == 204
+
+    open_overlapping_year(2028)
+    alder.enter_by_admin(2028, [Book { title: "Salt", imprint: 1 }])
+    expect alder.outcomes(2027) == ["published_too_early"] and alder.outcomes(2028) == ["eligible"]
+  })
+}
+
 test "of several rulings on a book the earliest counts, whenever it was made" {
   with_server(() => {
     alder = closed_year()
