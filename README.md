@@ -55,7 +55,7 @@ Every route but `GET /healthz` needs a bearer token. `ADMIN_TOKEN` is the first 
 | `GET /years/:year/publishers/:id/results` | that publisher, admin | The allowance, and each entry's outcome and reasons |
 | `GET /years/:year/results` | admin | The same for every publisher, as deciding now would leave it |
 | `POST /rulings`, `GET /rulings`, `DELETE /rulings/:id` | admin | `{title, author, first_published}`, which overrides the dates that publishers state |
-| `POST /years/:year/decision` | admin | Decides the year, once its closing date has passed |
+| `POST /years/:year/decision` | admin | Decides the year, once its closing date has passed. It's refused with `shortlisted_twice` while entries show two shortlistings to be one book |
 | `GET /years/:year/eligible` | judge, admin | The eligible books, by title, once the year is decided |
 
 A reason has a `message`, and one of these as its `code`: `imprint_not_owned`, `already_eligible`, `published_too_early`, `published_too_late`, `not_resident`, `duplicate` or `over_allowance`.
@@ -63,14 +63,18 @@ A reason has a `message`, and one of these as its `code`: `imprint_not_owned`, `
 A list with `items` takes `?limit=`, and `?after=` with the last reply's `next`. A write that's repeated with the same `Idempotency-Key` header is done once, apart from making a token. A failed request gets `{error, code}`, though not every error has a code.
 
 ## What's proved
-These are proved of the functions that apply the rules, for every input:
-- An imprint's owner on a day is the buyer in its latest sale on or before that day, or its first owner if there's none.
-- An allowance is the base, and one share for each recent shortlisting whose imprint the publisher owns on the closing date. Each recent shortlisting adds its share to that publisher and to no other.
-- An author's days of residence are the days of the rules' range that some period in one of their countries covers, each counted once.
-- An entry passes its own checks exactly when its publisher owns the imprint, its book hasn't been eligible before, its first publication is in range and every author has enough days. Finding the book's first publication and past eligibility is only tested.
-- Among a year's entries, no book is taken twice, no publisher gets more than its allowance, and an entry that passes its checks is refused only if its book is taken or the allowance is full. None is dropped as excess while one that comes later in its publisher's list is taken. Telling which entries are one book, and putting them in order of rank, are only tested.
+The numbers are those of the rules in NOTES.md. These hold for every input, of each call that returns.
+- **Ownership and allowances (1).** An imprint's owner on a day is the buyer in its latest sale on or before that day, or its first owner if there's none. An allowance is the base, and one share for each recent shortlisting whose imprint the publisher owns on the closing date. Each recent shortlisting adds its share to that publisher and to no other.
+- **Recognizing a book (2).** An entry is known by each of its ISBNs, by its title with each of its authors, and by nothing else. Entries and past records are one book exactly when a chain of those joins them. A book has the earliest edition, ruling and year of eligibility that any of them gives.
+- **No book twice (2).** No two of a year's eligible entries are one book, and none is a book that the history it's given says was eligible.
+- **Residence (3).** An author's days are the days of the rules' range that some period in one of their countries covers, each counted once.
+- **Who is eligible (4).** Entries are taken in order of rank. One passes its own checks exactly when its publisher owns the imprint, its book hasn't been eligible before, its first publication is in range and every author has enough days. It's then refused only if an entry ahead of it has its book, or the allowance is full. No publisher gets more than its allowance, and no entry is dropped as excess while one that its publisher ranked lower is taken.
+- **One verdict each (5).** Each entry gets exactly one verdict, and each refusal in it applies. A publisher's report has one line for each of its entries and for no other, which is either eligible or has a reason for each refusal. The judges' list has just the entries with no refusal.
+
+**Where the proofs stop.** They reach `assessment.assess`, `Assessment.reports` and `decisions.judges_list`, which the routes call. They take the rows that the SQL returns as given, and don't cover what a route passes in, saves or sends. They also take as given which spellings of a title, a name or an ISBN are equal, and that a ruling overrides the editions' dates.
 
 ## What's only tested, or checked at run time
-- **Tested:** recognizing a book across editions, publishers and years; joining the proved steps together, against a model; the reasons given; the routes, the SQL and the closing date; who may see and change what; and decisions that race or meet crashes. test/largest.py runs lists at the size limit through the built server.
-- **Checked by the database on every write:** no ISBN, and no title with its author, is eligible twice; and a decided year's rules, reports and eligible books aren't changed or deleted.
+- **Tested:** all that the proofs leave out, including finding a book's history in the database. Also that an entry is given every reason that applies, and their wording; that a book is shortlisted once; the closing date; and requests that race or meet crashes. Drawn years of lists, sales, shortlistings and rulings run through the server against a plain model, src/model.tests. test/largest.py runs lists at the size limit through the built server.
+- **Privacy (7) is only tested.** Every route is called as a rival. Scenes are also played twice, with lists that differ in what has to stay hidden, and a rival or a judge has to get the same replies. Timing isn't compared.
+- **Checked by the database on every write (2, 6):** no ISBN, and no title with its author, is eligible twice. A decided year's rules, entries, reports and eligible books, and what later years remember of its entries, can't be added to, changed or deleted. That holds for other programs too, short of `truncate` or a change to the schema.
 - **Not checked:** whether the dates and residence that publishers state are true.
