@@ -586,6 +586,29 @@ test "a book is recognized by any one of its authors, or of its ISBNs" {
   })
 }
 
+test "a new edition isn't eligible again for dropping an accent, or being set in capitals" {
+  with_server(() => {
+    alder = closed_year()
+    for year in [2027, 2028] {
+      set_rules(year, usual_rules(2027).replace(`base_entries":1`, `base_entries":3`))
+    }
+
+    alder.enter_by_admin(2027, [
+      Book { title: "Snow", imprint: 1, authors: ["Jo Nesbø"] },
+      Book { title: "Solaris", imprint: 1, authors: ["Stanisław Lem"] },
+      Book { title: "Kırmızı", imprint: 1 },
+    ])
+    expect decide(2027).status() == 204 and eligible_titles(2027).size == 3
+
+    alder.enter_by_admin(2028, [
+      Book { title: "Snow", imprint: 1, authors: ["Jo Nesbo"] },
+      Book { title: "Solaris", imprint: 1, authors: ["Stanislaw Lem"] },
+      Book { title: "KIRMIZI", imprint: 1 },
+    ])
+    expect alder.outcomes(2028) == ["already_eligible", "already_eligible", "already_eligible"]
+  })
+}
+
 test "a shortlisting rules its book out of every year but its own" {
   with_server(() => {
     alder = closed_year()
