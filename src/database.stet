@@ -191,5 +191,9 @@ pub Migrations is db.Schema {
       "eligible_book",
       "(select is_decided from prize_year where year = new.year)",
     ),
+
+    // These marks are worked out as the rows are read, so they follow a change to marks.stet.
+    db.step("drop_shortlisting_mark", "alter table shortlisting drop mark").block_rollback(),
+    db.step("drop_ruling_mark", "alter table ruling drop mark").block_rollback(),
   ]
 }

@@ -24,12 +24,14 @@ pub fn record(edit tx: Tx, admin: Admin, year: Year, verdicts: [Verdict]) {
   _ = tx.insert_all(access.edit_entry_marks(admin), rows)
 }
 
-data Shortlisted is Row { id: Int, mark: Mark, year: Year }
+data Shortlisted is Row { id: Int, title: Text, author: Text, year: Year }
+
+fn Shortlisted.mark(self) -> Mark { marks.of_title(@title, @author) }
 
 // A shortlisted book was eligible, even if that was before this service was used.
-fn Shortlisted.mention(self) -> Mention { Mention { marks: [@mark], fact: :eligible_in(@year) } }
+fn Shortlisted.mention(self) -> Mention { Mention { marks: [@mark()], fact: :eligible_in(@year) } }
 
-data Ruled is Row { mark: Mark, first_published: Date }
+data Ruled is Row { title: Text, author: Text, first_published: Date }
 data PastEntry is Row { marks: List<Mark>, published_on: Date, eligible_in: Year? }
 
 // Returns all that other years and rulings say of these submissions' books.
@@ -37,19 +39,19 @@ pub fn load(edit tx: Tx, year: Year, submissions: [Submission]) -> List<Mention>
   var mentions = tx.all<Shortlisted>("select * from {access.shortlistings()} where year <> {year}")
     .map(row => row.mention())
 
-  for ruled in tx.all<Ruled>("select mark, first_published from {access.rulings()}") {
+  for ruled in tx.all<Ruled>("select * from {access.rulings()}") {
     fact = Fact.ruled_first_published(ruled.first_published)
-    mentions.push(Mention { marks: [ruled.mark], fact })
+    mentions.push(Mention { marks: [marks.of_title(ruled.title, ruled.author)], fact })
   }
 
   mentions + past_mentions(edit tx, submissions.flat_map(one => one.entry.marks()))
 }
 
-// Returns the shortlistings' ids for each book that has more than one. Their marks differ, so it's
-// the decided years' entries that show them to be one book.
+// Returns the shortlistings' ids for each book that has more than one. Where their marks differ,
+// it's the decided years' entries that show them to be one book.
 pub fn repeated_shortlistings(edit tx: Tx) -> List<List<Int>> {
   recorded = tx.all<Shortlisted>("select * from {access.shortlistings()} order by id")
-  links = past_mentions(edit tx, recorded.map(row => row.mark))
+  links = past_mentions(edit tx, recorded.map(row => row.mark()))
   found = books.identify(recorded.map(row => row.mention()) + links)
 
   var by_book = Map<Size, List<Int>>()

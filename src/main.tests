@@ -827,6 +827,24 @@ test "a ruling overrides a rival's false date, until it's removed" {
   })
 }
 
+test "of two shortlistings or rulings of one title that are sent at once, one is taken" {
+  with_server(() => {
+    _ = closed_year()
+    (titles, is_ruling) = (["Salt", "SALT"], each(true, false))
+    statuses = simulate(only: [], () => tasks.map_index(2, at => {
+      reply = if is_ruling {
+        rule(titles[at], "2026-09-01")
+      } else {
+        shortlist(2026, 1, titles[at])
+      }
+
+      reply.status()
+    }))
+
+    expect statuses.sorted() == [201, 409]
+  })
+}
+
 test "a ruling mends a date from a decided year, but doesn't make a book eligible twice" {
   with_server(() => {
     alder = closed_year()

@@ -6,6 +6,7 @@ import sql { Row }
 import time { Date }
 import server/db { Page, Tx }
 import server/http { Created }
+import server/row
 import server/verbs { Verbs }
 import ./access { Admin }
 import ./marks
@@ -21,12 +22,15 @@ data NewRuling is Json { title: Name, author: Name, first_published: Date }
 
 fn add_ruling(admin: Admin, edit tx: Tx, new: NewRuling) -> Created<Added> {
   mark = marks.of_title(new.title, new.author)
-  added = tx.execute_one<Added>("""
-    insert into {access.edit_rulings(admin)} (title, author, first_published, mark)
-    values ({new.title}, {new.author}, {new.first_published}, {mark})
-    on conflict (mark) do nothing returning id
-    """)
-  Created(added else fail error.conflict("That book has a ruling.", code: "already_ruled"))
+  made = tx.all<Ruling>("select * from {access.edit_rulings(admin)}")
+  if made.any(ruling => marks.of_title(ruling.title, ruling.author) == mark) {
+    fail error.conflict("That book has a ruling.", code: "already_ruled")
+  }
+
+  Created(row.required(tx.execute_one<Added>("""
+    insert into {access.edit_rulings(admin)} (title, author, first_published)
+    values ({new.title}, {new.author}, {new.first_published}) returning id
+    """)))
 }
 
 data Ruling is Json, Row { id: Int, title: Text, author: Text, first_published: Date }

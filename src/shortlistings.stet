@@ -4,12 +4,12 @@ import json { Json }
 import sql { Row }
 import server/db { Page, Tx }
 import server/http { Created, SignedIn }
+import server/row
 import server/verbs { Verbs }
 import ./access { Admin }
 import ./allowance { Shortlisting }
 import ./history
 import ./imprints
-import ./marks
 import ./rules { Year }
 import ./wire { Added, Name, Paging }
 
@@ -25,24 +25,16 @@ data NewShortlisting is Json { year: Year, imprint_id: Int, title: Name, author:
 
 fn add_shortlisting(admin: Admin, edit tx: Tx, new: NewShortlisting) -> Created<Added> {
   imprints.check_exist(edit tx, [new.imprint_id])
-  mark = marks.of_title(new.title, new.author)
-  added = tx.execute_one<Added>("""
-    insert into {access.edit_shortlistings(admin)} (year, imprint_id, title, author, mark)
-    values ({new.year}, {new.imprint_id}, {new.title}, {new.author}, {mark})
-    on conflict (mark) do nothing returning id
-    """)
-    else fail already_shortlisted()
+  added = row.required(tx.execute_one<Added>("""
+    insert into {access.edit_shortlistings(admin)} (year, imprint_id, title, author)
+    values ({new.year}, {new.imprint_id}, {new.title}, {new.author}) returning id
+    """))
 
-  // The index only knows one title and one author, and the book may have others.
   if history.repeated_shortlistings(edit tx).any(ids => ids.has(added.id)) {
-    fail already_shortlisted()
+    fail error.conflict("That book is recorded.", code: "already_shortlisted")
   }
 
   Created(added)
-}
-
-fn already_shortlisted() -> error.Error {
-  error.conflict("That book is recorded.", code: "already_shortlisted")
 }
 
 // A year's entries can show that two records are of one book. Only an administrator can tell
@@ -75,9 +67,9 @@ fn remove_shortlisting(admin: Admin, edit tx: Tx, id: Int) {
 // Returns all of them, which is a handful for each year.
 pub fn load(edit tx: Tx) -> List<Shortlisting> {
   rows = tx.all<ShortlistingRow>("select * from {access.shortlistings()} order by year, id")
-  by_id = imprints.load(edit tx, rows.map(row => row.imprint_id))
-  rows.map(row => {
-    imprint = by_id.get(row.imprint_id) else panic("a shortlisting's imprint exists")
-    Shortlisting { year: row.year, title: row.title, imprint }
+  by_id = imprints.load(edit tx, rows.map(one => one.imprint_id))
+  rows.map(one => {
+    imprint = by_id.get(one.imprint_id) else panic("a shortlisting's imprint exists")
+    Shortlisting { year: one.year, title: one.title, imprint }
   })
 }
