@@ -16,7 +16,7 @@
 3. A day of residence counts once, however many periods cover it.
 4. No publisher has more eligible entries than its allowance, and the excess is dropped from the bottom of its ranking.
 5. Every entry is either on the judges' list or refused with its reasons.
-6. Once a year is decided, its rules, entries and results never change, and nor does what later years remember of its entries.
+6. Once a year is decided, its rules, entries and results never change, and nor does what later years remember of its entries. An upgrade may only add other spellings of their titles and authors.
 7. A publisher never sees or changes another's entries, and judges see no rankings, residence or refusals. Until a year is decided, nothing of a list shows outside its publisher and the administrators. After that, a rival's list shows in a publisher's results only for books that the publisher has entered too, in that year or another, and only as:
    - the book's first publication, and the year in which it was eligible;
    - that another entry took the book, which must have ranked it at least as high;
@@ -33,7 +33,7 @@
 - An entry has to be under an imprint that its publisher owns on the closing date. Entries don't move with a sale, so the buyer enters the book itself.
 - First publication is the earliest date of any edition in any entry of the book, this year or in a decided year, even a refused entry. A ruling replaces that, and of several rulings the earliest does.
 - A book that was only ever refused may be entered again.
-- Titles and names are compared without case, accents, spaces or punctuation, and with "&" as "and". A ten-digit ISBN equals its thirteen-digit form.
+- Titles and names are compared without case, accents, spaces, punctuation or symbols, and with "&" as "and". So ø is o, ł is l and æ is ae, and Hebrew and Arabic are compared without their vowel marks. A ten-digit ISBN equals its thirteen-digit form.
 - Of two entries of one book in the same list, the higher that meets the rules is taken.
 - Until a year is decided, a publisher's own results leave out other publishers' entries for that year, so the final ones can differ. They do use what decided years say of the same books.
 - Until then an administrator may also change the rules, including the closing date, and any publisher's list.

@@ -10,6 +10,8 @@ Build it with `stet build`, and run it on Postgres 14 or later. It creates its o
     export ADMIN_TOKEN=$(openssl rand -hex 16)
     DATABASE_URL=postgres://user:password@localhost/prize tmp/main
 
+To upgrade, stop every copy of the older build first. It can't run on the new tables.
+
 To try it on a development database, run `kit/bin/with-database tmp/main` instead. In another shell with the same `ADMIN_TOKEN`, this runs a year that has already closed, so the administrator enters the publisher's list:
 
     call() { curl -s -X "$1" "127.0.0.1:8080$2" -H "Authorization: Bearer $ADMIN_TOKEN" ${3:+--json "$3"}; echo; }

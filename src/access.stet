@@ -151,3 +151,19 @@ pub type Rulings {}
 Rulings is tables.Shared { name = "ruling" }
 pub fn rulings() -> sql.Rows<Rulings> { Rulings.rows().read_only() }
 pub fn edit_rulings(_: Admin) -> Editable<Rulings> { Rulings.rows() }
+
+// ## Respelling
+// This runs at startup, with no caller, so package.stet lets only respelling.stet have it.
+
+pub type YearsToRespell {}
+YearsToRespell is tables.Shared { name = "year_to_respell" }
+
+pub data ForRespelling {
+  years: Editable<YearsToRespell>,
+  entries: Editable<Entries>,
+  marks: Editable<EntryMarks>,
+}
+
+pub fn for_respelling() -> ForRespelling {
+  ForRespelling { years: YearsToRespell.rows(), entries: Entries.rows(), marks: EntryMarks.rows() }
+}

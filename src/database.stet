@@ -195,5 +195,34 @@ pub Migrations is db.Schema {
     // These marks are worked out as the rows are read, so they follow a change to marks.stet.
     db.step("drop_shortlisting_mark", "alter table shortlisting drop mark").block_rollback(),
     db.step("drop_ruling_mark", "alter table ruling drop mark").block_rollback(),
+
+    // The years that were decided before a change to marks.stet, until respelling.stet has added
+    // their entries' new marks. The check keeps anything but a migration from adding a year.
+    db.step(
+      "create_year_to_respell",
+      """
+        create table year_to_respell (year integer primary key);
+        insert into year_to_respell select year from prize_year where is_decided;
+        alter table year_to_respell add constraint decided_year_is_closed check (false) not valid;
+        create or replace function check_year_undecided() returns trigger language plpgsql as $$
+        declare
+          years integer[];
+        begin
+          if tg_table_name = 'entry_mark' then
+            years = array(
+              select year from entry where id in (select entry_id from changed)
+              except select year from year_to_respell);
+          else
+            years = array(select distinct year from changed);
+          end if;
+          if (select bool_or(is_decided)
+              from (select is_decided from prize_year where year = any(years) for share) locked) then
+            raise check_violation using
+              message = 'that year has been decided', constraint = 'decided_year_is_closed';
+          end if;
+          return null;
+        end $$
+        """,
+    ),
   ]
 }

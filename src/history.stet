@@ -9,7 +9,8 @@ import ./eligibility { Submission, Verdict }
 import ./marks { Mark }
 import ./rules { Year }
 
-data MarkRow is Row { mark: Mark, entry_id: Int, published_on: Date, eligible_in: Year? }
+pub data MarkRow { mark: Mark, entry_id: Int, published_on: Date, eligible_in: Year? }
+pub MarkRow is Row
 
 // Remembers a decided year's entries, including the refused ones.
 pub fn record(edit tx: Tx, admin: Admin, year: Year, verdicts: [Verdict]) {

@@ -647,6 +647,59 @@ test "two years that are decided at once don't both take a book" {
   })
 }
 
+// 2026 was decided by a build that told ø from o, and ł from l. Its marks stand for that build's.
+const older_build: Sql = """
+  insert into publisher (name) values ('Alder');
+  insert into imprint (name, first_owner_id) values ('Wren', 1);
+  insert into prize_year values
+    (2026, '2026-03-31', '2025-04-01', '2027-03-31', '\{GB}', '2025-01-01', '2025-12-31', 0, 9, 1, 3);
+  insert into entry (year, publisher_id, rank, title, imprint_id, editions, authors)
+    select 2026, 1, rank, title, 1, jsonb_build_array(jsonb_build_object('published_on', day)),
+      jsonb_build_array(jsonb_build_object('name', name, 'residence', '[]'::jsonb))
+    from (values
+      (1, 'Snow', 'Jo Nesbø', '2026-09-01'), (2, 'Solaris', 'Stanisław Lem', '1961-01-01'),
+      (3, 'Twice', 'Jo Nesbø', '2026-09-01'), (4, 'Twice', 'Jo Nesbo', '2026-09-01')
+    ) stated (rank, title, name, day);
+  insert into entry_mark
+    select 'older ' || id, id, (editions->0->>'published_on')::date, case when rank <> 2 then 2026 end
+    from entry;
+  update prize_year set is_decided = true;
+  insert into shortlisting (year, imprint_id, title, author, mark)
+    values (2015, 1, 'Classic', 'Jo Nesbø', 'older');
+  insert into ruling (title, author, first_published, mark)
+    values ('Ruled', 'Jo Nesbø', '1999-01-01', 'older')
+  """
+
+test "what an older build recorded is recognized under either spelling" {
+  steps = database.Migrations.steps[..22]
+  test_db.run(main, steps, inserts: [older_build], () => {
+    alder = Publisher { id: 1, client: add_account("Alder", "publisher", 1) }
+    open_year(2027)
+    for (nesbo, lem) in [("Jo Nesbø", "Stanisław Lem"), ("Jo Nesbo", "Stanislaw Lem")] {
+      alder.enter(2027, [
+        Book { title: "Snow", imprint: 1, authors: [nesbo] },
+        Book { title: "Solaris", imprint: 1, authors: [lem] },
+        Book { title: "Twice", imprint: 1, authors: [nesbo] },
+        Book { title: "Classic", imprint: 1, authors: [nesbo] },
+        Book { title: "Ruled", imprint: 1, authors: [nesbo] },
+      ])
+      expect alder.outcomes(2027) == [
+        "already_eligible",
+        "published_too_early",
+        "already_eligible",
+        "already_eligible",
+        "published_too_early",
+      ]
+      expect shortlist(2016, 1, "Classic", nesbo).text_at("code") == "already_shortlisted"
+      expect rule("Ruled", "2026-09-01", nesbo).text_at("code") == "already_ruled"
+      skip(1m)
+    }
+
+    late: sql.Statement = "insert into entry_mark values ('another', 1, '2026-09-01', null)"
+    expect refusal_of([late])?.contains("decided_year_is_closed") == true
+  })
+}
+
 // ## What the database itself refuses
 
 // Sends the statements in one transaction, as another program might. Returns why it was refused.
@@ -702,6 +755,7 @@ test "the database itself refuses to add to, change or delete anything of a deci
       ("delete from entry_mark where entry_id = 3", "entry_mark_is_kept"),
 
       ("insert into entry_mark values ('another', 3, '2026-09-01', null)", closed),
+      ("insert into year_to_respell values (2027)", closed),
       ("update entry_mark set eligible_in = null", "entry_mark_is_final"),
       ("update entry_mark set published_on = '1999-01-01'", "entry_mark_is_final"),
     ]

@@ -1,7 +1,9 @@
 // A mark is something that a book is recognized by: an edition's ISBN, or its title together with
-// one of its authors. Marks are stored, so a change to how they're made needs a migration.
+// one of its authors. Decided years' marks are stored, so a change to how they're made needs a
+// migration, as respelling.stet says.
 import codec
 import sha256
+import text_search
 import unicode
 import ./isbn { Isbn }
 
@@ -29,19 +31,37 @@ fn hash(name: Str) -> Text { codec.hex(sha256.sha256(plain(name))[..16]) }
 fn plain(name: Str) -> Text {
   var letters = "", signs = ""
   for char in unicode.fold_full(unicode.nfkd(name)).chars {
-    is_accent = char is '\u{300}'..='\u{36f}'
-    if is_accent or char.is_space() or unicode.is_default_ignorable(char) { continue }
+    if is_accent(char) or is_invisible(char) { continue }
     if char == '&' {
       letters.add("and")
-    } else if unicode.is_punctuation_or_symbol(char) {
+    } else if is_sign(char) {
       signs.push_char(char)
     } else {
       letters.push_char(char)
     }
   }
 
+  // Unicode can't split the accent from a letter such as ø or ł, but this knows its plain form.
+  folded = text_search.fold(letters)
+
   // A title such as "?" has nothing else to go by.
-  if letters.is_empty() { signs } else { letters }
+  if folded.is_empty() { signs } else { folded }
+}
+
+// Other scripts' marks are part of the spelling, as are the two that voice Japanese kana.
+fn is_accent(char: Char) -> Bool {
+  unicode.category(char) is :nonspacing_mark
+    and unicode.script(char) is :inherited | :cyrillic | :hebrew | :arabic
+    and char is not '\u{3099}' | '\u{309a}'
+}
+
+fn is_invisible(char: Char) -> Bool {
+  char.is_space() or unicode.category(char) is :control or unicode.is_default_ignorable(char)
+}
+
+// Unicode counts some apostrophes, such as the ʻ of Hawaiʻi, as letters.
+fn is_sign(char: Char) -> Bool {
+  unicode.is_punctuation_or_symbol(char) or char is '\u{2b9}'..='\u{2ff}'
 }
 
 test "a title's mark ignores how it was typed" {

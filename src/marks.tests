@@ -67,3 +67,10 @@ test "each basic letter and digit differs from the rest, as do marks that are pa
     alphabet.char_list().map(char => of_title("a{char}z", "Ann")) + [of_title("az", "Ann")]
   expect Set.of(spellings).size == spellings.size
 }
+
+// A new version of Stet's libraries may fold other characters. If this fails, decided years have to
+// be respelled, or their books might not be recognized again.
+test "every character keeps the plain form in which it's stored" {
+  all = chars_in(0, 0x1ffff).map(char => "{char}").join("")
+  expect hash(all) == "70f28886f33febaf710e45ada50a87f8"
+}
