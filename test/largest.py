@@ -95,6 +95,24 @@ def run():
         assert len(timed("GET", f"/years/{year}/eligible")["books"]) == PUBLISHERS * eligible_each
 
 
+def run_one_book():
+    """Three publishers fill their lists with one book, three years running."""
+    publishers = [add_publisher(f"Copier {number}") for number in range(3)]
+    for year in [2023, 2024, 2025]:
+        call("PUT", f"/years/{year}", rules("2021-01-31"))
+        for publisher, imprint, token in publishers:
+            entry = {
+                "title": "Copied",
+                "imprint_id": imprint,
+                "editions": [{"isbn": isbn(10**8 + at), "published_on": "2020-06-01"} for at in range(12)],
+                "authors": [{"name": f"A{at}", "residence": []} for at in range(20)],
+            }
+            call("PUT", f"/years/{year}/publishers/{publisher}/entries", {"entries": [entry] * MAX_ENTRIES})
+
+        timed("GET", f"/years/{year}/publishers/{publisher}/results", token=token)
+        timed("POST", f"/years/{year}/decision")
+
+
 def wait_until_ready():
     for _ in range(300):
         try:
@@ -108,6 +126,7 @@ server = subprocess.Popen([os.environ["PROGRAM"]], env=dict(os.environ, ADMIN_TO
 try:
     wait_until_ready()
     run()
+    run_one_book()
 finally:
     server.terminate()
     server.wait()
