@@ -1,7 +1,8 @@
 #!/usr/bin/env python3
-"""Runs two years of the prize through the built server, with every list at the size limit."""
+"""Runs years of the prize through the built server, with every list at the size limit."""
 import json
 import os
+import random
 import subprocess
 import time
 import urllib.error
@@ -95,22 +96,43 @@ def run():
         assert len(timed("GET", f"/years/{year}/eligible")["books"]) == PUBLISHERS * eligible_each
 
 
-def run_one_book():
-    """Three publishers fill their lists with one book, three years running."""
-    publishers = [add_publisher(f"Copier {number}") for number in range(3)]
-    for year in [2023, 2024, 2025]:
-        call("PUT", f"/years/{year}", rules("2021-01-31"))
-        for publisher, imprint, token in publishers:
-            entry = {
-                "title": "Copied",
-                "imprint_id": imprint,
-                "editions": [{"isbn": isbn(10**8 + at), "published_on": "2020-06-01"} for at in range(12)],
-                "authors": [{"name": f"A{at}", "residence": []} for at in range(20)],
-            }
-            call("PUT", f"/years/{year}/publishers/{publisher}/entries", {"entries": [entry] * MAX_ENTRIES})
+# Ways for entries to be linked. Each gives the title and the ISBNs of a year's entry n, of 600.
+SHAPES = {
+    "apart": lambda n: (n, [n * 12 + at for at in range(12)]),
+    "one book": lambda n: (0, range(12)),
+    "one title": lambda n: (0, [n * 12 + at for at in range(12)]),
+    "chain": lambda n: (n, [n * 11 + at for at in range(12)]),
+    "drawn": lambda n: (random.Random(n).randrange(30), random.Random(n).sample(range(100), 12)),
+}
 
-        timed("GET", f"/years/{year}/publishers/{publisher}/results", token=token)
-        timed("POST", f"/years/{year}/decision")
+
+def run_linked():
+    """However entries are linked, they take about as long as ones that aren't."""
+    publishers = [add_publisher(f"Linker {number}") for number in range(3)]
+    slowest = {}
+    for number, name in enumerate(SHAPES, 1):
+        years = range(2000 + 100 * number, 2003 + 100 * number)
+        slowest[name] = max(run_shape(year, publishers, name, number * 10**7) for year in years)
+        print(f"{name}: {slowest[name]:.2f} s", flush=True)
+    assert max(slowest.values()) < 5 * slowest["apart"] + 3, slowest
+
+
+def run_shape(year, publishers, name, first_isbn):
+    """Returns how long a publisher's results and the decision took."""
+    call("PUT", f"/years/{year}", rules("2021-01-31"))
+    for at, (publisher, imprint, token) in enumerate(publishers):
+        entries = [{
+            "title": f"{name} {title}",
+            "imprint_id": imprint,
+            "editions": [{"isbn": isbn(first_isbn + n), "published_on": "2020-06-01"} for n in isbns],
+            "authors": [{"name": f"A{n}", "residence": []} for n in range(20)],
+        } for title, isbns in map(SHAPES[name], range(at * MAX_ENTRIES, (at + 1) * MAX_ENTRIES))]
+        call("PUT", f"/years/{year}/publishers/{publisher}/entries", {"entries": entries})
+
+    began = time.monotonic()
+    call("GET", f"/years/{year}/publishers/{publisher}/results", token=token)
+    call("POST", f"/years/{year}/decision")
+    return time.monotonic() - began
 
 
 def wait_until_ready():
@@ -126,7 +148,7 @@ server = subprocess.Popen([os.environ["PROGRAM"]], env=dict(os.environ, ADMIN_TO
 try:
     wait_until_ready()
     run()
-    run_one_book()
+    run_linked()
 finally:
     server.terminate()
     server.wait()
