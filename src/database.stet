@@ -224,5 +224,12 @@ pub Migrations is db.Schema {
         end $$
         """,
     ),
+
+    // If many entries had one mark, Postgres would take every mark to be common, and scan the table
+    // for each one that history.stet follows.
+    db.step(
+      "expect_rare_marks",
+      "alter table entry_mark alter mark set (n_distinct = -1); analyze entry_mark",
+    ).ignorable(),
   ]
 }

@@ -74,16 +74,19 @@ fn past_mentions(edit tx: Tx, wanted: [Mark]) -> List<Mention> {
 }
 
 // Returns the past entries that have one of these marks, those that share a mark with them, and so
-// on.
+// on. A row of `linked` is a mark or an entry, so each is followed once, however many entries share
+// a mark. The lateral join has it looked up by index, where a plain one may scan the table for each
+// link of a chain.
 fn linked_entries(edit tx: Tx, wanted: [Mark]) -> List<PastEntry> {
   known = access.entry_marks()
   tx.all<PastEntry>("""
-    with recursive linked (entry_id) as (
-      select entry_id from {known} where mark = any({wanted})
+    with recursive linked (mark, entry_id) as (
+      select unnest({wanted}::text[]), null::bigint
       union
-      select other.entry_id from linked
-      join {known} own on own.entry_id = linked.entry_id
-      join {known} other on other.mark = own.mark)
+      select next.* from linked, lateral (
+        select null, own.entry_id from {known} own where own.mark = linked.mark
+        union all
+        select own.mark, null from {known} own where own.entry_id = linked.entry_id) next)
     select array_agg(mark) as marks, published_on, eligible_in from {known}
     where entry_id in (select entry_id from linked)
     group by entry_id, published_on, eligible_in
