@@ -7,7 +7,7 @@ import sql
 import tasks
 import server/access_test { Customer }
 import server/db { Db, Schema }
-import server/scenarios { Reply, TestClient, anonymous, as_user, day, kill, start, wait }
+import server/scenarios { Reply, TestClient, anonymous, as_user, day, kill, set_peer, start, wait }
 import server/test_db
 import server/two_worlds
 import ./assessment
@@ -486,6 +486,24 @@ test "a correction that races two decisions is either in the results or refused"
     title = if statuses[0] == 204 { "Stone" } else { "Salt" }
     expect eligible_titles(2027) == [title]
     expect admin().get(alder.path(2027, "entries")).text_at("entries.0.title") == title
+  })
+}
+
+test "a slow decision isn't held up by a publisher that keeps saving next year's list" {
+  with_server(() => {
+    alder = closed_year()
+    open_year(2028)
+    set_peer("sql", :slow(300ms))  // So the decision takes seconds, as a large year's does.
+    statuses = tasks.map_index(2, at => {
+      if at == 0 {
+        return admin().with_timeout(5m).post("/years/2027/decision", "").status()
+      }
+
+      for _ in 0..40 { alder.enter(2028, [Book { title: "Stone", imprint: 1 }]) }
+      204
+    })
+
+    expect statuses[0] == 204
   })
 }
 
