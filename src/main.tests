@@ -489,21 +489,37 @@ test "a correction that races two decisions is either in the results or refused"
   })
 }
 
-test "a slow decision isn't held up by a publisher that keeps saving next year's list" {
-  with_server(() => {
-    alder = closed_year()
-    open_year(2028)
-    set_peer("sql", :slow(300ms))  // So the decision takes seconds, as a large year's does.
-    statuses = tasks.map_index(2, at => {
-      if at == 0 {
-        return admin().with_timeout(5m).post("/years/2027/decision", "").status()
-      }
+type OtherWrite = list | sale | shortlisting | ruling | rules | publisher
 
-      for _ in 0..40 { alder.enter(2028, [Book { title: "Stone", imprint: 1 }]) }
-      204
+// Each of these changes a table that a decision reads.
+fn OtherWrite.send(self, alder: Publisher, n: Int) -> Reply {
+  match self {
+    :list => alder.try_to_enter(2028, [Book { title: "Stone {n}", imprint: 1 }])
+    :sale => admin().put("/imprints/1/sales/{2030 + n}-01-01", `{"buyer_id":1}`)
+    :shortlisting => shortlist(2000, 1, "Smoke {n}")
+    :ruling => rule("Snow {n}", "2026-09-01")
+    :rules => admin().put("/years/2028", usual_rules(2028).replace("183", "{n}"))
+    :publisher => admin().post("/publishers", "\{\"name\":\"House {n}\"}")
+  }
+}
+
+test "a slow decision and a stream of other writes all get done" {
+  set_time_limit(5m)
+  with_server(() => {
+    (alder, other) = (closed_year(), each(OtherWrite.all))
+    open_year(2028)
+
+    // So the decision takes seconds, as a large year's does.
+    set_peer("sql", :slow(each(100ms, 300ms)))
+    _ = tasks.map_index(2, at => {
+      if at == 0 {
+        expect admin().with_timeout(5m).post("/years/2027/decision", "").status() == 204
+      } else {
+        for n in 0..40 { expect other.send(alder, n).status() is 201 | 204 }
+      }
     })
 
-    expect statuses[0] == 204
+    expect eligible_titles(2027) == ["Salt"]
   })
 }
 
