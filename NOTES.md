@@ -37,5 +37,6 @@
 - Of two entries of one book in the same list, the higher that meets the rules is taken.
 - Until a year is decided, a publisher's own results leave out other publishers' entries for that year, so the final ones can differ. They do use what decided years say of the same books.
 - Until then an administrator may also change the rules, including the closing date, and any publisher's list.
+- While a large year is being decided, other writes may wait for up to 15 seconds.
 - A sale, shortlisting or ruling that's recorded after a decision affects only undecided years. A publisher that's registered after it has no results for that year.
 - A list has at most 200 entries and 256 KiB, an entry 100 editions and 20 authors, and an author 200 periods. A name or title has at most 300 characters. The rules' counts of entries and years are at most 1,000.

@@ -52,6 +52,10 @@ fn main() {
   // Transactions behave as if they ran one at a time, across all copies of the server. So what a
   // handler has checked is still true when it commits.
   var opened = db.open_from_settings(db.all_serializable())
+
+  // A decision conflicts with any list that's saved while it runs, so other writes have to wait for
+  // the whole of it. This is half of a request's time limit, which is the most that one will wait.
+  opened.max_write_pause = 15s
   opened.migrate<database.Migrations>()
   with Db = opened { respelling.catch_up() }
 
