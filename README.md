@@ -78,5 +78,5 @@ The numbers are those of the rules in NOTES.md. These hold for every input, of e
 ## What's only tested, or checked at run time
 - **Tested:** all that the proofs leave out, including finding a book's history in the database. Also that an entry is given every reason that applies, and their wording; that a book is shortlisted once; the closing date; and requests that race or meet crashes. Drawn years of lists, sales, shortlistings and rulings run through the server against a plain model, src/model.tests. test/largest.py runs lists at the size limit through the built server.
 - **Privacy (7) is only tested.** Every route is called as a rival. Scenes are also played twice, with lists that differ in what has to stay hidden, and a rival or a judge has to get the same replies. Timing isn't compared.
-- **Checked by the database on every write (2, 6):** no ISBN, and no title with its author, is eligible twice. A decided year's rules, entries, reports and eligible books, and what later years remember of its entries, can't be added to, changed or deleted. That holds for other programs too, short of `truncate` or a change to the schema.
+- **Checked by the database on every write (2, 6):** no ISBN, and no title with its author, is eligible twice. A decided year's rules, entries, reports and eligible books, and what later years remember of its entries, can't be added to, changed or deleted. That holds for other programs too, short of a change to the schema.
 - **Not checked:** whether the dates and residence that publishers state are true.

@@ -740,7 +740,7 @@ test "what an older build recorded is recognized under either spelling" {
 fn refusal_of(statements: [sql.Statement]) -> Text? {
   with db.Pool = db.new_pool(), Db = test_db.of_scene() {
     db.transaction(tx => for statement in statements { tx.execute(statement) }) catch e {
-      return "{e.detail()}"
+      return "{e.code} {e.detail()}"
     }
   }
 
@@ -794,6 +794,16 @@ test "the database itself refuses to add to, change or delete anything of a deci
       ("update entry_mark set published_on = '1999-01-01'", "entry_mark_is_final"),
     ]
     for (statement, rule) in refused { expect refusal_of([statement])?.contains(rule) == true }
+
+    // db_rules refuses to empty a table that one of its rules reads, with the code 55000.
+    emptying: List<sql.Statement> = [
+      "truncate prize_year cascade",
+      "truncate entry cascade",
+      "truncate report",
+      "truncate eligible_book",
+      "truncate entry_mark",
+    ]
+    for statement in emptying { expect refusal_of([statement])?.contains("55000") == true }
 
     // With its marks gone, no foreign key would hold the entry.
     expect refusal_of([
