@@ -64,6 +64,13 @@ pub fn assess(
     }
   }
 
+  // Whose imprint an entry is under is judged by the register, with all of its sales.
+  claim before eligibility.decide(entered, context) {
+    any imprints.load(_, ids) returned registered {
+      ids == entered.map(one => one.entry.imprint_id) and context.imprints == registered
+    }
+  }
+
   shortlisted = shortlistings.load(edit tx)
   allowances = Map.of(publisher_ids, id => {
     (id, allowance.calculate(id, prize.year, prize.rules, shortlisted))
