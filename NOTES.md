@@ -1,13 +1,14 @@
 # Notes
 
 ## Open questions for the owner
+- **Should an administrator be able to part two books that were wrongly joined?** Today there's no way, once the year is decided. Even a refused entry joins the books that it names. So a publisher that enters a rival's forthcoming title and author with the ISBN of an eligible book has it refused as `already_eligible` in every later year, and a ruling doesn't help. In the review, that entry can look like any other refusal. A placeholder ISBN such as 0000000000, whose check digit is right, joins books in the same way.
 - **Does a refused entry use up a place?** Taken as no. Entries that break a rule are set aside first, and the allowance is then filled from the top of what's left.
-- **What makes two entries the same book?** Taken as a shared ISBN, or the same title with an author in common, directly or through other entries. A new title with a new ISBN, and no mention of an older edition, can't be recognized, so an administrator has to add the older edition to the entry.
+- **What makes two entries the same book?** Taken as a shared ISBN, or the same title with an author in common, directly or through other entries. A new title with a new ISBN, and no mention of an older edition, can't be recognized, so an administrator has to add the older edition to the entry. That includes an added subtitle, as in "Salt: A Novel", and a name in another order, as in "Lee, Ann". And one author's titles that differ only in symbols or accents, such as "C" and "C++", are taken as one book.
 - **Who has a book that two publishers enter?** Taken as the one that ranks it higher, and on a tie the one that was registered first. The other keeps that place for its next entry.
 - **Must every co-author be resident?** Taken as yes.
-- **Who verifies what publishers state?** Taken as the administrators, who review a year before they decide it. A false edition date in one publisher's entry counts against another's entry of the same book until they correct it, or rule on the date. A false ISBN that gets into a decided year joins two books for good: should there be a way to part them?
-- **What if an entry shows two recorded shortlistings to be one book?** Taken as a reason to hold up the decision, since counting them once would let a false entry cost a rival a place. If a decided year has wrongly joined two shortlisted books, the second has to be recorded under a changed title.
-- **May a publisher look up a rival's book from a decided year?** Taken as yes, within rule 7. By entering a guessed title and author, or ISBN, for an open year, it can learn that the book was entered, and the earliest date that anyone stated, even in a refused entry. Hiding that would leave a refusal without its reason.
+- **Who verifies what publishers state?** Taken as the administrators, who review a year before they decide it. A false edition date in one publisher's entry counts against another's entry of the same book until they correct it, or rule on the date.
+- **What if an entry shows two recorded shortlistings to be one book?** Taken as a reason to hold up the decision, since counting them once would let a false entry cost a rival a place. The refusal names the two shortlistings, but not the entry. If a decided year has wrongly joined two shortlisted books, the second has to be recorded under a changed title.
+- **May a publisher look up a rival's book from a decided year?** Taken as yes, within rule 7. By entering a guessed title and author, or ISBN, for an open year, it can learn that the book was entered, and the earliest date that anyone stated, even in a refused entry. One list can try about 4,500 ISBNs. Hiding that would leave a refusal without its reason.
 - **When does the closing date end?** Taken as midnight UTC.
 
 ## Rules that must always hold
@@ -37,6 +38,7 @@
 - Of two entries of one book in the same list, the higher that meets the rules is taken.
 - Until a year is decided, a publisher's own results leave out other publishers' entries for that year, so the final ones can differ. They do use what decided years say of the same books.
 - Until then an administrator may also change the rules, including the closing date, and any publisher's list.
+- A request that's already arriving when its token ends may still be done, for about three seconds. Tokens that an administrator handed out outlast that administrator's account.
 - While a large year is being decided, other writes may wait for up to 15 seconds.
 - A sale, shortlisting or ruling that's recorded after a decision affects only undecided years. A publisher that's registered after it has no results for that year.
 - A list has at most 200 entries and 256 KiB, an entry 100 editions and 20 authors, and an author 200 periods. A name or title has at most 300 characters. The rules' counts of entries and years are at most 1,000.

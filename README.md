@@ -73,10 +73,10 @@ The numbers are those of the rules in NOTES.md. These hold for every input, of e
 - **Who is eligible (4).** Entries are taken in order of rank. One passes its own checks exactly when its publisher owns the imprint, its book hasn't been eligible before, its first publication is in range and every author has enough days. It's then refused only if an entry ahead of it has its book, or the allowance is full. No publisher gets more than its allowance, and no entry is dropped as excess while one that its publisher ranked lower is taken.
 - **One verdict each (5).** Each entry gets exactly one verdict, and each refusal in it applies. A publisher's report has one line for each of its entries and for no other, which is either eligible or has a reason for each refusal. The judges' list has just the entries with no refusal.
 
-**Where the proofs stop.** They reach `assessment.assess`, `Assessment.reports` and `decisions.judges_list`, which the routes call. They take the rows that the SQL returns as given, and don't cover what a route passes in, saves or sends. They also take as given which spellings of a title, a name or an ISBN are equal, and that a ruling overrides the editions' dates.
+**Where the proofs stop.** They reach `assessment.assess`, `Assessment.reports` and `decisions.judges_list`, which the routes call. They don't cover loading the imprints, sales, shortlistings and history from the database, or what a route passes in, saves or sends. They also take as given which spellings of a title, a name or an ISBN are equal, and that a ruling overrides the editions' dates.
 
 ## What's only tested, or checked at run time
-- **Tested:** all that the proofs leave out, including finding a book's history in the database. Also that an entry is given every reason that applies, and their wording; that a book is shortlisted once; the closing date; and requests that race or meet crashes. Drawn years of lists, sales, shortlistings and rulings run through the server against a plain model, src/model.tests. test/largest.py runs lists at the size limit through the built server.
+- **Tested:** all that the proofs leave out, including finding a book's history in the database. Also that an entry is given every reason that applies, and their wording; that a book is shortlisted once; the closing date; and requests that race or meet crashes. Drawn years of lists, sales, shortlistings and rulings run through the server against a plain model, src/model.tests. Which spellings are equal is tried on whole alphabets. test/largest.py runs lists at the size limit through the built server, and times them with their books linked in several ways.
 - **Privacy (7) is only tested.** Every route is called as a rival. Scenes are also played twice, with lists that differ in what has to stay hidden, and a rival or a judge has to get the same replies. Timing isn't compared.
 - **Checked by the database on every write (2, 6):** no ISBN, and no title with its author, is eligible twice. A decided year's rules, entries, reports and eligible books, and what later years remember of its entries, can't be added to, changed or deleted. That holds for other programs too, short of a change to the schema.
 - **Not checked:** whether the dates and residence that publishers state are true.
