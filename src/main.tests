@@ -996,6 +996,88 @@ test "of several rulings on a book the earliest counts, whenever it was made" {
   })
 }
 
+// ## Disregarded entries
+
+const isbn_a: Str = "9780804429573"
+const isbn_b: Str = "9780306406157"
+
+// Returns Alder and Birch, whose imprints are 1 and 2. These years allow two entries each.
+fn two_publishers(years: [Int]) -> (Publisher, Publisher) {
+  (alder, birch) = (add_publisher("Alder"), add_publisher("Birch"))
+  _ = (add_imprint("Wren", alder), add_imprint("Lark", birch))
+  for year in years {
+    set_rules(year, usual_rules(year).replace(`base_entries":1`, `base_entries":2`))
+  }
+
+  (alder, birch)
+}
+
+fn named(title: Str, author: Str, isbns: [Str] = []) -> Names {
+  Names { title, authors: [author], isbns: isbns.map(number => Text(number)) }
+}
+
+// Enters books that would each meet the year's usual rules by itself.
+fn Publisher.enter_new(self, year: Int, books: [Names]) {
+  @enter_by_admin(year, books.map(names => {
+    dated = "\"published_on\":\"{year - 1}-09-01\""
+    editions = names.isbns.map(number => "\{\"isbn\":\"{number}\",{dated}}")
+    Book {
+      title: names.title,
+      imprint: @id,
+      editions: if editions.is_empty() { "\{{dated}}" } else { editions.join(",") },
+      authors: names.authors,
+      residence: `{"country":"GB","from":"2000-01-01"}`,
+    }
+  }))
+}
+
+fn Publisher.disregard_path(self, year: Int, rank: Int) -> Text {
+  @path(year, "entries/{rank}/disregard")
+}
+
+fn disregard(path: Str, reason: Str = "Wrong ISBN") -> Reply {
+  admin().put(path, json.object().put("reason", reason).finish())
+}
+
+// In 2020, which is decided, Birch gave Tide the ISBN of Salt. Both are entered again for 2021.
+fn wrongly_joined() -> (Publisher, Publisher) {
+  (alder, birch) = two_publishers([2020, 2021, 2022])
+  birch.enter_new(2020, [named("Salt", "Ann Lee", [isbn_a]), named("Tide", "Al Roe", [isbn_a])])
+  expect decide(2020).status() == 204 and birch.outcomes(2020) == ["eligible", "duplicate"]
+  alder.enter_new(2021, [named("Tide", "Al Roe", [isbn_b])])
+  birch.enter_new(2021, [named("Salt", "Ann Lee")])
+  (alder, birch)
+}
+
+test "a refused entry stops barring a rival's book while it's disregarded" {
+  with_server(() => {
+    (alder, birch) = wrongly_joined()
+    barred: List<Text> = ["already_eligible published_too_early"]
+    expect alder.outcomes(2021) == barred and birch.outcomes(2021) == barred
+    decided: List<Text> = [
+      "/years/2020",
+      birch.path(2020, "entries"),
+      "/years/2020/results",
+      "/years/2020/eligible",
+    ]
+    before = decided.map(path => admin().get(path).body)
+
+    tide = birch.disregard_path(2020, 2)
+    expect disregard(tide).status() == 204
+    own = alder.client.get(alder.path(2021, "results"))
+    expect outcomes(own.body) == ["eligible"] and birch.outcomes(2021) == barred
+    expect own.text_at("entries.0.first_published") == "2020-09-01"
+    expect admin().get("/years/2021/results").json_at("publishers.0") == own.body
+    expect decided.map(path => admin().get(path).body) == before
+    expect admin().get("/disregards").json_at("items")
+      == `[{"year":2020,"publisher_id":2,"rank":2,"title":"Tide","reason":"Wrong ISBN"}]`
+
+    expect admin().delete(tide).status() == 204
+    expect admin().get("/disregards").json_at("items") == "[]" and alder.outcomes(2021) == barred
+    expect admin().delete(tide).status() == 404
+  })
+}
+
 // ## Several years against the model
 
 data Shortlisted { id: Int, year: Int, imprint_id: Int, names: Names }
