@@ -1081,13 +1081,21 @@ test "a refused entry stops barring a rival's book while it's disregarded" {
 // ## Several years against the model
 
 data Shortlisted { id: Int, year: Int, imprint_id: Int, names: Names }
+data Decided { year: Int, draft: Draft, is_eligible: Bool, is_disregarded: Bool = false }
 
 // What the server should have on record.
 data Register {
   owners: List<Int> = [1, 2],  // Of each imprint, on the closing date.
   shortlisted: List<Shortlisted> = [],
   rulings: List<Record> = [],
-  decided: List<Record> = [],  // The entries of decided years.
+  decided: List<Decided> = [],  // The entries of decided years.
+}
+
+fn Register.remembered(self) -> List<Record> {
+  @decided.filter(past => not past.is_disregarded).map(past => {
+    eligible_in: Int? = if past.is_eligible { past.year } else { none }
+    Record { ..past.draft.record(), eligible_in }
+  })
 }
 
 fn Register.allowance(self, year: Int, publisher_id: Int) -> Int {
@@ -1101,13 +1109,13 @@ fn Register.judge(self, year: Int, drafts: [Draft]) -> List<Judged> {
     .filter(past => past.year != year)
     .map(past => Record { names: past.names, eligible_in: past.year })
   allowances = [@allowance(year, 1), @allowance(year, 2)]
-  model.judge(drafts, @decided + @rulings + shortlisted, @owners, allowances)
+  model.judge(drafts, @remembered() + @rulings + shortlisted, @owners, allowances)
 }
 
 // Returns the shortlistings that the decided years and these entries show to be of this book.
 fn Register.shortlistings_of(self, names: Names, drafts: [Draft] = []) -> List<Shortlisted> {
   records = @shortlisted.map(past => Record { names: past.names })
-  book = model.records_of(names, records + @decided + drafts.map(draft => draft.record()))
+  book = model.records_of(names, records + @remembered() + drafts.map(draft => draft.record()))
   @shortlisted.filter(past => book.has(Record { names: past.names }))
 }
 
@@ -1126,6 +1134,17 @@ fn Register.rule_on_any(edit self, edit rng: Rng) {
   is_new = not @rulings.any(other => other.names == names)
   expect rule(names.title, ruling, names.authors[0]).status() == if is_new { 201 } else { 409 }
   if is_new { @rulings.push(Record { names, ruling }) }
+}
+
+// Tries to disregard about half of the entries, or to undo that.
+fn Register.disregard_some(edit self, edit rng: Rng, publishers: [Publisher]) {
+  for edit past in @decided {
+    if rng.below(2) == 0 { continue }
+    path = publishers[past.draft.publisher_id - 1].disregard_path(past.year, past.draft.rank)
+    reply = if past.is_disregarded { admin().delete(path) } else { disregard(path) }
+    expect reply.status() == if past.is_eligible { 409 } else { 204 }
+    if not past.is_eligible { past.is_disregarded = not past.is_disregarded }
+  }
 }
 
 // Removes each repeated shortlisting that holds up the decision.
@@ -1189,9 +1208,17 @@ test "three years of drawn lists, sales, shortlistings and rulings agree with th
       final.push(("/years/{year}/results", review.replace(`"is_final":false`, `"is_final":true`)))
       final.push(("/years/{year}/eligible", admin().get("/years/{year}/eligible").body))
       for one in judged {
-        eligible_in: Int? = if one.outcome == "eligible" { year } else { none }
-        register.decided.push(Record { ..one.draft.record(), eligible_in })
+        is_eligible = one.outcome == "eligible"
+
+        // Whatever is disregarded, this never happens.
+        expect not (is_eligible and register.decided.any(past => {
+          past.is_eligible and past.draft.names().meet(one.draft.names())
+        }))
+
+        register.decided.push(Decided { year, draft: one.draft, is_eligible })
       }
+
+      register.disregard_some(edit rng, publishers)
     }
 
     for (path, body) in final { expect admin().get(path).body == body }

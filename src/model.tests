@@ -41,7 +41,7 @@ pub fn Draft.record(self) -> Record {
 
 // ## The rules
 
-fn Names.meet(self, other: Names) -> Bool {
+pub fn Names.meet(self, other: Names) -> Bool {
   @isbns.any(number => other.isbns.has(number))
     or (@title == other.title and @authors.any(name => other.authors.has(name)))
 }
