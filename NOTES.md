@@ -1,7 +1,6 @@
 # Notes
 
 ## Open questions for the owner
-- **Should an administrator be able to part two books that were wrongly joined?** Today there's no way, once the year is decided. Even a refused entry joins the books that it names. So a publisher that enters a rival's forthcoming title and author with the ISBN of an eligible book has it refused as `already_eligible` in every later year, and a ruling doesn't help. In the review, that entry can look like any other refusal. A placeholder ISBN such as 0000000000, whose check digit is right, joins books in the same way.
 - **Does a refused entry use up a place?** Taken as no. Entries that break a rule are set aside first, and the allowance is then filled from the top of what's left.
 - **What makes two entries the same book?** Taken as a shared ISBN, or the same title with an author in common, directly or through other entries. A new title with a new ISBN, and no mention of an older edition, can't be recognized, so an administrator has to add the older edition to the entry. That includes an added subtitle, as in "Salt: A Novel", and a name in another order, as in "Lee, Ann". And one author's titles that differ only in symbols or accents, such as "C" and "C++", are taken as one book.
 - **Who has a book that two publishers enter?** Taken as the one that ranks it higher, and on a tie the one that was registered first. The other keeps that place for its next entry.
@@ -13,11 +12,13 @@
 
 ## Rules that must always hold
 1. Each past shortlisting benefits exactly one publisher: whoever owns its imprint on the closing date.
-2. No book is eligible twice, whatever its edition, its publisher or the year.
+2. No book is eligible twice, whatever its edition, its publisher or the year. Whatever is disregarded, no decision takes an entry that shares its title and an author, or an ISBN, with an entry that was eligible.
 3. A day of residence counts once, however many periods cover it.
 4. No publisher has more eligible entries than its allowance, and the excess is dropped from the bottom of its ranking.
 5. Every entry is either on the judges' list or refused with its reasons.
-6. Once a year is decided, its rules, entries and results never change, and nor does what later years remember of its entries. An upgrade may only add other spellings of their titles and authors.
+6. Once a year is decided, its rules, entries and results never change, and nor does its judges' list. What later years remember of its entries changes only in these ways:
+   - An administrator may disregard a refused entry, or undo that. It then joins no books and gives no date, in any undecided year or when shortlistings are compared.
+   - An upgrade may add other spellings of their titles and authors.
 7. A publisher never sees or changes another's entries, and judges see no rankings, residence or refusals. Until a year is decided, nothing of a list shows outside its publisher and the administrators. After that, a rival's list shows in a publisher's results only for books that the publisher has entered too, in that year or another, and only as:
    - the book's first publication, and the year in which it was eligible;
    - that another entry took the book, which must have ranked it at least as high;
@@ -32,7 +33,7 @@
 - A book can be recorded as shortlisted only once, under any title or author that decided years' entries give it. It then counts as eligible in that year, even one from before this service.
 - Two records that nothing has yet joined both count in provisional results. But a year can't be decided (409, `shortlisted_twice`) while its entries or earlier ones join them, so an administrator has to remove one or correct the entry.
 - An entry has to be under an imprint that its publisher owns on the closing date. Entries don't move with a sale, so the buyer enters the book itself.
-- First publication is the earliest date of any edition in any entry of the book, this year or in a decided year, even a refused entry. A ruling replaces that, and of several rulings the earliest does.
+- First publication is the earliest date of any edition in any entry of the book, this year or in a decided year, even a refused entry, unless it's disregarded. A ruling replaces that, and of several rulings the earliest does.
 - A book that was only ever refused may be entered again.
 - Titles and names are compared without case, accents, spaces, punctuation or symbols, and with "&" as "and". So ø is o, ł is l and æ is ae, and Hebrew and Arabic are compared without their vowel marks. A ten-digit ISBN equals its thirteen-digit form.
 - Of two entries of one book in the same list, the higher that meets the rules is taken.

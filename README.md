@@ -57,6 +57,9 @@ Every route but `GET /healthz` needs a bearer token. `ADMIN_TOKEN` is the first 
 | `GET /years/:year/publishers/:id/results` | that publisher, admin | The allowance, and each entry's outcome and reasons |
 | `GET /years/:year/results` | admin | The same for every publisher, as deciding now would leave it |
 | `POST /rulings`, `GET /rulings`, `DELETE /rulings/:id` | admin | `{title, author, first_published}`, which overrides the dates that publishers state |
+| `PUT /years/:year/publishers/:id/entries/:rank/disregard` | admin | `{reason}`, limited as a title is. The entry then joins no books and gives no date, though its own year stays as it was. A repeat replaces the reason. It's refused with `not_decided` or `was_eligible` unless it's a refused entry of a decided year |
+| `DELETE` on that path | admin | Undoes it, or gets 404 if there's nothing to undo |
+| `GET /disregards` | admin | `{year, publisher_id, rank, title, reason}` for each, in that order |
 | `POST /years/:year/decision` | admin | Decides the year, once its closing date has passed. It's refused with `shortlisted_twice` while entries show two shortlistings to be one book |
 | `GET /years/:year/eligible` | judge, admin | The eligible books, by title, once the year is decided |
 

@@ -139,7 +139,7 @@ EligibleBooks is tables.Shared { name = "eligible_book" }
 pub fn eligible_books(_: Judge) -> sql.Rows<EligibleBooks> { EligibleBooks.rows().read_only() }
 pub fn edit_eligible_books(_: Admin) -> Editable<EligibleBooks> { EligibleBooks.rows() }
 
-// ## Past years' entries, and rulings
+// ## Past years' entries, rulings and disregards
 // These are read for every publisher's results, so package.stet lets only history.stet have them.
 
 pub type EntryMarks {}
@@ -151,6 +151,11 @@ pub type Rulings {}
 Rulings is tables.Shared { name = "ruling" }
 pub fn rulings() -> sql.Rows<Rulings> { Rulings.rows().read_only() }
 pub fn edit_rulings(_: Admin) -> Editable<Rulings> { Rulings.rows() }
+
+pub type Disregards {}
+Disregards is tables.Shared { name = "disregard" }
+pub fn disregards() -> sql.Rows<Disregards> { Disregards.rows().read_only() }
+pub fn edit_disregards(_: Admin) -> Editable<Disregards> { Disregards.rows() }
 
 // ## Respelling
 // This runs at startup, with no caller, so package.stet lets only respelling.stet have it.

@@ -231,5 +231,19 @@ pub Migrations is db.Schema {
       "expect_rare_marks",
       "alter table entry_mark alter mark set (n_distinct = -1); analyze entry_mark",
     ).ignorable(),
+
+    // An older build would go on believing these entries, and decide a year by them for good.
+    db.step(
+      "create_disregard",
+      "create table disregard (entry_id bigint primary key references entry, reason text not null)",
+    ).block_rollback(),
+
+    // Only a decided year's entries have marks.
+    db_rules.on_insert(
+      "disregard_needs_refusal",
+      "disregard",
+      "(select bool_and(eligible_in is null) from entry_mark where entry_id = new.entry_id)",
+    ),
+    db_rules.on_update("disregard_keeps_entry", "disregard", "new.entry_id = old.entry_id"),
   ]
 }

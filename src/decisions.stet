@@ -86,10 +86,7 @@ data EligibleList is Json { books: List<EligibleBook> }
 
 // It's in order of title, which says nothing of the publishers' rankings.
 fn list_eligible(judge: Judge, edit tx: Tx, year: Year) -> EligibleList {
-  if not years.load(edit tx, year).is_decided {
-    fail error.conflict("That year hasn't been decided.", code: "not_decided")
-  }
-
+  years.load(edit tx, year).check_decided()
   books = tx.all<EligibleBook>("""
     select * from {access.eligible_books(judge)} where year = {year}
     order by lower(title), authors

@@ -25,6 +25,11 @@ pub fn record(edit tx: Tx, admin: Admin, year: Year, verdicts: [Verdict]) {
   _ = tx.insert_all(access.edit_entry_marks(admin), rows)
 }
 
+pub fn was_eligible(edit tx: Tx, entry_id: Int) -> Bool {
+  tx.all<MarkRow>("select * from {access.entry_marks()} where entry_id = {entry_id}")
+    .any(row => row.eligible_in is not none)
+}
+
 data Shortlisted is Row { id: Int, title: Text, author: Text, year: Year }
 
 fn Shortlisted.mark(self) -> Mark { marks.of_title(@title, @author) }
@@ -78,7 +83,7 @@ fn past_mentions(edit tx: Tx, wanted: [Mark]) -> List<Mention> {
 // a mark. The lateral join has it looked up by index, where a plain one may scan the table for each
 // link of a chain.
 fn linked_entries(edit tx: Tx, wanted: [Mark]) -> List<PastEntry> {
-  known = access.entry_marks()
+  known = marks_that_count()
   tx.all<PastEntry>("""
     with recursive linked (mark, entry_id) as (
       select unnest({wanted}::text[]), null::bigint
@@ -90,5 +95,12 @@ fn linked_entries(edit tx: Tx, wanted: [Mark]) -> List<PastEntry> {
     select array_agg(mark) as marks, published_on, eligible_in from {known}
     where entry_id in (select entry_id from linked)
     group by entry_id, published_on, eligible_in
+    """)
+}
+
+// A disregarded entry has none, so it joins no books and gives no date.
+fn marks_that_count() -> sql.Rows<access.EntryMarks> {
+  access.entry_marks().where("""
+    not exists (select 1 from {access.disregards()} aside where aside.entry_id = entry_mark.entry_id)
     """)
 }

@@ -12,6 +12,7 @@ import ./access { Role }
 import ./accounts
 import ./database
 import ./decisions
+import ./disregards
 import ./entries
 import ./imprints
 import ./publishers
@@ -31,6 +32,7 @@ fn add_routes(edit router: http.Router<Text>) {
   results.add_routes(edit router)
   decisions.add_routes(edit router)
   rulings.add_routes(edit router)
+  disregards.add_routes(edit router)
   router.health("/healthz", () => true)
 }
 

@@ -1078,6 +1078,100 @@ test "a refused entry stops barring a rival's book while it's disregarded" {
   })
 }
 
+test "only an administrator disregards an entry, and only a refused one of a decided year" {
+  with_server(() => {
+    (alder, birch) = wrongly_joined()
+    for (path, code) in [
+      (birch.disregard_path(2020, 1), "was_eligible"),
+      (alder.disregard_path(2021, 1), "not_decided"),
+    ] {
+      refusal = disregard(path)
+      expect refusal.status() == 409 and refusal.text_at("code") == code
+      expect admin().delete(path).status() == 404
+    }
+
+    for (year, rank) in [(2020, 3), (2020, 1 << 40), (2021, 2), (2019, 1)] {
+      expect disregard(birch.disregard_path(year, rank)).status() == 404
+    }
+
+    tide = birch.disregard_path(2020, 2)
+    for size in [0, 301] { expect disregard(tide, "é".repeat(size)).status() == 400 }
+    for client in [birch.client, add_account("Jo", "judge")] {
+      expect client.put(tide, `{"reason":"Mine"}`).status() == 403
+      expect client.delete(tide).status() == 403 and client.get("/disregards").status() == 403
+    }
+
+    expect admin().get("/disregards").json_at("items") == "[]"
+  })
+}
+
+test "disregards are listed a page at a time, each with its latest reason" {
+  with_server(() => {
+    (alder, birch) = wrongly_joined()
+    expect decide(2021).status() == 204
+    for (publisher, year, rank, reason) in [
+      (birch, 2021, 1, "Third"),
+      (birch, 2020, 2, "Replaced"),
+      (alder, 2021, 1, "Second"),
+      (birch, 2020, 2, "First"),
+    ] {
+      expect disregard(publisher.disregard_path(year, rank), reason).status() == 204
+    }
+
+    page = admin().get("/disregards?limit=2")
+    rest = admin().get("/disregards?after={page.text_at("next")}")
+    expect page.text_at("items.0.reason") == "First" and page.text_at("items.1.reason") == "Second"
+    expect rest.int_at("items.size") == 1 and rest.text_at("items.0.reason") == "Third"
+  })
+}
+
+test "undoing a disregard changes no decision, but joins the books' shortlistings again" {
+  with_server(() => {
+    (_, birch) = wrongly_joined()
+    tide = birch.disregard_path(2020, 2)
+    expect disregard(tide).status() == 204
+    expect decide(2021).status() == 204 and eligible_titles(2021) == ["Tide"]
+    expect shortlist(2020, 2, "Salt").status() == 201
+    expect shortlist(2021, 1, "Tide", "Al Roe").status() == 201
+
+    decided = ["/years/2021/results", "/years/2021/eligible"]
+    before = decided.map(path => admin().get(path).body)
+    expect admin().delete(tide).status() == 204
+    expect decided.map(path => admin().get(path).body) == before
+
+    expect decide(2022).text_at("code") == "shortlisted_twice"
+    expect disregard(tide).status() == 204 and decide(2022).status() == 204
+  })
+}
+
+test "an undoing that races a decision either stops it, or is no part of its results" {
+  with_server(() => {
+    (_, birch) = wrongly_joined()
+    tide = birch.disregard_path(2020, 2)
+    expect disregard(tide).status() == 204
+    _ = (shortlist(2020, 2, "Salt"), shortlist(2021, 1, "Tide", "Al Roe"))
+    statuses = simulate(only: [], () => tasks.map_index(2, at => {
+      if at == 0 { decide(2021).status() } else { admin().delete(tide).status() }
+    }))
+
+    expect statuses == [409, 204] or (statuses == [204, 204] and eligible_titles(2021) == ["Tide"])
+  })
+}
+
+test "the database itself refuses to disregard an entry that's eligible or undecided" {
+  with_server(() => {
+    one_year_decided()
+    for id in [2, 4] {
+      refusal = refusal_of(["insert into disregard values ({id}, 'Wrong')"])
+      expect refusal?.contains("disregard_needs_refusal") == true
+    }
+
+    expect refusal_of(["insert into disregard values (3, 'Refused')"]) is none
+    moved = refusal_of(["update disregard set entry_id = 2"])
+    expect moved?.contains("disregard_keeps_entry") == true
+  })
+}
+
 // ## Several years against the model
 
 data Shortlisted { id: Int, year: Int, imprint_id: Int, names: Names }
@@ -1251,6 +1345,7 @@ fn set_up_publisher(name: Str) -> Customer {
   open_year(past)
   publisher.enter_by_admin(past, books)
   expect decide(past).status() == 204
+  expect disregard(publisher.disregard_path(past, 1), "A slip by {name}").status() == 204
   for year in [past, 2027] {
     for what in ["entries", "allowance", "results"] {
       expect publisher.client.get(publisher.path(year, what)).status() == 200
@@ -1264,7 +1359,8 @@ fn set_up_publisher(name: Str) -> Customer {
     staff: [admin(), add_account("Clerk {number}", "admin")],
     staff_only: [
       "/accounts/*", "/rulings/*", "/years/:year/results", "/years/:year/eligible",
-      "/years/:year/decision",
+      "/years/:year/decision", "/disregards",
+      "/years/:year/publishers/:publisher/entries/:rank/disregard",
     ],
   }
 }

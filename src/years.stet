@@ -25,6 +25,12 @@ pub fn PrizeYear.check_undecided(self) {
   }
 }
 
+pub fn PrizeYear.check_decided(self) {
+  if not @is_decided {
+    fail error.conflict("That year hasn't been decided.", code: "not_decided")
+  }
+}
+
 fn set_rules(admin: Admin, edit tx: Tx, year: Year, rules: Rules) {
   rules.check()
   years = access.edit_years(admin)
