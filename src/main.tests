@@ -1408,6 +1408,51 @@ test "publishers and judges can't administer, and judges can't see entries" {
   })
 }
 
+// ## Tokens that end during a request
+
+type Ending = removal | new_token
+
+fn Ending.end_token(self, account_id: Int) {
+  match self {
+    :removal => expect admin().delete("/accounts/{account_id}").status() == 204
+    :new_token => expect admin().post("/accounts/{account_id}/token", "").status() == 201
+  }
+}
+
+// Ends the client's token while the body of its call is arriving, and returns that call's status.
+fn Ending.interrupt(
+  self,
+  account_id: Int,
+  client: TestClient,
+  method: Str,
+  path: Str,
+  body: Str,
+) -> Int {
+  tasks.map_index(2, at => {
+    if at == 0 {
+      return client.with_slow_body(1s).call(method, path, body).status()
+    }
+
+    wait(300ms)
+    @end_token(account_id)
+    0
+  })[0]
+}
+
+test "a removed administrator gets no token, and a replaced token saves no list" {
+  with_server(() => {
+    (alder, _) = two_publishers([2027])
+    (leaver, other) = (add_account("Al", "admin"), add_account("Bo", "admin"))
+    expect Ending.removal.interrupt(3, leaver, "POST", "/accounts/4/token", `{}`) == 401
+    expect other.get("/me").status() == 200
+
+    (path, books) = (alder.path(2027, "entries"), [Book { title: "Salt", imprint: 1 }])
+    alder.enter(2027, books)
+    expect Ending.new_token.interrupt(1, alder.client, "PUT", path, ranking([])) == 401
+    expect admin().get(path).body == ranking(books)
+  })
+}
+
 // ## What a rival's list gives away
 // NOTES.md says how much may show. Each two_worlds test changes everything else about Birch's list,
 // and fails if any route then answers an outsider differently.
