@@ -1453,6 +1453,57 @@ test "a removed administrator gets no token, and a replaced token saves no list"
   })
 }
 
+// This finds each route by itself, including any that's added later.
+test "every write gets 401 if its token ends while it's arriving" {
+  with_server(() => {
+    (_, ending) = (two_publishers([]), each(Ending.all))
+    writes = scenarios.served_routes().filter(((method, _)) => method != "GET")
+    expect not writes.is_empty()
+    for at, (method, pattern) in writes {
+      (client, path) = (add_account("Al {at}", "admin"), scenarios.fill_in_path(pattern, ["1"])[0])
+      expect ending.interrupt(3 + at, client, method, path, `{}`) == 401
+    }
+  })
+}
+
+test "a write that's already running saves nothing after its token's end is answered" {
+  set_time_limit(5m)
+  with_server(() => {
+    _ = two_publishers([2020])
+    (leaver, ending) = (add_account("Al", "admin"), each(Ending.all))
+    head_start = each(0s, 200ms, 500ms, 1s)
+    set_peer("sql", :slow(100ms))
+    statuses = tasks.map_index(2, at => {
+      if at == 0 { return leaver.post("/years/2020/decision", "").status() }
+      wait(head_start)
+      ending.end_token(3)
+      admin().get("/years/2020/eligible").status()
+    })
+
+    expect statuses == [204, 200] or statuses == [401, 409]
+    expect admin().get("/years/2020/eligible").status() == statuses[1]
+  })
+}
+
+test "of two administrators who remove each other at once, one is left" {
+  set_time_limit(5m)
+  with_server(() => {
+    clients = [add_account("Al", "admin"), add_account("Bo", "admin")]
+    statuses = tasks.map_index(2, at => clients[at].delete("/accounts/{2 - at}").status())
+    expect statuses.sorted() == [204, 401] and admin().get("/accounts").int_at("items.size") == 1
+  })
+}
+
+test "an account may replace its own token, and keeps its idempotency keys" {
+  with_server(() => {
+    first = add_account("Al", "admin")
+    body = `{"name":"Alder"}`
+    expect first.with_header("idempotency-key", "once").post("/publishers", body).status() == 201
+    second = with_token("Al", first.post("/accounts/1/token", "").text_at("token"))
+    expect second.with_header("idempotency-key", "once").post("/publishers", body).int_at("id") == 1
+  })
+}
+
 // ## What a rival's list gives away
 // NOTES.md says how much may show. Each two_worlds test changes everything else about Birch's list,
 // and fails if any route then answers an outsider differently.
