@@ -25,6 +25,7 @@
    - that two entries, or an entry and a ruling or shortlisting, are one book.
 
    It never shows whose entry it was, or its title, authors, ISBNs, other dates, residence, imprint or reasons.
+8. A token that has ended changes nothing. Once an account's removal or its new token has been answered, a write under the old token gets 401, even if it had begun to arrive.
 
 ## Other rules
 - Every range of dates includes both ends. A period of residence with no end runs through the rules' whole range, even days still to come.
@@ -39,7 +40,7 @@
 - Of two entries of one book in the same list, the higher that meets the rules is taken.
 - Until a year is decided, a publisher's own results leave out other publishers' entries for that year, so the final ones can differ. They do use what decided years say of the same books.
 - Until then an administrator may also change the rules, including the closing date, and any publisher's list.
-- A request that's already arriving when its token ends may still be done, for about three seconds. Tokens that an administrator handed out outlast that administrator's account.
+- Removing an account, or replacing its token, waits for that account's writes that are already running, such as a decision. Tokens that an administrator handed out outlast that administrator's account.
 - While a large year is being decided, other writes may wait for up to 15 seconds.
 - A sale, shortlisting or ruling that's recorded after a decision affects only undecided years. A publisher that's registered after it has no results for that year.
 - A list has at most 200 entries and 256 KiB, an entry 100 editions and 20 authors, and an author 200 periods. A name or title has at most 300 characters. The rules' counts of entries and years are at most 1,000.

@@ -18,11 +18,17 @@ pub type Role = publisher | judge | admin
 pub Role is Json
 pub Role is Row
 
-pub type Admin = Staff<Text>
-pub type Judge = verbs.HasRole<Text, 1>  // That's the rank of a judge, so it lets in an admin too.
+// Who sent a request, and with which token. The first administrator has ADMIN_TOKEN, and no
+// account.
+pub type Bearer = first_admin | account(id: Int, token_hash: [u8; 32])
 
-// The id of whoever has ADMIN_TOKEN, which has no account.
-const first_admin_id: Str = "admin"
+// The library keeps idempotency keys under this, so they outlast a token.
+fn Bearer.key(self) -> Text {
+  match self {
+    :first_admin => "admin"
+    :account(id, _) => "{id}"
+  }
+}
 
 pub type Accounts {}
 
@@ -36,40 +42,77 @@ pub fn edit_accounts(_: Admin) -> Editable<Accounts> { Accounts.rows() }
 data TokenOwner is Row { id: Int, role: Role }
 
 // ADMIN_TOKEN is a setting. Every other token is stored, as its hash.
-pub fn sign_in(request: http.SignInRequest, admin_token: keys.Key) -> auth.SignIn<Text> {
+pub fn sign_in(request: http.SignInRequest, admin_token: keys.Key) -> auth.SignIn<Bearer> {
   proof = auth.verify_key("ADMIN_TOKEN", request.bearer(), admin_token) catch e {
     return auth.key_unavailable(e)
   }
 
   if proof is not none {
-    return auth.by_proof_lookup(proof, _ => :found(copy first_admin_id, Int(Role.admin)))
+    return auth.by_proof_lookup_with_id<Bearer>(
+      proof,
+      _ => :found(:first_admin, Int(Role.admin)),
+      bearer => bearer.key(),
+    )
   }
 
-  auth.by_hash(request.bearer(), hash => {
-    owner = Accounts.whole().find_by_token<TokenOwner>("token_hash", hash) else return :unknown
-    :found("{owner.id}", Int(owner.role))
-  })
+  auth.by_hash_with_id(request.bearer(), find_bearer, bearer => bearer.key())
+}
+
+fn find_bearer(take hash: [u8; 32]) -> auth.LookupResult<Bearer> {
+  owner = Accounts.whole().find_by_token<TokenOwner>("token_hash", hash) else return :unknown
+  :found(:account(id: owner.id, token_hash: hash), Int(owner.role))
 }
 
 pub data Identity is Json, Row { role: Role, publisher_id: Int? }
 
-// Fails with 401 if the account has been removed since the request signed in.
-pub fn identify(edit tx: Tx, caller: SignedIn<Text>) -> Identity {
-  if caller.id == first_admin_id { return Identity { role: :admin, publisher_id: none } }
-  id = caller.id.to_int() else panic("sign_in gives every other caller an account's id")
-  tx.one<Identity>("select * from {Accounts.rows()} where id = {id}") else fail error.new(401)
+// Fails with 401 if the token has ended since the request signed in, which was before its body
+// arrived. In a change this also locks the account, so the token can't end until that's over. So
+// every caller of a route that writes has to be admitted through this.
+pub fn identify(edit tx: Tx, bearer: Bearer) -> Identity {
+  :account(id, token_hash) = bearer else return Identity { role: :admin, publisher_id: none }
+  account = Accounts.rows().where("id = {id} and token_hash = {token_hash}")
+
+  // A query's snapshot can't lock a row, and doesn't need to.
+  found = if tx.one<Bool>("select current_setting('transaction_read_only')::boolean") == true {
+    tx.one<Identity>("select * from {account}")
+  } else {
+    _ = tx.one<Text>("select pg_advisory_xact_lock_shared(hashtextextended('account', {id}))")
+    tx.one<Identity>("select * from {account} for share")
+  }
+
+  found else fail error.new(401)
 }
+
+// Call this before ending an account's token. Its row's lock has no queue, so by that alone a
+// stream of overlapping writes could keep the token from ever being ended.
+pub fn wait_for_writes_by(edit tx: Tx, account_id: Int) {
+  tx.execute("select pg_advisory_xact_lock(hashtextextended('account', {account_id}))")
+}
+
+pub check Admin {}
+
+pub Admin is verbs.Caller<Bearer> {
+  checks = ["current token"]
+
+  fn admit(take by: Staff<Bearer>, _given: (), edit tx: Tx) -> Admin {
+    _ = identify(edit tx, by.id)
+    Admin {}
+  }
+}
+
+// That's the rank of a judge, so it lets in an admin too.
+pub type Judge = verbs.HasRole<Bearer, 1>
 
 // A caller who may act for the publisher in the path: one of its own accounts, or an administrator.
 pub check ForPublisher { pub readonly publisher_id: Int, pub readonly is_admin: Bool }
 
 pub data PublisherInPath { publisher: Int }
 
-pub ForPublisher is verbs.Caller<Text> {
-  checks = ["own publisher or admin"]
+pub ForPublisher is verbs.Caller<Bearer> {
+  checks = ["current token", "own publisher or admin"]
 
-  fn admit(take by: SignedIn<Text>, given: PublisherInPath, edit tx: Tx) -> ForPublisher {
-    caller = identify(edit tx, by)
+  fn admit(take by: SignedIn<Bearer>, given: PublisherInPath, edit tx: Tx) -> ForPublisher {
+    caller = identify(edit tx, by.id)
     is_admin = caller.role is :admin
     if not is_admin and caller.publisher_id != given.publisher { fail error.forbidden() }
     id = error.found(tx.one<Int>("select id from {publishers()} where id = {given.publisher}"))

@@ -7,11 +7,11 @@ import server/db { Page, Tx }
 import server/http { Created, SignedIn }
 import server/row
 import server/verbs { Verbs }
-import ./access { Admin, Role }
+import ./access { Admin, Bearer, Role }
 import ./publishers
 import ./wire { Added, Name, Paging }
 
-pub fn add_routes(edit router: http.Router<Text>) {
+pub fn add_routes(edit router: http.Router<Bearer>) {
   router.change("POST /accounts", add_account)
   router.read("GET /accounts", list_accounts)
   router.change("DELETE /accounts/:id", remove_account)
@@ -43,16 +43,18 @@ fn list_accounts(admin: Admin, paging: Paging) -> Page<Account> {
 }
 
 fn remove_account(admin: Admin, edit tx: Tx, id: Int) {
+  access.wait_for_writes_by(edit tx, id)
   tx.must_change("delete from {access.edit_accounts(admin)} where id = {id}")
 }
 
-fn show_caller(caller: SignedIn<Text>, edit tx: Tx) -> access.Identity {
-  access.identify(edit tx, caller)
+fn show_caller(caller: SignedIn<Bearer>, edit tx: Tx) -> access.Identity {
+  access.identify(edit tx, caller.id)
 }
 
 // The account's last token stops working.
 fn replace_token(admin: Admin, edit tx: Tx, id: Int) -> http.Response {
   token = auth.new_token()
+  access.wait_for_writes_by(edit tx, id)
   tx.must_change(
     "update {access.edit_accounts(admin)} set token_hash = {token.hash} where id = {id}"
   )

@@ -6,7 +6,7 @@ import time { Date }
 import server/db { Tx }
 import server/http
 import server/verbs { Verbs }
-import ./access { Admin, Judge }
+import ./access { Admin, Bearer, Judge }
 import ./assessment { Report }
 import ./eligibility { Verdict }
 import ./entries
@@ -16,7 +16,7 @@ import ./rules { Year }
 import ./shortlistings
 import ./years
 
-pub fn add_routes(edit router: http.Router<Text>) {
+pub fn add_routes(edit router: http.Router<Bearer>) {
   router.with(assessment.whole_year, group => group.change("POST /years/:year/decision", decide))
   router.query("GET /years/:year/eligible", list_eligible)
 }

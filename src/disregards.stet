@@ -6,13 +6,13 @@ import sql { Row }
 import server/db { Page, Tx }
 import server/http
 import server/verbs { Verbs }
-import ./access { Admin }
+import ./access { Admin, Bearer }
 import ./history
 import ./rules { Year }
 import ./wire { Name, Paging }
 import ./years
 
-pub fn add_routes(edit router: http.Router<Text>) {
+pub fn add_routes(edit router: http.Router<Bearer>) {
   router.change("PUT /years/:year/publishers/:publisher/entries/:rank/disregard", disregard)
   router.change("DELETE /years/:year/publishers/:publisher/entries/:rank/disregard", undo)
   router.read("GET /disregards", list_disregards)

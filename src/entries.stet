@@ -6,7 +6,7 @@ import time
 import server/db { Tx }
 import server/http
 import server/verbs { Verbs }
-import ./access { Editable, Entries, ForPublisher }
+import ./access { Bearer, Editable, Entries, ForPublisher }
 import ./eligibility { Submission }
 import ./entry { Authors, Editions, Entry }
 import ./imprints
@@ -14,7 +14,7 @@ import ./rules { Year }
 import ./wire { Name }
 import ./years
 
-pub fn add_routes(edit router: http.Router<Text>) {
+pub fn add_routes(edit router: http.Router<Bearer>) {
   router.query("GET /years/:year/publishers/:publisher/entries", show_entries)
   router.with(http.Options { max_body: 256 << 10 }, group => {
     group.change("PUT /years/:year/publishers/:publisher/entries", replace_entries)

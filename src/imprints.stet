@@ -6,12 +6,12 @@ import time { Date }
 import server/db { Page, Tx }
 import server/http { Created, SignedIn }
 import server/verbs { Verbs }
-import ./access { Admin }
+import ./access { Admin, Bearer }
 import ./ownership { Imprint, Sale }
 import ./publishers
 import ./wire { Added, Name, Paging }
 
-pub fn add_routes(edit router: http.Router<Text>) {
+pub fn add_routes(edit router: http.Router<Bearer>) {
   router.change("POST /imprints", add_imprint)
   router.change("PUT /imprints/:id", correct_imprint)
   router.read("GET /imprints", list_imprints)
@@ -41,11 +41,11 @@ fn correct_imprint(admin: Admin, edit tx: Tx, id: Int, new: NewImprint) {
 
 data ImprintRow is Json, Row { id: Int, name: Text, first_owner_id: Int }
 
-fn list_imprints(_: SignedIn<Text>, paging: Paging) -> Page<ImprintRow> {
+fn list_imprints(_: SignedIn<Bearer>, paging: Paging) -> Page<ImprintRow> {
   db.page<ImprintRow>(access.imprints(), "id", paging.page())
 }
 
-fn show_imprint(_: SignedIn<Text>, edit tx: Tx, id: Int) -> Imprint {
+fn show_imprint(_: SignedIn<Bearer>, edit tx: Tx, id: Int) -> Imprint {
   error.found(load(edit tx, [id]).get(id))
 }
 

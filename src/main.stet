@@ -8,7 +8,7 @@ import system
 import server/config
 import server/db { Db, Tx }
 import server/http
-import ./access { Role }
+import ./access { Bearer, Role }
 import ./accounts
 import ./database
 import ./decisions
@@ -22,7 +22,7 @@ import ./rulings
 import ./shortlistings
 import ./years
 
-fn add_routes(edit router: http.Router<Text>) {
+fn add_routes(edit router: http.Router<Bearer>) {
   publishers.add_routes(edit router)
   accounts.add_routes(edit router)
   imprints.add_routes(edit router)

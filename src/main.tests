@@ -1485,6 +1485,20 @@ test "a write that's already running saves nothing after its token's end is answ
   })
 }
 
+test "a stream of overlapping writes doesn't keep its token from being ended" {
+  set_time_limit(5m)
+  with_server(() => {
+    (leaver, ending) = (add_account("Al", "admin"), each(Ending.all))
+    set_peer("sql", :slow(100ms))
+    _ = tasks.map_index(4, at => {
+      wait(170ms * at)
+      if at == 3 { return ending.end_token(1) }
+      statuses = List.filled_by(20, _ => leaver.delete("/rulings/1").status())
+      expect statuses.last() == 401
+    })
+  })
+}
+
 test "of two administrators who remove each other at once, one is left" {
   set_time_limit(5m)
   with_server(() => {

@@ -5,10 +5,10 @@ import sql { Row }
 import server/db { Page, Tx }
 import server/http { Created, SignedIn }
 import server/verbs { Verbs }
-import ./access { Admin }
+import ./access { Admin, Bearer }
 import ./wire { Added, Name, Paging }
 
-pub fn add_routes(edit router: http.Router<Text>) {
+pub fn add_routes(edit router: http.Router<Bearer>) {
   router.change("POST /publishers", add_publisher)
   router.read("GET /publishers", list_publishers)
 }
@@ -25,7 +25,7 @@ fn add_publisher(admin: Admin, edit tx: Tx, new: NewPublisher) -> Created<Added>
 
 data Publisher is Json, Row { id: Int, name: Text }
 
-fn list_publishers(_: SignedIn<Text>, paging: Paging) -> Page<Publisher> {
+fn list_publishers(_: SignedIn<Bearer>, paging: Paging) -> Page<Publisher> {
   db.page<Publisher>(access.publishers(), "id", paging.page())
 }
 

@@ -5,7 +5,7 @@ import json { AsText, Json }
 import server/db { Tx }
 import server/http
 import server/verbs { Verbs }
-import ./access { Admin, ForPublisher }
+import ./access { Admin, Bearer, ForPublisher }
 import ./allowance { Allowance }
 import ./assessment { Report }
 import ./entries
@@ -14,7 +14,7 @@ import ./rules { Year }
 import ./shortlistings
 import ./years
 
-pub fn add_routes(edit router: http.Router<Text>) {
+pub fn add_routes(edit router: http.Router<Bearer>) {
   router.query("GET /years/:year/publishers/:publisher/allowance", show_allowance)
   router.query("GET /years/:year/publishers/:publisher/results", show_report)
   router.with(assessment.whole_year, group => {

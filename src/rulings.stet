@@ -8,11 +8,11 @@ import server/db { Page, Tx }
 import server/http { Created }
 import server/row
 import server/verbs { Verbs }
-import ./access { Admin }
+import ./access { Admin, Bearer }
 import ./marks
 import ./wire { Added, Name, Paging }
 
-pub fn add_routes(edit router: http.Router<Text>) {
+pub fn add_routes(edit router: http.Router<Bearer>) {
   router.change("POST /rulings", add_ruling)
   router.read("GET /rulings", list_rulings)
   router.change("DELETE /rulings/:id", remove_ruling)

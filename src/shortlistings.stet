@@ -6,14 +6,14 @@ import server/db { Page, Tx }
 import server/http { Created, SignedIn }
 import server/row
 import server/verbs { Verbs }
-import ./access { Admin }
+import ./access { Admin, Bearer }
 import ./allowance { Shortlisting }
 import ./history
 import ./imprints
 import ./rules { Year }
 import ./wire { Added, Name, Paging }
 
-pub fn add_routes(edit router: http.Router<Text>) {
+pub fn add_routes(edit router: http.Router<Bearer>) {
   router.change("POST /shortlistings", add_shortlisting)
   router.read("GET /shortlistings", list_shortlistings)
   router.change("DELETE /shortlistings/:id", remove_shortlisting)
@@ -56,7 +56,7 @@ data ShortlistingRow is Json, Row {
   author: Text,
 }
 
-fn list_shortlistings(_: SignedIn<Text>, paging: Paging) -> Page<ShortlistingRow> {
+fn list_shortlistings(_: SignedIn<Bearer>, paging: Paging) -> Page<ShortlistingRow> {
   db.page<ShortlistingRow>(access.shortlistings(), "id", paging.page())
 }
 

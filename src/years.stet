@@ -5,11 +5,11 @@ import sql { Row }
 import server/db { Page, Tx }
 import server/http { SignedIn }
 import server/verbs { Verbs }
-import ./access { Admin }
+import ./access { Admin, Bearer }
 import ./rules { Rules, Year }
 import ./wire { Paging }
 
-pub fn add_routes(edit router: http.Router<Text>) {
+pub fn add_routes(edit router: http.Router<Bearer>) {
   router.change("PUT /years/:year", set_rules)
   router.read("GET /years", list_years)
   router.query("GET /years/:year", show_year)
@@ -42,11 +42,11 @@ fn set_rules(admin: Admin, edit tx: Tx, year: Year, rules: Rules) {
   }
 }
 
-fn list_years(_: SignedIn<Text>, paging: Paging) -> Page<PrizeYear> {
+fn list_years(_: SignedIn<Bearer>, paging: Paging) -> Page<PrizeYear> {
   db.page<PrizeYear>(access.years(), "year", paging.page())
 }
 
-fn show_year(_: SignedIn<Text>, edit tx: Tx, year: Year) -> PrizeYear { load(edit tx, year) }
+fn show_year(_: SignedIn<Bearer>, edit tx: Tx, year: Year) -> PrizeYear { load(edit tx, year) }
 
 // Fails with 404 if the year has no rules.
 pub fn load(edit tx: Tx, year: Year) -> PrizeYear {
