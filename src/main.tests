@@ -1172,6 +1172,44 @@ test "the database itself refuses to disregard an entry that's eligible or undec
   })
 }
 
+// ## Placeholder ISBNs
+
+test "a placeholder ISBN is shown, and its date counts, but it joins no books" {
+  with_server(() => {
+    (short, long) = each(("0000000000", "9780000000002"), ("9999999999", "9789999999991"))
+    (alder, _) = two_publishers([2022, 2023])
+    alder.enter_new(2022, [named("Ember", "Bea Kim", [short]), named("Frost", "Cal Wu", [short])])
+    expect decide(2022).status() == 204 and eligible_titles(2022) == ["Ember", "Frost"]
+    expect admin().get("/years/2022/eligible").text_at("books.1.isbns.0") == long
+
+    alder.enter_new(2023, [named("Gale", "Di Fox", [long]), named("Ember", "Bea Kim")])
+    expect alder.outcomes(2023) == ["eligible", "already_eligible published_too_early"]
+  })
+}
+
+// The older build also knew Snow and Solaris by one placeholder.
+const stored_placeholders: Sql = """
+  alter table entry_mark disable trigger no_late_insert;
+  insert into entry_mark
+    select 'isbn:9780000000002', entry_id, published_on, eligible_in from entry_mark
+    where entry_id <= 2
+  """
+
+test "a placeholder ISBN that an older build stored joins no books" {
+  steps = database.Migrations.steps[..22]
+  test_db.run(main, steps, inserts: [older_build, stored_placeholders], () => {
+    alder = Publisher { id: 1, client: add_account("Alder", "publisher", 1) }
+    open_year(2027)
+    alder.enter_new(2027, [
+      named("Gale", "Di Fox", ["0000000000"]),
+      named("Solaris", "Stanisław Lem"),
+    ])
+    expect alder.outcomes(2027) == ["eligible", "published_too_early"]
+    expect shortlist(2026, 1, "Snow", "Jo Nesbø").status() == 201
+    expect shortlist(1962, 1, "Solaris", "Stanisław Lem").status() == 201
+  })
+}
+
 // ## Several years against the model
 
 data Shortlisted { id: Int, year: Int, imprint_id: Int, names: Names }
