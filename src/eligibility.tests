@@ -1,5 +1,6 @@
 import random
 import ./entry { Author, Edition }
+import ./isbn { Isbn }
 import ./marks
 import ./model { Draft, Record }
 import ./ownership { Sale }
@@ -114,4 +115,21 @@ test "books with several authors, editions and a past get the model's verdicts" 
 
   expect found == model.judge(drafts, past, owners: [3, 1], allowances: [1, 2, 3])
     .map(one => { (one.draft.entry(), one.first_published, one.outcome) })
+}
+
+test "a shared ISBN joins two entries unless its nine digits are all the same" {
+  (prefix, digit, odd_place) = (each("978", "979"), each(0..10), each(0..=9))
+  nine =
+    List.filled_by(9, at => "{if at == odd_place { (digit + 1) % 10 } else { digit }}").join("")
+  number = List.filled_by(10, last => "{prefix}{nine}{last}").filter_map(text => Isbn.read(text))[0]
+
+  submissions = [Title.salt, Title.stone].map(title => {
+    var stated = Sample { publisher_id: 2, title, flaw: 0 }.entry()
+    stated.editions = [Edition { isbn: number, published_on: date("2026-09-01") }]
+    Submission { id: Int(title), publisher_id: 2, rank: Int(title) + 1, entry: stated }
+  })
+
+  is_placeholder = odd_place == 9
+  expect decide(submissions, sample_context()).map(verdict => verdict.is_eligible())
+    == [true, is_placeholder]
 }

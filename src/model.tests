@@ -41,8 +41,11 @@ pub fn Draft.record(self) -> Record {
 
 // ## The rules
 
+// The nine digits before its check digit are all the same.
+fn is_placeholder(number: Str) -> Bool { Set.of(number.bytes.last_items(10)[..9]).size == 1 }
+
 pub fn Names.meet(self, other: Names) -> Bool {
-  @isbns.any(number => other.isbns.has(number))
+  @isbns.any(number => other.isbns.has(number) and not is_placeholder(number))
     or (@title == other.title and @authors.any(name => other.authors.has(name)))
 }
 
@@ -106,6 +109,7 @@ const authors: List<Text> = ["Ann", "Bo", "Cy", "Di", "Ed"]
 const isbns: List<Text> = [
   "9780000000002", "9780000000019", "9780000000026", "9780000000033", "9780000000040",
   "9780000000057", "9780000000064", "9780000000071", "9780000000088", "9780000000095",
+  "9789999999991", "9791111111112",
 ]
 
 fn pick(edit rng: Rng, choices: [Text]) -> Text { choices[rng.below(choices.size)] }
