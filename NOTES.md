@@ -12,12 +12,13 @@
 
 ## Rules that must always hold
 1. Each past shortlisting benefits exactly one publisher: whoever owns its imprint on the closing date.
-2. No book is eligible twice, whatever its edition, its publisher or the year. Whatever is disregarded, no decision takes an entry that shares its title and an author, or an ISBN, with an entry that was eligible.
+2. No book is eligible twice, whatever its edition, its publisher or the year. Whatever is disregarded, no decision takes an entry that shares its title and an author, or an ISBN other than a placeholder, with an entry that was eligible.
 3. A day of residence counts once, however many periods cover it.
 4. No publisher has more eligible entries than its allowance, and the excess is dropped from the bottom of its ranking.
 5. Every entry is either on the judges' list or refused with its reasons.
 6. Once a year is decided, its rules, entries and results never change, and nor does its judges' list. What later years remember of its entries changes only in these ways:
    - An administrator may disregard a refused entry, or undo that. It then joins no books and gives no date, in any undecided year or when shortlistings are compared.
+   - A placeholder ISBN joins nothing, even if it did when its year was decided.
    - An upgrade may add other spellings of their titles and authors.
 7. A publisher never sees or changes another's entries, and judges see no rankings, residence or refusals. Until a year is decided, nothing of a list shows outside its publisher and the administrators. After that, a rival's list shows in a publisher's results only for books that the publisher has entered too, in that year or another, and only as:
    - the book's first publication, and the year in which it was eligible;

@@ -67,6 +67,13 @@ A reason has a `message`, and one of these as its `code`: `imprint_not_owned`, `
 
 A list with `items` takes `?limit=`, and `?after=` with the last reply's `next`. A write that's repeated with the same `Idempotency-Key` header is done once, apart from making a token. A failed request gets `{error, code}`, though not every error has a code.
 
+## Recognizing a book
+Two entries are one book if they share an ISBN, or a title and an author, directly or through other entries.
+
+An ISBN is a placeholder if the nine digits before its check digit are all the same, as in 0000000000 or 9789999999991. It's accepted and shown, and its edition's date counts, but it joins nothing, even from a year that's already decided.
+
+Titles and names are compared without case, accents, spaces, punctuation or symbols, and that has limits. "Salt: A Novel" isn't recognized as "Salt", nor "Lee, Ann" as "Ann Lee", so an administrator has to add the older edition to such an entry. And one author's "C" and "C++" are taken as one book.
+
 ## What's proved
 The numbers are those of the rules in NOTES.md. These hold for every input, of each call that returns.
 - **Ownership and allowances (1).** An imprint's owner on a day is the buyer in its latest sale on or before that day, or its first owner if there's none. An allowance is the base, and one share for each recent shortlisting whose imprint the publisher owns on the closing date. Each recent shortlisting adds its share to that publisher and to no other.

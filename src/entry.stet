@@ -14,6 +14,11 @@ pub data Edition { isbn: Isbn?, published_on: Date }
 
 pub Edition is Json { is_saved = true }
 
+// A placeholder says nothing of which book this is.
+fn Edition.real_isbn(self) -> Isbn? {
+  if @isbn is some(number) and not number.is_placeholder() { @isbn } else { none }
+}
+
 pub type Periods = List<Period> where it.size <= 200, "must have at most 200 periods"
 
 pub data Author { name: Name, residence: Periods }
@@ -26,16 +31,16 @@ pub data Entry is Json { title: Name, imprint_id: Int, editions: Editions, autho
 
 // Each mark is listed once.
 pub fn Entry.marks(self) -> List<Mark> {
-  // It has one for its title with each author, one for each ISBN, and no other.
+  // It has one for its title with each author, one for each real ISBN, and no other.
   claim every author in @authors { result.has(marks.of_title(@title, author.name)) }
   claim every edition in @editions {
-    if edition.isbn is some(number) { result.has(marks.of_isbn(number)) }
+    if edition.real_isbn() is some(number) { result.has(marks.of_isbn(number)) }
   }
 
   claim every mark in result {
     (any author in @authors { mark == marks.of_title(@title, author.name) })
       or any edition in @editions {
-        edition.isbn is some(number) and mark == marks.of_isbn(number)
+        edition.real_isbn() is some(number) and mark == marks.of_isbn(number)
       }
   }
 
@@ -44,15 +49,17 @@ pub fn Entry.marks(self) -> List<Mark> {
   for at, edition in @editions {
     invariant every author in @authors { found.has(marks.of_title(@title, author.name)) }
     invariant every done in @editions[..at] {
-      if done.isbn is some(number) { found.has(marks.of_isbn(number)) }
+      if done.real_isbn() is some(number) { found.has(marks.of_isbn(number)) }
     }
 
     invariant every mark in found {
       (any author in @authors { mark == marks.of_title(@title, author.name) })
-        or any other in @editions { other.isbn is some(number) and mark == marks.of_isbn(number) }
+        or any other in @editions {
+          other.real_isbn() is some(number) and mark == marks.of_isbn(number)
+        }
     }
 
-    if edition.isbn is some(number) { found.add(marks.of_isbn(number)) }
+    if edition.real_isbn() is some(number) { found.add(marks.of_isbn(number)) }
   }
 
   found.keys()

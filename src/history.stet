@@ -6,6 +6,7 @@ import server/db { Tx }
 import ./access { Admin }
 import ./books { Fact, Mention }
 import ./eligibility { Submission, Verdict }
+import ./isbn
 import ./marks { Mark }
 import ./rules { Year }
 
@@ -98,9 +99,11 @@ fn linked_entries(edit tx: Tx, wanted: [Mark]) -> List<PastEntry> {
     """)
 }
 
-// A disregarded entry has none, so it joins no books and gives no date.
+// A disregarded entry has none, so it joins no books and gives no date. Nor do the marks that older
+// builds stored for placeholder ISBNs count.
 fn marks_that_count() -> sql.Rows<access.EntryMarks> {
-  access.entry_marks().where("""
+  placeholders = isbn.placeholders.map(number => marks.of_isbn(number))
+  access.entry_marks().where("mark <> all({placeholders}::text[])").where("""
     not exists (select 1 from {access.disregards()} aside where aside.entry_id = entry_mark.entry_id)
     """)
 }

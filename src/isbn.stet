@@ -13,10 +13,18 @@ pub Isbn is FromText {
     digits = text.replace("-", "").replace(" ", "").upper_ascii()
     if is_isbn_13(digits) { return Isbn { digits } }
     if not is_isbn_10(digits) { return none }
-    stem = "978{digits[..9]}"
-    Isbn { digits: "{stem}{check_digit(stem)}" }
+    with_check_digit("978{digits[..9]}")
   }
 }
+
+// These stand in for a real number. The nine digits before the check digit are all the same.
+pub const placeholders: List<Isbn> = ["978", "979"].flat_map(prefix => {
+  List.filled_by(10, digit => with_check_digit(prefix + "{digit}".repeat(9)))
+})
+
+pub fn Isbn.is_placeholder(self) -> Bool { placeholders.has(self) }
+
+fn with_check_digit(stem: Str) -> Isbn { Isbn { digits: "{stem}{check_digit(stem)}" } }
 
 fn is_isbn_13(digits: Str) -> Bool {
   digits.size == 13
