@@ -886,6 +886,33 @@ test "a year isn't decided while its entries show two shortlistings to be of one
   })
 }
 
+// The year, publisher and rank of each entry that a `shortlisted_twice` names.
+fn entries_named_by(refusal: Reply) -> List<(Int, Int, Int)> {
+  expect refusal.status() == 409 and refusal.text_at("code") == "shortlisted_twice"
+  numbers = numbers_in(refusal)
+  numbers[2..].chunks(3).map(place => (place[0], place[1], place[2]))
+}
+
+fn numbers_in(refusal: Reply) -> List<Int> {
+  refusal.text_at("error").words().filter_map(word => word.trim_chars(ascii_set(",;.")).to_int())
+}
+
+test "a refused decision names the entries that join two shortlistings, and no other" {
+  with_server(() => {
+    (alder, birch) = two_publishers([2018, 2019])
+    alder.enter_new(2018, [named("North", "Gil Ray", [isbn_a])])
+    birch.enter_new(2018, [named("South", "Hal Ito", [isbn_b])])
+    expect decide(2018).status() == 204
+    _ = (shortlist(2018, 1, "North", "Gil Ray"), shortlist(2018, 2, "South", "Hal Ito"))
+    birch.enter_new(2019, [named("West", "Kit Orr"), named("Omnibus", "Jo Pym", [isbn_a, isbn_b])])
+
+    expect decide(2019).text_at("error")
+      == "Shortlistings 1 and 2 are of one book. Remove one, or mend or disregard an entry that "
+        + "joins them: year 2018, publisher 1, rank 1; year 2019, publisher 2, rank 2; "
+        + "year 2018, publisher 2, rank 1."
+  })
+}
+
 test "a second record that races the decision which would expose it is refused, or stops it" {
   with_server(() => {
     alder = closed_year()
@@ -1139,7 +1166,7 @@ test "undoing a disregard changes no decision, but joins the books' shortlisting
     expect admin().delete(tide).status() == 204
     expect decided.map(path => admin().get(path).body) == before
 
-    expect decide(2022).text_at("code") == "shortlisted_twice"
+    expect entries_named_by(decide(2022)) == [(2020, 2, 1), (2020, 2, 2)]
     expect disregard(tide).status() == 204 and decide(2022).status() == 204
   })
 }
