@@ -1310,10 +1310,26 @@ fn Register.disregard_some(edit self, edit rng: Rng, publishers: [Publisher]) {
 fn Register.remove_repeats(edit self, year: Int, drafts: [Draft]) {
   while @shortlisted.first_where(past => @shortlistings_of(past.names, drafts).size > 1)?.id
       is some(id) {
-    expect decide(year).text_at("code") == "shortlisted_twice"
+    @expect_shortest_chain(decide(year), year, drafts)
     expect admin().delete("/shortlistings/{id}").status() == 204
     @shortlisted.retain(past => past.id != id)
   }
+}
+
+// The refusal's entries lead from one of its shortlistings to the other, and no fewer would.
+fn Register.expect_shortest_chain(self, refusal: Reply, year: Int, drafts: [Draft]) {
+  counted = @decided.filter(past => not past.is_disregarded).map(past => (past.year, past.draft))
+    + drafts.map(draft => (year, draft))
+  by_place = Map.of(
+    counted,
+    ((entered, draft)) => ((entered, draft.publisher_id, draft.rank), draft.names()),
+  )
+  chain = entries_named_by(refusal).map(place => by_place.get(place) else panic("it counts"))
+  ends = @shortlisted.filter(past => numbers_in(refusal)[..2].has(past.id)).map(past => past.names)
+
+  steps = ends[..1] + chain + ends[1..]
+  for at in 1..steps.size { expect steps[at - 1].meet(steps[at]) }
+  expect chain.size == model.fewest_links(ends[0], ends[1], by_place.values())
 }
 
 fn Register.expect_report(self, year: Int, publisher: Publisher, judged: [Judged]) {
@@ -1381,6 +1397,22 @@ test "three years of drawn lists, sales, shortlistings and rulings agree with th
     }
 
     for (path, body) in final { expect admin().get(path).body == body }
+  })
+}
+
+test "however a drawn list joins shortlistings, the refusal names a shortest chain" (seed: u64) {
+  set_time_limit(5m)
+  with_server(() => {
+    (alder, _) = two_publishers([2026])
+    var rng = random.new(seed), register = Register {}, drafts = List<Draft>()
+    for _ in 0..6 { register.shortlist_any(edit rng) }
+    for _ in 0..12 { drafts.append(model.draw_list(edit rng, alder.id, 1)) }
+    for at in 0..drafts.size { drafts[at].rank = at + 1 }
+
+    body = json.object().put("entries", drafts.map(draft => draft.entry())).finish()
+    expect admin().put(alder.path(2026, "entries"), body).status() == 204
+    register.remove_repeats(2026, drafts)
+    expect decide(2026).status() == 204
   })
 }
 

@@ -60,6 +60,17 @@ pub fn records_of(names: Names, records: [Record]) -> List<Record> {
   }
 }
 
+// Returns how few of the entries it takes to make a chain between two books that they join.
+pub fn fewest_links(from: Names, to: Names, entries: [Names]) -> Int {
+  var reached: List<Names> = [from]
+  for links in 0..=entries.size {
+    if reached.any(one => one.meet(to)) { return links }
+    reached = entries.filter(next => reached.any(one => one.meet(next)))
+  }
+
+  panic("the entries join them")
+}
+
 // `outcome` is "eligible", or the codes of the reasons.
 pub data Judged { draft: Draft, first_published: Text, outcome: Text }
 
