@@ -33,7 +33,7 @@
 - An imprint's first owner owns it on every day before its first sale. To record the sale of a whole publisher, record a sale of each imprint.
 - A shortlisting is recent if its year is one of the `lookback_years` before the prize's year. There's no cap on an allowance.
 - A book can be recorded as shortlisted only once, under any title or author that decided years' entries give it. It then counts as eligible in that year, even one from before this service.
-- Two records that nothing has yet joined both count in provisional results. But a year can't be decided (409, `shortlisted_twice`) while its entries or earlier ones join them, so an administrator has to remove one or correct the entry.
+- Two records that nothing has yet joined both count in provisional results. But a year can't be decided (409, `shortlisted_twice`) while its entries or earlier ones join them, so an administrator has to remove one, or correct or disregard an entry. Counting them once would let a false entry cost a rival a place. The refusal names two shortlistings, and the entries on one shortest chain from the first to the second.
 - An entry has to be under an imprint that its publisher owns on the closing date. Entries don't move with a sale, so the buyer enters the book itself.
 - First publication is the earliest date of any edition in any entry of the book, this year or in a decided year, even a refused entry, unless it's disregarded. A ruling replaces that, and of several rulings the earliest does.
 - A book that was only ever refused may be entered again.

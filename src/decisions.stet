@@ -53,7 +53,7 @@ fn decide(admin: Admin, edit tx: Tx, year: Year) {
   _ = tx.insert_all(access.edit_eligible_books(admin), judges_list(year, assessed.verdicts))
 
   history.record(edit tx, admin, year, assessed.verdicts)
-  shortlistings.check_each_book_once(edit tx)  // This has to see what was just recorded.
+  shortlistings.check_each_book_once(edit tx, admin)  // This has to see what was just recorded.
 
   // This comes last, since the database then refuses to add anything to the year.
   tx.must_change("update {access.edit_years(admin)} set is_decided = true where year = {year}")

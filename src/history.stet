@@ -5,6 +5,7 @@ import time { Date }
 import server/db { Tx }
 import ./access { Admin }
 import ./books { Fact, Mention }
+import ./chains
 import ./eligibility { Submission, Verdict }
 import ./isbn
 import ./marks { Mark }
@@ -39,7 +40,7 @@ fn Shortlisted.mark(self) -> Mark { marks.of_title(@title, @author) }
 fn Shortlisted.mention(self) -> Mention { Mention { marks: [@mark()], fact: :eligible_in(@year) } }
 
 data Ruled is Row { title: Text, author: Text, first_published: Date }
-data PastEntry is Row { marks: List<Mark>, published_on: Date, eligible_in: Year? }
+data PastEntry is Row { entry_id: Int, marks: List<Mark>, published_on: Date, eligible_in: Year? }
 
 // Returns all that other years and rulings say of these submissions' books.
 pub fn load(edit tx: Tx, year: Year, submissions: [Submission]) -> List<Mention> {
@@ -64,6 +65,18 @@ pub fn repeated_shortlistings(edit tx: Tx) -> List<List<Int>> {
   var by_book = Map<Size, List<Int>>()
   for at, row in recorded { by_book.get_or_insert(found[at].number, []).push(row.id) }
   by_book.values().filter(ids => ids.size > 1)
+}
+
+// Returns the ids of the fewest entries that lead from one of a book's shortlistings to another.
+pub fn entries_joining(edit tx: Tx, first_id: Int, second_id: Int) -> List<Int> {
+  ends = [first_id, second_id].map(id => {
+    (tx.find<Shortlisted>(access.shortlistings(), id) else panic("it's recorded")).mark()
+  })
+
+  linked = linked_entries(edit tx, ends)
+  chain = chains.shortest(linked.map(past => past.marks), ends[0], ends[1])
+    else panic("they're of one book")
+  chain.map(at => linked[at].entry_id)
 }
 
 // Returns what decided years' entries say of the books that have these marks.
@@ -93,7 +106,7 @@ fn linked_entries(edit tx: Tx, wanted: [Mark]) -> List<PastEntry> {
         select null, own.entry_id from {known} own where own.mark = linked.mark
         union all
         select own.mark, null from {known} own where own.entry_id = linked.entry_id) next)
-    select array_agg(mark) as marks, published_on, eligible_in from {known}
+    select entry_id, array_agg(mark) as marks, published_on, eligible_in from {known}
     where entry_id in (select entry_id from linked)
     group by entry_id, published_on, eligible_in
     """)

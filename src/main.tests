@@ -907,8 +907,8 @@ test "a refused decision names the entries that join two shortlistings, and no o
     birch.enter_new(2019, [named("West", "Kit Orr"), named("Omnibus", "Jo Pym", [isbn_a, isbn_b])])
 
     expect decide(2019).text_at("error")
-      == "Shortlistings 1 and 2 are of one book. Remove one, or mend or disregard an entry that "
-        + "joins them: year 2018, publisher 1, rank 1; year 2019, publisher 2, rank 2; "
+      == "Entries show shortlistings 1 and 2 as one book. Remove one, or mend or disregard an "
+        + "entry that joins them: year 2018, publisher 1, rank 1; year 2019, publisher 2, rank 2; "
         + "year 2018, publisher 2, rank 1."
   })
 }

@@ -1,5 +1,5 @@
 // The register of past shortlistings, which may go back to before this service was used.
-import error
+import error { Sentence }
 import json { Json }
 import sql { Row }
 import server/db { Page, Tx }
@@ -39,13 +39,40 @@ fn add_shortlisting(admin: Admin, edit tx: Tx, new: NewShortlisting) -> Created<
 
 // A year's entries can show that two records are of one book. Only an administrator can tell
 // whether a record is repeated or an entry is false, so this doesn't choose between them.
-pub fn check_each_book_once(edit tx: Tx) {
-  if history.repeated_shortlistings(edit tx) is [[first, second, ..], ..] {
-    fail error.conflict(
-      "Entries show shortlistings {first} and {second} as one book. Remove one, or mend the entry.",
-      code: "shortlisted_twice",
-    )
+pub fn check_each_book_once(edit tx: Tx, admin: Admin) {
+  [[first, second, ..], ..] = history.repeated_shortlistings(edit tx) else return
+  ids = history.entries_joining(edit tx, first, second)
+  chain = tx.all<Place>("""
+    select year, publisher_id, rank from {access.all_entries(admin)}
+    where id = any({ids}) order by array_position({ids}::bigint[], id)
+    """)
+
+  // An older build may have recorded two spellings that are now equal, with no entry between them.
+  advice: Sentence = if chain.is_empty() {
+    "Remove one."
+  } else {
+    "Remove one, or mend or disregard an entry that joins them: {list_places(chain)}."
   }
+
+  fail error.conflict(
+    "Entries show shortlistings {first} and {second} as one book. {advice}",
+    code: "shortlisted_twice",
+  )
+}
+
+data Place is Row { year: Year, publisher_id: Int, rank: Int }
+
+// This joins halves, since adding to a Sentence copies it, and a chain may have thousands of
+// entries.
+fn list_places(places: [Place]) -> Sentence {
+  require not places.is_empty()
+
+  if places is [one] {
+    return "year {one.year}, publisher {one.publisher_id}, rank {one.rank}"
+  }
+
+  half = places.size / 2
+  "{list_places(places[..half])}; {list_places(places[half..])}"
 }
 
 data ShortlistingRow is Json, Row {

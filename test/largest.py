@@ -135,6 +135,28 @@ def run_shape(year, publishers, name, first_isbn):
     return time.monotonic() - began
 
 
+def run_long_chain():
+    """A refusal names every entry of a chain that runs through all of a year's lists."""
+    call("PUT", "/years/2023", rules("2021-01-31"))
+    places = []
+    for number in range(PUBLISHERS):
+        publisher, imprint, _ = add_publisher(f"Chainer {number}")
+        entries = [{
+            "title": f"Link {n}",
+            "imprint_id": imprint,
+            "editions": [{"isbn": isbn(10**8 + n + at), "published_on": "2020-06-01"} for at in (0, 1)],
+            "authors": [{"name": "Ann Lee", "residence": []}],
+        } for n in range(len(places), len(places) + MAX_ENTRIES)]
+        call("PUT", f"/years/2023/publishers/{publisher}/entries", {"entries": entries})
+        places += [f"year 2023, publisher {publisher}, rank {at + 1}" for at in range(MAX_ENTRIES)]
+
+    record = {"year": 2000, "imprint_id": imprint, "author": "Ann Lee"}
+    ends = [call("POST", "/shortlistings", dict(record, title=f"Link {n}")) for n in (0, len(places) - 1)]
+    refusal = timed("POST", "/years/2023/decision", status=409)["error"]
+    assert refusal.endswith(f": {'; '.join(places)}."), refusal[-200:]
+    call("DELETE", f"/shortlistings/{ends[1]['id']}")
+
+
 def wait_until_ready():
     for _ in range(300):
         try:
@@ -149,6 +171,7 @@ try:
     wait_until_ready()
     run()
     run_linked()
+    run_long_chain()
 finally:
     server.terminate()
     server.wait()
