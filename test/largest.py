@@ -1,5 +1,6 @@
 #!/usr/bin/env python3
 """Runs years of the prize through the built server, with every list at the size limit."""
+import contextlib
 import json
 import os
 import random
@@ -17,7 +18,7 @@ ALLOWANCE = 150
 
 
 def encode(body):
-    return json.dumps(body, separators=(",", ":")).encode()
+    return json.dumps(body, separators=(",", ":"), ensure_ascii=False).encode()
 
 
 def call(method, path, body=None, token=ADMIN, status=None):
@@ -166,12 +167,19 @@ def wait_until_ready():
     raise SystemExit("the server didn't start")
 
 
-server = subprocess.Popen([os.environ["PROGRAM"]], env=dict(os.environ, ADMIN_TOKEN=ADMIN))
-try:
-    wait_until_ready()
-    run()
-    run_linked()
-    run_long_chain()
-finally:
-    server.terminate()
-    server.wait()
+@contextlib.contextmanager
+def serving():
+    server = subprocess.Popen([os.environ["PROGRAM"]], env=dict(os.environ, ADMIN_TOKEN=ADMIN))
+    try:
+        wait_until_ready()
+        yield
+    finally:
+        server.terminate()
+        server.wait()
+
+
+if __name__ == "__main__":
+    with serving():
+        run()
+        run_linked()
+        run_long_chain()
