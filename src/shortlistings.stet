@@ -66,12 +66,15 @@ data Place is Row { year: Year, publisher_id: Int, rank: Int }
 // entries.
 fn list_places(places: [Place]) -> Sentence {
   require not places.is_empty()
+  claim terminates
 
   if places is [one] {
     return "year {one.year}, publisher {one.publisher_id}, rank {one.rank}"
   }
 
   half = places.size / 2
+
+  // allow(deep-input): each call has half as many places.
   "{list_places(places[..half])}; {list_places(places[half..])}"
 }
 
