@@ -1585,12 +1585,16 @@ test "a write that's already running saves nothing after its token's end is answ
 test "a stream of overlapping writes doesn't keep its token from being ended" {
   set_time_limit(5m)
   with_server(() => {
+    // Each decision of 2027 is refused at its very end, so it can be sent again and again.
+    closed_year().enter_by_admin(2027, [duet()])
+    for author in duet().authors { _ = shortlist(2026, 1, "Duet", author) }
+
     (leaver, ending) = (add_account("Al", "admin"), each(Ending.all))
     set_peer("sql", :slow(100ms))
-    _ = tasks.map_index(4, at => {
-      wait(170ms * at)
-      if at == 3 { return ending.end_token(1) }
-      statuses = List.filled_by(20, _ => leaver.delete("/rulings/1").status())
+    _ = tasks.map_index(6, at => {
+      wait(700ms * at)
+      if at == 5 { return ending.end_token(2) }
+      statuses = List.filled_by(8, _ => leaver.post("/years/2027/decision", "").status())
       expect statuses.last() == 401
     })
   })
