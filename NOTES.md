@@ -1,14 +1,7 @@
 # Notes
 
 ## Open questions for the owner
-- **Does a refused entry use up a place?** Taken as no. Entries that break a rule are set aside first, and the allowance is then filled from the top of what's left.
-- **What makes two entries the same book?** Taken as a shared ISBN, or the same title with an author in common, directly or through other entries. A new title with a new ISBN, and no mention of an older edition, can't be recognized, so an administrator has to add the older edition to the entry. That includes an added subtitle, as in "Salt: A Novel", and a name in another order, as in "Lee, Ann". And one author's titles that differ only in symbols or accents, such as "C" and "C++", are taken as one book.
-- **Who has a book that two publishers enter?** Taken as the one that ranks it higher, and on a tie the one that was registered first. The other keeps that place for its next entry.
-- **Must every co-author be resident?** Taken as yes.
-- **Who verifies what publishers state?** Taken as the administrators, who review a year before they decide it. A false edition date in one publisher's entry counts against another's entry of the same book until they correct it, or rule on the date.
-- **What if an entry shows two recorded shortlistings to be one book?** Taken as a reason to hold up the decision, since counting them once would let a false entry cost a rival a place. The refusal names the two shortlistings, but not the entry. If a decided year has wrongly joined two shortlisted books, the second has to be recorded under a changed title.
-- **May a publisher look up a rival's book from a decided year?** Taken as yes, within rule 7. By entering a guessed title and author, or ISBN, for an open year, it can learn that the book was entered, and the earliest date that anyone stated, even in a refused entry. One list can try about 4,500 ISBNs. Hiding that would leave a refusal without its reason.
-- **When does the closing date end?** Taken as midnight UTC.
+None.
 
 ## Rules that must always hold
 1. Each past shortlisting benefits exactly one publisher: whoever owns its imprint on the closing date.
@@ -25,10 +18,16 @@
    - that another entry took the book, which must have ranked it at least as high;
    - that two entries, or an entry and a ruling or shortlisting, are one book.
 
-   It never shows whose entry it was, or its title, authors, ISBNs, other dates, residence, imprint or reasons.
+   It never shows whose entry it was, or its title, authors, ISBNs, other dates, residence, imprint or reasons. Only administrators see why an entry is disregarded.
 8. A token that has ended changes nothing. Once an account's removal or its new token has been answered, a write under the old token gets 401, even if it had begun to arrive.
 
 ## Other rules
+- A refused entry doesn't use up a place. Entries that break a rule are set aside first, and the allowance is then filled from the top of what's left.
+- A book that two publishers enter goes to the one that ranks it higher, and on a tie to the one that was registered first. The other keeps that place for its next entry.
+- Every co-author has to be resident.
+- Administrators verify what publishers state, by reviewing a year before they decide it. A false edition date in one publisher's entry counts against another's entry of the same book until they correct it, disregard it or rule on the date.
+- A publisher may look up a rival's book from a decided year, within rule 7. By entering a guessed title and author, or ISBN, for an open year, it can learn that the book was entered, and the earliest date that anyone stated, even in a refused entry. One list can try about 4,500 ISBNs.
+- The closing date ends at midnight UTC.
 - Every range of dates includes both ends. A period of residence with no end runs through the rules' whole range, even days still to come.
 - An imprint's first owner owns it on every day before its first sale. To record the sale of a whole publisher, record a sale of each imprint.
 - A shortlisting is recent if its year is one of the `lookback_years` before the prize's year. There's no cap on an allowance.
@@ -42,6 +41,6 @@
 - Until a year is decided, a publisher's own results leave out other publishers' entries for that year, so the final ones can differ. They do use what decided years say of the same books.
 - Until then an administrator may also change the rules, including the closing date, and any publisher's list.
 - Removing an account, or replacing its token, waits for that account's writes that are already running, such as a decision. Tokens that an administrator handed out outlast that administrator's account.
-- While a large year is being decided, other writes may wait for up to 15 seconds.
+- A copy of the server that freezes during a write can hold up other writes for a minute.
 - A sale, shortlisting or ruling that's recorded after a decision affects only undecided years. A publisher that's registered after it has no results for that year.
 - A list has at most 200 entries and 256 KiB, an entry 100 editions and 20 authors, and an author 200 periods. A name or title has at most 300 characters. The rules' counts of entries and years are at most 1,000.
