@@ -79,9 +79,11 @@ test "the verdicts are those that the brief asks for" (samples: List<Sample>) {
   }
 }
 
+// As history.load gives them, with no mark for a placeholder.
 fn Record.mentions(self) -> List<Mention> {
+  isbns = @names.isbns.filter(number => not model.is_placeholder(number))
   known_by = @names.authors.map(name => marks.of_title(@names.title, name))
-    + @names.isbns.map(number => marks.of_isbn(model.read_isbn(number)))
+    + isbns.map(number => marks.of_isbn(model.read_isbn(number)))
   var facts = @dates.map(day => books.Fact.published(date(day)))
   if @ruling is some(day) { facts.push(:ruled_first_published(date(day))) }
   if @eligible_in is some(year) { facts.push(:eligible_in(year)) }

@@ -42,7 +42,7 @@ pub fn Draft.record(self) -> Record {
 // ## The rules
 
 // The nine digits before its check digit are all the same.
-fn is_placeholder(number: Str) -> Bool { Set.of(number.bytes.last_items(10)[..9]).size == 1 }
+pub fn is_placeholder(number: Str) -> Bool { Set.of(number.bytes.last_items(10)[..9]).size == 1 }
 
 pub fn Names.meet(self, other: Names) -> Bool {
   @isbns.any(number => other.isbns.has(number) and not is_placeholder(number))
