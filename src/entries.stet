@@ -73,6 +73,7 @@ fn show_entries(caller: ForPublisher, edit tx: Tx, year: Year) -> Ranking {
 data SavedEntry is Row { id: Int, row: EntryRow }
 
 pub fn load(edit tx: Tx, rows: Editable<Entries>, year: Year) -> List<Submission> {
+  allow_time_for(edit tx, rows, year)
   var submissions = List<Submission>()
   for saved in take tx.all<SavedEntry>("select * from {rows} where year = {year} order by rank") {
     EntryRow { publisher_id, rank, title, imprint_id, editions, authors, .. } = take saved.row
@@ -81,4 +82,15 @@ pub fn load(edit tx: Tx, rows: Editable<Entries>, year: Year) -> List<Submission
   }
 
   submissions
+}
+
+// Postgres ends a transaction that sends nothing for 3 s, so that a lost one soon frees its locks.
+// But comparing many titles takes longer, so this one gets a second more for each list that it
+// loads. That's about ten times what the costliest list needs.
+fn allow_time_for(edit tx: Tx, rows: Editable<Entries>, year: Year) {
+  _ = tx.one<Text?>("""
+    select set_config(
+      'idle_in_transaction_session_timeout', (3 + count(distinct publisher_id)) || 's', true)
+    from {rows} where year = {year}
+    """)
 }

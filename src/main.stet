@@ -58,11 +58,6 @@ fn main() {
   // A decision conflicts with any list that's saved while it runs, so other writes have to wait for
   // the whole of it. This is half of a request's time limit, which is the most that one will wait.
   opened.max_write_pause = 15s
-
-  // Postgres counts a transaction as idle while its handler computes. So this has to be well over
-  // the CPU time that assessment.whole_year allows between two statements.
-  opened.idle_transaction_timeout = 1m
-
   opened.migrate<database.Migrations>()
   with Db = opened { respelling.catch_up() }
 
