@@ -73,7 +73,7 @@ pub fn entries_joining(edit tx: Tx, first_id: Int, second_id: Int) -> List<Int> 
     (tx.find<Shortlisted>(access.shortlistings(), id) else panic("it's recorded")).mark()
   })
 
-  linked = linked_entries(edit tx, ends)
+  linked = believed_entries(edit tx, ends)
   chain = chains.shortest(linked.map(past => past.marks), ends[0], ends[1])
     else panic("they're of one book")
   chain.map(at => linked[at].entry_id)
@@ -82,7 +82,7 @@ pub fn entries_joining(edit tx: Tx, first_id: Int, second_id: Int) -> List<Int> 
 // Returns what decided years' entries say of the books that have these marks.
 fn past_mentions(edit tx: Tx, wanted: [Mark]) -> List<Mention> {
   var mentions = List<Mention>()
-  for past in linked_entries(edit tx, wanted) {
+  for past in believed_entries(edit tx, wanted) {
     mentions.push(Mention { marks: past.marks, fact: :published(past.published_on) })
     if past.eligible_in is some(earlier) {
       mentions.push(Mention { marks: past.marks, fact: :eligible_in(earlier) })
@@ -92,12 +92,23 @@ fn past_mentions(edit tx: Tx, wanted: [Mark]) -> List<Mention> {
   mentions
 }
 
+// Like `linked_entries`, but without the disregarded ones, or the marks that older builds stored
+// for placeholder ISBNs. So some of the rest may no longer be linked, and are then of other books.
+fn believed_entries(edit tx: Tx, wanted: [Mark]) -> List<PastEntry> {
+  disregarded = Set.of(tx.all<Int>("select entry_id from {access.disregards()}"))
+  placeholders = Set.of(isbn.placeholders.map(number => marks.of_isbn(number)))
+  var linked = linked_entries(edit tx, wanted)
+  linked.retain(past => not disregarded.has(past.entry_id))
+  for edit past in linked { past.marks.retain(mark => not placeholders.has(mark)) }
+  linked
+}
+
 // Returns the past entries that have one of these marks, those that share a mark with them, and so
 // on. A row of `linked` is a mark or an entry, so each is followed once, however many entries share
 // a mark. The lateral join has it looked up by index, where a plain one may scan the table for each
 // link of a chain.
 fn linked_entries(edit tx: Tx, wanted: [Mark]) -> List<PastEntry> {
-  known = marks_that_count()
+  known = access.entry_marks()
   tx.all<PastEntry>("""
     with recursive linked (mark, entry_id) as (
       select unnest({wanted}::text[]), null::bigint
@@ -109,14 +120,5 @@ fn linked_entries(edit tx: Tx, wanted: [Mark]) -> List<PastEntry> {
     select entry_id, array_agg(mark) as marks, published_on, eligible_in from {known}
     where entry_id in (select entry_id from linked)
     group by entry_id, published_on, eligible_in
-    """)
-}
-
-// A disregarded entry has none, so it joins no books and gives no date. Nor do the marks that older
-// builds stored for placeholder ISBNs count.
-fn marks_that_count() -> sql.Rows<access.EntryMarks> {
-  placeholders = isbn.placeholders.map(number => marks.of_isbn(number))
-  access.entry_marks().where("mark <> all({placeholders}::text[])").where("""
-    not exists (select 1 from {access.disregards()} aside where aside.entry_id = entry_mark.entry_id)
     """)
 }
