@@ -245,5 +245,25 @@ pub Migrations is db.Schema {
       "(select bool_and(eligible_in is null) from entry_mark where entry_id = new.entry_id)",
     ),
     db_rules.on_update("disregard_keeps_entry", "disregard", "new.entry_id = old.entry_id"),
+
+    // db_rules watches each row that's added to a table which a rule reads, and a decision adds
+    // hundreds of thousands of marks. Those never change, so this trigger only watches disregards.
+    db.step(
+      "check_disregard_by_trigger",
+      """
+        create function check_entry_refused() returns trigger language plpgsql as $$
+        begin
+          if (select bool_and(eligible_in is null) from entry_mark where entry_id = new.entry_id)
+              is not true then
+            raise check_violation using
+              message = 'that entry was not refused', constraint = 'disregard_needs_refusal';
+          end if;
+          return null;
+        end $$;
+        create constraint trigger disregard_needs_refusal after insert on disregard
+          initially deferred for each row execute function check_entry_refused()
+        """,
+    ),
+    db_rules.drop("disregard_needs_refusal"),
   ]
 }

@@ -1199,6 +1199,17 @@ test "the database itself refuses to disregard an entry that's eligible or undec
   })
 }
 
+// One such trigger made the largest decisions half as slow again.
+test "no rule runs a trigger for each mark that a decision saves" {
+  with_server(() => {
+    for_each_inserted_row = test_db.rows("""
+      select tgname from pg_trigger
+      where tgrelid = 'entry_mark'::regclass and not tgisinternal and tgtype & 5 = 5
+      """)
+    expect for_each_inserted_row.is_empty()
+  })
+}
+
 // ## Placeholder ISBNs
 
 test "a placeholder ISBN is shown, and its date counts, but it joins no books" {
