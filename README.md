@@ -62,6 +62,7 @@ Every route but `GET /healthz` needs a bearer token. `ADMIN_TOKEN` is the first 
 | `PUT /years/:year/publishers/:id/entries/:rank/disregard` | admin | `{reason}`, limited as a title is. The entry then joins no books and gives no date, though its own year stays as it was. A repeat replaces the reason. It's refused with `not_decided` or `was_eligible` unless it's a refused entry of a decided year |
 | `DELETE` on that path | admin | Undoes it, or gets 404 if there's nothing to undo |
 | `GET /disregards` | admin | `{year, publisher_id, rank, title, reason}` for each, by year, publisher and rank |
+| `POST /findings`, `GET /findings`, `DELETE /findings/:id` | admin | `{first, second, same, reason}`, where `first` and `second` are each a `{title, author}`, and `reason` is limited as a title is. Two equal names get 400, and a pair that has a finding, in either order, gets `already_found` |
 | `POST /years/:year/decision` | admin | Decides the year, once its closing date has passed. It's refused with `shortlisted_twice` while entries show two shortlistings to be one book. The message names each entry on one shortest chain between them, by year, publisher id and rank |
 | `GET /years/:year/eligible` | judge, admin | The eligible books, by title, once the year is decided |
 

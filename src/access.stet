@@ -182,7 +182,7 @@ EligibleBooks is tables.Shared { name = "eligible_book" }
 pub fn eligible_books(_: Judge) -> sql.Rows<EligibleBooks> { EligibleBooks.rows().read_only() }
 pub fn edit_eligible_books(_: Admin) -> Editable<EligibleBooks> { EligibleBooks.rows() }
 
-// ## Past years' entries, rulings and disregards
+// ## Past years' entries, rulings, disregards and findings
 // These are read for every publisher's results, so package.stet lets only history.stet have them.
 
 pub type EntryMarks {}
@@ -199,6 +199,10 @@ pub type Disregards {}
 Disregards is tables.Shared { name = "disregard" }
 pub fn disregards() -> sql.Rows<Disregards> { Disregards.rows().read_only() }
 pub fn edit_disregards(_: Admin) -> Editable<Disregards> { Disregards.rows() }
+
+pub type Findings {}
+Findings is tables.Shared { name = "finding" }
+pub fn edit_findings(_: Admin) -> Editable<Findings> { Findings.rows() }
 
 // ## Respelling
 // This runs at startup, with no caller, so package.stet lets only respelling.stet have it.

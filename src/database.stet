@@ -265,5 +265,18 @@ pub Migrations is db.Schema {
         """,
     ),
     db_rules.drop("disregard_needs_refusal"),
+
+    // An older build would ignore these, and could take a book twice.
+    db.step(
+      "create_finding",
+      """
+        create table finding (
+          id bigserial primary key,
+          first jsonb not null,
+          second jsonb not null,
+          same boolean not null,
+          reason text not null)
+        """,
+    ).block_rollback(),
   ]
 }

@@ -14,6 +14,7 @@ import ./database
 import ./decisions
 import ./disregards
 import ./entries
+import ./findings
 import ./imprints
 import ./publishers
 import ./respelling
@@ -33,6 +34,7 @@ fn add_routes(edit router: http.Router<Bearer>) {
   decisions.add_routes(edit router)
   rulings.add_routes(edit router)
   disregards.add_routes(edit router)
+  findings.add_routes(edit router)
   router.health("/healthz", () => true)
 }
 

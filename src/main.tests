@@ -1248,6 +1248,88 @@ test "a placeholder ISBN that an older build stored joins no books" {
   })
 }
 
+// ## Findings
+
+fn Names.as_name(self) -> Text {
+  json.object().put("title", @title).put("author", @authors[0]).finish()
+}
+
+fn finding(first: Names, second: Names, same: Bool, reason: Str = "Asked the author") -> Text {
+  "\{\"first\":{first.as_name()},\"second\":{second.as_name()},"
+    + "\"same\":{same},\"reason\":{json.quote(reason)}}"
+}
+
+fn find_same(first: Names, second: Names) -> Reply {
+  admin().post("/findings", finding(first, second, same: true))
+}
+
+fn find_different(first: Names, second: Names) -> Reply {
+  admin().post("/findings", finding(first, second, same: false))
+}
+
+fn glass_road() -> Names { named("The Glass Road", "Mary Ash") }
+fn retitled() -> Names { named("Glass Road: A Novel", "Ash, Mary J.") }
+
+test "a pair of names has one finding, in either order and however it's typed" {
+  with_server(() => {
+    added = find_same(glass_road(), retitled())
+    expect added.status() == 201 and added.body == `{"id":1}`
+    for repeat in [
+      find_same(glass_road(), retitled()),
+      find_different(retitled(), named("The Glass Road", "MARY ASH")),
+    ] {
+      expect repeat.status() == 409 and repeat.text_at("code") == "already_found"
+    }
+
+    expect admin().delete("/findings/1").status() == 204
+    expect admin().delete("/findings/1").status() == 404
+    expect find_different(retitled(), glass_road()).status() == 201
+  })
+}
+
+test "a finding needs two names, a verdict and a reason" {
+  with_server(() => {
+    (salt, tide) = (named("Salt", "Ann Lee"), named("Tide", "Al Roe"))
+    for wrong in [
+      finding(salt, named("SALT!", "ann lee"), same: true),
+      finding(salt, salt, same: false),
+      finding(salt, named(" ", "Al Roe"), same: true),
+      finding(salt, tide, same: true, reason: ""),
+      finding(salt, tide, same: true, reason: "é".repeat(301)),
+      finding(salt, tide, same: true).replace(`"same":true,`, ""),
+    ] {
+      expect admin().post("/findings", wrong).status() == 400
+    }
+
+    expect admin().post("/findings", finding(salt, tide, true, "é".repeat(300))).status() == 201
+  })
+}
+
+test "findings are listed by id, a page at a time" {
+  with_server(() => {
+    _ = find_same(glass_road(), retitled())
+    _ = find_different(glass_road(), named("Glass", "Bo Ash"))
+    page = admin().get("/findings?limit=1")
+    expect page.json_at("items")
+      == `[{"id":1,"first":{"title":"The Glass Road","author":"Mary Ash"},`
+        + `"second":{"title":"Glass Road: A Novel","author":"Ash, Mary J."},`
+        + `"same":true,"reason":"Asked the author"}]`
+    rest = admin().get("/findings?after={page.text_at("next")}")
+    expect rest.int_at("items.size") == 1 and rest.json_at("items.0.same") == "false"
+  })
+}
+
+test "of two findings on one pair that are sent at once, one is taken" {
+  with_server(() => {
+    names = [glass_road(), retitled()]
+    statuses = simulate(only: [], () => {
+      tasks.map_index(2, at => find_same(names[at], names[1 - at]).status())
+    })
+
+    expect statuses.sorted() == [201, 409]
+  })
+}
+
 // ## Several years against the model
 
 data Shortlisted { id: Int, year: Int, imprint_id: Int, names: Names }
@@ -1446,6 +1528,7 @@ fn set_up_publisher(name: Str) -> Customer {
   sell(imprint, "2020-01-01", publisher)
   _ = shortlist(2026, imprint, "Shortlisted {number}")
   _ = rule("Ruled {number}", "2026-09-01")
+  _ = find_same(named("A book by {name}", name), named("Its paperback", name))
 
   books = [Book { title: "A book by {name}", imprint, authors: [name], editions: hardback }]
   publisher.enter(2027, books)
@@ -1467,7 +1550,7 @@ fn set_up_publisher(name: Str) -> Customer {
     staff: [admin(), add_account("Clerk {number}", "admin")],
     staff_only: [
       "/accounts/*", "/rulings/*", "/years/:year/results", "/years/:year/eligible",
-      "/years/:year/decision", "/disregards",
+      "/years/:year/decision", "/disregards", "/findings/*",
       "/years/:year/publishers/:publisher/entries/:rank/disregard",
     ],
   }
@@ -1504,6 +1587,9 @@ test "publishers and judges can't administer, and judges can't see entries" {
       ("POST", "/rulings"),
       ("GET", "/rulings"),
       ("DELETE", "/rulings/1"),
+      ("POST", "/findings"),
+      ("GET", "/findings"),
+      ("DELETE", "/findings/1"),
       ("PUT", "/years/2027"),
       ("GET", "/years/2027/results"),
       ("POST", "/years/2027/decision"),
