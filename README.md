@@ -63,7 +63,7 @@ Every route but `GET /healthz` needs a bearer token. `ADMIN_TOKEN` is the first 
 | `DELETE` on that path | admin | Undoes it, or gets 404 if there's nothing to undo |
 | `GET /disregards` | admin | `{year, publisher_id, rank, title, reason}` for each, by year, publisher and rank |
 | `POST /findings`, `GET /findings`, `DELETE /findings/:id` | admin | `{first, second, same, reason}`, where `first` and `second` are each a `{title, author}`, and `reason` is limited as a title is. Two equal names get 400, and a pair that has a finding, in either order, gets `already_found` |
-| `POST /years/:year/decision` | admin | Decides the year, once its closing date has passed. It's refused with `shortlisted_twice` while entries show two shortlistings to be one book. The message names each entry on one shortest chain between them, by year, publisher id and rank |
+| `POST /years/:year/decision` | admin | Decides the year, once its closing date has passed. It's refused with `shortlisted_twice` while entries or findings show two shortlistings to be one book. The message names each link of one shortest chain between them: an entry by year, publisher id and rank, and a finding by id |
 | `GET /years/:year/eligible` | judge, admin | The eligible books, by title, once the year is decided |
 
 A reason has a `message`, and one of these as its `code`: `imprint_not_owned`, `already_eligible`, `published_too_early`, `published_too_late`, `not_resident`, `duplicate` or `over_allowance`.
@@ -71,11 +71,11 @@ A reason has a `message`, and one of these as its `code`: `imprint_not_owned`, `
 A list with `items` takes `?limit=`, and `?after=` with the last reply's `next`. A write that's repeated with the same `Idempotency-Key` header is done once, apart from making a token. A failed request gets `{error, code}`, though not every error has a code.
 
 ## Recognizing a book
-Two entries are one book if they share an ISBN, or a title and an author, directly or through other entries.
+Two entries are one book if they share an ISBN, or a title and an author, directly or through other entries. A finding of "same" joins its two names in that way too, and gives no date.
 
 An ISBN is a placeholder if the nine digits before its check digit are all the same, as in 0000000000 or 9789999999991. It's accepted and shown, and its edition's date counts, but it joins nothing, even from a year that's already decided.
 
-Titles and names are compared without case, accents, spaces, punctuation or symbols, and that has limits. "Salt: A Novel" isn't recognized as "Salt", nor "Lee, Ann" as "Ann Lee", so an administrator has to add the older edition to such an entry. And one author's "C" and "C++" are taken as one book.
+Titles and names are compared without case, accents, spaces, punctuation or symbols, and that has limits. "Salt: A Novel" isn't recognized as "Salt", nor "Lee, Ann" as "Ann Lee", so an administrator has to record a finding that they're the same. And one author's "C" and "C++" are taken as one book.
 
 ## What's proved
 The numbers are those of the rules in NOTES.md. These hold for every input, of each call that returns.

@@ -202,6 +202,7 @@ pub fn edit_disregards(_: Admin) -> Editable<Disregards> { Disregards.rows() }
 
 pub type Findings {}
 Findings is tables.Shared { name = "finding" }
+pub fn findings() -> sql.Rows<Findings> { Findings.rows().read_only() }
 pub fn edit_findings(_: Admin) -> Editable<Findings> { Findings.rows() }
 
 // ## Respelling

@@ -5,7 +5,11 @@ import time { Date }
 import ./marks { Mark }
 import ./rules { Year }
 
-pub type Fact = published(Date) | ruled_first_published(Date) | eligible_in(Year)
+pub type Fact =
+  | published(Date)
+  | ruled_first_published(Date)
+  | eligible_in(Year)
+  | named  // It only says that these are one book's marks.
 
 // Something that's known of whichever book has these marks.
 pub data Mention { marks: List<Mark>, fact: Fact }
@@ -88,6 +92,7 @@ pub spec fn Book.takes_in(self, fact: Fact) -> Bool {
     :published(date) => @earliest_edition is some(earliest) and earliest <= date
     :ruled_first_published(date) => @ruling is some(earliest) and earliest <= date
     :eligible_in(year) => @eligible_in is some(earliest) and earliest <= year
+    :named => true
   }
 }
 
@@ -111,6 +116,7 @@ fn Book.learn(edit self, fact: Fact) {
     :published(date) => @earliest_edition = min(@earliest_edition else date, date)
     :ruled_first_published(date) => @ruling = min(@ruling else date, date)
     :eligible_in(year) => @eligible_in = min(@eligible_in else year, year)
+    :named => {}
   }
 }
 

@@ -7,6 +7,7 @@ import ./access { Admin }
 import ./books { Fact, Mention }
 import ./chains
 import ./eligibility { Submission, Verdict }
+import ./findings { Finding }
 import ./isbn
 import ./marks { Mark }
 import ./rules { Year }
@@ -42,7 +43,7 @@ fn Shortlisted.mention(self) -> Mention { Mention { marks: [@mark()], fact: :eli
 data Ruled is Row { title: Text, author: Text, first_published: Date }
 data PastEntry is Row { entry_id: Int, marks: List<Mark>, published_on: Date, eligible_in: Year? }
 
-// Returns all that other years and rulings say of these submissions' books.
+// Returns all that other years, rulings and findings say of these submissions' books.
 pub fn load(edit tx: Tx, year: Year, submissions: [Submission]) -> List<Mention> {
   var mentions = tx.all<Shortlisted>("select * from {access.shortlistings()} where year <> {year}")
     .map(row => row.mention())
@@ -56,7 +57,7 @@ pub fn load(edit tx: Tx, year: Year, submissions: [Submission]) -> List<Mention>
 }
 
 // Returns the shortlistings' ids for each book that has more than one. Where their marks differ,
-// it's the decided years' entries that show them to be one book.
+// it's findings and the decided years' entries that show them to be one book.
 pub fn repeated_shortlistings(edit tx: Tx) -> List<List<Int>> {
   recorded = tx.all<Shortlisted>("select * from {access.shortlistings()} order by id")
   links = past_mentions(edit tx, recorded.map(row => row.mark()))
@@ -67,22 +68,32 @@ pub fn repeated_shortlistings(edit tx: Tx) -> List<List<Int>> {
   by_book.values().filter(ids => ids.size > 1)
 }
 
-// Returns the ids of the fewest entries that lead from one of a book's shortlistings to another.
-pub fn entries_joining(edit tx: Tx, first_id: Int, second_id: Int) -> List<Int> {
+pub type Link = entry(id: Int) | finding(id: Int)
+
+// Returns the fewest entries and findings that lead from one of a book's shortlistings to another.
+pub fn links_joining(edit tx: Tx, first_id: Int, second_id: Int) -> List<Link> {
   ends = [first_id, second_id].map(id => {
     (tx.find<Shortlisted>(access.shortlistings(), id) else panic("it's recorded")).mark()
   })
 
-  linked = believed_entries(edit tx, ends)
-  chain = chains.shortest(linked.map(past => past.marks), ends[0], ends[1])
-    else panic("they're of one book")
-  chain.map(at => linked[at].entry_id)
+  joins = findings_of_same(edit tx).map(found => (Link.finding(found.id), found.marks()))
+  linked = believed_entries(edit tx, ends + joins.flat_map(join => join.1))
+  links = linked.map(past => (Link.entry(past.entry_id), past.marks)) + joins
+  chain =
+    chains.shortest(links.map(link => link.1), ends[0], ends[1]) else panic("they're of one book")
+  chain.map(at => links[at].0)
 }
 
-// Returns what decided years' entries say of the books that have these marks.
+fn findings_of_same(edit tx: Tx) -> List<Finding> {
+  tx.all<Finding>("select * from {access.findings()} where same order by id")
+}
+
+// Returns what findings and decided years' entries say of the books that have these marks. A chain
+// may run through any finding, so it has every finding's book as well.
 fn past_mentions(edit tx: Tx, wanted: [Mark]) -> List<Mention> {
-  var mentions = List<Mention>()
-  for past in believed_entries(edit tx, wanted) {
+  var mentions =
+    findings_of_same(edit tx).map(found => Mention { marks: found.marks(), fact: :named })
+  for past in believed_entries(edit tx, wanted + mentions.flat_map(join => join.marks)) {
     mentions.push(Mention { marks: past.marks, fact: :published(past.published_on) })
     if past.eligible_in is some(earlier) {
       mentions.push(Mention { marks: past.marks, fact: :eligible_in(earlier) })

@@ -11,7 +11,7 @@ import server/scenarios { Reply, TestClient, anonymous, as_user, day, kill, set_
 import server/test_db
 import server/two_worlds
 import ./assessment
-import ./model { Draft, Judged, Names, Record }
+import ./model { Draft, Finding, Judged, Names, Record }
 
 with scenarios
 
@@ -893,6 +893,14 @@ fn entries_named_by(refusal: Reply) -> List<(Int, Int, Int)> {
   numbers[2..].chunks(3).map(place => (place[0], place[1], place[2]))
 }
 
+// Each entry and finding that a `shortlisted_twice` names, in its words.
+fn links_named_by(refusal: Reply) -> List<Text> {
+  expect refusal.status() == 409 and refusal.text_at("code") == "shortlisted_twice"
+  message = refusal.text_at("error")
+  (_, chain) = message.trim_suffix(".").cut(':')
+  (chain else return []).split(';').map(link => Text(link.trim()))
+}
+
 fn numbers_in(refusal: Reply) -> List<Int> {
   refusal.text_at("error").words().filter_map(word => word.trim_chars(ascii_set(",;.")).to_int())
 }
@@ -1330,6 +1338,100 @@ test "of two findings on one pair that are sent at once, one is taken" {
   })
 }
 
+// The Glass Road was eligible in 2020, which is decided. Birch has entered it for 2021, retitled.
+fn retitled_edition() -> Publisher {
+  (alder, birch) = two_publishers([2020, 2021])
+  alder.enter_new(2020, [glass_road()])
+  expect decide(2020).status() == 204
+  birch.enter_new(2021, [retitled(), named("Tide", "Al Roe"), named("Ember", "Bea Kim")])
+  birch
+}
+
+test "a finding of same joins a retitled edition to its book, and changes no decided year" {
+  with_server(() => {
+    birch = retitled_edition()
+    apart: List<Text> = ["eligible", "eligible", "over_allowance"]
+    expect birch.outcomes(2021) == apart
+    _ = find_same(glass_road(), retitled())
+    own = birch.client.get(birch.path(2021, "results"))
+    expect outcomes(own.body) == ["already_eligible published_too_early", "eligible", "eligible"]
+    expect own.text_at("entries.0.first_published") == "2019-09-01"
+    expect admin().get("/years/2021/results").json_at("publishers.1") == own.body
+
+    expect admin().delete("/findings/1").status() == 204 and birch.outcomes(2021) == apart
+    _ = find_same(glass_road(), retitled())
+    expect decide(2021).status() == 204 and eligible_titles(2021) == ["Ember", "Tide"]
+
+    decided = [
+      "/years/2020/results", "/years/2020/eligible", "/years/2021/results", "/years/2021/eligible",
+    ]
+    before = decided.map(path => admin().get(path).body)
+    expect admin().delete("/findings/2").status() == 204
+    expect find_same(named("Tide", "Al Roe"), glass_road()).status() == 201
+    expect decided.map(path => admin().get(path).body) == before
+  })
+}
+
+test "a finding that joins two publishers' entries doesn't show in their own results" {
+  with_server(() => {
+    (alder, birch) = two_publishers([2020])
+    (salt, novel) = (named("Salt", "Ann Lee"), named("Salt: A Novel", "Ann Lee"))
+    alder.enter_new(2020, [salt])
+    birch.enter_new(2020, [novel])
+    before = birch.client.get(birch.path(2020, "results")).body
+    _ = find_same(salt, novel)
+
+    review = admin().get("/years/2020/results")
+    expect outcomes(review.json_at("publishers.0")) == ["eligible"]
+    expect outcomes(review.json_at("publishers.1")) == ["duplicate"]
+    expect birch.client.get(birch.path(2020, "results")).body == before
+    expect outcomes(before) == ["eligible"]
+    expect decide(2020).status() == 204 and eligible_titles(2020) == ["Salt"]
+  })
+}
+
+// Smoke was shortlisted in 2017, and Smoke: Stories in 2018. Alder has entered The Smoke for 2020.
+fn two_smokes() -> (Publisher, Publisher) {
+  (alder, birch) = two_publishers([2020])
+  _ = (shortlist(2017, 1, "Smoke", "Bo Day"), shortlist(2018, 2, "Smoke: Stories", "Bo Day"))
+  alder.enter_new(2020, [named("The Smoke", "Bo Day")])
+  (alder, birch)
+}
+
+test "findings join an entry to a shortlisting, and shortlistings to each other" {
+  with_server(() => {
+    (alder, birch) = two_smokes()
+    _ = find_same(named("The Smoke", "Bo Day"), named("Smoke", "Bo Day"))
+    expect alder.outcomes(2020) == ["already_eligible"]
+    expect alder.client.get(alder.path(2020, "results")).contains("eligible in 2017")
+
+    _ = find_same(named("Smoke", "Bo Day"), named("Smoke: Stories", "Bo Day"))
+    expect links_named_by(decide(2020)) == ["finding 2"]
+    expect admin().delete("/shortlistings/2").status() == 204 and decide(2020).status() == 204
+    expect (alder.allowance(2020), birch.allowance(2020)) == (3, 2)
+    expect shortlist(2018, 2, "Smoke: Stories", "Bo Day").text_at("code") == "already_shortlisted"
+  })
+}
+
+test "a chain runs through findings and decided years' entries in turn" {
+  with_server(() => {
+    (alder, birch) = two_publishers([2019, 2020])
+    alder.enter_new(2019, [named("East", "Al Roe", [isbn_a]), named("West", "Kit Orr", [isbn_a])])
+    expect decide(2019).status() == 204
+    _ = (shortlist(2017, 1, "North", "Gil Ray"), shortlist(2018, 2, "South", "Hal Ito"))
+    _ = find_same(named("West", "Kit Orr"), named("South", "Hal Ito"))
+    _ = find_same(named("North", "Gil Ray"), named("Nord", "Gil Ray"))
+    _ = find_same(named("East", "Al Roe"), named("Nord", "Gil Ray"))
+
+    birch.enter_new(2020, [named("North", "Gil Ray")])
+    expect birch.outcomes(2020) == ["already_eligible published_too_early"]
+    expect decide(2020).text_at("error")
+      == "The records show shortlistings 1 and 2 as one book. Remove one, or mend, disregard or "
+        + "remove a link between them: finding 2; finding 3; year 2019, publisher 1, rank 1; "
+        + "year 2019, publisher 1, rank 2; finding 1."
+  })
+}
+
 // ## Several years against the model
 
 data Shortlisted { id: Int, year: Int, imprint_id: Int, names: Names }
@@ -1340,6 +1442,7 @@ data Register {
   owners: List<Int> = [1, 2],  // Of each imprint, on the closing date.
   shortlisted: List<Shortlisted> = [],
   rulings: List<Record> = [],
+  findings: List<Finding> = [],
   decided: List<Decided> = [],  // The entries of decided years.
 }
 
@@ -1347,7 +1450,7 @@ fn Register.remembered(self) -> List<Record> {
   @decided.filter(past => not past.is_disregarded).map(past => {
     eligible_in: Int? = if past.is_eligible { past.year } else { none }
     Record { ..past.draft.record(), eligible_in }
-  })
+  }) + @findings.filter(found => found.same).map(found => Record { names: found.names() })
 }
 
 fn Register.allowance(self, year: Int, publisher_id: Int) -> Int {
@@ -1388,6 +1491,27 @@ fn Register.rule_on_any(edit self, edit rng: Rng) {
   if is_new { @rulings.push(Record { names, ruling }) }
 }
 
+// Records a finding, or sometimes removes one.
+fn Register.change_findings(edit self, edit rng: Rng) {
+  if not @findings.is_empty() and rng.below(5) == 0 {
+    removed = @findings.remove(rng.below(@findings.size))
+    expect admin().delete("/findings/{removed.id}").status() == 204
+    return
+  }
+
+  (first, second, same) = (model.draw_names(edit rng), model.draw_names(edit rng), rng.below(3) > 0)
+  reply = admin().post("/findings", finding(first, second, same))
+  if first == second {
+    expect reply.status() == 400
+  } else if @findings.any(
+    made => [(first, second), (second, first)].has((made.first, made.second))
+  ) {
+    expect reply.text_at("code") == "already_found"
+  } else {
+    @findings.push(Finding { id: reply.int_at("id"), first, second, same })
+  }
+}
+
 // Tries to disregard about half of the entries, or to undo that.
 fn Register.disregard_some(edit self, edit rng: Rng, publishers: [Publisher]) {
   for edit past in @decided {
@@ -1409,20 +1533,24 @@ fn Register.remove_repeats(edit self, year: Int, drafts: [Draft]) {
   }
 }
 
-// The refusal's entries lead from one of its shortlistings to the other, and no fewer would.
+// The refusal's links lead from one of its shortlistings to the other, and no fewer would.
 fn Register.expect_shortest_chain(self, refusal: Reply, year: Int, drafts: [Draft]) {
   counted = @decided.filter(past => not past.is_disregarded).map(past => (past.year, past.draft))
     + drafts.map(draft => (year, draft))
-  by_place = Map.of(
-    counted,
-    ((entered, draft)) => ((entered, draft.publisher_id, draft.rank), draft.names()),
-  )
-  chain = entries_named_by(refusal).map(place => by_place.get(place) else panic("it counts"))
+  var links = Map.of(counted, ((entered, draft)) => {
+    ("year {entered}, publisher {draft.publisher_id}, rank {draft.rank}", draft.names())
+  })
+
+  for found in @findings {
+    if found.same { links["finding {found.id}"] = found.names() }
+  }
+
+  chain = links_named_by(refusal).map(link => links.get(link) else panic("it counts"))
   ends = @shortlisted.filter(past => numbers_in(refusal)[..2].has(past.id)).map(past => past.names)
 
   steps = ends[..1] + chain + ends[1..]
   for at in 1..steps.size { expect steps[at - 1].meet(steps[at]) }
-  expect chain.size == model.fewest_links(ends[0], ends[1], by_place.values())
+  expect chain.size == model.fewest_links(ends[0], ends[1], links.values())
 }
 
 fn Register.expect_report(self, year: Int, publisher: Publisher, judged: [Judged]) {
@@ -1435,7 +1563,7 @@ fn Register.expect_report(self, year: Int, publisher: Publisher, judged: [Judged
     == own.map(one => (one.draft.rank, one.draft.title, one.first_published))
 }
 
-test "three years of drawn lists, sales, shortlistings and rulings agree with the model" (
+test "three years of drawn lists, sales, shortlistings, rulings and findings agree with the model" (
   seed: u64,
 ) {
   set_time_limit(5m)
@@ -1450,6 +1578,7 @@ test "three years of drawn lists, sales, shortlistings and rulings agree with th
       open_overlapping_year(year)
       for _ in 0..rng.below(5) { register.shortlist_any(edit rng) }
       for _ in 0..rng.below(4) { register.rule_on_any(edit rng) }
+      for _ in 0..rng.below(6) { register.change_findings(edit rng) }
       if rng.below(2) == 0 {
         register.owners.reverse()
         for i, owner in register.owners { sell(i + 1, "2027-01-0{at + 1}", publishers[owner - 1]) }
@@ -1499,6 +1628,7 @@ test "however a drawn list joins shortlistings, the refusal names a shortest cha
     (alder, _) = two_publishers([2026])
     var rng = random.new(seed), register = Register {}, drafts = List<Draft>()
     for _ in 0..6 { register.shortlist_any(edit rng) }
+    for _ in 0..rng.below(12) { register.change_findings(edit rng) }
     for _ in 0..12 { drafts.append(model.draw_list(edit rng, alder.id, 1)) }
     for at in 0..drafts.size { drafts[at].rank = at + 1 }
 

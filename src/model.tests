@@ -7,8 +7,22 @@ import ./isbn { Isbn }
 import ./residence { Period }
 import ./samples { date }
 
-// What a book goes by, in an entry, a shortlisting or a ruling.
-pub data Names { title: Text, authors: List<Text>, isbns: List<Text> = [] }
+// What a book goes by, in an entry, a shortlisting, a ruling or a finding of "same". Only a finding
+// has a second title and author.
+pub data Names {
+  title: Text,
+  authors: List<Text>,
+  isbns: List<Text> = [],
+  second: List<(Text, Text)> = [],
+}
+
+fn Names.with_each_author(self) -> List<(Text, Text)> {
+  @authors.map(author => (@title, author)) + @second
+}
+
+pub data Finding { id: Int, first: Names, second: Names, same: Bool }
+
+pub fn Finding.names(self) -> Names { Names { ..copy @first, second: @second.with_each_author() } }
 
 pub data Draft {
   publisher_id: Int,
@@ -46,7 +60,7 @@ pub fn is_placeholder(number: Str) -> Bool { Set.of(number.bytes.last_items(10)[
 
 pub fn Names.meet(self, other: Names) -> Bool {
   @isbns.any(number => other.isbns.has(number) and not is_placeholder(number))
-    or (@title == other.title and @authors.any(name => other.authors.has(name)))
+    or @with_each_author().any(name => other.with_each_author().has(name))
 }
 
 // Returns the records that are of the same book as `names`.
@@ -60,7 +74,8 @@ pub fn records_of(names: Names, records: [Record]) -> List<Record> {
   }
 }
 
-// Returns how few of the entries it takes to make a chain between two books that they join.
+// Returns how few of the entries and findings it takes to make a chain between two books that they
+// join.
 pub fn fewest_links(from: Names, to: Names, entries: [Names]) -> Int {
   var reached: List<Names> = [from]
   for links in 0..=entries.size {
@@ -131,7 +146,7 @@ pub fn draw_date(edit rng: Rng) -> Text {
   pick(edit rng, ["2026-04-01", "2026-07-15", "2026-12-31", "2027-03-31"])
 }
 
-// For a shortlisting or a ruling, which has one author and no ISBN.
+// For a shortlisting, a ruling or a finding, which has one author and no ISBN.
 pub fn draw_names(edit rng: Rng) -> Names {
   Names { title: pick(edit rng, titles), authors: [pick(edit rng, authors)] }
 }

@@ -8,7 +8,7 @@ import server/row
 import server/verbs { Verbs }
 import ./access { Admin, Bearer }
 import ./allowance { Shortlisting }
-import ./history
+import ./history { Link }
 import ./imprints
 import ./rules { Year }
 import ./wire { Added, Name, Paging }
@@ -37,45 +37,55 @@ fn add_shortlisting(admin: Admin, edit tx: Tx, new: NewShortlisting) -> Created<
   Created(added)
 }
 
-// A year's entries can show that two records are of one book. Only an administrator can tell
-// whether a record is repeated or an entry is false, so this doesn't choose between them.
+// A year's entries, or findings, can show that two records are of one book. Only an administrator
+// can tell whether a record is repeated or a link is false, so this doesn't choose between them.
 pub fn check_each_book_once(edit tx: Tx, admin: Admin) {
   [[first, second, ..], ..] = history.repeated_shortlistings(edit tx) else return
-  ids = history.entries_joining(edit tx, first, second)
-  chain = tx.all<Place>("""
-    select year, publisher_id, rank from {access.all_entries(admin)}
-    where id = any({ids}) order by array_position({ids}::bigint[], id)
-    """)
+  chain = history.links_joining(edit tx, first, second)
+  ids = chain.filter_map(link => if link is :entry(id) { some(id) } else { none })
+  places = Map.of(
+    tx.all<Place>("select * from {access.all_entries(admin)} where id = any({ids})"),
+    place => (place.id, place),
+  )
 
-  // An older build may have recorded two spellings that are now equal, with no entry between them.
+  // An older build may have recorded two spellings that are now equal, with nothing between them.
   advice: Sentence = if chain.is_empty() {
     "Remove one."
+  } else if ids.size == chain.size {
+    "Remove one, or mend or disregard an entry that joins them: {list_links(chain, places)}."
   } else {
-    "Remove one, or mend or disregard an entry that joins them: {list_places(chain)}."
+    "Remove one, or mend, disregard or remove a link between them: {list_links(chain, places)}."
   }
 
+  evidence: Sentence = if ids.size == chain.size { "Entries" } else { "The records" }
   fail error.conflict(
-    "Entries show shortlistings {first} and {second} as one book. {advice}",
+    "{evidence} show shortlistings {first} and {second} as one book. {advice}",
     code: "shortlisted_twice",
   )
 }
 
-data Place is Row { year: Year, publisher_id: Int, rank: Int }
+data Place is Row { id: Int, year: Year, publisher_id: Int, rank: Int }
 
-// This joins halves, since adding to a Sentence copies it, and a chain may have thousands of
-// entries.
-fn list_places(places: [Place]) -> Sentence {
-  require not places.is_empty()
+// This joins halves, since adding to a Sentence copies it, and a chain may have thousands of links.
+// `places` is by entry.
+fn list_links(links: [Link], places: Map<Int, Place>) -> Sentence {
+  require not links.is_empty()
   claim terminates
 
-  if places is [one] {
-    return "year {one.year}, publisher {one.publisher_id}, rank {one.rank}"
+  if links is [link] {
+    match link {
+      :finding(id) => return "finding {id}"
+      :entry(id) => {
+        one = places.get(id) else panic("a chain's entry exists")
+        return "year {one.year}, publisher {one.publisher_id}, rank {one.rank}"
+      }
+    }
   }
 
-  half = places.size / 2
+  half = links.size / 2
 
-  // allow(deep-input): each call has half as many places.
-  "{list_places(places[..half])}; {list_places(places[half..])}"
+  // allow(deep-input): each call has half as many links.
+  "{list_links(links[..half], places)}; {list_links(links[half..], places)}"
 }
 
 data ShortlistingRow is Json, Row {
