@@ -63,6 +63,7 @@ Every route but `GET /healthz` needs a bearer token. `ADMIN_TOKEN` is the first 
 | `DELETE` on that path | admin | Undoes it, or gets 404 if there's nothing to undo |
 | `GET /disregards` | admin | `{year, publisher_id, rank, title, reason}` for each, by year, publisher and rank |
 | `POST /findings`, `GET /findings`, `DELETE /findings/:id` | admin | `{first, second, same, reason}`, where `first` and `second` are each a `{title, author}`, and `reason` is limited as a title is. Two equal names get 400, and a pair that has a finding, in either order, gets `already_found` |
+| `GET /years/:year/publishers/:id/entries/:rank/book` | admin | `{records, ruling_ids, finding_ids}`: every record of the entry's book, and its rulings and findings of "same". It's refused with `decided` once the year is |
 | `POST /years/:year/decision` | admin | Decides the year, once its closing date has passed. It's refused with `shortlisted_twice` while entries or findings show two shortlistings to be one book. The message names each link of one shortest chain between them: an entry by year, publisher id and rank, and a finding by id |
 | `GET /years/:year/eligible` | judge, admin | The eligible books, by title, once the year is decided |
 
@@ -72,6 +73,8 @@ A list with `items` takes `?limit=`, and `?after=` with the last reply's `next`.
 
 ## Recognizing a book
 Two entries are one book if they share an ISBN, or a title and an author, directly or through other entries. A finding of "same" joins its two names in that way too, and gives no date.
+
+A year's records are its own entries, decided years' entries that aren't disregarded, and other years' shortlistings. An entry is shown as `{year, publisher_id, rank, title, authors, isbns, published_on, is_eligible}`, with its own earliest edition's date, and a shortlisting as `{year, shortlisting_id, title, authors}`. They're in order of year, with shortlistings first.
 
 An ISBN is a placeholder if the nine digits before its check digit are all the same, as in 0000000000 or 9789999999991. It's accepted and shown, and its edition's date counts, but it joins nothing, even from a year that's already decided.
 

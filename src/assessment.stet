@@ -3,10 +3,14 @@ import json { Json }
 import time { Date }
 import server/db { Tx }
 import server/http
+import ./access { Admin }
 import ./allowance { Allowance }
+import ./books { Mention }
 import ./eligibility { Context, Submission, Verdict }
+import ./entries
 import ./history
 import ./imprints
+import ./publishers
 import ./refusals { Reason }
 import ./rules { Rules }
 import ./shortlistings
@@ -18,6 +22,7 @@ pub const whole_year = http.Options { cpu: 30s, memory: 4 << 30, time_limit: 5m 
 pub type Assessment {
   pub readonly allowances: Map<Int, Allowance>,  // By publisher.
   pub readonly verdicts: List<Verdict>,
+  pub readonly history: List<Mention>,  // What else the verdicts' books were made out from.
 }
   claim eligibility.is_in_rank_order(@verdicts)
   claim eligibility.drops_from_the_bottom(@verdicts)
@@ -83,7 +88,14 @@ pub fn assess(
     history: history.load(edit tx, prize.year, submissions),
   }
 
-  Assessment { allowances, verdicts: eligibility.decide(submissions, context) }
+  verdicts = eligibility.decide(submissions, context)
+  Assessment { allowances, verdicts, history: take context.history }
+}
+
+// Assesses every publisher's list together, as deciding the year now would.
+pub fn assess_all(edit tx: Tx, admin: Admin, prize: PrizeYear) -> Assessment {
+  submissions = entries.load(edit tx, access.all_entries(admin), prize.year)
+  assess(edit tx, prize, publishers.ids(edit tx), submissions)
 }
 
 pub data EntryResult {

@@ -66,6 +66,17 @@ pub fn identify(mentions: [Mention]) -> List<Book> {
   found
 }
 
+// Returns every mark of the first mention's book.
+pub fn marks_of_first(mentions: [Mention]) -> Set<Mark> {
+  numbers = number_books(mentions)
+  var found = Set<Mark>()
+  for at, mention in mentions {
+    if numbers[at] == numbers[0] { found.extend(mention.marks) }
+  }
+
+  found
+}
+
 pub spec fn share_a_mark(a: [Mark], b: [Mark]) -> Bool {
   any mark in a { b.has(mark) }
 }

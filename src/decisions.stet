@@ -9,9 +9,7 @@ import server/verbs { Verbs }
 import ./access { Admin, Bearer, Judge }
 import ./assessment { Report }
 import ./eligibility { Verdict }
-import ./entries
 import ./history
-import ./publishers
 import ./rules { Year }
 import ./shortlistings
 import ./years
@@ -41,8 +39,7 @@ fn decide(admin: Admin, edit tx: Tx, year: Year) {
     fail error.conflict("Entries are open until the end of the closing date.", code: "still_open")
   }
 
-  submissions = entries.load(edit tx, access.all_entries(admin), year)
-  assessed = assessment.assess(edit tx, prize, publishers.ids(edit tx), submissions)
+  assessed = assessment.assess_all(edit tx, admin, prize)
 
   reports = assessed.reports(prize, is_final: true).map(report => {
     ReportRow { year, publisher_id: report.publisher_id, report: AsText(report) }
@@ -75,9 +72,9 @@ fn for_judges(verdict: Verdict) -> EligibleBook {
   stated = verdict.submission.entry
   EligibleBook {
     title: stated.title,
-    authors: stated.authors.map(author => Text(author.name)),
+    authors: stated.author_names(),
     imprint: verdict.imprint_name,
-    isbns: stated.editions.filter_map(edition => edition.isbn?.text()),
+    isbns: stated.isbns(),
     first_published: verdict.first_published,
   }
 }

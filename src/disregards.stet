@@ -7,6 +7,7 @@ import server/db { Page, Tx }
 import server/http
 import server/verbs { Verbs }
 import ./access { Admin, Bearer }
+import ./entries
 import ./history
 import ./rules { Year }
 import ./wire { Name, Paging }
@@ -21,7 +22,7 @@ pub fn add_routes(edit router: http.Router<Bearer>) {
 data NewDisregard is Json { reason: Name }
 
 fn disregard(admin: Admin, edit tx: Tx, year: Year, publisher: Int, rank: Int, new: NewDisregard) {
-  id = find_entry(edit tx, admin, year, publisher, rank)
+  id = entries.find_id(edit tx, admin, year, publisher, rank)
   years.load(edit tx, year).check_decided()
   if history.was_eligible(edit tx, id) {
     fail error.conflict("That entry was eligible.", code: "was_eligible")
@@ -34,16 +35,8 @@ fn disregard(admin: Admin, edit tx: Tx, year: Year, publisher: Int, rank: Int, n
 }
 
 fn undo(admin: Admin, edit tx: Tx, year: Year, publisher: Int, rank: Int) {
-  id = find_entry(edit tx, admin, year, publisher, rank)
+  id = entries.find_id(edit tx, admin, year, publisher, rank)
   tx.must_change("delete from {access.edit_disregards(admin)} where entry_id = {id}")
-}
-
-// Returns its id, or fails with 404.
-fn find_entry(edit tx: Tx, admin: Admin, year: Year, publisher_id: Int, rank: Int) -> Int {
-  error.found(tx.one<Int>("""
-    select id from {access.all_entries(admin)}
-    where year = {year} and publisher_id = {publisher_id} and rank = {rank}
-    """))
 }
 
 data Disregard is Json, Row { year: Year, publisher_id: Int, rank: Int, title: Text, reason: Text }

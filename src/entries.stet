@@ -6,7 +6,7 @@ import time
 import server/db { Tx }
 import server/http
 import server/verbs { Verbs }
-import ./access { Bearer, Editable, Entries, ForPublisher }
+import ./access { Admin, Bearer, Editable, Entries, ForPublisher }
 import ./eligibility { Submission }
 import ./entry { Authors, Editions, Entry }
 import ./imprints
@@ -26,7 +26,7 @@ type Ranked = List<Entry> where it.size <= 200, "must have at most 200 entries"
 // The publisher's first choice comes first.
 data Ranking is Json { entries: Ranked }
 
-data EntryRow is Row {
+pub data EntryRow {
   year: Year,
   publisher_id: Int,
   rank: Int,
@@ -35,6 +35,8 @@ data EntryRow is Row {
   editions: AsText<Editions>,
   authors: AsText<Authors>,
 }
+
+pub EntryRow is Row
 
 // A list is only replaced as a whole, so its ranks never have a gap or a tie. An administrator may
 // still correct it after the closing date, until the year is decided.
@@ -70,15 +72,28 @@ fn show_entries(caller: ForPublisher, edit tx: Tx, year: Year) -> Ranking {
   Ranking { entries: load(edit tx, access.own_entries(caller), year).map(one => one.entry) }
 }
 
-data SavedEntry is Row { id: Int, row: EntryRow }
+// Returns an entry's id, or fails with 404.
+pub fn find_id(edit tx: Tx, admin: Admin, year: Year, publisher_id: Int, rank: Int) -> Int {
+  error.found(tx.one<Int>("""
+    select id from {access.all_entries(admin)}
+    where year = {year} and publisher_id = {publisher_id} and rank = {rank}
+    """))
+}
+
+pub data SavedEntry { id: Int, row: EntryRow }
+pub SavedEntry is Row
+
+pub fn SavedEntry.submission(take self) -> Submission {
+  EntryRow { publisher_id, rank, title, imprint_id, editions, authors, .. } = take @row
+  stated = Entry { title, imprint_id, editions: editions.value, authors: authors.value }
+  Submission { id: @id, publisher_id, rank, entry: stated }
+}
 
 pub fn load(edit tx: Tx, rows: Editable<Entries>, year: Year) -> List<Submission> {
-  allow_time_for(edit tx, rows, year)
+  allow_time_for(edit tx, rows.where("year = {year}"))
   var submissions = List<Submission>()
   for saved in take tx.all<SavedEntry>("select * from {rows} where year = {year} order by rank") {
-    EntryRow { publisher_id, rank, title, imprint_id, editions, authors, .. } = take saved.row
-    stated = Entry { title, imprint_id, editions: editions.value, authors: authors.value }
-    submissions.push(Submission { id: saved.id, publisher_id, rank, entry: stated })
+    submissions.push(saved.submission())
   }
 
   submissions
@@ -87,10 +102,10 @@ pub fn load(edit tx: Tx, rows: Editable<Entries>, year: Year) -> List<Submission
 // Postgres ends a transaction that sends nothing for 3 s, so that a lost one soon frees its locks.
 // But comparing many titles takes longer, so this one gets a second more for each list that it
 // loads. That's about ten times what the costliest list needs.
-fn allow_time_for(edit tx: Tx, rows: Editable<Entries>, year: Year) {
+pub fn allow_time_for(edit tx: Tx, rows: Editable<Entries>) {
   _ = tx.one<Text?>("""
     select set_config(
-      'idle_in_transaction_session_timeout', (3 + count(distinct publisher_id)) || 's', true)
-    from {rows} where year = {year}
+      'idle_in_transaction_session_timeout', (3 + count(*)) || 's', true)
+    from (select distinct year, publisher_id from {rows}) lists
     """)
 }

@@ -29,6 +29,9 @@ pub type Authors = List<Author> where 1 <= it.size <= 20, "must have 1 to 20 aut
 
 pub data Entry is Json { title: Name, imprint_id: Int, editions: Editions, authors: Authors }
 
+pub fn Entry.author_names(self) -> List<Text> { @authors.map(author => Text(author.name)) }
+pub fn Entry.isbns(self) -> List<Text> { @editions.filter_map(edition => edition.isbn?.text()) }
+
 // Each mark is listed once.
 pub fn Entry.marks(self) -> List<Mark> {
   // It has one for its title with each author, one for each real ISBN, and no other.

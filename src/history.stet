@@ -40,7 +40,10 @@ fn Shortlisted.mark(self) -> Mark { marks.of_title(@title, @author) }
 // A shortlisted book was eligible, even if that was before this service was used.
 fn Shortlisted.mention(self) -> Mention { Mention { marks: [@mark()], fact: :eligible_in(@year) } }
 
-data Ruled is Row { title: Text, author: Text, first_published: Date }
+data Ruled is Row { id: Int, title: Text, author: Text, first_published: Date }
+
+fn Ruled.mark(self) -> Mark { marks.of_title(@title, @author) }
+
 data PastEntry is Row { entry_id: Int, marks: List<Mark>, published_on: Date, eligible_in: Year? }
 
 // Returns all that other years, rulings and findings say of these submissions' books.
@@ -50,10 +53,24 @@ pub fn load(edit tx: Tx, year: Year, submissions: [Submission]) -> List<Mention>
 
   for ruled in tx.all<Ruled>("select * from {access.rulings()}") {
     fact = Fact.ruled_first_published(ruled.first_published)
-    mentions.push(Mention { marks: [marks.of_title(ruled.title, ruled.author)], fact })
+    mentions.push(Mention { marks: [ruled.mark()], fact })
   }
 
   mentions + past_mentions(edit tx, submissions.flat_map(one => one.entry.marks()))
+}
+
+pub data Sources { entry_ids: List<Int>, ruling_ids: List<Int>, finding_ids: List<Int> }
+
+// Given all of a book's marks, returns its decided entries, rulings and findings of "same".
+pub fn sources_of(edit tx: Tx, book: Set<Mark>) -> Sources {
+  linked = believed_entries(edit tx, book.keys())
+  rulings = tx.all<Ruled>("select * from {access.rulings()} order by id")
+  joins = findings_of_same(edit tx)
+  Sources {
+    entry_ids: linked.filter(past => book.has(past.marks[0])).map(past => past.entry_id),
+    ruling_ids: rulings.filter(ruled => book.has(ruled.mark())).map(ruled => ruled.id),
+    finding_ids: joins.filter(found => book.has(found.marks()[0])).map(found => found.id),
+  }
 }
 
 // Returns the shortlistings' ids for each book that has more than one. Where their marks differ,

@@ -17,6 +17,7 @@ import ./entries
 import ./findings
 import ./imprints
 import ./publishers
+import ./records
 import ./respelling
 import ./results
 import ./rulings
@@ -35,6 +36,7 @@ fn add_routes(edit router: http.Router<Bearer>) {
   rulings.add_routes(edit router)
   disregards.add_routes(edit router)
   findings.add_routes(edit router)
+  records.add_routes(edit router)
   router.health("/healthz", () => true)
 }
 

@@ -1432,6 +1432,93 @@ test "a chain runs through findings and decided years' entries in turn" {
   })
 }
 
+// ## An entry's book
+
+fn Publisher.book(self, year: Int, rank: Int) -> Reply {
+  admin().get(@path(year, "entries/{rank}/book"))
+}
+
+const glass_road_record: Str = `{"year":2020,"publisher_id":1,"rank":1,"title":"The Glass Road",`
+  + `"authors":["Mary Ash"],"isbns":[],"published_on":"2019-09-01","is_eligible":true}`
+
+const smoke_records: Str = `{"year":2017,"shortlisting_id":1,"title":"Smoke","authors":["Bo Day"]},`
+  + `{"year":2018,"shortlisting_id":2,"title":"Smoke: Stories","authors":["Bo Day"]}`
+
+test "an entry's book has the records that a finding joins, until the year is decided" {
+  with_server(() => {
+    birch = retitled_edition()
+    _ = find_same(glass_road(), retitled())
+    expect birch.book(2021, 1).body
+      == `{"records":[`
+        + glass_road_record
+        + `,`
+        + `{"year":2021,"publisher_id":2,"rank":1,"title":"Glass Road: A Novel",`
+        + `"authors":["Ash, Mary J."],"isbns":[],"published_on":"2020-09-01","is_eligible":false}],`
+        + `"ruling_ids":[],"finding_ids":[1]}`
+    expect birch.book(2021, 2).int_at("records.size") == 1 and birch.book(2022, 1).status() == 404
+
+    expect decide(2021).status() == 204
+    expect birch.book(2021, 1).status() == 409 and birch.book(2021, 1).text_at("code") == "decided"
+    expect birch.book(2021, 4).status() == 404
+  })
+}
+
+test "an entry's book shows whose date counted, and a finding of different doesn't part it" {
+  with_server(() => {
+    (alder, birch) = two_publishers([2020])
+    (tide, ember) = (named("Tide", "Al Roe", [isbn_a]), named("Ember", "Bea Kim"))
+    alder.enter_new(2020, [tide])
+    birch.enter_by_admin(2020, [
+      Book {
+        title: "Ember",
+        imprint: 2,
+        editions: hardback.replace("2026", "2001"),
+        authors: ember.authors,
+        residence: `{"country":"GB","from":"2000-01-01"}`,
+      },
+    ])
+
+    (review, book) = (admin().get("/years/2020/results"), alder.book(2020, 1))
+    for at, published_on in ["2019-09-01", "2001-09-01"] {
+      expect outcomes(review.json_at("publishers.{at}")) == ["published_too_early"]
+      expect book.int_at("records.{at}.publisher_id") == at + 1
+      expect book.text_at("records.{at}.published_on") == published_on
+      expect book.json_at("records.{at}.isbns") == `["9780804429573"]`
+    }
+
+    expect book.int_at("records.size") == 2 and find_different(tide, ember).status() == 201
+    expect admin().get("/years/2020/results").body == review.body
+    expect alder.book(2020, 1).body == book.body
+
+    _ = rule("Tide", "2019-09-01", "Al Roe")
+    expect alder.book(2020, 1).json_at("ruling_ids") == "[1]"
+    expect alder.book(2020, 1).json_at("records.0.is_eligible") == "true"
+    expect outcomes(admin().get("/years/2020/results").json_at("publishers.1")) == ["duplicate"]
+  })
+}
+
+test "an entry's book has other years' shortlistings, and not its own year's" {
+  with_server(() => {
+    (alder, _) = two_smokes()
+    _ = shortlist(2020, 1, "The Smoke", "Bo Day")
+    _ = find_same(named("The Smoke", "Bo Day"), named("Smoke: Stories", "Bo Day"))
+    _ = find_same(named("Smoke", "Bo Day"), named("Smoke: Stories", "Bo Day"))
+    book = alder.book(2020, 1)
+    expect book.json_at("records").starts_with("[{smoke_records},")
+    expect book.int_at("records.size") == 3 and book.json_at("finding_ids") == "[1,2]"
+  })
+}
+
+test "an entry's book leaves out a disregarded entry, and whatever only that joined" {
+  with_server(() => {
+    (alder, birch) = wrongly_joined()
+    expect alder.book(2021, 1).int_at("records.size") == 4
+    _ = disregard(birch.disregard_path(2020, 2))
+    expect alder.book(2021, 1).int_at("records.size") == 1
+    expect birch.book(2021, 1).int_at("records.size") == 2
+  })
+}
+
 // ## Several years against the model
 
 data Shortlisted { id: Int, year: Int, imprint_id: Int, names: Names }
@@ -1682,6 +1769,7 @@ fn set_up_publisher(name: Str) -> Customer {
       "/accounts/*", "/rulings/*", "/years/:year/results", "/years/:year/eligible",
       "/years/:year/decision", "/disregards", "/findings/*",
       "/years/:year/publishers/:publisher/entries/:rank/disregard",
+      "/years/:year/publishers/:publisher/entries/:rank/book",
     ],
   }
 }
@@ -1720,6 +1808,7 @@ test "publishers and judges can't administer, and judges can't see entries" {
       ("POST", "/findings"),
       ("GET", "/findings"),
       ("DELETE", "/findings/1"),
+      ("GET", "/years/2027/publishers/1/entries/1/book"),
       ("PUT", "/years/2027"),
       ("GET", "/years/2027/results"),
       ("POST", "/years/2027/decision"),

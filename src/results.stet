@@ -9,7 +9,6 @@ import ./access { Admin, Bearer, ForPublisher }
 import ./allowance { Allowance }
 import ./assessment { Report }
 import ./entries
-import ./publishers
 import ./rules { Year }
 import ./shortlistings
 import ./years
@@ -55,7 +54,6 @@ fn show_all_reports(admin: Admin, edit tx: Tx, year: Year) -> Reports {
     return Reports { publishers: saved.map(report => report.value) }
   }
 
-  submissions = entries.load(edit tx, access.all_entries(admin), year)
-  assessed = assessment.assess(edit tx, prize, publishers.ids(edit tx), submissions)
+  assessed = assessment.assess_all(edit tx, admin, prize)
   Reports { publishers: assessed.reports(prize, is_final: false) }
 }
