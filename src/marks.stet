@@ -25,10 +25,10 @@ pub fn of_authors(title: Str, authors: [Str]) -> List<Mark> {
 fn of_hashes(title: Str, author: Str) -> Mark { "title:{title}:{author}" }
 
 // A long title wouldn't fit in an index.
-fn hash(name: Str) -> Text { codec.hex(sha256.sha256(plain(name))[..16]) }
+pub fn hash(name: Str) -> Text { codec.hex(sha256.sha256(plain(name))[..16]) }
 
 // Leaves out what often differs between editions: case, accents, spaces and punctuation.
-fn plain(name: Str) -> Text {
+pub fn plain(name: Str) -> Text {
   var letters = "", signs = ""
   for char in unicode.fold_full(unicode.nfkd(name)).chars {
     if is_accent(char) or is_invisible(char) { continue }
@@ -46,6 +46,13 @@ fn plain(name: Str) -> Text {
 
   // A title such as "?" has nothing else to go by.
   if folded.is_empty() { signs } else { folded }
+}
+
+// Returns the plain form of each word. Spaces and signs separate words.
+pub fn plain_words(name: Str) -> List<Text> {
+  spelled_out = unicode.nfkd(name)
+  words = unicode.split_where(spelled_out, char => char.is_space() or is_sign(char))
+  words.filter(word => not word.is_empty()).map(word => plain(word))
 }
 
 // Other scripts' marks are part of the spelling, as are the two that voice Japanese kana.
