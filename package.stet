@@ -8,6 +8,6 @@ limits src/main.stet
   // One file says which rows a statement can reach. Plain SQL can reach any.
   only src/access may use server/tables
   only src/history may use src/access.entry_marks, src/access.rulings, src/access.disregards
-  only src/history may use src/access.findings
+  only src/history may use src/access.findings, src/access.short_titles
   only src/respelling may use src/access.for_respelling
   nobody may use db.unchecked

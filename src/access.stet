@@ -190,6 +190,11 @@ EntryMarks is tables.Shared { name = "entry_mark" }
 pub fn entry_marks() -> sql.Rows<EntryMarks> { EntryMarks.rows().read_only() }
 pub fn edit_entry_marks(_: Admin) -> Editable<EntryMarks> { EntryMarks.rows() }
 
+pub type ShortTitles {}
+ShortTitles is tables.Shared { name = "short_title" }
+pub fn short_titles() -> sql.Rows<ShortTitles> { ShortTitles.rows().read_only() }
+pub fn edit_short_titles(_: Admin) -> Editable<ShortTitles> { ShortTitles.rows() }
+
 pub type Rulings {}
 Rulings is tables.Shared { name = "ruling" }
 pub fn rulings() -> sql.Rows<Rulings> { Rulings.rows().read_only() }
@@ -215,8 +220,14 @@ pub data ForRespelling {
   years: Editable<YearsToRespell>,
   entries: Editable<Entries>,
   marks: Editable<EntryMarks>,
+  short_titles: Editable<ShortTitles>,
 }
 
 pub fn for_respelling() -> ForRespelling {
-  ForRespelling { years: YearsToRespell.rows(), entries: Entries.rows(), marks: EntryMarks.rows() }
+  ForRespelling {
+    years: YearsToRespell.rows(),
+    entries: Entries.rows(),
+    marks: EntryMarks.rows(),
+    short_titles: ShortTitles.rows(),
+  }
 }

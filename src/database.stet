@@ -278,5 +278,44 @@ pub Migrations is db.Schema {
           reason text not null)
         """,
     ).block_rollback(),
+
+    // Like a mark, this is stored for each entry of a decided year, and respelling.stet adds it for
+    // the years that are decided already. An older build would decide a year without storing any.
+    db.step(
+      "create_short_title",
+      """
+        create table short_title (
+          short_title text not null,
+          entry_id bigint not null references entry,
+          primary key (short_title, entry_id));
+        create index short_title_by_entry on short_title (entry_id);
+        alter table year_to_respell drop constraint decided_year_is_closed;
+        insert into year_to_respell select year from prize_year where is_decided
+          on conflict do nothing;
+        alter table year_to_respell add constraint decided_year_is_closed check (false) not valid;
+        create or replace function check_year_undecided() returns trigger language plpgsql as $$
+        declare
+          years integer[];
+        begin
+          if tg_table_name in ('entry_mark', 'short_title') then
+            years = array(
+              select year from entry where id in (select entry_id from changed)
+              except select year from year_to_respell);
+          else
+            years = array(select distinct year from changed);
+          end if;
+          if (select bool_or(is_decided)
+              from (select is_decided from prize_year where year = any(years) for share) locked) then
+            raise check_violation using
+              message = 'that year has been decided', constraint = 'decided_year_is_closed';
+          end if;
+          return null;
+        end $$;
+        create trigger no_late_insert after insert on short_title
+          referencing new table as changed execute function check_year_undecided()
+        """,
+    ).block_rollback(),
+    db_rules.on_update("short_title_is_final", "short_title", "false"),
+    db_rules.on_delete("short_title_is_kept", "short_title", "false"),
   ]
 }

@@ -9,11 +9,22 @@ import ./chains
 import ./eligibility { Submission, Verdict }
 import ./findings { Finding }
 import ./isbn
+import ./likeness { ShortTitle }
 import ./marks { Mark }
 import ./rules { Year }
 
 pub data MarkRow { mark: Mark, entry_id: Int, published_on: Date, eligible_in: Year? }
 pub MarkRow is Row
+
+pub data ShortTitleRow { short_title: ShortTitle, entry_id: Int }
+pub ShortTitleRow is Row
+
+pub fn short_title_of(submission: Submission) -> ShortTitleRow {
+  ShortTitleRow {
+    short_title: likeness.short_title(submission.entry.title),
+    entry_id: submission.id,
+  }
+}
 
 // Remembers a decided year's entries, including the refused ones.
 pub fn record(edit tx: Tx, admin: Admin, year: Year, verdicts: [Verdict]) {
@@ -26,6 +37,8 @@ pub fn record(edit tx: Tx, admin: Admin, year: Year, verdicts: [Verdict]) {
   })
 
   _ = tx.insert_all(access.edit_entry_marks(admin), rows)
+  titles = verdicts.map(verdict => short_title_of(verdict.submission))
+  _ = tx.insert_all(access.edit_short_titles(admin), titles)
 }
 
 pub fn was_eligible(edit tx: Tx, entry_id: Int) -> Bool {

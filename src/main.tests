@@ -11,6 +11,7 @@ import server/scenarios { Reply, TestClient, anonymous, as_user, day, kill, set_
 import server/test_db
 import server/two_worlds
 import ./assessment
+import ./likeness
 import ./model { Draft, Finding, Judged, Names, Record }
 
 with scenarios
@@ -792,6 +793,10 @@ test "the database itself refuses to add to, change or delete anything of a deci
       ("insert into year_to_respell values (2027)", closed),
       ("update entry_mark set eligible_in = null", "entry_mark_is_final"),
       ("update entry_mark set published_on = '1999-01-01'", "entry_mark_is_final"),
+
+      ("insert into short_title values ('another', 3)", closed),
+      ("update short_title set short_title = 'another'", "short_title_is_final"),
+      ("delete from short_title", "short_title_is_kept"),
     ]
     for (statement, rule) in refused { expect refusal_of([statement])?.contains(rule) == true }
 
@@ -802,12 +807,14 @@ test "the database itself refuses to add to, change or delete anything of a deci
       "truncate report",
       "truncate eligible_book",
       "truncate entry_mark",
+      "truncate short_title",
     ]
     for statement in emptying { expect refusal_of([statement])?.contains("55000") == true }
 
-    // With its marks gone, no foreign key would hold the entry.
+    // With its marks and its short title gone, no foreign key would hold the entry.
     expect refusal_of([
       "delete from entry_mark where entry_id = 3",
+      "delete from short_title where entry_id = 3",
       "delete from entry where id = 3",
     ])?.contains(closed) == true
     expect refusal_of(["update entry set title = 'Allowed' where id = 4"]) is none
@@ -1516,6 +1523,39 @@ test "an entry's book leaves out a disregarded entry, and whatever only that joi
     _ = disregard(birch.disregard_path(2020, 2))
     expect alder.book(2021, 1).int_at("records.size") == 1
     expect birch.book(2021, 1).int_at("records.size") == 2
+  })
+}
+
+// ## Lookalikes
+
+// The build before findings decided 2020, with The Glass Road eligible.
+const build_before_findings: Sql = """
+  insert into publisher (name) values ('Alder'), ('Birch');
+  insert into imprint (name, first_owner_id) values ('Wren', 1), ('Lark', 2);
+  insert into prize_year values
+    (2020, '2020-03-31', '2019-04-01', '2020-03-31', '\{GB}', '2019-01-01', '2019-12-31', 0, 2, 1, 5);
+  insert into entry (year, publisher_id, rank, title, imprint_id, editions, authors) values
+    (2020, 1, 1, 'The Glass Road', 1, '[\{"published_on": "2019-09-01"}]',
+      '[\{"name": "Mary Ash", "residence": []}]');
+  do $$ begin
+    insert into eligible_book
+      values (1, 2020, 'The Glass Road', '\{Mary Ash}', 'Wren', '\{}', '2019-09-01');
+    insert into entry_mark values
+      ('title:cc68a689277d2739626c45c4d9a373c4:cba64cb6ce752273568eda44df87c640', 1, '2019-09-01', 2020);
+    update prize_year set is_decided = true;
+  end $$
+  """
+
+fn with_upgraded_server(scene: fn()) {
+  test_db.run(main, database.Migrations.steps[..29], inserts: [build_before_findings], scene)
+}
+
+test "an upgrade adds the short titles of decided years, and then closes them again" {
+  with_upgraded_server(() => {
+    expect test_db.rows("select short_title from short_title")
+      == [[some(likeness.short_title("Glass Road"))]]
+    late: sql.Statement = "insert into short_title values ('another', 1)"
+    expect refusal_of([late])?.contains("decided_year_is_closed") == true
   })
 }
 

@@ -1,6 +1,6 @@
-// Brings decided years' marks up to date, after a change to which spellings are equal. SQL can't
-// make a mark, so the change's migration lists those years in year_to_respell, and this does the
-// rest when the server starts.
+// Brings decided years' marks and short titles up to date, after a change to how they're made. SQL
+// can't make them, so the change's migration lists those years in year_to_respell, and this does
+// the rest when the server starts.
 import server/db { Tx }
 import ./access
 import ./entries
@@ -30,6 +30,8 @@ fn respell_next_year(edit tx: Tx) -> Bool {
   // This skips the marks that an entry has already. And where a book was eligible under each of two
   // spellings, only one of its entries can have the new mark, which is enough to rule it out.
   _ = tx.insert_all(tables.marks, rows, on_conflict: "do nothing")
+  titles = submissions.map(one => history.short_title_of(one))
+  _ = tx.insert_all(tables.short_titles, titles, on_conflict: "do nothing")
   tx.execute("delete from {tables.years} where year = {year}")
   true
 }
