@@ -64,7 +64,8 @@ Every route but `GET /healthz` needs a bearer token. `ADMIN_TOKEN` is the first 
 | `GET /disregards` | admin | `{year, publisher_id, rank, title, reason}` for each, by year, publisher and rank |
 | `POST /findings`, `GET /findings`, `DELETE /findings/:id` | admin | `{first, second, same, reason}`, where `first` and `second` are each a `{title, author}`, and `reason` is limited as a title is. Two equal names get 400, and a pair that has a finding, in either order, gets `already_found` |
 | `GET /years/:year/publishers/:id/entries/:rank/book` | admin | `{records, ruling_ids, finding_ids}`: every record of the entry's book, and its rulings and findings of "same". It's refused with `decided` once the year is |
-| `POST /years/:year/decision` | admin | Decides the year, once its closing date has passed. It's refused with `shortlisted_twice` while entries or findings show two shortlistings to be one book. The message names each link of one shortest chain between them: an entry by year, publisher id and rank, and a finding by id |
+| `GET /years/:year/lookalikes` | admin | `{entries}`, with a `{publisher_id, rank, title, like}` for each entry that deciding now would make eligible, and that has an unsettled lookalike. `like` has its first 20 such records. It's refused with `decided` once the year is |
+| `POST /years/:year/decision` | admin | Decides the year, once its closing date has passed. It's refused with `shortlisted_twice` while entries or findings show two shortlistings to be one book. The message names each link of one shortest chain between them: an entry by year, publisher id and rank, and a finding by id. After that, it's refused with `lookalikes` while there are any |
 | `GET /years/:year/eligible` | judge, admin | The eligible books, by title, once the year is decided |
 
 A reason has a `message`, and one of these as its `code`: `imprint_not_owned`, `already_eligible`, `published_too_early`, `published_too_late`, `not_resident`, `duplicate` or `over_allowance`.
@@ -79,6 +80,14 @@ A year's records are its own entries, decided years' entries that aren't disrega
 An ISBN is a placeholder if the nine digits before its check digit are all the same, as in 0000000000 or 9789999999991. It's accepted and shown, and its edition's date counts, but it joins nothing, even from a year that's already decided.
 
 Titles and names are compared without case, accents, spaces, punctuation or symbols, and that has limits. "Salt: A Novel" isn't recognized as "Salt", nor "Lee, Ann" as "Ann Lee", so an administrator has to record a finding that they're the same. And one author's "C" and "C++" are taken as one book.
+
+## Lookalikes
+An entry looks like a record if their short titles are equal, and an author of one equals an author of the other, or shares a word of two or more letters with them. A short title is cut at the first ":" or "(", and then loses a leading "The", "A" or "An" that a space follows. A step that would leave it blank is skipped. The pair is settled if they're one book, or if a finding of "different" has one name in each of their books. Looking alike never joins books or refuses an entry.
+
+The rule has limits, so an administrator should still read the lists.
+- **It misses** a wholly new title, a translation, a misspelling or a pen name. It misses a subtitle that follows a dash, a comma or a full-width "：", a series' name in front ("Saga: Dawn" and "Dawn"), "Glass Road, The", an article after a quotation mark, and other languages' articles. It misses names that share only initials, or only part of a word, which includes names written without spaces and one-character Chinese surnames.
+- **It warns needlessly** of the volumes of a series ("Saga: Dawn" and "Saga: Dusk"), and of books of one title whose authors share a first name, or a word such as "de" or "Dr". Each pair of books needs a finding of its own.
+- **It only knows this service's records,** and not another undecided year's entries. Those count once their year is decided.
 
 ## What's proved
 The numbers are those of the rules in NOTES.md. These hold for every input, of each call that returns.

@@ -10,6 +10,7 @@ import ./access { Admin, Bearer, Judge }
 import ./assessment { Report }
 import ./eligibility { Verdict }
 import ./history
+import ./lookalikes
 import ./rules { Year }
 import ./shortlistings
 import ./years
@@ -40,6 +41,7 @@ fn decide(admin: Admin, edit tx: Tx, year: Year) {
   }
 
   assessed = assessment.assess_all(edit tx, admin, prize)
+  unsettled = lookalikes.find(edit tx, admin, year, assessed)  // This mustn't see what's recorded.
 
   reports = assessed.reports(prize, is_final: true).map(report => {
     ReportRow { year, publisher_id: report.publisher_id, report: AsText(report) }
@@ -51,6 +53,9 @@ fn decide(admin: Admin, edit tx: Tx, year: Year) {
 
   history.record(edit tx, admin, year, assessed.verdicts)
   shortlistings.check_each_book_once(edit tx, admin)  // This has to see what was just recorded.
+  if not unsettled.is_empty() {
+    fail error.conflict("Eligible entries have unsettled lookalikes.", code: "lookalikes")
+  }
 
   // This comes last, since the database then refuses to add anything to the year.
   tx.must_change("update {access.edit_years(admin)} set is_decided = true where year = {year}")

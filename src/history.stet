@@ -72,6 +72,14 @@ pub fn load(edit tx: Tx, year: Year, submissions: [Submission]) -> List<Mention>
   mentions + past_mentions(edit tx, submissions.flat_map(one => one.entry.marks()))
 }
 
+// Returns the ids of the decided entries with these short titles, apart from disregarded ones.
+pub fn entries_titled(edit tx: Tx, wanted: [ShortTitle]) -> List<Int> {
+  tx.all<Int>("""
+    select entry_id from {access.short_titles()} where short_title in (select unnest({wanted}::text[]))
+    except select entry_id from {access.disregards()}
+    """)
+}
+
 pub data Sources { entry_ids: List<Int>, ruling_ids: List<Int>, finding_ids: List<Int> }
 
 // Given all of a book's marks, returns its decided entries, rulings and findings of "same".
@@ -118,9 +126,13 @@ fn findings_of_same(edit tx: Tx) -> List<Finding> {
   tx.all<Finding>("select * from {access.findings()} where same order by id")
 }
 
+pub fn findings_of_different(edit tx: Tx) -> List<Finding> {
+  tx.all<Finding>("select * from {access.findings()} where not same")
+}
+
 // Returns what findings and decided years' entries say of the books that have these marks. A chain
 // may run through any finding, so it has every finding's book as well.
-fn past_mentions(edit tx: Tx, wanted: [Mark]) -> List<Mention> {
+pub fn past_mentions(edit tx: Tx, wanted: [Mark]) -> List<Mention> {
   var mentions =
     findings_of_same(edit tx).map(found => Mention { marks: found.marks(), fact: :named })
   for past in believed_entries(edit tx, wanted + mentions.flat_map(join => join.marks)) {

@@ -16,6 +16,7 @@ import ./disregards
 import ./entries
 import ./findings
 import ./imprints
+import ./lookalikes
 import ./publishers
 import ./records
 import ./respelling
@@ -37,6 +38,7 @@ fn add_routes(edit router: http.Router<Bearer>) {
   disregards.add_routes(edit router)
   findings.add_routes(edit router)
   records.add_routes(edit router)
+  lookalikes.add_routes(edit router)
   router.health("/healthz", () => true)
 }
 

@@ -1559,6 +1559,131 @@ test "an upgrade adds the short titles of decided years, and then closes them ag
   })
 }
 
+fn lookalikes_in(year: Int) -> Reply { admin().get("/years/{year}/lookalikes") }
+
+// Each listed entry's title, and then those of its records.
+fn alike_titles(year: Int) -> List<List<Text>> {
+  json.parse(lookalikes_in(year).body).at("entries").items().map(line => {
+    [Text(line.at("title").text())]
+      + line.at("like").items().map(one => Text(one.at("title").text()))
+  })
+}
+
+// Birch has entered the retitled Glass Road for 2021.
+fn expect_retitling_caught() {
+  listed = `{"entries":[{"publisher_id":2,"rank":1,"title":"Glass Road: A Novel","like":[`
+    + glass_road_record
+    + `]}]}`
+  expect lookalikes_in(2021).body == listed
+  before = admin().get("/years/2021/results").body
+  refusal = decide(2021)
+  expect refusal.status() == 409 and refusal.text_at("code") == "lookalikes"
+  expect admin().get("/years/2021/results").body == before
+
+  expect find_same(glass_road(), retitled()).status() == 201 and alike_titles(2021) == []
+  expect admin().delete("/findings/1").status() == 204 and lookalikes_in(2021).body == listed
+  expect find_same(glass_road(), retitled()).status() == 201
+  expect decide(2021).status() == 204 and eligible_titles(2021) == ["Ember", "Tide"]
+  expect lookalikes_in(2021).status() == 409 and lookalikes_in(2021).text_at("code") == "decided"
+  expect lookalikes_in(2022).status() == 404
+}
+
+test "a retitled edition holds up the decision until a finding settles it" {
+  with_server(() => {
+    _ = retitled_edition()
+    expect_retitling_caught()
+  })
+}
+
+test "so does one of a book whose year an older build decided" {
+  with_upgraded_server(() => {
+    set_rules(2021, usual_rules(2021).replace(`base_entries":1`, `base_entries":2`))
+    birch = Publisher { id: 2, client: add_account("Birch", "publisher", 2) }
+    birch.enter_new(2021, [retitled(), named("Tide", "Al Roe"), named("Ember", "Bea Kim")])
+    expect_retitling_caught()
+  })
+}
+
+test "one finding of different settles both entries, under any of their authors" {
+  with_server(() => {
+    (alder, birch) = two_publishers([2020])
+    sagas: List<Text> = ["Saga: Dawn", "Saga: Dusk"]
+    alder.enter_new(2020, sagas.map(title => Names { title, authors: ["Ed One", "Flo Two"] }))
+    birch.enter_new(2020, [named("Saga", "Gil Ray")])
+    expect alike_titles(2020) == [sagas, sagas.reversed()]
+
+    _ = find_different(named("Saga: Dawn", "Ed One"), named("Saga: Dusk", "Flo Two"))
+    expect alike_titles(2020) == []
+    expect decide(2020).status() == 204 and eligible_titles(2020).size == 3
+  })
+}
+
+test "only an eligible entry is listed, but it may look like a refused one until that's disregarded" {
+  with_server(() => {
+    (alder, birch) = two_publishers([2020, 2021])
+    birch.enter_new(2020, [
+      named("North", "Gil Ray"),
+      named("South", "Hal Ito"),
+      named("West (Poems)", "Kit Orr"),
+    ])
+    expect decide(2020).status() == 204 and birch.outcomes(2020)[2] == "over_allowance"
+    alder.enter_new(2021, [
+      named("Salt", "Ann Lee"),
+      named("Tide", "Al Roe"),
+      named("A West", "K. Orr"),
+    ])
+    expect alike_titles(2021) == []
+
+    set_rules(2021, usual_rules(2021).replace(`base_entries":1`, `base_entries":3`))
+    expect lookalikes_in(2021).json_at("entries")
+      == `[{"publisher_id":1,"rank":3,"title":"A West","like":[`
+        + `{"year":2020,"publisher_id":2,"rank":3,"title":"West (Poems)","authors":["Kit Orr"],`
+        + `"isbns":[],"published_on":"2019-09-01","is_eligible":false}]}]`
+    expect disregard(birch.disregard_path(2020, 3)).status() == 204 and alike_titles(2021) == []
+    expect decide(2021).status() == 204 and eligible_titles(2021).size == 3
+  })
+}
+
+test "an entry looks like other years' shortlistings, and the older refusals come first" {
+  with_server(() => {
+    _ = two_smokes()
+    _ = shortlist(2020, 1, "A Smoke", "Bo Day")
+    expect lookalikes_in(2020).json_at("entries.0.like") == "[{smoke_records}]"
+    _ = find_same(named("Smoke", "Bo Day"), named("Smoke: Stories", "Bo Day"))
+    expect alike_titles(2020).size == 1 and decide(2020).text_at("code") == "shortlisted_twice"
+    set_rules(2020, usual_rules(2020).replace(`_on":"2020`, `_on":"2030`))
+    expect alike_titles(2020).size == 1 and decide(2020).text_at("code") == "still_open"
+
+    _ = find_same(named("The Smoke", "Bo Day"), named("Smoke", "Bo Day"))
+    expect alike_titles(2020) == []
+  })
+}
+
+test "a finding of different counts under a name that only a decided year gives the book" {
+  with_server(() => {
+    (alder, birch) = two_publishers([2020, 2021])
+    alder.enter_new(2020, [named("Salt", "Ann Lee", [isbn_a]), named("Brine", "Al Roe", [isbn_a])])
+    expect decide(2020).status() == 204
+    birch.enter_new(2021, [named("The Salt", "Bo Lee")])
+    expect alike_titles(2021) == [["The Salt", "Salt"]]
+    _ = find_different(named("Brine", "Al Roe"), named("The Salt", "Bo Lee"))
+    expect alike_titles(2021) == []
+  })
+}
+
+test "an entry's first twenty records are listed, and the rest still hold up the decision" {
+  with_server(() => {
+    (alder, _) = two_publishers([2020])
+    set_rules(2020, usual_rules(2020))
+    sagas = List.filled_by(22, n => named("Saga: {n}", "Ann Lee"))
+    alder.enter_new(2020, sagas)
+    expect alike_titles(2020) == [sagas[..21].map(one => one.title)]
+    for other in sagas[1..21] { _ = find_different(sagas[0], other) }
+    expect alike_titles(2020) == [["Saga: 0", "Saga: 21"]]
+    expect decide(2020).text_at("code") == "lookalikes"
+  })
+}
+
 // ## Several years against the model
 
 data Shortlisted { id: Int, year: Int, imprint_id: Int, names: Names }
@@ -1800,6 +1925,7 @@ fn set_up_publisher(name: Str) -> Customer {
     }
   }
 
+  expect publisher.book(2027, 1).status() == 200
   _ = add_account("Judge {number}", "judge")
 
   Customer {
@@ -1807,7 +1933,7 @@ fn set_up_publisher(name: Str) -> Customer {
     staff: [admin(), add_account("Clerk {number}", "admin")],
     staff_only: [
       "/accounts/*", "/rulings/*", "/years/:year/results", "/years/:year/eligible",
-      "/years/:year/decision", "/disregards", "/findings/*",
+      "/years/:year/decision", "/disregards", "/findings/*", "/years/:year/lookalikes",
       "/years/:year/publishers/:publisher/entries/:rank/disregard",
       "/years/:year/publishers/:publisher/entries/:rank/book",
     ],
@@ -1848,6 +1974,7 @@ test "publishers and judges can't administer, and judges can't see entries" {
       ("POST", "/findings"),
       ("GET", "/findings"),
       ("DELETE", "/findings/1"),
+      ("GET", "/years/2027/lookalikes"),
       ("GET", "/years/2027/publishers/1/entries/1/book"),
       ("PUT", "/years/2027"),
       ("GET", "/years/2027/results"),

@@ -1,0 +1,126 @@
+// Finds the entries that a decision would take, though they look like a record of another book. An
+// administrator settles each pair with a finding.
+import json { Json }
+import server/db { Tx }
+import server/http
+import server/verbs { Verbs }
+import ./access { Admin, Bearer }
+import ./assessment { Assessment }
+import ./books { Mention }
+import ./history
+import ./likeness { Apart, Card, ShortTitle }
+import ./records { Record }
+import ./rules { Year }
+import ./years
+
+pub fn add_routes(edit router: http.Router<Bearer>) {
+  router.with(assessment.whole_year, group => {
+    group.query("GET /years/:year/lookalikes", list_lookalikes)
+  })
+}
+
+// Many entries may look like one record, so they share it.
+pub data Unsettled { entry: Frozen<Record>, like: List<Frozen<Record>> }
+
+// Returns them by publisher and rank.
+pub fn find(edit tx: Tx, admin: Admin, year: Year, assessed: Assessment) -> List<Unsettled> {
+  suspects = sharing_a_short_title(edit tx, admin, year, assessed)
+  if suspects.is_empty() { return [] }
+
+  (cards, apart) = make_cards(edit tx, suspects, assessed)
+  var taken = List<Size>()
+  for at, suspect in suspects {
+    if suspect.record.year == year and suspect.record.is_eligible == true { taken.push(at) }
+  }
+
+  var unsettled = List<Unsettled>()
+  for i, like in likeness.search(cards, apart, taken) {
+    if like.is_empty() { continue }
+    unsettled.push(Unsettled {
+      entry: suspects[taken[i]].record,
+      like: like.map(at => suspects[at].record),
+    })
+  }
+
+  unsettled
+}
+
+data Suspect { record: Frozen<Record>, short_title: ShortTitle }
+
+// Returns, in order, the records of each short title that an eligible entry shares with another.
+// Most years have few, so only these have their authors and their books compared.
+fn sharing_a_short_title(
+  edit tx: Tx,
+  admin: Admin,
+  year: Year,
+  assessed: Assessment,
+) -> List<Suspect> {
+  own_titles = assessed.verdicts.map(one => likeness.short_title(one.submission.entry.title))
+  var counts = Map<ShortTitle, Int>()
+  for at, verdict in assessed.verdicts {
+    if verdict.is_eligible() { counts[own_titles[at]] = 0 }
+  }
+
+  past = records.decided(edit tx, admin, year, history.entries_titled(edit tx, counts.keys()))
+    + records.shortlisted_outside(edit tx, year)
+  var suspects = past.map(record => {
+    Suspect { record: Frozen.of(record), short_title: likeness.short_title(record.title) }
+  })
+
+  for title in own_titles + suspects.map(one => one.short_title) {
+    if edit counts.get(title) is some(count) { count += 1 }
+  }
+
+  counts.retain((_, count) => count > 1)
+  suspects.retain(one => counts.has(one.short_title))
+  for at, verdict in assessed.verdicts {
+    if not counts.has(own_titles[at]) { continue }
+    record = Frozen.of(records.of_verdict(year, verdict))
+    suspects.push(Suspect { record, short_title: own_titles[at] })
+  }
+
+  suspects.sort_by(one => one.record.place())
+  suspects
+}
+
+// The history covers the books of this year's entries, and this adds those that findings name. A
+// record of any other book is unsettled, whatever else that book has.
+fn make_cards(edit tx: Tx, suspects: [Suspect], assessed: Assessment) -> (List<Card>, Apart) {
+  names = history.findings_of_different(edit tx).flat_map(finding => finding.marks())
+  found = books.identify(
+    (suspects.map(one => one.record.mark()) + names).map(mark => Mention {
+      marks: [mark],
+      fact: :named,
+    })
+      + assessed.verdicts.map(one => one.submission.entry.mention())
+      + assessed.history
+      + history.past_mentions(edit tx, names)
+  )
+
+  cards = List.filled_by(suspects.size, at => {
+    features = likeness.features(suspects[at].short_title, suspects[at].record.authors)
+    Card { features, book: found[at].number }
+  })
+
+  of_names = found[suspects.size..][..names.size]
+  (cards, Set.of(of_names.chunks(2).map(pair => (pair[0].number, pair[1].number))))
+}
+
+data Line is Json { publisher_id: Int?, rank: Int?, title: Text, like: List<Frozen<Record>> }
+data Lookalikes is Json { entries: List<Line> }
+
+fn list_lookalikes(admin: Admin, edit tx: Tx, year: Year) -> Lookalikes {
+  prize = years.load(edit tx, year)
+  prize.check_undecided()
+  unsettled = find(edit tx, admin, year, assessment.assess_all(edit tx, admin, prize))
+  Lookalikes {
+    entries: unsettled.map(one => {
+      Line {
+        publisher_id: one.entry.publisher_id,
+        rank: one.entry.rank,
+        title: one.entry.title,
+        like: one.like,
+      }
+    }),
+  }
+}
