@@ -490,7 +490,7 @@ test "a correction that races two decisions is either in the results or refused"
   })
 }
 
-type OtherWrite = list | sale | shortlisting | ruling | rules | publisher
+type OtherWrite = list | sale | shortlisting | ruling | finding | rules | publisher
 
 // Each of these changes a table that a decision reads.
 fn OtherWrite.send(self, alder: Publisher, n: Int) -> Reply {
@@ -499,6 +499,7 @@ fn OtherWrite.send(self, alder: Publisher, n: Int) -> Reply {
     :sale => admin().put("/imprints/1/sales/{2030 + n}-01-01", `{"buyer_id":1}`)
     :shortlisting => shortlist(2000, 1, "Smoke {n}")
     :ruling => rule("Snow {n}", "2026-09-01")
+    :finding => find_same(named("Silk {n}", "Ann Lee"), named("Sand {n}", "Ann Lee"))
     :rules => admin().put("/years/2028", usual_rules(2028).replace("183", "{n}"))
     :publisher => admin().post("/publishers", "\{\"name\":\"House {n}\"}")
   }
@@ -1681,6 +1682,74 @@ test "an entry's first twenty records are listed, and the rest still hold up the
     for other in sagas[1..21] { _ = find_different(sagas[0], other) }
     expect alike_titles(2020) == [["Saga: 0", "Saga: 21"]]
     expect decide(2020).text_at("code") == "lookalikes"
+  })
+}
+
+// Deciding 2021 would take A West, Salt and Salt: A Novel. All their lookalikes are settled, or
+// disregarded. Returns Birch.
+fn barely_settled() -> Publisher {
+  (alder, birch) = two_publishers([2020, 2021])
+  birch.enter_new(2020, [
+    named("North", "Gil Ray"),
+    named("South", "Hal Ito"),
+    named("The Salt", "Ann Lee"),
+    named("West (Poems)", "Kit Orr", [isbn_a]),
+    named("Verse", "Kit Orr", [isbn_a]),
+  ])
+  expect decide(2020).status() == 204 and disregard(birch.disregard_path(2020, 3)).status() == 204
+
+  alder.enter_new(2021, [named("Salt", "Ann Lee"), named("A West", "K. Orr")])
+  birch.enter_new(2021, [named("Salt: A Novel", "Ann Lee")])
+  _ = find_different(named("Salt", "Ann Lee"), named("Salt: A Novel", "Ann Lee"))
+  _ = find_different(named("A West", "K. Orr"), named("Verse", "Kit Orr"))
+  birch
+}
+
+// The first makes Salt a book that was eligible, and each of the rest unsettles a lookalike.
+type LateChange = finding | removal | list | shortlisting | disregard | undoing
+
+fn LateChange.send(self, birch: Publisher) -> Reply {
+  match self {
+    :finding => find_same(named("Salt", "Ann Lee"), named("North", "Gil Ray"))
+    :removal => admin().delete("/findings/1")
+    :list => {
+      west = Book {
+        title: "West",
+        imprint: 2,
+        authors: ["Jo Orr"],
+        editions: `{"published_on":"2020-09-01"}`,
+      }
+
+      admin().put(birch.path(2021, "entries"), ranking([west]))
+    }
+    :shortlisting => shortlist(2010, 1, "West", "Jo Orr")
+    :disregard => disregard(birch.disregard_path(2020, 5))
+    :undoing => admin().delete(birch.disregard_path(2020, 3))
+  }
+}
+
+test "a change that's answered while a decision is running counts in that decision" {
+  set_time_limit(5m)
+  with_server(() => {
+    (birch, change) = (barely_settled(), each(LateChange.all))
+    head_start = each(500ms, 1500ms, 2500ms, 6s)
+    set_peer("sql", :slow(100ms))
+    replies = tasks.map_index(2, at => {
+      if at == 0 { return decide(2021) }
+      wait(head_start)
+      sent = change.send(birch)
+      expect sent.status() is 201 | 204 or (change is :list and sent.text_at("code") == "decided")
+      lookalikes_in(2021)
+    })
+
+    was_in_time = replies[1].status() == 200
+    if replies[0].status() != 204 {
+      expect replies[0].text_at("code") == "lookalikes" and change is not :finding
+    } else if change is :finding {
+      expect not (was_in_time and eligible_titles(2021).has("Salt"))
+    } else {
+      expect not was_in_time and eligible_titles(2021) == ["A West", "Salt", "Salt: A Novel"]
+    }
   })
 }
 
