@@ -1874,6 +1874,99 @@ fn Register.expect_shortest_chain(self, refusal: Reply, year: Int, drafts: [Draf
   expect chain.size == model.fewest_links(ends[0], ends[1], links.values())
 }
 
+// One of a year's records, as the server should show it.
+data OnRecord { place: (Int, Int, Int), names: Names, json: Text, is_taken: Bool = false }
+
+fn Decided.shown(self) -> OnRecord {
+  names = @draft.names()
+  shown = json.object()
+    .put("year", @year)
+    .put("publisher_id", @draft.publisher_id)
+    .put("rank", @draft.rank)
+    .put("title", names.title)
+    .put("authors", names.authors)
+    .put("isbns", names.isbns)
+    .put("published_on", @draft.record().dates.sorted()[0])
+    .put("is_eligible", @is_eligible)
+  OnRecord { place: (@year, @draft.publisher_id, @draft.rank), names, json: shown.finish() }
+}
+
+fn Register.records(self, year: Int, drafts: [Draft]) -> List<OnRecord> {
+  own = @judge(year, drafts).map(one => {
+    is_eligible = one.outcome == "eligible"
+    OnRecord { ..Decided { year, draft: one.draft, is_eligible }.shown(), is_taken: is_eligible }
+  })
+
+  shortlisted = @shortlisted.filter(past => past.year != year).map(past => {
+    shown = json.object()
+      .put("year", past.year)
+      .put("shortlisting_id", past.id)
+      .put("title", past.names.title)
+      .put("authors", past.names.authors)
+    OnRecord { place: (past.year, 0, past.id), names: past.names, json: shown.finish() }
+  })
+
+  decided = @decided.filter(past => not past.is_disregarded).map(past => past.shown())
+  (own + shortlisted + decided).sorted_by(one => one.place)
+}
+
+fn as_list(records: [OnRecord]) -> Text { "[{records.map(one => one.json).join(",")}]" }
+
+fn Register.expect_book(self, year: Int, drafts: [Draft], publisher: Publisher, entered: Draft) {
+  links = @remembered() + drafts.map(draft => draft.record())
+  (reply, own) = (publisher.book(year, entered.rank), entered.names())
+  records = @records(year, drafts).filter(one => model.are_one_book(own, one.names, links))
+  findings = @findings.filter(one => one.same and model.are_one_book(own, one.first, links))
+  expect reply.json_at("records") == as_list(records)
+  expect reply.json_at("finding_ids") == json.encode(findings.map(one => one.id))
+  expect reply.int_at("ruling_ids.size")
+    == @rulings.count(one => model.are_one_book(own, one.names, links))
+}
+
+// Checks the year's lookalikes, and returns one pair if there's any.
+fn Register.expect_lookalikes(self, year: Int, drafts: [Draft]) -> (Names, Names)? {
+  (records, links) = (@records(year, drafts), @remembered() + drafts.map(draft => draft.record()))
+  unsettled = records
+    .filter(one => one.is_taken)
+    .map(one => {
+      (
+        one,
+        records.filter(other => {
+          one.names.look_like(other.names)
+            and not model.is_settled(one.names, other.names, links, @findings)
+        }),
+      )
+    })
+    .filter(((_, like)) => not like.is_empty())
+
+  reply = lookalikes_in(year)
+  expect reply.int_at("entries.size") == unsettled.size
+  for at, (one, like) in unsettled {
+    expect (year, reply.int_at("entries.{at}.publisher_id"), reply.int_at("entries.{at}.rank"))
+      == one.place
+    expect reply.json_at("entries.{at}.like") == as_list(like.first_items(20))
+  }
+
+  (one, like) = try unsettled.first()
+  (one.names, like[0].names)
+}
+
+// Removes repeated shortlistings and settles lookalikes, until nothing holds up the decision.
+fn Register.clear_the_way(edit self, edit rng: Rng, year: Int, drafts: [Draft]) {
+  loop {
+    @remove_repeats(year, drafts)
+    (one, other) = @expect_lookalikes(year, drafts) else return
+    expect decide(year).text_at("code") == "lookalikes"
+    [first, second] = [one, other].map(names => {
+      named(names.title, names.authors[rng.below(names.authors.size)])
+    }) else panic("there are two")
+
+    same = rng.below(2) == 0
+    id = admin().post("/findings", finding(first, second, same)).int_at("id")
+    @findings.push(Finding { id, first, second, same })
+  }
+}
+
 fn Register.expect_report(self, year: Int, publisher: Publisher, judged: [Judged]) {
   body = publisher.client.get(publisher.path(year, "results")).body
   report = json.decode<assessment.Report>(body)
@@ -1915,7 +2008,11 @@ test "three years of drawn lists, sales, shortlistings, rulings and findings agr
         drafts.append(own)
       }
 
-      register.remove_repeats(year, drafts)
+      register.clear_the_way(edit rng, year, drafts)
+      if rng.choice(drafts) is some(one) {
+        register.expect_book(year, drafts, publishers[one.publisher_id - 1], one)
+      }
+
       review = admin().get("/years/{year}/results").body
       expect decide(year).status() == 204
       judged = register.judge(year, drafts)
@@ -1946,7 +2043,8 @@ test "three years of drawn lists, sales, shortlistings, rulings and findings agr
 test "however a drawn list joins shortlistings, the refusal names a shortest chain" (seed: u64) {
   set_time_limit(5m)
   with_server(() => {
-    (alder, _) = two_publishers([2026])
+    alder = closed_year()
+    _ = add_imprint("Lark", add_publisher("Birch"))
     var rng = random.new(seed), register = Register {}, drafts = List<Draft>()
     for _ in 0..6 { register.shortlist_any(edit rng) }
     for _ in 0..rng.below(12) { register.change_findings(edit rng) }
@@ -1954,9 +2052,9 @@ test "however a drawn list joins shortlistings, the refusal names a shortest cha
     for at in 0..drafts.size { drafts[at].rank = at + 1 }
 
     body = json.object().put("entries", drafts.map(draft => draft.entry())).finish()
-    expect admin().put(alder.path(2026, "entries"), body).status() == 204
-    register.remove_repeats(2026, drafts)
-    expect decide(2026).status() == 204
+    expect admin().put(alder.path(2027, "entries"), body).status() == 204
+    register.clear_the_way(edit rng, 2027, drafts)
+    expect decide(2027).status() == 204
   })
 }
 

@@ -74,6 +74,33 @@ pub fn records_of(names: Names, records: [Record]) -> List<Record> {
   }
 }
 
+// Its titles have no odd spaces or capitals, and no step leaves one blank.
+fn short_title(title: Str) -> Text {
+  main = title.cut(':').0.cut('(').0.trim()
+  (first, rest) = main.cut(' ')
+  if ["The", "A", "An"].has(first) { rest else main } else { main }
+}
+
+pub fn Names.look_like(self, other: Names) -> Bool {
+  other_words = other.authors.flat_map(name => name.words().list())
+  short_title(@title) == short_title(other.title) and @authors.any(name => {
+    other.authors.has(name) or name.words().any(word => word.size >= 2 and other_words.has(word))
+  })
+}
+
+// Whether a chain of the records joins the two.
+pub fn are_one_book(one: Names, other: Names, records: [Record]) -> Bool {
+  one.meet(other) or records_of(one, records).any(link => link.names.meet(other))
+}
+
+pub fn is_settled(one: Names, other: Names, records: [Record], findings: [Finding]) -> Bool {
+  are_one_book(one, other, records) or findings.any(found => {
+    not found.same and [(one, other), (other, one)].any(((a, b)) => {
+      are_one_book(found.first, a, records) and are_one_book(found.second, b, records)
+    })
+  })
+}
+
 // Returns how few of the entries and findings it takes to make a chain between two books that they
 // join.
 pub fn fewest_links(from: Names, to: Names, entries: [Names]) -> Int {
@@ -140,6 +167,19 @@ const isbns: List<Text> = [
 
 fn pick(edit rng: Rng, choices: [Text]) -> Text { choices[rng.below(choices.size)] }
 
+// One in five is retitled.
+fn draw_title(edit rng: Rng) -> Text {
+  title = pick(edit rng, titles)
+  if rng.below(5) > 0 { return title }
+  pick(edit rng, ["The {title}", "{title}: A Novel", "A {title} (Poems)"])
+}
+
+// One in five has more to their name, which others may share.
+fn draw_author(edit rng: Rng) -> Text {
+  name = pick(edit rng, authors)
+  if rng.below(5) > 0 { name } else { pick(edit rng, ["{name} Lee", "J {name}"]) }
+}
+
 // Most are inside the window of publication.
 pub fn draw_date(edit rng: Rng) -> Text {
   if rng.below(10) == 0 { return pick(edit rng, ["2026-03-31", "2027-04-01"]) }
@@ -148,7 +188,7 @@ pub fn draw_date(edit rng: Rng) -> Text {
 
 // For a shortlisting, a ruling or a finding, which has one author and no ISBN.
 pub fn draw_names(edit rng: Rng) -> Names {
-  Names { title: pick(edit rng, titles), authors: [pick(edit rng, authors)] }
+  Names { title: draw_title(edit rng), authors: [draw_author(edit rng)] }
 }
 
 // Most of its entries are under imprint `usual_imprint`, of 1 and 2.
@@ -160,13 +200,13 @@ pub fn draw_list(edit rng: Rng, publisher_id: Int, usual_imprint: Int) -> List<D
       publisher_id,
       rank,
       imprint_id,
-      title: pick(edit rng, titles),
+      title: draw_title(edit rng),
       authors: [],
       editions: [],
     }
 
     for _ in 0..=rng.below(3) {
-      draft.authors.push((pick(edit rng, authors), rng.below(20) > 0))
+      draft.authors.push((draw_author(edit rng), rng.below(20) > 0))
     }
 
     for _ in 0..=rng.below(3) {
