@@ -53,6 +53,14 @@ def run_findings(year, publisher, token, count):
     timed("POST", f"/years/{year}/decision")
 
 
+def run_long_findings(count):
+    """Findings in the text that's costliest to compare. Each is compared with all the others."""
+    text = "\ufdfa" * 290
+    for n in range(count):
+        first, second = ({"title": f"{n}{side}{text}", "author": text} for side in "ab")
+        call("POST", "/findings", {"first": first, "second": second, "same": True, "reason": "Asked"})
+
+
 def own_name(n):
     return ["".join(string.ascii_lowercase[int(digit)] for digit in str(n))]
 
@@ -69,3 +77,4 @@ with serving():
     run_sagas(2004, publishers, many_words, listed=20_000)
     publisher, _, token = publishers[0]
     run_findings(2005, publisher, token, 3000)
+    run_long_findings(300)

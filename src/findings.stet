@@ -6,7 +6,7 @@ import server/db { Page, Tx }
 import server/http { Created }
 import server/row
 import server/verbs { Verbs }
-import ./access { Admin, Bearer }
+import ./access { Admin, Bearer, Findings }
 import ./marks { Mark }
 import ./wire { Added, Name, Paging }
 import ./years
@@ -17,14 +17,14 @@ pub fn add_routes(edit router: http.Router<Bearer>) {
   router.change("DELETE /findings/:id", remove_finding)
 }
 
-pub data BookName { title: Name, author: Name }
-pub BookName is Json { is_saved = true }
+data BookName { title: Name, author: Name }
+BookName is Json { is_saved = true }
 
-pub fn BookName.mark(self) -> Mark { marks.of_title(@title, @author) }
+fn BookName.mark(self) -> Mark { marks.of_title(@title, @author) }
 
 data NewFinding is Json { first: BookName, second: BookName, same: Bool, reason: Name }
 
-pub data Finding {
+data Finding is Json, Row {
   id: Int,
   first: AsText<BookName>,
   second: AsText<BookName>,
@@ -32,16 +32,31 @@ pub data Finding {
   reason: Text,
 }
 
-pub Finding is Json, Row
+// A finding's two names.
+pub data Pair { id: Int, marks: List<Mark> }
 
-// They're worked out as the row is read, so they follow a change to marks.stet.
-pub fn Finding.marks(self) -> List<Mark> { [@first.value.mark(), @second.value.mark()] }
+const batch_size = 50
+
+// Returns them by id. Marks are worked out as rows are read, so they follow a change to marks.stet.
+// It reads in batches, since many long names take more CPU time than a request gets between waits.
+pub fn load(edit tx: Tx, rows: sql.Rows<Findings>) -> List<Pair> {
+  var pairs = List<Pair>()
+  loop {
+    last = pairs.last()?.id else 0
+    batch = tx.all<Finding>("select * from {rows} where id > {last} order by id limit {batch_size}")
+    for one in batch {
+      pairs.push(Pair { id: one.id, marks: [one.first.value.mark(), one.second.value.mark()] })
+    }
+
+    if batch.size < batch_size { return pairs }
+  }
+}
 
 fn add_finding(admin: Admin, edit tx: Tx, new: NewFinding) -> Created<Added> {
   pair: List<Mark> = [new.first.mark(), new.second.mark()]
   error.check(pair[0] != pair[1], "first and second are the same name.")
-  made = tx.all<Finding>("select * from {access.edit_findings(admin)}")
-  if made.any(other => other.marks().all(mark => pair.has(mark))) {
+  made = load(edit tx, access.edit_findings(admin).read_only())
+  if made.any(other => other.marks.all(mark => pair.has(mark))) {
     fail error.conflict("That pair has a finding.", code: "already_found")
   }
 

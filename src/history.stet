@@ -1,5 +1,6 @@
 // What the prize remembers of books from one year to the next, so that leaving an old edition out
 // of an entry doesn't make the book new.
+import json { AsText }
 import sql { Row }
 import time { Date }
 import server/db { Tx }
@@ -7,7 +8,7 @@ import ./access { Admin }
 import ./books { Fact, Mention }
 import ./chains
 import ./eligibility { Submission, Verdict }
-import ./findings { Finding }
+import ./findings { Pair }
 import ./isbn
 import ./likeness { ShortTitle }
 import ./marks { Mark }
@@ -84,13 +85,13 @@ pub data Sources { entry_ids: List<Int>, ruling_ids: List<Int>, finding_ids: Lis
 
 // Given all of a book's marks, returns its decided entries, rulings and findings of "same".
 pub fn sources_of(edit tx: Tx, book: Set<Mark>) -> Sources {
-  linked = believed_entries(edit tx, book.keys())
-  rulings = tx.all<Ruled>("select * from {access.rulings()} order by id")
   joins = findings_of_same(edit tx)
+  linked = believed_entries(edit tx, book.keys(), joins)
+  rulings = tx.all<Ruled>("select * from {access.rulings()} order by id")
   Sources {
     entry_ids: linked.filter(past => book.has(past.marks[0])).map(past => past.entry_id),
     ruling_ids: rulings.filter(ruled => book.has(ruled.mark())).map(ruled => ruled.id),
-    finding_ids: joins.filter(found => book.has(found.marks()[0])).map(found => found.id),
+    finding_ids: joins.filter(found => book.has(found.marks[0])).map(found => found.id),
   }
 }
 
@@ -114,28 +115,32 @@ pub fn links_joining(edit tx: Tx, first_id: Int, second_id: Int) -> List<Link> {
     (tx.find<Shortlisted>(access.shortlistings(), id) else panic("it's recorded")).mark()
   })
 
-  joins = findings_of_same(edit tx).map(found => (Link.finding(found.id), found.marks()))
-  linked = believed_entries(edit tx, ends + joins.flat_map(join => join.1))
-  links = linked.map(past => (Link.entry(past.entry_id), past.marks)) + joins
+  joins = findings_of_same(edit tx)
+  linked = believed_entries(edit tx, ends, joins)
+  links = linked.map(past => (Link.entry(past.entry_id), past.marks))
+    + joins.map(found => (Link.finding(found.id), found.marks))
   chain =
     chains.shortest(links.map(link => link.1), ends[0], ends[1]) else panic("they're of one book")
   chain.map(at => links[at].0)
 }
 
-fn findings_of_same(edit tx: Tx) -> List<Finding> {
-  tx.all<Finding>("select * from {access.findings()} where same order by id")
+fn findings_of_same(edit tx: Tx) -> List<Pair> {
+  findings.load(edit tx, access.findings().where("same"))
 }
 
-pub fn findings_of_different(edit tx: Tx) -> List<Finding> {
-  tx.all<Finding>("select * from {access.findings()} where not same")
+pub fn findings_of_different(edit tx: Tx) -> List<Pair> {
+  findings.load(edit tx, access.findings().where("not same"))
 }
 
-// Returns what findings and decided years' entries say of the books that have these marks. A chain
-// may run through any finding, so it has every finding's book as well.
+fn mentions_of(joins: [Pair]) -> List<Mention> {
+  joins.map(found => Mention { marks: found.marks, fact: :named })
+}
+
+// Returns what findings and decided years' entries say of the books that have these marks.
 pub fn past_mentions(edit tx: Tx, wanted: [Mark]) -> List<Mention> {
-  var mentions =
-    findings_of_same(edit tx).map(found => Mention { marks: found.marks(), fact: :named })
-  for past in believed_entries(edit tx, wanted + mentions.flat_map(join => join.marks)) {
+  joins = findings_of_same(edit tx)
+  var mentions = mentions_of(joins)
+  for past in believed_entries(edit tx, wanted, joins) {
     mentions.push(Mention { marks: past.marks, fact: :published(past.published_on) })
     if past.eligible_in is some(earlier) {
       mentions.push(Mention { marks: past.marks, fact: :eligible_in(earlier) })
@@ -147,20 +152,20 @@ pub fn past_mentions(edit tx: Tx, wanted: [Mark]) -> List<Mention> {
 
 // Like `linked_entries`, but without the disregarded ones, or the marks that older builds stored
 // for placeholder ISBNs. So some of the rest may no longer be linked, and are then of other books.
-fn believed_entries(edit tx: Tx, wanted: [Mark]) -> List<PastEntry> {
+fn believed_entries(edit tx: Tx, wanted: [Mark], joins: [Pair]) -> List<PastEntry> {
   disregarded = Set.of(tx.all<Int>("select entry_id from {access.disregards()}"))
   placeholders = Set.of(isbn.placeholders.map(number => marks.of_isbn(number)))
-  var linked = linked_entries(edit tx, wanted)
+  var linked = linked_entries(edit tx, wanted, joins)
   linked.retain(past => not disregarded.has(past.entry_id))
   for edit past in linked { past.marks.retain(mark => not placeholders.has(mark)) }
   linked
 }
 
-// Returns the past entries that have one of these marks, those that share a mark with them, and so
-// on. A row of `linked` is a mark or an entry, so each is followed once, however many entries share
-// a mark. The lateral join has it looked up by index, where a plain one may scan the table for each
-// link of a chain.
-fn linked_entries(edit tx: Tx, wanted: [Mark]) -> List<PastEntry> {
+// Returns the past entries that have one of these marks, those that a mark or a finding links to
+// them, and so on. A row of `linked` is a mark or an entry, so each is followed once, however many
+// entries share a mark. The lateral join has it looked up by index, where a plain one may scan the
+// table for each link of a chain.
+fn linked_entries(edit tx: Tx, wanted: [Mark], joins: [Pair]) -> List<PastEntry> {
   known = access.entry_marks()
   tx.all<PastEntry>("""
     with recursive linked (mark, entry_id) as (
@@ -169,9 +174,28 @@ fn linked_entries(edit tx: Tx, wanted: [Mark]) -> List<PastEntry> {
       select next.* from linked, lateral (
         select null, own.entry_id from {known} own where own.mark = linked.mark
         union all
-        select own.mark, null from {known} own where own.entry_id = linked.entry_id) next)
+        select own.mark, null from {known} own where own.entry_id = linked.entry_id
+        union all
+        select {AsText(in_rings(joins))}::jsonb ->> linked.mark, null) next)
     select entry_id, array_agg(mark) as marks, published_on, eligible_in from {known}
     where entry_id in (select entry_id from linked)
     group by entry_id, published_on, eligible_in
     """)
+}
+
+// Puts the marks that findings join in a ring for each book, and returns the one after each. So the
+// query reaches them all with one lookup for each mark, and the planner expects few rows.
+fn in_rings(joins: [Pair]) -> Map<Mark, Mark> {
+  var by_book = Map<Size, Set<Mark>>()
+  for at, book in books.identify(mentions_of(joins)) {
+    by_book.get_or_insert(book.number, Set()).extend(joins[at].marks)
+  }
+
+  var after = Map<Mark, Mark>()
+  for _, joined in by_book {
+    ring = joined.keys()
+    for at, mark in ring { after[mark] = ring[(at + 1) % ring.size] }
+  }
+
+  after
 }

@@ -86,7 +86,7 @@ fn sharing_a_short_title(
 // The history covers the books of this year's entries, and this adds those that findings name. A
 // record of any other book is unsettled, whatever else that book has.
 fn make_cards(edit tx: Tx, suspects: [Suspect], assessed: Assessment) -> (List<Card>, Apart) {
-  names = history.findings_of_different(edit tx).flat_map(finding => finding.marks())
+  names = history.findings_of_different(edit tx).flat_map(finding => finding.marks)
   found = books.identify(
     (suspects.map(one => one.record.mark()) + names).map(mark => Mention {
       marks: [mark],

@@ -1440,6 +1440,16 @@ test "a chain runs through findings and decided years' entries in turn" {
   })
 }
 
+test "a chain of more findings than are read at once counts from end to end" {
+  with_server(() => {
+    birch = retitled_edition()
+    names = [glass_road()] + List.filled_by(100, n => named("Link {n}", "Mary Ash")) + [retitled()]
+    for at in 1..names.size { expect find_same(names[at - 1], names[at]).status() == 201 }
+    expect birch.outcomes(2021)[0] == "already_eligible published_too_early"
+    expect find_same(names[101], names[100]).text_at("code") == "already_found"
+  })
+}
+
 // ## An entry's book
 
 fn Publisher.book(self, year: Int, rank: Int) -> Reply {
