@@ -10,6 +10,7 @@ import ./eligibility { Context, Submission, Verdict }
 import ./entries
 import ./history
 import ./imprints
+import ./marks { Mark }
 import ./publishers
 import ./refusals { Reason }
 import ./rules { Rules }
@@ -23,6 +24,7 @@ pub type Assessment {
   pub readonly allowances: Map<Int, Allowance>,  // By publisher.
   pub readonly verdicts: List<Verdict>,
   pub readonly history: List<Mention>,  // What else the verdicts' books were made out from.
+  marks: Map<Int, List<Mark>>,          // By entry. They're kept since they can be slow to make.
 }
   claim eligibility.is_in_rank_order(@verdicts)
   claim eligibility.drops_from_the_bottom(@verdicts)
@@ -65,7 +67,9 @@ pub fn assess(
 
   claim before eligibility.decide(entered, context) {
     any history.load(_, year, wanted) returned past {
-      year == prize.year and wanted == entered and context.history == past
+      year == prize.year
+        and wanted == entered.map(one => one.entry.marks())
+        and context.history == past
     }
   }
 
@@ -81,21 +85,28 @@ pub fn assess(
     (id, allowance.calculate(id, prize.year, prize.rules, shortlisted))
   })
 
+  entered_marks = submissions.map(one => one.entry.marks())
   context = Context {
     rules: prize.rules,
     imprints: imprints.load(edit tx, submissions.map(one => one.entry.imprint_id)),
     allowances: Map.of_pairs(allowances.map((id, allowed) => (id, Size(allowed.total)))),
-    history: history.load(edit tx, prize.year, submissions),
+    history: history.load(edit tx, prize.year, entered_marks),
   }
 
+  var by_entry = Map<Int, List<Mark>>()
+  for at, own in take entered_marks { by_entry[submissions[at].id] = own }
   verdicts = eligibility.decide(submissions, context)
-  Assessment { allowances, verdicts, history: take context.history }
+  Assessment { allowances, verdicts, history: take context.history, marks: by_entry }
 }
 
 // Assesses every publisher's list together, as deciding the year now would.
 pub fn assess_all(edit tx: Tx, admin: Admin, prize: PrizeYear) -> Assessment {
   submissions = entries.load(edit tx, access.all_entries(admin), prize.year)
   assess(edit tx, prize, publishers.ids(edit tx), submissions)
+}
+
+pub fn Assessment.marks_of(self, verdict: Verdict) -> [Mark] {
+  @marks.get(verdict.submission.id) else panic("it was assessed")
 }
 
 pub data EntryResult {

@@ -14,6 +14,8 @@ pub type Fact =
 // Something that's known of whichever book has these marks.
 pub data Mention { marks: List<Mark>, fact: Fact }
 
+pub fn named(marks: [Mark]) -> Mention { Mention { marks, fact: :named } }
+
 pub data Book {
   number: Size,
   earliest_edition: Date? = none,

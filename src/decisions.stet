@@ -41,7 +41,10 @@ fn decide(admin: Admin, edit tx: Tx, year: Year) {
   }
 
   assessed = assessment.assess_all(edit tx, admin, prize)
-  unsettled = lookalikes.find(edit tx, admin, year, assessed)  // This mustn't see what's recorded.
+  titles = assessed.verdicts.map(verdict => history.short_title_of(verdict.submission))
+
+  // This comes before the year's own entries are recorded, or they'd count as decided ones too.
+  unsettled = lookalikes.find(edit tx, admin, year, assessed, titles)
 
   reports = assessed.reports(prize, is_final: true).map(report => {
     ReportRow { year, publisher_id: report.publisher_id, report: AsText(report) }
@@ -51,7 +54,7 @@ fn decide(admin: Admin, edit tx: Tx, year: Year) {
 
   _ = tx.insert_all(access.edit_eligible_books(admin), judges_list(year, assessed.verdicts))
 
-  history.record(edit tx, admin, year, assessed.verdicts)
+  history.record(edit tx, admin, year, assessed, titles)
   shortlistings.check_each_book_once(edit tx, admin)  // This has to see what was just recorded.
   if not unsettled.is_empty() {
     fail error.conflict("Eligible entries have unsettled lookalikes.", code: "lookalikes")

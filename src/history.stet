@@ -5,9 +5,10 @@ import sql { Row }
 import time { Date }
 import server/db { Tx }
 import ./access { Admin }
+import ./assessment { Assessment }
 import ./books { Fact, Mention }
 import ./chains
-import ./eligibility { Submission, Verdict }
+import ./eligibility { Submission }
 import ./findings { Pair }
 import ./isbn
 import ./likeness { ShortTitle }
@@ -28,17 +29,22 @@ pub fn short_title_of(submission: Submission) -> ShortTitleRow {
 }
 
 // Remembers a decided year's entries, including the refused ones.
-pub fn record(edit tx: Tx, admin: Admin, year: Year, verdicts: [Verdict]) {
-  rows = verdicts.flat_map(verdict => {
+pub fn record(
+  edit tx: Tx,
+  admin: Admin,
+  year: Year,
+  assessed: Assessment,
+  titles: [ShortTitleRow],
+) {
+  rows = assessed.verdicts.flat_map(verdict => {
     published_on = verdict.submission.entry.earliest_edition()
     eligible_in: Year? = if verdict.is_eligible() { year } else { none }
-    verdict.submission.entry.marks().map(mark => {
+    assessed.marks_of(verdict).map(mark => {
       MarkRow { mark, entry_id: verdict.submission.id, published_on, eligible_in }
     })
   })
 
   _ = tx.insert_all(access.edit_entry_marks(admin), rows)
-  titles = verdicts.map(verdict => short_title_of(verdict.submission))
   _ = tx.insert_all(access.edit_short_titles(admin), titles)
 }
 
@@ -60,8 +66,8 @@ fn Ruled.mark(self) -> Mark { marks.of_title(@title, @author) }
 
 data PastEntry is Row { entry_id: Int, marks: List<Mark>, published_on: Date, eligible_in: Year? }
 
-// Returns all that other years, rulings and findings say of these submissions' books.
-pub fn load(edit tx: Tx, year: Year, submissions: [Submission]) -> List<Mention> {
+// Returns all that other years, rulings and findings say of the books of entries with these marks.
+pub fn load(edit tx: Tx, year: Year, entered: [List<Mark>]) -> List<Mention> {
   var mentions = tx.all<Shortlisted>("select * from {access.shortlistings()} where year <> {year}")
     .map(row => row.mention())
 
@@ -70,7 +76,7 @@ pub fn load(edit tx: Tx, year: Year, submissions: [Submission]) -> List<Mention>
     mentions.push(Mention { marks: [ruled.mark()], fact })
   }
 
-  mentions + past_mentions(edit tx, submissions.flat_map(one => one.entry.marks()))
+  mentions + past_mentions(edit tx, entered.flat_map(own => own))
 }
 
 // Returns the ids of the decided entries with these short titles, apart from disregarded ones.
@@ -132,14 +138,10 @@ pub fn findings_of_different(edit tx: Tx) -> List<Pair> {
   findings.load(edit tx, access.findings().where("not same"))
 }
 
-fn mentions_of(joins: [Pair]) -> List<Mention> {
-  joins.map(found => Mention { marks: found.marks, fact: :named })
-}
-
 // Returns what findings and decided years' entries say of the books that have these marks.
 pub fn past_mentions(edit tx: Tx, wanted: [Mark]) -> List<Mention> {
   joins = findings_of_same(edit tx)
-  var mentions = mentions_of(joins)
+  var mentions = joins.map(found => books.named(found.marks))
   for past in believed_entries(edit tx, wanted, joins) {
     mentions.push(Mention { marks: past.marks, fact: :published(past.published_on) })
     if past.eligible_in is some(earlier) {
@@ -187,7 +189,7 @@ fn linked_entries(edit tx: Tx, wanted: [Mark], joins: [Pair]) -> List<PastEntry>
 // query reaches them all with one lookup for each mark, and the planner expects few rows.
 fn in_rings(joins: [Pair]) -> Map<Mark, Mark> {
   var by_book = Map<Size, Set<Mark>>()
-  for at, book in books.identify(mentions_of(joins)) {
+  for at, book in books.identify(joins.map(found => books.named(found.marks))) {
     by_book.get_or_insert(book.number, Set()).extend(joins[at].marks)
   }
 

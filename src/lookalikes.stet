@@ -6,8 +6,9 @@ import server/http
 import server/verbs { Verbs }
 import ./access { Admin, Bearer }
 import ./assessment { Assessment }
-import ./books { Mention }
-import ./history
+import ./books
+import ./eligibility { Verdict }
+import ./history { ShortTitleRow }
 import ./likeness { Apart, Card, ShortTitle }
 import ./records { Record }
 import ./rules { Year }
@@ -22,9 +23,16 @@ pub fn add_routes(edit router: http.Router<Bearer>) {
 // Many entries may look like one record, so they share it.
 pub data Unsettled { entry: Frozen<Record>, like: List<Frozen<Record>> }
 
-// Returns them by publisher and rank.
-pub fn find(edit tx: Tx, admin: Admin, year: Year, assessed: Assessment) -> List<Unsettled> {
-  suspects = sharing_a_short_title(edit tx, admin, year, assessed)
+// Returns them by publisher and rank. `titles` has one for each verdict.
+pub fn find(
+  edit tx: Tx,
+  admin: Admin,
+  year: Year,
+  assessed: Assessment,
+  titles: [ShortTitleRow],
+) -> List<Unsettled> {
+  own_titles = titles.map(row => row.short_title)
+  suspects = sharing_a_short_title(edit tx, admin, year, assessed.verdicts, own_titles)
   if suspects.is_empty() { return [] }
 
   (cards, apart) = make_cards(edit tx, suspects, assessed)
@@ -53,11 +61,11 @@ fn sharing_a_short_title(
   edit tx: Tx,
   admin: Admin,
   year: Year,
-  assessed: Assessment,
+  verdicts: [Verdict],
+  own_titles: [ShortTitle],
 ) -> List<Suspect> {
-  own_titles = assessed.verdicts.map(one => likeness.short_title(one.submission.entry.title))
   var counts = Map<ShortTitle, Int>()
-  for at, verdict in assessed.verdicts {
+  for at, verdict in verdicts {
     if verdict.is_eligible() { counts[own_titles[at]] = 0 }
   }
 
@@ -73,7 +81,7 @@ fn sharing_a_short_title(
 
   counts.retain((_, count) => count > 1)
   suspects.retain(one => counts.has(one.short_title))
-  for at, verdict in assessed.verdicts {
+  for at, verdict in verdicts {
     if not counts.has(own_titles[at]) { continue }
     record = Frozen.of(records.of_verdict(year, verdict))
     suspects.push(Suspect { record, short_title: own_titles[at] })
@@ -87,15 +95,9 @@ fn sharing_a_short_title(
 // record of any other book is unsettled, whatever else that book has.
 fn make_cards(edit tx: Tx, suspects: [Suspect], assessed: Assessment) -> (List<Card>, Apart) {
   names = history.findings_of_different(edit tx).flat_map(finding => finding.marks)
-  found = books.identify(
-    (suspects.map(one => one.record.mark()) + names).map(mark => Mention {
-      marks: [mark],
-      fact: :named,
-    })
-      + assessed.verdicts.map(one => one.submission.entry.mention())
-      + assessed.history
-      + history.past_mentions(edit tx, names)
-  )
+  asked = (suspects.map(one => one.record.mark()) + names).map(mark => books.named([mark]))
+  entered = assessed.verdicts.map(one => books.named(assessed.marks_of(one)))
+  found = books.identify(asked + entered + assessed.history + history.past_mentions(edit tx, names))
 
   cards = List.filled_by(suspects.size, at => {
     features = likeness.features(suspects[at].short_title, suspects[at].record.authors)
@@ -112,7 +114,9 @@ data Lookalikes is Json { entries: List<Line> }
 fn list_lookalikes(admin: Admin, edit tx: Tx, year: Year) -> Lookalikes {
   prize = years.load(edit tx, year)
   prize.check_undecided()
-  unsettled = find(edit tx, admin, year, assessment.assess_all(edit tx, admin, prize))
+  assessed = assessment.assess_all(edit tx, admin, prize)
+  titles = assessed.verdicts.map(verdict => history.short_title_of(verdict.submission))
+  unsettled = find(edit tx, admin, year, assessed, titles)
   Lookalikes {
     entries: unsettled.map(one => {
       Line {
