@@ -317,5 +317,26 @@ pub Migrations is db.Schema {
     ).block_rollback(),
     db_rules.on_update("short_title_is_final", "short_title", "false"),
     db_rules.on_delete("short_title_is_kept", "short_title", "false"),
+
+    // A foreign key is checked for each row, and this one took a fifth of a large decision. The
+    // trigger checks a batch at a time, and that the year is the entry's own.
+    db.step(
+      "check_eligible_in_by_trigger",
+      """
+        create function check_eligible_in() returns trigger language plpgsql as $$
+        begin
+          if exists (
+              select from (select distinct entry_id, eligible_in from changed) added
+              where eligible_in <> (select year from entry where id = added.entry_id)) then
+            raise check_violation using
+              message = 'that entry is of another year', constraint = 'eligible_in_own_year';
+          end if;
+          return null;
+        end $$;
+        create trigger eligible_in_own_year after insert on entry_mark
+          referencing new table as changed execute function check_eligible_in();
+        alter table entry_mark drop constraint entry_mark_eligible_in_fkey
+        """,
+    ),
   ]
 }

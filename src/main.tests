@@ -792,6 +792,8 @@ test "the database itself refuses to add to, change or delete anything of a deci
 
       ("insert into entry_mark values ('another', 3, '2026-09-01', null)", closed),
       ("insert into year_to_respell values (2027)", closed),
+      ("insert into entry_mark values ('another', 4, '2026-09-01', 1999)", "eligible_in_own_year"),
+      ("insert into entry_mark values ('another', 4, '2026-09-01', 2027)", "eligible_in_own_year"),
       ("update entry_mark set eligible_in = null", "entry_mark_is_final"),
       ("update entry_mark set published_on = '1999-01-01'", "entry_mark_is_final"),
 
