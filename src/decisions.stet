@@ -34,6 +34,15 @@ data EligibleBook is Json, Row {
 data EligibleRow is Row { entry_id: Int, year: Year, book: EligibleBook }
 
 fn decide(admin: Admin, edit tx: Tx, year: Year) {
+  // A decision only succeeds if no lookalike was found among the verdicts that it saves.
+  claim if succeeds {
+    any lookalikes.find(_, _, searched_year, searched, _) returned found {
+      searched_year == year
+        and found.is_empty()
+        and any judges_list(_, saved) returned _ { saved == searched.verdicts }
+    }
+  }
+
   prize = years.load(edit tx, year)
   prize.check_undecided()
   if not prize.rules.is_closed(time.date(Clock.now())) {

@@ -64,6 +64,18 @@ pub fn decide(take submissions: List<Submission>, context: Context) -> List<Verd
     }
   }
 
+  // Nor are two of them taken under names that one thing in the history joins, as a finding does.
+  claim every j, later in result {
+    every i in 0..j {
+      every past in context.history {
+        if result[i].is_eligible() and later.is_eligible() {
+          not books.share_a_mark(result[i].submission.entry.marks(), past.marks)
+            or not books.share_a_mark(later.submission.entry.marks(), past.marks)
+        }
+      }
+    }
+  }
+
   submissions.sort_by(one => (one.rank, one.publisher_id))
   found = find_books(submissions, context.history)
 
@@ -99,6 +111,14 @@ fn find_books(submissions: [Submission], history: [Mention]) -> List<Book> {
   claim every at, one in submissions {
     every past in history {
       if books.share_a_mark(one.entry.marks(), past.marks) { result[at].takes_in(past.fact) }
+    }
+  }
+
+  claim every at, one in submissions {
+    every k, past in history {
+      if books.share_a_mark(one.entry.marks(), past.marks) {
+        result[at] == result[submissions.size + k]
+      }
     }
   }
 

@@ -54,15 +54,37 @@ pub const most_shown = 20
 
 // For each of the `asked` cards, returns the positions of its first few unsettled lookalikes.
 pub fn search(cards: [Card], apart: Apart, asked: [Size]) -> List<List<Size>> {
+  require every at in asked { at < cards.size }
+  claim result.size == asked.size
+  claim every i, like in result { lists_unsettled(like, cards[asked[i]], cards, apart) }
+
   by_feature = index(cards)
   asked.map(at => lookalikes_of(cards[at], cards, apart, by_feature))
 }
 
 // Lists the cards that have each feature, in order.
 fn index(cards: [Card]) -> Map<Feature, List<Size>> {
+  claim is_index_of(result, cards)
+
   var by_feature = Map<Feature, List<Size>>()
   for at, card in cards {
-    for feature in card.features { by_feature.get_or_insert(feature, []).push(at) }
+    invariant is_index_of(by_feature, cards[..at])
+
+    for k, feature in card.features {
+      invariant every key, listed in by_feature {
+        every i in listed { i <= at and cards[i].features.has(key) }
+      }
+
+      invariant every i in 0..at {
+        every key in cards[i].features { by_feature.get(key) is some(listed) and listed.has(i) }
+      }
+
+      invariant every key in card.features[..k] {
+        by_feature.get(key) is some(listed) and listed.has(at)
+      }
+
+      by_feature.get_or_insert(feature, []).push(at)
+    }
   }
 
   by_feature
@@ -75,16 +97,33 @@ fn lookalikes_of(
   apart: Apart,
   by_feature: Map<Feature, List<Size>>,
 ) -> List<Size> {
-  var found = List<Size>()
-  for feature in own.features {
+  proved require is_index_of(by_feature, cards)
+  claim lists_unsettled(result, own, cards, apart)
+
+  var found = Set<Size>()
+  for k, feature in own.features {
+    invariant every at in found { at < cards.size and is_unsettled(own, cards[at], apart) }
+    invariant found.size > 0 or every key in own.features[..k] {
+      every other in cards {
+        if other.features.has(key) { is_settled(own.book, other.book, apart) }
+      }
+    }
+
     sharing = by_feature.get(feature) else panic("each feature is indexed")
-    found.append(first_unsettled(own.book, sharing, cards, apart))
+    found.extend(first_unsettled(own.book, sharing, cards, apart))
   }
 
-  Set.of(found).keys().sorted().first_items(most_shown)
+  found.keys().sorted().first_items(most_shown)
 }
 
 fn first_unsettled(book: Size, sharing: [Size], cards: [Card], apart: Apart) -> List<Size> {
+  proved require every at in sharing { at < cards.size }
+  claim every at in result {
+    sharing.has(at) and not is_settled(book, cards[at].book, apart)
+  }
+
+  claim result.size > 0 or every at in sharing { is_settled(book, cards[at].book, apart) }
+
   var found = List<Size>()
   for at in sharing {
     other = cards[at].book
@@ -94,4 +133,30 @@ fn first_unsettled(book: Size, sharing: [Size], cards: [Card], apart: Apart) -> 
   }
 
   found
+}
+
+// ## What the claims mean
+
+spec fn is_settled(one: Size, other: Size, apart: Apart) -> Bool {
+  one == other or apart.has((one, other)) or apart.has((other, one))
+}
+
+spec fn is_unsettled(one: Card, other: Card, apart: Apart) -> Bool {
+  (any feature in one.features { other.features.has(feature) })
+    and not is_settled(one.book, other.book, apart)
+}
+
+// It has only unsettled lookalikes, and it's only empty if there's none.
+spec fn lists_unsettled(like: [Size], own: Card, cards: [Card], apart: Apart) -> Bool {
+  (every at in like { at < cards.size and is_unsettled(own, cards[at], apart) })
+    and (like.size > 0 or every other in cards { not is_unsettled(own, other, apart) })
+}
+
+spec fn is_index_of(by_feature: Map<Feature, List<Size>>, cards: [Card]) -> Bool {
+  (every key, listed in by_feature {
+    every at in listed { at < cards.size and cards[at].features.has(key) }
+  })
+    and every at, card in cards {
+      every key in card.features { by_feature.get(key) is some(listed) and listed.has(at) }
+    }
 }
