@@ -1697,6 +1697,16 @@ test "an entry's first twenty records are listed, and the rest still hold up the
   })
 }
 
+test "of two years that are decided at once with entries that look alike, one is held up" {
+  with_server(() => {
+    (alder, birch) = two_publishers([2020, 2021])
+    alder.enter_new(2020, [glass_road()])
+    birch.enter_new(2021, [retitled()])
+    statuses = simulate(only: [], () => tasks.map_index(2, at => decide(2020 + at).status()))
+    expect statuses.sorted() == [204, 409]
+  })
+}
+
 // Deciding 2021 would take A West, Salt and Salt: A Novel. All their lookalikes are settled, or
 // disregarded. Returns Birch.
 fn barely_settled() -> Publisher {
