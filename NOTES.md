@@ -47,6 +47,6 @@
 - Until a year is decided, a publisher's own results leave out other publishers' entries for that year, so the final ones can differ. They do use what decided years say of the same books.
 - Until then an administrator may also change the rules, including the closing date, and any publisher's list.
 - Removing an account, or replacing its token, waits for that account's writes that are already running, such as a decision. Tokens that an administrator handed out outlast that administrator's account.
-- If a copy of the server freezes during a decision, another try may get 503 for three seconds, and a second more for each of that year's lists.
+- If a copy of the server freezes during a decision, another try may get 503 for three seconds, and a second more for each of that year's lists, and each decided list that shares a short title with them.
 - A sale, shortlisting, ruling or finding that's recorded after a decision affects only undecided years. A publisher that's registered after it has no results for that year.
 - A list has at most 200 entries and 256 KiB, an entry 100 editions and 20 authors, and an author 200 periods. A name or title has at most 300 characters. The rules' counts of entries and years are at most 1,000.

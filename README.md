@@ -2,7 +2,7 @@
 
 An HTTP service on Postgres that decides which books are eligible for a prize, and how many each publisher may enter. SPEC.md has the brief, and NOTES.md the rules.
 
-Administrators record publishers, imprints and their sales, past shortlistings and each year's rules. Publishers submit ranked entries until the closing date, and can see provisional results. An administrator then reviews the year and decides it. That's final: judges receive the eligible list, and publishers the reasons for each refusal.
+Administrators record publishers, imprints and their sales, past shortlistings and each year's rules. Publishers submit ranked entries until the closing date, and can see provisional results. An administrator then reviews the year, settles any entry that looks like another book, and decides it. That's final: judges receive the eligible list, and publishers the reasons for each refusal.
 
 ## Running it
 Build it with `stet build`, and run it on Postgres 14 or later. It creates its own tables, and listens on `HOST` and `PORT`, which are 127.0.0.1 and 8080 unless they're set.
@@ -10,7 +10,7 @@ Build it with `stet build`, and run it on Postgres 14 or later. It creates its o
     export ADMIN_TOKEN=$(openssl rand -hex 16)
     DATABASE_URL=postgres://user:password@localhost/prize tmp/main
 
-To upgrade, stop every copy of the older build first. It can't run on the new tables.
+To upgrade, stop every copy of the older build first. It can't run on the new tables. The first start then takes a few seconds for each large decided year, to store its short titles.
 
 While a large year is being decided, other writes may wait for up to 15 seconds. A decision that takes over 15 seconds can lose to other writes. It then gets 503 and changes nothing, so send it again at a quiet time.
 
@@ -93,16 +93,17 @@ The rule has limits, so an administrator should still read the lists.
 The numbers are those of the rules in NOTES.md. These hold for every input, of each call that returns.
 - **Ownership and allowances (1).** An imprint's owner on a day is the buyer in its latest sale on or before that day, or its first owner if there's none. An allowance is the base, and one share for each recent shortlisting whose imprint the publisher owns on the closing date. Each recent shortlisting adds its share to that publisher and to no other.
 - **Recognizing a book (2).** An entry is known by each of its ISBNs that isn't a placeholder, by its title with each of its authors, and by nothing else. Entries and past records are one book exactly when a chain of those joins them. A book has the earliest edition, ruling and year of eligibility that any of them gives.
-- **No book twice (2).** No two of a year's eligible entries are one book, and none is a book that the history it's given says was eligible.
+- **No book twice (2).** No two of a year's eligible entries are one book, and none is a book that the history it's given says was eligible. No two of them go by the two names of a finding in that history.
 - **Residence (3).** An author's days are the days of the rules' range that some period in one of their countries covers, each counted once.
 - **Who is eligible (4).** Entries are taken in order of rank. One passes its own checks exactly when its publisher owns the imprint, its book hasn't been eligible before, its first publication is in range and every author has enough days. It's then refused only if an entry ahead of it has its book, or the allowance is full. No publisher gets more than its allowance, and no entry is dropped as excess while one that its publisher ranked lower is taken.
 - **One verdict each (5).** Each entry gets exactly one verdict, and each refusal in it applies. A publisher's report has one line for each of its entries and for no other, which is either eligible or has a reason for each refusal. The judges' list has just the entries with no refusal.
+- **Lookalikes (9).** Given each record's book, short title and authors' words, the search lists only unsettled lookalikes of an entry, and lists at least one if it has any. A decision only succeeds if `lookalikes.find` returned none for the verdicts that make its judges' list. Gathering the records, shortening titles, splitting names and placing records and findings in their books are only tested, as is that those listed are the first 20.
 
-**Where the proofs stop.** They reach `assessment.assess`, `Assessment.reports` and `decisions.judges_list`, which the routes call. They don't cover loading the imprints, sales, shortlistings and history from the database, or what a route passes in, saves or sends. They also take as given which spellings of a title, a name or an ISBN are equal, which ISBNs are passed over as placeholders, and that a ruling overrides the editions' dates.
+**Where the proofs stop.** They reach `assessment.assess`, `Assessment.reports` and `decisions.judges_list`, which the routes call. They don't cover loading the imprints, sales, shortlistings, findings and history from the database, or what a route passes in, saves or sends. They also take as given which spellings of a title, a name or an ISBN are equal, which ISBNs are passed over as placeholders, and that a ruling overrides the editions' dates.
 
 ## What's only tested, or checked at run time
-- **Tested:** all that the proofs leave out, including finding a book's history in the database, and leaving disregarded entries and stored placeholders out of it. Also that an entry is given every reason that applies, and their wording; that a book is shortlisted once, and that `shortlisted_twice` names a shortest chain; the closing date; and requests that race or meet crashes. Drawn years of lists, sales, shortlistings, rulings and disregards run through the server against a plain model, src/model.tests. Which spellings are equal is tried on whole alphabets. test/largest.py runs lists at the size limit through the built server, and times them with their books linked in several ways. test/ligatures.py and slow/alphabets.py decide large years in the text that's costliest to compare.
+- **Tested:** all that the proofs leave out, including finding a book's history in the database, and leaving disregarded entries and stored placeholders out of it. Also that an entry is given every reason that applies, and their wording; that a book is shortlisted once, and that `shortlisted_twice` names a shortest chain; the records of an entry's book; the closing date; and requests that race or meet crashes, including a finding or a list that changes during a decision. Drawn years of lists, sales, shortlistings, rulings, disregards and findings run through the server against a plain model, src/model.tests. Which spellings are equal is tried on whole alphabets. test/largest.py runs lists at the size limit through the built server, and times them with their books linked in several ways. test/ligatures.py and slow/alphabets.py decide large years in the text that's costliest to compare. test/sagas.py has 20,000 entries that all look alike, and slow/extremes.py times the largest years of editions, lookalikes and findings.
 - **Ended tokens (8) are checked on every write,** in its own transaction. That each route does so is only tested, by ending a token while the request is arriving.
-- **Privacy (7) is only tested.** Every route is called as a rival. Scenes are also played twice, with lists that differ in what has to stay hidden, and a rival or a judge has to get the same replies. Timing isn't compared.
+- **Privacy (7) is only tested.** Every route is called as a rival, and those for findings, lookalikes and an entry's book as a judge too. Scenes are also played twice, with lists that differ in what has to stay hidden, and a rival or a judge has to get the same replies. Timing isn't compared.
 - **Checked by the database on every write (2, 6):** no ISBN other than a placeholder, and no title with its author, is eligible twice, whatever is disregarded. Only a refused entry of a decided year can be disregarded. A decided year's rules, entries, reports and eligible books, and what it stored of its entries for later years, can't be added to, changed or deleted. That holds for other programs too, short of a change to the schema.
 - **Not checked:** whether the dates and residence that publishers state are true.
