@@ -153,9 +153,12 @@ fn number_books(mentions: [Mention]) -> List<Size> {
     var waiting: List<Size> = [first]
     proof chain_starts(mentions, first)
     while waiting.pop() is some(at) {
+      // The search starts at `first`, so that mention is never left without a number.
       invariant numbers[first] is not none or waiting.has(first)
       invariant lists_mentions(unvisited, mentions)
       invariant is_followed(mentions, unvisited, numbers, waiting, first)
+
+      // It never strays into another book.
       invariant every next in waiting { next < mentions.size and is_chained(mentions, first, next) }
 
       if numbers[at] is not none { continue }
