@@ -1,8 +1,7 @@
 # Notes
 
 ## Open questions for the owner
-- Do symbols separate the words of an author's name, as spaces and punctuation do? For now they do, so O´Brien has the words that O'Brien has. "&" only separates words, and isn't the word "and".
-- Are a word's "two or more letters" counted as it's written, or as it's compared? For now it's as compared, so "Æ" has two and "É" has one. Digits aren't letters.
+- May a publisher's `same_as` name a rival's entry? The ticket that added it makes no exception, but that would show the rival's title and rank, against rule 7. For now rule 7 wins: a publisher is only told of a shortlisting or its own entry, and otherwise still has to ask an administrator.
 
 ## Rules that must always hold
 1. Each past shortlisting benefits exactly one publisher: whoever owns its imprint on the closing date.
@@ -20,9 +19,10 @@
    - that another entry took the book, which must have ranked it at least as high;
    - that two entries, or an entry and a ruling or shortlisting, are one book.
 
-   It never shows whose entry it was, or its title, authors, ISBNs, other dates, residence, imprint or reasons. Only administrators see a finding, a lookalike, the records of an entry's book, or why an entry is disregarded.
+   It never shows whose entry it was, or its title, authors, ISBNs, other dates, residence, imprint or reasons. Only administrators see a finding, a lookalike, the records of an entry's book, or why an entry is disregarded. The one record that `same_as` names in a publisher's results is a shortlisting or that publisher's own entry.
 8. A token that has ended changes nothing. Once an account's removal or its new token has been answered, a write under the old token gets 401, even if it had begun to arrive.
 9. No year is decided while an entry that it takes has an unsettled lookalike, even if a list or a finding changes during the decision.
+10. `same_as` only names a record of the entry's own book, and never a refused entry.
 
 ## Other rules
 - A refused entry doesn't use up a place. Entries that break a rule are set aside first, and the allowance is then filled from the top of what's left.
@@ -43,9 +43,12 @@
 - A finding, a new shortlisting or a disregard that's answered while a decision is running counts in that decision, which starts again.
 - A book that was only ever refused may be entered again.
 - Titles and names are compared without case, accents, spaces, punctuation or symbols, and with "&" as "and". So ø is o, ł is l and æ is ae, and Hebrew and Arabic are compared without their vowel marks. A ten-digit ISBN equals its thirteen-digit form.
+- Symbols separate the words of an author's name, as spaces and punctuation do, so O´Brien has the words that O'Brien has. "&" only separates words, and isn't the word "and".
+- A word's "two or more letters" are counted as it's compared, so "Æ" has two and "É" has one. Digits aren't letters.
 - Of two entries of one book in the same list, the higher that meets the rules is taken.
 - Until a year is decided, a publisher's own results leave out other publishers' entries for that year, so the final ones can differ. They do use what decided years say of the same books.
 - Until then an administrator may also change the rules, including the closing date, and any publisher's list.
+- A publisher's own results choose `same_as` as if rivals' entries couldn't be named at all. So they name its own entry even where a rival's comes first, since leaving that out would show that the rival was registered earlier. They read the same when an administrator asks for them.
 - Removing an account, or replacing its token, waits for that account's writes that are already running, such as a decision. Tokens that an administrator handed out outlast that administrator's account.
 - If a copy of the server freezes during a decision, another try may get 503 for three seconds, and a second more for each of that year's lists, and each decided list that shares a short title with them.
 - A sale, shortlisting, ruling or finding that's recorded after a decision affects only undecided years. A publisher that's registered after it has no results for that year.
