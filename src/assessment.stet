@@ -87,6 +87,7 @@ pub fn assess(
 
   entered_marks = submissions.map(one => one.entry.marks())
   context = Context {
+    year: prize.year,
     rules: prize.rules,
     imprints: imprints.load(edit tx, submissions.map(one => one.entry.imprint_id)),
     allowances: Map.of_pairs(allowances.map((id, allowed) => (id, Size(allowed.total)))),
@@ -169,12 +170,18 @@ pub fn Assessment.reports(self, prize: PrizeYear, is_final: Bool) -> List<Report
 fn result_of(verdict: Verdict, rules: Rules) -> EntryResult {
   claim tells(result, verdict)
 
+  named = verdict.sources.first_where(source => source.is_open_to(verdict.submission.publisher_id))
   EntryResult {
     rank: verdict.submission.rank,
     title: verdict.submission.entry.title,
     first_published: verdict.first_published,
     is_eligible: verdict.is_eligible(),
-    reasons: verdict.refusals.map(refusal => refusal.reason(rules)),
+    reasons: verdict.refusals.map(refusal => {
+      Reason {
+        ..refusal.reason(rules),
+        same_as: if refusal.has_source() { named?.shown } else { none },
+      }
+    }),
   }
 }
 

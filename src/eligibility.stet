@@ -4,13 +4,15 @@ import ./books { Book, Mention }
 import ./entry { Entry }
 import ./ownership { Imprint }
 import ./refusals { Findings, Refusal }
-import ./rules { Rules }
+import ./rules { Rules, Year }
 import ./selection { Candidate, Outcome }
+import ./sources { Source }
 
 pub data Submission { id: Int, publisher_id: Int, rank: Int, entry: Entry }
 
 // Everything but the entries that the verdicts depend on.
 pub data Context {
+  year: Year,
   rules: Rules,
   imprints: Map<Int, Imprint>,
   allowances: Map<Int, Size>,  // By publisher.
@@ -23,6 +25,7 @@ pub data Verdict {
   imprint_name: Text,
   first_published: Date,
   refusals: List<Refusal>,
+  sources: List<Source> = [],  // What its refusal may name, with the first choice first.
 }
 
 pub fn Verdict.is_eligible(self) -> Bool { @refusals.is_empty() }
@@ -94,6 +97,7 @@ pub fn decide(take submissions: List<Submission>, context: Context) -> List<Verd
   }
 
   fill_allowances(edit verdicts, context.allowances)
+  name_sources(edit verdicts, context)
   prove verdicts.map(verdict => verdict.submission) == sorted
   verdicts
 }
@@ -209,6 +213,26 @@ fn fill_allowances(edit verdicts: List<Verdict>, allowances: Map<Int, Size>) {
   prove every id: Int {
     places_used(verdicts, id) == selection.places_used(selected, id)
   }
+}
+
+// Says which record has the book of each entry that's refused for that.
+fn name_sources(edit verdicts: List<Verdict>, context: Context) {
+  var takers = Map<Size, Source>()  // By book.
+  for verdict in verdicts {
+    if verdict.is_eligible() {
+      takers[verdict.book.number] = verdict.as_source(context.year)
+    }
+  }
+
+  for edit verdict in verdicts {
+    if verdict.refusals is [:duplicate] {
+      verdict.sources = [takers.get(verdict.book.number) else panic("an entry took its book")]
+    }
+  }
+}
+
+fn Verdict.as_source(self, year: Year) -> Source {
+  sources.of_entry(year, @submission.publisher_id, @submission.rank, @submission.entry.title)
 }
 
 // ## What the claims mean

@@ -39,7 +39,7 @@ fn sample_context() -> Context {
   })
 
   allowances = Map.of([1, 2, 3], id => (id, Size(id)))
-  Context { rules: usual_rules(), imprints, allowances, history: [] }
+  Context { year: 2027, rules: usual_rules(), imprints, allowances, history: [] }
 }
 
 test "the verdicts are those that the brief asks for" (samples: List<Sample>) {

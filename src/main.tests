@@ -1775,6 +1775,107 @@ test "a change that's answered while a decision is running counts in that decisi
   })
 }
 
+// ## The record behind a refusal
+
+// For each entry in order of rank, "eligible", or each reason's code and any `same_as`.
+fn explained(report: Str) -> List<Text> {
+  json.parse(report).at("entries").items().map(line => {
+    reasons = line.at("reasons").items().map(reason => {
+      code = reason.at("code").text()
+      if reason.get("same_as") is some(record) { "{code} {record.json()}" } else { code }
+    })
+
+    if reasons.is_empty() { "eligible" } else { reasons.join(" ") }
+  })
+}
+
+// What a publisher is told, which has to be what the administrator is.
+fn Publisher.explained(self, year: Int) -> List<Text> {
+  own = @client.get(@path(year, "results")).body
+  expect admin().get("/years/{year}/results").json_at("publishers.{@id - 1}") == own
+  explained(own)
+}
+
+fn salts() -> List<Book> {
+  names = [
+    ("Salt", "Ann Lee"),
+    ("SALT!", "Ann Lee"),
+    ("salt", "Ann Lee"),
+    ("Tide", "Al Roe"),
+    ("Ember", "Bea Kim"),
+  ]
+  names.map(((title, author)) => Book {
+    title,
+    imprint: 1,
+    editions: `{"published_on":"2019-09-01"}`,
+    authors: [author],
+    residence: if title == "Salt" { "" } else { `{"country":"GB","from":"2000-01-01"}` },
+  })
+}
+
+test "a duplicate names the entry that took its book, before and after the decision" {
+  with_server(() => {
+    (alder, _) = two_publishers([2020])
+    alder.enter_by_admin(2020, salts())
+    expected: List<Text> = [
+      "not_resident",
+      "eligible",
+      `duplicate {"year":2020,"rank":2,"title":"SALT!"}`,
+      "eligible",
+      "over_allowance",
+    ]
+    expect alder.explained(2020) == expected
+    expect decide(2020).status() == 204 and alder.explained(2020) == expected
+  })
+}
+
+// The build before `same_as` saved this for those entries.
+const salts_as_decided: Str = """
+  \{"publisher_id":1,"is_final":true,"allowance":\{"total":2,"base":2,"extra":0,"shortlistings":[]},
+  "entries":[\{"rank":1,"title":"Salt","first_published":"2019-09-01","is_eligible":false,
+  "reasons":[\{"code":"not_resident","message":
+  "Ann Lee is resident for 0 of the 183 days needed between 2019-01-01 and 2019-12-31."}]},
+  \{"rank":2,"title":"SALT!","first_published":"2019-09-01","is_eligible":true,"reasons":[]},
+  \{"rank":3,"title":"salt","first_published":"2019-09-01","is_eligible":false,"reasons":
+  [\{"code":"duplicate","message":"Another entry of the same book is eligible this year."}]},
+  \{"rank":4,"title":"Tide","first_published":"2019-09-01","is_eligible":true,"reasons":[]},
+  \{"rank":5,"title":"Ember","first_published":"2019-09-01","is_eligible":false,
+  "reasons":[\{"code":"over_allowance","message":
+  "The allowance of 2 has no room left after the entries ranked above this one."}]}]}
+  """
+
+// The build before `same_as` has decided 2020, for Alder alone. `decision` adds what it saved.
+fn with_2020_decided_before(decision: [Sql], scene: fn(Publisher)) {
+  register: Sql = """
+    insert into publisher (name) values ('Alder');
+    insert into imprint (name, first_owner_id) values ('Wren', 1);
+    insert into prize_year values
+      (2020, '2020-03-31', '2019-04-01', '2020-03-31', '\{GB}', '2019-01-01', '2019-12-31', 183, 2, 1, 5)
+    """
+  test_db.run(main, database.Migrations.steps[..36], inserts: [register] + decision, () => {
+    scene(Publisher { id: 1, client: add_account("Alder", "publisher", 1) })
+  })
+}
+
+test "a year that was decided before there was a same_as reads as it did" {
+  // A report has to be saved with its decision, and a `do` block can't be sent a value.
+  decision: List<Sql> = [
+    "create table held (report jsonb)",
+    "insert into held values ({salts_as_decided}::text::jsonb)",
+    """
+      do $$ begin
+        insert into report select 2020, 1, report from held;
+        update prize_year set is_decided = true;
+      end $$;
+      drop table held
+      """,
+  ]
+  with_2020_decided_before(decision, alder => {
+    expect alder.explained(2020)[2] == "duplicate"
+    expect alder.client.get(alder.path(2020, "results")).body == salts_as_decided.replace("\n", "")
+  })
+}
+
 // ## Several years against the model
 
 data Shortlisted { id: Int, year: Int, imprint_id: Int, names: Names }

@@ -4,6 +4,7 @@ import time { Date }
 import ./entry { Author }
 import ./residence
 import ./rules { Rules, Year }
+import ./sources { SameAs }
 
 pub type Refusal =
   | imprint_not_owned
@@ -13,6 +14,9 @@ pub type Refusal =
   | not_resident(author: Text, days: Int)
   | duplicate
   | over_allowance(allowance: Int)
+
+// Whether it's because another record has the book.
+pub fn Refusal.has_source(self) -> Bool { self is :duplicate | :already_eligible(_) }
 
 // What has been found out about an entry.
 pub data Findings {
@@ -66,7 +70,7 @@ pub fn broken_rules(found: Findings, authors: [Author], rules: Rules) -> List<Re
   broken
 }
 
-pub data Reason { code: Text, message: Text }
+pub data Reason { code: Text, message: Text, same_as: SameAs? = none }
 pub Reason is Json { is_saved = true }
 
 pub fn Refusal.reason(self, rules: Rules) -> Reason {
