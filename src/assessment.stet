@@ -3,7 +3,7 @@ import json { Json }
 import time { Date }
 import server/db { Tx }
 import server/http
-import ./access { Admin }
+import ./access { Admin, Editable, Entries }
 import ./allowance { Allowance }
 import ./books { Mention }
 import ./eligibility { Context, Submission, Verdict }
@@ -33,12 +33,14 @@ pub type Assessment {
     eligibility.places_used(@verdicts, publisher_id) <= allowed.total
   }
 
-// `publisher_ids` has to include every submission's publisher.
+// `publisher_ids` has to include every submission's publisher. `readable` has the entries that the
+// caller may see, and no other decided entry is named.
 pub fn assess(
   edit tx: Tx,
   prize: PrizeYear,
   publisher_ids: [Int],
   take submissions: List<Submission>,
+  readable: Editable<Entries>,
 ) -> Assessment {
   // Each publisher's allowance is the one that the register gives it.
   claim if succeeds {
@@ -66,7 +68,7 @@ pub fn assess(
   }
 
   claim before eligibility.decide(entered, context) {
-    any history.load(_, year, wanted) returned past {
+    any history.load(_, year, wanted, _) returned past {
       year == prize.year
         and wanted == entered.map(one => one.entry.marks())
         and context.history == past
@@ -91,7 +93,7 @@ pub fn assess(
     rules: prize.rules,
     imprints: imprints.load(edit tx, submissions.map(one => one.entry.imprint_id)),
     allowances: Map.of_pairs(allowances.map((id, allowed) => (id, Size(allowed.total)))),
-    history: history.load(edit tx, prize.year, entered_marks),
+    history: history.load(edit tx, prize.year, entered_marks, readable),
   }
 
   var by_entry = Map<Int, List<Mark>>()
@@ -102,8 +104,9 @@ pub fn assess(
 
 // Assesses every publisher's list together, as deciding the year now would.
 pub fn assess_all(edit tx: Tx, admin: Admin, prize: PrizeYear) -> Assessment {
-  submissions = entries.load(edit tx, access.all_entries(admin), prize.year)
-  assess(edit tx, prize, publishers.ids(edit tx), submissions)
+  all = access.all_entries(admin)
+  submissions = entries.load(edit tx, all, prize.year)
+  assess(edit tx, prize, publishers.ids(edit tx), submissions, all)
 }
 
 pub fn Assessment.marks_of(self, verdict: Verdict) -> [Mark] {

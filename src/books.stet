@@ -4,6 +4,7 @@ part proofs/books
 import time { Date }
 import ./marks { Mark }
 import ./rules { Year }
+import ./sources { Source }
 
 pub type Fact =
   | published(Date)
@@ -11,8 +12,9 @@ pub type Fact =
   | eligible_in(Year)
   | named  // It only says that these are one book's marks.
 
-// Something that's known of whichever book has these marks.
-pub data Mention { marks: List<Mark>, fact: Fact }
+// Something that's known of whichever book has these marks. If that's a year in which it was
+// eligible, `source` is the record that says so, unless the caller can't read it.
+pub data Mention { marks: List<Mark>, fact: Fact, source: Source? = none }
 
 pub fn named(marks: [Mark]) -> Mention { Mention { marks, fact: :named } }
 

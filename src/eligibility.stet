@@ -97,7 +97,7 @@ pub fn decide(take submissions: List<Submission>, context: Context) -> List<Verd
   }
 
   fill_allowances(edit verdicts, context.allowances)
-  name_sources(edit verdicts, context)
+  name_sources(edit verdicts, context, found[verdicts.size..])
   prove verdicts.map(verdict => verdict.submission) == sorted
   verdicts
 }
@@ -215,19 +215,26 @@ fn fill_allowances(edit verdicts: List<Verdict>, allowances: Map<Int, Size>) {
   }
 }
 
-// Says which record has the book of each entry that's refused for that.
-fn name_sources(edit verdicts: List<Verdict>, context: Context) {
-  var takers = Map<Size, Source>()  // By book.
+// Says which records have the book of each entry that's refused for that. `past_books` has the book
+// of each mention in the history.
+fn name_sources(edit verdicts: List<Verdict>, context: Context, past_books: [Book]) {
+  var index = sources.Index()
+  for at, past in context.history {
+    if past.fact is :eligible_in(_) and past.source is some(source) {
+      index.add(past_books[at].number, source)
+    }
+  }
+
   for verdict in verdicts {
     if verdict.is_eligible() {
-      takers[verdict.book.number] = verdict.as_source(context.year)
+      index.add(verdict.book.number, verdict.as_source(context.year))
     }
   }
 
   for edit verdict in verdicts {
-    if verdict.refusals is [:duplicate] {
-      verdict.sources = [takers.get(verdict.book.number) else panic("an entry took its book")]
-    }
+    if not verdict.refusals.any(refusal => refusal.has_source()) { continue }
+    year = verdict.book.eligible_in else context.year
+    verdict.sources = index.find(verdict.book.number, year, verdict.submission.publisher_id)
   }
 }
 

@@ -4,7 +4,7 @@ import json { AsText }
 import sql { Row }
 import time { Date }
 import server/db { Tx }
-import ./access { Admin }
+import ./access { Admin, Editable, Entries }
 import ./assessment { Assessment }
 import ./books { Fact, Mention }
 import ./chains
@@ -14,6 +14,7 @@ import ./isbn
 import ./likeness { ShortTitle }
 import ./marks { Mark }
 import ./rules { Year }
+import ./sources { Source }
 
 pub data MarkRow { mark: Mark, entry_id: Int, published_on: Date, eligible_in: Year? }
 pub MarkRow is Row
@@ -58,7 +59,10 @@ data Shortlisted is Row { id: Int, title: Text, author: Text, year: Year }
 fn Shortlisted.mark(self) -> Mark { marks.of_title(@title, @author) }
 
 // A shortlisted book was eligible, even if that was before this service was used.
-fn Shortlisted.mention(self) -> Mention { Mention { marks: [@mark()], fact: :eligible_in(@year) } }
+fn Shortlisted.mention(self) -> Mention {
+  source = sources.of_shortlisting(@year, @id, @title)
+  Mention { marks: [@mark()], fact: :eligible_in(@year), source }
+}
 
 data Ruled is Row { id: Int, title: Text, author: Text, first_published: Date }
 
@@ -67,7 +71,13 @@ fn Ruled.mark(self) -> Mark { marks.of_title(@title, @author) }
 data PastEntry is Row { entry_id: Int, marks: List<Mark>, published_on: Date, eligible_in: Year? }
 
 // Returns all that other years, rulings and findings say of the books of entries with these marks.
-pub fn load(edit tx: Tx, year: Year, entered: [List<Mark>]) -> List<Mention> {
+// Of the entries that were eligible, only those in `readable` are given as sources.
+pub fn load(
+  edit tx: Tx,
+  year: Year,
+  entered: [List<Mark>],
+  readable: Editable<Entries>,
+) -> List<Mention> {
   var mentions = tx.all<Shortlisted>("select * from {access.shortlistings()} where year <> {year}")
     .map(row => row.mention())
 
@@ -76,7 +86,20 @@ pub fn load(edit tx: Tx, year: Year, entered: [List<Mark>]) -> List<Mention> {
     mentions.push(Mention { marks: [ruled.mark()], fact })
   }
 
-  mentions + past_mentions(edit tx, entered.flat_map(own => own))
+  joins = findings_of_same(edit tx)
+  linked = believed_entries(edit tx, entered.flat_map(own => own), joins)
+  mentions + mentions_of(joins, linked, eligible_among(edit tx, readable, linked))
+}
+
+data Titled is Row { id: Int, year: Year, publisher_id: Int, rank: Int, title: Text }
+
+// Returns them by id.
+fn eligible_among(edit tx: Tx, rows: Editable<Entries>, linked: [PastEntry]) -> Map<Int, Source> {
+  ids = linked.filter(past => past.eligible_in is not none).map(past => past.entry_id)
+  found =
+    tx.all<Titled>("select id, year, publisher_id, rank, title from {rows} where id = any({ids})")
+
+  Map.of(found, row => (row.id, sources.of_entry(row.year, row.publisher_id, row.rank, row.title)))
 }
 
 // Returns the ids of the decided entries with these short titles, apart from disregarded ones.
@@ -141,11 +164,16 @@ pub fn findings_of_different(edit tx: Tx) -> List<Pair> {
 // Returns what findings and decided years' entries say of the books that have these marks.
 pub fn past_mentions(edit tx: Tx, wanted: [Mark]) -> List<Mention> {
   joins = findings_of_same(edit tx)
+  mentions_of(joins, believed_entries(edit tx, wanted, joins), Map())
+}
+
+fn mentions_of(joins: [Pair], linked: [PastEntry], by_id: Map<Int, Source>) -> List<Mention> {
   var mentions = joins.map(found => books.named(found.marks))
-  for past in believed_entries(edit tx, wanted, joins) {
+  for past in linked {
     mentions.push(Mention { marks: past.marks, fact: :published(past.published_on) })
     if past.eligible_in is some(earlier) {
-      mentions.push(Mention { marks: past.marks, fact: :eligible_in(earlier) })
+      source = by_id.get(past.entry_id)
+      mentions.push(Mention { marks: past.marks, fact: :eligible_in(earlier), source })
     }
   }
 

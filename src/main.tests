@@ -1876,6 +1876,118 @@ test "a year that was decided before there was a same_as reads as it did" {
   })
 }
 
+// In 2020, which is decided, Alder ranked Tide and then The Glass Road.
+fn expect_winter_crossing_explained(alder: Publisher) {
+  open_year(2021)
+  alder.enter_new(2021, [named("Winter Crossing", "Mary Ash", [isbn_a])])
+  expect alder.explained(2021)
+    == [`already_eligible {"year":2020,"rank":2,"title":"The Glass Road"} published_too_early`]
+}
+
+test "a book that was eligible under another title is named" {
+  with_server(() => {
+    (alder, _) = two_publishers([2020])
+    alder.enter_new(2020, [named("Tide", "Al Roe"), named("The Glass Road", "Mary Ash", [isbn_a])])
+    expect decide(2020).status() == 204
+    expect_winter_crossing_explained(alder)
+  })
+}
+
+test "so is one from a year that was decided before there was a same_as" {
+  decision: Sql = """
+    insert into entry (year, publisher_id, rank, title, imprint_id, editions, authors) values
+      (2020, 1, 1, 'Tide', 1, '[\{"published_on": "2019-09-01"}]',
+        '[\{"name": "Al Roe", "residence": []}]'),
+      (2020, 1, 2, 'The Glass Road', 1, '[\{"isbn": "9780804429573", "published_on": "2019-09-01"}]',
+        '[\{"name": "Mary Ash", "residence": []}]');
+    insert into entry_mark values ('isbn:9780804429573', 2, '2019-09-01', 2020);
+    update prize_year set is_decided = true
+    """
+  with_2020_decided_before([decision], alder => expect_winter_crossing_explained(alder))
+}
+
+test "a shortlisting is named, and stays in the final results once it's removed" {
+  with_server(() => {
+    (alder, _) = two_publishers([2020])
+    (smoke, stories) = (named("Smoke", "Bo Day"), named("Smoke: Stories", "Bo Day"))
+    _ = shortlist(2017, 1, "Smoke", "Bo Day")
+    alder.enter_new(2020, [stories])
+    expect alder.explained(2020) == ["eligible"]
+
+    _ = find_same(smoke, stories)
+    refused: Text = `already_eligible {"year":2017,"shortlisting_id":1,"title":"Smoke"}`
+    expect alder.explained(2020) == [refused]
+    expect decide(2020).status() == 204 and alder.explained(2020) == [refused]
+
+    before = admin().get("/years/2020/results").body
+    for path in ["/findings/1", "/shortlistings/1"] { expect admin().delete(path).status() == 204 }
+    expect alder.explained(2020) == [refused] and admin().get("/years/2020/results").body == before
+  })
+}
+
+test "the record is from the message's year, is never refused, and is a shortlisting by choice" {
+  with_server(() => {
+    (alder, _) = two_publishers([2019, 2020, 2021])
+    editions = `{"published_on":"2019-09-01"}`
+    residence = `{"country":"GB","from":"2000-01-01"}`
+    north = Book { title: "North", imprint: 1, editions, authors: ["Gil Ray"], residence }
+    alder.enter_by_admin(2019, [north])
+    expect decide(2019).status() == 204 and alder.explained(2019) == ["published_too_late"]
+    alder.enter_new(2020, [named("NORTH", "Gil Ray")])
+    expect decide(2020).status() == 204 and alder.explained(2020) == ["eligible"]
+
+    alder.enter_new(2021, [named("north", "Gil Ray")])
+    expect alder.explained(2021)
+      == [`already_eligible {"year":2020,"rank":1,"title":"NORTH"} published_too_early`]
+    for year in [2020, 2018] {
+      id = shortlist(year, 1, "North.", "Gil Ray").int_at("id")
+      record = "\{\"year\":{year},\"shortlisting_id\":{id},\"title\":\"North.\"}"
+      expect alder.explained(2021) == ["already_eligible {record} published_too_early"]
+      expect alder.client.get(alder.path(2021, "results")).contains("was eligible in {year},")
+      expect admin().delete("/shortlistings/{id}").status() == 204
+    }
+  })
+}
+
+test "of one year's records, shortlistings come first by id, and then entries by rank" {
+  with_server(() => {
+    (alder, _) = two_publishers([2020, 2021])
+    alder.enter_new(2020, [named("Tide", "Al Roe"), named("Salt", "Ann Lee")])
+    expect decide(2020).status() == 204
+    _ = find_same(named("Salt", "Ann Lee"), named("Tide", "Al Roe"))
+    alder.enter_new(2021, [named("Salt", "Ann Lee")])
+    expect alder.explained(2021)
+      == [`already_eligible {"year":2020,"rank":1,"title":"Tide"} published_too_early`]
+
+    for title in ["Snow", "Silk"] { _ = shortlist(2020, 2, title) }
+    for title in ["Silk", "Snow"] {
+      _ = find_same(named("Salt", "Ann Lee"), named(title, "Ann Lee"))
+    }
+
+    expect alder.explained(2021)
+      == [`already_eligible {"year":2020,"shortlisting_id":1,"title":"Snow"} published_too_early`]
+  })
+}
+
+test "an entry that only a disregarded one joined isn't named" {
+  with_server(() => {
+    (alder, _) = two_publishers([2020, 2021])
+    (salt, tide) = (named("Salt", "Ann Lee", [isbn_a]), named("Tide", "Al Roe", [isbn_b]))
+    alder.enter_new(2020, [salt, tide])
+    expect decide(2020).status() == 204
+    set_rules(2022, usual_rules(2020))
+    alder.enter_new(2022, [named("Both", "Cy Roe", [isbn_a, isbn_b])])
+    expect decide(2022).status() == 204
+
+    alder.enter_new(2021, [named("Tide", "Al Roe")])
+    expect alder.explained(2021)
+      == [`already_eligible {"year":2020,"rank":1,"title":"Salt"} published_too_early`]
+    expect disregard(alder.disregard_path(2022, 1)).status() == 204
+    expect alder.explained(2021)
+      == [`already_eligible {"year":2020,"rank":2,"title":"Tide"} published_too_early`]
+  })
+}
+
 // ## Several years against the model
 
 data Shortlisted { id: Int, year: Int, imprint_id: Int, names: Names }

@@ -32,8 +32,9 @@ fn show_report(caller: ForPublisher, edit tx: Tx, year: Year) -> Report {
   if prize.is_decided { return final_report(edit tx, caller, year) }
 
   // This leaves out other publishers' entries, or a publisher could probe for what they've entered.
-  submissions = entries.load(edit tx, access.own_entries(caller), year)
-  assessed = assessment.assess(edit tx, prize, [caller.publisher_id], submissions)
+  own = access.own_entries(caller)
+  submissions = entries.load(edit tx, own, year)
+  assessed = assessment.assess(edit tx, prize, [caller.publisher_id], submissions, own)
   assessed.reports(prize, is_final: false)[0]
 }
 

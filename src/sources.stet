@@ -14,7 +14,36 @@ pub fn of_entry(year: Year, publisher_id: Int, rank: Int, title: Str) -> Source 
   Source { publisher_id, shown: SameAs { year, rank, title } }
 }
 
+pub fn of_shortlisting(year: Year, id: Int, title: Str) -> Source {
+  Source { publisher_id: none, shown: SameAs { year, shortlisting_id: id, title } }
+}
+
+// Of one year's records, shortlistings come first, by id, and then entries by publisher and rank.
+// Ids start at 1.
+fn Source.place(self) -> (Int, Int, Int) {
+  (@publisher_id else 0, @shown.rank else 0, @shown.shortlisting_id else 0)
+}
+
 // Shortlistings are public, and an entry is private to its publisher.
 pub fn Source.is_open_to(self, publisher_id: Int) -> Bool {
   @publisher_id is none or @publisher_id == publisher_id
+}
+
+// Keeps just the first record of each book and year, and each publisher's first, since entries and
+// findings may join thousands. A key has a book's number, a year, and a publisher or none for all.
+pub type Index { firsts: Map<(Size, Year, Int?), Source> }
+
+pub fn Index.new() -> Index { Index { firsts: Map() } }
+
+pub fn Index.add(edit self, book: Size, source: Source) {
+  for among in [none, source.publisher_id] {
+    key = (book, source.shown.year, among)
+    if @firsts.get(key) is some(first) and first.place() <= source.place() { continue }
+    @firsts[key] = source
+  }
+}
+
+// Returns the book's first record of that year, and then that publisher's first.
+pub fn Index.find(self, book: Size, year: Year, publisher_id: Int) -> List<Source> {
+  [none, some(publisher_id)].filter_map(among => @firsts.get((book, year, among)))
 }
