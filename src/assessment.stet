@@ -130,8 +130,11 @@ pub data Report {
 
 pub Report is Json { is_saved = true }
 
+// Who a report is for. Only an administrator is told of another publisher's entry.
+pub type Reader = own_publisher | administrator
+
 // Returns one for each publisher that was assessed, with its entries in order of rank.
-pub fn Assessment.reports(self, prize: PrizeYear, is_final: Bool) -> List<Report> {
+pub fn Assessment.reports(self, prize: PrizeYear, reader: Reader, is_final: Bool) -> List<Report> {
   claim result.map(report => report.publisher_id) == @allowances.keys()
 
   // A report has its publisher's allowance, and one line for each of its entries and no other.
@@ -164,16 +167,19 @@ pub fn Assessment.reports(self, prize: PrizeYear, is_final: Bool) -> List<Report
     }
 
     edit report = reports.get(verdict.submission.publisher_id) else panic("it was assessed")
-    report.entries.push(result_of(verdict, prize.rules))
+    report.entries.push(result_of(verdict, prize.rules, reader))
   }
 
   reports.values()
 }
 
-fn result_of(verdict: Verdict, rules: Rules) -> EntryResult {
+fn result_of(verdict: Verdict, rules: Rules, reader: Reader) -> EntryResult {
   claim tells(result, verdict)
 
-  named = verdict.sources.first_where(source => source.is_open_to(verdict.submission.publisher_id))
+  named = verdict.sources.first_where(source => {
+    reader is :administrator or source.is_open_to(verdict.submission.publisher_id)
+  })
+
   EntryResult {
     rank: verdict.submission.rank,
     title: verdict.submission.entry.title,

@@ -338,5 +338,9 @@ pub Migrations is db.Schema {
         alter table entry_mark drop constraint entry_mark_eligible_in_fkey
         """,
     ),
+
+    // The administrators' version of a report, if it differs by naming a rival's entry. An older
+    // build would drop `same_as` from a decided year's results.
+    db.step("add_admin_report", "alter table report add admin_report jsonb").block_rollback(),
   ]
 }

@@ -7,20 +7,25 @@ import server/db { Tx }
 import server/http
 import server/verbs { Verbs }
 import ./access { Admin, Bearer, Judge }
-import ./assessment { Report }
+import ./assessment { Assessment, Report }
 import ./eligibility { Verdict }
 import ./history
 import ./lookalikes
 import ./rules { Year }
 import ./shortlistings
-import ./years
+import ./years { PrizeYear }
 
 pub fn add_routes(edit router: http.Router<Bearer>) {
   router.with(assessment.whole_year, group => group.change("POST /years/:year/decision", decide))
   router.query("GET /years/:year/eligible", list_eligible)
 }
 
-data ReportRow is Row { year: Year, publisher_id: Int, report: AsText<Report> }
+data ReportRow is Row {
+  year: Year,
+  publisher_id: Int,
+  report: AsText<Report>,
+  admin_report: AsText<Report>?,  // This is none if it's the same as the publisher's.
+}
 
 // All that a judge is told of a book.
 data EligibleBook is Json, Row {
@@ -55,12 +60,7 @@ fn decide(admin: Admin, edit tx: Tx, year: Year) {
   // This comes before the year's own entries are recorded, or they'd count as decided ones too.
   unsettled = lookalikes.find(edit tx, admin, year, assessed, titles)
 
-  reports = assessed.reports(prize, is_final: true).map(report => {
-    ReportRow { year, publisher_id: report.publisher_id, report: AsText(report) }
-  })
-
-  _ = tx.insert_all(access.all_reports(admin), reports)
-
+  _ = tx.insert_all(access.all_reports(admin), final_reports(prize, assessed))
   _ = tx.insert_all(access.edit_eligible_books(admin), judges_list(year, assessed.verdicts))
 
   history.record(edit tx, admin, year, assessed, titles)
@@ -71,6 +71,21 @@ fn decide(admin: Admin, edit tx: Tx, year: Year) {
 
   // This comes last, since the database then refuses to add anything to the year.
   tx.must_change("update {access.edit_years(admin)} set is_decided = true where year = {year}")
+}
+
+fn final_reports(prize: PrizeYear, assessed: Assessment) -> List<ReportRow> {
+  for_admin = assessed.reports(prize, :administrator, is_final: true)
+  var rows = List<ReportRow>()
+  for at, own in take assessed.reports(prize, :own_publisher, is_final: true) {
+    rows.push(ReportRow {
+      year: prize.year,
+      publisher_id: own.publisher_id,
+      admin_report: if for_admin[at] == own { none } else { AsText(for_admin[at]) },
+      report: AsText(own),
+    })
+  }
+
+  rows
 }
 
 fn judges_list(year: Year, verdicts: [Verdict]) -> List<EligibleRow> {

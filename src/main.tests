@@ -774,6 +774,7 @@ test "the database itself refuses to add to, change or delete anything of a deci
       ("insert into report select year, 2, report from report", closed),
       ("insert into report select 2028, 1, report from report", "report_needs_decision"),
       ("update report set report = '1'", "report_is_final"),
+      ("update report set admin_report = '1'", "report_is_final"),
       ("delete from report", "report_is_kept"),
 
       ("insert into eligible_book values (3, 2027, '', '\{}', '', '\{}', '2026-09-01')", closed),
@@ -1366,7 +1367,9 @@ test "a finding of same joins a retitled edition to its book, and changes no dec
     own = birch.client.get(birch.path(2021, "results"))
     expect outcomes(own.body) == ["already_eligible published_too_early", "eligible", "eligible"]
     expect own.text_at("entries.0.first_published") == "2019-09-01"
-    expect admin().get("/years/2021/results").json_at("publishers.1") == own.body
+    alders = `,"same_as":{"year":2020,"rank":1,"title":"The Glass Road"}`
+    expect admin().get("/years/2021/results").json_at("publishers.1")
+      == own.body.replace(`can be again."`, `can be again."` + alders)
 
     expect admin().delete("/findings/1").status() == 204 and birch.outcomes(2021) == apart
     _ = find_same(glass_road(), retitled())
@@ -1985,6 +1988,58 @@ test "an entry that only a disregarded one joined isn't named" {
     expect disregard(alder.disregard_path(2022, 1)).status() == 204
     expect alder.explained(2021)
       == [`already_eligible {"year":2020,"rank":2,"title":"Tide"} published_too_early`]
+  })
+}
+
+// What the publisher is told, and then what the administrator is.
+fn Publisher.both_explained(self, year: Int) -> (List<Text>, List<Text>) {
+  own = @client.get(@path(year, "results")).body
+  expect admin().get(@path(year, "results")).body == own
+  review = admin().get("/years/{year}/results").json_at("publishers.{@id - 1}")
+  (explained(own), explained(review))
+}
+
+test "only the administrator is told which of a rival's entries has the book" {
+  with_server(() => {
+    (alder, birch) = two_publishers([2020, 2021])
+    brine = named("Brine", "Cy Roe", [isbn_a])
+    alder.enter_new(2020, [named("Salt", "Ann Lee", [isbn_a])])
+    birch.enter_new(2020, [brine])
+    salt = `{"year":2020,"rank":1,"title":"Salt"}`
+    expect birch.both_explained(2020) == (["eligible"], ["duplicate {salt}"])
+    expect decide(2020).status() == 204
+    expect birch.both_explained(2020) == (["duplicate"], ["duplicate {salt}"])
+
+    birch.enter_new(2021, [brine])
+    for is_final in [false, true] {
+      if is_final { expect decide(2021).status() == 204 }
+      expect birch.both_explained(2021)
+        == (
+          ["already_eligible published_too_early"],
+          ["already_eligible {salt} published_too_early"],
+        )
+    }
+  })
+}
+
+test "a publisher is told of its own entry, even where a rival's comes first" {
+  with_server(() => {
+    (alder, birch) = two_publishers([2020, 2021])
+    (salt, brine) = (named("Salt", "Ann Lee"), named("Brine", "Ann Lee"))
+    alder.enter_new(2020, [named("Tide", "Al Roe"), salt])
+    birch.enter_new(2020, [brine])
+    expect decide(2020).status() == 204
+    _ = find_same(salt, brine)
+
+    birch.enter_new(2021, [salt])
+    for is_final in [false, true] {
+      if is_final { expect decide(2021).status() == 204 }
+      expect birch.both_explained(2021)
+        == (
+          [`already_eligible {"year":2020,"rank":1,"title":"Brine"} published_too_early`],
+          [`already_eligible {"year":2020,"rank":2,"title":"Salt"} published_too_early`],
+        )
+    }
   })
 }
 

@@ -35,7 +35,7 @@ fn show_report(caller: ForPublisher, edit tx: Tx, year: Year) -> Report {
   own = access.own_entries(caller)
   submissions = entries.load(edit tx, own, year)
   assessed = assessment.assess(edit tx, prize, [caller.publisher_id], submissions, own)
-  assessed.reports(prize, is_final: false)[0]
+  assessed.reports(prize, :own_publisher, is_final: false)[0]
 }
 
 // Fails with 404 for a publisher that was registered after the decision.
@@ -49,12 +49,13 @@ data Reports is Json { publishers: List<Report> }
 fn show_all_reports(admin: Admin, edit tx: Tx, year: Year) -> Reports {
   prize = years.load(edit tx, year)
   if prize.is_decided {
-    saved = tx.all<AsText<Report>>(
-      "select report from {access.all_reports(admin)} where year = {year} order by publisher_id"
-    )
+    saved = tx.all<AsText<Report>>("""
+      select coalesce(admin_report, report) from {access.all_reports(admin)}
+      where year = {year} order by publisher_id
+      """)
     return Reports { publishers: saved.map(report => report.value) }
   }
 
   assessed = assessment.assess_all(edit tx, admin, prize)
-  Reports { publishers: assessed.reports(prize, is_final: false) }
+  Reports { publishers: assessed.reports(prize, :administrator, is_final: false) }
 }
