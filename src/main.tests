@@ -2073,7 +2073,7 @@ fn Register.allowance(self, year: Int, publisher_id: Int) -> Int {
 fn Register.judge(self, year: Int, drafts: [Draft]) -> List<Judged> {
   shortlisted = @shortlisted
     .filter(past => past.year != year)
-    .map(past => Record { names: past.names, eligible_in: past.year })
+    .map(past => Record { names: past.names, eligible_in: past.year, shortlisting_id: past.id })
   allowances = [@allowance(year, 1), @allowance(year, 2)]
   model.judge(drafts, @remembered() + @rulings + shortlisted, @owners, allowances)
 }
@@ -2265,6 +2265,14 @@ fn Register.expect_report(self, year: Int, publisher: Publisher, judged: [Judged
   expect outcomes(body) == own.map(one => one.outcome)
   expect report.entries.map(line => (line.rank, line.title, "{line.first_published}"))
     == own.map(one => (one.draft.rank, one.draft.title, one.first_published))
+  expect explained(body) == own.map(one => one.explained(year, is_for_admin: false))
+}
+
+// As `explained` should give it.
+fn Judged.explained(self, year: Int, is_for_admin: Bool) -> Text {
+  record = @same_as(year, is_for_admin) else return @outcome
+  code = if @outcome == "duplicate" { "duplicate" } else { "already_eligible" }
+  @outcome.replace(code, "{code} {record}")
 }
 
 test "three years of drawn lists, sales, shortlistings, rulings and findings agree with the model" (
@@ -2303,14 +2311,22 @@ test "three years of drawn lists, sales, shortlistings, rulings and findings agr
         register.expect_book(year, drafts, publishers[one.publisher_id - 1], one)
       }
 
-      review = admin().get("/years/{year}/results").body
+      review = admin().get("/years/{year}/results")
       expect decide(year).status() == 204
       judged = register.judge(year, drafts)
-      for publisher in publishers { register.expect_report(year, publisher, judged) }
+      for publisher in publishers {
+        register.expect_report(year, publisher, judged)
+        own = judged.filter(one => one.draft.publisher_id == publisher.id)
+        expect explained(review.json_at("publishers.{publisher.id - 1}"))
+          == own.map(one => one.explained(year, is_for_admin: true))
+      }
+
       expect eligible_titles(year)
         == judged.filter(one => one.outcome == "eligible").map(one => one.draft.title).sorted()
 
-      final.push(("/years/{year}/results", review.replace(`"is_final":false`, `"is_final":true`)))
+      final.push(
+        ("/years/{year}/results", review.body.replace(`"is_final":false`, `"is_final":true`))
+      )
       final.push(("/years/{year}/eligible", admin().get("/years/{year}/eligible").body))
       for one in judged {
         is_eligible = one.outcome == "eligible"

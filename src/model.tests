@@ -1,6 +1,7 @@
 // A slow, plain version of the rules about books, written from SPEC.md and NOTES.md, and entries to
 // try it on. It compares titles, authors and ISBNs as they are, and uses none of the rules' code.
 // Its dates are text, and its rules are the usual ones of 2027.
+import json
 import random { Rng }
 import ./entry { Author, Edition, Entry }
 import ./isbn { Isbn }
@@ -47,10 +48,16 @@ pub data Record {
   dates: List<Text> = [],
   ruling: Text? = none,
   eligible_in: Int? = none,
+  shortlisting_id: Int? = none,
+  entered_as: (Int, Int)? = none,  // An entry's publisher and rank.
 }
 
 pub fn Draft.record(self) -> Record {
-  Record { names: @names(), dates: @editions.map(((_, day)) => day) }
+  Record {
+    names: @names(),
+    dates: @editions.map(((_, day)) => day),
+    entered_as: (@publisher_id, @rank),
+  }
 }
 
 // ## The rules
@@ -113,8 +120,30 @@ pub fn fewest_links(from: Names, to: Names, entries: [Names]) -> Int {
   panic("the entries join them")
 }
 
-// `outcome` is "eligible", or the codes of the reasons.
-pub data Judged { draft: Draft, first_published: Text, outcome: Text }
+// `outcome` is "eligible", or the codes of the reasons. `behind` has the entry that took a
+// duplicate's book, or the records of the first year in which the book was eligible.
+pub data Judged { draft: Draft, first_published: Text, outcome: Text, behind: List<Record> }
+
+// Returns the `same_as` of an entry of this year, as JSON. A publisher isn't shown rivals' entries.
+pub fn Judged.same_as(self, year: Int, is_for_admin: Bool) -> Text? {
+  for record in @behind.sorted_by(one => one.shortlisting_id else 0) {
+    if record.shortlisting_id is some(id) { return record.shown(year, "shortlisting_id", id) }
+  }
+
+  for record in @behind.sorted_by(one => one.entered_as else (0, 0)) {
+    (publisher_id, rank) = record.entered_as else panic("it's an entry")
+    if is_for_admin or publisher_id == @draft.publisher_id {
+      return record.shown(year, "rank", rank)
+    }
+  }
+
+  none
+}
+
+fn Record.shown(self, this_year: Int, field: Str, number: Int) -> Text {
+  year = @eligible_in else this_year
+  json.object().put("year", year).put(field, number).put("title", @names.title).finish()
+}
 
 // `owners` has each imprint's owner, and `allowances` each publisher's allowance, from id 1.
 pub fn judge(drafts: [Draft], past: [Record], owners: [Int], allowances: [Int]) -> List<Judged> {
@@ -146,8 +175,15 @@ pub fn judge(drafts: [Draft], past: [Record], owners: [Int], allowances: [Int]) 
       "eligible"
     }
 
+    first_year = book.filter_map(one => one.eligible_in).min()
+    behind = if outcome == "duplicate" {
+      taken.map(other => other.record()).filter(other => book.has(other))
+    } else {
+      book.filter(one => first_year is not none and one.eligible_in == first_year)
+    }
+
     if outcome == "eligible" { taken.push(draft) }
-    judged.push(Judged { draft, first_published, outcome })
+    judged.push(Judged { draft, first_published, outcome, behind })
   }
 
   judged
