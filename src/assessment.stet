@@ -15,6 +15,7 @@ import ./publishers
 import ./refusals { Reason }
 import ./rules { Rules }
 import ./shortlistings
+import ./sources { SameAs }
 import ./years { PrizeYear }
 
 // The limits of an administrator's route that assesses all of a year's entries at once.
@@ -60,6 +61,7 @@ pub fn assess(
   claim if succeeds {
     any eligibility.decide(_, context) returned verdicts {
       result.verdicts == verdicts
+        and context.year == prize.year
         and context.rules == prize.rules
         and every id, allowed in result.allowances {
           context.allowances.get(id) is some(total) and total == allowed.total
@@ -140,7 +142,7 @@ pub fn Assessment.reports(self, prize: PrizeYear, reader: Reader, is_final: Bool
   // A report has its publisher's allowance, and one line for each of its entries and no other.
   claim every report in result {
     @allowances.get(report.publisher_id) == report.allowance
-      and are_told(verdicts_of(@verdicts, report.publisher_id), report.entries)
+      and are_told(verdicts_of(@verdicts, report.publisher_id), report.entries, reader)
   }
 
   claim every report in result {
@@ -159,7 +161,7 @@ pub fn Assessment.reports(self, prize: PrizeYear, reader: Reader, is_final: Bool
     }
 
     invariant every id, report in reports {
-      are_told(verdicts_of(@verdicts[..at], id), report.entries)
+      are_told(verdicts_of(@verdicts[..at], id), report.entries, reader)
     }
 
     invariant every id, report in reports {
@@ -174,7 +176,7 @@ pub fn Assessment.reports(self, prize: PrizeYear, reader: Reader, is_final: Bool
 }
 
 fn result_of(verdict: Verdict, rules: Rules, reader: Reader) -> EntryResult {
-  claim tells(result, verdict)
+  claim tells(result, verdict, reader)
 
   named = verdict.sources.first_where(source => {
     reader is :administrator or source.is_open_to(verdict.submission.publisher_id)
@@ -198,15 +200,31 @@ spec fn verdicts_of(verdicts: [Verdict], publisher_id: Int) -> [Verdict] {
   verdicts.filter(verdict => verdict.submission.publisher_id == publisher_id)
 }
 
-spec fn are_told(verdicts: [Verdict], lines: [EntryResult]) -> Bool {
-  lines.size == verdicts.size and every at, line in lines { tells(line, verdicts[at]) }
+spec fn are_told(verdicts: [Verdict], lines: [EntryResult], reader: Reader) -> Bool {
+  lines.size == verdicts.size and every at, line in lines { tells(line, verdicts[at], reader) }
 }
 
 // An entry is either eligible, or has a reason for each of its refusals.
-spec fn tells(line: EntryResult, verdict: Verdict) -> Bool {
+spec fn tells(line: EntryResult, verdict: Verdict, reader: Reader) -> Bool {
   line.rank == verdict.submission.rank
     and line.title == verdict.submission.entry.title
     and line.first_published == verdict.first_published
     and line.is_eligible == verdict.refusals.is_empty()
     and line.reasons.size == verdict.refusals.size
+    and every at, reason in line.reasons {
+      if reason.same_as is some(named) {
+        verdict.refusals[at] is :duplicate | :already_eligible(_)
+          and may_name(named, verdict, reader)
+      }
+    }
+}
+
+// It's one of the verdict's sources, and a publisher is never told of another's.
+spec fn may_name(named: SameAs, verdict: Verdict, reader: Reader) -> Bool {
+  any source in verdict.sources {
+    source.shown == named
+      and if source.publisher_id is some(id) {
+        id == verdict.submission.publisher_id or reader is :administrator
+      }
+  }
 }

@@ -79,6 +79,13 @@ pub fn decide(take submissions: List<Submission>, context: Context) -> List<Verd
     }
   }
 
+  // A refusal only names a record of the entry's own book, and never a refused entry.
+  claim names_own_books(
+    result,
+    context,
+    find_books(result.map(verdict => verdict.submission), context.history)[result.size..],
+  )
+
   submissions.sort_by(one => (one.rank, one.publisher_id))
   found = find_books(submissions, context.history)
 
@@ -218,23 +225,39 @@ fn fill_allowances(edit verdicts: List<Verdict>, allowances: Map<Int, Size>) {
 // Says which records have the book of each entry that's refused for that. `past_books` has the book
 // of each mention in the history.
 fn name_sources(edit verdicts: List<Verdict>, context: Context, past_books: [Book]) {
+  claim verdicts.size == (old verdicts).size
+  claim every at, verdict in verdicts {
+    verdict == Verdict { ..(old verdicts)[at], sources: verdict.sources }
+  }
+
+  claim names_own_books(verdicts, context, past_books)
+
   var index = sources.Index()
   for at, past in context.history {
+    invariant every key, kept in index.firsts { was_eligible(kept, key.0, context, past_books) }
+
     if past.fact is :eligible_in(_) and past.source is some(source) {
       index.add(past_books[at].number, source)
     }
   }
 
   for verdict in verdicts {
+    invariant every key, kept in index.firsts {
+      was_eligible(kept, key.0, context, past_books) or is_taken(kept, key.0, context, verdicts)
+    }
+
     if verdict.is_eligible() {
       index.add(verdict.book.number, verdict.as_source(context.year))
     }
   }
 
   for edit verdict in verdicts {
-    if not verdict.refusals.any(refusal => refusal.has_source()) { continue }
     year = verdict.book.eligible_in else context.year
-    verdict.sources = index.find(verdict.book.number, year, verdict.submission.publisher_id)
+    verdict.sources = if verdict.refusals.any(refusal => refusal.has_source()) {
+      index.find(verdict.book.number, year, verdict.submission.publisher_id)
+    } else {
+      []
+    }
   }
 }
 
@@ -260,6 +283,37 @@ spec fn Verdict.is_checked(self, context: Context) -> Bool {
   broken = refusals.broken_rules(findings, @submission.entry.authors, context.rules)
   @book.first_published() == @first_published
     and if broken.is_empty() { @passes_own_checks() } else { @refusals == broken }
+}
+
+// Each source is from the year that its refusal gives, and had the entry's book then.
+spec fn names_own_books(verdicts: [Verdict], context: Context, past_books: [Book]) -> Bool {
+  every verdict in verdicts {
+    every source in verdict.sources {
+      source.shown.year == (verdict.book.eligible_in else context.year)
+        and (was_eligible(source, verdict.book.number, context, past_books)
+          or is_taken(source, verdict.book.number, context, verdicts))
+    }
+  }
+}
+
+spec fn was_eligible(source: Source, book: Int, context: Context, past_books: [Book]) -> Bool {
+  any at, past in context.history {
+    past.fact is :eligible_in(_)
+      and past.source == source
+      and past_books.get(at) is some(own)
+      and own.number == book
+  }
+}
+
+spec fn is_taken(source: Source, book: Int, context: Context, verdicts: [Verdict]) -> Bool {
+  any one in verdicts {
+    one.refusals.is_empty()
+      and one.book.number == book
+      and source.publisher_id == one.submission.publisher_id
+      and source.shown.year == context.year
+      and source.shown.rank == one.submission.rank
+      and source.shown.title == one.submission.entry.title
+  }
 }
 
 pub spec fn is_in_rank_order(verdicts: [Verdict]) -> Bool {

@@ -31,11 +31,16 @@ pub fn Source.is_open_to(self, publisher_id: Int) -> Bool {
 
 // Keeps just the first record of each book and year, and each publisher's first, since entries and
 // findings may join thousands. A key has a book's number, a year, and a publisher or none for all.
-pub type Index { firsts: Map<(Size, Year, Int?), Source> }
+pub type Index { pub readonly firsts: Map<(Size, Year, Int?), Source> }
+  claim every key, source in @firsts { key.1 == source.shown.year }
 
 pub fn Index.new() -> Index { Index { firsts: Map() } }
 
 pub fn Index.add(edit self, book: Size, source: Source) {
+  claim every key, kept in @firsts {
+    (old @firsts).get(key) == kept or (key.0 == book and kept == source)
+  }
+
   for among in [none, source.publisher_id] {
     key = (book, source.shown.year, among)
     if @firsts.get(key) is some(first) and first.place() <= source.place() { continue }
@@ -45,5 +50,9 @@ pub fn Index.add(edit self, book: Size, source: Source) {
 
 // Returns the book's first record of that year, and then that publisher's first.
 pub fn Index.find(self, book: Size, year: Year, publisher_id: Int) -> List<Source> {
+  claim every source in result {
+    source.shown.year == year and any key, kept in @firsts { key.0 == book and kept == source }
+  }
+
   [none, some(publisher_id)].filter_map(among => @firsts.get((book, year, among)))
 }
