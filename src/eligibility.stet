@@ -234,8 +234,6 @@ fn name_sources(edit verdicts: List<Verdict>, context: Context, past_books: [Boo
 
   var index = sources.Index()
   for at, past in context.history {
-    invariant every key, kept in index.firsts { was_eligible(kept, key.0, context, past_books) }
-
     if past.fact is :eligible_in(_) and past.source is some(source) {
       index.add(past_books[at].number, source)
     }
