@@ -57,7 +57,7 @@ Every route but `GET /healthz` needs a bearer token. `ADMIN_TOKEN` is the first 
 | `PUT`, `GET /years/:year/publishers/:id/entries` | that publisher, admin | The whole list, first choice first |
 | `GET /years/:year/publishers/:id/allowance` | that publisher, admin | The allowance, and the shortlistings behind it |
 | `GET /years/:year/publishers/:id/results` | that publisher, admin | The allowance, and each entry's outcome and reasons |
-| `GET /years/:year/results` | admin | The same for every publisher, as deciding now would leave it |
+| `GET /years/:year/results` | admin | The same for every publisher, as deciding now would leave it, and with `same_as` for rivals' entries too |
 | `POST /rulings`, `GET /rulings`, `DELETE /rulings/:id` | admin | `{title, author, first_published}`, which overrides the dates that publishers state |
 | `PUT /years/:year/publishers/:id/entries/:rank/disregard` | admin | `{reason}`, limited as a title is. The entry then joins no books and gives no date, though its own year stays as it was. A repeat replaces the reason. It's refused with `not_decided` or `was_eligible` unless it's a refused entry of a decided year |
 | `DELETE` on that path | admin | Undoes it, or gets 404 if there's nothing to undo |
@@ -69,6 +69,12 @@ Every route but `GET /healthz` needs a bearer token. `ADMIN_TOKEN` is the first 
 | `GET /years/:year/eligible` | judge, admin | The eligible books, by title, once the year is decided |
 
 A reason has a `message`, and one of these as its `code`: `imprint_not_owned`, `already_eligible`, `published_too_early`, `published_too_late`, `not_resident`, `duplicate` or `over_allowance`.
+
+`duplicate` and `already_eligible` also have `same_as`, which names the record behind the refusal. It's `{year, rank, title}` for an entry, and `{year, shortlisting_id, title}` for a shortlisting, with the title as that record spells it.
+- For `duplicate`, it's the entry that took the book.
+- For `already_eligible`, it's the book's shortlisting or eligible entry from the year in the message. Of several, shortlistings come first, by id, and then entries by publisher and rank.
+- **A publisher's own results never name a rival's entry,** since its title and rank are private. They name the first of the other records, and leave the field out if there's none. `GET /years/:year/results` names any publisher's entry.
+- A decision saves it with the results, so it stays if the record is later removed. Years that were decided before there was a `same_as` don't have it.
 
 A list with `items` takes `?limit=`, and `?after=` with the last reply's `next`. A write that's repeated with the same `Idempotency-Key` header is done once, apart from making a token. A failed request gets `{error, code}`, though not every error has a code.
 
@@ -97,13 +103,14 @@ The numbers are those of the rules in NOTES.md. These hold for every input, of e
 - **Residence (3).** An author's days are the days of the rules' range that some period in one of their countries covers, each counted once.
 - **Who is eligible (4).** Entries are taken in order of rank. One passes its own checks exactly when its publisher owns the imprint, its book hasn't been eligible before, its first publication is in range and every author has enough days. It's then refused only if an entry ahead of it has its book, or the allowance is full. No publisher gets more than its allowance, and no entry is dropped as excess while one that its publisher ranked lower is taken.
 - **One verdict each (5).** Each entry gets exactly one verdict, and each refusal in it applies. A publisher's report has one line for each of its entries and for no other, which is either eligible or has a reason for each refusal. The judges' list has just the entries with no refusal.
+- **The record behind a refusal (7, 10).** Only `duplicate` and `already_eligible` have a `same_as`. It's an eligible entry of this year, or a record that the history gives as eligible, and it's of the entry's own book. Its year is the first in which that book was eligible, or this one if it never was. A report that's made for a publisher names no record that's marked as another publisher's. Loading the history's records, and that one is named whenever one can be, are only tested, as is which of several comes first.
 - **Lookalikes (9).** Given each record's book, short title and authors' words, the search lists only unsettled lookalikes of an entry, and lists at least one if it has any. A decision only succeeds if `lookalikes.find` returned none for the verdicts that make its judges' list. Gathering the records, shortening titles, splitting names and placing records and findings in their books are only tested, as is that those listed are the first 20.
 
 **Where the proofs stop.** They reach `assessment.assess`, `Assessment.reports` and `decisions.judges_list`, which the routes call. They don't cover loading the imprints, sales, shortlistings, findings and history from the database, or what a route passes in, saves or sends. They also take as given which spellings of a title, a name or an ISBN are equal, which ISBNs are passed over as placeholders, and that a ruling overrides the editions' dates.
 
 ## What's only tested, or checked at run time
-- **Tested:** all that the proofs leave out, including finding a book's history in the database, and leaving disregarded entries and stored placeholders out of it. Also that an entry is given every reason that applies, and their wording; that a book is shortlisted once, and that `shortlisted_twice` names a shortest chain; the records of an entry's book; the closing date; and requests that race or meet crashes, including a finding or a list that changes during a decision. Drawn years of lists, sales, shortlistings, rulings, disregards and findings run through the server against a plain model, src/model.tests. Which spellings are equal is tried on whole alphabets. test/largest.py runs lists at the size limit through the built server, and times them with their books linked in several ways. test/ligatures.py and slow/alphabets.py decide large years in the text that's costliest to compare. test/sagas.py has 20,000 entries that all look alike, and slow/extremes.py times the largest years of editions, lookalikes and findings.
+- **Tested:** all that the proofs leave out, including finding a book's history in the database, and leaving disregarded entries and stored placeholders out of it. Also that an entry is given every reason that applies, and their wording; that a book is shortlisted once, and that `shortlisted_twice` names a shortest chain; the records of an entry's book; the closing date; and requests that race or meet crashes, including a finding or a list that changes during a decision. Drawn years of lists, sales, shortlistings, rulings, disregards and findings run through the server against a plain model, src/model.tests. Which spellings are equal is tried on whole alphabets. test/largest.py runs lists at the size limit through the built server, and times them with their books linked in several ways. test/ligatures.py and slow/alphabets.py decide large years in the text that's costliest to compare. test/sagas.py has 20,000 entries that all look alike, test/repeats.py has 20,000 that were all eligible before, and slow/extremes.py times the largest years of editions, lookalikes and findings.
 - **Ended tokens (8) are checked on every write,** in its own transaction. That each route does so is only tested, by ending a token while the request is arriving.
-- **Privacy (7) is only tested.** Every route is called as a rival, and those for findings, lookalikes and an entry's book as a judge too. Scenes are also played twice, with lists that differ in what has to stay hidden, and a rival or a judge has to get the same replies. Timing isn't compared.
+- **Privacy (7) is otherwise only tested,** including that a publisher is sent the report that was made for it. Every route is called as a rival, and those for findings, lookalikes and an entry's book as a judge too. Scenes are also played twice, with lists that differ in what has to stay hidden, and a rival or a judge has to get the same replies. Timing isn't compared.
 - **Checked by the database on every write (2, 6):** no ISBN other than a placeholder, and no title with its author, is eligible twice, whatever is disregarded. Only a refused entry of a decided year can be disregarded. A decided year's rules, entries, reports and eligible books, and what it stored of its entries for later years, can't be added to, changed or deleted. That holds for other programs too, short of a change to the schema.
 - **Not checked:** whether the dates and residence that publishers state are true.
