@@ -96,20 +96,24 @@ The rule has limits, so an administrator should still read the lists.
 - **It only knows this service's records,** and not another undecided year's entries. Those count once their year is decided.
 
 ## What's proved
-The numbers are those of the rules in NOTES.md. These hold for every input, of each call that returns.
-- **Ownership and allowances (1).** An imprint's owner on a day is the buyer in its latest sale on or before that day, or its first owner if there's none. An allowance is the base, and one share for each recent shortlisting whose imprint the publisher owns on the closing date. Each recent shortlisting adds its share to that publisher and to no other.
-- **Recognizing a book (2).** An entry is known by each of its ISBNs that isn't a placeholder, by its title with each of its authors, and by nothing else. Entries and past records are one book exactly when a chain of those joins them. A book has the earliest edition, ruling and year of eligibility that any of them gives.
-- **No book twice (2).** No two of a year's eligible entries are one book, and none is a book that the history it's given says was eligible. No two of them go by the two names of a finding in that history.
-- **Residence (3).** An author's days are the days of the rules' range that some period in one of their countries covers, each counted once.
-- **Who is eligible (4).** Entries are taken in order of rank. One passes its own checks exactly when its publisher owns the imprint, its book hasn't been eligible before, its first publication is in range and every author has enough days. It's then refused only if an entry ahead of it has its book, or the allowance is full. No publisher gets more than its allowance, and no entry is dropped as excess while one that its publisher ranked lower is taken.
-- **One verdict each (5).** Each entry gets exactly one verdict, and each refusal in it applies. A publisher's report has one line for each of its entries and for no other, which is either eligible or has a reason for each refusal. The judges' list has just the entries with no refusal.
-- **The record behind a refusal (7, 10).** Only `duplicate` and `already_eligible` have a `same_as`. It's an eligible entry of this year, or a record that the history gives as eligible, and it's of the entry's own book. Its year is the first in which that book was eligible, or this one if it never was. A report that's made for a publisher names no record that's marked as another publisher's. Loading the history's records, and that one is named whenever one can be, are only tested, as is which of several comes first.
-- **Lookalikes (9).** Given each record's book, short title and authors' words, the search lists only unsettled lookalikes of an entry, and lists at least one if it has any. A decision only succeeds if `lookalikes.find` returned none for the verdicts that make its judges' list. Gathering the records, shortening titles, splitting names and placing records and findings in their books are only tested, as is that those listed are the first 20.
+These hold for every input. The numbers are those of the rules in NOTES.md. "The history" is what's loaded from the database about a year's books: decided years' entries, other years' shortlistings, rulings and findings of "same".
+- **Ownership and allowances (1).** An imprint's owner on a day is the buyer in its latest sale on or before that day, or its first owner if there's none. An allowance is the base, and one share for each recent shortlisting on record whose imprint the publisher owns on the closing date. Each such record adds its share to that publisher and to no other.
+- **Recognizing a book (2).** An entry is known by each of its ISBNs that isn't a placeholder, by its title with each of its authors, and by nothing else. Two entries are one book exactly when they share one of those, directly or through other entries or the history. A book has the earliest edition, ruling and year of eligibility that any of its records gives.
+- **No book twice (2).** No two of a year's eligible entries are one book, even through a finding. None is a book that the history says was eligible.
+- **Residence (3).** An author's days are the days of the rules' range on which they live in one of the rules' countries, each counted once.
+- **Who is eligible (4).** Entries are taken in order of rank. One passes its own checks exactly when its publisher owns the imprint, its book hasn't been eligible before, its first publication is in range and every author has enough days. It's then refused only if an eligible entry ahead of it has its book, or the allowance is full. No publisher gets more than its allowance, and no entry is dropped as excess while one that its publisher ranked lower is taken.
+- **One verdict each (5).** Each entry is either eligible or refused, and only refused on grounds that apply. A publisher's results have one line for each of its entries and for no other, with as many reasons as it has grounds. The judges' list has just the eligible entries, under their own titles. Each reason's code and message, and the other details on the judges' list, are only tested.
+- **The record behind a refusal (7, 10).** `same_as` only appears when an entry is a duplicate or was already eligible. It names a record of the entry's own book: an eligible entry of this year, or a record that the history says was eligible. That's from the first year in which the book was eligible. A publisher's results never name a rival's entry, provided that the history says rightly whose each entry is. That a record is named whenever one can be, and which of several, are only tested.
+- **Lookalikes (9), in part.** Given which records look alike and which book each is of, the search lists only an entry's unsettled lookalikes, and at least one if it has any. A decision is refused if its check for lookalikes reports any. What joins the two is only tested: that the check searches every eligible entry against all the year's records, and reports what it finds. So are which titles and names look alike, which book each record and finding is placed in, and that those listed are the first 20.
 
-**Where the proofs stop.** They reach `assessment.assess`, `Assessment.reports` and `decisions.judges_list`, which the routes call. They don't cover loading the imprints, sales, shortlistings, findings and history from the database, or what a route passes in, saves or sends. They also take as given which spellings of a title, a name or an ISBN are equal, which ISBNs are passed over as placeholders, and that a ruling overrides the editions' dates.
+**Where the proofs stop.** They cover working out a year's results and its judges' list, in `assessment.assess`, `Assessment.reports` and `decisions.judges_list`. They don't cover:
+- loading the entries, imprints, sales, shortlistings and history from the database, or what a route passes in, saves or sends;
+- which spellings of a title, a name or an ISBN are equal, so a book whose spellings aren't recognized can still be eligible twice;
+- which ISBNs are placeholders, or that a ruling overrides the editions' dates;
+- that a request gets an answer, and isn't stopped by an error or a limit on its time.
 
 ## What's only tested, or checked at run time
-- **Tested:** all that the proofs leave out, including finding a book's history in the database, and leaving disregarded entries and stored placeholders out of it. Also that an entry is given every reason that applies, and their wording; that a book is shortlisted once, and that `shortlisted_twice` names a shortest chain; the records of an entry's book; the closing date; and requests that race or meet crashes, including a finding or a list that changes during a decision. Drawn years of lists, sales, shortlistings, rulings, disregards and findings run through the server against a plain model, src/model.tests. Which spellings are equal is tried on whole alphabets. test/largest.py runs lists at the size limit through the built server, and times them with their books linked in several ways. test/ligatures.py and slow/alphabets.py decide large years in the text that's costliest to compare. test/sagas.py has 20,000 entries that all look alike, test/repeats.py has 20,000 that were all eligible before, and slow/extremes.py times the largest years of editions, lookalikes and findings.
+- **Tested:** all that the proofs leave out, including finding a book's history in the database, and leaving disregarded entries and stored placeholders out of it. Also that an entry is given every reason that applies; that a book is shortlisted once, and that `shortlisted_twice` names a shortest chain; the records of an entry's book; the closing date; and requests that race or meet crashes, including a finding or a list that changes during a decision. Drawn years of lists, sales, shortlistings, rulings, disregards and findings run through the server against a plain model, src/model.tests. Which spellings are equal is tried on whole alphabets. test/largest.py runs lists at the size limit through the built server, and times them with their books linked in several ways. test/ligatures.py and slow/alphabets.py decide large years in the text that's costliest to compare. test/sagas.py has 20,000 entries that all look alike, test/repeats.py has 20,000 that were all eligible before, and slow/extremes.py times the largest years of editions, lookalikes and findings.
 - **Ended tokens (8) are checked on every write,** in its own transaction. That each route does so is only tested, by ending a token while the request is arriving.
 - **Privacy (7) is otherwise only tested,** including that a publisher is sent the report that was made for it. Every route is called as a rival, and those for findings, lookalikes and an entry's book as a judge too. Scenes are also played twice, with lists that differ in what has to stay hidden, and a rival or a judge has to get the same replies. Timing isn't compared.
 - **Checked by the database on every write (2, 6):** no ISBN other than a placeholder, and no title with its author, is eligible twice, whatever is disregarded. Only a refused entry of a decided year can be disregarded. A decided year's rules, entries, reports and eligible books, and what it stored of its entries for later years, can't be added to, changed or deleted. That holds for other programs too, short of a change to the schema.
