@@ -2043,6 +2043,74 @@ test "a publisher is told of its own entry, even where a rival's comes first" {
   })
 }
 
+// ## Signs and invisible characters
+
+test "a trademark or copyright sign doesn't make a book new" {
+  with_server(() => {
+    (first, again) = each(
+      ("Happiness™", "Happiness"),
+      ("Care℠", "Care"),
+      ("Salt", "Saltⓒ"),
+      ("Route №9", "Route No 9"),
+    )
+    (alder, _) = two_publishers([2020, 2021])
+    alder.enter_new(2020, [named(first, "Will Ferguson")])
+    expect decide(2020).status() == 204
+    alder.enter_new(2021, [named(again, "Will Ferguson")])
+    record = "\{\"year\":2020,\"rank\":1,\"title\":\"{first}\"}"
+    expect alder.explained(2021) == ["already_eligible {record} published_too_early"]
+  })
+}
+
+test "nor does it let a book be shortlisted again" {
+  with_server(() => {
+    _ = two_publishers([])
+    expect shortlist(2018, 1, "Joy™", "Bo Day").status() == 201
+    again = shortlist(2018, 1, "Joy", "Bo Day")
+    expect again.status() == 409 and again.text_at("code") == "already_shortlisted"
+  })
+}
+
+// A build that read ™ as "TM" took Happiness™ in 2020 and Happiness in 2021.
+const taken_with_and_without_a_sign: Sql = """
+  insert into prize_year values
+    (2021, '2021-03-31', '2020-04-01', '2021-03-31', '\{GB}', '2020-01-01', '2020-12-31', 183, 2, 1, 5);
+  insert into entry (year, publisher_id, rank, title, imprint_id, editions, authors) values
+    (2020, 1, 1, 'Happiness™', 1, '[\{"published_on": "2019-09-01"}]',
+      '[\{"name": "Will Ferguson", "residence": []}]'),
+    (2021, 1, 1, 'Happiness', 1, '[\{"published_on": "2020-09-01"}]',
+      '[\{"name": "Will Ferguson", "residence": []}]');
+  do $$ begin
+    insert into eligible_book values
+      (1, 2020, 'Happiness™', '\{Will Ferguson}', 'Wren', '\{}', '2019-09-01'),
+      (2, 2021, 'Happiness', '\{Will Ferguson}', 'Wren', '\{}', '2020-09-01');
+    insert into entry_mark values
+      ('title:e535f5752353f6060791f596ceaf4737:95375b93a4265f3031b7490e9c4841d0', 1, '2019-09-01', 2020),
+      ('title:42f38c12577ba328f23ac4b46572a0ff:95375b93a4265f3031b7490e9c4841d0', 2, '2020-09-01', 2021);
+    update prize_year set is_decided = true;
+  end $$;
+  insert into finding (first, second, same, reason) values
+    ('\{"title": "Joy™", "author": "Bo Day"}', '\{"title": "Joy", "author": "Bo Day"}', true, 'Asked')
+  """
+
+test "a book that an older build took with and without a sign keeps both entries" {
+  with_2020_decided_before([taken_with_and_without_a_sign], alder => {
+    expect eligible_titles(2020) == ["Happiness™"] and eligible_titles(2021) == ["Happiness"]
+    open_year(2022)
+    alder.enter_new(2022, [named("happiness", "Will Ferguson")])
+    expect alder.explained(2022)
+      == [`already_eligible {"year":2020,"rank":1,"title":"Happiness™"} published_too_early`]
+    expect alder.book(2022, 1).int_at("records.size") == 3
+  })
+}
+
+test "a finding whose names have become equal is still listed, and bars no other" {
+  with_2020_decided_before([taken_with_and_without_a_sign], _ => {
+    expect admin().get("/findings").text_at("items.0.first.title") == "Joy™"
+    expect find_same(named("Joy", "Bo Day"), named("Joy: A Novel", "Bo Day")).status() == 201
+  })
+}
+
 // ## Several years against the model
 
 data Shortlisted { id: Int, year: Int, imprint_id: Int, names: Names }
