@@ -2104,6 +2104,37 @@ test "a book that an older build took with and without a sign keeps both entries
   })
 }
 
+// An older build took each of these titles in 2020, and knew each by a mark of its own.
+fn taken_apart(titles: [Str]) -> List<Sql> {
+  [
+    """
+      insert into entry (year, publisher_id, rank, title, imprint_id, editions, authors)
+        select 2020, 1, rank, title, 1, '[\{"published_on": "2019-09-01"}]',
+          '[\{"name": "Ann Lee", "residence": []}]'
+        from unnest({titles}::text[]) with ordinality stated (title, rank)
+      """,
+    """
+      insert into entry_mark select 'older ' || id, id, '2019-09-01', 2020 from entry;
+      update prize_year set is_decided = true
+      """,
+  ]
+}
+
+test "however an older build spelled a book, an upgrade finds all of its entries" {
+  spellings = ["Søren™", "Soren", "SØRENⓒ"]
+  titles = [each(spellings), each(spellings), "Søren℠"]
+  with_2020_decided_before(taken_apart(titles), alder => {
+    open_year(2021)
+    alder.enter_new(2021, [named("soren", "Ann Lee")])
+    record = "\{\"year\":2020,\"rank\":1,\"title\":\"{titles[0]}\"}"
+    expect alder.explained(2021) == ["already_eligible {record} published_too_early"]
+    expect alder.book(2021, 1).int_at("records.size") == 4
+    for rank in 1..=3 {
+      expect disregard(alder.disregard_path(2020, rank)).text_at("code") == "was_eligible"
+    }
+  })
+}
+
 test "a finding whose names have become equal is still listed, and bars no other" {
   with_2020_decided_before([taken_with_and_without_a_sign], _ => {
     expect admin().get("/findings").text_at("items.0.first.title") == "Joy™"
@@ -2165,7 +2196,7 @@ fn Register.shortlist_any(edit self, edit rng: Rng) {
 
 fn Register.rule_on_any(edit self, edit rng: Rng) {
   (names, ruling) = (model.draw_names(edit rng), model.draw_date(edit rng))
-  is_new = not @rulings.any(other => other.names == names)
+  is_new = not @rulings.any(other => other.names.meet(names))
   expect rule(names.title, ruling, names.authors[0]).status() == if is_new { 201 } else { 409 }
   if is_new { @rulings.push(Record { names, ruling }) }
 }
@@ -2180,10 +2211,10 @@ fn Register.change_findings(edit self, edit rng: Rng) {
 
   (first, second, same) = (model.draw_names(edit rng), model.draw_names(edit rng), rng.below(3) > 0)
   reply = admin().post("/findings", finding(first, second, same))
-  if first == second {
+  if first.meet(second) {
     expect reply.status() == 400
   } else if @findings.any(
-    made => [(first, second), (second, first)].has((made.first, made.second))
+    made => made.names().meet(first) and made.names().meet(second)
   ) {
     expect reply.text_at("code") == "already_found"
   } else {

@@ -1,4 +1,5 @@
 // NOTES.md says which spellings of a title or a name are equal. These try whole alphabets.
+import random
 import unicode
 
 fn chars_in(first: Int, last: Int) -> List<Char> {
@@ -52,6 +53,34 @@ test "no accent counts, nor a vowel mark that Hebrew and Arabic may leave out" {
 
 test "no control character counts" {
   expect (chars_in(0, 0x1f) + chars_in(0x7f, 0x9f)).filter(one => not are_alike("{one}", "")) == []
+}
+
+test "no symbol counts, apart from those that a reader takes for letters or digits" {
+  symbols = chars_in(0, 0x1ffff).filter(char => unicode.is_punctuation_or_symbol(char))
+  expect symbols.filter(symbol => {
+    read_as: Text = if "™℠ⒸⓒⓇⓡ".contains("{symbol}") { "" } else { unicode.nfkd("{symbol}") }
+    not are_alike("{symbol}", read_as)
+  }) == []
+
+  expect are_alike("№", "No") and are_alike("℃", "C") and not are_alike("TM", "")
+}
+
+test "a sign of ownership is compared as © is, wherever it is in a title or a name" (seed: u64) {
+  var rng = random.new(seed), usual = "Jo"
+  for _ in 0..rng.below(8) {
+    usual.add(
+      rng.choice(["©", "©", " ", "é", "\u{301}", "Lee", "№", "&", "ﬁ"]) else panic("it's one")
+    )
+  }
+
+  signed = usual.replace("©", each("®", "™", "™\u{fe0f}", "℠", "Ⓒ", "ⓒ", "Ⓡ", "ⓡ"))
+  expect of_title(signed, signed) == of_title(usual, usual)
+  expect plain_words(signed) == plain_words(usual)
+}
+
+test "a title that's only a sign goes by that sign" {
+  titles = ["©", "®", "™", "℠", "TM", "SM", "C", "R", "?"]
+  expect Set.of(titles.map(title => plain(title))).size == titles.size
 }
 
 test "each basic letter and digit differs from the rest, as do marks that are part of a spelling" {

@@ -1,6 +1,6 @@
 // A slow, plain version of the rules about books, written from SPEC.md and NOTES.md, and entries to
-// try it on. It compares titles, authors and ISBNs as they are, and uses none of the rules' code.
-// Its dates are text, and its rules are the usual ones of 2027.
+// try it on. It compares titles, authors and ISBNs as they are, apart from a few signs in titles,
+// and uses none of the rules' code. Its dates are text, and its rules are the usual ones of 2027.
 import json
 import random { Rng }
 import ./entry { Author, Edition, Entry }
@@ -17,8 +17,16 @@ pub data Names {
   second: List<(Text, Text)> = [],
 }
 
+const signs: List<Text> = ["©", "®", "™", "℠", "Ⓒ", "ⓒ", "Ⓡ", "ⓡ"]
+
+fn as_compared(title: Str) -> Text {
+  var kept: Text = title
+  for sign in signs { kept = kept.replace(sign, "") }
+  kept
+}
+
 fn Names.with_each_author(self) -> List<(Text, Text)> {
-  @authors.map(author => (@title, author)) + @second
+  @authors.map(author => (as_compared(@title), author)) + @second
 }
 
 pub data Finding { id: Int, first: Names, second: Names, same: Bool }
@@ -83,7 +91,8 @@ pub fn records_of(names: Names, records: [Record]) -> List<Record> {
 
 // Its titles have no odd spaces or capitals, and no step leaves one blank.
 fn short_title(title: Str) -> Text {
-  main = title.cut(':').0.cut('(').0.trim()
+  compared = as_compared(title)
+  main = compared.cut(':').0.cut('(').0.trim()
   (first, rest) = main.cut(' ')
   if ["The", "A", "An"].has(first) { rest else main } else { main }
 }
@@ -203,9 +212,10 @@ const isbns: List<Text> = [
 
 fn pick(edit rng: Rng, choices: [Text]) -> Text { choices[rng.below(choices.size)] }
 
-// One in five is retitled.
+// One in five has a sign, and one in five is retitled.
 fn draw_title(edit rng: Rng) -> Text {
-  title = pick(edit rng, titles)
+  var title = pick(edit rng, titles)
+  if rng.below(5) == 0 { title.add(pick(edit rng, signs)) }
   if rng.below(5) > 0 { return title }
   pick(edit rng, ["The {title}", "{title}: A Novel", "A {title} (Poems)"])
 }
