@@ -43,6 +43,7 @@
 - A finding, a new shortlisting or a disregard that's answered while a decision is running counts in that decision, which starts again.
 - A book that was only ever refused may be entered again.
 - Titles and names are compared without case, accents, spaces, punctuation or symbols, and with "&" as "and". So ø is o, ł is l and æ is ae, and Hebrew and Arabic are compared without their vowel marks. A ten-digit ISBN equals its thirteen-digit form.
+- An entry that an older build decided keeps the spellings that that build knew it by (rule 6). So its "Happiness™" is recognized both as "Happiness" and as "Happiness TM". If a book was taken under two spellings that are now equal, both entries are its records.
 - Symbols separate the words of an author's name, as spaces and punctuation do, so O´Brien has the words that O'Brien has. "&" only separates words, and isn't the word "and".
 - A word's "two or more letters" are counted as it's compared, so "Æ" has two and "É" has one. Digits aren't letters.
 - Of two entries of one book in the same list, the higher that meets the rules is taken.

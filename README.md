@@ -10,7 +10,7 @@ Build it with `stet build`, and run it on Postgres 14 or later. It creates its o
     export ADMIN_TOKEN=$(openssl rand -hex 16)
     DATABASE_URL=postgres://user:password@localhost/prize tmp/main
 
-To upgrade, stop every copy of the older build first. It can't run on the new tables. The first start then takes a few seconds for each large decided year, to store its short titles.
+To upgrade, stop every copy of the older build first. It can't run on the new tables. The first start then takes a few seconds for each large decided year, to bring its spellings and short titles up to date.
 
 While a large year is being decided, other writes may wait for up to 15 seconds. A decision that takes over 15 seconds can lose to other writes. It then gets 503 and changes nothing, so send it again at a quiet time.
 
@@ -85,7 +85,7 @@ A year's records are its own entries, decided years' entries that aren't disrega
 
 An ISBN is a placeholder if the nine digits before its check digit are all the same, as in 0000000000 or 9789999999991. It's accepted and shown, and its edition's date counts, but it joins nothing, even from a year that's already decided.
 
-Titles and names are compared without case, accents, spaces, punctuation or symbols, and that has limits. "Salt: A Novel" isn't recognized as "Salt", nor "Lee, Ann" as "Ann Lee", so an administrator has to record a finding that they're the same. And one author's "C" and "C++" are taken as one book.
+Titles and names are compared without case, accents, spaces, punctuation or symbols, and that has limits. "Salt: A Novel" isn't recognized as "Salt", nor "Lee, Ann" as "Ann Lee", so an administrator has to record a finding that they're the same. And one author's "C" and "C++" are taken as one book. ™, ℠, Ⓒ, ⓒ, Ⓡ and ⓡ are ignored, as © and ® are. But other symbols that stand for letters, such as № and ℃, count as those letters, and so does a typed "TM". So "Route №9" is "Route No 9", and "Happiness TM" isn't recognized as "Happiness".
 
 ## Lookalikes
 An entry looks like a record if their short titles are equal, and an author of one equals an author of the other, or shares a word of two or more letters with them. A short title is cut at the first ":" or "(", and then loses a leading "The", "A" or "An" that a space follows. A step that would leave it blank is skipped. The pair is settled if they're one book, or if a finding of "different" has one name in each of their books. Looking alike never joins books or refuses an entry.

@@ -1,7 +1,15 @@
 // The tables, and the rules that the database itself keeps.
+import sql
 import server/db
 import server/db_rules
 import server/idempotency_sql
+
+// Has respelling.stet go over every year that's decided.
+const respell_decided_years: Sql = """
+  alter table year_to_respell drop constraint decided_year_is_closed;
+  insert into year_to_respell select year from prize_year where is_decided on conflict do nothing;
+  alter table year_to_respell add constraint decided_year_is_closed check (false) not valid
+  """
 
 pub type Migrations {}
 
@@ -342,5 +350,8 @@ pub Migrations is db.Schema {
     // The administrators' version of a report, if it differs by naming a rival's entry. An older
     // build would drop `same_as` from a decided year's results.
     db.step("add_admin_report", "alter table report add admin_report jsonb").block_rollback(),
+
+    // An older build would read a sign such as ™ as letters, and could take a book twice.
+    db.step("respell_ownership_signs", respell_decided_years).block_rollback(),
   ]
 }

@@ -32,7 +32,7 @@ data Finding is Json, Row {
   reason: Text,
 }
 
-// A finding's two names.
+// A finding's two names. A change to marks.stet may have made them equal since it was recorded.
 pub data Pair { id: Int, marks: List<Mark> }
 
 const batch_size = 50
@@ -56,7 +56,7 @@ fn add_finding(admin: Admin, edit tx: Tx, new: NewFinding) -> Created<Added> {
   pair: List<Mark> = [new.first.mark(), new.second.mark()]
   error.check(pair[0] != pair[1], "first and second are the same name.")
   made = load(edit tx, access.edit_findings(admin).read_only())
-  if made.any(other => other.marks.all(mark => pair.has(mark))) {
+  if made.any(other => pair.all(mark => other.marks.has(mark))) {
     fail error.conflict("That pair has a finding.", code: "already_found")
   }
 

@@ -68,7 +68,14 @@ data Ruled is Row { id: Int, title: Text, author: Text, first_published: Date }
 
 fn Ruled.mark(self) -> Mark { marks.of_title(@title, @author) }
 
-data PastEntry is Row { entry_id: Int, marks: List<Mark>, published_on: Date, eligible_in: Year? }
+pub data PastEntry { entry_id: Int, marks: List<Mark>, published_on: Date, eligible_in: Year? }
+pub PastEntry is Row
+
+// Its columns, from one entry's marks. A mark that respelling.stet added may have no `eligible_in`.
+pub const past_entry: Sql = """
+  entry_id, array_agg(mark) as marks, min(published_on) as published_on,
+  min(eligible_in) as eligible_in
+  """
 
 // Returns all that other years, rulings and findings say of the books of entries with these marks.
 // Of the entries that were eligible, only those in `readable` are given as sources.
@@ -207,9 +214,8 @@ fn linked_entries(edit tx: Tx, wanted: [Mark], joins: [Pair]) -> List<PastEntry>
         select own.mark, null from {known} own where own.entry_id = linked.entry_id
         union all
         select {AsText(in_rings(joins))}::jsonb ->> linked.mark, null) next)
-    select entry_id, array_agg(mark) as marks, published_on, eligible_in from {known}
-    where entry_id in (select entry_id from linked)
-    group by entry_id, published_on, eligible_in
+    select {past_entry} from {known} where entry_id in (select entry_id from linked)
+    group by entry_id
     """)
 }
 

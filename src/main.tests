@@ -1903,7 +1903,8 @@ test "so is one from a year that was decided before there was a same_as" {
         '[\{"name": "Al Roe", "residence": []}]'),
       (2020, 1, 2, 'The Glass Road', 1, '[\{"isbn": "9780804429573", "published_on": "2019-09-01"}]',
         '[\{"name": "Mary Ash", "residence": []}]');
-    insert into entry_mark values ('isbn:9780804429573', 2, '2019-09-01', 2020);
+    insert into entry_mark values
+      ('older 1', 1, '2019-09-01', 2020), ('isbn:9780804429573', 2, '2019-09-01', 2020);
     update prize_year set is_decided = true
     """
   with_2020_decided_before([decision], alder => expect_winter_crossing_explained(alder))
@@ -2213,9 +2214,7 @@ fn Register.change_findings(edit self, edit rng: Rng) {
   reply = admin().post("/findings", finding(first, second, same))
   if first.meet(second) {
     expect reply.status() == 400
-  } else if @findings.any(
-    made => made.names().meet(first) and made.names().meet(second)
-  ) {
+  } else if @findings.any(made => made.names().meet(first) and made.names().meet(second)) {
     expect reply.text_at("code") == "already_found"
   } else {
     @findings.push(Finding { id: reply.int_at("id"), first, second, same })

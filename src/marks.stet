@@ -30,7 +30,7 @@ pub fn hash(name: Str) -> Text { codec.hex(sha256.sha256(plain(name))[..16]) }
 // Leaves out what often differs between editions: case, accents, spaces and punctuation.
 pub fn plain(name: Str) -> Text {
   var letters = "", signs = ""
-  for char in unicode.fold_full(unicode.nfkd(name)).chars {
+  for char in unicode.fold_full(spell_out(name)).chars {
     if is_accent(char) or is_invisible(char) { continue }
     if char == '&' {
       letters.add("and")
@@ -50,10 +50,28 @@ pub fn plain(name: Str) -> Text {
 
 // Returns the plain form of each word. Spaces and signs separate words.
 pub fn plain_words(name: Str) -> List<Text> {
-  spelled_out = unicode.nfkd(name)
+  spelled_out = spell_out(name)
   words = unicode.split_where(spelled_out, char => char.is_space() or is_sign(char))
-  words.filter(word => not word.is_empty()).map(word => plain(word))
+  words.map(word => plain(word)).filter(word => not word.is_empty())
 }
+
+// Splits accents from their letters, and writes a symbol such as № in the letters that it stands
+// for. A sign of ownership isn't part of the name, so it stays a symbol.
+fn spell_out(name: Str) -> Text {
+  var spelled = "", rest = name
+  while not rest.is_empty() {
+    (run, after_run) = unicode.split_prefix_where(rest, char => not is_ownership_sign(char))
+    (signs, after_signs) = unicode.split_prefix_where(after_run, char => is_ownership_sign(char))
+    spelled.add(unicode.nfkd(run))
+    spelled.add(signs)
+    rest = after_signs
+  }
+
+  spelled
+}
+
+// Unicode would spell these out, though it doesn't © or ®.
+fn is_ownership_sign(char: Char) -> Bool { char is '™' | '℠' | 'Ⓒ' | 'ⓒ' | 'Ⓡ' | 'ⓡ' }
 
 // Other scripts' marks are part of the spelling, as are the two that voice Japanese kana.
 fn is_accent(char: Char) -> Bool {

@@ -4,7 +4,7 @@
 import server/db { Tx }
 import ./access
 import ./entries
-import ./history { MarkRow }
+import ./history { MarkRow, PastEntry }
 import ./rules { Year }
 
 pub fn catch_up() {
@@ -17,19 +17,30 @@ fn respell_next_year(edit tx: Tx) -> Bool {
   year = tx.one<Year>("select year from {tables.years} order by year limit 1") else return false
   submissions = entries.load(edit tx, tables.entries, year)
   ids = submissions.map(one => one.id)
-  stored = tx.all<MarkRow>(
-    "select distinct on (entry_id) * from {tables.marks} where entry_id = any({ids})"
-  )
+  stored = tx.all<PastEntry>("""
+    select {history.past_entry} from {tables.marks} where entry_id = any({ids}) group by entry_id
+    """)
 
-  by_entry = Map.of(stored, row => (row.entry_id, row))
+  by_entry = Map.of(stored, past => (past.entry_id, past))
   rows = submissions.flat_map(one => {
-    known = by_entry.get(one.id) else panic("a decided year's entry has marks")
-    one.entry.marks().map(mark => MarkRow { ..copy known, mark })
+    past = by_entry.get(one.id) else panic("a decided year's entry has marks")
+    one.entry.marks().filter(mark => not past.marks.has(mark)).map(mark => {
+      MarkRow {
+        mark,
+        entry_id: one.id,
+        published_on: past.published_on,
+        eligible_in: past.eligible_in,
+      }
+    })
   })
 
-  // This skips the marks that an entry has already. And where a book was eligible under each of two
-  // spellings, only one of its entries can have the new mark, which is enough to rule it out.
+  // Where a book was eligible under each of two spellings, the database only lets one entry have
+  // the new mark with its year. The other gets it without, and its old marks say that it was
+  // eligible.
   _ = tx.insert_all(tables.marks, rows, on_conflict: "do nothing")
+  without_year = rows.map(row => MarkRow { ..copy row, eligible_in: none })
+  _ = tx.insert_all(tables.marks, without_year, on_conflict: "do nothing")
+
   titles = submissions.map(one => history.short_title_of(one))
   _ = tx.insert_all(tables.short_titles, titles, on_conflict: "do nothing")
   tx.execute("delete from {tables.years} where year = {year}")
