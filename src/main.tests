@@ -2143,6 +2143,126 @@ test "a finding whose names have become equal is still listed, and bars no other
   })
 }
 
+// ## Disputed dates
+
+// Its author is resident, and it has an edition on each of these days.
+fn dated(title: Str, imprint: Int, days: [Str], author: Str = "Ann Lee") -> Book {
+  Book {
+    title,
+    imprint,
+    editions: days.map(on => "\{\"published_on\":\"{on}\"}").join(","),
+    authors: [author],
+    residence: `{"country":"GB","from":"2000-01-01"}`,
+  }
+}
+
+fn tide_and(salt: Book) -> List<Book> { [dated("Tide", 1, ["2019-09-01"], "Al Roe"), salt] }
+
+// For 2020, Alder has ranked Tide and Salt, and Birch has dated Salt to 1990.
+fn falsely_dated() -> (Publisher, Publisher) {
+  (alder, birch) = two_publishers([2019, 2020])
+  alder.enter_by_admin(2020, tide_and(dated("Salt", 1, ["2019-09-01"])))
+  birch.enter_by_admin(2020, [dated("Salt", 1, ["1990-01-01"])])
+  (alder, birch)
+}
+
+// The publisher and rank of the disputed entry, and then of the one with the earliest date.
+fn dispute_named_by(refusal: Reply) -> List<Int> {
+  expect refusal.status() == 409 and refusal.text_at("code") == "disputed"
+  numbers_in(refusal)
+}
+
+type Settling = ruled_new | ruled_old | corrected
+
+test "a rival's early date holds up the decision, until a ruling or a correction settles it" {
+  with_server(() => {
+    (alder, birch) = falsely_dated()
+    expect alder.outcomes(2020) == ["eligible", "eligible"]
+    before = admin().get("/years/2020/results").body
+    expect dispute_named_by(decide(2020)) == [1, 2, 2, 1]
+    expect admin().get("/years/2020/results").body == before
+    expect admin().get("/years/2020").json_at("is_decided") == "false"
+
+    settling = each(Settling.all)
+    match settling {
+      :ruled_new => expect rule("Salt", "2019-09-01").status() == 201
+      :ruled_old => expect rule("Salt", "1990-01-01").status() == 201
+      :corrected => birch.enter_by_admin(2020, [])
+    }
+
+    expect decide(2020).status() == 204
+    salt = if settling is :ruled_old { "published_too_early" } else { "eligible" }
+    expect alder.outcomes(2020) == ["eligible", salt]
+    if settling is :ruled_new { expect birch.outcomes(2020) == ["imprint_not_owned"] }
+  })
+}
+
+test "an entry isn't disputed if it would be refused anyway, or isn't refused" {
+  with_server(() => {
+    (alder, birch) = falsely_dated()
+    salt = dated("Salt", 1, ["2019-09-01"])
+    (own, rivals_date, outcome) = each(
+      (Book { ..copy salt, residence: "" }, "1990-01-01", "published_too_early not_resident"),
+      (dated("Salt", 1, ["2019-09-01", "2018-01-01"]), "1990-01-01", "published_too_early"),
+      (salt, "2019-05-01", "eligible"),
+    )
+    alder.enter_by_admin(2020, tide_and(own))
+    birch.enter_by_admin(2020, [dated("Salt", 1, [rivals_date])])
+    expect decide(2020).status() == 204 and alder.outcomes(2020) == ["eligible", outcome]
+    expect admin().get(alder.path(2020, "results")).text_at("entries.1.first_published")
+      == rivals_date
+  })
+}
+
+test "nor is it if a decided year has an early date, unless that's disregarded" {
+  with_server(() => {
+    (alder, birch) = falsely_dated()
+    birch.enter_by_admin(2019, [dated("Salt", 1, ["1990-01-01"])])
+    expect decide(2019).status() == 204
+    expect alder.outcomes(2020) == ["eligible", "published_too_early"]
+    if each(false, true) {
+      expect disregard(birch.disregard_path(2019, 1)).status() == 204
+      expect dispute_named_by(decide(2020)) == [1, 2, 2, 1]
+    } else {
+      if each(false, true) { birch.enter_by_admin(2020, []) }
+      expect decide(2020).status() == 204
+      expect alder.outcomes(2020) == ["eligible", "published_too_early"]
+    }
+  })
+}
+
+test "a dispute names the first entry and the earliest date, each by publisher and then rank" {
+  with_server(() => {
+    (alder, birch) = falsely_dated()
+    cedar = add_publisher("Cedar")
+    birch.enter_by_admin(2020, [
+      dated("Snow", 2, ["2019-09-01"]),
+      dated("Salt", 2, ["2019-03-31"]),
+      dated("Salt", 2, ["1990-01-01"]),
+      dated("Salt", 2, ["1990-01-01"]),
+    ])
+    cedar.enter_by_admin(2020, ["Salt", "Snow"].map(title => dated(title, 2, ["1990-01-01"])))
+    expect decide(2020).text_at("error")
+      == "The entry of publisher 1, rank 2, is too early only by other publishers' dates. "
+        + "The earliest is from publisher 2, rank 3. Rule on the date, or correct a list."
+    alder.enter_by_admin(2020, [])
+    expect dispute_named_by(decide(2020)) == [2, 1, 3, 2]
+  })
+}
+
+test "a dispute comes after a repeated shortlisting, and before a lookalike" {
+  with_server(() => {
+    _ = falsely_dated()
+    _ = (shortlist(2017, 1, "The Tide", "Al Roe"), shortlist(2018, 1, "Ebb", "Al Roe"))
+    _ = find_same(named("The Tide", "Al Roe"), named("Ebb", "Al Roe"))
+    expect decide(2020).text_at("code") == "shortlisted_twice"
+    expect admin().delete("/findings/1").status() == 204
+    expect decide(2020).text_at("code") == "disputed"
+    expect rule("Salt", "2019-09-01").status() == 201
+    expect decide(2020).text_at("code") == "lookalikes"
+  })
+}
+
 // ## Several years against the model
 
 data Shortlisted { id: Int, year: Int, imprint_id: Int, names: Names }
