@@ -2459,10 +2459,25 @@ fn Register.expect_lookalikes(self, year: Int, drafts: [Draft]) -> (Names, Names
   (one.names, like[0].names)
 }
 
-// Removes repeated shortlistings and settles lookalikes, until nothing holds up the decision.
+// If an entry is disputed, checks the refusal and rules on its date. Returns whether one was.
+fn Register.settle_a_dispute(edit self, edit rng: Rng, year: Int, drafts: [Draft]) -> Bool {
+  (entered, earliest) =
+    model.dispute(@judge(year, drafts), @remembered() + @rulings) else return false
+  expect dispute_named_by(decide(year))
+    == [entered.publisher_id, entered.rank, earliest.publisher_id, earliest.rank]
+
+  (names, ruling) = (named(entered.title, entered.authors[0].0), model.draw_date(edit rng))
+  expect rule(names.title, ruling, names.authors[0]).status() == 201
+  @rulings.push(Record { names, ruling })
+  true
+}
+
+// Removes repeated shortlistings, and settles disputes and lookalikes, until nothing holds up the
+// decision.
 fn Register.clear_the_way(edit self, edit rng: Rng, year: Int, drafts: [Draft]) {
   loop {
     @remove_repeats(year, drafts)
+    if @settle_a_dispute(edit rng, year, drafts) { continue }
     (one, other) = @expect_lookalikes(year, drafts) else return
     expect decide(year).text_at("code") == "lookalikes"
     [first, second] = [one, other].map(names => {
@@ -2561,6 +2576,37 @@ test "three years of drawn lists, sales, shortlistings, rulings and findings agr
     }
 
     for (path, body) in final { expect admin().get(path).body == body }
+  })
+}
+
+test "however drawn lists disagree on dates, each dispute holds up the decision" (seed: u64) {
+  set_time_limit(5m)
+  with_server(() => {
+    publishers = [closed_year(), add_publisher("Birch")]
+    _ = add_imprint("Lark", publishers[1])
+    var rng = random.new(seed), register = Register {}
+    for year in [2027, 2028] {
+      open_overlapping_year(year)
+      var drafts = List<Draft>()
+      for publisher in publishers {
+        // With one author, the lists often have the same books.
+        own = model.draw_list(edit rng, publisher.id, publisher.id)
+          .map(draft => Draft { ..copy draft, authors: [("Ann", true)] })
+        body = json.object().put("entries", own.map(draft => draft.entry())).finish()
+        expect admin().put(publisher.path(year, "entries"), body).status() == 204
+        drafts.append(own)
+      }
+
+      register.clear_the_way(edit rng, year, drafts)
+      expect decide(year).status() == 204
+      for one in register.judge(year, drafts) {
+        register.decided.push(Decided {
+          year,
+          draft: one.draft,
+          is_eligible: one.outcome == "eligible",
+        })
+      }
+    }
   })
 }
 

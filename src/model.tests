@@ -198,6 +198,30 @@ pub fn judge(drafts: [Draft], past: [Record], owners: [Int], allowances: [Int]) 
   judged
 }
 
+// Returns the first disputed entry, and the one with its book's earliest date.
+pub fn dispute(judged: [Judged], past: [Record]) -> (Draft, Draft)? {
+  in_order = judged.sorted_by(one => (one.draft.publisher_id, one.draft.rank))
+  drafts = in_order.map(one => one.draft)
+  for one in in_order {
+    names = one.draft.names()
+    book = records_of(names, drafts.map(draft => draft.record()) + past)
+    if one.outcome != "published_too_early" or book.any(record => record.ruling is not none) {
+      continue
+    }
+
+    entered = drafts.filter(draft => book.has(draft.record()))
+    not_rivals = past.filter(record => book.has(record))
+      + entered
+        .filter(draft => draft.publisher_id == one.draft.publisher_id)
+        .map(draft => draft.record())
+    if not_rivals.any(record => record.dates.any(day => day < "2026-04-01")) { continue }
+    earliest = entered.first_where(draft => draft.record().dates.has(one.first_published))
+    return (one.draft, earliest else panic("an entry gave that date"))
+  }
+
+  none
+}
+
 // ## Drawing entries
 // There are few enough names that books often meet, and enough that they don't all become one.
 
@@ -228,7 +252,10 @@ fn draw_author(edit rng: Rng) -> Text {
 
 // Most are inside the window of publication.
 pub fn draw_date(edit rng: Rng) -> Text {
-  if rng.below(10) == 0 { return pick(edit rng, ["2026-03-31", "2027-04-01"]) }
+  if rng.below(7) == 0 {
+    return pick(edit rng, ["1990-01-01", "2026-03-31", "2027-04-01"])
+  }
+
   pick(edit rng, ["2026-04-01", "2026-07-15", "2026-12-31", "2027-03-31"])
 }
 
