@@ -1,7 +1,7 @@
 # Notes
 
 ## Open questions for the owner
-- May a publisher's `same_as` name a rival's entry? The ticket that added it makes no exception, but that would show the rival's title and rank, against rule 7. For now rule 7 wins: a publisher is only told of a shortlisting or its own entry, and otherwise still has to ask an administrator.
+None.
 
 ## Rules that must always hold
 1. Each past shortlisting benefits exactly one publisher: whoever owns its imprint on the closing date.
@@ -19,16 +19,17 @@
    - that another entry took the book, which must have ranked it at least as high;
    - that two entries, or an entry and a ruling or shortlisting, are one book.
 
-   It never shows whose entry it was, or its title, authors, ISBNs, other dates, residence, imprint or reasons. Only administrators see a finding, a lookalike, the records of an entry's book, or why an entry is disregarded. The one record that `same_as` names in a publisher's results is a shortlisting or that publisher's own entry.
+   It never shows whose entry it was, or its title, authors, ISBNs, other dates, residence, imprint or reasons. Only administrators see a finding, a lookalike, the records of an entry's book, or why an entry is disregarded. The one record that `same_as` names in a publisher's results is a shortlisting or that publisher's own entry, and never a rival's.
 8. A token that has ended changes nothing. Once an account's removal or its new token has been answered, a write under the old token gets 401, even if it had begun to arrive.
 9. No year is decided while an entry that it takes has an unsettled lookalike, even if a list or a finding changes during the decision.
 10. `same_as` only names a record of the entry's own book, and never a refused entry.
+11. No year is decided while an entry is disputed, which is when only other publishers' entries for that year make it too early.
 
 ## Other rules
 - A refused entry doesn't use up a place. Entries that break a rule are set aside first, and the allowance is then filled from the top of what's left.
 - A book that two publishers enter goes to the one that ranks it higher, and on a tie to the one that was registered first. The other keeps that place for its next entry.
 - Every co-author has to be resident.
-- Administrators verify what publishers state, by reviewing a year before they decide it. A false edition date in one publisher's entry counts against another's entry of the same book until they correct it, disregard it or rule on the date.
+- Administrators verify what publishers state, by reviewing a year before they decide it. A false edition date in one publisher's entry counts against another's entry of the same book until they correct it, disregard it or rule on the date. It only holds up the decision if that entry is disputed, even one that would otherwise be a duplicate or over the allowance.
 - A publisher may look up a rival's book from a decided year, within rule 7. By entering a guessed title and author, or ISBN, for an open year, it can learn that the book was entered, and the earliest date that anyone stated, even in a refused entry. One list can try about 4,500 ISBNs.
 - The closing date ends at midnight UTC.
 - Every range of dates includes both ends. A period of residence with no end runs through the rules' whole range, even days still to come.

@@ -2,7 +2,7 @@
 
 An HTTP service on Postgres that decides which books are eligible for a prize, and how many each publisher may enter. SPEC.md has the brief, and NOTES.md the rules.
 
-Administrators record publishers, imprints and their sales, past shortlistings and each year's rules. Publishers submit ranked entries until the closing date, and can see provisional results. An administrator then reviews the year, settles any entry that looks like another book, and decides it. That's final: judges receive the eligible list, and publishers the reasons for each refusal.
+Administrators record publishers, imprints and their sales, past shortlistings and each year's rules. Publishers submit ranked entries until the closing date, and can see provisional results. An administrator then reviews the year, settles any entry that looks like another book or whose date is disputed, and decides it. That's final: judges receive the eligible list, and publishers the reasons for each refusal.
 
 ## Running it
 Build it with `stet build`, and run it on Postgres 14 or later. It creates its own tables, and listens on `HOST` and `PORT`, which are 127.0.0.1 and 8080 unless they're set.
@@ -65,7 +65,7 @@ Every route but `GET /healthz` needs a bearer token. `ADMIN_TOKEN` is the first 
 | `POST /findings`, `GET /findings`, `DELETE /findings/:id` | admin | `{first, second, same, reason}`, where `first` and `second` are each a `{title, author}`, and `reason` is limited as a title is. Two equal names get 400, and a pair that has a finding, in either order, gets `already_found` |
 | `GET /years/:year/publishers/:id/entries/:rank/book` | admin | `{records, ruling_ids, finding_ids}`: every record of the entry's book, and its rulings and findings of "same". It's refused with `decided` once the year is |
 | `GET /years/:year/lookalikes` | admin | `{entries}`, with a `{publisher_id, rank, title, like}` for each entry that deciding now would make eligible, and that has an unsettled lookalike. `like` has its first 20 such records. It's refused with `decided` once the year is |
-| `POST /years/:year/decision` | admin | Decides the year, once its closing date has passed. It's refused with `shortlisted_twice` while entries or findings show two shortlistings to be one book. The message names each link of one shortest chain between them: an entry by year, publisher id and rank, and a finding by id. After that, it's refused with `lookalikes` while there are any |
+| `POST /years/:year/decision` | admin | Decides the year, once its closing date has passed. It's refused with `shortlisted_twice` while entries or findings show two shortlistings to be one book. The message names each link of one shortest chain between them: an entry by year, publisher id and rank, and a finding by id. After that, it's refused with `disputed` while any entry is, and then with `lookalikes` while there are any |
 | `GET /years/:year/eligible` | judge, admin | The eligible books, by title, once the year is decided |
 
 A reason has a `message`, and one of these as its `code`: `imprint_not_owned`, `already_eligible`, `published_too_early`, `published_too_late`, `not_resident`, `duplicate` or `over_allowance`.
@@ -87,6 +87,20 @@ An ISBN is a placeholder if the nine digits before its check digit are all the s
 
 Titles and names are compared without case, accents, spaces, punctuation or symbols, and that has limits. "Salt: A Novel" isn't recognized as "Salt", nor "Lee, Ann" as "Ann Lee", so an administrator has to record a finding that they're the same. And one author's "C" and "C++" are taken as one book. ™, ℠, Ⓒ, ⓒ, Ⓡ and ⓡ are ignored, as © and ® are. But other symbols that stand for letters, such as № and ℃, count as those letters, and so does a typed "TM". So "Route №9" is "Route No 9", and "Happiness TM" isn't recognized as "Happiness".
 
+## Disputed dates
+The service can't know whose date is true, so it won't let a rival's date alone refuse a book. An entry is disputed if all of these hold, as deciding now would leave it:
+- Its only reason is `published_too_early`.
+- Its book has no ruling.
+- Every record of its book that's dated too early is another publisher's entry for this year.
+
+The decision then gets 409 `disputed`, and changes nothing. The message names two entries, by publisher id and rank: the first disputed one, and the one with its book's earliest date. The first, and any tie, go by publisher and then rank. An administrator settles it with a ruling, or by correcting a list. Provisional results don't show a dispute.
+
+**It doesn't catch** these, so an administrator should still read the refusals.
+- A rival's wrong ISBN, or a copied title, that makes a book a `duplicate` or `already_eligible`, or joins it to a decided year's early entry or to another book's ruling.
+- A rival's false date from a year that's already decided, which is mended by a disregard or a ruling. That includes one that was entered for a year in which nobody else entered the book.
+- A false date that's within the year's range, which only changes `first_published`. It may let in a book that was published too late.
+- A false date for an entry that also has another reason. Later years remember that date.
+
 ## Lookalikes
 An entry looks like a record if their short titles are equal, and an author of one equals an author of the other, or shares a word of two or more letters with them. A short title is cut at the first ":" or "(", and then loses a leading "The", "A" or "An" that a space follows. A step that would leave it blank is skipped. The pair is settled if they're one book, or if a finding of "different" has one name in each of their books. Looking alike never joins books or refuses an entry.
 
@@ -105,6 +119,7 @@ These hold for every input. The numbers are those of the rules in NOTES.md. "The
 - **One verdict each (5).** Each entry is either eligible or refused, and only refused on grounds that apply. A publisher's results have one line for each of its entries and for no other, with as many reasons as it has grounds. The judges' list has just the eligible entries, under their own titles. Each reason's code and message, and the other details on the judges' list, are only tested.
 - **The record behind a refusal (7, 10).** `same_as` only appears when an entry is a duplicate or was already eligible. It names a record of the entry's own book: an eligible entry of this year, or a record that the history says was eligible. That's from the first year in which the book was eligible. A publisher's results never name a rival's entry, provided that the history says rightly whose each entry is. That a record is named whenever one can be, and which of several, are only tested.
 - **Lookalikes (9), in part.** Given which records look alike and which book each is of, the search lists only an entry's unsettled lookalikes, and at least one if it has any. A decision is refused if its check for lookalikes reports any. What joins the two is only tested: that the check searches every eligible entry against all the year's records, and reports what it finds. So are which titles and names look alike, which book each record and finding is placed in, and that those listed are the first 20.
+- **Disputes (11), in part.** A decision is refused unless the verdicts that it saves pass the check for disputes. That check fails exactly when an entry's only reason is `published_too_early`, its book has no ruling, and neither its own publisher's entries nor the history dates the book too early. Finding the book's dates in the history is only tested, and so are which two entries are named, and the order of the refusals.
 
 **Where the proofs stop.** They cover working out a year's results and its judges' list, in `assessment.assess`, `Assessment.reports` and `decisions.judges_list`. They don't cover:
 - loading the entries, imprints, sales, shortlistings and history from the database, or what a route passes in, saves or sends;
@@ -113,7 +128,7 @@ These hold for every input. The numbers are those of the rules in NOTES.md. "The
 - that a request gets an answer, and isn't stopped by an error or a limit on its time.
 
 ## What's only tested, or checked at run time
-- **Tested:** all that the proofs leave out, including finding a book's history in the database, and leaving disregarded entries and stored placeholders out of it. Also that an entry is given every reason that applies; that a book is shortlisted once, and that `shortlisted_twice` names a shortest chain; the records of an entry's book; the closing date; and requests that race or meet crashes, including a finding or a list that changes during a decision. Drawn years of lists, sales, shortlistings, rulings, disregards and findings run through the server against a plain model, src/model.tests. Which spellings are equal is tried on whole alphabets. test/largest.py runs lists at the size limit through the built server, and times them with their books linked in several ways. test/ligatures.py and slow/alphabets.py decide large years in the text that's costliest to compare. test/sagas.py has 20,000 entries that all look alike, test/repeats.py has 20,000 that were all eligible before, and slow/extremes.py times the largest years of editions, lookalikes and findings.
+- **Tested:** all that the proofs leave out, including finding a book's history in the database, and leaving disregarded entries and stored placeholders out of it. Also that an entry is given every reason that applies; that a book is shortlisted once, and that `shortlisted_twice` names a shortest chain; the records of an entry's book; the closing date; and requests that race or meet crashes, including a finding or a list that changes during a decision. Drawn years of lists, sales, shortlistings, rulings, disputes, disregards and findings run through the server against a plain model, src/model.tests. Which spellings are equal is tried on whole alphabets. test/largest.py runs lists at the size limit through the built server, and times them with their books linked in several ways. test/ligatures.py and slow/alphabets.py decide large years in the text that's costliest to compare. test/sagas.py has 20,000 entries that all look alike, test/repeats.py has 20,000 that were all eligible before, and slow/extremes.py times the largest years of editions, lookalikes and findings.
 - **Ended tokens (8) are checked on every write,** in its own transaction. That each route does so is only tested, by ending a token while the request is arriving.
 - **Privacy (7) is otherwise only tested,** including that a publisher is sent the report that was made for it. Every route is called as a rival, and those for findings, lookalikes and an entry's book as a judge too. Scenes are also played twice, with lists that differ in what has to stay hidden, and a rival or a judge has to get the same replies. Timing isn't compared.
 - **Checked by the database on every write (2, 6):** no ISBN other than a placeholder, and no title with its author, is eligible twice, whatever is disregarded. Only a refused entry of a decided year can be disregarded. A decided year's rules, entries, reports and eligible books, and what it stored of its entries for later years, can't be added to, changed or deleted. That holds for other programs too, short of a change to the schema.

@@ -8,6 +8,7 @@ import server/http
 import server/verbs { Verbs }
 import ./access { Admin, Bearer, Judge }
 import ./assessment { Assessment, Report }
+import ./disputes
 import ./eligibility { Verdict }
 import ./history
 import ./lookalikes
@@ -48,6 +49,15 @@ fn decide(admin: Admin, edit tx: Tx, year: Year) {
     }
   }
 
+  // Nor does it succeed unless those verdicts passed the check for disputes, by this year's rules.
+  claim if succeeds {
+    any disputes.check_none(checked, by_rules) returned _ {
+      (any years.load(_, loaded_year) returned loaded {
+        loaded_year == year and loaded.rules == by_rules
+      }) and any judges_list(_, saved) returned _ { saved == checked.verdicts }
+    }
+  }
+
   prize = years.load(edit tx, year)
   prize.check_undecided()
   if not prize.rules.is_closed(time.date(Clock.now())) {
@@ -65,6 +75,7 @@ fn decide(admin: Admin, edit tx: Tx, year: Year) {
 
   history.record(edit tx, admin, year, assessed, titles)
   shortlistings.check_each_book_once(edit tx, admin)  // This has to see what was just recorded.
+  disputes.check_none(assessed, prize.rules)
   if not unsettled.is_empty() {
     fail error.conflict("Eligible entries have unsettled lookalikes.", code: "lookalikes")
   }

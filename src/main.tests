@@ -2844,15 +2844,18 @@ test "an account may replace its own token, and keeps its idempotency keys" {
 // and fails if any route then answers an outsider differently.
 
 // Returns Alder and Birch, whose imprints are 1 and 2. 2027 has closed, and allows two entries
-// each. In it and in 2028, Alder has entered Salt, Stone and Snow.
-fn rivals() -> (Publisher, Publisher) {
+// each. In it and in 2028, Alder has entered Salt, Stone and Snow. If Salt's author is abroad in
+// 2027, a rival's early date for it doesn't hold up the decision.
+fn rivals(is_salt_abroad: Bool = false) -> (Publisher, Publisher) {
   (alder, birch) = (add_publisher("Alder"), add_publisher("Birch"))
   _ = (add_imprint("Wren", alder), add_imprint("Lark", birch))
   closed = usual_rules(2027).replace(`_on":"2027-03-31`, `_on":"2027-02-28`)
   for year in [2027, 2028] {
     set_rules(year, closed.replace(`base_entries":1`, `base_entries":2`))
+    var salt = Book { title: "Salt", imprint: 1 }
+    if is_salt_abroad and year == 2027 { salt.residence = abroad }
     alder.enter_by_admin(year, [
-      Book { title: "Salt", imprint: 1 },
+      salt,
       Book { title: "Stone", imprint: 1, editions: hardback },
       Book { title: "Snow", imprint: 1 },
     ])
@@ -2888,7 +2891,7 @@ test "until the decision, nothing of a rival's list shows, even where it has the
 
 test "after the decision, a shared book shows its first date, and that another entry took it" {
   with_server(() => {
-    (alder, birch) = rivals()
+    (alder, birch) = rivals(is_salt_abroad: true)
     birch.enter_by_admin(2027, rival_list())
     expect decide(2027).status() == 204
 
@@ -2897,7 +2900,9 @@ test "after the decision, a shared book shows its first date, and that another e
         + `"allowance":{"total":2,"base":2,"extra":0,"shortlistings":[]},"entries":[`
         + `{"rank":1,"title":"Salt","first_published":"2025-05-05","is_eligible":false,`
         + `"reasons":[{"code":"published_too_early","message":`
-        + `"The book was first published on 2025-05-05, which is before 2026-04-01."}]},`
+        + `"The book was first published on 2025-05-05, which is before 2026-04-01."},`
+        + `{"code":"not_resident","message":"Ann Lee is resident for 0 of the 183 days needed `
+        + `between 2026-01-01 and 2026-12-31."}]},`
         + `{"rank":2,"title":"Stone","first_published":"2026-09-01","is_eligible":false,`
         + `"reasons":[{"code":"duplicate","message":`
         + `"Another entry of the same book is eligible this year."}]},`
@@ -2910,7 +2915,7 @@ test "after the decision, a shared book shows its first date, and that another e
 test "after the decision, nothing else of a rival's list shows, in that year or a later one" {
   set_time_limit(5m)
   two_worlds.run(with_server, worlds => {
-    (alder, birch) = rivals()
+    (alder, birch) = rivals(is_salt_abroad: true)
 
     // This also takes Stone and dates Salt, but with other titles, authors, editions and ranks.
     other_list = [
