@@ -2143,6 +2143,43 @@ test "a finding whose names have become equal is still listed, and bars no other
   })
 }
 
+fn expect_held_up_by(alder: Publisher, earlier: Str, title: Str) {
+  open_year(2021)
+  alder.enter_new(2021, [named(title, "Bea Kim")])
+  expect alike_titles(2021) == [[Text(title), Text(earlier)]]
+  refusal = decide(2021)
+  expect refusal.status() == 409 and refusal.text_at("code") == "lookalikes"
+}
+
+test "an invisible character doesn't hide a lookalike" {
+  with_server(() => {
+    (earlier, title) = each(
+      ("The Ember", "\u{feff}The Ember: A Novel"),
+      ("The Ember", "\u{200b}The Ember: A Novel"),
+      ("The Ember", "The\u{200e} Ember: A Novel"),
+      ("\u{200e}The Ember", "The Ember: A Novel"),
+    )
+    (alder, _) = two_publishers([2020])
+    alder.enter_new(2020, [named(earlier, "Bea Kim")])
+    expect decide(2020).status() == 204
+    expect_held_up_by(alder, earlier, title)
+  })
+}
+
+test "nor does an invisible character in a year that an older build decided" {
+  decision: Sql = """
+    insert into entry (year, publisher_id, rank, title, imprint_id, editions, authors) values
+      (2020, 1, 1, U&'\\200eThe Ember', 1, '[\{"published_on": "2019-09-01"}]',
+        '[\{"name": "Bea Kim", "residence": []}]');
+    insert into entry_mark values ('older', 1, '2019-09-01', 2020);
+    insert into short_title values ('older', 1);
+    update prize_year set is_decided = true
+    """
+  with_2020_decided_before([decision], alder => {
+    expect_held_up_by(alder, "\u{200e}The Ember", "The Ember: A Novel")
+  })
+}
+
 // ## Disputed dates
 
 // Its author is resident, and it has an edition on each of these days.
