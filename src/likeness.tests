@@ -22,6 +22,26 @@ test "no title is shortened to nothing" (title: Text) {
   expect shorten(title).is_empty() == unicode.trim(title).is_empty()
 }
 
+// Unicode's control characters, and those that it says to show as nothing, apart from spaces.
+fn invisible_chars() -> List<Char> {
+  List.filled_by(0x110000, code => code).filter_map(code => Char.of(u32(code))).filter(char => {
+    (unicode.category(char) is :control or unicode.is_default_ignorable(char))
+      and not char.is_space()
+  })
+}
+
+test "no invisible character changes a short title, wherever it is" {
+  title = each("The Ox: B", " An  Ox (B)", "A: B", "The ", "(U)n: B", ": B", "Theo")
+  (short, invisible) = (short_title(title), invisible_chars())
+  for at in 0..=title.size {
+    expect invisible.filter(char => short_title("{title[..at]}{char}{title[at..]}") != short) == []
+  }
+}
+
+test "a tab or a line break still ends an article" {
+  expect short_title("The{each("\t", "\n", "\u{85}")}Ox") == short_title("Ox")
+}
+
 // If this changed, nothing from a decided year would look like an entry again.
 test "short titles keep the form in which they're stored" {
   expect short_title("The Salt & the Sea’s Edge: A Novel") == "53fe1cf16de486b2c4758ada3b48fa58"

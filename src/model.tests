@@ -1,6 +1,7 @@
 // A slow, plain version of the rules about books, written from SPEC.md and NOTES.md, and entries to
-// try it on. It compares titles, authors and ISBNs as they are, apart from a few signs in titles,
-// and uses none of the rules' code. Its dates are text, and its rules are the usual ones of 2027.
+// try it on. It compares titles, authors and ISBNs as they are, apart from a few signs and
+// invisible characters in titles, and uses none of the rules' code. Its dates are text, and its
+// rules are the usual ones of 2027.
 import json
 import random { Rng }
 import ./entry { Author, Edition, Entry }
@@ -18,10 +19,11 @@ pub data Names {
 }
 
 const signs: List<Text> = ["©", "®", "™", "℠", "Ⓒ", "ⓒ", "Ⓡ", "ⓡ"]
+const invisible: List<Text> = ["\u{feff}", "\u{200b}", "\u{200e}"]
 
 fn as_compared(title: Str) -> Text {
   var kept: Text = title
-  for sign in signs { kept = kept.replace(sign, "") }
+  for ignored in signs + invisible { kept = kept.replace(ignored, "") }
   kept
 }
 
@@ -236,12 +238,13 @@ const isbns: List<Text> = [
 
 fn pick(edit rng: Rng, choices: [Text]) -> Text { choices[rng.below(choices.size)] }
 
-// One in five has a sign, and one in five is retitled.
+// One in five has a sign, and one in five is retitled, often after an invisible character.
 fn draw_title(edit rng: Rng) -> Text {
   var title = pick(edit rng, titles)
   if rng.below(5) == 0 { title.add(pick(edit rng, signs)) }
   if rng.below(5) > 0 { return title }
-  pick(edit rng, ["The {title}", "{title}: A Novel", "A {title} (Poems)"])
+  pick(edit rng, invisible + ["", "", ""])
+    + pick(edit rng, ["The {title}", "{title}: A Novel", "A {title} (Poems)"])
 }
 
 // One in five has more to their name, which others may share.
