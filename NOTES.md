@@ -45,6 +45,7 @@ None.
 - A book that was only ever refused may be entered again.
 - Titles and names are compared without case, accents, spaces, punctuation or symbols, and with "&" as "and". So ø is o, ł is l and æ is ae, and Hebrew and Arabic are compared without their vowel marks. A ten-digit ISBN equals its thirteen-digit form.
 - An entry that an older build decided keeps the spellings that that build knew it by (rule 6). So its "Happiness™" is recognized both as "Happiness" and as "Happiness TM". If a book was taken under two spellings that are now equal, both entries are its records.
+- An invisible character is a control character, or one that Unicode calls default ignorable. A tab or a line break counts as a space.
 - Symbols separate the words of an author's name, as spaces and punctuation do, so O´Brien has the words that O'Brien has. "&" only separates words, and isn't the word "and".
 - A word's "two or more letters" are counted as it's compared, so "Æ" has two and "É" has one. Digits aren't letters.
 - Of two entries of one book in the same list, the higher that meets the rules is taken.

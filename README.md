@@ -102,7 +102,7 @@ The decision then gets 409 `disputed`, and changes nothing. The message names tw
 - A false date for an entry that also has another reason. Later years remember that date.
 
 ## Lookalikes
-An entry looks like a record if their short titles are equal, and an author of one equals an author of the other, or shares a word of two or more letters with them. A short title is cut at the first ":" or "(", and then loses a leading "The", "A" or "An" that a space follows. A step that would leave it blank is skipped. The pair is settled if they're one book, or if a finding of "different" has one name in each of their books. Looking alike never joins books or refuses an entry.
+An entry looks like a record if their short titles are equal, and an author of one equals an author of the other, or shares a word of two or more letters with them. A short title is cut at the first ":" or "(", and then loses a leading "The", "A" or "An" that a space follows. A step that would leave it blank is skipped. An invisible character that isn't a space, such as U+FEFF or U+200B, makes no difference. The pair is settled if they're one book, or if a finding of "different" has one name in each of their books. Looking alike never joins books or refuses an entry.
 
 The rule has limits, so an administrator should still read the lists.
 - **It misses** a wholly new title, a translation, a misspelling or a pen name. It misses a subtitle that follows a dash, a comma or a full-width "：", a series' name in front ("Saga: Dawn" and "Dawn"), "Glass Road, The", an article after a quotation mark, and other languages' articles. It misses names that share only initials, or only part of a word, which includes names written without spaces and one-character Chinese surnames.

@@ -353,5 +353,8 @@ pub Migrations is db.Schema {
 
     // An older build would read a sign such as ™ as letters, and could take a book twice.
     db.step("respell_ownership_signs", respell_decided_years).block_rollback(),
+
+    // An older build would store short titles in which an invisible character hides an article.
+    db.step("respell_short_titles", respell_decided_years).block_rollback(),
   ]
 }

@@ -8,7 +8,7 @@ import ./marks
 // needs a migration, as respelling.stet says.
 pub type ShortTitle = Text
 
-pub fn short_title(title: Str) -> ShortTitle { marks.hash(shorten(title)) }
+pub fn short_title(title: Str) -> ShortTitle { marks.hash(shorten(marks.as_seen(title))) }
 
 const subtitle_starts = ascii_set(":(")
 

@@ -31,7 +31,7 @@ pub fn hash(name: Str) -> Text { codec.hex(sha256.sha256(plain(name))[..16]) }
 pub fn plain(name: Str) -> Text {
   var letters = "", signs = ""
   for char in unicode.fold_full(spell_out(name)).chars {
-    if is_accent(char) or is_invisible(char) { continue }
+    if is_accent(char) or char.is_space() or is_invisible(char) { continue }
     if char == '&' {
       letters.add("and")
     } else if is_sign(char) {
@@ -80,8 +80,14 @@ fn is_accent(char: Char) -> Bool {
     and char is not '\u{3099}' | '\u{309a}'
 }
 
+// Leaves out invisible characters, and keeps spaces.
+pub fn as_seen(name: Str) -> Text {
+  unicode.split_where(name, char => is_invisible(char)).join("")
+}
+
+// A tab or a line break is a space, though it's a control character too.
 fn is_invisible(char: Char) -> Bool {
-  char.is_space() or unicode.category(char) is :control or unicode.is_default_ignorable(char)
+  (unicode.category(char) is :control and not char.is_space()) or unicode.is_default_ignorable(char)
 }
 
 // Unicode counts some apostrophes, such as the ʻ of Hawaiʻi, as letters.
