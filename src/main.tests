@@ -1778,6 +1778,45 @@ test "a change that's answered while a decision is running counts in that decisi
   })
 }
 
+// ## Changes during a decision
+
+test "a ruling or a sale that's answered during a decision isn't lost" {
+  set_time_limit(5m)
+  with_server(() => {
+    (alder, birch) = two_publishers([2020])
+    alder.enter_new(2020, [named("Book 0", "Ann Lee")])
+    is_ruling = each(true, false)
+    set_peer("sql", :slow(100ms))
+    _ = tasks.map_index(2, at => {
+      if at == 0 {
+        expect decide(2020).status() == 204
+      } else {
+        wait(500ms)
+        if is_ruling { _ = rule("Book 0", "1990-01-01") } else { sell(1, "2020-01-01", birch) }
+        expect admin().get("/years/2020").json_at("is_decided") == "false"
+      }
+    })
+
+    expect alder.outcomes(2020)
+      == [if is_ruling { "published_too_early" } else { "imprint_not_owned" }]
+  })
+}
+
+test "nor is a ruling that settles a dispute" {
+  set_time_limit(5m)
+  with_server(() => {
+    (alder, _) = falsely_dated()
+    set_peer("sql", :slow(100ms))
+    statuses = tasks.map_index(2, at => {
+      if at == 0 { return decide(2020).status() }
+      wait(500ms)
+      rule("Salt", "2019-09-01").status()
+    })
+
+    expect statuses == [204, 201] and alder.outcomes(2020) == ["eligible", "eligible"]
+  })
+}
+
 // ## The record behind a refusal
 
 // For each entry in order of rank, "eligible", or each reason's code and any `same_as`.
