@@ -1817,6 +1817,93 @@ test "nor is a ruling that settles a dispute" {
   })
 }
 
+// Each of `telling_writes` would change the results of 2021, and leave it ready to be decided.
+fn finely_balanced() {
+  (alder, birch) = two_publishers([2020])
+  birch.enter_new(2020, ["North", "South", "Tide", "Snow"].map(title => named(title, "Ann Lee")))
+  expect decide(2020).status() == 204 and disregard(birch.disregard_path(2020, 4)).status() == 204
+
+  open_year(2021)
+  titles = ["Tide", "Snow", "Salt", "Silk", "Sand", "Slate"]
+  alder.enter_new(2021, titles.map(title => named(title, "Ann Lee")))
+  birch.enter_new(2021, [named("Smoke", "Ann Lee")])
+  sell(1, "2020-01-01", birch)
+  sell(1, "2020-06-01", alder)
+  _ = (rule("Silk", "1990-01-01"), shortlist(2010, 1, "Slate"))
+  _ = find_same(named("Sand", "Ann Lee"), named("North", "Ann Lee"))
+}
+
+// By route, a path and a body.
+fn telling_writes() -> Map<Text, (Text, Text)> {
+  salt = `"title":"Salt","author":"Ann Lee"`
+  entries = "/years/:year/publishers/:publisher/entries"
+  Map.of_pairs([
+    ("POST /rulings", ("/rulings", "\{{salt},\"first_published\":\"1990-01-01\"}")),
+    ("DELETE /rulings/:id", ("/rulings/1", "")),
+    ("PUT /imprints/:id", ("/imprints/2", `{"name":"Lark","first_owner_id":1}`)),
+    ("PUT /imprints/:id/sales/:date", ("/imprints/1/sales/2021-01-01", `{"buyer_id":2}`)),
+    ("DELETE /imprints/:id/sales/:date", ("/imprints/1/sales/2020-06-01", "")),
+    ("POST /shortlistings", ("/shortlistings", "\{{salt},\"year\":2010,\"imprint_id\":1}")),
+    ("DELETE /shortlistings/:id", ("/shortlistings/1", "")),
+    (
+      "POST /findings",
+      ("/findings", finding(named("Salt", "Ann Lee"), named("South", "Ann Lee"), same: true)),
+    ),
+    ("DELETE /findings/:id", ("/findings/1", "")),
+    (
+      "PUT {entries}/:rank/disregard",
+      ("/years/2020/publishers/2/entries/3/disregard", `{"reason":"Asked"}`),
+    ),
+    ("DELETE {entries}/:rank/disregard", ("/years/2020/publishers/2/entries/4/disregard", "")),
+    ("PUT {entries}", ("/years/2021/publishers/2/entries", ranking([]))),
+    ("PUT /years/:year", ("/years/2021", usual_rules(2021).replace("GB", "FR"))),
+  ])
+}
+
+// This finds each route by itself, including any that's added later.
+test "every write that can change an entry's result is raced against a decision" {
+  with_server(() => {
+    // A new publisher or imprint has no entries, and decisions race each other in other tests.
+    others = [
+      "POST /accounts",
+      "POST /accounts/:id/token",
+      "DELETE /accounts/:id",
+      "POST /publishers",
+      "POST /imprints",
+      "POST /years/:year/decision",
+    ]
+    writes = scenarios.served_routes()
+      .filter(((method, _)) => method != "GET")
+      .map(((method, pattern)) => "{method} {pattern}")
+    expect writes.filter(route => not others.has(route)).sorted()
+      == telling_writes().keys().sorted()
+  })
+}
+
+test "whatever is changed during a decision, the results that are read after that are final" {
+  set_time_limit(5m)
+  with_server(() => {
+    finely_balanced()
+    (route, head_start) = (each(telling_writes().keys()), each(500ms, 2s, 3500ms, 9s))
+    (path, body) = telling_writes().get(route) else panic("it's listed")
+    before = admin().get("/years/2021/results").body
+
+    set_peer("sql", :slow(100ms))
+    replies = tasks.map_index(2, at => {
+      if at == 0 { return decide(2021) }
+      wait(head_start)
+      sent = admin().call(route.cut(' ').0, path, body)
+      expect sent.status() is 201 | 204 or sent.text_at("code") == "decided"
+      admin().get("/years/2021/results")
+    })
+
+    // Either the year was decided by then, or the change shows.
+    expect replies[0].status() == 204 and replies[1].body != before
+    expect admin().get("/years/2021/results").body
+      == replies[1].body.replace(`"is_final":false`, `"is_final":true`)
+  })
+}
+
 // ## The record behind a refusal
 
 // For each entry in order of rank, "eligible", or each reason's code and any `same_as`.
