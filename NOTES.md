@@ -24,6 +24,7 @@ None.
 9. No year is decided while an entry that it takes has an unsettled lookalike, even if a list or a finding changes during the decision.
 10. `same_as` only names a record of the entry's own book, and never a refused entry.
 11. No year is decided while an entry is disputed, which is when only other publishers' entries for that year make it too early.
+12. A change to rulings, sales, imprints, shortlistings, findings or disregards that's answered before a decision is saved counts in that decision.
 
 ## Other rules
 - A refused entry doesn't use up a place. Entries that break a rule are set aside first, and the allowance is then filled from the top of what's left.
@@ -41,7 +42,7 @@ None.
 - First publication is the earliest date of any edition in any entry of the book, this year or in a decided year, even a refused entry, unless it's disregarded. A ruling replaces that, and of several rulings the earliest does.
 - A finding of "same" makes its two names one book, and gives no date. It chains with entries and other findings, and counts in a publisher's own results too. A finding of "different" only settles a lookalike: it never parts what's joined, and changes no result.
 - Looking alike never joins books or refuses an entry. It only holds up the decision, and only for an entry that the decision would take. Every other refusal of a decision comes first.
-- A finding, a new shortlisting or a disregard that's answered while a decision is running counts in that decision, which starts again.
+- A change that counts in a running decision makes that decision start again, so it takes longer.
 - A book that was only ever refused may be entered again.
 - Titles and names are compared without case, accents, spaces, punctuation or symbols, and with "&" as "and". So ø is o, ł is l and æ is ae, and Hebrew and Arabic are compared without their vowel marks. A ten-digit ISBN equals its thirteen-digit form.
 - An entry that an older build decided keeps the spellings that that build knew it by (rule 6). So its "Happiness™" is recognized both as "Happiness" and as "Happiness TM". If a book was taken under two spellings that are now equal, both entries are its records.

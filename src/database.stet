@@ -356,5 +356,31 @@ pub Migrations is db.Schema {
 
     // An older build would store short titles in which an invisible character hides an article.
     db.step("respell_short_titles", respell_decided_years).block_rollback(),
+
+    // A decision reads these tables. Postgres could treat it as earlier than a write to one, and
+    // yet save it after that write was answered. So each write reads what a decision writes. The
+    // two then conflict, and whichever ends later is run again.
+    db.step(
+      "conflict_with_decisions",
+      """
+        create function conflict_with_decisions() returns trigger language plpgsql as $$
+        begin
+          perform from prize_year where not is_decided;
+          return null;
+        end $$;
+        create trigger counts_in_decisions before insert or update or delete on imprint
+          execute function conflict_with_decisions();
+        create trigger counts_in_decisions before insert or update or delete on sale
+          execute function conflict_with_decisions();
+        create trigger counts_in_decisions before insert or update or delete on shortlisting
+          execute function conflict_with_decisions();
+        create trigger counts_in_decisions before insert or update or delete on ruling
+          execute function conflict_with_decisions();
+        create trigger counts_in_decisions before insert or update or delete on finding
+          execute function conflict_with_decisions();
+        create trigger counts_in_decisions before insert or update or delete on disregard
+          execute function conflict_with_decisions()
+        """,
+    ),
   ]
 }

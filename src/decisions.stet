@@ -74,14 +74,16 @@ fn decide(admin: Admin, edit tx: Tx, year: Year) {
   _ = tx.insert_all(access.edit_eligible_books(admin), judges_list(year, assessed.verdicts))
 
   history.record(edit tx, admin, year, assessed, titles)
+
+  // The database now refuses to add anything to the year. This is also where the decision starts
+  // again if something has changed, so the refusals below aren't for what's been mended since.
+  tx.must_change("update {access.edit_years(admin)} set is_decided = true where year = {year}")
+
   shortlistings.check_each_book_once(edit tx, admin)  // This has to see what was just recorded.
   disputes.check_none(assessed, prize.rules)
   if not unsettled.is_empty() {
     fail error.conflict("Eligible entries have unsettled lookalikes.", code: "lookalikes")
   }
-
-  // This comes last, since the database then refuses to add anything to the year.
-  tx.must_change("update {access.edit_years(admin)} set is_decided = true where year = {year}")
 }
 
 fn final_reports(prize: PrizeYear, assessed: Assessment) -> List<ReportRow> {

@@ -28,7 +28,6 @@ fn disregard(admin: Admin, edit tx: Tx, year: Year, publisher: Int, rank: Int, n
     fail error.conflict("That entry was eligible.", code: "was_eligible")
   }
 
-  years.conflict_with_decisions(edit tx)
   tx.execute("""
     insert into {access.edit_disregards(admin)} (entry_id, reason) values ({id}, {new.reason})
     on conflict (entry_id) do update set reason = excluded.reason
@@ -37,7 +36,6 @@ fn disregard(admin: Admin, edit tx: Tx, year: Year, publisher: Int, rank: Int, n
 
 fn undo(admin: Admin, edit tx: Tx, year: Year, publisher: Int, rank: Int) {
   id = entries.find_id(edit tx, admin, year, publisher, rank)
-  years.conflict_with_decisions(edit tx)
   tx.must_change("delete from {access.edit_disregards(admin)} where entry_id = {id}")
 }
 

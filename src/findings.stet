@@ -9,7 +9,6 @@ import server/verbs { Verbs }
 import ./access { Admin, Bearer, Findings }
 import ./marks { Mark }
 import ./wire { Added, Name, Paging }
-import ./years
 
 pub fn add_routes(edit router: http.Router<Bearer>) {
   router.change("POST /findings", add_finding)
@@ -60,7 +59,6 @@ fn add_finding(admin: Admin, edit tx: Tx, new: NewFinding) -> Created<Added> {
     fail error.conflict("That pair has a finding.", code: "already_found")
   }
 
-  years.conflict_with_decisions(edit tx)
   Created(row.required(tx.execute_one<Added>("""
     insert into {access.edit_findings(admin)} (first, second, same, reason)
     values ({AsText(new.first)}, {AsText(new.second)}, {new.same}, {new.reason}) returning id
@@ -72,6 +70,5 @@ fn list_findings(admin: Admin, paging: Paging) -> Page<Finding> {
 }
 
 fn remove_finding(admin: Admin, edit tx: Tx, id: Int) {
-  years.conflict_with_decisions(edit tx)
   tx.must_change("delete from {access.edit_findings(admin)} where id = {id}")
 }

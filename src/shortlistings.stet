@@ -12,7 +12,6 @@ import ./history { Link }
 import ./imprints
 import ./rules { Year }
 import ./wire { Added, Name, Paging }
-import ./years
 
 pub fn add_routes(edit router: http.Router<Bearer>) {
   router.change("POST /shortlistings", add_shortlisting)
@@ -26,7 +25,6 @@ data NewShortlisting is Json { year: Year, imprint_id: Int, title: Name, author:
 
 fn add_shortlisting(admin: Admin, edit tx: Tx, new: NewShortlisting) -> Created<Added> {
   imprints.check_exist(edit tx, [new.imprint_id])
-  years.conflict_with_decisions(edit tx)
   added = row.required(tx.execute_one<Added>("""
     insert into {access.edit_shortlistings(admin)} (year, imprint_id, title, author)
     values ({new.year}, {new.imprint_id}, {new.title}, {new.author}) returning id

@@ -52,10 +52,3 @@ fn show_year(_: SignedIn<Bearer>, edit tx: Tx, year: Year) -> PrizeYear { load(e
 pub fn load(edit tx: Tx, year: Year) -> PrizeYear {
   error.found(tx.find<PrizeYear>(access.years(), year))
 }
-
-// Call this in a write that can join books or unsettle a lookalike. Postgres could otherwise treat
-// a running decision as the earlier of the two, and save it after the write was answered. Reading
-// what a decision writes makes them conflict, so whichever ends later is run again.
-pub fn conflict_with_decisions(edit tx: Tx) {
-  _ = tx.all<Year>("select year from {access.years()} where not is_decided")
-}
