@@ -53,11 +53,32 @@ def reasons(report):
 
 
 def check_requests(house, shortlisted):
+    """Returns how long they took."""
     publisher, imprint, token = house
+    began = time.monotonic()
     own = promptly("GET", f"/years/2022/publishers/{publisher}/results", token=token)
     assert reasons(own) == [["already_eligible", "published_too_early"], []]
     record = {"year": 2020, "imprint_id": imprint, "title": shortlisted, "author": "Ann Lee"}
     promptly("POST", "/shortlistings", body=record, status=201)
+    return time.monotonic() - began
+
+
+def check_every_route(year, house, title):
+    """However large the book of the house's first entry is, each route that names it answers."""
+    publisher, imprint, token = house
+    own = f"/years/{year}/publishers/{publisher}"
+    for what in ["entries", "allowance", "results"]:
+        timed("GET", f"{own}/{what}", token=token)
+    for path in [f"{own}/entries/1/book", f"/years/{year}/results", f"/years/{year}/lookalikes"]:
+        timed("GET", path)
+
+    name = {"title": title, "author": "Ann Lee"}
+    for path, body in [
+        ("/rulings", dict(name, first_published="2000-01-01")),
+        ("/findings", {"first": name, "second": dict(name, title="Other"), "same": True, "reason": "Asked"}),
+        ("/shortlistings", dict(name, year=2000, imprint_id=imprint)),
+    ]:
+        call("DELETE", f"{path}/{timed('POST', path, body=body)['id']}")
 
 
 def run():
@@ -76,10 +97,12 @@ def run():
 
     open_year(2022)
     enter(2022, houses[0], [book("Book 1", day="2021-09-01"), book("Fresh", (), "Bo Day", "2021-09-01")])
-    check_requests(houses[0], "Book 0")
+    check_every_route(2022, houses[0], "Book 1")
+    joined = check_requests(houses[0], "Book 0")
     for rank in range(1, BOOKS // EDITIONS + 1):
         call("PUT", f"/years/2021/publishers/{rival[0]}/entries/{rank}/disregard", {"reason": "Wrong ISBNs"})
-    check_requests(houses[0], "Book 2")
+    # What only disregarded entries join isn't even read.
+    assert check_requests(houses[0], "Book 2") < joined / 2
 
 
 if __name__ == "__main__":
