@@ -42,7 +42,6 @@ None.
 - First publication is the earliest date of any edition in any entry of the book, this year or in a decided year, even a refused entry, unless it's disregarded. A ruling replaces that, and of several rulings the earliest does.
 - A finding of "same" makes its two names one book, and gives no date. It chains with entries and other findings, and counts in a publisher's own results too. A finding of "different" only settles a lookalike: it never parts what's joined, and changes no result.
 - Looking alike never joins books or refuses an entry. It only holds up the decision, and only for an entry that the decision would take. Every other refusal of a decision comes first.
-- A change that counts in a running decision makes that decision start again, so it takes longer.
 - A book that was only ever refused may be entered again.
 - Titles and names are compared without case, accents, spaces, punctuation or symbols, and with "&" as "and". So ø is o, ł is l and æ is ae, and Hebrew and Arabic are compared without their vowel marks. A ten-digit ISBN equals its thirteen-digit form.
 - An entry that an older build decided keeps the spellings that that build knew it by (rule 6). So its "Happiness™" is recognized both as "Happiness" and as "Happiness TM". If a book was taken under two spellings that are now equal, both entries are its records.
@@ -54,6 +53,6 @@ None.
 - Until then an administrator may also change the rules, including the closing date, and any publisher's list.
 - A publisher's own results choose `same_as` as if rivals' entries couldn't be named at all. So they name its own entry even where a rival's comes first, since leaving that out would show that the rival was registered earlier. They read the same when an administrator asks for them.
 - Removing an account, or replacing its token, waits for that account's writes that are already running, such as a decision. Tokens that an administrator handed out outlast that administrator's account.
-- If a copy of the server freezes during a decision, another try may get 503 for three seconds, and a second more for each of that year's lists, and each decided list that shares a short title with them.
+- If a copy of the server freezes during a decision, another try may get 503 for three seconds, and a second more for each of that year's lists, each decided list that shares a short title with them, and each 100,000 ISBNs and titles of decided years that it reads.
 - A sale, shortlisting, ruling or finding that's recorded after a decision affects only undecided years. A publisher that's registered after it has no results for that year.
 - A list has at most 200 entries and 256 KiB, an entry 100 editions and 20 authors, and an author 200 periods. A name or title has at most 300 characters. The rules' counts of entries and years are at most 1,000.

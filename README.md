@@ -12,7 +12,9 @@ Build it with `stet build`, and run it on Postgres 14 or later. It creates its o
 
 To upgrade, stop every copy of the older build first. It can't run on the new tables. The first start then takes a few seconds for each large decided year, to bring its spellings and short titles up to date.
 
-While a large year is being decided, other writes may wait for up to 15 seconds. A decision that takes over 15 seconds can lose to other writes. It then gets 503 and changes nothing, so send it again at a quiet time.
+While a large year is being decided, other writes may wait for up to 15 seconds. A decision that takes over 15 seconds can lose to other writes. It then gets 503 and changes nothing, so send it again at a quiet time. A change that counts in a running decision makes it start again.
+
+False ISBNs can join thousands of past entries into one book. Results and shortlistings that touch it then take seconds, and hundreds of megabytes, until the entries that join them are disregarded.
 
 To try it on a development database, run `kit/bin/with-database tmp/main` instead. In another shell with the same `ADMIN_TOKEN`, this runs a year that has already closed, so the administrator enters the publisher's list:
 
@@ -128,7 +130,7 @@ These hold for every input. The numbers are those of the rules in NOTES.md. "The
 - that a request gets an answer, and isn't stopped by an error or a limit on its time.
 
 ## What's only tested, or checked at run time
-- **Tested:** all that the proofs leave out, including finding a book's history in the database, and leaving disregarded entries and stored placeholders out of it. Also that an entry is given every reason that applies; that a book is shortlisted once, and that `shortlisted_twice` names a shortest chain; the records of an entry's book; the closing date; and requests that race or meet crashes, including each kind of change that's made during a decision (12). Drawn years of lists, sales, shortlistings, rulings, disputes, disregards and findings run through the server against a plain model, src/model.tests. Which spellings are equal is tried on whole alphabets. test/largest.py runs lists at the size limit through the built server, and times them with their books linked in several ways. test/ligatures.py and slow/alphabets.py decide large years in the text that's costliest to compare. test/sagas.py has 20,000 entries that all look alike, test/repeats.py has 20,000 that were all eligible before, and slow/extremes.py times the largest years of editions, lookalikes and findings.
+- **Tested:** all that the proofs leave out, including finding a book's history in the database, and leaving disregarded entries and stored placeholders out of it. Also that an entry is given every reason that applies; that a book is shortlisted once, and that `shortlisted_twice` names a shortest chain; the records of an entry's book; the closing date; and requests that race or meet crashes, including each kind of change that's made during a decision (12). Drawn years of lists, sales, shortlistings, rulings, disputes, disregards and findings run through the server against a plain model, src/model.tests. Which spellings are equal is tried on whole alphabets. test/largest.py runs lists at the size limit through the built server, and times them with their books linked in several ways. test/ligatures.py and slow/alphabets.py decide large years in the text that's costliest to compare. test/sagas.py has 20,000 entries that all look alike, test/repeats.py has 20,000 that were all eligible before, and slow/extremes.py times the largest years of editions, lookalikes and findings. test/omnibus.py and slow/tangles.py ask about a book that thousands of past entries have been joined to, and slow/late_changes.py makes a ruling and a sale during a large decision.
 - **Ended tokens (8) are checked on every write,** in its own transaction. That each route does so is only tested, by ending a token while the request is arriving.
 - **Privacy (7) is otherwise only tested,** including that a publisher is sent the report that was made for it. Every route is called as a rival, and those for findings, lookalikes and an entry's book as a judge too. Scenes are also played twice, with lists that differ in what has to stay hidden, and a rival or a judge has to get the same replies. Timing isn't compared.
 - **Checked by the database on every write (2, 6):** no ISBN other than a placeholder, and no title with its author, is eligible twice, whatever is disregarded. Only a refused entry of a decided year can be disregarded. A decided year's rules, entries, reports and eligible books, and what it stored of its entries for later years, can't be added to, changed or deleted. That holds for other programs too, short of a change to the schema.

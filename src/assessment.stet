@@ -18,7 +18,8 @@ import ./shortlistings
 import ./sources { SameAs }
 import ./years { PrizeYear }
 
-// The limits of an administrator's route that assesses all of a year's entries at once.
+// The limits of a route that may go over whole years of entries. That's any which reads a book's
+// history, even for one entry, since a few false ISBNs can join thousands of past ones.
 pub const whole_year = http.Options { cpu: 30s, memory: 4 << 30, time_limit: 5m }
 
 pub type Assessment {

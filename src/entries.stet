@@ -105,7 +105,24 @@ pub fn load(edit tx: Tx, rows: Editable<Entries>, year: Year) -> List<Submission
 pub fn allow_time_for(edit tx: Tx, rows: Editable<Entries>) {
   _ = tx.one<Text?>("""
     select set_config(
-      'idle_in_transaction_session_timeout', (3 + count(*)) || 's', true)
+      'idle_in_transaction_session_timeout',
+      greatest(
+        extract(epoch from current_setting('idle_in_transaction_session_timeout')::interval)::bigint,
+        3 + count(*)) || 's',
+      true)
     from (select distinct year, publisher_id from {rows}) lists
+    """)
+}
+
+// Likewise, it gets a second more for each 100,000 marks that it loads from decided years.
+pub fn allow_time_for_marks(edit tx: Tx, count: Int) {
+  seconds = count / 100_000
+  if seconds == 0 { return }
+  _ = tx.one<Text?>("""
+    select set_config(
+      'idle_in_transaction_session_timeout',
+      extract(epoch from current_setting('idle_in_transaction_session_timeout')::interval)::bigint
+        + {seconds} || 's',
+      true)
     """)
 }

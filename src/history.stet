@@ -9,6 +9,7 @@ import ./assessment { Assessment }
 import ./books { Fact, Mention }
 import ./chains
 import ./eligibility { Submission }
+import ./entries
 import ./findings { Pair }
 import ./isbn
 import ./likeness { ShortTitle }
@@ -187,23 +188,23 @@ fn mentions_of(joins: [Pair], linked: [PastEntry], by_id: Map<Int, Source>) -> L
   mentions
 }
 
-// Like `linked_entries`, but without the disregarded ones, or the marks that older builds stored
-// for placeholder ISBNs. So some of the rest may no longer be linked, and are then of other books.
+// Like `linked_entries`, but without the marks that older builds stored for placeholder ISBNs. So
+// some of the entries may no longer be linked, and are then of other books.
 fn believed_entries(edit tx: Tx, wanted: [Mark], joins: [Pair]) -> List<PastEntry> {
-  disregarded = Set.of(tx.all<Int>("select entry_id from {access.disregards()}"))
   placeholders = Set.of(isbn.placeholders.map(number => marks.of_isbn(number)))
   var linked = linked_entries(edit tx, wanted, joins)
-  linked.retain(past => not disregarded.has(past.entry_id))
+  entries.allow_time_for_marks(edit tx, linked.sum(past => past.marks.size))
   for edit past in linked { past.marks.retain(mark => not placeholders.has(mark)) }
   linked
 }
 
 // Returns the past entries that have one of these marks, those that a mark or a finding links to
-// them, and so on. A row of `linked` is a mark or an entry, so each is followed once, however many
-// entries share a mark. The lateral join has it looked up by index, where a plain one may scan the
-// table for each link of a chain.
+// them, and so on. A disregarded entry isn't returned or followed. A row of `linked` is a mark or
+// an entry, so each is followed once, however many entries share a mark. The lateral join has it
+// looked up by index, where a plain one may scan the table for each link of a chain.
 fn linked_entries(edit tx: Tx, wanted: [Mark], joins: [Pair]) -> List<PastEntry> {
   known = access.entry_marks()
+  disregarded = tx.all<Int>("select entry_id from {access.disregards()}")
   tx.all<PastEntry>("""
     with recursive linked (mark, entry_id) as (
       select unnest({wanted}::text[]), null::bigint
@@ -211,10 +212,12 @@ fn linked_entries(edit tx: Tx, wanted: [Mark], joins: [Pair]) -> List<PastEntry>
       select next.* from linked, lateral (
         select null, own.entry_id from {known} own where own.mark = linked.mark
         union all
-        select own.mark, null from {known} own where own.entry_id = linked.entry_id
+        select own.mark, null from {known} own
+        where own.entry_id = linked.entry_id and linked.entry_id <> all({disregarded})
         union all
         select {AsText(in_rings(joins))}::jsonb ->> linked.mark, null) next)
-    select {past_entry} from {known} where entry_id in (select entry_id from linked)
+    select {past_entry} from {known}
+    where entry_id in (select entry_id from linked where entry_id <> all({disregarded}))
     group by entry_id
     """)
 }

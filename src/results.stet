@@ -15,8 +15,8 @@ import ./years
 
 pub fn add_routes(edit router: http.Router<Bearer>) {
   router.query("GET /years/:year/publishers/:publisher/allowance", show_allowance)
-  router.query("GET /years/:year/publishers/:publisher/results", show_report)
   router.with(assessment.whole_year, group => {
+    group.query("GET /years/:year/publishers/:publisher/results", show_report)
     group.query("GET /years/:year/results", show_all_reports)
   })
 }

@@ -8,13 +8,14 @@ import server/row
 import server/verbs { Verbs }
 import ./access { Admin, Bearer }
 import ./allowance { Shortlisting }
+import ./assessment
 import ./history { Link }
 import ./imprints
 import ./rules { Year }
 import ./wire { Added, Name, Paging }
 
 pub fn add_routes(edit router: http.Router<Bearer>) {
-  router.change("POST /shortlistings", add_shortlisting)
+  router.with(assessment.whole_year, group => group.change("POST /shortlistings", add_shortlisting))
   router.read("GET /shortlistings", list_shortlistings)
   router.change("DELETE /shortlistings/:id", remove_shortlisting)
 }
