@@ -123,7 +123,7 @@ These hold for every input. The numbers are those of the rules in NOTES.md. "The
 - **Lookalikes (9), in part.** Given which records look alike and which book each is of, the search lists only an entry's unsettled lookalikes, and at least one if it has any. A decision is refused if its check for lookalikes reports any. What joins the two is only tested: that the check searches every eligible entry against all the year's records, and reports what it finds. So are which titles and names look alike, which book each record and finding is placed in, and that those listed are the first 20.
 - **Disputes (11), in part.** A decision is refused unless the verdicts that it saves pass the check for disputes. That check fails exactly when an entry's only reason is `published_too_early`, its book has no ruling, and neither its own publisher's entries nor the history dates the book too early. Finding the book's dates in the history is only tested, and so are which two entries are named, and the order of the refusals.
 
-**Where the proofs stop.** They cover working out a year's results and its judges' list, in `assessment.assess`, `Assessment.reports` and `decisions.judges_list`. They don't cover:
+**Where the proofs stop.** They cover working out a year's results and its judges' list, in `assessment.assess`, `Assessment.reports`, `disputes.check_none` and `decisions.judges_list`. They don't cover:
 - loading the entries, imprints, sales, shortlistings and history from the database, or what a route passes in, saves or sends;
 - which spellings of a title, a name or an ISBN are equal, so a book whose spellings aren't recognized can still be eligible twice;
 - which ISBNs are placeholders, or that a ruling overrides the editions' dates;
