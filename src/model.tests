@@ -205,11 +205,9 @@ pub fn dispute(judged: [Judged], past: [Record]) -> (Draft, Draft)? {
   in_order = judged.sorted_by(one => (one.draft.publisher_id, one.draft.rank))
   drafts = in_order.map(one => one.draft)
   for one in in_order {
-    names = one.draft.names()
-    book = records_of(names, drafts.map(draft => draft.record()) + past)
-    if one.outcome != "published_too_early" or book.any(record => record.ruling is not none) {
-      continue
-    }
+    if one.outcome != "published_too_early" { continue }
+    book = records_of(one.draft.names(), drafts.map(draft => draft.record()) + past)
+    if book.any(record => record.ruling is not none) { continue }
 
     entered = drafts.filter(draft => book.has(draft.record()))
     not_rivals = past.filter(record => book.has(record))
