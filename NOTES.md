@@ -23,7 +23,7 @@ None.
 8. A token that has ended changes nothing. Once an account's removal or its new token has been answered, a write under the old token gets 401, even if it had begun to arrive.
 9. No year is decided while an entry that it takes has an unsettled lookalike, even if a list or a finding changes during the decision.
 10. `same_as` only names a record of the entry's own book, and never a refused entry.
-11. No year is decided while an entry is disputed, which is when only other publishers' entries for that year make it too early.
+11. No year is decided while an entry is disputed: its book has no ruling, and its only reason is an early date that only rivals' entries for that year give.
 12. A change to rulings, sales, imprints, shortlistings, findings or disregards that's answered before a decision is saved counts in that decision.
 
 ## Other rules
