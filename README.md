@@ -12,7 +12,7 @@ Build it with `stet build`, and run it on Postgres 14 or later. It creates its o
 
 To upgrade, stop every copy of the older build first. It can't run on the new tables. The first start then takes a few seconds for each large decided year, to bring its spellings and short titles up to date.
 
-While a large year is being decided, other writes may wait for up to 15 seconds. A decision that takes over 15 seconds can lose to other writes. It then gets 503 and changes nothing, so send it again at a quiet time. A change that counts in a running decision makes it start again.
+While a large year is being decided, other writes may wait for up to 15 seconds. A decision that takes over 15 seconds can lose to other writes. It then gets 503 and changes nothing, so send it again at a quiet time. A publisher that keeps saving a list can keep a very large year from being decided. A change that counts in a running decision makes it start again.
 
 False ISBNs can join thousands of past entries into one book. Results and shortlistings that touch it then take seconds, and hundreds of megabytes, until the entries that join them are disregarded.
 
@@ -42,7 +42,7 @@ To try it on a development database, run `kit/bin/with-database tmp/main` instea
 Birch has an allowance of 2, since it bought Wren before the closing date. Salt is eligible, and Stone is refused for both its first publication and its author's residence.
 
 ## Routes
-Every route but `GET /healthz` needs a bearer token. `ADMIN_TOKEN` is the first administrator's.
+Every route but `GET /healthz` needs a bearer token. `ADMIN_TOKEN` is the first administrator's. A token outlasts the administrator who made it, and anyone who's signed in can read a sale that's still to come.
 
 | Route | Who | What |
 |-|-|-|
@@ -81,13 +81,17 @@ A reason has a `message`, and one of these as its `code`: `imprint_not_owned`, `
 A list with `items` takes `?limit=`, and `?after=` with the last reply's `next`. A write that's repeated with the same `Idempotency-Key` header is done once, apart from making a token. A failed request gets `{error, code}`, though not every error has a code.
 
 ## Recognizing a book
-Two entries are one book if they share an ISBN, or a title and an author, directly or through other entries. A finding of "same" joins its two names in that way too, and gives no date.
+Two entries are one book if they share an ISBN, or a title and an author, directly or through other entries. A finding of "same" joins its two names in that way too, and gives no date. A finding of "different" only settles a lookalike. It never parts what's joined, and changes no result.
 
 A year's records are its own entries, decided years' entries that aren't disregarded, and other years' shortlistings. An entry is shown as `{year, publisher_id, rank, title, authors, isbns, published_on, is_eligible}`, with its own earliest edition's date, and a shortlisting as `{year, shortlisting_id, title, authors}`. They're in order of year, with shortlistings first.
 
 An ISBN is a placeholder if the nine digits before its check digit are all the same, as in 0000000000 or 9789999999991. It's accepted and shown, and its edition's date counts, but it joins nothing, even from a year that's already decided.
 
 Titles and names are compared without case, accents, spaces, punctuation or symbols, and that has limits. "Salt: A Novel" isn't recognized as "Salt", nor "Lee, Ann" as "Ann Lee", so an administrator has to record a finding that they're the same. And one author's "C" and "C++" are taken as one book. ™, ℠, Ⓒ, ⓒ, Ⓡ and ⓡ are ignored, as © and ® are. But other symbols that stand for letters, such as № and ℃, count as those letters, and so does a typed "TM". So "Route №9" is "Route No 9", and "Happiness TM" isn't recognized as "Happiness".
+
+Some wrong joins can't be undone.
+- A wrong ISBN in an eligible entry joins that ISBN's real book for good, since an eligible entry can't be disregarded. 9781234567897 isn't a placeholder, though it's an obvious one to type.
+- Two books with one title and a shared author, such as "Various", can't be parted.
 
 ## Disputed dates
 The service can't know whose date is true, so it won't let a rival's date alone refuse a book. An entry is disputed if all of these hold, as deciding now would leave it:
@@ -107,8 +111,9 @@ The decision then gets 409 `disputed`, and changes nothing. The message names tw
 An entry looks like a record if their short titles are equal, and an author of one equals an author of the other, or shares a word of two or more letters with them. A short title is cut at the first ":" or "(", and then loses a leading "The", "A" or "An" that a space follows. A step that would leave it blank is skipped. An invisible character that isn't a space, such as U+FEFF or U+200B, makes no difference. The pair is settled if they're one book, or if a finding of "different" has one name in each of their books. Looking alike never joins books or refuses an entry.
 
 The rule has limits, so an administrator should still read the lists.
-- **It misses** a wholly new title, a translation, a misspelling or a pen name. It misses a subtitle that follows a dash, a comma or a full-width "：", a series' name in front ("Saga: Dawn" and "Dawn"), "Glass Road, The", an article after a quotation mark, and other languages' articles. It misses names that share only initials, or only part of a word, which includes names written without spaces and one-character Chinese surnames.
+- **It misses** a wholly new title, a translation, a misspelling or a pen name. It misses a subtitle that follows a dash, a comma or a full-width "：", a series' name in front ("Saga: Dawn" and "Dawn"), "Glass Road, The", an article after a quotation mark, and other languages' articles. It misses "(Un)settled: A Novel" after "(Un)settled", and "Stone [Large print]" after "Stone". It misses names that share only initials, or only part of a word, which includes names written without spaces and one-character Chinese surnames.
 - **It warns needlessly** of the volumes of a series ("Saga: Dawn" and "Saga: Dusk"), and of books of one title whose authors share a first name, or a word such as "de" or "Dr". Each pair of books needs a finding of its own.
+- **It doesn't search rulings, or compare shortlistings with each other.** So a subtitle gets round a ruling, and "Smoke" and "Smoke: Stories" can both earn entries.
 - **It only knows this service's records,** and not another undecided year's entries. Those count once their year is decided.
 
 ## What's proved
