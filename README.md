@@ -126,7 +126,7 @@ These hold for every input. The numbers are those of the rules in NOTES.md. "The
 - **One verdict each (5).** Each entry is either eligible or refused, and only refused on grounds that apply. A publisher's results have one line for each of its entries and for no other, with as many reasons as it has grounds. The judges' list has just the eligible entries, under their own titles. Each reason's code and message, and the other details on the judges' list, are only tested.
 - **The record behind a refusal (7, 10).** `same_as` only appears when an entry is a duplicate or was already eligible. It names a record of the entry's own book: an eligible entry of this year, or a record that the history says was eligible. That's from the first year in which the book was eligible. A publisher's results never name a rival's entry, provided that the history says rightly whose each entry is. That a record is named whenever one can be, and which of several, are only tested.
 - **Lookalikes (9), in part.** Given which records look alike and which book each is of, the search lists only an entry's unsettled lookalikes, and at least one if it has any. A decision is refused if its check for lookalikes reports any. What joins the two is only tested: that the check searches every eligible entry against all the year's records, and reports what it finds. So are which titles and names look alike, which book each record and finding is placed in, and that those listed are the first 20.
-- **Disputes (11), in part.** A decision is refused unless the verdicts that it saves pass the check for disputes. That check fails exactly when an entry's only reason is `published_too_early`, its book has no ruling, and neither its own publisher's entries nor the history dates the book too early. Finding the book's dates in the history is only tested, and so are which two entries are named, and the order of the refusals.
+- **Disputes (9), in part.** A decision is refused unless the verdicts that it saves pass the check for disputes. That check fails exactly when an entry's only reason is `published_too_early`, its book has no ruling, and neither its own publisher's entries nor the history dates the book too early. Finding the book's dates in the history is only tested, and so are which two entries are named, and the order of the refusals.
 
 **Where the proofs stop.** They cover working out a year's results and its judges' list, in `assessment.assess`, `Assessment.reports`, `disputes.check_none` and `decisions.judges_list`. They don't cover:
 - loading the entries, imprints, sales, shortlistings and history from the database, or what a route passes in, saves or sends;
@@ -135,7 +135,7 @@ These hold for every input. The numbers are those of the rules in NOTES.md. "The
 - that a request gets an answer, and isn't stopped by an error or a limit on its time.
 
 ## What's only tested, or checked at run time
-- **Tested:** all that the proofs leave out, including finding a book's history in the database, and leaving disregarded entries and stored placeholders out of it. Also that an entry is given every reason that applies; that a book is shortlisted once, and that `shortlisted_twice` names a shortest chain; the records of an entry's book; the closing date; and requests that race or meet crashes, including each kind of change that's made during a decision (12). Drawn years of lists, sales, shortlistings, rulings, disputes, disregards and findings run through the server against a plain model, src/model.tests. Which spellings are equal is tried on whole alphabets. test/largest.py runs lists at the size limit through the built server, and times them with their books linked in several ways. test/ligatures.py and slow/alphabets.py decide large years in the text that's costliest to compare. test/sagas.py has 20,000 entries that all look alike, test/repeats.py has 20,000 that were all eligible before, and slow/extremes.py times the largest years of editions, lookalikes and findings. test/omnibus.py and slow/tangles.py ask about a book that thousands of past entries have been joined to, and slow/late_changes.py makes a ruling and a sale during a large decision.
+- **Tested:** all that the proofs leave out, including finding a book's history in the database, and leaving disregarded entries and stored placeholders out of it. Also that an entry is given every reason that applies; that a book is shortlisted once, and that `shortlisted_twice` names a shortest chain; the records of an entry's book; the closing date; and requests that race or meet crashes, including each kind of change that's made during a decision (11). Drawn years of lists, sales, shortlistings, rulings, disputes, disregards and findings run through the server against a plain model, src/model.tests. Which spellings are equal is tried on whole alphabets. test/largest.py runs lists at the size limit through the built server, and times them with their books linked in several ways. test/ligatures.py and slow/alphabets.py decide large years in the text that's costliest to compare. test/sagas.py has 20,000 entries that all look alike, test/repeats.py has 20,000 that were all eligible before, and slow/extremes.py times the largest years of editions, lookalikes and findings. test/omnibus.py and slow/tangles.py ask about a book that thousands of past entries have been joined to, and slow/late_changes.py makes a ruling and a sale during a large decision.
 - **Ended tokens (8) are checked on every write,** in its own transaction. That each route does so is only tested, by ending a token while the request is arriving.
 - **Privacy (7) is otherwise only tested,** including that a publisher is sent the report that was made for it. Every route is called as a rival, and those for findings, lookalikes and an entry's book as a judge too. Scenes are also played twice, with lists that differ in what has to stay hidden, and a rival or a judge has to get the same replies. Timing isn't compared.
 - **Checked by the database on every write (2, 6):** no ISBN other than a placeholder, and no title with its author, is eligible twice, whatever is disregarded. Only a refused entry of a decided year can be disregarded. A decided year's rules, entries, reports and eligible books, and what it stored of its entries for later years, can't be added to, changed or deleted. That holds for other programs too, short of a change to the schema.
