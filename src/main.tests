@@ -1,6 +1,6 @@
 // These tests run the real server beside an empty database, on a simulated network and clock,
 // which starts on 2027-03-01.
-import json
+import json { Json }
 import keys { FakeKeys }
 import random { Rng }
 import sql
@@ -230,32 +230,81 @@ test "only recent shortlistings count, and the publisher is told which" {
 
 // ## Entries
 
-// An entry that meets the usual rules of 2027, unless it's changed.
+// One that has no date is given 1 September of the year before the one that it's entered for.
+data Edition is Json { isbn: Text? = none, published_on: Text? = none }
+
+data Period is Json { country: Text = "GB", from: Text = "2000-01-01", to: Text? = none }
+
+// Unless it's changed, it meets the usual rules of whichever year it's entered for.
 data Book {
   title: Text,
-  imprint: Int,
-  editions: Text = `{"published_on":"2026-09-01"}`,
-  authors: List<Text> = ["Ann Lee"],
-  residence: Text = `{"country":"GB","from":"2020-01-01"}`,
+  authors: List<Text>,
+  editions: List<Edition>,
+  residence: List<Period> = [Period {}],  // Of each author.
+  imprint_id: Int? = none,                // If it's none, the imprint has its publisher's id.
 }
 
-fn ranking(books: [Book]) -> Text {
-  listed = books.map(book => {
-    authors = book.authors.map(name => "\{\"name\":\"{name}\",\"residence\":[{book.residence}]}")
-    "\{\"title\":\"{book.title}\",\"imprint_id\":{book.imprint},\"editions\":[{book.editions}],"
-      + "\"authors\":[{authors.join(",")}]}"
+// It has an edition for each ISBN, or else one without any.
+fn Book.new(title: Str, author: Str = "Ann Lee", isbns: [Str] = []) -> Book {
+  editions = isbns.map(number => Edition { isbn: number })
+  Book {
+    title,
+    authors: [author],
+    editions: if editions.is_empty() { [Edition {}] } else { editions },
+  }
+}
+
+fn Book.written_by(take self, authors: [Str]) -> Book {
+  Book { ..self, authors: authors.map(name => Text(name)) }
+}
+
+fn Book.living(take self, residence: [Period]) -> Book { Book { ..self, residence } }
+fn Book.under(take self, imprint_id: Int) -> Book { Book { ..self, imprint_id } }
+fn Book.issued_as(take self, editions: [Edition]) -> Book { Book { ..self, editions } }
+
+fn Book.dated(self, published_on: Str) -> Book {
+  @issued_as(@editions.map(one => Edition { ..copy one, published_on }))
+}
+
+const isbn_a: Str = "9780804429573"
+const isbn_b: Str = "9780306406157"
+
+// The date that suits 2027, and so any year that has its rules.
+const autumn_2026: Str = "2026-09-01"
+
+const hardback = Edition { isbn: isbn_a, published_on: autumn_2026 }
+const paperback = Edition { isbn: isbn_b, published_on: "2027-09-01" }
+const abroad: List<Period> = [Period { country: "FR" }]
+
+fn edition(published_on: Str) -> Edition { Edition { published_on } }
+
+data Author is Json { name: Text, residence: List<Period> }
+data Entry is Json { title: Text, imprint_id: Int, editions: List<Edition>, authors: List<Author> }
+
+// Returns the JSON of its list for that year.
+fn Publisher.ranking(self, year: Int, books: [Book]) -> Text {
+  listed = books.map(book => Entry {
+    title: book.title,
+    imprint_id: book.imprint_id else @id,
+    editions: book.editions.map(one => {
+      Edition { isbn: one.isbn, published_on: one.published_on else "{year - 1}-09-01" }
+    }),
+    authors: book.authors.map(name => Author { name, residence: book.residence }),
   })
 
-  "\{\"entries\":[{listed.join(",")}]}"
+  json.object().put("entries", listed).finish()
 }
 
 fn Publisher.try_to_enter(self, year: Int, books: [Book]) -> Reply {
-  @client.put(@path(year, "entries"), ranking(books))
+  @client.put(@path(year, "entries"), @ranking(year, books))
 }
 
 fn Publisher.enter(self, year: Int, books: [Book]) {
   expect @try_to_enter(year, books).status() == 204
 }
+
+// The administrator acts for it, and so can enter a list whatever the date is.
+fn Publisher.by_admin(self) -> Publisher { Publisher { id: @id, client: admin() } }
 
 // Time passes quickest while the server is off.
 fn skip(time: Duration) {
@@ -267,8 +316,8 @@ fn skip(time: Duration) {
 test "a publisher replaces its own ranking, and no other" {
   with_server(() => {
     (alder, birch) = (add_publisher("Alder"), add_publisher("Birch"))
-    imprint = add_imprint("Wren", alder)
-    (salt, stone) = (Book { title: "Salt", imprint }, Book { title: "Stone", imprint })
+    _ = add_imprint("Wren", alder)
+    (salt, stone) = (Book("Salt"), Book("Stone"))
     open_year(2027)
     open_year(2028)
     alder.enter(2027, [salt, stone])
@@ -278,31 +327,31 @@ test "a publisher replaces its own ranking, and no other" {
 
     path = alder.path(2027, "entries")
     expect birch.client.get(path).status() == 403
-    expect birch.client.put(path, ranking([])).status() == 403
-    expect alder.client.get(path).body == ranking([stone, salt])
+    expect birch.client.put(path, alder.ranking(2027, [])).status() == 403
+    expect alder.client.get(path).body == alder.ranking(2027, [stone, salt])
     alder.enter(2027, [])
-    expect alder.client.get(path).body == ranking([])
+    expect alder.client.get(path).body == `{"entries":[]}`
   })
 }
 
 test "a malformed list is refused, and leaves the last one" {
   with_server(() => {
     alder = add_publisher("Alder")
-    salt = Book { title: "Salt", imprint: add_imprint("Wren", alder) }
+    salt = Book("Salt").under(add_imprint("Wren", alder))
     open_year(2027)
     alder.enter(2027, [salt])
     for wrong in [
-      Book { ..copy salt, editions: "" },
-      Book { ..copy salt, editions: `{"isbn":"9780804429574","published_on":"2026-09-01"}` },
-      Book { ..copy salt, residence: `{"country":"GB","from":"2026-02-01","to":"2026-01-31"}` },
-      Book { ..copy salt, authors: [`a\u0000`] },
+      salt.issued_as([]),
+      Book("Salt", isbns: ["9780804429574"]),
+      salt.living([Period { from: "2026-02-01", to: "2026-01-31" }]),
+      Book("Salt", "a\u{0}"),
     ] {
       expect alder.try_to_enter(2027, [wrong]).status() == 400
     }
 
-    expect alder.try_to_enter(2027, [Book { ..copy salt, imprint: 9 }]).status() == 422
-    expect alder.try_to_enter(2028, [salt]).status() == 404
-    expect alder.client.get(alder.path(2027, "entries")).body == ranking([salt])
+    expect alder.try_to_enter(2027, [salt.under(9)]).status() == 422
+    expect alder.try_to_enter(2028, [salt.dated(autumn_2026)]).status() == 404
+    expect alder.client.get(alder.path(2027, "entries")).body == alder.ranking(2027, [salt])
   })
 }
 
@@ -314,7 +363,7 @@ test "after the closing date, only an administrator can change a list" {
     alder.enter(2027, [])
     skip(10m)
     expect alder.try_to_enter(2027, []).text_at("code") == "closed"
-    expect admin().put(alder.path(2027, "entries"), ranking([])).status() == 204
+    expect alder.by_admin().try_to_enter(2027, []).status() == 204
   })
 }
 
@@ -340,19 +389,15 @@ test "a publisher is told why each entry is refused, and the excess goes from th
     _ = shortlist(2026, imprint, "Smoke")
     open_year(2027)
 
-    spring = `{"country":"GB","from":"2026-01-01","to":"2026-05-31"}`
+    spring = Period { from: "2026-01-01", to: "2026-05-31" }
     alder.enter(2027, [
-      Book { title: "Moved", imprint, residence: "{spring},{spring}" },
-      Book { title: "Salt", imprint },
-      Book { title: "Sold", imprint: sold, editions: `{"published_on":"2027-04-01"}` },
-      Book {
-        title: "Reissued",
-        imprint,
-        editions: `{"published_on":"2026-09-01"},{"published_on":"2026-03-31"}`,
-      },
-      Book { title: "SALT", imprint },
-      Book { title: "Stone", imprint },
-      Book { title: "Snow", imprint },
+      Book("Moved").living([spring, spring]),
+      Book("Salt"),
+      Book("Sold").under(sold).dated("2027-04-01"),
+      Book("Reissued").issued_as([edition("2026-09-01"), edition("2026-03-31")]),
+      Book("SALT"),
+      Book("Stone"),
+      Book("Snow"),
     ])
     expect alder.outcomes(2027) == [
       "not_resident",
@@ -370,13 +415,10 @@ test "a publisher is told why each entry is refused, and the excess goes from th
 test "an administrator sees where publishers' entries meet, and a publisher doesn't" {
   with_server(() => {
     (alder, birch) = (add_publisher("Alder"), add_publisher("Birch"))
-    (wren, lark) = (add_imprint("Wren", alder), add_imprint("Lark", birch))
+    _ = (add_imprint("Wren", alder), add_imprint("Lark", birch))
     open_year(2027)
-    alder.enter(2027, [Book { title: "Salt", imprint: wren }])
-    birch.enter(2027, [
-      Book { title: "Salt", imprint: lark },
-      Book { title: "Snow", imprint: lark },
-    ])
+    alder.enter(2027, [Book("Salt")])
+    birch.enter(2027, [Book("Salt"), Book("Snow")])
 
     expect birch.outcomes(2027) == ["eligible", "over_allowance"]
     review = admin().get("/years/2027/results")
@@ -402,13 +444,9 @@ test "judges receive the eligible books once the year has closed and been decide
     _ = shortlist(2026, imprint, "Smoke")
     open_year(2027)
     alder.enter(2027, [
-      Book { title: "Stone", imprint },
-      Book {
-        title: "Salt",
-        imprint,
-        editions: `{"isbn":"0-8044-2957-X","published_on":"2026-05-01"}`,
-      },
-      Book { title: "Snow", imprint },
+      Book("Stone"),
+      Book("Salt", isbns: ["0-8044-2957-X"]).dated("2026-05-01"),
+      Book("Snow"),
     ])
 
     skip(day * 30)
@@ -431,7 +469,7 @@ test "judges receive the eligible books once the year has closed and been decide
 fn closed_year() -> Publisher {
   alder = add_publisher("Alder")
   open_year(2027)
-  alder.enter(2027, [Book { title: "Salt", imprint: add_imprint("Wren", alder) }])
+  alder.enter(2027, [Book("Salt").under(add_imprint("Wren", alder))])
   skip(day * 31)
   alder
 }
@@ -452,7 +490,7 @@ test "nothing that's recorded later changes a decided year" {
     expect shortlist(2026, 1, "Smoke").status() == 201
     expect admin().put("/imprints/1", `{"name":"Lark","first_owner_id":2}`).status() == 204
     expect admin().put("/years/2027", usual_rules(2027)).text_at("code") == "decided"
-    expect admin().put(alder.path(2027, "entries"), ranking([])).text_at("code") == "decided"
+    expect alder.by_admin().try_to_enter(2027, []).text_at("code") == "decided"
     expect decide(2027).text_at("code") == "decided"
     cedar = add_publisher("Cedar")
     expect cedar.client.get(cedar.path(2027, "results")).status() == 404
@@ -467,8 +505,7 @@ test "no date that an entry may have can block the decision" {
     for (date, status) in [("0001-01-01", 204), ("9999-12-31", 204), ("0000-01-01", 400)] {
       year = 2000 + admin().get("/years").int_at("items.size")
       open_year(year)
-      book = Book { title: date, imprint: 1, editions: "\{\"published_on\":\"{date}\"}" }
-      entered = admin().put(alder.path(year, "entries"), ranking([book]))
+      entered = alder.by_admin().try_to_enter(year, [Book(date).dated(date)])
       expect decide(year).status() == 204 and entered.status() == status
     }
   })
@@ -477,10 +514,9 @@ test "no date that an entry may have can block the decision" {
 test "a correction that races two decisions is either in the results or refused" {
   with_server(() => {
     alder = closed_year()
-    corrected = ranking([Book { title: "Stone", imprint: 1 }])
     statuses = simulate(only: [], () => tasks.map_index(3, at => {
       if at > 0 { return decide(2027).status() }
-      admin().put(alder.path(2027, "entries"), corrected).status()
+      alder.by_admin().try_to_enter(2027, [Book("Stone")]).status()
     }))
 
     expect statuses[1..].sorted() == [204, 409] and statuses[0] is 204 | 409
@@ -495,11 +531,11 @@ type OtherWrite = list | sale | shortlisting | ruling | finding | rules | publis
 // Each of these changes a table that a decision reads.
 fn OtherWrite.send(self, alder: Publisher, n: Int) -> Reply {
   match self {
-    :list => alder.try_to_enter(2028, [Book { title: "Stone {n}", imprint: 1 }])
+    :list => alder.try_to_enter(2028, [Book("Stone {n}").dated(autumn_2026)])
     :sale => admin().put("/imprints/1/sales/{2030 + n}-01-01", `{"buyer_id":1}`)
     :shortlisting => shortlist(2000, 1, "Smoke {n}")
     :ruling => rule("Snow {n}", "2026-09-01")
-    :finding => find_same(named("Silk {n}", "Ann Lee"), named("Sand {n}", "Ann Lee"))
+    :finding => find_same(Book("Silk {n}"), Book("Sand {n}"))
     :rules => admin().put("/years/2028", usual_rules(2028).replace("183", "{n}"))
     :publisher => admin().post("/publishers", "\{\"name\":\"House {n}\"}")
   }
@@ -538,33 +574,21 @@ test "a decision is saved whole or not at all, whatever fails" {
 
 // ## Books that come back
 
-const hardback: Str = `{"isbn":"9780804429573","published_on":"2026-09-01"}`
-const paperback: Str = `{"isbn":"9780306406157","published_on":"2027-09-01"}`
-
-// Enters a list whatever the date is.
-fn Publisher.enter_by_admin(self, year: Int, books: [Book]) {
-  expect admin().put(@path(year, "entries"), ranking(books)).status() == 204
-}
-
 test "a new edition isn't eligible again, even at another publisher that doesn't mention the old" {
   with_server(() => {
     (alder, birch) = (closed_year(), add_publisher("Birch"))
-    imprint = add_imprint("Lark", birch)
-    alder.enter_by_admin(2027, [
-      Book { title: "Salt", imprint: 1, editions: hardback },
-      Book { title: "Dropped", imprint: 1 },
-    ])
+    _ = add_imprint("Lark", birch)
+    alder.by_admin().enter(2027, [Book("Salt", isbns: [isbn_a]), Book("Dropped")])
     expect decide(2027).status() == 204
     _ = shortlist(2015, 1, "Classic")
 
     open_year(2028)
-    new = `{"published_on":"2027-09-01"}`
     birch.enter(2028, [
-      Book { title: "salt.", imprint, editions: new },
-      Book { title: "Brine", imprint, editions: hardback.replace("2026", "2027") },
-      Book { title: "Dropped", imprint, editions: new },
-      Book { title: "Classic", imprint, editions: new },
-      Book { title: "Salt", imprint, editions: new, authors: ["Bo Day"] },
+      Book("salt."),
+      Book("Brine", isbns: [isbn_a]),
+      Book("Dropped"),
+      Book("Classic"),
+      Book("Salt", "Bo Day"),
     ])
     expect birch.outcomes(2028) == [
       "already_eligible published_too_early",
@@ -582,13 +606,13 @@ fn open_overlapping_year(year: Int) { set_rules(year, usual_rules(2027)) }
 test "a book is followed through a change of title, in years whose windows overlap" {
   with_server(() => {
     alder = closed_year()
-    for (year, title, editions) in [
-      (2027, "Salt", hardback),
-      (2028, "Brine", "{hardback},{paperback}"),
-      (2029, "Brine", `{"published_on":"2026-09-01"}`),
+    for (year, book) in [
+      (2027, Book("Salt").issued_as([hardback])),
+      (2028, Book("Brine").issued_as([hardback, paperback])),
+      (2029, Book("Brine").dated(autumn_2026)),
     ] {
       open_overlapping_year(year)
-      alder.enter_by_admin(year, [Book { title, imprint: 1, editions }])
+      alder.by_admin().enter(year, [book])
       expect decide(year).status() == 204
       expect alder.outcomes(year) == [if year == 2027 { "eligible" } else { "already_eligible" }]
     }
@@ -598,25 +622,20 @@ test "a book is followed through a change of title, in years whose windows overl
 test "a book is recognized by any one of its authors, or of its ISBNs" {
   with_server(() => {
     alder = closed_year()
-    authors: List<Text> = ["Ed One", "Flo Two", "Gil Three"]
-    duet = Book { title: "Duet", imprint: 1, authors, editions: "{paperback},{hardback}" }
-    alder.enter_by_admin(2027, [duet])
+    book = Book("Duet").written_by(["Ed One", "Flo Two", "Gil Three"])
+    alder.by_admin().enter(2027, [book.issued_as([paperback, hardback])])
     expect decide(2027).status() == 204 and eligible_titles(2027) == ["Duet"]
 
     // One at a time, or each would be recognized through the others.
     open_overlapping_year(2028)
     for again in [
-      Book { title: "Duet", imprint: 1, authors: ["Ed One"] },
-      Book { title: "Duet", imprint: 1, authors: ["Hal Four", "Flo Two"] },
-      Book { title: "Duet", imprint: 1, authors: ["Gil Three"] },
-      Book { title: "Trio", imprint: 1, editions: hardback },
-      Book {
-        title: "Trio",
-        imprint: 1,
-        editions: "\{\"published_on\":\"2026-09-01\"},{paperback}",
-      },
+      Book("Duet", "Ed One").dated(autumn_2026),
+      Book("Duet").written_by(["Hal Four", "Flo Two"]).dated(autumn_2026),
+      Book("Duet", "Gil Three").dated(autumn_2026),
+      Book("Trio").issued_as([hardback]),
+      Book("Trio").issued_as([edition(autumn_2026), paperback]),
     ] {
-      alder.enter_by_admin(2028, [again])
+      alder.by_admin().enter(2028, [again])
       expect alder.outcomes(2028) == ["already_eligible"]
     }
   })
@@ -629,18 +648,12 @@ test "a new edition isn't eligible again for dropping an accent, or being set in
       set_rules(year, usual_rules(2027).replace(`base_entries":1`, `base_entries":3`))
     }
 
-    alder.enter_by_admin(2027, [
-      Book { title: "Snow", imprint: 1, authors: ["Jo Nesbø"] },
-      Book { title: "Solaris", imprint: 1, authors: ["Stanisław Lem"] },
-      Book { title: "Kırmızı", imprint: 1 },
-    ])
+    alder.by_admin()
+      .enter(2027, [Book("Snow", "Jo Nesbø"), Book("Solaris", "Stanisław Lem"), Book("Kırmızı")])
     expect decide(2027).status() == 204 and eligible_titles(2027).size == 3
 
-    alder.enter_by_admin(2028, [
-      Book { title: "Snow", imprint: 1, authors: ["Jo Nesbo"] },
-      Book { title: "Solaris", imprint: 1, authors: ["Stanislaw Lem"] },
-      Book { title: "KIRMIZI", imprint: 1 },
-    ])
+    again = [Book("Snow", "Jo Nesbo"), Book("Solaris", "Stanislaw Lem"), Book("KIRMIZI")]
+    alder.by_admin().enter(2028, again.map(book => book.dated(autumn_2026)))
     expect alder.outcomes(2028) == ["already_eligible", "already_eligible", "already_eligible"]
   })
 }
@@ -663,11 +676,11 @@ test "a shortlisting rules its book out of every year but its own" {
 test "a book that was dropped for want of room may be entered again" {
   with_server(() => {
     alder = closed_year()
-    (salt, stone) = (Book { title: "Salt", imprint: 1 }, Book { title: "Stone", imprint: 1 })
-    alder.enter_by_admin(2027, [salt, stone])
+    (salt, stone) = (Book("Salt").dated(autumn_2026), Book("Stone").dated(autumn_2026))
+    alder.by_admin().enter(2027, [salt, stone])
     expect decide(2027).status() == 204
     open_overlapping_year(2028)
-    alder.enter_by_admin(2028, [salt, stone])
+    alder.by_admin().enter(2028, [salt, stone])
     expect alder.outcomes(2028) == ["already_eligible", "eligible"]
   })
 }
@@ -676,7 +689,7 @@ test "two years that are decided at once don't both take a book" {
   with_server(() => {
     alder = closed_year()
     open_overlapping_year(2028)
-    alder.enter_by_admin(2028, [Book { title: "Salt", imprint: 1 }])
+    alder.by_admin().enter(2028, [Book("Salt").dated(autumn_2026)])
     expect simulate(only: [], () => tasks.map_index(2, at => decide(2027 + at).status()))
       == [204, 204]
     expect eligible_titles(2027) + eligible_titles(2028) == ["Salt"]
@@ -713,11 +726,11 @@ test "what an older build recorded is recognized under either spelling" {
     open_year(2027)
     for (nesbo, lem) in [("Jo Nesbø", "Stanisław Lem"), ("Jo Nesbo", "Stanislaw Lem")] {
       alder.enter(2027, [
-        Book { title: "Snow", imprint: 1, authors: [nesbo] },
-        Book { title: "Solaris", imprint: 1, authors: [lem] },
-        Book { title: "Twice", imprint: 1, authors: [nesbo] },
-        Book { title: "Classic", imprint: 1, authors: [nesbo] },
-        Book { title: "Ruled", imprint: 1, authors: [nesbo] },
+        Book("Snow", nesbo),
+        Book("Solaris", lem),
+        Book("Twice", nesbo),
+        Book("Classic", nesbo),
+        Book("Ruled", nesbo),
       ])
       expect alder.outcomes(2027) == [
         "already_eligible",
@@ -755,10 +768,10 @@ fn one_year_decided() {
   open_year(2020)
   expect decide(2020).status() == 204
   alder = closed_year()
-  salt = Book { title: "Salt", imprint: 1 }
-  alder.enter_by_admin(2027, [salt, Book { title: "Stone", imprint: 1 }])
+  salt = Book("Salt").dated(autumn_2026)
+  alder.by_admin().enter(2027, [salt, Book("Stone")])
   open_overlapping_year(2028)
-  alder.enter_by_admin(2028, [salt])
+  alder.by_admin().enter(2028, [salt])
   expect decide(2027).status() == 204
   _ = add_publisher("Birch")
 }
@@ -841,13 +854,13 @@ test "the database itself refuses a decision that makes a book eligible again" {
 // ## A book that's shortlisted under two names
 
 fn duet() -> Book {
-  Book { title: "Duet", imprint: 1, authors: ["Ed One", "Flo Two"], editions: hardback }
+  Book("Duet", isbns: [isbn_a]).written_by(["Ed One", "Flo Two"])
 }
 
 test "a book isn't shortlisted again under another of its authors or titles" {
   with_server(() => {
     alder = closed_year()
-    alder.enter_by_admin(2027, [duet(), Book { title: "Duo", imprint: 1, editions: hardback }])
+    alder.by_admin().enter(2027, [duet(), Book("Duo", isbns: [isbn_a])])
     expect decide(2027).status() == 204
     open_year(2028)
 
@@ -866,7 +879,7 @@ test "a book isn't shortlisted again under another of its authors or titles" {
 test "two records of one book that are sent at once aren't both taken" {
   with_server(() => {
     alder = closed_year()
-    alder.enter_by_admin(2027, [duet()])
+    alder.by_admin().enter(2027, [duet()])
     expect decide(2027).status() == 204
     statuses = simulate(only: [], () => {
       tasks.map_index(2, at => shortlist(2027, 1, "Duet", duet().authors[at]).status())
@@ -880,7 +893,7 @@ test "a year isn't decided while its entries show two shortlistings to be of one
   with_server(() => {
     alder = closed_year()
     for author in duet().authors { expect shortlist(2026, 1, "Duet", author).status() == 201 }
-    alder.enter_by_admin(2027, [duet()])
+    alder.by_admin().enter(2027, [duet()])
     refusal = decide(2027)
     expect refusal.text_at("code") == "shortlisted_twice" and refusal.contains("1 and 2")
 
@@ -889,7 +902,7 @@ test "a year isn't decided while its entries show two shortlistings to be of one
     if is_repeat {
       expect admin().delete("/shortlistings/2").status() == 204
     } else {
-      alder.enter_by_admin(2027, [Book { ..duet(), authors: ["Ed One"] }])
+      alder.by_admin().enter(2027, [duet().written_by(["Ed One"])])
     }
 
     expect decide(2027).status() == 204
@@ -919,11 +932,12 @@ fn numbers_in(refusal: Reply) -> List<Int> {
 test "a refused decision names the entries that join two shortlistings, and no other" {
   with_server(() => {
     (alder, birch) = two_publishers([2018, 2019])
-    alder.enter_new(2018, [named("North", "Gil Ray", [isbn_a])])
-    birch.enter_new(2018, [named("South", "Hal Ito", [isbn_b])])
+    alder.by_admin().enter(2018, [Book("North", "Gil Ray", [isbn_a])])
+    birch.by_admin().enter(2018, [Book("South", "Hal Ito", [isbn_b])])
     expect decide(2018).status() == 204
     _ = (shortlist(2018, 1, "North", "Gil Ray"), shortlist(2018, 2, "South", "Hal Ito"))
-    birch.enter_new(2019, [named("West", "Kit Orr"), named("Omnibus", "Jo Pym", [isbn_a, isbn_b])])
+    birch.by_admin()
+      .enter(2019, [Book("West", "Kit Orr"), Book("Omnibus", "Jo Pym", [isbn_a, isbn_b])])
 
     expect decide(2019).text_at("error")
       == "Entries show shortlistings 1 and 2 as one book. Remove one, or mend or disregard an "
@@ -935,7 +949,7 @@ test "a refused decision names the entries that join two shortlistings, and no o
 test "a second record that races the decision which would expose it is refused, or stops it" {
   with_server(() => {
     alder = closed_year()
-    alder.enter_by_admin(2027, [duet()])
+    alder.by_admin().enter(2027, [duet()])
     expect shortlist(2027, 1, "Duet", "Ed One").status() == 201
     statuses = simulate(only: [], () => tasks.map_index(2, at => {
       if at == 0 { decide(2027).status() } else { shortlist(2027, 1, "Duet", "Flo Two").status() }
@@ -955,8 +969,7 @@ fn rule(title: Str, first_published: Str, author: Str = "Ann Lee") -> Reply {
 test "a ruling overrides a rival's false date, until it's removed" {
   with_server(() => {
     (alder, birch) = (closed_year(), add_publisher("Birch"))
-    false_date = `{"published_on":"1999-01-01"}`
-    birch.enter_by_admin(2027, [Book { title: "Salt", imprint: 1, editions: false_date }])
+    birch.by_admin().enter(2027, [Book("Salt").under(1).dated("1999-01-01")])
     review = "/years/2027/results"
     expect outcomes(admin().get(review).json_at("publishers.0")) == ["published_too_early"]
 
@@ -992,19 +1005,12 @@ test "of two shortlistings or rulings of one title that are sent at once, one is
 test "a ruling mends a date from a decided year, but doesn't make a book eligible twice" {
   with_server(() => {
     alder = closed_year()
-    alder.enter_by_admin(2027, [
-      Book { title: "Salt", imprint: 1 },
-      Book { title: "Mistyped", imprint: 1, editions: `{"published_on":"2017-09-01"}` },
-    ])
+    alder.by_admin().enter(2027, [Book("Salt"), Book("Mistyped").dated("2017-09-01")])
     expect decide(2027).status() == 204
 
     open_year(2028)
     titles = ["Salt", "Mistyped"]
-    alder.enter(2028, titles.map(title => Book {
-      title,
-      imprint: 1,
-      editions: `{"published_on":"2027-09-01"}`,
-    }))
+    alder.enter(2028, titles.map(title => Book(title)))
 
     expect alder.outcomes(2028) == ["already_eligible published_too_early", "published_too_early"]
     for title in titles { expect rule(title, "2027-09-01").status() == 201 }
@@ -1020,7 +1026,7 @@ test "a ruling that's removed after a decision stays in that year's results, and
     expect admin().delete("/rulings/{id}").status() == 204
 
     open_overlapping_year(2028)
-    alder.enter_by_admin(2028, [Book { title: "Salt", imprint: 1 }])
+    alder.by_admin().enter(2028, [Book("Salt").dated(autumn_2026)])
     expect alder.outcomes(2027) == ["published_too_early"] and alder.outcomes(2028) == ["eligible"]
   })
 }
@@ -1028,8 +1034,7 @@ test "a ruling that's removed after a decision stays in that year's results, and
 test "of several rulings on a book the earliest counts, whenever it was made" {
   with_server(() => {
     alder = closed_year()
-    authors: List<Text> = ["Ed One", "Flo Two", "Gil Three"]
-    alder.enter_by_admin(2027, [Book { title: "Duet", imprint: 1, authors }])
+    alder.by_admin().enter(2027, [Book("Duet").written_by(["Ed One", "Flo Two", "Gil Three"])])
     for (author, ruled, first_published) in [
       ("Ed One", "2026-11-01", "2026-11-01"),
       ("Flo Two", "2026-10-01", "2026-10-01"),
@@ -1044,9 +1049,6 @@ test "of several rulings on a book the earliest counts, whenever it was made" {
 
 // ## Disregarded entries
 
-const isbn_a: Str = "9780804429573"
-const isbn_b: Str = "9780306406157"
-
 // Returns Alder and Birch, whose imprints are 1 and 2. These years allow two entries each.
 fn two_publishers(years: [Int]) -> (Publisher, Publisher) {
   (alder, birch) = (add_publisher("Alder"), add_publisher("Birch"))
@@ -1056,25 +1058,6 @@ fn two_publishers(years: [Int]) -> (Publisher, Publisher) {
   }
 
   (alder, birch)
-}
-
-fn named(title: Str, author: Str, isbns: [Str] = []) -> Names {
-  Names { title, authors: [author], isbns: isbns.map(number => Text(number)) }
-}
-
-// Enters books that would each meet the year's usual rules by itself.
-fn Publisher.enter_new(self, year: Int, books: [Names]) {
-  @enter_by_admin(year, books.map(names => {
-    dated = "\"published_on\":\"{year - 1}-09-01\""
-    editions = names.isbns.map(number => "\{\"isbn\":\"{number}\",{dated}}")
-    Book {
-      title: names.title,
-      imprint: @id,
-      editions: if editions.is_empty() { "\{{dated}}" } else { editions.join(",") },
-      authors: names.authors,
-      residence: `{"country":"GB","from":"2000-01-01"}`,
-    }
-  }))
 }
 
 fn Publisher.disregard_path(self, year: Int, rank: Int) -> Text {
@@ -1088,10 +1071,10 @@ fn disregard(path: Str, reason: Str = "Wrong ISBN") -> Reply {
 // In 2020, which is decided, Birch gave Tide the ISBN of Salt. Both are entered again for 2021.
 fn wrongly_joined() -> (Publisher, Publisher) {
   (alder, birch) = two_publishers([2020, 2021, 2022])
-  birch.enter_new(2020, [named("Salt", "Ann Lee", [isbn_a]), named("Tide", "Al Roe", [isbn_a])])
+  birch.by_admin().enter(2020, [Book("Salt", isbns: [isbn_a]), Book("Tide", "Al Roe", [isbn_a])])
   expect decide(2020).status() == 204 and birch.outcomes(2020) == ["eligible", "duplicate"]
-  alder.enter_new(2021, [named("Tide", "Al Roe", [isbn_b])])
-  birch.enter_new(2021, [named("Salt", "Ann Lee")])
+  alder.by_admin().enter(2021, [Book("Tide", "Al Roe", [isbn_b])])
+  birch.by_admin().enter(2021, [Book("Salt")])
   (alder, birch)
 }
 
@@ -1235,11 +1218,12 @@ test "a placeholder ISBN is shown, and its date counts, but it joins no books" {
   with_server(() => {
     (short, long) = each(("0000000000", "9780000000002"), ("9999999999", "9789999999991"))
     (alder, _) = two_publishers([2022, 2023])
-    alder.enter_new(2022, [named("Ember", "Bea Kim", [short]), named("Frost", "Cal Wu", [short])])
+    alder.by_admin()
+      .enter(2022, [Book("Ember", "Bea Kim", [short]), Book("Frost", "Cal Wu", [short])])
     expect decide(2022).status() == 204 and eligible_titles(2022) == ["Ember", "Frost"]
     expect admin().get("/years/2022/eligible").text_at("books.1.isbns.0") == long
 
-    alder.enter_new(2023, [named("Gale", "Di Fox", [long]), named("Ember", "Bea Kim")])
+    alder.by_admin().enter(2023, [Book("Gale", "Di Fox", [long]), Book("Ember", "Bea Kim")])
     expect alder.outcomes(2023) == ["eligible", "already_eligible published_too_early"]
   })
 }
@@ -1257,10 +1241,8 @@ test "a placeholder ISBN that an older build stored joins no books" {
   test_db.run(main, steps, inserts: [older_build, stored_placeholders], () => {
     alder = Publisher { id: 1, client: add_account("Alder", "publisher", 1) }
     open_year(2027)
-    alder.enter_new(2027, [
-      named("Gale", "Di Fox", ["0000000000"]),
-      named("Solaris", "Stanisław Lem"),
-    ])
+    alder.by_admin()
+      .enter(2027, [Book("Gale", "Di Fox", ["0000000000"]), Book("Solaris", "Stanisław Lem")])
     expect alder.outcomes(2027) == ["eligible", "published_too_early"]
     expect shortlist(2026, 1, "Snow", "Jo Nesbø").status() == 201
     expect shortlist(1962, 1, "Solaris", "Stanisław Lem").status() == 201
@@ -1269,25 +1251,26 @@ test "a placeholder ISBN that an older build stored joins no books" {
 
 // ## Findings
 
-fn Names.as_name(self) -> Text {
+// A finding names a book by its title and its first author.
+fn Book.as_name(self) -> Text {
   json.object().put("title", @title).put("author", @authors[0]).finish()
 }
 
-fn finding(first: Names, second: Names, same: Bool, reason: Str = "Asked the author") -> Text {
+fn finding(first: Book, second: Book, same: Bool, reason: Str = "Asked the author") -> Text {
   "\{\"first\":{first.as_name()},\"second\":{second.as_name()},"
     + "\"same\":{same},\"reason\":{json.quote(reason)}}"
 }
 
-fn find_same(first: Names, second: Names) -> Reply {
+fn find_same(first: Book, second: Book) -> Reply {
   admin().post("/findings", finding(first, second, same: true))
 }
 
-fn find_different(first: Names, second: Names) -> Reply {
+fn find_different(first: Book, second: Book) -> Reply {
   admin().post("/findings", finding(first, second, same: false))
 }
 
-fn glass_road() -> Names { named("The Glass Road", "Mary Ash") }
-fn retitled() -> Names { named("Glass Road: A Novel", "Ash, Mary J.") }
+fn glass_road() -> Book { Book("The Glass Road", "Mary Ash") }
+fn retitled() -> Book { Book("Glass Road: A Novel", "Ash, Mary J.") }
 
 test "a pair of names has one finding, in either order and however it's typed" {
   with_server(() => {
@@ -1295,7 +1278,7 @@ test "a pair of names has one finding, in either order and however it's typed" {
     expect added.status() == 201 and added.body == `{"id":1}`
     for repeat in [
       find_same(glass_road(), retitled()),
-      find_different(retitled(), named("The Glass Road", "MARY ASH")),
+      find_different(retitled(), Book("The Glass Road", "MARY ASH")),
     ] {
       expect repeat.status() == 409 and repeat.text_at("code") == "already_found"
     }
@@ -1308,11 +1291,11 @@ test "a pair of names has one finding, in either order and however it's typed" {
 
 test "a finding needs two names, a verdict and a reason" {
   with_server(() => {
-    (salt, tide) = (named("Salt", "Ann Lee"), named("Tide", "Al Roe"))
+    (salt, tide) = (Book("Salt"), Book("Tide", "Al Roe"))
     for wrong in [
-      finding(salt, named("SALT!", "ann lee"), same: true),
+      finding(salt, Book("SALT!", "ann lee"), same: true),
       finding(salt, salt, same: false),
-      finding(salt, named(" ", "Al Roe"), same: true),
+      finding(salt, Book(" ", "Al Roe"), same: true),
       finding(salt, tide, same: true, reason: ""),
       finding(salt, tide, same: true, reason: "é".repeat(301)),
       finding(salt, tide, same: true).replace(`"same":true,`, ""),
@@ -1327,7 +1310,7 @@ test "a finding needs two names, a verdict and a reason" {
 test "findings are listed by id, a page at a time" {
   with_server(() => {
     _ = find_same(glass_road(), retitled())
-    _ = find_different(glass_road(), named("Glass", "Bo Ash"))
+    _ = find_different(glass_road(), Book("Glass", "Bo Ash"))
     page = admin().get("/findings?limit=1")
     expect page.json_at("items")
       == `[{"id":1,"first":{"title":"The Glass Road","author":"Mary Ash"},`
@@ -1352,9 +1335,9 @@ test "of two findings on one pair that are sent at once, one is taken" {
 // The Glass Road was eligible in 2020, which is decided. Birch has entered it for 2021, retitled.
 fn retitled_edition() -> Publisher {
   (alder, birch) = two_publishers([2020, 2021])
-  alder.enter_new(2020, [glass_road()])
+  alder.by_admin().enter(2020, [glass_road()])
   expect decide(2020).status() == 204
-  birch.enter_new(2021, [retitled(), named("Tide", "Al Roe"), named("Ember", "Bea Kim")])
+  birch.by_admin().enter(2021, [retitled(), Book("Tide", "Al Roe"), Book("Ember", "Bea Kim")])
   birch
 }
 
@@ -1380,7 +1363,7 @@ test "a finding of same joins a retitled edition to its book, and changes no dec
     ]
     before = decided.map(path => admin().get(path).body)
     expect admin().delete("/findings/2").status() == 204
-    expect find_same(named("Tide", "Al Roe"), glass_road()).status() == 201
+    expect find_same(Book("Tide", "Al Roe"), glass_road()).status() == 201
     expect decided.map(path => admin().get(path).body) == before
   })
 }
@@ -1388,9 +1371,9 @@ test "a finding of same joins a retitled edition to its book, and changes no dec
 test "a finding that joins two publishers' entries doesn't show in their own results" {
   with_server(() => {
     (alder, birch) = two_publishers([2020])
-    (salt, novel) = (named("Salt", "Ann Lee"), named("Salt: A Novel", "Ann Lee"))
-    alder.enter_new(2020, [salt])
-    birch.enter_new(2020, [novel])
+    (salt, novel) = (Book("Salt"), Book("Salt: A Novel"))
+    alder.by_admin().enter(2020, [salt])
+    birch.by_admin().enter(2020, [novel])
     before = birch.client.get(birch.path(2020, "results")).body
     _ = find_same(salt, novel)
 
@@ -1407,18 +1390,18 @@ test "a finding that joins two publishers' entries doesn't show in their own res
 fn two_smokes() -> (Publisher, Publisher) {
   (alder, birch) = two_publishers([2020])
   _ = (shortlist(2017, 1, "Smoke", "Bo Day"), shortlist(2018, 2, "Smoke: Stories", "Bo Day"))
-  alder.enter_new(2020, [named("The Smoke", "Bo Day")])
+  alder.by_admin().enter(2020, [Book("The Smoke", "Bo Day")])
   (alder, birch)
 }
 
 test "findings join an entry to a shortlisting, and shortlistings to each other" {
   with_server(() => {
     (alder, birch) = two_smokes()
-    _ = find_same(named("The Smoke", "Bo Day"), named("Smoke", "Bo Day"))
+    _ = find_same(Book("The Smoke", "Bo Day"), Book("Smoke", "Bo Day"))
     expect alder.outcomes(2020) == ["already_eligible"]
     expect alder.client.get(alder.path(2020, "results")).contains("eligible in 2017")
 
-    _ = find_same(named("Smoke", "Bo Day"), named("Smoke: Stories", "Bo Day"))
+    _ = find_same(Book("Smoke", "Bo Day"), Book("Smoke: Stories", "Bo Day"))
     expect links_named_by(decide(2020)) == ["finding 2"]
     expect admin().delete("/shortlistings/2").status() == 204 and decide(2020).status() == 204
     expect (alder.allowance(2020), birch.allowance(2020)) == (3, 2)
@@ -1429,14 +1412,15 @@ test "findings join an entry to a shortlisting, and shortlistings to each other"
 test "a chain runs through findings and decided years' entries in turn" {
   with_server(() => {
     (alder, birch) = two_publishers([2019, 2020])
-    alder.enter_new(2019, [named("East", "Al Roe", [isbn_a]), named("West", "Kit Orr", [isbn_a])])
+    alder.by_admin()
+      .enter(2019, [Book("East", "Al Roe", [isbn_a]), Book("West", "Kit Orr", [isbn_a])])
     expect decide(2019).status() == 204
     _ = (shortlist(2017, 1, "North", "Gil Ray"), shortlist(2018, 2, "South", "Hal Ito"))
-    _ = find_same(named("West", "Kit Orr"), named("South", "Hal Ito"))
-    _ = find_same(named("North", "Gil Ray"), named("Nord", "Gil Ray"))
-    _ = find_same(named("East", "Al Roe"), named("Nord", "Gil Ray"))
+    _ = find_same(Book("West", "Kit Orr"), Book("South", "Hal Ito"))
+    _ = find_same(Book("North", "Gil Ray"), Book("Nord", "Gil Ray"))
+    _ = find_same(Book("East", "Al Roe"), Book("Nord", "Gil Ray"))
 
-    birch.enter_new(2020, [named("North", "Gil Ray")])
+    birch.by_admin().enter(2020, [Book("North", "Gil Ray")])
     expect birch.outcomes(2020) == ["already_eligible published_too_early"]
     expect decide(2020).text_at("error")
       == "The records show shortlistings 1 and 2 as one book. Remove one, or mend, disregard or "
@@ -1448,7 +1432,7 @@ test "a chain runs through findings and decided years' entries in turn" {
 test "a chain of more findings than are read at once counts from end to end" {
   with_server(() => {
     birch = retitled_edition()
-    names = [glass_road()] + List.filled_by(100, n => named("Link {n}", "Mary Ash")) + [retitled()]
+    names = [glass_road()] + List.filled_by(100, n => Book("Link {n}", "Mary Ash")) + [retitled()]
     for at in 1..names.size { expect find_same(names[at - 1], names[at]).status() == 201 }
     expect birch.outcomes(2021)[0] == "already_eligible published_too_early"
     expect find_same(names[101], names[100]).text_at("code") == "already_found"
@@ -1489,17 +1473,9 @@ test "an entry's book has the records that a finding joins, until the year is de
 test "an entry's book shows whose date counted, and a finding of different doesn't part it" {
   with_server(() => {
     (alder, birch) = two_publishers([2020])
-    (tide, ember) = (named("Tide", "Al Roe", [isbn_a]), named("Ember", "Bea Kim"))
-    alder.enter_new(2020, [tide])
-    birch.enter_by_admin(2020, [
-      Book {
-        title: "Ember",
-        imprint: 2,
-        editions: hardback.replace("2026", "2001"),
-        authors: ember.authors,
-        residence: `{"country":"GB","from":"2000-01-01"}`,
-      },
-    ])
+    (tide, ember) = (Book("Tide", "Al Roe", [isbn_a]), Book("Ember", "Bea Kim", [isbn_a]))
+    alder.by_admin().enter(2020, [tide])
+    birch.by_admin().enter(2020, [ember.dated("2001-09-01")])
 
     (review, book) = (admin().get("/years/2020/results"), alder.book(2020, 1))
     for at, published_on in ["2019-09-01", "2001-09-01"] {
@@ -1524,8 +1500,8 @@ test "an entry's book has other years' shortlistings, and not its own year's" {
   with_server(() => {
     (alder, _) = two_smokes()
     _ = shortlist(2020, 1, "The Smoke", "Bo Day")
-    _ = find_same(named("The Smoke", "Bo Day"), named("Smoke: Stories", "Bo Day"))
-    _ = find_same(named("Smoke", "Bo Day"), named("Smoke: Stories", "Bo Day"))
+    _ = find_same(Book("The Smoke", "Bo Day"), Book("Smoke: Stories", "Bo Day"))
+    _ = find_same(Book("Smoke", "Bo Day"), Book("Smoke: Stories", "Bo Day"))
     book = alder.book(2020, 1)
     expect book.json_at("records").starts_with("[{smoke_records},")
     expect book.int_at("records.size") == 3 and book.json_at("finding_ids") == "[1,2]"
@@ -1615,7 +1591,7 @@ test "so does one of a book whose year an older build decided" {
   with_upgraded_server(() => {
     set_rules(2021, usual_rules(2021).replace(`base_entries":1`, `base_entries":2`))
     birch = Publisher { id: 2, client: add_account("Birch", "publisher", 2) }
-    birch.enter_new(2021, [retitled(), named("Tide", "Al Roe"), named("Ember", "Bea Kim")])
+    birch.by_admin().enter(2021, [retitled(), Book("Tide", "Al Roe"), Book("Ember", "Bea Kim")])
     expect_retitling_caught()
   })
 }
@@ -1624,11 +1600,11 @@ test "one finding of different settles both entries, under any of their authors"
   with_server(() => {
     (alder, birch) = two_publishers([2020])
     sagas: List<Text> = ["Saga: Dawn", "Saga: Dusk"]
-    alder.enter_new(2020, sagas.map(title => Names { title, authors: ["Ed One", "Flo Two"] }))
-    birch.enter_new(2020, [named("Saga", "Gil Ray")])
+    alder.by_admin().enter(2020, sagas.map(title => Book(title).written_by(["Ed One", "Flo Two"])))
+    birch.by_admin().enter(2020, [Book("Saga", "Gil Ray")])
     expect alike_titles(2020) == [sagas, sagas.reversed()]
 
-    _ = find_different(named("Saga: Dawn", "Ed One"), named("Saga: Dusk", "Flo Two"))
+    _ = find_different(Book("Saga: Dawn", "Ed One"), Book("Saga: Dusk", "Flo Two"))
     expect alike_titles(2020) == []
     expect decide(2020).status() == 204 and eligible_titles(2020).size == 3
   })
@@ -1637,17 +1613,13 @@ test "one finding of different settles both entries, under any of their authors"
 test "only an eligible entry is listed, but it may look like a refused one until that's disregarded" {
   with_server(() => {
     (alder, birch) = two_publishers([2020, 2021])
-    birch.enter_new(2020, [
-      named("North", "Gil Ray"),
-      named("South", "Hal Ito"),
-      named("West (Poems)", "Kit Orr"),
+    birch.by_admin().enter(2020, [
+      Book("North", "Gil Ray"),
+      Book("South", "Hal Ito"),
+      Book("West (Poems)", "Kit Orr"),
     ])
     expect decide(2020).status() == 204 and birch.outcomes(2020)[2] == "over_allowance"
-    alder.enter_new(2021, [
-      named("Salt", "Ann Lee"),
-      named("Tide", "Al Roe"),
-      named("A West", "K. Orr"),
-    ])
+    alder.by_admin().enter(2021, [Book("Salt"), Book("Tide", "Al Roe"), Book("A West", "K. Orr")])
     expect alike_titles(2021) == []
 
     set_rules(2021, usual_rules(2021).replace(`base_entries":1`, `base_entries":3`))
@@ -1665,12 +1637,12 @@ test "an entry looks like other years' shortlistings, and the older refusals com
     _ = two_smokes()
     _ = shortlist(2020, 1, "A Smoke", "Bo Day")
     expect lookalikes_in(2020).json_at("entries.0.like") == "[{smoke_records}]"
-    _ = find_same(named("Smoke", "Bo Day"), named("Smoke: Stories", "Bo Day"))
+    _ = find_same(Book("Smoke", "Bo Day"), Book("Smoke: Stories", "Bo Day"))
     expect alike_titles(2020).size == 1 and decide(2020).text_at("code") == "shortlisted_twice"
     set_rules(2020, usual_rules(2020).replace(`_on":"2020`, `_on":"2030`))
     expect alike_titles(2020).size == 1 and decide(2020).text_at("code") == "still_open"
 
-    _ = find_same(named("The Smoke", "Bo Day"), named("Smoke", "Bo Day"))
+    _ = find_same(Book("The Smoke", "Bo Day"), Book("Smoke", "Bo Day"))
     expect alike_titles(2020) == []
   })
 }
@@ -1678,11 +1650,11 @@ test "an entry looks like other years' shortlistings, and the older refusals com
 test "a finding of different counts under a name that only a decided year gives the book" {
   with_server(() => {
     (alder, birch) = two_publishers([2020, 2021])
-    alder.enter_new(2020, [named("Salt", "Ann Lee", [isbn_a]), named("Brine", "Al Roe", [isbn_a])])
+    alder.by_admin().enter(2020, [Book("Salt", isbns: [isbn_a]), Book("Brine", "Al Roe", [isbn_a])])
     expect decide(2020).status() == 204
-    birch.enter_new(2021, [named("The Salt", "Bo Lee")])
+    birch.by_admin().enter(2021, [Book("The Salt", "Bo Lee")])
     expect alike_titles(2021) == [["The Salt", "Salt"]]
-    _ = find_different(named("Brine", "Al Roe"), named("The Salt", "Bo Lee"))
+    _ = find_different(Book("Brine", "Al Roe"), Book("The Salt", "Bo Lee"))
     expect alike_titles(2021) == []
   })
 }
@@ -1691,8 +1663,8 @@ test "an entry's first twenty records are listed, and the rest still hold up the
   with_server(() => {
     (alder, _) = two_publishers([2020])
     set_rules(2020, usual_rules(2020))
-    sagas = List.filled_by(22, n => named("Saga: {n}", "Ann Lee"))
-    alder.enter_new(2020, sagas)
+    sagas = List.filled_by(22, n => Book("Saga: {n}"))
+    alder.by_admin().enter(2020, sagas)
     expect alike_titles(2020) == [sagas[..21].map(one => one.title)]
     for other in sagas[1..21] { _ = find_different(sagas[0], other) }
     expect alike_titles(2020) == [["Saga: 0", "Saga: 21"]]
@@ -1703,8 +1675,8 @@ test "an entry's first twenty records are listed, and the rest still hold up the
 test "of two years that are decided at once with entries that look alike, one is held up" {
   with_server(() => {
     (alder, birch) = two_publishers([2020, 2021])
-    alder.enter_new(2020, [glass_road()])
-    birch.enter_new(2021, [retitled()])
+    alder.by_admin().enter(2020, [glass_road()])
+    birch.by_admin().enter(2021, [retitled()])
     statuses = simulate(only: [], () => tasks.map_index(2, at => decide(2020 + at).status()))
     expect statuses.sorted() == [204, 409]
   })
@@ -1714,19 +1686,19 @@ test "of two years that are decided at once with entries that look alike, one is
 // disregarded. Returns Birch.
 fn barely_settled() -> Publisher {
   (alder, birch) = two_publishers([2020, 2021])
-  birch.enter_new(2020, [
-    named("North", "Gil Ray"),
-    named("South", "Hal Ito"),
-    named("The Salt", "Ann Lee"),
-    named("West (Poems)", "Kit Orr", [isbn_a]),
-    named("Verse", "Kit Orr", [isbn_a]),
+  birch.by_admin().enter(2020, [
+    Book("North", "Gil Ray"),
+    Book("South", "Hal Ito"),
+    Book("The Salt"),
+    Book("West (Poems)", "Kit Orr", [isbn_a]),
+    Book("Verse", "Kit Orr", [isbn_a]),
   ])
   expect decide(2020).status() == 204 and disregard(birch.disregard_path(2020, 3)).status() == 204
 
-  alder.enter_new(2021, [named("Salt", "Ann Lee"), named("A West", "K. Orr")])
-  birch.enter_new(2021, [named("Salt: A Novel", "Ann Lee")])
-  _ = find_different(named("Salt", "Ann Lee"), named("Salt: A Novel", "Ann Lee"))
-  _ = find_different(named("A West", "K. Orr"), named("Verse", "Kit Orr"))
+  alder.by_admin().enter(2021, [Book("Salt"), Book("A West", "K. Orr")])
+  birch.by_admin().enter(2021, [Book("Salt: A Novel")])
+  _ = find_different(Book("Salt"), Book("Salt: A Novel"))
+  _ = find_different(Book("A West", "K. Orr"), Book("Verse", "Kit Orr"))
   birch
 }
 
@@ -1735,18 +1707,9 @@ type LateChange = finding | removal | list | shortlisting | disregard | undoing
 
 fn LateChange.send(self, birch: Publisher) -> Reply {
   match self {
-    :finding => find_same(named("Salt", "Ann Lee"), named("North", "Gil Ray"))
+    :finding => find_same(Book("Salt"), Book("North", "Gil Ray"))
     :removal => admin().delete("/findings/1")
-    :list => {
-      west = Book {
-        title: "West",
-        imprint: 2,
-        authors: ["Jo Orr"],
-        editions: `{"published_on":"2020-09-01"}`,
-      }
-
-      admin().put(birch.path(2021, "entries"), ranking([west]))
-    }
+    :list => birch.by_admin().try_to_enter(2021, [Book("West", "Jo Orr")])
     :shortlisting => shortlist(2010, 1, "West", "Jo Orr")
     :disregard => disregard(birch.disregard_path(2020, 5))
     :undoing => admin().delete(birch.disregard_path(2020, 3))
@@ -1784,7 +1747,7 @@ test "a ruling or a sale that's answered during a decision isn't lost" {
   set_time_limit(5m)
   with_server(() => {
     (alder, birch) = two_publishers([2020])
-    alder.enter_new(2020, [named("Book 0", "Ann Lee")])
+    alder.by_admin().enter(2020, [Book("Book 0")])
     is_ruling = each(true, false)
     set_peer("sql", :slow(100ms))
     _ = tasks.map_index(2, at => {
@@ -1820,17 +1783,17 @@ test "nor is a ruling that settles a dispute" {
 // Each of `telling_writes` would change the results of 2021, and leave it ready to be decided.
 fn finely_balanced() {
   (alder, birch) = two_publishers([2020])
-  birch.enter_new(2020, ["North", "South", "Tide", "Snow"].map(title => named(title, "Ann Lee")))
+  birch.by_admin().enter(2020, ["North", "South", "Tide", "Snow"].map(title => Book(title)))
   expect decide(2020).status() == 204 and disregard(birch.disregard_path(2020, 4)).status() == 204
 
   open_year(2021)
   titles = ["Tide", "Snow", "Salt", "Silk", "Sand", "Slate"]
-  alder.enter_new(2021, titles.map(title => named(title, "Ann Lee")))
-  birch.enter_new(2021, [named("Smoke", "Ann Lee")])
+  alder.by_admin().enter(2021, titles.map(title => Book(title)))
+  birch.by_admin().enter(2021, [Book("Smoke")])
   sell(1, "2020-01-01", birch)
   sell(1, "2020-06-01", alder)
   _ = (rule("Silk", "1990-01-01"), shortlist(2010, 1, "Slate"))
-  _ = find_same(named("Sand", "Ann Lee"), named("North", "Ann Lee"))
+  _ = find_same(Book("Sand"), Book("North"))
 }
 
 // By route, a path and a body.
@@ -1845,17 +1808,14 @@ fn telling_writes() -> Map<Text, (Text, Text)> {
     ("DELETE /imprints/:id/sales/:date", ("/imprints/1/sales/2020-06-01", "")),
     ("POST /shortlistings", ("/shortlistings", "\{{salt},\"year\":2010,\"imprint_id\":1}")),
     ("DELETE /shortlistings/:id", ("/shortlistings/1", "")),
-    (
-      "POST /findings",
-      ("/findings", finding(named("Salt", "Ann Lee"), named("South", "Ann Lee"), same: true)),
-    ),
+    ("POST /findings", ("/findings", finding(Book("Salt"), Book("South"), same: true))),
     ("DELETE /findings/:id", ("/findings/1", "")),
     (
       "PUT {entries}/:rank/disregard",
       ("/years/2020/publishers/2/entries/3/disregard", `{"reason":"Asked"}`),
     ),
     ("DELETE {entries}/:rank/disregard", ("/years/2020/publishers/2/entries/4/disregard", "")),
-    ("PUT {entries}", ("/years/2021/publishers/2/entries", ranking([]))),
+    ("PUT {entries}", ("/years/2021/publishers/2/entries", `{"entries":[]}`)),
     ("PUT /years/:year", ("/years/2021", usual_rules(2021).replace("GB", "FR"))),
   ])
 }
@@ -1926,26 +1886,19 @@ fn Publisher.explained(self, year: Int) -> List<Text> {
 }
 
 fn salts() -> List<Book> {
-  names = [
-    ("Salt", "Ann Lee"),
-    ("SALT!", "Ann Lee"),
-    ("salt", "Ann Lee"),
-    ("Tide", "Al Roe"),
-    ("Ember", "Bea Kim"),
+  [
+    Book("Salt").living([]),
+    Book("SALT!"),
+    Book("salt"),
+    Book("Tide", "Al Roe"),
+    Book("Ember", "Bea Kim"),
   ]
-  names.map(((title, author)) => Book {
-    title,
-    imprint: 1,
-    editions: `{"published_on":"2019-09-01"}`,
-    authors: [author],
-    residence: if title == "Salt" { "" } else { `{"country":"GB","from":"2000-01-01"}` },
-  })
 }
 
 test "a duplicate names the entry that took its book, before and after the decision" {
   with_server(() => {
     (alder, _) = two_publishers([2020])
-    alder.enter_by_admin(2020, salts())
+    alder.by_admin().enter(2020, salts())
     expected: List<Text> = [
       "not_resident",
       "eligible",
@@ -2008,7 +1961,7 @@ test "a year that was decided before there was a same_as reads as it did" {
 // In 2020, which is decided, Alder ranked Tide and then The Glass Road.
 fn expect_winter_crossing_explained(alder: Publisher) {
   open_year(2021)
-  alder.enter_new(2021, [named("Winter Crossing", "Mary Ash", [isbn_a])])
+  alder.by_admin().enter(2021, [Book("Winter Crossing", "Mary Ash", [isbn_a])])
   expect alder.explained(2021)
     == [`already_eligible {"year":2020,"rank":2,"title":"The Glass Road"} published_too_early`]
 }
@@ -2016,7 +1969,8 @@ fn expect_winter_crossing_explained(alder: Publisher) {
 test "a book that was eligible under another title is named" {
   with_server(() => {
     (alder, _) = two_publishers([2020])
-    alder.enter_new(2020, [named("Tide", "Al Roe"), named("The Glass Road", "Mary Ash", [isbn_a])])
+    alder.by_admin()
+      .enter(2020, [Book("Tide", "Al Roe"), Book("The Glass Road", "Mary Ash", [isbn_a])])
     expect decide(2020).status() == 204
     expect_winter_crossing_explained(alder)
   })
@@ -2039,9 +1993,9 @@ test "so is one from a year that was decided before there was a same_as" {
 test "a shortlisting is named, and stays in the final results once it's removed" {
   with_server(() => {
     (alder, _) = two_publishers([2020])
-    (smoke, stories) = (named("Smoke", "Bo Day"), named("Smoke: Stories", "Bo Day"))
+    (smoke, stories) = (Book("Smoke", "Bo Day"), Book("Smoke: Stories", "Bo Day"))
     _ = shortlist(2017, 1, "Smoke", "Bo Day")
-    alder.enter_new(2020, [stories])
+    alder.by_admin().enter(2020, [stories])
     expect alder.explained(2020) == ["eligible"]
 
     _ = find_same(smoke, stories)
@@ -2058,15 +2012,12 @@ test "a shortlisting is named, and stays in the final results once it's removed"
 test "the record is from the message's year, is never refused, and is a shortlisting by choice" {
   with_server(() => {
     (alder, _) = two_publishers([2019, 2020, 2021])
-    editions = `{"published_on":"2019-09-01"}`
-    residence = `{"country":"GB","from":"2000-01-01"}`
-    north = Book { title: "North", imprint: 1, editions, authors: ["Gil Ray"], residence }
-    alder.enter_by_admin(2019, [north])
+    alder.by_admin().enter(2019, [Book("North", "Gil Ray").dated("2019-09-01")])
     expect decide(2019).status() == 204 and alder.explained(2019) == ["published_too_late"]
-    alder.enter_new(2020, [named("NORTH", "Gil Ray")])
+    alder.by_admin().enter(2020, [Book("NORTH", "Gil Ray")])
     expect decide(2020).status() == 204 and alder.explained(2020) == ["eligible"]
 
-    alder.enter_new(2021, [named("north", "Gil Ray")])
+    alder.by_admin().enter(2021, [Book("north", "Gil Ray")])
     expect alder.explained(2021)
       == [`already_eligible {"year":2020,"rank":1,"title":"NORTH"} published_too_early`]
     for year in [2020, 2018] {
@@ -2082,17 +2033,15 @@ test "the record is from the message's year, is never refused, and is a shortlis
 test "of one year's records, shortlistings come first by id, and then entries by rank" {
   with_server(() => {
     (alder, _) = two_publishers([2020, 2021])
-    alder.enter_new(2020, [named("Tide", "Al Roe"), named("Salt", "Ann Lee")])
+    alder.by_admin().enter(2020, [Book("Tide", "Al Roe"), Book("Salt")])
     expect decide(2020).status() == 204
-    _ = find_same(named("Salt", "Ann Lee"), named("Tide", "Al Roe"))
-    alder.enter_new(2021, [named("Salt", "Ann Lee")])
+    _ = find_same(Book("Salt"), Book("Tide", "Al Roe"))
+    alder.by_admin().enter(2021, [Book("Salt")])
     expect alder.explained(2021)
       == [`already_eligible {"year":2020,"rank":1,"title":"Tide"} published_too_early`]
 
     for title in ["Snow", "Silk"] { _ = shortlist(2020, 2, title) }
-    for title in ["Silk", "Snow"] {
-      _ = find_same(named("Salt", "Ann Lee"), named(title, "Ann Lee"))
-    }
+    for title in ["Silk", "Snow"] { _ = find_same(Book("Salt"), Book(title)) }
 
     expect alder.explained(2021)
       == [`already_eligible {"year":2020,"shortlisting_id":1,"title":"Snow"} published_too_early`]
@@ -2102,14 +2051,14 @@ test "of one year's records, shortlistings come first by id, and then entries by
 test "an entry that only a disregarded one joined isn't named" {
   with_server(() => {
     (alder, _) = two_publishers([2020, 2021])
-    (salt, tide) = (named("Salt", "Ann Lee", [isbn_a]), named("Tide", "Al Roe", [isbn_b]))
-    alder.enter_new(2020, [salt, tide])
+    (salt, tide) = (Book("Salt", isbns: [isbn_a]), Book("Tide", "Al Roe", [isbn_b]))
+    alder.by_admin().enter(2020, [salt, tide])
     expect decide(2020).status() == 204
     set_rules(2022, usual_rules(2020))
-    alder.enter_new(2022, [named("Both", "Cy Roe", [isbn_a, isbn_b])])
+    alder.by_admin().enter(2022, [Book("Both", "Cy Roe", [isbn_a, isbn_b])])
     expect decide(2022).status() == 204
 
-    alder.enter_new(2021, [named("Tide", "Al Roe")])
+    alder.by_admin().enter(2021, [Book("Tide", "Al Roe")])
     expect alder.explained(2021)
       == [`already_eligible {"year":2020,"rank":1,"title":"Salt"} published_too_early`]
     expect disregard(alder.disregard_path(2022, 1)).status() == 204
@@ -2129,15 +2078,15 @@ fn Publisher.both_explained(self, year: Int) -> (List<Text>, List<Text>) {
 test "only the administrator is told which of a rival's entries has the book" {
   with_server(() => {
     (alder, birch) = two_publishers([2020, 2021])
-    brine = named("Brine", "Cy Roe", [isbn_a])
-    alder.enter_new(2020, [named("Salt", "Ann Lee", [isbn_a])])
-    birch.enter_new(2020, [brine])
+    brine = Book("Brine", "Cy Roe", [isbn_a])
+    alder.by_admin().enter(2020, [Book("Salt", isbns: [isbn_a])])
+    birch.by_admin().enter(2020, [brine])
     salt = `{"year":2020,"rank":1,"title":"Salt"}`
     expect birch.both_explained(2020) == (["eligible"], ["duplicate {salt}"])
     expect decide(2020).status() == 204
     expect birch.both_explained(2020) == (["duplicate"], ["duplicate {salt}"])
 
-    birch.enter_new(2021, [brine])
+    birch.by_admin().enter(2021, [brine])
     for is_final in [false, true] {
       if is_final { expect decide(2021).status() == 204 }
       expect birch.both_explained(2021)
@@ -2152,13 +2101,13 @@ test "only the administrator is told which of a rival's entries has the book" {
 test "a publisher is told of its own entry, even where a rival's comes first" {
   with_server(() => {
     (alder, birch) = two_publishers([2020, 2021])
-    (salt, brine) = (named("Salt", "Ann Lee"), named("Brine", "Ann Lee"))
-    alder.enter_new(2020, [named("Tide", "Al Roe"), salt])
-    birch.enter_new(2020, [brine])
+    (salt, brine) = (Book("Salt"), Book("Brine"))
+    alder.by_admin().enter(2020, [Book("Tide", "Al Roe"), salt])
+    birch.by_admin().enter(2020, [brine])
     expect decide(2020).status() == 204
     _ = find_same(salt, brine)
 
-    birch.enter_new(2021, [salt])
+    birch.by_admin().enter(2021, [salt])
     for is_final in [false, true] {
       if is_final { expect decide(2021).status() == 204 }
       expect birch.both_explained(2021)
@@ -2181,9 +2130,9 @@ test "a trademark or copyright sign doesn't make a book new" {
       ("Route №9", "Route No 9"),
     )
     (alder, _) = two_publishers([2020, 2021])
-    alder.enter_new(2020, [named(first, "Will Ferguson")])
+    alder.by_admin().enter(2020, [Book(first, "Will Ferguson")])
     expect decide(2020).status() == 204
-    alder.enter_new(2021, [named(again, "Will Ferguson")])
+    alder.by_admin().enter(2021, [Book(again, "Will Ferguson")])
     record = "\{\"year\":2020,\"rank\":1,\"title\":\"{first}\"}"
     expect alder.explained(2021) == ["already_eligible {record} published_too_early"]
   })
@@ -2224,7 +2173,7 @@ test "a book that an older build took with and without a sign keeps both entries
   with_2020_decided_before([taken_with_and_without_a_sign], alder => {
     expect eligible_titles(2020) == ["Happiness™"] and eligible_titles(2021) == ["Happiness"]
     open_year(2022)
-    alder.enter_new(2022, [named("happiness", "Will Ferguson")])
+    alder.by_admin().enter(2022, [Book("happiness", "Will Ferguson")])
     expect alder.explained(2022)
       == [`already_eligible {"year":2020,"rank":1,"title":"Happiness™"} published_too_early`]
     expect alder.book(2022, 1).int_at("records.size") == 3
@@ -2252,7 +2201,7 @@ test "however an older build spelled a book, an upgrade finds all of its entries
   titles = [each(spellings), each(spellings), "Søren℠"]
   with_2020_decided_before(taken_apart(titles), alder => {
     open_year(2021)
-    alder.enter_new(2021, [named("soren", "Ann Lee")])
+    alder.by_admin().enter(2021, [Book("soren")])
     record = "\{\"year\":2020,\"rank\":1,\"title\":\"{titles[0]}\"}"
     expect alder.explained(2021) == ["already_eligible {record} published_too_early"]
     expect alder.book(2021, 1).int_at("records.size") == 4
@@ -2265,13 +2214,13 @@ test "however an older build spelled a book, an upgrade finds all of its entries
 test "a finding whose names have become equal is still listed, and bars no other" {
   with_2020_decided_before([taken_with_and_without_a_sign], _ => {
     expect admin().get("/findings").text_at("items.0.first.title") == "Joy™"
-    expect find_same(named("Joy", "Bo Day"), named("Joy: A Novel", "Bo Day")).status() == 201
+    expect find_same(Book("Joy", "Bo Day"), Book("Joy: A Novel", "Bo Day")).status() == 201
   })
 }
 
 fn expect_held_up_by(alder: Publisher, earlier: Str, title: Str) {
   open_year(2021)
-  alder.enter_new(2021, [named(title, "Bea Kim")])
+  alder.by_admin().enter(2021, [Book(title, "Bea Kim")])
   expect alike_titles(2021) == [[Text(title), Text(earlier)]]
   refusal = decide(2021)
   expect refusal.status() == 409 and refusal.text_at("code") == "lookalikes"
@@ -2286,7 +2235,7 @@ test "an invisible character doesn't hide a lookalike" {
       ("\u{200e}The Ember", "The Ember: A Novel"),
     )
     (alder, _) = two_publishers([2020])
-    alder.enter_new(2020, [named(earlier, "Bea Kim")])
+    alder.by_admin().enter(2020, [Book(earlier, "Bea Kim")])
     expect decide(2020).status() == 204
     expect_held_up_by(alder, earlier, title)
   })
@@ -2308,24 +2257,13 @@ test "nor does an invisible character in a year that an older build decided" {
 
 // ## Disputed dates
 
-// Its author is resident, and it has an edition on each of these days.
-fn dated(title: Str, imprint: Int, days: [Str], author: Str = "Ann Lee") -> Book {
-  Book {
-    title,
-    imprint,
-    editions: days.map(on => "\{\"published_on\":\"{on}\"}").join(","),
-    authors: [author],
-    residence: `{"country":"GB","from":"2000-01-01"}`,
-  }
-}
-
-fn tide_and(salt: Book) -> List<Book> { [dated("Tide", 1, ["2019-09-01"], "Al Roe"), salt] }
+fn tide_and(salt: Book) -> List<Book> { [Book("Tide", "Al Roe"), salt] }
 
 // For 2020, Alder has ranked Tide and Salt, and Birch has dated Salt to 1990.
 fn falsely_dated() -> (Publisher, Publisher) {
   (alder, birch) = two_publishers([2019, 2020])
-  alder.enter_by_admin(2020, tide_and(dated("Salt", 1, ["2019-09-01"])))
-  birch.enter_by_admin(2020, [dated("Salt", 1, ["1990-01-01"])])
+  alder.by_admin().enter(2020, tide_and(Book("Salt")))
+  birch.by_admin().enter(2020, [Book("Salt").under(1).dated("1990-01-01")])
   (alder, birch)
 }
 
@@ -2350,7 +2288,7 @@ test "a rival's early date holds up the decision, until a ruling or a correction
     match settling {
       :ruled_new => expect rule("Salt", "2019-09-01").status() == 201
       :ruled_old => expect rule("Salt", "1990-01-01").status() == 201
-      :corrected => birch.enter_by_admin(2020, [])
+      :corrected => birch.by_admin().enter(2020, [])
     }
 
     expect decide(2020).status() == 204
@@ -2363,14 +2301,18 @@ test "a rival's early date holds up the decision, until a ruling or a correction
 test "an entry isn't disputed if it would be refused anyway, or isn't refused" {
   with_server(() => {
     (alder, birch) = falsely_dated()
-    salt = dated("Salt", 1, ["2019-09-01"])
+    salt = Book("Salt")
     (own, rivals_date, outcome) = each(
-      (Book { ..copy salt, residence: "" }, "1990-01-01", "published_too_early not_resident"),
-      (dated("Salt", 1, ["2019-09-01", "2018-01-01"]), "1990-01-01", "published_too_early"),
+      (salt.living([]), "1990-01-01", "published_too_early not_resident"),
+      (
+        salt.issued_as([edition("2019-09-01"), edition("2018-01-01")]),
+        "1990-01-01",
+        "published_too_early",
+      ),
       (salt, "2019-05-01", "eligible"),
     )
-    alder.enter_by_admin(2020, tide_and(own))
-    birch.enter_by_admin(2020, [dated("Salt", 1, [rivals_date])])
+    alder.by_admin().enter(2020, tide_and(own))
+    birch.by_admin().enter(2020, [Book("Salt").under(1).dated(rivals_date)])
     expect decide(2020).status() == 204 and alder.outcomes(2020) == ["eligible", outcome]
     expect admin().get(alder.path(2020, "results")).text_at("entries.1.first_published")
       == rivals_date
@@ -2380,14 +2322,14 @@ test "an entry isn't disputed if it would be refused anyway, or isn't refused" {
 test "nor is it if a decided year has an early date, unless that's disregarded" {
   with_server(() => {
     (alder, birch) = falsely_dated()
-    birch.enter_by_admin(2019, [dated("Salt", 1, ["1990-01-01"])])
+    birch.by_admin().enter(2019, [Book("Salt").under(1).dated("1990-01-01")])
     expect decide(2019).status() == 204
     expect alder.outcomes(2020) == ["eligible", "published_too_early"]
     if each(false, true) {
       expect disregard(birch.disregard_path(2019, 1)).status() == 204
       expect dispute_named_by(decide(2020)) == [1, 2, 2, 1]
     } else {
-      if each(false, true) { birch.enter_by_admin(2020, []) }
+      if each(false, true) { birch.by_admin().enter(2020, []) }
       expect decide(2020).status() == 204
       expect alder.outcomes(2020) == ["eligible", "published_too_early"]
     }
@@ -2398,17 +2340,18 @@ test "a dispute names the first entry and the earliest date, each by publisher a
   with_server(() => {
     (alder, birch) = falsely_dated()
     cedar = add_publisher("Cedar")
-    birch.enter_by_admin(2020, [
-      dated("Snow", 2, ["2019-09-01"]),
-      dated("Salt", 2, ["2019-03-31"]),
-      dated("Salt", 2, ["1990-01-01"]),
-      dated("Salt", 2, ["1990-01-01"]),
+    birch.by_admin().enter(2020, [
+      Book("Snow"),
+      Book("Salt").dated("2019-03-31"),
+      Book("Salt").dated("1990-01-01"),
+      Book("Salt").dated("1990-01-01"),
     ])
-    cedar.enter_by_admin(2020, ["Salt", "Snow"].map(title => dated(title, 2, ["1990-01-01"])))
+    cedar.by_admin()
+      .enter(2020, ["Salt", "Snow"].map(title => Book(title).under(2).dated("1990-01-01")))
     expect decide(2020).text_at("error")
       == "The entry of publisher 1, rank 2, is too early only by other publishers' dates. "
         + "The earliest is from publisher 2, rank 3. Rule on the date, or correct a list."
-    alder.enter_by_admin(2020, [])
+    alder.by_admin().enter(2020, [])
     expect dispute_named_by(decide(2020)) == [2, 1, 3, 2]
   })
 }
@@ -2417,7 +2360,7 @@ test "a dispute comes after a repeated shortlisting, and before a lookalike" {
   with_server(() => {
     _ = falsely_dated()
     _ = (shortlist(2017, 1, "The Tide", "Al Roe"), shortlist(2018, 1, "Ebb", "Al Roe"))
-    _ = find_same(named("The Tide", "Al Roe"), named("Ebb", "Al Roe"))
+    _ = find_same(Book("The Tide", "Al Roe"), Book("Ebb", "Al Roe"))
     expect decide(2020).text_at("code") == "shortlisted_twice"
     expect admin().delete("/findings/1").status() == 204
     expect decide(2020).text_at("code") == "disputed"
@@ -2430,6 +2373,8 @@ test "a dispute comes after a repeated shortlisting, and before a lookalike" {
 
 data Shortlisted { id: Int, year: Int, imprint_id: Int, names: Names }
 data Decided { year: Int, draft: Draft, is_eligible: Bool, is_disregarded: Bool = false }
+
+fn Names.book(self) -> Book { Book(@title, @authors[0]) }
 
 // What the server should have on record.
 data Register {
@@ -2494,7 +2439,7 @@ fn Register.change_findings(edit self, edit rng: Rng) {
   }
 
   (first, second, same) = (model.draw_names(edit rng), model.draw_names(edit rng), rng.below(3) > 0)
-  reply = admin().post("/findings", finding(first, second, same))
+  reply = admin().post("/findings", finding(first.book(), second.book(), same))
   if first.meet(second) {
     expect reply.status() == 400
   } else if @findings.any(made => made.names().meet(first) and made.names().meet(second)) {
@@ -2629,7 +2574,8 @@ fn Register.settle_a_dispute(edit self, edit rng: Rng, year: Int, drafts: [Draft
   expect dispute_named_by(decide(year))
     == [entered.publisher_id, entered.rank, earliest.publisher_id, earliest.rank]
 
-  (names, ruling) = (named(entered.title, entered.authors[0].0), model.draw_date(edit rng))
+  names = Names { title: entered.title, authors: [entered.authors[0].0] }
+  ruling = model.draw_date(edit rng)
   expect rule(names.title, ruling, names.authors[0]).status() == 201
   @rulings.push(Record { names, ruling })
   true
@@ -2644,11 +2590,11 @@ fn Register.clear_the_way(edit self, edit rng: Rng, year: Int, drafts: [Draft]) 
     (one, other) = @expect_lookalikes(year, drafts) else return
     expect decide(year).text_at("code") == "lookalikes"
     [first, second] = [one, other].map(names => {
-      named(names.title, names.authors[rng.below(names.authors.size)])
+      Names { title: names.title, authors: [names.authors[rng.below(names.authors.size)]] }
     }) else panic("there are two")
 
     same = rng.below(2) == 0
-    id = admin().post("/findings", finding(first, second, same)).int_at("id")
+    id = admin().post("/findings", finding(first.book(), second.book(), same)).int_at("id")
     @findings.push(Finding { id, first, second, same })
   }
 }
@@ -2810,13 +2756,13 @@ fn set_up_publisher(name: Str) -> Customer {
   sell(imprint, "2020-01-01", publisher)
   _ = shortlist(2026, imprint, "Shortlisted {number}")
   _ = rule("Ruled {number}", "2026-09-01")
-  _ = find_same(named("A book by {name}", name), named("Its paperback", name))
+  _ = find_same(Book("A book by {name}", name), Book("Its paperback", name))
 
-  books = [Book { title: "A book by {name}", imprint, authors: [name], editions: hardback }]
+  books = [Book("A book by {name}", name).under(imprint).issued_as([hardback])]
   publisher.enter(2027, books)
   past = 2020 + number
   open_year(past)
-  publisher.enter_by_admin(past, books)
+  publisher.by_admin().enter(past, books)
   expect decide(past).status() == 204
   expect disregard(publisher.disregard_path(past, 1), "A slip by {name}").status() == 204
   for year in [past, 2027] {
@@ -2883,7 +2829,7 @@ test "publishers and judges can't administer, and judges can't see entries" {
       for client in [alder.client, judge] { expect client.call(method, path, "").status() == 403 }
     }
 
-    expect judge.put(alder.path(2027, "entries"), ranking([])).status() == 403
+    expect judge.put(alder.path(2027, "entries"), alder.ranking(2027, [])).status() == 403
     for what in ["entries", "results"] { expect judge.get(alder.path(2027, what)).status() == 403 }
   })
 }
@@ -2926,10 +2872,10 @@ test "a removed administrator gets no token, and a replaced token saves no list"
     expect Ending.removal.interrupt(3, leaver, "POST", "/accounts/4/token", `{}`) == 401
     expect other.get("/me").status() == 200
 
-    (path, books) = (alder.path(2027, "entries"), [Book { title: "Salt", imprint: 1 }])
+    (path, books) = (alder.path(2027, "entries"), [Book("Salt")])
     alder.enter(2027, books)
-    expect Ending.new_token.interrupt(1, alder.client, "PUT", path, ranking([])) == 401
-    expect admin().get(path).body == ranking(books)
+    expect Ending.new_token.interrupt(1, alder.client, "PUT", path, alder.ranking(2027, [])) == 401
+    expect admin().get(path).body == alder.ranking(2027, books)
   })
 }
 
@@ -2969,7 +2915,7 @@ test "a stream of overlapping writes doesn't keep its token from being ended" {
   set_time_limit(5m)
   with_server(() => {
     // Each decision of 2027 is refused at its very end, so it can be sent again and again.
-    closed_year().enter_by_admin(2027, [duet()])
+    closed_year().by_admin().enter(2027, [duet()])
     for author in duet().authors { _ = shortlist(2026, 1, "Duet", author) }
 
     (leaver, ending) = (add_account("Al", "admin"), each(Ending.all))
@@ -3010,37 +2956,23 @@ test "an account may replace its own token, and keeps its idempotency keys" {
 // each. In it and in 2028, Alder has entered Salt, Stone and Snow. If Salt's author is abroad in
 // 2027, a rival's early date for it doesn't hold up the decision.
 fn rivals(is_salt_abroad: Bool = false) -> (Publisher, Publisher) {
-  (alder, birch) = (add_publisher("Alder"), add_publisher("Birch"))
-  _ = (add_imprint("Wren", alder), add_imprint("Lark", birch))
+  (alder, birch) = two_publishers([])
   closed = usual_rules(2027).replace(`_on":"2027-03-31`, `_on":"2027-02-28`)
   for year in [2027, 2028] {
     set_rules(year, closed.replace(`base_entries":1`, `base_entries":2`))
-    var salt = Book { title: "Salt", imprint: 1 }
-    if is_salt_abroad and year == 2027 { salt.residence = abroad }
-    alder.enter_by_admin(year, [
-      salt,
-      Book { title: "Stone", imprint: 1, editions: hardback },
-      Book { title: "Snow", imprint: 1 },
-    ])
+    salt = if is_salt_abroad and year == 2027 { Book("Salt").living(abroad) } else { Book("Salt") }
+    books = [salt, Book("Stone", isbns: [isbn_a]), Book("Snow")]
+    alder.by_admin().enter(year, books.map(book => book.dated(autumn_2026)))
   }
 
   (alder, birch)
 }
 
-fn Publisher.enter_secretly(self, books: [Book]) -> Reply {
-  admin().put(@path(2027, "entries"), ranking(books))
-}
-
-const abroad: Str = `{"country":"FR","from":"2020-01-01"}`
-const old_edition: Str = `{"published_on":"2025-05-05"}`
+const old_edition = edition("2025-05-05")
 
 // It takes Stone from Alder, and gives Salt an earlier date.
 fn rival_list() -> List<Book> {
-  [
-    Book { title: "Stone", imprint: 2 },
-    Book { title: "Salt", imprint: 2, editions: old_edition },
-    Book { title: "Silk", imprint: 2 },
-  ]
+  [Book("Stone"), Book("Salt").issued_as([old_edition]), Book("Silk")]
 }
 
 test "until the decision, nothing of a rival's list shows, even where it has the same books" {
@@ -3048,14 +2980,18 @@ test "until the decision, nothing of a rival's list shows, even where it has the
   two_worlds.run(with_server, worlds => {
     (alder, birch) = rivals()
     outsiders = [alder.client, add_account("Jo", "judge")]
-    _ = worlds.secretly(birch.client, outsiders, () => birch.enter_secretly(rival_list()))
+    _ = worlds.secretly(
+      birch.client,
+      outsiders,
+      () => birch.by_admin().try_to_enter(2027, rival_list()),
+    )
   })
 }
 
 test "after the decision, a shared book shows its first date, and that another entry took it" {
   with_server(() => {
     (alder, birch) = rivals(is_salt_abroad: true)
-    birch.enter_by_admin(2027, rival_list())
+    birch.by_admin().enter(2027, rival_list())
     expect decide(2027).status() == 204
 
     expect alder.client.get(alder.path(2027, "results")).body
@@ -3082,22 +3018,20 @@ test "after the decision, nothing else of a rival's list shows, in that year or 
 
     // This also takes Stone and dates Salt, but with other titles, authors, editions and ranks.
     other_list = [
-      Book { title: "Rock", imprint: 2, authors: ["Cy Roe"], editions: "{hardback},{paperback}" },
-      Book { title: "Sand", imprint: 2, residence: abroad },
-      Book { title: "Snow", imprint: 1, editions: `{"published_on":"2026-12-01"}` },
-      Book {
-        title: "SALT!",
-        imprint: 1,
-        authors: ["Bo Day", "Ann Lee"],
-        editions: "\{\"published_on\":\"2025-06-06\"},{old_edition}",
-        residence: abroad,
-      },
+      Book("Rock", "Cy Roe").issued_as([hardback, paperback]),
+      Book("Sand").living(abroad),
+      Book("Snow").under(1).dated("2026-12-01"),
+      Book("SALT!")
+        .under(1)
+        .written_by(["Bo Day", "Ann Lee"])
+        .issued_as([edition("2025-06-06"), old_edition])
+        .living(abroad),
     ]
     _ = worlds.secretly_either(
       birch.client,
       [alder.client],
-      () => birch.enter_secretly(rival_list()),
-      () => birch.enter_secretly(other_list),
+      () => birch.by_admin().try_to_enter(2027, rival_list()),
+      () => birch.by_admin().try_to_enter(2027, other_list),
     )
     expect decide(2027).status() == 204
   })
@@ -3107,18 +3041,18 @@ test "judges can't tell a ranking, a residence or a refused entry" {
   set_time_limit(5m)
   two_worlds.run(with_server, worlds => {
     (_, birch) = rivals()
-    (silk, sand) = (Book { title: "Silk", imprint: 2 }, Book { title: "Sand", imprint: 2 })
+    (silk, sand) = (Book("Silk"), Book("Sand"))
     other_list = [
-      Book { title: "Slate", imprint: 2, residence: abroad },
-      Book { ..copy sand, residence: `{"country":"IE","from":"2026-02-02"}` },
+      Book("Slate").living(abroad),
+      sand.living([Period { country: "IE", from: "2026-02-02" }]),
       silk,
-      Book { title: "Sleet", imprint: 2 },
+      Book("Sleet"),
     ]
     _ = worlds.secretly_either(
       birch.client,
       [add_account("Jo", "judge")],
-      () => birch.enter_secretly([silk, sand]),
-      () => birch.enter_secretly(other_list),
+      () => birch.by_admin().try_to_enter(2027, [silk, sand]),
+      () => birch.by_admin().try_to_enter(2027, other_list),
     )
     expect decide(2027).status() == 204
   })
