@@ -129,42 +129,70 @@ test "a sale needs an administrator, an imprint, a buyer and a date" {
 
 // ## Years
 
-fn usual_rules(year: Int) -> Text {
-  """
-    \{"closes_on":"{year}-03-31","published_from":"{year - 1}-04-01","published_to":"{year}-03-31",
-    "countries":["GB","IE"],"resident_from":"{year - 1}-01-01","resident_to":"{year - 1}-12-31",
-    "min_resident_days":183,"base_entries":1,"entries_per_shortlisting":1,"lookback_years":3}
-    """
+// These are plain values, so that a test can send wrong ones.
+data Rules is Json {
+  closes_on: Text,
+  published_from: Text,
+  published_to: Text,
+  countries: List<Text> = ["GB", "IE"],
+  resident_from: Text,
+  resident_to: Text,
+  min_resident_days: Int = 183,
+  base_entries: Int = 1,
+  entries_per_shortlisting: Int = 1,
+  lookback_years: Int = 3,
 }
 
-fn set_rules(year: Int, body: Str) { expect admin().put("/years/{year}", body).status() == 204 }
-fn open_year(year: Int) { set_rules(year, usual_rules(year)) }
+fn usual_rules(year: Int) -> Rules {
+  Rules {
+    closes_on: "{year}-03-31",
+    published_from: "{year - 1}-04-01",
+    published_to: "{year}-03-31",
+    resident_from: "{year - 1}-01-01",
+    resident_to: "{year - 1}-12-31",
+  }
+}
+
+fn try_to_set_rules(year: Int, rules: Rules) -> Reply {
+  admin().put("/years/{year}", json.encode(rules))
+}
+
+fn set_rules(year: Int, rules: Rules) { expect try_to_set_rules(year, rules).status() == 204 }
+
+fn open_year(year: Int, base_entries: Int = 1) {
+  set_rules(year, Rules { ..usual_rules(year), base_entries })
+}
+
+// Has the same window of publication as 2027, and closes with it.
+fn open_overlapping_year(year: Int, base_entries: Int = 1) {
+  set_rules(year, Rules { ..usual_rules(2027), base_entries })
+}
 
 test "each year has its own rules, which can be changed" {
   with_server(() => {
     alder = add_publisher("Alder").client
     open_year(2027)
     open_year(2028)
-    set_rules(2027, usual_rules(2027).replace("183", "365").replace(`"GB",`, ""))
+    set_rules(2027, Rules { ..usual_rules(2027), min_resident_days: 365, countries: ["IE"] })
     expect alder.get("/years/2027").int_at("rules.min_resident_days") == 365
     expect alder.get("/years/2027").json_at("rules.countries") == `["IE"]`
     expect alder.get("/years").int_at("items.1.rules.min_resident_days") == 183
     expect alder.get("/years/2029").status() == 404
-    expect alder.put("/years/2027", usual_rules(2027)).status() == 403
+    expect alder.put("/years/2027", json.encode(usual_rules(2027))).status() == 403
   })
 }
 
 test "rules that no book could meet are refused" {
   with_server(() => {
-    for (usual, wrong) in [
-      ("2026-04-01", "2027-04-01"),
-      ("2026-12-31", "2025-12-31"),
-      (`"GB","IE"`, ""),
-      ("GB", "gb"),
-      ("183", "366"),
-      ("183", "-1"),
+    for wrong in [
+      Rules { ..usual_rules(2027), published_from: "2027-04-01" },
+      Rules { ..usual_rules(2027), resident_to: "2025-12-31" },
+      Rules { ..usual_rules(2027), countries: [] },
+      Rules { ..usual_rules(2027), countries: ["gb", "IE"] },
+      Rules { ..usual_rules(2027), min_resident_days: 366 },
+      Rules { ..usual_rules(2027), min_resident_days: -1 },
     ] {
-      expect admin().put("/years/2027", usual_rules(2027).replace(usual, wrong)).status() == 400
+      expect try_to_set_rules(2027, wrong).status() == 400
     }
   })
 }
@@ -205,7 +233,7 @@ test "a shortlisting benefits whoever owns its imprint on the closing date" {
     expect (alder.allowance(2027), birch.allowance(2027)) == (2, 1)
     sell(wren, "2027-03-31", birch)
     expect (alder.allowance(2027), birch.allowance(2027)) == (1, 2)
-    set_rules(2027, usual_rules(2027).replace(`_on":"2027-03-31`, `_on":"2027-03-30`))
+    set_rules(2027, Rules { ..usual_rules(2027), closes_on: "2027-03-30" })
     expect (alder.allowance(2027), birch.allowance(2027)) == (2, 1)
   })
 }
@@ -214,7 +242,7 @@ test "only recent shortlistings count, and the publisher is told which" {
   with_server(() => {
     (alder, birch) = (add_publisher("Alder"), add_publisher("Birch"))
     wren = add_imprint("Wren", alder)
-    set_rules(2027, usual_rules(2027).replace(`shortlisting":1`, `shortlisting":2`))
+    set_rules(2027, Rules { ..usual_rules(2027), entries_per_shortlisting: 2 })
     for year in [2023, 2024, 2026, 2027, 2028] { _ = shortlist(year, wren, "Of {year}") }
 
     path = alder.path(2027, "allowance")
@@ -489,7 +517,7 @@ test "nothing that's recorded later changes a decided year" {
     sell(1, "2020-01-01", birch)
     expect shortlist(2026, 1, "Smoke").status() == 201
     expect admin().put("/imprints/1", `{"name":"Lark","first_owner_id":2}`).status() == 204
-    expect admin().put("/years/2027", usual_rules(2027)).text_at("code") == "decided"
+    expect try_to_set_rules(2027, usual_rules(2027)).text_at("code") == "decided"
     expect alder.by_admin().try_to_enter(2027, []).text_at("code") == "decided"
     expect decide(2027).text_at("code") == "decided"
     cedar = add_publisher("Cedar")
@@ -536,7 +564,7 @@ fn OtherWrite.send(self, alder: Publisher, n: Int) -> Reply {
     :shortlisting => shortlist(2000, 1, "Smoke {n}")
     :ruling => rule("Snow {n}", "2026-09-01")
     :finding => find_same(Book("Silk {n}"), Book("Sand {n}"))
-    :rules => admin().put("/years/2028", usual_rules(2028).replace("183", "{n}"))
+    :rules => try_to_set_rules(2028, Rules { ..usual_rules(2028), min_resident_days: n })
     :publisher => admin().post("/publishers", "\{\"name\":\"House {n}\"}")
   }
 }
@@ -600,9 +628,6 @@ test "a new edition isn't eligible again, even at another publisher that doesn't
   })
 }
 
-// Has the same window of publication as 2027, and closes with it.
-fn open_overlapping_year(year: Int) { set_rules(year, usual_rules(2027)) }
-
 test "a book is followed through a change of title, in years whose windows overlap" {
   with_server(() => {
     alder = closed_year()
@@ -644,9 +669,7 @@ test "a book is recognized by any one of its authors, or of its ISBNs" {
 test "a new edition isn't eligible again for dropping an accent, or being set in capitals" {
   with_server(() => {
     alder = closed_year()
-    for year in [2027, 2028] {
-      set_rules(year, usual_rules(2027).replace(`base_entries":1`, `base_entries":3`))
-    }
+    for year in [2027, 2028] { open_overlapping_year(year, base_entries: 3) }
 
     alder.by_admin()
       .enter(2027, [Book("Snow", "Jo Nesbø"), Book("Solaris", "Stanisław Lem"), Book("Kırmızı")])
@@ -1053,10 +1076,7 @@ test "of several rulings on a book the earliest counts, whenever it was made" {
 fn two_publishers(years: [Int]) -> (Publisher, Publisher) {
   (alder, birch) = (add_publisher("Alder"), add_publisher("Birch"))
   _ = (add_imprint("Wren", alder), add_imprint("Lark", birch))
-  for year in years {
-    set_rules(year, usual_rules(year).replace(`base_entries":1`, `base_entries":2`))
-  }
-
+  for year in years { open_year(year, base_entries: 2) }
   (alder, birch)
 }
 
@@ -1589,7 +1609,7 @@ test "a retitled edition holds up the decision until a finding settles it" {
 
 test "so does one of a book whose year an older build decided" {
   with_upgraded_server(() => {
-    set_rules(2021, usual_rules(2021).replace(`base_entries":1`, `base_entries":2`))
+    open_year(2021, base_entries: 2)
     birch = Publisher { id: 2, client: add_account("Birch", "publisher", 2) }
     birch.by_admin().enter(2021, [retitled(), Book("Tide", "Al Roe"), Book("Ember", "Bea Kim")])
     expect_retitling_caught()
@@ -1622,7 +1642,7 @@ test "only an eligible entry is listed, but it may look like a refused one until
     alder.by_admin().enter(2021, [Book("Salt"), Book("Tide", "Al Roe"), Book("A West", "K. Orr")])
     expect alike_titles(2021) == []
 
-    set_rules(2021, usual_rules(2021).replace(`base_entries":1`, `base_entries":3`))
+    open_year(2021, base_entries: 3)
     expect lookalikes_in(2021).json_at("entries")
       == `[{"publisher_id":1,"rank":3,"title":"A West","like":[`
         + `{"year":2020,"publisher_id":2,"rank":3,"title":"West (Poems)","authors":["Kit Orr"],`
@@ -1639,7 +1659,7 @@ test "an entry looks like other years' shortlistings, and the older refusals com
     expect lookalikes_in(2020).json_at("entries.0.like") == "[{smoke_records}]"
     _ = find_same(Book("Smoke", "Bo Day"), Book("Smoke: Stories", "Bo Day"))
     expect alike_titles(2020).size == 1 and decide(2020).text_at("code") == "shortlisted_twice"
-    set_rules(2020, usual_rules(2020).replace(`_on":"2020`, `_on":"2030`))
+    set_rules(2020, Rules { ..usual_rules(2020), closes_on: "2030-03-31" })
     expect alike_titles(2020).size == 1 and decide(2020).text_at("code") == "still_open"
 
     _ = find_same(Book("The Smoke", "Bo Day"), Book("Smoke", "Bo Day"))
@@ -1662,7 +1682,7 @@ test "a finding of different counts under a name that only a decided year gives 
 test "an entry's first twenty records are listed, and the rest still hold up the decision" {
   with_server(() => {
     (alder, _) = two_publishers([2020])
-    set_rules(2020, usual_rules(2020))
+    open_year(2020, base_entries: 1)
     sagas = List.filled_by(22, n => Book("Saga: {n}"))
     alder.by_admin().enter(2020, sagas)
     expect alike_titles(2020) == [sagas[..21].map(one => one.title)]
@@ -1816,7 +1836,10 @@ fn telling_writes() -> Map<Text, (Text, Text)> {
     ),
     ("DELETE {entries}/:rank/disregard", ("/years/2020/publishers/2/entries/4/disregard", "")),
     ("PUT {entries}", ("/years/2021/publishers/2/entries", `{"entries":[]}`)),
-    ("PUT /years/:year", ("/years/2021", usual_rules(2021).replace("GB", "FR"))),
+    (
+      "PUT /years/:year",
+      ("/years/2021", json.encode(Rules { ..usual_rules(2021), countries: ["FR", "IE"] })),
+    ),
   ])
 }
 
@@ -2957,9 +2980,8 @@ test "an account may replace its own token, and keeps its idempotency keys" {
 // 2027, a rival's early date for it doesn't hold up the decision.
 fn rivals(is_salt_abroad: Bool = false) -> (Publisher, Publisher) {
   (alder, birch) = two_publishers([])
-  closed = usual_rules(2027).replace(`_on":"2027-03-31`, `_on":"2027-02-28`)
   for year in [2027, 2028] {
-    set_rules(year, closed.replace(`base_entries":1`, `base_entries":2`))
+    set_rules(year, Rules { ..usual_rules(2027), closes_on: "2027-02-28", base_entries: 2 })
     salt = if is_salt_abroad and year == 2027 { Book("Salt").living(abroad) } else { Book("Salt") }
     books = [salt, Book("Stone", isbns: [isbn_a]), Book("Snow")]
     alder.by_admin().enter(year, books.map(book => book.dated(autumn_2026)))
