@@ -554,41 +554,6 @@ test "a correction that races two decisions is either in the results or refused"
   })
 }
 
-type OtherWrite = list | sale | shortlisting | ruling | finding | rules | publisher
-
-// Each of these changes a table that a decision reads.
-fn OtherWrite.send(self, alder: Publisher, n: Int) -> Reply {
-  match self {
-    :list => alder.try_to_enter(2028, [Book("Stone {n}").dated(autumn_2026)])
-    :sale => admin().put("/imprints/1/sales/{2030 + n}-01-01", `{"buyer_id":1}`)
-    :shortlisting => shortlist(2000, 1, "Smoke {n}")
-    :ruling => rule("Snow {n}", "2026-09-01")
-    :finding => find_same(Book("Silk {n}"), Book("Sand {n}"))
-    :rules => try_to_set_rules(2028, Rules { ..usual_rules(2028), min_resident_days: n })
-    :publisher => admin().post("/publishers", "\{\"name\":\"House {n}\"}")
-  }
-}
-
-test "a slow decision and a stream of other writes all get done" {
-  set_time_limit(5m)
-  with_server(() => {
-    (alder, other) = (closed_year(), each(OtherWrite.all))
-    open_year(2028)
-
-    // So the decision takes seconds, as a large year's does.
-    set_peer("sql", :slow(each(100ms, 300ms)))
-    _ = tasks.map_index(2, at => {
-      if at == 0 {
-        expect admin().with_timeout(5m).post("/years/2027/decision", "").status() == 204
-      } else {
-        for n in 0..40 { expect other.send(alder, n).status() is 201 | 204 }
-      }
-    })
-
-    expect eligible_titles(2027) == ["Salt"]
-  })
-}
-
 test "a decision is saved whole or not at all, whatever fails" {
   set_time_limit(5m)
   with_server(() => {
@@ -1702,66 +1667,96 @@ test "of two years that are decided at once with entries that look alike, one is
   })
 }
 
-// Deciding 2021 would take A West, Salt and Salt: A Novel. All their lookalikes are settled, or
-// disregarded. Returns Birch.
-fn barely_settled() -> Publisher {
-  (alder, birch) = two_publishers([2020, 2021])
-  birch.by_admin().enter(2020, [
-    Book("North", "Gil Ray"),
-    Book("South", "Hal Ito"),
-    Book("The Salt"),
-    Book("West (Poems)", "Kit Orr", [isbn_a]),
-    Book("Verse", "Kit Orr", [isbn_a]),
-  ])
-  expect decide(2020).status() == 204 and disregard(birch.disregard_path(2020, 3)).status() == 204
+// ## Changes during a decision
 
-  alder.by_admin().enter(2021, [Book("Salt"), Book("A West", "K. Orr")])
-  birch.by_admin().enter(2021, [Book("Salt: A Novel")])
-  _ = find_different(Book("Salt"), Book("Salt: A Novel"))
-  _ = find_different(Book("A West", "K. Orr"), Book("Verse", "Kit Orr"))
-  birch
+const list_route: Text = "/years/:year/publishers/:publisher/entries"
+
+// The writes that are raced against a decision. One that `repeats` can be sent round after round,
+// and one that `unsettles` changes what `barely_settled` has settled.
+table Write           | repeats: Bool | unsettles: Bool | route: Text {
+  add_publisher       | true          | false           | "POST /publishers"
+  correct_imprint     | false         | false           | "PUT /imprints/:id"
+  add_sale            | true          | false           | "PUT /imprints/:id/sales/:date"
+  remove_sale         | false         | false           | "DELETE /imprints/:id/sales/:date"
+  change_rules        | true          | false           | "PUT /years/:year"
+  replace_list        | true          | true            | "PUT {list_route}"
+  empty_list          | false         | false           | "PUT {list_route}"
+  add_shortlisting    | true          | true            | "POST /shortlistings"
+  remove_shortlisting | false         | false           | "DELETE /shortlistings/:id"
+  add_ruling          | true          | false           | "POST /rulings"
+  remove_ruling       | false         | false           | "DELETE /rulings/:id"
+  add_finding         | true          | true            | "POST /findings"
+  remove_finding      | false         | true            | "DELETE /findings/:id"
+  disregard           | false         | true            | "PUT {list_route}/:rank/disregard"
+  undo_disregard      | false         | true            | "DELETE {list_route}/:rank/disregard"
 }
 
-// The first makes Salt a book that was eligible, and each of the rest unsettles a lookalike.
-type LateChange = finding | removal | list | shortlisting | disregard | undoing
-
-fn LateChange.send(self, birch: Publisher) -> Reply {
+// Each round after the first is about other books, days and names.
+fn Write.send(self, birch: Publisher, year: Int, round: Int = 0) -> Reply {
+  number: Text = if round == 0 { "" } else { " {round}" }
   match self {
-    :finding => find_same(Book("Salt"), Book("North", "Gil Ray"))
-    :removal => admin().delete("/findings/1")
-    :list => birch.by_admin().try_to_enter(2021, [Book("West", "Jo Orr")])
-    :shortlisting => shortlist(2010, 1, "West", "Jo Orr")
-    :disregard => disregard(birch.disregard_path(2020, 5))
-    :undoing => admin().delete(birch.disregard_path(2020, 3))
+    :add_publisher =>
+      admin().post("/publishers", json.object().put("name", "House{number}").finish())
+    :correct_imprint => admin().put("/imprints/2", `{"name":"Lark","first_owner_id":1}`)
+    :add_sale => admin().put("/imprints/1/sales/{year + round}-01-01", `{"buyer_id":2}`)
+    :remove_sale => admin().delete("/imprints/1/sales/2020-06-01")
+    :change_rules => {
+      rules = Rules { ..usual_rules(year), countries: ["FR"], min_resident_days: 183 - round }
+      try_to_set_rules(year, rules)
+    }
+    :replace_list => birch.try_to_enter(year, [Book("West{number}", "Jo Orr")])
+    :empty_list => birch.try_to_enter(year, [])
+    :add_shortlisting => shortlist(2010, 1, "West{number}", "Jo Orr")
+    :remove_shortlisting => admin().delete("/shortlistings/1")
+    :add_ruling => rule("Salt{number}", "1990-01-01")
+    :remove_ruling => admin().delete("/rulings/1")
+    :add_finding => find_same(Book("Salt{number}"), Book("North{number}", "Gil Ray"))
+    :remove_finding => admin().delete("/findings/1")
+    :disregard => disregard(birch.disregard_path(2020, 4))
+    :undo_disregard => admin().delete(birch.disregard_path(2020, 3))
   }
 }
 
-test "a change that's answered while a decision is running counts in that decision" {
-  set_time_limit(5m)
+// This finds each route by itself, including any that's added later.
+test "every write that can change an entry's result is raced against a decision" {
   with_server(() => {
-    (birch, change) = (barely_settled(), each(LateChange.all))
-    head_start = each(500ms, 1500ms, 2500ms, 6s)
-    set_peer("sql", :slow(100ms))
-    replies = tasks.map_index(2, at => {
-      if at == 0 { return decide(2021) }
-      wait(head_start)
-      sent = change.send(birch)
-      expect sent.status() is 201 | 204 or (change is :list and sent.text_at("code") == "decided")
-      lookalikes_in(2021)
-    })
-
-    was_in_time = replies[1].status() == 200
-    if replies[0].status() != 204 {
-      expect replies[0].text_at("code") == "lookalikes" and change is not :finding
-    } else if change is :finding {
-      expect not (was_in_time and eligible_titles(2021).has("Salt"))
-    } else {
-      expect not was_in_time and eligible_titles(2021) == ["A West", "Salt", "Salt: A Novel"]
-    }
+    // A new imprint has no entries, and decisions race each other in other tests.
+    others = [
+      "POST /accounts",
+      "POST /accounts/:id/token",
+      "DELETE /accounts/:id",
+      "POST /imprints",
+      "POST /years/:year/decision",
+    ]
+    writes = scenarios.served_routes()
+      .filter(((method, _)) => method != "GET")
+      .map(((method, pattern)) => "{method} {pattern}")
+    expect Set.of(writes.filter(route => not others.has(route)))
+      == Set.of(Write.all.map(write => write.route))
   })
 }
 
-// ## Changes during a decision
+test "a slow decision and a stream of other writes all get done" {
+  set_time_limit(5m)
+  with_server(() => {
+    (_, birch) = (closed_year(), add_publisher("Birch"))
+    _ = add_imprint("Lark", birch)
+    open_year(2028)
+    write = each(Write.all.filter(one => one.repeats))
+
+    // So the decision takes seconds, as a large year's does.
+    set_peer("sql", :slow(each(100ms, 300ms)))
+    _ = tasks.map_index(2, at => {
+      if at == 0 {
+        expect admin().with_timeout(5m).post("/years/2027/decision", "").status() == 204
+      } else {
+        for round in 1..=40 { expect write.send(birch, 2028, round).status() is 201 | 204 }
+      }
+    })
+
+    expect eligible_titles(2027) == ["Salt"]
+  })
+}
 
 test "a ruling or a sale that's answered during a decision isn't lost" {
   set_time_limit(5m)
@@ -1800,82 +1795,37 @@ test "nor is a ruling that settles a dispute" {
   })
 }
 
-// Each of `telling_writes` would change the results of 2021, and leave it ready to be decided.
-fn finely_balanced() {
+// Each write but a new publisher would change the entries' results for 2021, and leave it ready to
+// be decided. Returns Birch.
+fn finely_balanced() -> Publisher {
   (alder, birch) = two_publishers([2020])
-  birch.by_admin().enter(2020, ["North", "South", "Tide", "Snow"].map(title => Book(title)))
-  expect decide(2020).status() == 204 and disregard(birch.disregard_path(2020, 4)).status() == 204
+  north = Book("North", "Gil Ray")
+  birch.by_admin().enter(2020, [north, Book("South"), Book("Snow"), Book("Tide")])
+  expect decide(2020).status() == 204 and disregard(birch.disregard_path(2020, 3)).status() == 204
 
   open_year(2021)
   titles = ["Tide", "Snow", "Salt", "Silk", "Sand", "Slate"]
-  alder.by_admin().enter(2021, titles.map(title => Book(title)))
+  alder.by_admin().enter(2021, titles.map(title => Book(title)) + [Book("West", "Jo Orr")])
   birch.by_admin().enter(2021, [Book("Smoke")])
   sell(1, "2020-01-01", birch)
   sell(1, "2020-06-01", alder)
-  _ = (rule("Silk", "1990-01-01"), shortlist(2010, 1, "Slate"))
-  _ = find_same(Book("Sand"), Book("North"))
-}
-
-// By route, a path and a body.
-fn telling_writes() -> Map<Text, (Text, Text)> {
-  salt = `"title":"Salt","author":"Ann Lee"`
-  entries = "/years/:year/publishers/:publisher/entries"
-  Map.of_pairs([
-    ("POST /rulings", ("/rulings", "\{{salt},\"first_published\":\"1990-01-01\"}")),
-    ("DELETE /rulings/:id", ("/rulings/1", "")),
-    ("PUT /imprints/:id", ("/imprints/2", `{"name":"Lark","first_owner_id":1}`)),
-    ("PUT /imprints/:id/sales/:date", ("/imprints/1/sales/2021-01-01", `{"buyer_id":2}`)),
-    ("DELETE /imprints/:id/sales/:date", ("/imprints/1/sales/2020-06-01", "")),
-    ("POST /shortlistings", ("/shortlistings", "\{{salt},\"year\":2010,\"imprint_id\":1}")),
-    ("DELETE /shortlistings/:id", ("/shortlistings/1", "")),
-    ("POST /findings", ("/findings", finding(Book("Salt"), Book("South"), same: true))),
-    ("DELETE /findings/:id", ("/findings/1", "")),
-    (
-      "PUT {entries}/:rank/disregard",
-      ("/years/2020/publishers/2/entries/3/disregard", `{"reason":"Asked"}`),
-    ),
-    ("DELETE {entries}/:rank/disregard", ("/years/2020/publishers/2/entries/4/disregard", "")),
-    ("PUT {entries}", ("/years/2021/publishers/2/entries", `{"entries":[]}`)),
-    (
-      "PUT /years/:year",
-      ("/years/2021", json.encode(Rules { ..usual_rules(2021), countries: ["FR", "IE"] })),
-    ),
-  ])
-}
-
-// This finds each route by itself, including any that's added later.
-test "every write that can change an entry's result is raced against a decision" {
-  with_server(() => {
-    // A new publisher or imprint has no entries, and decisions race each other in other tests.
-    others = [
-      "POST /accounts",
-      "POST /accounts/:id/token",
-      "DELETE /accounts/:id",
-      "POST /publishers",
-      "POST /imprints",
-      "POST /years/:year/decision",
-    ]
-    writes = scenarios.served_routes()
-      .filter(((method, _)) => method != "GET")
-      .map(((method, pattern)) => "{method} {pattern}")
-    expect writes.filter(route => not others.has(route)).sorted()
-      == telling_writes().keys().sorted()
-  })
+  _ = (rule("Silk", "1990-01-01"), shortlist(2010, 1, "Slate"), find_same(Book("Sand"), north))
+  birch
 }
 
 test "whatever is changed during a decision, the results that are read after that are final" {
   set_time_limit(5m)
   with_server(() => {
-    finely_balanced()
-    (route, head_start) = (each(telling_writes().keys()), each(500ms, 2s, 3500ms, 9s))
-    (path, body) = telling_writes().get(route) else panic("it's listed")
+    birch = finely_balanced()
+    write = each(Write.all.filter(one => one is not :add_publisher))
+    head_start = each(500ms, 2s, 3500ms, 9s)
     before = admin().get("/years/2021/results").body
 
     set_peer("sql", :slow(100ms))
     replies = tasks.map_index(2, at => {
       if at == 0 { return decide(2021) }
       wait(head_start)
-      sent = admin().call(route.cut(' ').0, path, body)
+      sent = write.send(birch.by_admin(), 2021)
       expect sent.status() is 201 | 204 or sent.text_at("code") == "decided"
       admin().get("/years/2021/results")
     })
@@ -1884,6 +1834,53 @@ test "whatever is changed during a decision, the results that are read after tha
     expect replies[0].status() == 204 and replies[1].body != before
     expect admin().get("/years/2021/results").body
       == replies[1].body.replace(`"is_final":false`, `"is_final":true`)
+  })
+}
+
+// Deciding 2021 would take A West, Salt and Salt: A Novel. All their lookalikes are settled, or
+// disregarded. A new finding makes Salt a book that was eligible, and each other write that
+// `unsettles` leaves a lookalike. Returns Birch.
+fn barely_settled() -> Publisher {
+  (alder, birch) = two_publishers([2020, 2021])
+  birch.by_admin().enter(2020, [
+    Book("North", "Gil Ray"),
+    Book("South", "Hal Ito"),
+    Book("The Salt"),
+    Book("Verse", "Kit Orr", [isbn_a]),
+    Book("West (Poems)", "Kit Orr", [isbn_a]),
+  ])
+  expect decide(2020).status() == 204 and disregard(birch.disregard_path(2020, 3)).status() == 204
+
+  alder.by_admin().enter(2021, [Book("Salt"), Book("A West", "K. Orr")])
+  birch.by_admin().enter(2021, [Book("Salt: A Novel")])
+  _ = find_different(Book("Salt"), Book("Salt: A Novel"))
+  _ = find_different(Book("A West", "K. Orr"), Book("Verse", "Kit Orr"))
+  birch
+}
+
+test "a change that's answered during a decision counts in its search for lookalikes" {
+  set_time_limit(5m)
+  with_server(() => {
+    (birch, write) = (barely_settled(), each(Write.all.filter(one => one.unsettles)))
+    head_start = each(500ms, 1500ms, 2500ms, 6s)
+    set_peer("sql", :slow(100ms))
+    replies = tasks.map_index(2, at => {
+      if at == 0 { return decide(2021) }
+      wait(head_start)
+      sent = write.send(birch.by_admin(), 2021)
+      expect sent.status() is 201 | 204
+        or (write is :replace_list and sent.text_at("code") == "decided")
+      lookalikes_in(2021)
+    })
+
+    was_in_time = replies[1].status() == 200
+    if replies[0].status() != 204 {
+      expect replies[0].text_at("code") == "lookalikes" and write is not :add_finding
+    } else if write is :add_finding {
+      expect not (was_in_time and eligible_titles(2021).has("Salt"))
+    } else {
+      expect not was_in_time and eligible_titles(2021) == ["A West", "Salt", "Salt: A Novel"]
+    }
   })
 }
 
