@@ -24,6 +24,21 @@ with Keys, KeyChecks =
 
 fn with_server(scene: fn()) { test_db.run(main, database.Migrations.steps, scene) }
 
+// Builds whose databases are still upgraded. Each ran the migrations before the first that begins
+// with its `next_step`.
+table OlderBuild  | next_step: Str {
+  first           | "alter table shortlisting drop mark"
+  before_findings | "create function check_entry_refused"
+  before_same_as  | "alter table report add admin_report"
+}
+
+// Starts today's server on that build's tables, in which `saved` has put what that build would.
+fn with_upgrade_from(build: OlderBuild, saved: [Sql], scene: fn()) {
+  steps = database.Migrations.steps
+  next = steps.find_where(step => step.statement().with_placeholders().starts_with(build.next_step))
+  test_db.run(main, steps[..next else panic("it's a step")], inserts: saved, scene)
+}
+
 fn with_token(name: Str, token: Str) -> TestClient {
   as_user(name).with_header("authorization", "Bearer {token}")
 }
@@ -685,7 +700,7 @@ test "two years that are decided at once don't both take a book" {
 }
 
 // 2026 was decided by a build that told ø from o, and ł from l. Its marks stand for that build's.
-const older_build: Sql = """
+const decided_by_first_build: Sql = """
   insert into publisher (name) values ('Alder');
   insert into imprint (name, first_owner_id) values ('Wren', 1);
   insert into prize_year values
@@ -708,8 +723,7 @@ const older_build: Sql = """
   """
 
 test "what an older build recorded is recognized under either spelling" {
-  steps = database.Migrations.steps[..22]
-  test_db.run(main, steps, inserts: [older_build], () => {
+  with_upgrade_from(:first, [decided_by_first_build], () => {
     alder = Publisher { id: 1, client: add_account("Alder", "publisher", 1) }
     open_year(2027)
     for (nesbo, lem) in [("Jo Nesbø", "Stanisław Lem"), ("Jo Nesbo", "Stanislaw Lem")] {
@@ -1222,8 +1236,7 @@ const stored_placeholders: Sql = """
   """
 
 test "a placeholder ISBN that an older build stored joins no books" {
-  steps = database.Migrations.steps[..22]
-  test_db.run(main, steps, inserts: [older_build, stored_placeholders], () => {
+  with_upgrade_from(:first, [decided_by_first_build, stored_placeholders], () => {
     alder = Publisher { id: 1, client: add_account("Alder", "publisher", 1) }
     open_year(2027)
     alder.by_admin()
@@ -1506,7 +1519,7 @@ test "an entry's book leaves out a disregarded entry, and whatever only that joi
 // ## Lookalikes
 
 // The build before findings decided 2020, with The Glass Road eligible.
-const build_before_findings: Sql = """
+const decided_before_findings: Sql = """
   insert into publisher (name) values ('Alder'), ('Birch');
   insert into imprint (name, first_owner_id) values ('Wren', 1), ('Lark', 2);
   insert into prize_year values
@@ -1523,12 +1536,8 @@ const build_before_findings: Sql = """
   end $$
   """
 
-fn with_upgraded_server(scene: fn()) {
-  test_db.run(main, database.Migrations.steps[..29], inserts: [build_before_findings], scene)
-}
-
 test "an upgrade adds the short titles of decided years, and then closes them again" {
-  with_upgraded_server(() => {
+  with_upgrade_from(:before_findings, [decided_before_findings], () => {
     expect test_db.rows("select short_title from short_title")
       == [[some(likeness.short_title("Glass Road"))]]
     late: sql.Statement = "insert into short_title values ('another', 1)"
@@ -1572,8 +1581,8 @@ test "a retitled edition holds up the decision until a finding settles it" {
   })
 }
 
-test "so does one of a book whose year an older build decided" {
-  with_upgraded_server(() => {
+test "a retitled edition of a book that an older build took holds up the decision" {
+  with_upgrade_from(:before_findings, [decided_before_findings], () => {
     open_year(2021, base_entries: 2)
     birch = Publisher { id: 2, client: add_account("Birch", "publisher", 2) }
     birch.by_admin().enter(2021, [retitled(), Book("Tide", "Al Roe"), Book("Ember", "Bea Kim")])
@@ -1780,7 +1789,7 @@ test "a ruling or a sale that's answered during a decision isn't lost" {
   })
 }
 
-test "nor is a ruling that settles a dispute" {
+test "a ruling that settles a dispute during a decision lets it succeed" {
   set_time_limit(5m)
   with_server(() => {
     (alder, _) = falsely_dated()
@@ -1954,7 +1963,7 @@ fn with_2020_decided_before(decision: [Sql], scene: fn(Publisher)) {
     insert into prize_year values
       (2020, '2020-03-31', '2019-04-01', '2020-03-31', '\{GB}', '2019-01-01', '2019-12-31', 183, 2, 1, 5)
     """
-  test_db.run(main, database.Migrations.steps[..36], inserts: [register] + decision, () => {
+  with_upgrade_from(:before_same_as, [register] + decision, () => {
     scene(Publisher { id: 1, client: add_account("Alder", "publisher", 1) })
   })
 }
@@ -1996,7 +2005,7 @@ test "a book that was eligible under another title is named" {
   })
 }
 
-test "so is one from a year that was decided before there was a same_as" {
+test "same_as names an entry from a year that was decided before there was a same_as" {
   decision: Sql = """
     insert into entry (year, publisher_id, rank, title, imprint_id, editions, authors) values
       (2020, 1, 1, 'Tide', 1, '[\{"published_on": "2019-09-01"}]',
@@ -2158,7 +2167,7 @@ test "a trademark or copyright sign doesn't make a book new" {
   })
 }
 
-test "nor does it let a book be shortlisted again" {
+test "a trademark sign doesn't let a book be shortlisted again" {
   with_server(() => {
     _ = two_publishers([])
     expect shortlist(2018, 1, "Joy™", "Bo Day").status() == 201
@@ -2261,7 +2270,7 @@ test "an invisible character doesn't hide a lookalike" {
   })
 }
 
-test "nor does an invisible character in a year that an older build decided" {
+test "an invisible character doesn't hide a lookalike in a year that an older build decided" {
   decision: Sql = """
     insert into entry (year, publisher_id, rank, title, imprint_id, editions, authors) values
       (2020, 1, 1, U&'\\200eThe Ember', 1, '[\{"published_on": "2019-09-01"}]',
@@ -2339,7 +2348,7 @@ test "an entry isn't disputed if it would be refused anyway, or isn't refused" {
   })
 }
 
-test "nor is it if a decided year has an early date, unless that's disregarded" {
+test "an entry isn't disputed if a decided year has an early date, unless that's disregarded" {
   with_server(() => {
     (alder, birch) = falsely_dated()
     birch.by_admin().enter(2019, [Book("Salt").under(1).dated("1990-01-01")])
