@@ -1,49 +1,34 @@
-// These tests run the real server beside an empty database, on a simulated network and clock,
-// which starts on 2027-03-01.
-import json { Json }
-import keys { FakeKeys }
+// These tests run the real server, as main.fakes says.
+import json
 import random { Rng }
 import sql
 import tasks
 import server/access_test { Customer }
-import server/db { Db, Schema }
-import server/scenarios { Reply, TestClient, anonymous, as_user, day, kill, set_peer, start, wait }
+import server/scenarios { Reply, TestClient, anonymous, day, set_peer, wait }
 import server/test_db
 import server/two_worlds
 import ./assessment
 import ./likeness
 import ./model { Draft, Finding, Judged, Names, Record }
-
-with scenarios
-
-const admin_token: Str = "the admin's token for tests"
-
-// The test database accepts any client, so its password is empty.
-with Keys, KeyChecks =
-  FakeKeys.with_keys([("DATABASE_URL", "".bytes), ("ADMIN_TOKEN", admin_token.bytes)])
-
-fn with_server(scene: fn()) { test_db.run(main, database.Migrations.steps, scene) }
-
-// Builds whose databases are still upgraded. Each ran the migrations before the first that begins
-// with its `next_step`.
-table OlderBuild  | next_step: Str {
-  first           | "alter table shortlisting drop mark"
-  before_findings | "create function check_entry_refused"
-  before_same_as  | "alter table report add admin_report"
+import ./scenes/helpers/calls {
+  Publisher, Rules, add_account, add_imprint, add_publisher, admin, alike_titles, decide, disregard,
+  eligible_titles, find_different, find_same, finding, lookalikes_in, open_overlapping_year,
+  open_year, refusal_of, rule, sell, set_rules, shortlist, skip, try_to_set_rules, usual_rules,
+  with_token,
+}
+import ./scenes/helpers/lists {
+  Book, Period, abroad, autumn_2026, duet, edition, glass_road, hardback, isbn_a, isbn_b, paperback,
+  retitled,
+}
+import ./scenes/helpers/replies {
+  dispute_named_by, entries_named_by, explained, links_named_by, numbers_in, outcomes,
+}
+import ./scenes/helpers/setups {
+  closed_year, falsely_dated, retitled_edition, tide_and, two_publishers, two_smokes,
+  wrongly_joined,
 }
 
-// Starts today's server on that build's tables, in which `saved` has put what that build would.
-fn with_upgrade_from(build: OlderBuild, saved: [Sql], scene: fn()) {
-  steps = database.Migrations.steps
-  next = steps.find_where(step => step.statement().with_placeholders().starts_with(build.next_step))
-  test_db.run(main, steps[..next else panic("it's a step")], inserts: saved, scene)
-}
-
-fn with_token(name: Str, token: Str) -> TestClient {
-  as_user(name).with_header("authorization", "Bearer {token}")
-}
-
-fn admin() -> TestClient { with_token("admin", admin_token) }
+with main
 
 // ## Publishers and accounts
 
@@ -55,19 +40,6 @@ test "an administrator registers each publisher once" {
     expect admin().post("/publishers", `{"name":" "}`).status() == 400
     expect admin().post("/publishers", `{"name":"a\u0000"}`).status() == 400
   })
-}
-
-fn add_account(name: Str, role: Str, publisher_id: Int? = none) -> TestClient {
-  body = json.object().put("name", name).put("role", role).put("publisher_id", publisher_id)
-  id = admin().post("/accounts", body.finish()).int_at("id")
-  with_token(name, admin().post("/accounts/{id}/token", "").text_at("token"))
-}
-
-data Publisher { id: Int, client: TestClient }
-
-fn add_publisher(name: Str) -> Publisher {
-  id = admin().post("/publishers", json.object().put("name", name).finish()).int_at("id")
-  Publisher { id, client: add_account(name, "publisher", id) }
 }
 
 test "an account says who its holder is" {
@@ -99,16 +71,6 @@ test "only administrators hand out tokens, and a token ends when it's replaced o
 }
 
 // ## Imprints
-
-fn add_imprint(name: Str, owner: Publisher) -> Int {
-  body = json.object().put("name", name).put("first_owner_id", owner.id).finish()
-  admin().post("/imprints", body).int_at("id")
-}
-
-fn sell(imprint: Int, date: Str, buyer: Publisher) {
-  body = json.object().put("buyer_id", buyer.id).finish()
-  expect admin().put("/imprints/{imprint}/sales/{date}", body).status() == 204
-}
 
 test "an imprint's sales are recorded, corrected and removed" {
   with_server(() => {
@@ -144,45 +106,6 @@ test "a sale needs an administrator, an imprint, a buyer and a date" {
 
 // ## Years
 
-// These are plain values, so that a test can send wrong ones.
-data Rules is Json {
-  closes_on: Text,
-  published_from: Text,
-  published_to: Text,
-  countries: List<Text> = ["GB", "IE"],
-  resident_from: Text,
-  resident_to: Text,
-  min_resident_days: Int = 183,
-  base_entries: Int = 1,
-  entries_per_shortlisting: Int = 1,
-  lookback_years: Int = 3,
-}
-
-fn usual_rules(year: Int) -> Rules {
-  Rules {
-    closes_on: "{year}-03-31",
-    published_from: "{year - 1}-04-01",
-    published_to: "{year}-03-31",
-    resident_from: "{year - 1}-01-01",
-    resident_to: "{year - 1}-12-31",
-  }
-}
-
-fn try_to_set_rules(year: Int, rules: Rules) -> Reply {
-  admin().put("/years/{year}", json.encode(rules))
-}
-
-fn set_rules(year: Int, rules: Rules) { expect try_to_set_rules(year, rules).status() == 204 }
-
-fn open_year(year: Int, base_entries: Int = 1) {
-  set_rules(year, Rules { ..usual_rules(year), base_entries })
-}
-
-// Has the same window of publication as 2027, and closes with it.
-fn open_overlapping_year(year: Int, base_entries: Int = 1) {
-  set_rules(year, Rules { ..usual_rules(2027), base_entries })
-}
-
 test "each year has its own rules, which can be changed" {
   with_server(() => {
     alder = add_publisher("Alder").client
@@ -214,11 +137,6 @@ test "rules that no book could meet are refused" {
 
 // ## Shortlistings and allowances
 
-fn shortlist(year: Int, imprint: Int, title: Str, author: Str = "Ann Lee") -> Reply {
-  body = json.object().put("year", year).put("imprint_id", imprint).put("title", title)
-  admin().post("/shortlistings", body.put("author", author).finish())
-}
-
 test "a book's shortlisting is recorded once" {
   with_server(() => {
     alder = add_publisher("Alder")
@@ -230,12 +148,6 @@ test "a book's shortlisting is recorded once" {
     expect admin().delete("/shortlistings/{id}").status() == 204
     expect shortlist(2025, lark, "Salt").status() == 201
   })
-}
-
-fn Publisher.path(self, year: Int, what: Str) -> Text { "/years/{year}/publishers/{@id}/{what}" }
-
-fn Publisher.allowance(self, year: Int) -> Int {
-  @client.get(@path(year, "allowance")).int_at("total")
 }
 
 test "a shortlisting benefits whoever owns its imprint on the closing date" {
@@ -272,89 +184,6 @@ test "only recent shortlistings count, and the publisher is told which" {
 }
 
 // ## Entries
-
-// One that has no date is given 1 September of the year before the one that it's entered for.
-data Edition is Json { isbn: Text? = none, published_on: Text? = none }
-
-data Period is Json { country: Text = "GB", from: Text = "2000-01-01", to: Text? = none }
-
-// Unless it's changed, it meets the usual rules of whichever year it's entered for.
-data Book {
-  title: Text,
-  authors: List<Text>,
-  editions: List<Edition>,
-  residence: List<Period> = [Period {}],  // Of each author.
-  imprint_id: Int? = none,                // If it's none, the imprint has its publisher's id.
-}
-
-// It has an edition for each ISBN, or else one without any.
-fn Book.new(title: Str, author: Str = "Ann Lee", isbns: [Str] = []) -> Book {
-  editions = isbns.map(number => Edition { isbn: number })
-  Book {
-    title,
-    authors: [author],
-    editions: if editions.is_empty() { [Edition {}] } else { editions },
-  }
-}
-
-fn Book.written_by(take self, authors: [Str]) -> Book {
-  Book { ..self, authors: authors.map(name => Text(name)) }
-}
-
-fn Book.living(take self, residence: [Period]) -> Book { Book { ..self, residence } }
-fn Book.under(take self, imprint_id: Int) -> Book { Book { ..self, imprint_id } }
-fn Book.issued_as(take self, editions: [Edition]) -> Book { Book { ..self, editions } }
-
-fn Book.dated(self, published_on: Str) -> Book {
-  @issued_as(@editions.map(one => Edition { ..copy one, published_on }))
-}
-
-const isbn_a: Str = "9780804429573"
-const isbn_b: Str = "9780306406157"
-
-// The date that suits 2027, and so any year that has its rules.
-const autumn_2026: Str = "2026-09-01"
-
-const hardback = Edition { isbn: isbn_a, published_on: autumn_2026 }
-const paperback = Edition { isbn: isbn_b, published_on: "2027-09-01" }
-const abroad: List<Period> = [Period { country: "FR" }]
-
-fn edition(published_on: Str) -> Edition { Edition { published_on } }
-
-data Author is Json { name: Text, residence: List<Period> }
-data Entry is Json { title: Text, imprint_id: Int, editions: List<Edition>, authors: List<Author> }
-
-// Returns the JSON of its list for that year.
-fn Publisher.ranking(self, year: Int, books: [Book]) -> Text {
-  listed = books.map(book => Entry {
-    title: book.title,
-    imprint_id: book.imprint_id else @id,
-    editions: book.editions.map(one => {
-      Edition { isbn: one.isbn, published_on: one.published_on else "{year - 1}-09-01" }
-    }),
-    authors: book.authors.map(name => Author { name, residence: book.residence }),
-  })
-
-  json.object().put("entries", listed).finish()
-}
-
-fn Publisher.try_to_enter(self, year: Int, books: [Book]) -> Reply {
-  @client.put(@path(year, "entries"), @ranking(year, books))
-}
-
-fn Publisher.enter(self, year: Int, books: [Book]) {
-  expect @try_to_enter(year, books).status() == 204
-}
-
-// The administrator acts for it, and so can enter a list whatever the date is.
-fn Publisher.by_admin(self) -> Publisher { Publisher { id: @id, client: admin() } }
-
-// Time passes quickest while the server is off.
-fn skip(time: Duration) {
-  kill()
-  wait(time)
-  start([])
-}
 
 test "a publisher replaces its own ranking, and no other" {
   with_server(() => {
@@ -412,18 +241,6 @@ test "after the closing date, only an administrator can change a list" {
 
 // ## Results
 
-// For each entry in order of rank, "eligible" or the codes of its reasons.
-fn outcomes(report: Str) -> List<Text> {
-  json.decode<assessment.Report>(report).entries.map(one => {
-    expect one.is_eligible == one.reasons.is_empty()
-    if one.is_eligible { "eligible" } else { one.reasons.map(reason => reason.code).join(" ") }
-  })
-}
-
-fn Publisher.outcomes(self, year: Int) -> List<Text> {
-  outcomes(@client.get(@path(year, "results")).body)
-}
-
 test "a publisher is told why each entry is refused, and the excess goes from the bottom" {
   with_server(() => {
     (alder, birch) = (add_publisher("Alder"), add_publisher("Birch"))
@@ -473,13 +290,6 @@ test "an administrator sees where publishers' entries meet, and a publisher does
 
 // ## Decisions
 
-fn decide(year: Int) -> Reply { admin().post("/years/{year}/decision", "") }
-
-fn eligible_titles(year: Int) -> List<Text> {
-  list = admin().get("/years/{year}/eligible")
-  List.filled_by(list.int_at("books.size"), at => list.text_at("books.{at}.title"))
-}
-
 test "judges receive the eligible books once the year has closed and been decided" {
   with_server(() => {
     (alder, judge) = (add_publisher("Alder"), add_account("Jo", "judge"))
@@ -506,15 +316,6 @@ test "judges receive the eligible books once the year has closed and been decide
     expect alder.outcomes(2027) == ["eligible", "eligible", "over_allowance"]
     expect alder.client.get("/years/2027/eligible").status() == 403
   })
-}
-
-// Alder has entered Salt for 2027, which has closed.
-fn closed_year() -> Publisher {
-  alder = add_publisher("Alder")
-  open_year(2027)
-  alder.enter(2027, [Book("Salt").under(add_imprint("Wren", alder))])
-  skip(day * 31)
-  alder
 }
 
 test "nothing that's recorded later changes a decided year" {
@@ -753,17 +554,6 @@ test "what an older build recorded is recognized under either spelling" {
 
 // ## What the database itself refuses
 
-// Sends the statements in one transaction, as another program might. Returns why it was refused.
-fn refusal_of(statements: [sql.Statement]) -> Text? {
-  with db.Pool = db.new_pool(), Db = test_db.of_scene() {
-    db.transaction(tx => for statement in statements { tx.execute(statement) }) catch e {
-      return "{e.code} {e.detail()}"
-    }
-  }
-
-  none
-}
-
 // 2027 is decided. Its entry 2, Salt, is eligible, and its entry 3 is refused. 2028 is undecided,
 // and has Salt as entry 4. 2020 was decided before there were any publishers, and Birch is new.
 fn one_year_decided() {
@@ -855,10 +645,6 @@ test "the database itself refuses a decision that makes a book eligible again" {
 
 // ## A book that's shortlisted under two names
 
-fn duet() -> Book {
-  Book("Duet", isbns: [isbn_a]).written_by(["Ed One", "Flo Two"])
-}
-
 test "a book isn't shortlisted again under another of its authors or titles" {
   with_server(() => {
     alder = closed_year()
@@ -912,25 +698,6 @@ test "a year isn't decided while its entries show two shortlistings to be of one
   })
 }
 
-// The year, publisher and rank of each entry that a `shortlisted_twice` names.
-fn entries_named_by(refusal: Reply) -> List<(Int, Int, Int)> {
-  expect refusal.status() == 409 and refusal.text_at("code") == "shortlisted_twice"
-  numbers = numbers_in(refusal)
-  numbers[2..].chunks(3).map(place => (place[0], place[1], place[2]))
-}
-
-// Each entry and finding that a `shortlisted_twice` names, in its words.
-fn links_named_by(refusal: Reply) -> List<Text> {
-  expect refusal.status() == 409 and refusal.text_at("code") == "shortlisted_twice"
-  message = refusal.text_at("error")
-  (_, chain) = message.trim_suffix(".").cut(':')
-  (chain else return []).split(';').map(link => Text(link.trim()))
-}
-
-fn numbers_in(refusal: Reply) -> List<Int> {
-  refusal.text_at("error").words().filter_map(word => word.trim_chars(ascii_set(",;.")).to_int())
-}
-
 test "a refused decision names the entries that join two shortlistings, and no other" {
   with_server(() => {
     (alder, birch) = two_publishers([2018, 2019])
@@ -962,11 +729,6 @@ test "a second record that races the decision which would expose it is refused, 
 }
 
 // ## Rulings
-
-fn rule(title: Str, first_published: Str, author: Str = "Ann Lee") -> Reply {
-  body = json.object().put("title", title).put("author", author)
-  admin().post("/rulings", body.put("first_published", first_published).finish())
-}
 
 test "a ruling overrides a rival's false date, until it's removed" {
   with_server(() => {
@@ -1050,32 +812,6 @@ test "of several rulings on a book the earliest counts, whenever it was made" {
 }
 
 // ## Disregarded entries
-
-// Returns Alder and Birch, whose imprints are 1 and 2. These years allow two entries each.
-fn two_publishers(years: [Int]) -> (Publisher, Publisher) {
-  (alder, birch) = (add_publisher("Alder"), add_publisher("Birch"))
-  _ = (add_imprint("Wren", alder), add_imprint("Lark", birch))
-  for year in years { open_year(year, base_entries: 2) }
-  (alder, birch)
-}
-
-fn Publisher.disregard_path(self, year: Int, rank: Int) -> Text {
-  @path(year, "entries/{rank}/disregard")
-}
-
-fn disregard(path: Str, reason: Str = "Wrong ISBN") -> Reply {
-  admin().put(path, json.object().put("reason", reason).finish())
-}
-
-// In 2020, which is decided, Birch gave Tide the ISBN of Salt. Both are entered again for 2021.
-fn wrongly_joined() -> (Publisher, Publisher) {
-  (alder, birch) = two_publishers([2020, 2021, 2022])
-  birch.by_admin().enter(2020, [Book("Salt", isbns: [isbn_a]), Book("Tide", "Al Roe", [isbn_a])])
-  expect decide(2020).status() == 204 and birch.outcomes(2020) == ["eligible", "duplicate"]
-  alder.by_admin().enter(2021, [Book("Tide", "Al Roe", [isbn_b])])
-  birch.by_admin().enter(2021, [Book("Salt")])
-  (alder, birch)
-}
 
 test "a refused entry stops barring a rival's book while it's disregarded" {
   with_server(() => {
@@ -1249,27 +985,6 @@ test "a placeholder ISBN that an older build stored joins no books" {
 
 // ## Findings
 
-// A finding names a book by its title and its first author.
-fn Book.as_name(self) -> Text {
-  json.object().put("title", @title).put("author", @authors[0]).finish()
-}
-
-fn finding(first: Book, second: Book, same: Bool, reason: Str = "Asked the author") -> Text {
-  "\{\"first\":{first.as_name()},\"second\":{second.as_name()},"
-    + "\"same\":{same},\"reason\":{json.quote(reason)}}"
-}
-
-fn find_same(first: Book, second: Book) -> Reply {
-  admin().post("/findings", finding(first, second, same: true))
-}
-
-fn find_different(first: Book, second: Book) -> Reply {
-  admin().post("/findings", finding(first, second, same: false))
-}
-
-fn glass_road() -> Book { Book("The Glass Road", "Mary Ash") }
-fn retitled() -> Book { Book("Glass Road: A Novel", "Ash, Mary J.") }
-
 test "a pair of names has one finding, in either order and however it's typed" {
   with_server(() => {
     added = find_same(glass_road(), retitled())
@@ -1330,15 +1045,6 @@ test "of two findings on one pair that are sent at once, one is taken" {
   })
 }
 
-// The Glass Road was eligible in 2020, which is decided. Birch has entered it for 2021, retitled.
-fn retitled_edition() -> Publisher {
-  (alder, birch) = two_publishers([2020, 2021])
-  alder.by_admin().enter(2020, [glass_road()])
-  expect decide(2020).status() == 204
-  birch.by_admin().enter(2021, [retitled(), Book("Tide", "Al Roe"), Book("Ember", "Bea Kim")])
-  birch
-}
-
 test "a finding of same joins a retitled edition to its book, and changes no decided year" {
   with_server(() => {
     birch = retitled_edition()
@@ -1382,14 +1088,6 @@ test "a finding that joins two publishers' entries doesn't show in their own res
     expect outcomes(before) == ["eligible"]
     expect decide(2020).status() == 204 and eligible_titles(2020) == ["Salt"]
   })
-}
-
-// Smoke was shortlisted in 2017, and Smoke: Stories in 2018. Alder has entered The Smoke for 2020.
-fn two_smokes() -> (Publisher, Publisher) {
-  (alder, birch) = two_publishers([2020])
-  _ = (shortlist(2017, 1, "Smoke", "Bo Day"), shortlist(2018, 2, "Smoke: Stories", "Bo Day"))
-  alder.by_admin().enter(2020, [Book("The Smoke", "Bo Day")])
-  (alder, birch)
 }
 
 test "findings join an entry to a shortlisting, and shortlistings to each other" {
@@ -1438,10 +1136,6 @@ test "a chain of more findings than are read at once counts from end to end" {
 }
 
 // ## An entry's book
-
-fn Publisher.book(self, year: Int, rank: Int) -> Reply {
-  admin().get(@path(year, "entries/{rank}/book"))
-}
 
 const glass_road_record: Str = `{"year":2020,"publisher_id":1,"rank":1,"title":"The Glass Road",`
   + `"authors":["Mary Ash"],"isbns":[],"published_on":"2019-09-01","is_eligible":true}`
@@ -1542,16 +1236,6 @@ test "an upgrade adds the short titles of decided years, and then closes them ag
       == [[some(likeness.short_title("Glass Road"))]]
     late: sql.Statement = "insert into short_title values ('another', 1)"
     expect refusal_of([late])?.contains("decided_year_is_closed") == true
-  })
-}
-
-fn lookalikes_in(year: Int) -> Reply { admin().get("/years/{year}/lookalikes") }
-
-// Each listed entry's title, and then those of its records.
-fn alike_titles(year: Int) -> List<List<Text>> {
-  json.parse(lookalikes_in(year).body).at("entries").items().map(line => {
-    [Text(line.at("title").text())]
-      + line.at("like").items().map(one => Text(one.at("title").text()))
   })
 }
 
@@ -1894,25 +1578,6 @@ test "a change that's answered during a decision counts in its search for lookal
 }
 
 // ## The record behind a refusal
-
-// For each entry in order of rank, "eligible", or each reason's code and any `same_as`.
-fn explained(report: Str) -> List<Text> {
-  json.parse(report).at("entries").items().map(line => {
-    reasons = line.at("reasons").items().map(reason => {
-      code = reason.at("code").text()
-      if reason.get("same_as") is some(record) { "{code} {record.json()}" } else { code }
-    })
-
-    if reasons.is_empty() { "eligible" } else { reasons.join(" ") }
-  })
-}
-
-// What a publisher is told, which has to be what the administrator is.
-fn Publisher.explained(self, year: Int) -> List<Text> {
-  own = @client.get(@path(year, "results")).body
-  expect admin().get("/years/{year}/results").json_at("publishers.{@id - 1}") == own
-  explained(own)
-}
 
 fn salts() -> List<Book> {
   [
@@ -2285,22 +1950,6 @@ test "an invisible character doesn't hide a lookalike in a year that an older bu
 }
 
 // ## Disputed dates
-
-fn tide_and(salt: Book) -> List<Book> { [Book("Tide", "Al Roe"), salt] }
-
-// For 2020, Alder has ranked Tide and Salt, and Birch has dated Salt to 1990.
-fn falsely_dated() -> (Publisher, Publisher) {
-  (alder, birch) = two_publishers([2019, 2020])
-  alder.by_admin().enter(2020, tide_and(Book("Salt")))
-  birch.by_admin().enter(2020, [Book("Salt").under(1).dated("1990-01-01")])
-  (alder, birch)
-}
-
-// The publisher and rank of the disputed entry, and then of the one with the earliest date.
-fn dispute_named_by(refusal: Reply) -> List<Int> {
-  expect refusal.status() == 409 and refusal.text_at("code") == "disputed"
-  numbers_in(refusal)
-}
 
 type Settling = ruled_new | ruled_old | corrected
 
