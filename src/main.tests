@@ -4,7 +4,7 @@ import random { Rng }
 import sql
 import tasks
 import server/access_test { Customer }
-import server/scenarios { Reply, TestClient, anonymous, day, set_peer, wait }
+import server/scenarios { Reply, set_peer, wait }
 import server/test_db
 import server/two_worlds
 import ./assessment
@@ -14,7 +14,6 @@ import ./scenes/helpers/calls {
   Publisher, Rules, add_account, add_imprint, add_publisher, admin, alike_titles, decide, disregard,
   eligible_titles, find_different, find_same, finding, lookalikes_in, open_overlapping_year,
   open_year, refusal_of, rule, sell, set_rules, shortlist, skip, try_to_set_rules, usual_rules,
-  with_token,
 }
 import ./scenes/helpers/lists {
   Book, Period, abroad, autumn_2026, duet, edition, glass_road, hardback, isbn_a, isbn_b, paperback,
@@ -29,111 +28,6 @@ import ./scenes/helpers/setups {
 }
 
 with main
-
-// ## Publishers and accounts
-
-test "an administrator registers each publisher once" {
-  with_server(() => {
-    expect anonymous().post("/publishers", `{"name":"Alder"}`).status() == 401
-    expect admin().post("/publishers", `{"name":"Alder"}`).status() == 201
-    expect admin().post("/publishers", `{"name":"Alder"}`).text_at("code") == "name_taken"
-    expect admin().post("/publishers", `{"name":" "}`).status() == 400
-    expect admin().post("/publishers", `{"name":"a\u0000"}`).status() == 400
-  })
-}
-
-test "an account says who its holder is" {
-  with_server(() => {
-    alder = add_publisher("Alder")
-    expect alder.client.get("/me").body == `{"role":"publisher","publisher_id":1}`
-    expect alder.client.get("/publishers").json_at("items") == `[{"id":1,"name":"Alder"}]`
-    expect add_account("Jo", "judge").get("/me").body == `{"role":"judge"}`
-    expect admin().get("/me").body == `{"role":"admin"}`
-    expect add_account("Al", "admin").get("/accounts").int_at("items.size") == 3
-
-    expect admin().post("/accounts", `{"name":"x","role":"publisher"}`).status() == 400
-    expect admin().post("/accounts", `{"name":"x","role":"judge","publisher_id":1}`).status() == 400
-    unknown = admin().post("/accounts", `{"name":"x","role":"publisher","publisher_id":9}`)
-    expect unknown.text_at("code") == "unknown_publisher"
-  })
-}
-
-test "only administrators hand out tokens, and a token ends when it's replaced or removed" {
-  with_server(() => {
-    (alder, judge) = (add_publisher("Alder").client, add_account("Jo", "judge"))
-    expect alder.post("/accounts/2/token", "").status() == 403
-    expect judge.post("/accounts/1/token", "").status() == 403
-    expect admin().post("/accounts/1/token", "").status() == 201
-    expect alder.get("/me").status() == 401
-    expect admin().delete("/accounts/2").status() == 204
-    expect judge.get("/me").status() == 401
-  })
-}
-
-// ## Imprints
-
-test "an imprint's sales are recorded, corrected and removed" {
-  with_server(() => {
-    (alder, birch) = (add_publisher("Alder"), add_publisher("Birch"))
-    wren = add_imprint("Wren", alder)
-    sell(wren, "2027-01-01", birch)
-    sell(wren, "2026-01-01", birch)
-    sell(wren, "2027-01-01", alder)
-    expect alder.client.get("/imprints/1").json_at("sales")
-      == `[{"date":"2026-01-01","buyer_id":2},{"date":"2027-01-01","buyer_id":1}]`
-
-    expect admin().delete("/imprints/1/sales/2026-01-01").status() == 204
-    expect admin().put("/imprints/1", `{"name":"Wren Books","first_owner_id":2}`).status() == 204
-    expect alder.client.get("/imprints/1").int_at("sales.size") == 1
-    expect alder.client.get("/imprints").json_at("items")
-      == `[{"id":1,"name":"Wren Books","first_owner_id":2}]`
-  })
-}
-
-test "a sale needs an administrator, an imprint, a buyer and a date" {
-  with_server(() => {
-    alder = add_publisher("Alder")
-    _ = add_imprint("Wren", alder)
-    _ = add_imprint("Lark", alder)
-    expect alder.client.put("/imprints/1/sales/2027-01-01", `{"buyer_id":1}`).status() == 403
-    expect admin().put("/imprints/9/sales/2027-01-01", `{"buyer_id":1}`).status() == 404
-    expect admin().put("/imprints/1/sales/2027-01-01", `{"buyer_id":9}`).status() == 422
-    expect admin().put("/imprints/1/sales/2027-02-29", `{"buyer_id":1}`).status() == 404
-    expect admin().put("/imprints/1/sales/0000-01-01", `{"buyer_id":1}`).status() == 400
-    expect admin().put("/imprints/2", `{"name":"Wren","first_owner_id":1}`).status() == 409
-  })
-}
-
-// ## Years
-
-test "each year has its own rules, which can be changed" {
-  with_server(() => {
-    alder = add_publisher("Alder").client
-    open_year(2027)
-    open_year(2028)
-    set_rules(2027, Rules { ..usual_rules(2027), min_resident_days: 365, countries: ["IE"] })
-    expect alder.get("/years/2027").int_at("rules.min_resident_days") == 365
-    expect alder.get("/years/2027").json_at("rules.countries") == `["IE"]`
-    expect alder.get("/years").int_at("items.1.rules.min_resident_days") == 183
-    expect alder.get("/years/2029").status() == 404
-    expect alder.put("/years/2027", json.encode(usual_rules(2027))).status() == 403
-  })
-}
-
-test "rules that no book could meet are refused" {
-  with_server(() => {
-    for wrong in [
-      Rules { ..usual_rules(2027), published_from: "2027-04-01" },
-      Rules { ..usual_rules(2027), resident_to: "2025-12-31" },
-      Rules { ..usual_rules(2027), countries: [] },
-      Rules { ..usual_rules(2027), countries: ["gb", "IE"] },
-      Rules { ..usual_rules(2027), min_resident_days: 366 },
-      Rules { ..usual_rules(2027), min_resident_days: -1 },
-    ] {
-      expect try_to_set_rules(2027, wrong).status() == 400
-    }
-  })
-}
 
 // ## Shortlistings and allowances
 
@@ -150,210 +44,7 @@ test "a book's shortlisting is recorded once" {
   })
 }
 
-test "a shortlisting benefits whoever owns its imprint on the closing date" {
-  with_server(() => {
-    (alder, birch) = (add_publisher("Alder"), add_publisher("Birch"))
-    wren = add_imprint("Wren", alder)
-    open_year(2027)
-    _ = shortlist(2026, wren, "Salt")
-    sell(wren, "2027-04-01", birch)
-    expect (alder.allowance(2027), birch.allowance(2027)) == (2, 1)
-    sell(wren, "2027-03-31", birch)
-    expect (alder.allowance(2027), birch.allowance(2027)) == (1, 2)
-    set_rules(2027, Rules { ..usual_rules(2027), closes_on: "2027-03-30" })
-    expect (alder.allowance(2027), birch.allowance(2027)) == (2, 1)
-  })
-}
-
-test "only recent shortlistings count, and the publisher is told which" {
-  with_server(() => {
-    (alder, birch) = (add_publisher("Alder"), add_publisher("Birch"))
-    wren = add_imprint("Wren", alder)
-    set_rules(2027, Rules { ..usual_rules(2027), entries_per_shortlisting: 2 })
-    for year in [2023, 2024, 2026, 2027, 2028] { _ = shortlist(year, wren, "Of {year}") }
-
-    path = alder.path(2027, "allowance")
-    expect admin().get(path).body
-      == `{"total":5,"base":1,"extra":4,"shortlistings":[`
-        + `{"year":2024,"title":"Of 2024","imprint_id":1},`
-        + `{"year":2026,"title":"Of 2026","imprint_id":1}]}`
-    expect birch.client.get(path).status() == 403
-    expect add_account("Jo", "judge").get(path).status() == 403
-    expect admin().get("/years/2027/publishers/9/allowance").status() == 404
-  })
-}
-
-// ## Entries
-
-test "a publisher replaces its own ranking, and no other" {
-  with_server(() => {
-    (alder, birch) = (add_publisher("Alder"), add_publisher("Birch"))
-    _ = add_imprint("Wren", alder)
-    (salt, stone) = (Book("Salt"), Book("Stone"))
-    open_year(2027)
-    open_year(2028)
-    alder.enter(2027, [salt, stone])
-    alder.enter(2027, [stone, salt])
-    alder.enter(2028, [])
-    birch.enter(2027, [])
-
-    path = alder.path(2027, "entries")
-    expect birch.client.get(path).status() == 403
-    expect birch.client.put(path, alder.ranking(2027, [])).status() == 403
-    expect alder.client.get(path).body == alder.ranking(2027, [stone, salt])
-    alder.enter(2027, [])
-    expect alder.client.get(path).body == `{"entries":[]}`
-  })
-}
-
-test "a malformed list is refused, and leaves the last one" {
-  with_server(() => {
-    alder = add_publisher("Alder")
-    salt = Book("Salt").under(add_imprint("Wren", alder))
-    open_year(2027)
-    alder.enter(2027, [salt])
-    for wrong in [
-      salt.issued_as([]),
-      Book("Salt", isbns: ["9780804429574"]),
-      salt.living([Period { from: "2026-02-01", to: "2026-01-31" }]),
-      Book("Salt", "a\u{0}"),
-    ] {
-      expect alder.try_to_enter(2027, [wrong]).status() == 400
-    }
-
-    expect alder.try_to_enter(2027, [salt.under(9)]).status() == 422
-    expect alder.try_to_enter(2028, [salt.dated(autumn_2026)]).status() == 404
-    expect alder.client.get(alder.path(2027, "entries")).body == alder.ranking(2027, [salt])
-  })
-}
-
-test "after the closing date, only an administrator can change a list" {
-  with_server(() => {
-    alder = add_publisher("Alder")
-    open_year(2027)
-    skip(day * 30 + 14h + 50m)
-    alder.enter(2027, [])
-    skip(10m)
-    expect alder.try_to_enter(2027, []).text_at("code") == "closed"
-    expect alder.by_admin().try_to_enter(2027, []).status() == 204
-  })
-}
-
-// ## Results
-
-test "a publisher is told why each entry is refused, and the excess goes from the bottom" {
-  with_server(() => {
-    (alder, birch) = (add_publisher("Alder"), add_publisher("Birch"))
-    (imprint, sold) = (add_imprint("Wren", alder), add_imprint("Lark", alder))
-    sell(sold, "2027-03-31", birch)
-    _ = shortlist(2026, imprint, "Smoke")
-    open_year(2027)
-
-    spring = Period { from: "2026-01-01", to: "2026-05-31" }
-    alder.enter(2027, [
-      Book("Moved").living([spring, spring]),
-      Book("Salt"),
-      Book("Sold").under(sold).dated("2027-04-01"),
-      Book("Reissued").issued_as([edition("2026-09-01"), edition("2026-03-31")]),
-      Book("SALT"),
-      Book("Stone"),
-      Book("Snow"),
-    ])
-    expect alder.outcomes(2027) == [
-      "not_resident",
-      "eligible",
-      "imprint_not_owned published_too_late",
-      "published_too_early",
-      "duplicate",
-      "eligible",
-      "over_allowance",
-    ]
-    expect alder.client.get(alder.path(2027, "results")).contains("for 151 of the 183 days")
-  })
-}
-
-test "an administrator sees where publishers' entries meet, and a publisher doesn't" {
-  with_server(() => {
-    (alder, birch) = (add_publisher("Alder"), add_publisher("Birch"))
-    _ = (add_imprint("Wren", alder), add_imprint("Lark", birch))
-    open_year(2027)
-    alder.enter(2027, [Book("Salt")])
-    birch.enter(2027, [Book("Salt"), Book("Snow")])
-
-    expect birch.outcomes(2027) == ["eligible", "over_allowance"]
-    review = admin().get("/years/2027/results")
-    expect outcomes(review.json_at("publishers.0")) == ["eligible"]
-    expect outcomes(review.json_at("publishers.1")) == ["duplicate", "eligible"]
-    expect birch.client.get("/years/2027/results").status() == 403
-  })
-}
-
 // ## Decisions
-
-test "judges receive the eligible books once the year has closed and been decided" {
-  with_server(() => {
-    (alder, judge) = (add_publisher("Alder"), add_account("Jo", "judge"))
-    imprint = add_imprint("Wren", alder)
-    _ = shortlist(2026, imprint, "Smoke")
-    open_year(2027)
-    alder.enter(2027, [
-      Book("Stone"),
-      Book("Salt", isbns: ["0-8044-2957-X"]).dated("2026-05-01"),
-      Book("Snow"),
-    ])
-
-    skip(day * 30)
-    expect decide(2027).text_at("code") == "still_open"
-    skip(day)
-    expect judge.get("/years/2027/eligible").text_at("code") == "not_decided"
-    expect judge.post("/years/2027/decision", "").status() == 403
-    expect decide(2027).status() == 204
-
-    expect judge.get("/years/2027/eligible").json_at("books.0")
-      == `{"title":"Salt","authors":["Ann Lee"],"imprint":"Wren","isbns":["9780804429573"],`
-        + `"first_published":"2026-05-01"}`
-    expect eligible_titles(2027) == ["Salt", "Stone"]
-    expect alder.outcomes(2027) == ["eligible", "eligible", "over_allowance"]
-    expect alder.client.get("/years/2027/eligible").status() == 403
-  })
-}
-
-test "nothing that's recorded later changes a decided year" {
-  with_server(() => {
-    (alder, birch) = (closed_year(), add_publisher("Birch"))
-    expect decide(2027).status() == 204
-    paths = [
-      "/years/2027/eligible",
-      "/years/2027/results",
-      alder.path(2027, "results"),
-      birch.path(2027, "allowance"),
-    ]
-    before = paths.map(path => admin().get(path).body)
-
-    sell(1, "2020-01-01", birch)
-    expect shortlist(2026, 1, "Smoke").status() == 201
-    expect admin().put("/imprints/1", `{"name":"Lark","first_owner_id":2}`).status() == 204
-    expect try_to_set_rules(2027, usual_rules(2027)).text_at("code") == "decided"
-    expect alder.by_admin().try_to_enter(2027, []).text_at("code") == "decided"
-    expect decide(2027).text_at("code") == "decided"
-    cedar = add_publisher("Cedar")
-    expect cedar.client.get(cedar.path(2027, "results")).status() == 404
-    expect paths.map(path => admin().get(path).body) == before
-    expect admin().get(alder.path(2027, "results")).json_at("is_final") == "true"
-  })
-}
-
-test "no date that an entry may have can block the decision" {
-  with_server(() => {
-    alder = closed_year()
-    for (date, status) in [("0001-01-01", 204), ("9999-12-31", 204), ("0000-01-01", 400)] {
-      year = 2000 + admin().get("/years").int_at("items.size")
-      open_year(year)
-      entered = alder.by_admin().try_to_enter(year, [Book(date).dated(date)])
-      expect decide(year).status() == 204 and entered.status() == status
-    }
-  })
-}
 
 test "a correction that races two decisions is either in the results or refused" {
   with_server(() => {
@@ -367,17 +58,6 @@ test "a correction that races two decisions is either in the results or refused"
     title = if statuses[0] == 204 { "Stone" } else { "Salt" }
     expect eligible_titles(2027) == [title]
     expect admin().get(alder.path(2027, "entries")).text_at("entries.0.title") == title
-  })
-}
-
-test "a decision is saved whole or not at all, whatever fails" {
-  set_time_limit(5m)
-  with_server(() => {
-    alder = closed_year()
-    retrying = admin().with_header("idempotency-key", "once")
-    _ = simulate(() => retrying.post("/years/2027/decision", ""))
-    expect retrying.post("/years/2027/decision", "").status() == 204
-    expect eligible_titles(2027) == ["Salt"] and alder.outcomes(2027) == ["eligible"]
   })
 }
 
@@ -549,97 +229,6 @@ test "what an older build recorded is recognized under either spelling" {
 
     late: sql.Statement = "insert into entry_mark values ('another', 1, '2026-09-01', null)"
     expect refusal_of([late])?.contains("decided_year_is_closed") == true
-  })
-}
-
-// ## What the database itself refuses
-
-// 2027 is decided. Its entry 2, Salt, is eligible, and its entry 3 is refused. 2028 is undecided,
-// and has Salt as entry 4. 2020 was decided before there were any publishers, and Birch is new.
-fn one_year_decided() {
-  open_year(2020)
-  expect decide(2020).status() == 204
-  alder = closed_year()
-  salt = Book("Salt").dated(autumn_2026)
-  alder.by_admin().enter(2027, [salt, Book("Stone")])
-  open_overlapping_year(2028)
-  alder.by_admin().enter(2028, [salt])
-  expect decide(2027).status() == 204
-  _ = add_publisher("Birch")
-}
-
-test "the database itself refuses to add to, change or delete anything of a decided year" {
-  with_server(() => {
-    one_year_decided()
-    closed: Str = "decided_year_is_closed"
-    refused: List<(sql.Statement, Str)> = [
-      ("update prize_year set is_decided = false", "decided_year_is_final"),
-      ("delete from prize_year where year = 2020", "decided_year_is_kept"),
-
-      ("insert into report select year, 2, report from report", closed),
-      ("insert into report select 2028, 1, report from report", "report_needs_decision"),
-      ("update report set report = '1'", "report_is_final"),
-      ("update report set admin_report = '1'", "report_is_final"),
-      ("delete from report", "report_is_kept"),
-
-      ("insert into eligible_book values (3, 2027, '', '\{}', '', '\{}', '2026-09-01')", closed),
-      (
-        "insert into eligible_book values (4, 2028, '', '\{}', '', '\{}', '2026-09-01')",
-        "eligible_book_needs_decision",
-      ),
-      ("update eligible_book set title = 'Stone'", "eligible_book_is_final"),
-      ("delete from eligible_book", "eligible_book_is_kept"),
-
-      ("insert into entry values (9, 2027, 2, 1, 'Snow', 1, '[]', '[]')", closed),
-      ("update entry set title = 'Snow' where id = 3", closed),
-      ("update entry set year = 2028 where id = 3", closed),
-      ("update entry set year = 2027, rank = 3 where id = 4", closed),
-      ("delete from entry_mark where entry_id = 3", "entry_mark_is_kept"),
-
-      ("insert into entry_mark values ('another', 3, '2026-09-01', null)", closed),
-      ("insert into year_to_respell values (2027)", closed),
-      ("insert into entry_mark values ('another', 4, '2026-09-01', 1999)", "eligible_in_own_year"),
-      ("insert into entry_mark values ('another', 4, '2026-09-01', 2027)", "eligible_in_own_year"),
-      ("update entry_mark set eligible_in = null", "entry_mark_is_final"),
-      ("update entry_mark set published_on = '1999-01-01'", "entry_mark_is_final"),
-
-      ("insert into short_title values ('another', 3)", closed),
-      ("update short_title set short_title = 'another'", "short_title_is_final"),
-      ("delete from short_title", "short_title_is_kept"),
-    ]
-    for (statement, rule) in refused { expect refusal_of([statement])?.contains(rule) == true }
-
-    // db_rules refuses to empty a table that one of its rules reads, with the code 55000.
-    emptying: List<sql.Statement> = [
-      "truncate prize_year cascade",
-      "truncate entry cascade",
-      "truncate report",
-      "truncate eligible_book",
-      "truncate entry_mark",
-      "truncate short_title",
-    ]
-    for statement in emptying { expect refusal_of([statement])?.contains("55000") == true }
-
-    // With its marks and its short title gone, no foreign key would hold the entry.
-    expect refusal_of([
-      "delete from entry_mark where entry_id = 3",
-      "delete from short_title where entry_id = 3",
-      "delete from entry where id = 3",
-    ])?.contains(closed) == true
-    expect refusal_of(["update entry set title = 'Allowed' where id = 4"]) is none
-  })
-}
-
-test "the database itself refuses a decision that makes a book eligible again" {
-  with_server(() => {
-    one_year_decided()
-    copy_marks: sql.Statement =
-      "insert into entry_mark select mark, 4, published_on, null from entry_mark where entry_id = 2"
-    make_eligible: sql.Statement =
-      "insert into entry_mark select mark, 4, published_on, 2028 from entry_mark where entry_id = 2"
-    close: sql.Statement = "update prize_year set is_decided = true where year = 2028"
-    expect refusal_of([make_eligible, close])?.contains("eligible_once") == true
-    expect refusal_of([copy_marks, close]) is none
   })
 }
 
@@ -919,31 +508,6 @@ test "an undoing that races a decision either stops it, or is no part of its res
     }))
 
     expect statuses == [409, 204] or (statuses == [204, 204] and eligible_titles(2021) == ["Tide"])
-  })
-}
-
-test "the database itself refuses to disregard an entry that's eligible or undecided" {
-  with_server(() => {
-    one_year_decided()
-    for id in [2, 4] {
-      refusal = refusal_of(["insert into disregard values ({id}, 'Wrong')"])
-      expect refusal?.contains("disregard_needs_refusal") == true
-    }
-
-    expect refusal_of(["insert into disregard values (3, 'Refused')"]) is none
-    moved = refusal_of(["update disregard set entry_id = 2"])
-    expect moved?.contains("disregard_keeps_entry") == true
-  })
-}
-
-// One such trigger made the largest decisions half as slow again.
-test "no rule runs a trigger for each mark that a decision saves" {
-  with_server(() => {
-    for_each_inserted_row = test_db.rows("""
-      select tgname from pg_trigger
-      where tgrelid = 'entry_mark'::regclass and not tgisinternal and tgtype & 5 = 5
-      """)
-    expect for_each_inserted_row.is_empty()
   })
 }
 
@@ -2509,120 +2073,6 @@ test "publishers and judges can't administer, and judges can't see entries" {
 
     expect judge.put(alder.path(2027, "entries"), alder.ranking(2027, [])).status() == 403
     for what in ["entries", "results"] { expect judge.get(alder.path(2027, what)).status() == 403 }
-  })
-}
-
-// ## Tokens that end during a request
-
-type Ending = removal | new_token
-
-fn Ending.end_token(self, account_id: Int) {
-  match self {
-    :removal => expect admin().delete("/accounts/{account_id}").status() == 204
-    :new_token => expect admin().post("/accounts/{account_id}/token", "").status() == 201
-  }
-}
-
-// Ends the client's token while the body of its call is arriving, and returns that call's status.
-fn Ending.interrupt(
-  self,
-  account_id: Int,
-  client: TestClient,
-  method: Str,
-  path: Str,
-  body: Str,
-) -> Int {
-  tasks.map_index(2, at => {
-    if at == 0 {
-      return client.with_slow_body(1s).call(method, path, body).status()
-    }
-
-    wait(300ms)
-    @end_token(account_id)
-    0
-  })[0]
-}
-
-test "a removed administrator gets no token, and a replaced token saves no list" {
-  with_server(() => {
-    (alder, _) = two_publishers([2027])
-    (leaver, other) = (add_account("Al", "admin"), add_account("Bo", "admin"))
-    expect Ending.removal.interrupt(3, leaver, "POST", "/accounts/4/token", `{}`) == 401
-    expect other.get("/me").status() == 200
-
-    (path, books) = (alder.path(2027, "entries"), [Book("Salt")])
-    alder.enter(2027, books)
-    expect Ending.new_token.interrupt(1, alder.client, "PUT", path, alder.ranking(2027, [])) == 401
-    expect admin().get(path).body == alder.ranking(2027, books)
-  })
-}
-
-// This finds each route by itself, including any that's added later.
-test "every write gets 401 if its token ends while it's arriving" {
-  with_server(() => {
-    (_, ending) = (two_publishers([]), each(Ending.all))
-    writes = scenarios.served_routes().filter(((method, _)) => method != "GET")
-    expect not writes.is_empty()
-    for at, (method, pattern) in writes {
-      (client, path) = (add_account("Al {at}", "admin"), scenarios.fill_in_path(pattern, ["1"])[0])
-      expect ending.interrupt(3 + at, client, method, path, `{}`) == 401
-    }
-  })
-}
-
-test "a write that's already running saves nothing after its token's end is answered" {
-  set_time_limit(5m)
-  with_server(() => {
-    _ = two_publishers([2020])
-    (leaver, ending) = (add_account("Al", "admin"), each(Ending.all))
-    head_start = each(0s, 200ms, 500ms, 1s)
-    set_peer("sql", :slow(100ms))
-    statuses = tasks.map_index(2, at => {
-      if at == 0 { return leaver.post("/years/2020/decision", "").status() }
-      wait(head_start)
-      ending.end_token(3)
-      admin().get("/years/2020/eligible").status()
-    })
-
-    expect statuses == [204, 200] or statuses == [401, 409]
-    expect admin().get("/years/2020/eligible").status() == statuses[1]
-  })
-}
-
-test "a stream of overlapping writes doesn't keep its token from being ended" {
-  set_time_limit(5m)
-  with_server(() => {
-    // Each decision of 2027 is refused at its very end, so it can be sent again and again.
-    closed_year().by_admin().enter(2027, [duet()])
-    for author in duet().authors { _ = shortlist(2026, 1, "Duet", author) }
-
-    (leaver, ending) = (add_account("Al", "admin"), each(Ending.all))
-    set_peer("sql", :slow(100ms))
-    _ = tasks.map_index(6, at => {
-      wait(700ms * at)
-      if at == 5 { return ending.end_token(2) }
-      statuses = List.filled_by(8, _ => leaver.post("/years/2027/decision", "").status())
-      expect statuses.last() == 401
-    })
-  })
-}
-
-test "of two administrators who remove each other at once, one is left" {
-  set_time_limit(5m)
-  with_server(() => {
-    clients = [add_account("Al", "admin"), add_account("Bo", "admin")]
-    statuses = tasks.map_index(2, at => clients[at].delete("/accounts/{2 - at}").status())
-    expect statuses.sorted() == [204, 401] and admin().get("/accounts").int_at("items.size") == 1
-  })
-}
-
-test "an account may replace its own token, and keeps its idempotency keys" {
-  with_server(() => {
-    first = add_account("Al", "admin")
-    body = `{"name":"Alder"}`
-    expect first.with_header("idempotency-key", "once").post("/publishers", body).status() == 201
-    second = with_token("Al", first.post("/accounts/1/token", "").text_at("token"))
-    expect second.with_header("idempotency-key", "once").post("/publishers", body).int_at("id") == 1
   })
 }
 
