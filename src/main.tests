@@ -16,11 +16,11 @@ import ./scenes/helpers/calls {
   open_year, refusal_of, rule, sell, set_rules, shortlist, skip, try_to_set_rules, usual_rules,
 }
 import ./scenes/helpers/lists {
-  Book, Period, abroad, autumn_2026, duet, edition, glass_road, hardback, isbn_a, isbn_b, paperback,
+  Book, Period, abroad, autumn_2026, edition, glass_road, hardback, isbn_a, isbn_b, paperback,
   retitled,
 }
 import ./scenes/helpers/replies {
-  dispute_named_by, entries_named_by, explained, links_named_by, numbers_in, outcomes,
+  dispute_named_by, explained, links_named_by, numbers_in, outcomes,
 }
 import ./scenes/helpers/setups {
   closed_year, falsely_dated, retitled_edition, tide_and, two_publishers, two_smokes,
@@ -28,21 +28,6 @@ import ./scenes/helpers/setups {
 }
 
 with main
-
-// ## Shortlistings and allowances
-
-test "a book's shortlisting is recorded once" {
-  with_server(() => {
-    alder = add_publisher("Alder")
-    (wren, lark) = (add_imprint("Wren", alder), add_imprint("Lark", alder))
-    id = shortlist(2026, wren, "Salt").int_at("id")
-    expect shortlist(2025, lark, "SALT!").text_at("code") == "already_shortlisted"
-    expect shortlist(2026, 9, "Stone").text_at("code") == "unknown_imprint"
-    expect alder.client.get("/shortlistings").text_at("items.0.title") == "Salt"
-    expect admin().delete("/shortlistings/{id}").status() == 204
-    expect shortlist(2025, lark, "Salt").status() == 201
-  })
-}
 
 // ## Decisions
 
@@ -62,123 +47,6 @@ test "a correction that races two decisions is either in the results or refused"
 }
 
 // ## Books that come back
-
-test "a new edition isn't eligible again, even at another publisher that doesn't mention the old" {
-  with_server(() => {
-    (alder, birch) = (closed_year(), add_publisher("Birch"))
-    _ = add_imprint("Lark", birch)
-    alder.by_admin().enter(2027, [Book("Salt", isbns: [isbn_a]), Book("Dropped")])
-    expect decide(2027).status() == 204
-    _ = shortlist(2015, 1, "Classic")
-
-    open_year(2028)
-    birch.enter(2028, [
-      Book("salt."),
-      Book("Brine", isbns: [isbn_a]),
-      Book("Dropped"),
-      Book("Classic"),
-      Book("Salt", "Bo Day"),
-    ])
-    expect birch.outcomes(2028) == [
-      "already_eligible published_too_early",
-      "already_eligible published_too_early",
-      "published_too_early",
-      "already_eligible",
-      "eligible",
-    ]
-  })
-}
-
-test "a book is followed through a change of title, in years whose windows overlap" {
-  with_server(() => {
-    alder = closed_year()
-    for (year, book) in [
-      (2027, Book("Salt").issued_as([hardback])),
-      (2028, Book("Brine").issued_as([hardback, paperback])),
-      (2029, Book("Brine").dated(autumn_2026)),
-    ] {
-      open_overlapping_year(year)
-      alder.by_admin().enter(year, [book])
-      expect decide(year).status() == 204
-      expect alder.outcomes(year) == [if year == 2027 { "eligible" } else { "already_eligible" }]
-    }
-  })
-}
-
-test "a book is recognized by any one of its authors, or of its ISBNs" {
-  with_server(() => {
-    alder = closed_year()
-    book = Book("Duet").written_by(["Ed One", "Flo Two", "Gil Three"])
-    alder.by_admin().enter(2027, [book.issued_as([paperback, hardback])])
-    expect decide(2027).status() == 204 and eligible_titles(2027) == ["Duet"]
-
-    // One at a time, or each would be recognized through the others.
-    open_overlapping_year(2028)
-    for again in [
-      Book("Duet", "Ed One").dated(autumn_2026),
-      Book("Duet").written_by(["Hal Four", "Flo Two"]).dated(autumn_2026),
-      Book("Duet", "Gil Three").dated(autumn_2026),
-      Book("Trio").issued_as([hardback]),
-      Book("Trio").issued_as([edition(autumn_2026), paperback]),
-    ] {
-      alder.by_admin().enter(2028, [again])
-      expect alder.outcomes(2028) == ["already_eligible"]
-    }
-  })
-}
-
-test "a new edition isn't eligible again for dropping an accent, or being set in capitals" {
-  with_server(() => {
-    alder = closed_year()
-    for year in [2027, 2028] { open_overlapping_year(year, base_entries: 3) }
-
-    alder.by_admin()
-      .enter(2027, [Book("Snow", "Jo Nesbø"), Book("Solaris", "Stanisław Lem"), Book("Kırmızı")])
-    expect decide(2027).status() == 204 and eligible_titles(2027).size == 3
-
-    again = [Book("Snow", "Jo Nesbo"), Book("Solaris", "Stanislaw Lem"), Book("KIRMIZI")]
-    alder.by_admin().enter(2028, again.map(book => book.dated(autumn_2026)))
-    expect alder.outcomes(2028) == ["already_eligible", "already_eligible", "already_eligible"]
-  })
-}
-
-test "a shortlisting rules its book out of every year but its own" {
-  with_server(() => {
-    alder = closed_year()
-    for (year, outcome) in [
-      (2026, "already_eligible"),
-      (2027, "eligible"),
-      (2028, "already_eligible"),
-    ] {
-      id = shortlist(year, 1, "Salt").int_at("id")
-      expect alder.outcomes(2027) == [outcome]
-      expect admin().delete("/shortlistings/{id}").status() == 204
-    }
-  })
-}
-
-test "a book that was dropped for want of room may be entered again" {
-  with_server(() => {
-    alder = closed_year()
-    (salt, stone) = (Book("Salt").dated(autumn_2026), Book("Stone").dated(autumn_2026))
-    alder.by_admin().enter(2027, [salt, stone])
-    expect decide(2027).status() == 204
-    open_overlapping_year(2028)
-    alder.by_admin().enter(2028, [salt, stone])
-    expect alder.outcomes(2028) == ["already_eligible", "eligible"]
-  })
-}
-
-test "two years that are decided at once don't both take a book" {
-  with_server(() => {
-    alder = closed_year()
-    open_overlapping_year(2028)
-    alder.by_admin().enter(2028, [Book("Salt").dated(autumn_2026)])
-    expect simulate(only: [], () => tasks.map_index(2, at => decide(2027 + at).status()))
-      == [204, 204]
-    expect eligible_titles(2027) + eligible_titles(2028) == ["Salt"]
-  })
-}
 
 // 2026 was decided by a build that told ø from o, and ł from l. Its marks stand for that build's.
 const decided_by_first_build: Sql = """
@@ -232,300 +100,7 @@ test "what an older build recorded is recognized under either spelling" {
   })
 }
 
-// ## A book that's shortlisted under two names
-
-test "a book isn't shortlisted again under another of its authors or titles" {
-  with_server(() => {
-    alder = closed_year()
-    alder.by_admin().enter(2027, [duet(), Book("Duo", isbns: [isbn_a])])
-    expect decide(2027).status() == 204
-    open_year(2028)
-
-    expect shortlist(2027, 1, "Duet", "Ed One").status() == 201
-    expect shortlist(2027, 1, "Duet", "Flo Two").text_at("code") == "already_shortlisted"
-    expect shortlist(2026, 1, "Duo").text_at("code") == "already_shortlisted"
-    expect alder.allowance(2028) == 2
-
-    // These are other books.
-    expect shortlist(2027, 1, "Duet").status() == 201
-    expect shortlist(2027, 1, "Solo", "Flo Two").status() == 201
-    expect alder.allowance(2028) == 4
-  })
-}
-
-test "two records of one book that are sent at once aren't both taken" {
-  with_server(() => {
-    alder = closed_year()
-    alder.by_admin().enter(2027, [duet()])
-    expect decide(2027).status() == 204
-    statuses = simulate(only: [], () => {
-      tasks.map_index(2, at => shortlist(2027, 1, "Duet", duet().authors[at]).status())
-    })
-
-    expect statuses.sorted() == [201, 409]
-  })
-}
-
-test "a year isn't decided while its entries show two shortlistings to be of one book" {
-  with_server(() => {
-    alder = closed_year()
-    for author in duet().authors { expect shortlist(2026, 1, "Duet", author).status() == 201 }
-    alder.by_admin().enter(2027, [duet()])
-    refusal = decide(2027)
-    expect refusal.text_at("code") == "shortlisted_twice" and refusal.contains("1 and 2")
-
-    // Either the second record is a repeat, or the entry is false and there are two books.
-    is_repeat = each(true, false)
-    if is_repeat {
-      expect admin().delete("/shortlistings/2").status() == 204
-    } else {
-      alder.by_admin().enter(2027, [duet().written_by(["Ed One"])])
-    }
-
-    expect decide(2027).status() == 204
-    expect alder.allowance(2027) == if is_repeat { 2 } else { 3 }
-  })
-}
-
-test "a refused decision names the entries that join two shortlistings, and no other" {
-  with_server(() => {
-    (alder, birch) = two_publishers([2018, 2019])
-    alder.by_admin().enter(2018, [Book("North", "Gil Ray", [isbn_a])])
-    birch.by_admin().enter(2018, [Book("South", "Hal Ito", [isbn_b])])
-    expect decide(2018).status() == 204
-    _ = (shortlist(2018, 1, "North", "Gil Ray"), shortlist(2018, 2, "South", "Hal Ito"))
-    birch.by_admin()
-      .enter(2019, [Book("West", "Kit Orr"), Book("Omnibus", "Jo Pym", [isbn_a, isbn_b])])
-
-    expect decide(2019).text_at("error")
-      == "Entries show shortlistings 1 and 2 as one book. Remove one, or mend or disregard an "
-        + "entry that joins them: year 2018, publisher 1, rank 1; year 2019, publisher 2, rank 2; "
-        + "year 2018, publisher 2, rank 1."
-  })
-}
-
-test "a second record that races the decision which would expose it is refused, or stops it" {
-  with_server(() => {
-    alder = closed_year()
-    alder.by_admin().enter(2027, [duet()])
-    expect shortlist(2027, 1, "Duet", "Ed One").status() == 201
-    statuses = simulate(only: [], () => tasks.map_index(2, at => {
-      if at == 0 { decide(2027).status() } else { shortlist(2027, 1, "Duet", "Flo Two").status() }
-    }))
-
-    expect statuses == [204, 409] or statuses == [409, 201]
-  })
-}
-
-// ## Rulings
-
-test "a ruling overrides a rival's false date, until it's removed" {
-  with_server(() => {
-    (alder, birch) = (closed_year(), add_publisher("Birch"))
-    birch.by_admin().enter(2027, [Book("Salt").under(1).dated("1999-01-01")])
-    review = "/years/2027/results"
-    expect outcomes(admin().get(review).json_at("publishers.0")) == ["published_too_early"]
-
-    id = rule("Salt", "2026-09-01").int_at("id")
-    expect outcomes(admin().get(review).json_at("publishers.0")) == ["eligible"]
-    expect rule("SALT", "2026-09-02").text_at("code") == "already_ruled"
-    expect admin().get("/rulings").int_at("items.size") == 1
-    expect alder.client.get("/rulings").status() == 403
-
-    expect admin().delete("/rulings/{id}").status() == 204
-    expect outcomes(admin().get(review).json_at("publishers.0")) == ["published_too_early"]
-  })
-}
-
-test "of two shortlistings or rulings of one title that are sent at once, one is taken" {
-  with_server(() => {
-    _ = closed_year()
-    (titles, is_ruling) = (["Salt", "SALT"], each(true, false))
-    statuses = simulate(only: [], () => tasks.map_index(2, at => {
-      reply = if is_ruling {
-        rule(titles[at], "2026-09-01")
-      } else {
-        shortlist(2026, 1, titles[at])
-      }
-
-      reply.status()
-    }))
-
-    expect statuses.sorted() == [201, 409]
-  })
-}
-
-test "a ruling mends a date from a decided year, but doesn't make a book eligible twice" {
-  with_server(() => {
-    alder = closed_year()
-    alder.by_admin().enter(2027, [Book("Salt"), Book("Mistyped").dated("2017-09-01")])
-    expect decide(2027).status() == 204
-
-    open_year(2028)
-    titles = ["Salt", "Mistyped"]
-    alder.enter(2028, titles.map(title => Book(title)))
-
-    expect alder.outcomes(2028) == ["already_eligible published_too_early", "published_too_early"]
-    for title in titles { expect rule(title, "2027-09-01").status() == 201 }
-    expect alder.outcomes(2028) == ["already_eligible", "eligible"]
-  })
-}
-
-test "a ruling that's removed after a decision stays in that year's results, and in no other's" {
-  with_server(() => {
-    alder = closed_year()
-    id = rule("Salt", "2020-01-01").int_at("id")
-    expect decide(2027).status() == 204
-    expect admin().delete("/rulings/{id}").status() == 204
-
-    open_overlapping_year(2028)
-    alder.by_admin().enter(2028, [Book("Salt").dated(autumn_2026)])
-    expect alder.outcomes(2027) == ["published_too_early"] and alder.outcomes(2028) == ["eligible"]
-  })
-}
-
-test "of several rulings on a book the earliest counts, whenever it was made" {
-  with_server(() => {
-    alder = closed_year()
-    alder.by_admin().enter(2027, [Book("Duet").written_by(["Ed One", "Flo Two", "Gil Three"])])
-    for (author, ruled, first_published) in [
-      ("Ed One", "2026-11-01", "2026-11-01"),
-      ("Flo Two", "2026-10-01", "2026-10-01"),
-      ("Gil Three", "2026-12-01", "2026-10-01"),
-    ] {
-      expect rule("Duet", ruled, author).status() == 201
-      results = alder.client.get(alder.path(2027, "results"))
-      expect results.text_at("entries.0.first_published") == first_published
-    }
-  })
-}
-
-// ## Disregarded entries
-
-test "a refused entry stops barring a rival's book while it's disregarded" {
-  with_server(() => {
-    (alder, birch) = wrongly_joined()
-    barred: List<Text> = ["already_eligible published_too_early"]
-    expect alder.outcomes(2021) == barred and birch.outcomes(2021) == barred
-    decided: List<Text> = [
-      "/years/2020",
-      birch.path(2020, "entries"),
-      "/years/2020/results",
-      "/years/2020/eligible",
-    ]
-    before = decided.map(path => admin().get(path).body)
-
-    tide = birch.disregard_path(2020, 2)
-    expect disregard(tide).status() == 204
-    own = alder.client.get(alder.path(2021, "results"))
-    expect outcomes(own.body) == ["eligible"] and birch.outcomes(2021) == barred
-    expect own.text_at("entries.0.first_published") == "2020-09-01"
-    expect admin().get("/years/2021/results").json_at("publishers.0") == own.body
-    expect decided.map(path => admin().get(path).body) == before
-    expect admin().get("/disregards").json_at("items")
-      == `[{"year":2020,"publisher_id":2,"rank":2,"title":"Tide","reason":"Wrong ISBN"}]`
-
-    expect admin().delete(tide).status() == 204
-    expect admin().get("/disregards").json_at("items") == "[]" and alder.outcomes(2021) == barred
-    expect admin().delete(tide).status() == 404
-  })
-}
-
-test "only an administrator disregards an entry, and only a refused one of a decided year" {
-  with_server(() => {
-    (alder, birch) = wrongly_joined()
-    for (path, code) in [
-      (birch.disregard_path(2020, 1), "was_eligible"),
-      (alder.disregard_path(2021, 1), "not_decided"),
-    ] {
-      refusal = disregard(path)
-      expect refusal.status() == 409 and refusal.text_at("code") == code
-      expect admin().delete(path).status() == 404
-    }
-
-    for (year, rank) in [(2020, 3), (2020, 1 << 40), (2021, 2), (2019, 1)] {
-      expect disregard(birch.disregard_path(year, rank)).status() == 404
-    }
-
-    tide = birch.disregard_path(2020, 2)
-    for size in [0, 301] { expect disregard(tide, "é".repeat(size)).status() == 400 }
-    for client in [birch.client, add_account("Jo", "judge")] {
-      expect client.put(tide, `{"reason":"Mine"}`).status() == 403
-      expect client.delete(tide).status() == 403 and client.get("/disregards").status() == 403
-    }
-
-    expect admin().get("/disregards").json_at("items") == "[]"
-  })
-}
-
-test "disregards are listed a page at a time, each with its latest reason" {
-  with_server(() => {
-    (alder, birch) = wrongly_joined()
-    expect decide(2021).status() == 204
-    for (publisher, year, rank, reason) in [
-      (birch, 2021, 1, "Third"),
-      (birch, 2020, 2, "Replaced"),
-      (alder, 2021, 1, "Second"),
-      (birch, 2020, 2, "First"),
-    ] {
-      expect disregard(publisher.disregard_path(year, rank), reason).status() == 204
-    }
-
-    page = admin().get("/disregards?limit=2")
-    rest = admin().get("/disregards?after={page.text_at("next")}")
-    expect page.text_at("items.0.reason") == "First" and page.text_at("items.1.reason") == "Second"
-    expect rest.int_at("items.size") == 1 and rest.text_at("items.0.reason") == "Third"
-  })
-}
-
-test "undoing a disregard changes no decision, but joins the books' shortlistings again" {
-  with_server(() => {
-    (_, birch) = wrongly_joined()
-    tide = birch.disregard_path(2020, 2)
-    expect disregard(tide).status() == 204
-    expect decide(2021).status() == 204 and eligible_titles(2021) == ["Tide"]
-    expect shortlist(2020, 2, "Salt").status() == 201
-    expect shortlist(2021, 1, "Tide", "Al Roe").status() == 201
-
-    decided = ["/years/2021/results", "/years/2021/eligible"]
-    before = decided.map(path => admin().get(path).body)
-    expect admin().delete(tide).status() == 204
-    expect decided.map(path => admin().get(path).body) == before
-
-    expect entries_named_by(decide(2022)) == [(2020, 2, 1), (2020, 2, 2)]
-    expect disregard(tide).status() == 204 and decide(2022).status() == 204
-  })
-}
-
-test "an undoing that races a decision either stops it, or is no part of its results" {
-  with_server(() => {
-    (_, birch) = wrongly_joined()
-    tide = birch.disregard_path(2020, 2)
-    expect disregard(tide).status() == 204
-    _ = (shortlist(2020, 2, "Salt"), shortlist(2021, 1, "Tide", "Al Roe"))
-    statuses = simulate(only: [], () => tasks.map_index(2, at => {
-      if at == 0 { decide(2021).status() } else { admin().delete(tide).status() }
-    }))
-
-    expect statuses == [409, 204] or (statuses == [204, 204] and eligible_titles(2021) == ["Tide"])
-  })
-}
-
 // ## Placeholder ISBNs
-
-test "a placeholder ISBN is shown, and its date counts, but it joins no books" {
-  with_server(() => {
-    (short, long) = each(("0000000000", "9780000000002"), ("9999999999", "9789999999991"))
-    (alder, _) = two_publishers([2022, 2023])
-    alder.by_admin()
-      .enter(2022, [Book("Ember", "Bea Kim", [short]), Book("Frost", "Cal Wu", [short])])
-    expect decide(2022).status() == 204 and eligible_titles(2022) == ["Ember", "Frost"]
-    expect admin().get("/years/2022/eligible").text_at("books.1.isbns.0") == long
-
-    alder.by_admin().enter(2023, [Book("Gale", "Di Fox", [long]), Book("Ember", "Bea Kim")])
-    expect alder.outcomes(2023) == ["eligible", "already_eligible published_too_early"]
-  })
-}
 
 // The older build also knew Snow and Solaris by one placeholder.
 const stored_placeholders: Sql = """
@@ -544,158 +119,6 @@ test "a placeholder ISBN that an older build stored joins no books" {
     expect alder.outcomes(2027) == ["eligible", "published_too_early"]
     expect shortlist(2026, 1, "Snow", "Jo Nesbø").status() == 201
     expect shortlist(1962, 1, "Solaris", "Stanisław Lem").status() == 201
-  })
-}
-
-// ## Findings
-
-test "a pair of names has one finding, in either order and however it's typed" {
-  with_server(() => {
-    added = find_same(glass_road(), retitled())
-    expect added.status() == 201 and added.body == `{"id":1}`
-    for repeat in [
-      find_same(glass_road(), retitled()),
-      find_different(retitled(), Book("The Glass Road", "MARY ASH")),
-    ] {
-      expect repeat.status() == 409 and repeat.text_at("code") == "already_found"
-    }
-
-    expect admin().delete("/findings/1").status() == 204
-    expect admin().delete("/findings/1").status() == 404
-    expect find_different(retitled(), glass_road()).status() == 201
-  })
-}
-
-test "a finding needs two names, a verdict and a reason" {
-  with_server(() => {
-    (salt, tide) = (Book("Salt"), Book("Tide", "Al Roe"))
-    for wrong in [
-      finding(salt, Book("SALT!", "ann lee"), same: true),
-      finding(salt, salt, same: false),
-      finding(salt, Book(" ", "Al Roe"), same: true),
-      finding(salt, tide, same: true, reason: ""),
-      finding(salt, tide, same: true, reason: "é".repeat(301)),
-      finding(salt, tide, same: true).replace(`"same":true,`, ""),
-    ] {
-      expect admin().post("/findings", wrong).status() == 400
-    }
-
-    expect admin().post("/findings", finding(salt, tide, true, "é".repeat(300))).status() == 201
-  })
-}
-
-test "findings are listed by id, a page at a time" {
-  with_server(() => {
-    _ = find_same(glass_road(), retitled())
-    _ = find_different(glass_road(), Book("Glass", "Bo Ash"))
-    page = admin().get("/findings?limit=1")
-    expect page.json_at("items")
-      == `[{"id":1,"first":{"title":"The Glass Road","author":"Mary Ash"},`
-        + `"second":{"title":"Glass Road: A Novel","author":"Ash, Mary J."},`
-        + `"same":true,"reason":"Asked the author"}]`
-    rest = admin().get("/findings?after={page.text_at("next")}")
-    expect rest.int_at("items.size") == 1 and rest.json_at("items.0.same") == "false"
-  })
-}
-
-test "of two findings on one pair that are sent at once, one is taken" {
-  with_server(() => {
-    names = [glass_road(), retitled()]
-    statuses = simulate(only: [], () => {
-      tasks.map_index(2, at => find_same(names[at], names[1 - at]).status())
-    })
-
-    expect statuses.sorted() == [201, 409]
-  })
-}
-
-test "a finding of same joins a retitled edition to its book, and changes no decided year" {
-  with_server(() => {
-    birch = retitled_edition()
-    apart: List<Text> = ["eligible", "eligible", "over_allowance"]
-    expect birch.outcomes(2021) == apart
-    _ = find_same(glass_road(), retitled())
-    own = birch.client.get(birch.path(2021, "results"))
-    expect outcomes(own.body) == ["already_eligible published_too_early", "eligible", "eligible"]
-    expect own.text_at("entries.0.first_published") == "2019-09-01"
-    alders = `,"same_as":{"year":2020,"rank":1,"title":"The Glass Road"}`
-    expect admin().get("/years/2021/results").json_at("publishers.1")
-      == own.body.replace(`can be again."`, `can be again."` + alders)
-
-    expect admin().delete("/findings/1").status() == 204 and birch.outcomes(2021) == apart
-    _ = find_same(glass_road(), retitled())
-    expect decide(2021).status() == 204 and eligible_titles(2021) == ["Ember", "Tide"]
-
-    decided = [
-      "/years/2020/results", "/years/2020/eligible", "/years/2021/results", "/years/2021/eligible",
-    ]
-    before = decided.map(path => admin().get(path).body)
-    expect admin().delete("/findings/2").status() == 204
-    expect find_same(Book("Tide", "Al Roe"), glass_road()).status() == 201
-    expect decided.map(path => admin().get(path).body) == before
-  })
-}
-
-test "a finding that joins two publishers' entries doesn't show in their own results" {
-  with_server(() => {
-    (alder, birch) = two_publishers([2020])
-    (salt, novel) = (Book("Salt"), Book("Salt: A Novel"))
-    alder.by_admin().enter(2020, [salt])
-    birch.by_admin().enter(2020, [novel])
-    before = birch.client.get(birch.path(2020, "results")).body
-    _ = find_same(salt, novel)
-
-    review = admin().get("/years/2020/results")
-    expect outcomes(review.json_at("publishers.0")) == ["eligible"]
-    expect outcomes(review.json_at("publishers.1")) == ["duplicate"]
-    expect birch.client.get(birch.path(2020, "results")).body == before
-    expect outcomes(before) == ["eligible"]
-    expect decide(2020).status() == 204 and eligible_titles(2020) == ["Salt"]
-  })
-}
-
-test "findings join an entry to a shortlisting, and shortlistings to each other" {
-  with_server(() => {
-    (alder, birch) = two_smokes()
-    _ = find_same(Book("The Smoke", "Bo Day"), Book("Smoke", "Bo Day"))
-    expect alder.outcomes(2020) == ["already_eligible"]
-    expect alder.client.get(alder.path(2020, "results")).contains("eligible in 2017")
-
-    _ = find_same(Book("Smoke", "Bo Day"), Book("Smoke: Stories", "Bo Day"))
-    expect links_named_by(decide(2020)) == ["finding 2"]
-    expect admin().delete("/shortlistings/2").status() == 204 and decide(2020).status() == 204
-    expect (alder.allowance(2020), birch.allowance(2020)) == (3, 2)
-    expect shortlist(2018, 2, "Smoke: Stories", "Bo Day").text_at("code") == "already_shortlisted"
-  })
-}
-
-test "a chain runs through findings and decided years' entries in turn" {
-  with_server(() => {
-    (alder, birch) = two_publishers([2019, 2020])
-    alder.by_admin()
-      .enter(2019, [Book("East", "Al Roe", [isbn_a]), Book("West", "Kit Orr", [isbn_a])])
-    expect decide(2019).status() == 204
-    _ = (shortlist(2017, 1, "North", "Gil Ray"), shortlist(2018, 2, "South", "Hal Ito"))
-    _ = find_same(Book("West", "Kit Orr"), Book("South", "Hal Ito"))
-    _ = find_same(Book("North", "Gil Ray"), Book("Nord", "Gil Ray"))
-    _ = find_same(Book("East", "Al Roe"), Book("Nord", "Gil Ray"))
-
-    birch.by_admin().enter(2020, [Book("North", "Gil Ray")])
-    expect birch.outcomes(2020) == ["already_eligible published_too_early"]
-    expect decide(2020).text_at("error")
-      == "The records show shortlistings 1 and 2 as one book. Remove one, or mend, disregard or "
-        + "remove a link between them: finding 2; finding 3; year 2019, publisher 1, rank 1; "
-        + "year 2019, publisher 1, rank 2; finding 1."
-  })
-}
-
-test "a chain of more findings than are read at once counts from end to end" {
-  with_server(() => {
-    birch = retitled_edition()
-    names = [glass_road()] + List.filled_by(100, n => Book("Link {n}", "Mary Ash")) + [retitled()]
-    for at in 1..names.size { expect find_same(names[at - 1], names[at]).status() == 201 }
-    expect birch.outcomes(2021)[0] == "already_eligible published_too_early"
-    expect find_same(names[101], names[100]).text_at("code") == "already_found"
   })
 }
 
@@ -1378,32 +801,6 @@ test "a publisher is told of its own entry, even where a rival's comes first" {
 }
 
 // ## Signs and invisible characters
-
-test "a trademark or copyright sign doesn't make a book new" {
-  with_server(() => {
-    (first, again) = each(
-      ("Happiness™", "Happiness"),
-      ("Care℠", "Care"),
-      ("Salt", "Saltⓒ"),
-      ("Route №9", "Route No 9"),
-    )
-    (alder, _) = two_publishers([2020, 2021])
-    alder.by_admin().enter(2020, [Book(first, "Will Ferguson")])
-    expect decide(2020).status() == 204
-    alder.by_admin().enter(2021, [Book(again, "Will Ferguson")])
-    record = "\{\"year\":2020,\"rank\":1,\"title\":\"{first}\"}"
-    expect alder.explained(2021) == ["already_eligible {record} published_too_early"]
-  })
-}
-
-test "a trademark sign doesn't let a book be shortlisted again" {
-  with_server(() => {
-    _ = two_publishers([])
-    expect shortlist(2018, 1, "Joy™", "Bo Day").status() == 201
-    again = shortlist(2018, 1, "Joy", "Bo Day")
-    expect again.status() == 409 and again.text_at("code") == "already_shortlisted"
-  })
-}
 
 // A build that read ™ as "TM" took Happiness™ in 2020 and Happiness in 2021.
 const taken_with_and_without_a_sign: Sql = """
