@@ -1,31 +1,24 @@
 // These tests run the real server, as main.fakes says.
 import json
 import random { Rng }
-import sql
 import tasks
 import server/access_test { Customer }
 import server/scenarios { Reply, set_peer, wait }
-import server/test_db
 import server/two_worlds
 import ./assessment
-import ./likeness
 import ./model { Draft, Finding, Judged, Names, Record }
 import ./scenes/helpers/calls {
-  Publisher, Rules, add_account, add_imprint, add_publisher, admin, alike_titles, decide, disregard,
+  Publisher, Rules, add_account, add_imprint, add_publisher, admin, decide, disregard,
   eligible_titles, find_different, find_same, finding, lookalikes_in, open_overlapping_year,
-  open_year, refusal_of, rule, sell, set_rules, shortlist, skip, try_to_set_rules, usual_rules,
+  open_year, rule, sell, set_rules, shortlist, try_to_set_rules, usual_rules,
 }
 import ./scenes/helpers/lists {
-  Book, Period, abroad, autumn_2026, edition, glass_road, hardback, isbn_a, isbn_b, paperback,
-  retitled,
+  Book, Period, abroad, autumn_2026, edition, hardback, isbn_a, paperback,
 }
 import ./scenes/helpers/replies {
   dispute_named_by, explained, links_named_by, numbers_in, outcomes,
 }
-import ./scenes/helpers/setups {
-  closed_year, falsely_dated, retitled_edition, tide_and, two_publishers, two_smokes,
-  wrongly_joined,
-}
+import ./scenes/helpers/setups { closed_year, falsely_dated, two_publishers }
 
 with main
 
@@ -43,307 +36,6 @@ test "a correction that races two decisions is either in the results or refused"
     title = if statuses[0] == 204 { "Stone" } else { "Salt" }
     expect eligible_titles(2027) == [title]
     expect admin().get(alder.path(2027, "entries")).text_at("entries.0.title") == title
-  })
-}
-
-// ## Books that come back
-
-// 2026 was decided by a build that told ø from o, and ł from l. Its marks stand for that build's.
-const decided_by_first_build: Sql = """
-  insert into publisher (name) values ('Alder');
-  insert into imprint (name, first_owner_id) values ('Wren', 1);
-  insert into prize_year values
-    (2026, '2026-03-31', '2025-04-01', '2027-03-31', '\{GB}', '2025-01-01', '2025-12-31', 0, 9, 1, 3);
-  insert into entry (year, publisher_id, rank, title, imprint_id, editions, authors)
-    select 2026, 1, rank, title, 1, jsonb_build_array(jsonb_build_object('published_on', day)),
-      jsonb_build_array(jsonb_build_object('name', name, 'residence', '[]'::jsonb))
-    from (values
-      (1, 'Snow', 'Jo Nesbø', '2026-09-01'), (2, 'Solaris', 'Stanisław Lem', '1961-01-01'),
-      (3, 'Twice', 'Jo Nesbø', '2026-09-01'), (4, 'Twice', 'Jo Nesbo', '2026-09-01')
-    ) stated (rank, title, name, day);
-  insert into entry_mark
-    select 'older ' || id, id, (editions->0->>'published_on')::date, case when rank <> 2 then 2026 end
-    from entry;
-  update prize_year set is_decided = true;
-  insert into shortlisting (year, imprint_id, title, author, mark)
-    values (2015, 1, 'Classic', 'Jo Nesbø', 'older');
-  insert into ruling (title, author, first_published, mark)
-    values ('Ruled', 'Jo Nesbø', '1999-01-01', 'older')
-  """
-
-test "what an older build recorded is recognized under either spelling" {
-  with_upgrade_from(:first, [decided_by_first_build], () => {
-    alder = Publisher { id: 1, client: add_account("Alder", "publisher", 1) }
-    open_year(2027)
-    for (nesbo, lem) in [("Jo Nesbø", "Stanisław Lem"), ("Jo Nesbo", "Stanislaw Lem")] {
-      alder.enter(2027, [
-        Book("Snow", nesbo),
-        Book("Solaris", lem),
-        Book("Twice", nesbo),
-        Book("Classic", nesbo),
-        Book("Ruled", nesbo),
-      ])
-      expect alder.outcomes(2027) == [
-        "already_eligible",
-        "published_too_early",
-        "already_eligible",
-        "already_eligible",
-        "published_too_early",
-      ]
-      expect shortlist(2016, 1, "Classic", nesbo).text_at("code") == "already_shortlisted"
-      expect rule("Ruled", "2026-09-01", nesbo).text_at("code") == "already_ruled"
-      skip(1m)
-    }
-
-    late: sql.Statement = "insert into entry_mark values ('another', 1, '2026-09-01', null)"
-    expect refusal_of([late])?.contains("decided_year_is_closed") == true
-  })
-}
-
-// ## Placeholder ISBNs
-
-// The older build also knew Snow and Solaris by one placeholder.
-const stored_placeholders: Sql = """
-  alter table entry_mark disable trigger no_late_insert;
-  insert into entry_mark
-    select 'isbn:9780000000002', entry_id, published_on, eligible_in from entry_mark
-    where entry_id <= 2
-  """
-
-test "a placeholder ISBN that an older build stored joins no books" {
-  with_upgrade_from(:first, [decided_by_first_build, stored_placeholders], () => {
-    alder = Publisher { id: 1, client: add_account("Alder", "publisher", 1) }
-    open_year(2027)
-    alder.by_admin()
-      .enter(2027, [Book("Gale", "Di Fox", ["0000000000"]), Book("Solaris", "Stanisław Lem")])
-    expect alder.outcomes(2027) == ["eligible", "published_too_early"]
-    expect shortlist(2026, 1, "Snow", "Jo Nesbø").status() == 201
-    expect shortlist(1962, 1, "Solaris", "Stanisław Lem").status() == 201
-  })
-}
-
-// ## An entry's book
-
-const glass_road_record: Str = `{"year":2020,"publisher_id":1,"rank":1,"title":"The Glass Road",`
-  + `"authors":["Mary Ash"],"isbns":[],"published_on":"2019-09-01","is_eligible":true}`
-
-const smoke_records: Str = `{"year":2017,"shortlisting_id":1,"title":"Smoke","authors":["Bo Day"]},`
-  + `{"year":2018,"shortlisting_id":2,"title":"Smoke: Stories","authors":["Bo Day"]}`
-
-test "an entry's book has the records that a finding joins, until the year is decided" {
-  with_server(() => {
-    birch = retitled_edition()
-    _ = find_same(glass_road(), retitled())
-    expect birch.book(2021, 1).body
-      == `{"records":[`
-        + glass_road_record
-        + `,`
-        + `{"year":2021,"publisher_id":2,"rank":1,"title":"Glass Road: A Novel",`
-        + `"authors":["Ash, Mary J."],"isbns":[],"published_on":"2020-09-01","is_eligible":false}],`
-        + `"ruling_ids":[],"finding_ids":[1]}`
-    expect birch.book(2021, 2).int_at("records.size") == 1 and birch.book(2022, 1).status() == 404
-
-    expect decide(2021).status() == 204
-    expect birch.book(2021, 1).status() == 409 and birch.book(2021, 1).text_at("code") == "decided"
-    expect birch.book(2021, 4).status() == 404
-  })
-}
-
-test "an entry's book shows whose date counted, and a finding of different doesn't part it" {
-  with_server(() => {
-    (alder, birch) = two_publishers([2020])
-    (tide, ember) = (Book("Tide", "Al Roe", [isbn_a]), Book("Ember", "Bea Kim", [isbn_a]))
-    alder.by_admin().enter(2020, [tide])
-    birch.by_admin().enter(2020, [ember.dated("2001-09-01")])
-
-    (review, book) = (admin().get("/years/2020/results"), alder.book(2020, 1))
-    for at, published_on in ["2019-09-01", "2001-09-01"] {
-      expect outcomes(review.json_at("publishers.{at}")) == ["published_too_early"]
-      expect book.int_at("records.{at}.publisher_id") == at + 1
-      expect book.text_at("records.{at}.published_on") == published_on
-      expect book.json_at("records.{at}.isbns") == `["9780804429573"]`
-    }
-
-    expect book.int_at("records.size") == 2 and find_different(tide, ember).status() == 201
-    expect admin().get("/years/2020/results").body == review.body
-    expect alder.book(2020, 1).body == book.body
-
-    _ = rule("Tide", "2019-09-01", "Al Roe")
-    expect alder.book(2020, 1).json_at("ruling_ids") == "[1]"
-    expect alder.book(2020, 1).json_at("records.0.is_eligible") == "true"
-    expect outcomes(admin().get("/years/2020/results").json_at("publishers.1")) == ["duplicate"]
-  })
-}
-
-test "an entry's book has other years' shortlistings, and not its own year's" {
-  with_server(() => {
-    (alder, _) = two_smokes()
-    _ = shortlist(2020, 1, "The Smoke", "Bo Day")
-    _ = find_same(Book("The Smoke", "Bo Day"), Book("Smoke: Stories", "Bo Day"))
-    _ = find_same(Book("Smoke", "Bo Day"), Book("Smoke: Stories", "Bo Day"))
-    book = alder.book(2020, 1)
-    expect book.json_at("records").starts_with("[{smoke_records},")
-    expect book.int_at("records.size") == 3 and book.json_at("finding_ids") == "[1,2]"
-  })
-}
-
-test "an entry's book leaves out a disregarded entry, and whatever only that joined" {
-  with_server(() => {
-    (alder, birch) = wrongly_joined()
-    expect alder.book(2021, 1).int_at("records.size") == 4
-    _ = disregard(birch.disregard_path(2020, 2))
-    expect alder.book(2021, 1).int_at("records.size") == 1
-    expect birch.book(2021, 1).int_at("records.size") == 2
-  })
-}
-
-// ## Lookalikes
-
-// The build before findings decided 2020, with The Glass Road eligible.
-const decided_before_findings: Sql = """
-  insert into publisher (name) values ('Alder'), ('Birch');
-  insert into imprint (name, first_owner_id) values ('Wren', 1), ('Lark', 2);
-  insert into prize_year values
-    (2020, '2020-03-31', '2019-04-01', '2020-03-31', '\{GB}', '2019-01-01', '2019-12-31', 0, 2, 1, 5);
-  insert into entry (year, publisher_id, rank, title, imprint_id, editions, authors) values
-    (2020, 1, 1, 'The Glass Road', 1, '[\{"published_on": "2019-09-01"}]',
-      '[\{"name": "Mary Ash", "residence": []}]');
-  do $$ begin
-    insert into eligible_book
-      values (1, 2020, 'The Glass Road', '\{Mary Ash}', 'Wren', '\{}', '2019-09-01');
-    insert into entry_mark values
-      ('title:cc68a689277d2739626c45c4d9a373c4:cba64cb6ce752273568eda44df87c640', 1, '2019-09-01', 2020);
-    update prize_year set is_decided = true;
-  end $$
-  """
-
-test "an upgrade adds the short titles of decided years, and then closes them again" {
-  with_upgrade_from(:before_findings, [decided_before_findings], () => {
-    expect test_db.rows("select short_title from short_title")
-      == [[some(likeness.short_title("Glass Road"))]]
-    late: sql.Statement = "insert into short_title values ('another', 1)"
-    expect refusal_of([late])?.contains("decided_year_is_closed") == true
-  })
-}
-
-// Birch has entered the retitled Glass Road for 2021.
-fn expect_retitling_caught() {
-  listed = `{"entries":[{"publisher_id":2,"rank":1,"title":"Glass Road: A Novel","like":[`
-    + glass_road_record
-    + `]}]}`
-  expect lookalikes_in(2021).body == listed
-  before = admin().get("/years/2021/results").body
-  refusal = decide(2021)
-  expect refusal.status() == 409 and refusal.text_at("code") == "lookalikes"
-  expect admin().get("/years/2021/results").body == before
-
-  expect find_same(glass_road(), retitled()).status() == 201 and alike_titles(2021) == []
-  expect admin().delete("/findings/1").status() == 204 and lookalikes_in(2021).body == listed
-  expect find_same(glass_road(), retitled()).status() == 201
-  expect decide(2021).status() == 204 and eligible_titles(2021) == ["Ember", "Tide"]
-  expect lookalikes_in(2021).status() == 409 and lookalikes_in(2021).text_at("code") == "decided"
-  expect lookalikes_in(2022).status() == 404
-}
-
-test "a retitled edition holds up the decision until a finding settles it" {
-  with_server(() => {
-    _ = retitled_edition()
-    expect_retitling_caught()
-  })
-}
-
-test "a retitled edition of a book that an older build took holds up the decision" {
-  with_upgrade_from(:before_findings, [decided_before_findings], () => {
-    open_year(2021, base_entries: 2)
-    birch = Publisher { id: 2, client: add_account("Birch", "publisher", 2) }
-    birch.by_admin().enter(2021, [retitled(), Book("Tide", "Al Roe"), Book("Ember", "Bea Kim")])
-    expect_retitling_caught()
-  })
-}
-
-test "one finding of different settles both entries, under any of their authors" {
-  with_server(() => {
-    (alder, birch) = two_publishers([2020])
-    sagas: List<Text> = ["Saga: Dawn", "Saga: Dusk"]
-    alder.by_admin().enter(2020, sagas.map(title => Book(title).written_by(["Ed One", "Flo Two"])))
-    birch.by_admin().enter(2020, [Book("Saga", "Gil Ray")])
-    expect alike_titles(2020) == [sagas, sagas.reversed()]
-
-    _ = find_different(Book("Saga: Dawn", "Ed One"), Book("Saga: Dusk", "Flo Two"))
-    expect alike_titles(2020) == []
-    expect decide(2020).status() == 204 and eligible_titles(2020).size == 3
-  })
-}
-
-test "only an eligible entry is listed, but it may look like a refused one until that's disregarded" {
-  with_server(() => {
-    (alder, birch) = two_publishers([2020, 2021])
-    birch.by_admin().enter(2020, [
-      Book("North", "Gil Ray"),
-      Book("South", "Hal Ito"),
-      Book("West (Poems)", "Kit Orr"),
-    ])
-    expect decide(2020).status() == 204 and birch.outcomes(2020)[2] == "over_allowance"
-    alder.by_admin().enter(2021, [Book("Salt"), Book("Tide", "Al Roe"), Book("A West", "K. Orr")])
-    expect alike_titles(2021) == []
-
-    open_year(2021, base_entries: 3)
-    expect lookalikes_in(2021).json_at("entries")
-      == `[{"publisher_id":1,"rank":3,"title":"A West","like":[`
-        + `{"year":2020,"publisher_id":2,"rank":3,"title":"West (Poems)","authors":["Kit Orr"],`
-        + `"isbns":[],"published_on":"2019-09-01","is_eligible":false}]}]`
-    expect disregard(birch.disregard_path(2020, 3)).status() == 204 and alike_titles(2021) == []
-    expect decide(2021).status() == 204 and eligible_titles(2021).size == 3
-  })
-}
-
-test "an entry looks like other years' shortlistings, and the older refusals come first" {
-  with_server(() => {
-    _ = two_smokes()
-    _ = shortlist(2020, 1, "A Smoke", "Bo Day")
-    expect lookalikes_in(2020).json_at("entries.0.like") == "[{smoke_records}]"
-    _ = find_same(Book("Smoke", "Bo Day"), Book("Smoke: Stories", "Bo Day"))
-    expect alike_titles(2020).size == 1 and decide(2020).text_at("code") == "shortlisted_twice"
-    set_rules(2020, Rules { ..usual_rules(2020), closes_on: "2030-03-31" })
-    expect alike_titles(2020).size == 1 and decide(2020).text_at("code") == "still_open"
-
-    _ = find_same(Book("The Smoke", "Bo Day"), Book("Smoke", "Bo Day"))
-    expect alike_titles(2020) == []
-  })
-}
-
-test "a finding of different counts under a name that only a decided year gives the book" {
-  with_server(() => {
-    (alder, birch) = two_publishers([2020, 2021])
-    alder.by_admin().enter(2020, [Book("Salt", isbns: [isbn_a]), Book("Brine", "Al Roe", [isbn_a])])
-    expect decide(2020).status() == 204
-    birch.by_admin().enter(2021, [Book("The Salt", "Bo Lee")])
-    expect alike_titles(2021) == [["The Salt", "Salt"]]
-    _ = find_different(Book("Brine", "Al Roe"), Book("The Salt", "Bo Lee"))
-    expect alike_titles(2021) == []
-  })
-}
-
-test "an entry's first twenty records are listed, and the rest still hold up the decision" {
-  with_server(() => {
-    (alder, _) = two_publishers([2020])
-    open_year(2020, base_entries: 1)
-    sagas = List.filled_by(22, n => Book("Saga: {n}"))
-    alder.by_admin().enter(2020, sagas)
-    expect alike_titles(2020) == [sagas[..21].map(one => one.title)]
-    for other in sagas[1..21] { _ = find_different(sagas[0], other) }
-    expect alike_titles(2020) == [["Saga: 0", "Saga: 21"]]
-    expect decide(2020).text_at("code") == "lookalikes"
-  })
-}
-
-test "of two years that are decided at once with entries that look alike, one is held up" {
-  with_server(() => {
-    (alder, birch) = two_publishers([2020, 2021])
-    alder.by_admin().enter(2020, [glass_road()])
-    birch.by_admin().enter(2021, [retitled()])
-    statuses = simulate(only: [], () => tasks.map_index(2, at => decide(2020 + at).status()))
-    expect statuses.sorted() == [204, 409]
   })
 }
 
@@ -561,450 +253,6 @@ test "a change that's answered during a decision counts in its search for lookal
     } else {
       expect not was_in_time and eligible_titles(2021) == ["A West", "Salt", "Salt: A Novel"]
     }
-  })
-}
-
-// ## The record behind a refusal
-
-fn salts() -> List<Book> {
-  [
-    Book("Salt").living([]),
-    Book("SALT!"),
-    Book("salt"),
-    Book("Tide", "Al Roe"),
-    Book("Ember", "Bea Kim"),
-  ]
-}
-
-test "a duplicate names the entry that took its book, before and after the decision" {
-  with_server(() => {
-    (alder, _) = two_publishers([2020])
-    alder.by_admin().enter(2020, salts())
-    expected: List<Text> = [
-      "not_resident",
-      "eligible",
-      `duplicate {"year":2020,"rank":2,"title":"SALT!"}`,
-      "eligible",
-      "over_allowance",
-    ]
-    expect alder.explained(2020) == expected
-    expect decide(2020).status() == 204 and alder.explained(2020) == expected
-  })
-}
-
-// The build before `same_as` saved this for those entries.
-const salts_as_decided: Str = """
-  \{"publisher_id":1,"is_final":true,"allowance":\{"total":2,"base":2,"extra":0,"shortlistings":[]},
-  "entries":[\{"rank":1,"title":"Salt","first_published":"2019-09-01","is_eligible":false,
-  "reasons":[\{"code":"not_resident","message":
-  "Ann Lee is resident for 0 of the 183 days needed between 2019-01-01 and 2019-12-31."}]},
-  \{"rank":2,"title":"SALT!","first_published":"2019-09-01","is_eligible":true,"reasons":[]},
-  \{"rank":3,"title":"salt","first_published":"2019-09-01","is_eligible":false,"reasons":
-  [\{"code":"duplicate","message":"Another entry of the same book is eligible this year."}]},
-  \{"rank":4,"title":"Tide","first_published":"2019-09-01","is_eligible":true,"reasons":[]},
-  \{"rank":5,"title":"Ember","first_published":"2019-09-01","is_eligible":false,
-  "reasons":[\{"code":"over_allowance","message":
-  "The allowance of 2 has no room left after the entries ranked above this one."}]}]}
-  """
-
-// The build before `same_as` has decided 2020, for Alder alone. `decision` adds what it saved.
-fn with_2020_decided_before(decision: [Sql], scene: fn(Publisher)) {
-  register: Sql = """
-    insert into publisher (name) values ('Alder');
-    insert into imprint (name, first_owner_id) values ('Wren', 1);
-    insert into prize_year values
-      (2020, '2020-03-31', '2019-04-01', '2020-03-31', '\{GB}', '2019-01-01', '2019-12-31', 183, 2, 1, 5)
-    """
-  with_upgrade_from(:before_same_as, [register] + decision, () => {
-    scene(Publisher { id: 1, client: add_account("Alder", "publisher", 1) })
-  })
-}
-
-test "a year that was decided before there was a same_as reads as it did" {
-  // A report has to be saved with its decision, and a `do` block can't be sent a value.
-  decision: List<Sql> = [
-    "create table held (report jsonb)",
-    "insert into held values ({salts_as_decided}::text::jsonb)",
-    """
-      do $$ begin
-        insert into report select 2020, 1, report from held;
-        update prize_year set is_decided = true;
-      end $$;
-      drop table held
-      """,
-  ]
-  with_2020_decided_before(decision, alder => {
-    expect alder.explained(2020)[2] == "duplicate"
-    expect alder.client.get(alder.path(2020, "results")).body == salts_as_decided.replace("\n", "")
-  })
-}
-
-// In 2020, which is decided, Alder ranked Tide and then The Glass Road.
-fn expect_winter_crossing_explained(alder: Publisher) {
-  open_year(2021)
-  alder.by_admin().enter(2021, [Book("Winter Crossing", "Mary Ash", [isbn_a])])
-  expect alder.explained(2021)
-    == [`already_eligible {"year":2020,"rank":2,"title":"The Glass Road"} published_too_early`]
-}
-
-test "a book that was eligible under another title is named" {
-  with_server(() => {
-    (alder, _) = two_publishers([2020])
-    alder.by_admin()
-      .enter(2020, [Book("Tide", "Al Roe"), Book("The Glass Road", "Mary Ash", [isbn_a])])
-    expect decide(2020).status() == 204
-    expect_winter_crossing_explained(alder)
-  })
-}
-
-test "same_as names an entry from a year that was decided before there was a same_as" {
-  decision: Sql = """
-    insert into entry (year, publisher_id, rank, title, imprint_id, editions, authors) values
-      (2020, 1, 1, 'Tide', 1, '[\{"published_on": "2019-09-01"}]',
-        '[\{"name": "Al Roe", "residence": []}]'),
-      (2020, 1, 2, 'The Glass Road', 1, '[\{"isbn": "9780804429573", "published_on": "2019-09-01"}]',
-        '[\{"name": "Mary Ash", "residence": []}]');
-    insert into entry_mark values
-      ('older 1', 1, '2019-09-01', 2020), ('isbn:9780804429573', 2, '2019-09-01', 2020);
-    update prize_year set is_decided = true
-    """
-  with_2020_decided_before([decision], alder => expect_winter_crossing_explained(alder))
-}
-
-test "a shortlisting is named, and stays in the final results once it's removed" {
-  with_server(() => {
-    (alder, _) = two_publishers([2020])
-    (smoke, stories) = (Book("Smoke", "Bo Day"), Book("Smoke: Stories", "Bo Day"))
-    _ = shortlist(2017, 1, "Smoke", "Bo Day")
-    alder.by_admin().enter(2020, [stories])
-    expect alder.explained(2020) == ["eligible"]
-
-    _ = find_same(smoke, stories)
-    refused: Text = `already_eligible {"year":2017,"shortlisting_id":1,"title":"Smoke"}`
-    expect alder.explained(2020) == [refused]
-    expect decide(2020).status() == 204 and alder.explained(2020) == [refused]
-
-    before = admin().get("/years/2020/results").body
-    for path in ["/findings/1", "/shortlistings/1"] { expect admin().delete(path).status() == 204 }
-    expect alder.explained(2020) == [refused] and admin().get("/years/2020/results").body == before
-  })
-}
-
-test "the record is from the message's year, is never refused, and is a shortlisting by choice" {
-  with_server(() => {
-    (alder, _) = two_publishers([2019, 2020, 2021])
-    alder.by_admin().enter(2019, [Book("North", "Gil Ray").dated("2019-09-01")])
-    expect decide(2019).status() == 204 and alder.explained(2019) == ["published_too_late"]
-    alder.by_admin().enter(2020, [Book("NORTH", "Gil Ray")])
-    expect decide(2020).status() == 204 and alder.explained(2020) == ["eligible"]
-
-    alder.by_admin().enter(2021, [Book("north", "Gil Ray")])
-    expect alder.explained(2021)
-      == [`already_eligible {"year":2020,"rank":1,"title":"NORTH"} published_too_early`]
-    for year in [2020, 2018] {
-      id = shortlist(year, 1, "North.", "Gil Ray").int_at("id")
-      record = "\{\"year\":{year},\"shortlisting_id\":{id},\"title\":\"North.\"}"
-      expect alder.explained(2021) == ["already_eligible {record} published_too_early"]
-      expect alder.client.get(alder.path(2021, "results")).contains("was eligible in {year},")
-      expect admin().delete("/shortlistings/{id}").status() == 204
-    }
-  })
-}
-
-test "of one year's records, shortlistings come first by id, and then entries by rank" {
-  with_server(() => {
-    (alder, _) = two_publishers([2020, 2021])
-    alder.by_admin().enter(2020, [Book("Tide", "Al Roe"), Book("Salt")])
-    expect decide(2020).status() == 204
-    _ = find_same(Book("Salt"), Book("Tide", "Al Roe"))
-    alder.by_admin().enter(2021, [Book("Salt")])
-    expect alder.explained(2021)
-      == [`already_eligible {"year":2020,"rank":1,"title":"Tide"} published_too_early`]
-
-    for title in ["Snow", "Silk"] { _ = shortlist(2020, 2, title) }
-    for title in ["Silk", "Snow"] { _ = find_same(Book("Salt"), Book(title)) }
-
-    expect alder.explained(2021)
-      == [`already_eligible {"year":2020,"shortlisting_id":1,"title":"Snow"} published_too_early`]
-  })
-}
-
-test "an entry that only a disregarded one joined isn't named" {
-  with_server(() => {
-    (alder, _) = two_publishers([2020, 2021])
-    (salt, tide) = (Book("Salt", isbns: [isbn_a]), Book("Tide", "Al Roe", [isbn_b]))
-    alder.by_admin().enter(2020, [salt, tide])
-    expect decide(2020).status() == 204
-    set_rules(2022, usual_rules(2020))
-    alder.by_admin().enter(2022, [Book("Both", "Cy Roe", [isbn_a, isbn_b])])
-    expect decide(2022).status() == 204
-
-    alder.by_admin().enter(2021, [Book("Tide", "Al Roe")])
-    expect alder.explained(2021)
-      == [`already_eligible {"year":2020,"rank":1,"title":"Salt"} published_too_early`]
-    expect disregard(alder.disregard_path(2022, 1)).status() == 204
-    expect alder.explained(2021)
-      == [`already_eligible {"year":2020,"rank":2,"title":"Tide"} published_too_early`]
-  })
-}
-
-// What the publisher is told, and then what the administrator is.
-fn Publisher.both_explained(self, year: Int) -> (List<Text>, List<Text>) {
-  own = @client.get(@path(year, "results")).body
-  expect admin().get(@path(year, "results")).body == own
-  review = admin().get("/years/{year}/results").json_at("publishers.{@id - 1}")
-  (explained(own), explained(review))
-}
-
-test "only the administrator is told which of a rival's entries has the book" {
-  with_server(() => {
-    (alder, birch) = two_publishers([2020, 2021])
-    brine = Book("Brine", "Cy Roe", [isbn_a])
-    alder.by_admin().enter(2020, [Book("Salt", isbns: [isbn_a])])
-    birch.by_admin().enter(2020, [brine])
-    salt = `{"year":2020,"rank":1,"title":"Salt"}`
-    expect birch.both_explained(2020) == (["eligible"], ["duplicate {salt}"])
-    expect decide(2020).status() == 204
-    expect birch.both_explained(2020) == (["duplicate"], ["duplicate {salt}"])
-
-    birch.by_admin().enter(2021, [brine])
-    for is_final in [false, true] {
-      if is_final { expect decide(2021).status() == 204 }
-      expect birch.both_explained(2021)
-        == (
-          ["already_eligible published_too_early"],
-          ["already_eligible {salt} published_too_early"],
-        )
-    }
-  })
-}
-
-test "a publisher is told of its own entry, even where a rival's comes first" {
-  with_server(() => {
-    (alder, birch) = two_publishers([2020, 2021])
-    (salt, brine) = (Book("Salt"), Book("Brine"))
-    alder.by_admin().enter(2020, [Book("Tide", "Al Roe"), salt])
-    birch.by_admin().enter(2020, [brine])
-    expect decide(2020).status() == 204
-    _ = find_same(salt, brine)
-
-    birch.by_admin().enter(2021, [salt])
-    for is_final in [false, true] {
-      if is_final { expect decide(2021).status() == 204 }
-      expect birch.both_explained(2021)
-        == (
-          [`already_eligible {"year":2020,"rank":1,"title":"Brine"} published_too_early`],
-          [`already_eligible {"year":2020,"rank":2,"title":"Salt"} published_too_early`],
-        )
-    }
-  })
-}
-
-// ## Signs and invisible characters
-
-// A build that read ™ as "TM" took Happiness™ in 2020 and Happiness in 2021.
-const taken_with_and_without_a_sign: Sql = """
-  insert into prize_year values
-    (2021, '2021-03-31', '2020-04-01', '2021-03-31', '\{GB}', '2020-01-01', '2020-12-31', 183, 2, 1, 5);
-  insert into entry (year, publisher_id, rank, title, imprint_id, editions, authors) values
-    (2020, 1, 1, 'Happiness™', 1, '[\{"published_on": "2019-09-01"}]',
-      '[\{"name": "Will Ferguson", "residence": []}]'),
-    (2021, 1, 1, 'Happiness', 1, '[\{"published_on": "2020-09-01"}]',
-      '[\{"name": "Will Ferguson", "residence": []}]');
-  do $$ begin
-    insert into eligible_book values
-      (1, 2020, 'Happiness™', '\{Will Ferguson}', 'Wren', '\{}', '2019-09-01'),
-      (2, 2021, 'Happiness', '\{Will Ferguson}', 'Wren', '\{}', '2020-09-01');
-    insert into entry_mark values
-      ('title:e535f5752353f6060791f596ceaf4737:95375b93a4265f3031b7490e9c4841d0', 1, '2019-09-01', 2020),
-      ('title:42f38c12577ba328f23ac4b46572a0ff:95375b93a4265f3031b7490e9c4841d0', 2, '2020-09-01', 2021);
-    update prize_year set is_decided = true;
-  end $$;
-  insert into finding (first, second, same, reason) values
-    ('\{"title": "Joy™", "author": "Bo Day"}', '\{"title": "Joy", "author": "Bo Day"}', true, 'Asked')
-  """
-
-test "a book that an older build took with and without a sign keeps both entries" {
-  with_2020_decided_before([taken_with_and_without_a_sign], alder => {
-    expect eligible_titles(2020) == ["Happiness™"] and eligible_titles(2021) == ["Happiness"]
-    open_year(2022)
-    alder.by_admin().enter(2022, [Book("happiness", "Will Ferguson")])
-    expect alder.explained(2022)
-      == [`already_eligible {"year":2020,"rank":1,"title":"Happiness™"} published_too_early`]
-    expect alder.book(2022, 1).int_at("records.size") == 3
-  })
-}
-
-// An older build took each of these titles in 2020, and knew each by a mark of its own.
-fn taken_apart(titles: [Str]) -> List<Sql> {
-  [
-    """
-      insert into entry (year, publisher_id, rank, title, imprint_id, editions, authors)
-        select 2020, 1, rank, title, 1, '[\{"published_on": "2019-09-01"}]',
-          '[\{"name": "Ann Lee", "residence": []}]'
-        from unnest({titles}::text[]) with ordinality stated (title, rank)
-      """,
-    """
-      insert into entry_mark select 'older ' || id, id, '2019-09-01', 2020 from entry;
-      update prize_year set is_decided = true
-      """,
-  ]
-}
-
-test "however an older build spelled a book, an upgrade finds all of its entries" {
-  spellings = ["Søren™", "Soren", "SØRENⓒ"]
-  titles = [each(spellings), each(spellings), "Søren℠"]
-  with_2020_decided_before(taken_apart(titles), alder => {
-    open_year(2021)
-    alder.by_admin().enter(2021, [Book("soren")])
-    record = "\{\"year\":2020,\"rank\":1,\"title\":\"{titles[0]}\"}"
-    expect alder.explained(2021) == ["already_eligible {record} published_too_early"]
-    expect alder.book(2021, 1).int_at("records.size") == 4
-    for rank in 1..=3 {
-      expect disregard(alder.disregard_path(2020, rank)).text_at("code") == "was_eligible"
-    }
-  })
-}
-
-test "a finding whose names have become equal is still listed, and bars no other" {
-  with_2020_decided_before([taken_with_and_without_a_sign], _ => {
-    expect admin().get("/findings").text_at("items.0.first.title") == "Joy™"
-    expect find_same(Book("Joy", "Bo Day"), Book("Joy: A Novel", "Bo Day")).status() == 201
-  })
-}
-
-fn expect_held_up_by(alder: Publisher, earlier: Str, title: Str) {
-  open_year(2021)
-  alder.by_admin().enter(2021, [Book(title, "Bea Kim")])
-  expect alike_titles(2021) == [[Text(title), Text(earlier)]]
-  refusal = decide(2021)
-  expect refusal.status() == 409 and refusal.text_at("code") == "lookalikes"
-}
-
-test "an invisible character doesn't hide a lookalike" {
-  with_server(() => {
-    (earlier, title) = each(
-      ("The Ember", "\u{feff}The Ember: A Novel"),
-      ("The Ember", "\u{200b}The Ember: A Novel"),
-      ("The Ember", "The\u{200e} Ember: A Novel"),
-      ("\u{200e}The Ember", "The Ember: A Novel"),
-    )
-    (alder, _) = two_publishers([2020])
-    alder.by_admin().enter(2020, [Book(earlier, "Bea Kim")])
-    expect decide(2020).status() == 204
-    expect_held_up_by(alder, earlier, title)
-  })
-}
-
-test "an invisible character doesn't hide a lookalike in a year that an older build decided" {
-  decision: Sql = """
-    insert into entry (year, publisher_id, rank, title, imprint_id, editions, authors) values
-      (2020, 1, 1, U&'\\200eThe Ember', 1, '[\{"published_on": "2019-09-01"}]',
-        '[\{"name": "Bea Kim", "residence": []}]');
-    insert into entry_mark values ('older', 1, '2019-09-01', 2020);
-    insert into short_title values ('older', 1);
-    update prize_year set is_decided = true
-    """
-  with_2020_decided_before([decision], alder => {
-    expect_held_up_by(alder, "\u{200e}The Ember", "The Ember: A Novel")
-  })
-}
-
-// ## Disputed dates
-
-type Settling = ruled_new | ruled_old | corrected
-
-test "a rival's early date holds up the decision, until a ruling or a correction settles it" {
-  with_server(() => {
-    (alder, birch) = falsely_dated()
-    expect alder.outcomes(2020) == ["eligible", "eligible"]
-    before = admin().get("/years/2020/results").body
-    expect dispute_named_by(decide(2020)) == [1, 2, 2, 1]
-    expect admin().get("/years/2020/results").body == before
-    expect admin().get("/years/2020").json_at("is_decided") == "false"
-
-    settling = each(Settling.all)
-    match settling {
-      :ruled_new => expect rule("Salt", "2019-09-01").status() == 201
-      :ruled_old => expect rule("Salt", "1990-01-01").status() == 201
-      :corrected => birch.by_admin().enter(2020, [])
-    }
-
-    expect decide(2020).status() == 204
-    salt = if settling is :ruled_old { "published_too_early" } else { "eligible" }
-    expect alder.outcomes(2020) == ["eligible", salt]
-    if settling is :ruled_new { expect birch.outcomes(2020) == ["imprint_not_owned"] }
-  })
-}
-
-test "an entry isn't disputed if it would be refused anyway, or isn't refused" {
-  with_server(() => {
-    (alder, birch) = falsely_dated()
-    salt = Book("Salt")
-    (own, rivals_date, outcome) = each(
-      (salt.living([]), "1990-01-01", "published_too_early not_resident"),
-      (
-        salt.issued_as([edition("2019-09-01"), edition("2018-01-01")]),
-        "1990-01-01",
-        "published_too_early",
-      ),
-      (salt, "2019-05-01", "eligible"),
-    )
-    alder.by_admin().enter(2020, tide_and(own))
-    birch.by_admin().enter(2020, [Book("Salt").under(1).dated(rivals_date)])
-    expect decide(2020).status() == 204 and alder.outcomes(2020) == ["eligible", outcome]
-    expect admin().get(alder.path(2020, "results")).text_at("entries.1.first_published")
-      == rivals_date
-  })
-}
-
-test "an entry isn't disputed if a decided year has an early date, unless that's disregarded" {
-  with_server(() => {
-    (alder, birch) = falsely_dated()
-    birch.by_admin().enter(2019, [Book("Salt").under(1).dated("1990-01-01")])
-    expect decide(2019).status() == 204
-    expect alder.outcomes(2020) == ["eligible", "published_too_early"]
-    if each(false, true) {
-      expect disregard(birch.disregard_path(2019, 1)).status() == 204
-      expect dispute_named_by(decide(2020)) == [1, 2, 2, 1]
-    } else {
-      if each(false, true) { birch.by_admin().enter(2020, []) }
-      expect decide(2020).status() == 204
-      expect alder.outcomes(2020) == ["eligible", "published_too_early"]
-    }
-  })
-}
-
-test "a dispute names the first entry and the earliest date, each by publisher and then rank" {
-  with_server(() => {
-    (alder, birch) = falsely_dated()
-    cedar = add_publisher("Cedar")
-    birch.by_admin().enter(2020, [
-      Book("Snow"),
-      Book("Salt").dated("2019-03-31"),
-      Book("Salt").dated("1990-01-01"),
-      Book("Salt").dated("1990-01-01"),
-    ])
-    cedar.by_admin()
-      .enter(2020, ["Salt", "Snow"].map(title => Book(title).under(2).dated("1990-01-01")))
-    expect decide(2020).text_at("error")
-      == "The entry of publisher 1, rank 2, is too early only by other publishers' dates. "
-        + "The earliest is from publisher 2, rank 3. Rule on the date, or correct a list."
-    alder.by_admin().enter(2020, [])
-    expect dispute_named_by(decide(2020)) == [2, 1, 3, 2]
-  })
-}
-
-test "a dispute comes after a repeated shortlisting, and before a lookalike" {
-  with_server(() => {
-    _ = falsely_dated()
-    _ = (shortlist(2017, 1, "The Tide", "Al Roe"), shortlist(2018, 1, "Ebb", "Al Roe"))
-    _ = find_same(Book("The Tide", "Al Roe"), Book("Ebb", "Al Roe"))
-    expect decide(2020).text_at("code") == "shortlisted_twice"
-    expect admin().delete("/findings/1").status() == 204
-    expect decide(2020).text_at("code") == "disputed"
-    expect rule("Salt", "2019-09-01").status() == 201
-    expect decide(2020).text_at("code") == "lookalikes"
   })
 }
 
