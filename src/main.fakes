@@ -22,6 +22,7 @@ pub table OlderBuild | next_step: Str {
   first              | "alter table shortlisting drop mark"
   before_findings    | "create function check_entry_refused"
   before_same_as     | "alter table report add admin_report"
+  before_signs       | "alter table year_to_respell drop constraint"
 }
 
 // Starts today's server on that build's tables, in which `saved` has put what that build would.

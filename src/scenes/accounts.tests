@@ -46,6 +46,13 @@ test "only administrators hand out tokens, and a token ends when it's replaced o
   })
 }
 
+test "an account that isn't there can't be removed, or given a token" {
+  with_server(() => {
+    expect admin().delete("/accounts/9").status() == 404
+    expect admin().post("/accounts/9/token", "").status() == 404
+  })
+}
+
 // ## Tokens that end during a request
 
 type Ending = removal | new_token

@@ -1,9 +1,11 @@
 // Which shortlistings earn a publisher extra entries.
 import ../main { with_server }
 import ./helpers/calls {
-  Rules, add_account, add_imprint, add_publisher, admin, open_year, sell, set_rules, shortlist,
-  usual_rules,
+  Rules, add_account, add_imprint, add_publisher, admin, decide, eligible_titles, open_year, sell,
+  set_rules, shortlist, usual_rules,
 }
+import ./helpers/lists { Book }
+import ./helpers/setups { two_publishers }
 
 with main
 
@@ -37,5 +39,20 @@ test "only recent shortlistings count, and the publisher is told which" {
     expect birch.client.get(path).status() == 403
     expect add_account("Jo", "judge").get(path).status() == 403
     expect admin().get("/years/2027/publishers/9/allowance").status() == 404
+  })
+}
+
+test "a publisher that has no allowance doesn't keep a book from one that has" {
+  with_server(() => {
+    (alder, birch) = two_publishers([])
+    open_year(2020, base_entries: 0)
+    expect shortlist(2019, 2, "Smoke", "Bo Day").status() == 201
+    for publisher in [alder, birch] { publisher.by_admin().enter(2020, [Book("Salt")]) }
+    expect decide(2020).status() == 204
+
+    expect alder.allowance(2020) == 0 and alder.outcomes(2020) == ["over_allowance"]
+    expect birch.allowance(2020) == 1 and birch.outcomes(2020) == ["eligible"]
+    expect eligible_titles(2020) == ["Salt"]
+    expect admin().get("/years/2020/eligible").text_at("books.0.imprint") == "Lark"
   })
 }

@@ -6,7 +6,7 @@ import ./helpers/calls {
   shortlist, skip, try_to_set_rules, usual_rules,
 }
 import ./helpers/lists { Book }
-import ./helpers/setups { closed_year }
+import ./helpers/setups { closed_year, two_publishers }
 
 with main
 
@@ -35,6 +35,19 @@ test "judges receive the eligible books once the year has closed and been decide
     expect eligible_titles(2027) == ["Salt", "Stone"]
     expect alder.outcomes(2027) == ["eligible", "eligible", "over_allowance"]
     expect alder.client.get("/years/2027/eligible").status() == 403
+  })
+}
+
+test "the judges' list is by title, whatever its case, and then by author" {
+  with_server(() => {
+    (alder, birch) = two_publishers([2020])
+    alder.by_admin().enter(2020, [Book("Poems", "Cy Roe"), Book("Tide", "Al Fox")])
+    birch.by_admin().enter(2020, [Book("salt"), Book("Poems", "Bo Day")])
+    expect decide(2020).status() == 204
+
+    expect eligible_titles(2020) == ["Poems", "Poems", "salt", "Tide"]
+    list = admin().get("/years/2020/eligible")
+    expect [0, 1].map(at => list.text_at("books.{at}.authors.0")) == ["Bo Day", "Cy Roe"]
   })
 }
 

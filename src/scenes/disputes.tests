@@ -2,8 +2,8 @@
 import ../main { with_server }
 import ./helpers/calls { add_publisher, admin, decide, disregard, find_same, rule, shortlist }
 import ./helpers/lists { Book, edition }
-import ./helpers/replies { dispute_named_by }
-import ./helpers/setups { falsely_dated, tide_and }
+import ./helpers/replies { dispute_named_by, explained }
+import ./helpers/setups { falsely_dated, tide_and, two_publishers }
 
 with main
 
@@ -87,6 +87,28 @@ test "a dispute names the first entry and the earliest date, each by publisher a
         + "The earliest is from publisher 2, rank 3. Rule on the date, or correct a list."
     alder.by_admin().enter(2020, [])
     expect dispute_named_by(decide(2020)) == [2, 1, 3, 2]
+  })
+}
+
+test "a dispute that a finding causes is settled by a ruling on either name" {
+  with_server(() => {
+    (alder, birch) = two_publishers([2020])
+    (salt, brine) = (Book("Salt"), Book("Brine", "Cy Roe").dated("1990-01-01"))
+    alder.by_admin().enter(2020, [salt])
+    birch.by_admin().enter(2020, [brine])
+    expect find_same(salt, brine).status() == 201
+    expect dispute_named_by(decide(2020)) == [1, 1, 2, 1]
+
+    expect rule("Brine", "2019-06-01", "Cy Roe").status() == 201 and decide(2020).status() == 204
+    review = admin().get("/years/2020/results")
+    for at in [0, 1] {
+      expect review.text_at("publishers.{at}.entries.0.first_published") == "2019-06-01"
+    }
+
+    expect alder.outcomes(2020) == ["eligible"]
+    expect explained(review.json_at("publishers.1"))
+      == [`duplicate {"year":2020,"rank":1,"title":"Salt"}`]
+    expect explained(birch.client.get(birch.path(2020, "results")).body) == ["duplicate"]
   })
 }
 

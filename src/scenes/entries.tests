@@ -2,7 +2,8 @@
 import server/scenarios { day }
 import ../main { with_server }
 import ./helpers/calls { add_imprint, add_publisher, open_year, skip }
-import ./helpers/lists { Book, Period, autumn_2026 }
+import ./helpers/lists { Book, Edition, Period, autumn_2026 }
+import ./helpers/setups { two_publishers }
 
 with main
 
@@ -45,6 +46,29 @@ test "a malformed list is refused, and leaves the last one" {
     expect alder.try_to_enter(2027, [salt.under(9)]).status() == 422
     expect alder.try_to_enter(2028, [salt.dated(autumn_2026)]).status() == 404
     expect alder.client.get(alder.path(2027, "entries")).body == alder.ranking(2027, [salt])
+  })
+}
+
+// Each has `more` than an entry may of something, and comes with the field that would be refused.
+fn at_the_limits(more: Int) -> List<(Book, Text)> {
+  [
+    (Book("é".repeat(300 + more)), "title"),
+    (Book("Salt").issued_as(List.filled(100 + more, Edition {})), "editions"),
+    (Book("Salt").written_by(List.filled(20 + more, "Ann Lee"[..])), "authors"),
+    (Book("Salt").living(List.filled(200 + more, Period {})), "authors[0].residence"),
+  ]
+}
+
+test "an entry may reach each of its limits, and one past any of them leaves the last list" {
+  with_server(() => {
+    alder = two_publishers([2020]).0.by_admin()
+    for at, (largest, _) in at_the_limits(0) {
+      alder.enter(2020, [largest])
+      (too_large, field) = at_the_limits(1)[at]
+      refusal = alder.try_to_enter(2020, [too_large])
+      expect refusal.status() == 400 and refusal.text_at("field") == "entries[0].{field}"
+      expect alder.client.get(alder.path(2020, "entries")).body == alder.ranking(2020, [largest])
+    }
   })
 }
 

@@ -35,3 +35,22 @@ test "a sale needs an administrator, an imprint, a buyer and a date" {
     expect admin().put("/imprints/2", `{"name":"Wren","first_owner_id":1}`).status() == 409
   })
 }
+
+test "an imprint needs a name of its own, and an owner that exists" {
+  with_server(() => {
+    _ = add_imprint("Wren", add_publisher("Alder"))
+    taken = admin().post("/imprints", `{"name":"Wren","first_owner_id":1}`)
+    expect taken.status() == 409 and taken.text_at("code") == "name_taken"
+    unowned = admin().post("/imprints", `{"name":"Lark","first_owner_id":9}`)
+    expect unowned.status() == 422 and unowned.text_at("code") == "unknown_publisher"
+  })
+}
+
+test "an imprint or a sale that isn't there gets 404" {
+  with_server(() => {
+    _ = add_imprint("Wren", add_publisher("Alder"))
+    expect admin().get("/imprints/9").status() == 404
+    expect admin().put("/imprints/9", `{"name":"Lark","first_owner_id":1}`).status() == 404
+    expect admin().delete("/imprints/1/sales/2020-01-01").status() == 404
+  })
+}

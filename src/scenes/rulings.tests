@@ -90,3 +90,7 @@ test "of several rulings on a book the earliest counts, whenever it was made" {
     }
   })
 }
+
+test "a ruling that isn't there can't be removed" {
+  with_server(() => { expect admin().delete("/rulings/9").status() == 404 })
+}

@@ -61,6 +61,10 @@ test "two records of one book that are sent at once aren't both taken" {
   })
 }
 
+test "a shortlisting that isn't there can't be removed" {
+  with_server(() => { expect admin().delete("/shortlistings/9").status() == 404 })
+}
+
 // ## Two records that turn out to be one book
 
 test "a year isn't decided while its entries show two shortlistings to be of one book" {

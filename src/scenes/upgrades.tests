@@ -4,8 +4,8 @@ import server/test_db
 import ../likeness
 import ../main { with_upgrade_from }
 import ./helpers/calls {
-  Publisher, add_account, admin, disregard, eligible_titles, find_same, open_year, refusal_of, rule,
-  shortlist, skip,
+  Publisher, add_account, admin, decide, disregard, eligible_titles, find_same, open_year,
+  refusal_of, rule, shortlist, skip,
 }
 import ./helpers/lists { Book, retitled }
 import ./lookalikes { expect_held_up_by, expect_retitling_caught }
@@ -140,7 +140,7 @@ fn with_2020_decided_before(decision: [Sql], scene: fn(Publisher)) {
   })
 }
 
-// The build before `same_as` saved this for those entries.
+// That build saved this for a list that had Salt three times.
 const salts_as_decided: Str = """
   \{"publisher_id":1,"is_final":true,"allowance":\{"total":2,"base":2,"extra":0,"shortlistings":[]},
   "entries":[\{"rank":1,"title":"Salt","first_published":"2019-09-01","is_eligible":false,
@@ -270,5 +270,27 @@ test "an invisible character doesn't hide a lookalike in a year that an older bu
     """
   with_2020_decided_before([decision], alder => {
     expect_held_up_by(alder, "\u{200e}The Ember", "The Ember: A Novel")
+  })
+}
+
+// ## From the last build that read ™ as letters
+
+test "two shortlistings whose titles have become equal both count, and hold up the decision" {
+  saved: Sql = """
+    insert into publisher (name) values ('Alder');
+    insert into imprint (name, first_owner_id) values ('Wren', 1);
+    insert into shortlisting (year, imprint_id, title, author)
+      values (2018, 1, 'Joy™', 'Bo Day'), (2018, 1, 'Joy', 'Bo Day')
+    """
+  with_upgrade_from(:before_signs, [saved], () => {
+    alder = Publisher { id: 1, client: add_account("Alder", "publisher", 1) }
+    open_year(2020, base_entries: 2)
+    expect alder.allowance(2020) == 4
+    refusal = decide(2020)
+    expect refusal.status() == 409 and refusal.text_at("code") == "shortlisted_twice"
+    expect refusal.text_at("error") == "Entries show shortlistings 1 and 2 as one book. Remove one."
+
+    expect admin().delete("/shortlistings/2").status() == 204
+    expect alder.allowance(2020) == 3 and decide(2020).status() == 204
   })
 }

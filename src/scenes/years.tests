@@ -1,7 +1,9 @@
 // Each year's rules.
 import json
 import ../main { with_server }
-import ./helpers/calls { Rules, add_publisher, open_year, set_rules, try_to_set_rules, usual_rules }
+import ./helpers/calls {
+  Rules, add_publisher, decide, open_year, set_rules, try_to_set_rules, usual_rules,
+}
 
 with main
 
@@ -31,5 +33,27 @@ test "rules that no book could meet are refused" {
     ] {
       expect try_to_set_rules(2027, wrong).status() == 400
     }
+  })
+}
+
+test "the rules' counts of entries and years are at most 1,000" {
+  with_server(() => {
+    for (count, status) in [(1000, 204), (1001, 400)] {
+      for rules in [
+        Rules { ..usual_rules(2020), base_entries: count },
+        Rules { ..usual_rules(2020), entries_per_shortlisting: count },
+        Rules { ..usual_rules(2020), lookback_years: count },
+      ] {
+        expect try_to_set_rules(2020, rules).status() == status
+      }
+    }
+  })
+}
+
+test "a year that has no rules can't be decided, and has no entries to read" {
+  with_server(() => {
+    alder = add_publisher("Alder")
+    expect decide(2020).status() == 404
+    expect alder.client.get(alder.path(2020, "entries")).status() == 404
   })
 }
