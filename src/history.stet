@@ -6,7 +6,7 @@ import time { Date }
 import server/db { Tx }
 import ./access { Admin, Editable, Entries }
 import ./assessment { Assessment }
-import ./books { Fact, Mention }
+import ./books { Mention }
 import ./chains
 import ./eligibility { Submission }
 import ./entries
@@ -15,6 +15,8 @@ import ./isbn
 import ./likeness { ShortTitle }
 import ./marks { Mark }
 import ./rules { Year }
+import ./rulings { Ruling }
+import ./shortlistings { ShortlistingRow }
 import ./sources { Source }
 
 pub data MarkRow { mark: Mark, entry_id: Int, published_on: Date, eligible_in: Year? }
@@ -55,20 +57,6 @@ pub fn was_eligible(edit tx: Tx, entry_id: Int) -> Bool {
     .any(row => row.eligible_in is not none)
 }
 
-data Shortlisted is Row { id: Int, title: Text, author: Text, year: Year }
-
-fn Shortlisted.mark(self) -> Mark { marks.of_title(@title, @author) }
-
-// A shortlisted book was eligible, even if that was before this service was used.
-fn Shortlisted.mention(self) -> Mention {
-  source = sources.of_shortlisting(@year, @id, @title)
-  Mention { marks: [@mark()], fact: :eligible_in(@year), source }
-}
-
-data Ruled is Row { id: Int, title: Text, author: Text, first_published: Date }
-
-fn Ruled.mark(self) -> Mark { marks.of_title(@title, @author) }
-
 pub data PastEntry { entry_id: Int, marks: List<Mark>, published_on: Date, eligible_in: Year? }
 pub PastEntry is Row
 
@@ -86,17 +74,11 @@ pub fn load(
   entered: [List<Mark>],
   readable: Editable<Entries>,
 ) -> List<Mention> {
-  var mentions = tx.all<Shortlisted>("select * from {access.shortlistings()} where year <> {year}")
-    .map(row => row.mention())
-
-  for ruled in tx.all<Ruled>("select * from {access.rulings()}") {
-    fact = Fact.ruled_first_published(ruled.first_published)
-    mentions.push(Mention { marks: [ruled.mark()], fact })
-  }
-
+  shortlisted = shortlistings.outside(edit tx, year).map(row => row.mention())
+  ruled = tx.all<Ruling>("select * from {access.rulings()}").map(ruling => ruling.mention())
   joins = findings_of_same(edit tx)
   linked = believed_entries(edit tx, entered.flat_map(own => own), joins)
-  mentions + mentions_of(joins, linked, eligible_among(edit tx, readable, linked))
+  shortlisted + ruled + mentions_of(joins, linked, eligible_among(edit tx, readable, linked))
 }
 
 data Titled is Row { id: Int, year: Year, publisher_id: Int, rank: Int, title: Text }
@@ -124,7 +106,7 @@ pub data Sources { entry_ids: List<Int>, ruling_ids: List<Int>, finding_ids: Lis
 pub fn sources_of(edit tx: Tx, book: Set<Mark>) -> Sources {
   joins = findings_of_same(edit tx)
   linked = believed_entries(edit tx, book.keys(), joins)
-  rulings = tx.all<Ruled>("select * from {access.rulings()} order by id")
+  rulings = tx.all<Ruling>("select * from {access.rulings()} order by id")
   Sources {
     entry_ids: linked.filter(past => book.has(past.marks[0])).map(past => past.entry_id),
     ruling_ids: rulings.filter(ruled => book.has(ruled.mark())).map(ruled => ruled.id),
@@ -135,7 +117,7 @@ pub fn sources_of(edit tx: Tx, book: Set<Mark>) -> Sources {
 // Returns the shortlistings' ids for each book that has more than one. Where their marks differ,
 // it's findings and the decided years' entries that show them to be one book.
 pub fn repeated_shortlistings(edit tx: Tx) -> List<List<Int>> {
-  recorded = tx.all<Shortlisted>("select * from {access.shortlistings()} order by id")
+  recorded = tx.all<ShortlistingRow>("select * from {access.shortlistings()} order by id")
   links = past_mentions(edit tx, recorded.map(row => row.mark()))
   found = books.identify(recorded.map(row => row.mention()) + links)
 
@@ -149,7 +131,7 @@ pub type Link = entry(id: Int) | finding(id: Int)
 // Returns the fewest entries and findings that lead from one of a book's shortlistings to another.
 pub fn links_joining(edit tx: Tx, first_id: Int, second_id: Int) -> List<Link> {
   ends = [first_id, second_id].map(id => {
-    (tx.find<Shortlisted>(access.shortlistings(), id) else panic("it's recorded")).mark()
+    (tx.find<ShortlistingRow>(access.shortlistings(), id) else panic("it's recorded")).mark()
   })
 
   joins = findings_of_same(edit tx)

@@ -15,6 +15,7 @@ import ./entries { SavedEntry }
 import ./history
 import ./marks { Mark }
 import ./rules { Year }
+import ./shortlistings
 import ./years
 
 pub fn add_routes(edit router: http.Router<Bearer>) {
@@ -78,11 +79,8 @@ pub fn decided(edit tx: Tx, admin: Admin, year: Year, ids: [Int]) -> List<Record
   rows.map(row => of_submission(row.saved.row.year, (copy row.saved).submission(), row.is_eligible))
 }
 
-data Shortlisted is Row { id: Int, year: Year, title: Text, author: Text }
-
 pub fn shortlisted_outside(edit tx: Tx, year: Year) -> List<Record> {
-  rows = tx.all<Shortlisted>("select * from {access.shortlistings()} where year <> {year}")
-  rows.map(row => {
+  shortlistings.outside(edit tx, year).map(row => {
     Record { year: row.year, shortlisting_id: row.id, title: row.title, authors: [row.author] }
   })
 }

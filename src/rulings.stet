@@ -9,7 +9,8 @@ import server/http { Created }
 import server/row
 import server/verbs { Verbs }
 import ./access { Admin, Bearer }
-import ./marks
+import ./books { Mention }
+import ./marks { Mark }
 import ./wire { Added, Name, Paging }
 
 pub fn add_routes(edit router: http.Router<Bearer>) {
@@ -18,12 +19,22 @@ pub fn add_routes(edit router: http.Router<Bearer>) {
   router.change("DELETE /rulings/:id", remove_ruling)
 }
 
+pub data Ruling { id: Int, title: Text, author: Text, first_published: Date }
+Ruling is Json
+pub Ruling is Row
+
+pub fn Ruling.mark(self) -> Mark { marks.of_title(@title, @author) }
+
+pub fn Ruling.mention(self) -> Mention {
+  Mention { marks: [@mark()], fact: :ruled_first_published(@first_published) }
+}
+
 data NewRuling is Json { title: Name, author: Name, first_published: Date }
 
 fn add_ruling(admin: Admin, edit tx: Tx, new: NewRuling) -> Created<Added> {
   mark = marks.of_title(new.title, new.author)
   made = tx.all<Ruling>("select * from {access.edit_rulings(admin)}")
-  if made.any(ruling => marks.of_title(ruling.title, ruling.author) == mark) {
+  if made.any(ruling => ruling.mark() == mark) {
     fail error.conflict("That book has a ruling.", code: "already_ruled")
   }
 
@@ -32,8 +43,6 @@ fn add_ruling(admin: Admin, edit tx: Tx, new: NewRuling) -> Created<Added> {
     values ({new.title}, {new.author}, {new.first_published}) returning id
     """)))
 }
-
-data Ruling is Json, Row { id: Int, title: Text, author: Text, first_published: Date }
 
 fn list_rulings(admin: Admin, paging: Paging) -> Page<Ruling> {
   db.page<Ruling>(access.edit_rulings(admin), "id", paging.page())

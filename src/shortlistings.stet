@@ -9,15 +9,30 @@ import server/verbs { Verbs }
 import ./access { Admin, Bearer }
 import ./allowance { Shortlisting }
 import ./assessment
+import ./books { Mention }
 import ./history { Link }
 import ./imprints
+import ./marks { Mark }
 import ./rules { Year }
+import ./sources
 import ./wire { Added, Name, Paging }
 
 pub fn add_routes(edit router: http.Router<Bearer>) {
   router.with(assessment.whole_year, group => group.change("POST /shortlistings", add_shortlisting))
   router.read("GET /shortlistings", list_shortlistings)
   router.change("DELETE /shortlistings/:id", remove_shortlisting)
+}
+
+pub data ShortlistingRow { id: Int, year: Year, imprint_id: Int, title: Text, author: Text }
+ShortlistingRow is Json
+pub ShortlistingRow is Row
+
+pub fn ShortlistingRow.mark(self) -> Mark { marks.of_title(@title, @author) }
+
+// A shortlisted book was eligible, even if that was before this service was used.
+pub fn ShortlistingRow.mention(self) -> Mention {
+  source = sources.of_shortlisting(@year, @id, @title)
+  Mention { marks: [@mark()], fact: :eligible_in(@year), source }
 }
 
 // It names an imprint and no publisher, since the credit goes wherever the imprint does. For a book
@@ -89,20 +104,17 @@ fn list_links(links: [Link], places: Map<Int, Place>) -> Sentence {
   "{list_links(links[..half], places)}; {list_links(links[half..], places)}"
 }
 
-data ShortlistingRow is Json, Row {
-  id: Int,
-  year: Year,
-  imprint_id: Int,
-  title: Text,
-  author: Text,
-}
-
 fn list_shortlistings(_: SignedIn<Bearer>, paging: Paging) -> Page<ShortlistingRow> {
   db.page<ShortlistingRow>(access.shortlistings(), "id", paging.page())
 }
 
 fn remove_shortlisting(admin: Admin, edit tx: Tx, id: Int) {
   tx.must_change("delete from {access.edit_shortlistings(admin)} where id = {id}")
+}
+
+// Returns those of every other year.
+pub fn outside(edit tx: Tx, year: Year) -> List<ShortlistingRow> {
+  tx.all<ShortlistingRow>("select * from {access.shortlistings()} where year <> {year}")
 }
 
 // Returns all of them, which is a handful for each year.
