@@ -9,6 +9,7 @@ import server/verbs { Verbs }
 import ./access { Admin, Bearer, Editable, Entries, ForPublisher }
 import ./eligibility { Submission }
 import ./entry { Authors, Editions, Entry }
+import ./idle_time
 import ./imprints
 import ./rules { Year }
 import ./wire { Name }
@@ -90,39 +91,11 @@ pub fn SavedEntry.submission(take self) -> Submission {
 }
 
 pub fn load(edit tx: Tx, rows: Editable<Entries>, year: Year) -> List<Submission> {
-  allow_time_for(edit tx, rows.where("year = {year}"))
+  idle_time.allow_for_lists(edit tx, rows.where("year = {year}"))
   var submissions = List<Submission>()
   for saved in take tx.all<SavedEntry>("select * from {rows} where year = {year} order by rank") {
     submissions.push(saved.submission())
   }
 
   submissions
-}
-
-// Postgres ends a transaction that sends nothing for 3 s, so that a lost one soon frees its locks.
-// But comparing many titles takes longer, so this one gets a second more for each list that it
-// loads. That's about ten times what the costliest list needs.
-pub fn allow_time_for(edit tx: Tx, rows: Editable<Entries>) {
-  _ = tx.one<Text?>("""
-    select set_config(
-      'idle_in_transaction_session_timeout',
-      greatest(
-        extract(epoch from current_setting('idle_in_transaction_session_timeout')::interval)::bigint,
-        3 + count(*)) || 's',
-      true)
-    from (select distinct year, publisher_id from {rows}) lists
-    """)
-}
-
-// Likewise, it gets a second more for each 100,000 marks that it loads from decided years.
-pub fn allow_time_for_marks(edit tx: Tx, count: Int) {
-  seconds = count / 100_000
-  if seconds == 0 { return }
-  _ = tx.one<Text?>("""
-    select set_config(
-      'idle_in_transaction_session_timeout',
-      extract(epoch from current_setting('idle_in_transaction_session_timeout')::interval)::bigint
-        + {seconds} || 's',
-      true)
-    """)
 }

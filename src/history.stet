@@ -9,8 +9,8 @@ import ./assessment { Assessment }
 import ./books { Mention }
 import ./chains
 import ./eligibility { Submission }
-import ./entries
 import ./findings { Pair }
+import ./idle_time
 import ./isbn
 import ./likeness { ShortTitle }
 import ./marks { Mark }
@@ -175,7 +175,7 @@ fn mentions_of(joins: [Pair], linked: [PastEntry], by_id: Map<Int, Source>) -> L
 fn believed_entries(edit tx: Tx, wanted: [Mark], joins: [Pair]) -> List<PastEntry> {
   placeholders = Set.of(isbn.placeholders.map(number => marks.of_isbn(number)))
   var linked = linked_entries(edit tx, wanted, joins)
-  entries.allow_time_for_marks(edit tx, linked.sum(past => past.marks.size))
+  idle_time.allow_for_marks(edit tx, linked.sum(past => past.marks.size))
   for edit past in linked { past.marks.retain(mark => not placeholders.has(mark)) }
   linked
 }

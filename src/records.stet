@@ -13,6 +13,7 @@ import ./books
 import ./eligibility { Submission, Verdict }
 import ./entries { SavedEntry }
 import ./history
+import ./idle_time
 import ./marks { Mark }
 import ./rules { Year }
 import ./shortlistings
@@ -70,7 +71,7 @@ data DecidedEntry is Row { saved: SavedEntry, is_eligible: Bool }
 // Returns the records of these decided entries, which have to do with `year`.
 pub fn decided(edit tx: Tx, admin: Admin, year: Year, ids: [Int]) -> List<Record> {
   all = access.all_entries(admin)
-  entries.allow_time_for(edit tx, all.where("year = {year} or id = any({ids})"))
+  idle_time.allow_for_lists(edit tx, all.where("year = {year} or id = any({ids})"))
   rows = tx.all<DecidedEntry>("""
     select entry.*, entry_id is not null as is_eligible
     from {all} left join {access.edit_eligible_books(admin)} on entry_id = id
