@@ -76,9 +76,8 @@ pub fn load(
 ) -> List<Mention> {
   shortlisted = shortlistings.outside(edit tx, year).map(row => row.mention())
   ruled = tx.all<Ruling>("select * from {access.rulings()}").map(ruling => ruling.mention())
-  joins = findings_of_same(edit tx)
-  linked = believed_entries(edit tx, entered.flat_map(own => own), joins)
-  shortlisted + ruled + mentions_of(joins, linked, eligible_among(edit tx, readable, linked))
+  links = links_from(edit tx, entered.flat_map(own => own))
+  shortlisted + ruled + links.mentions(eligible_among(edit tx, readable, links.entries))
 }
 
 data Titled is Row { id: Int, year: Year, publisher_id: Int, rank: Int, title: Text }
@@ -104,13 +103,12 @@ pub data Sources { entry_ids: List<Int>, ruling_ids: List<Int>, finding_ids: Lis
 
 // Given all of a book's marks, returns its decided entries, rulings and findings of "same".
 pub fn sources_of(edit tx: Tx, book: Set<Mark>) -> Sources {
-  joins = findings_of_same(edit tx)
-  linked = believed_entries(edit tx, book.keys(), joins)
+  links = links_from(edit tx, book.keys())
   rulings = tx.all<Ruling>("select * from {access.rulings()} order by id")
   Sources {
-    entry_ids: linked.filter(past => book.has(past.marks[0])).map(past => past.entry_id),
+    entry_ids: links.entries.filter(past => book.has(past.marks[0])).map(past => past.entry_id),
     ruling_ids: rulings.filter(ruled => book.has(ruled.mark())).map(ruled => ruled.id),
-    finding_ids: joins.filter(found => book.has(found.marks[0])).map(found => found.id),
+    finding_ids: links.findings.filter(found => book.has(found.marks[0])).map(found => found.id),
   }
 }
 
@@ -118,7 +116,7 @@ pub fn sources_of(edit tx: Tx, book: Set<Mark>) -> Sources {
 // it's findings and the decided years' entries that show them to be one book.
 pub fn repeated_shortlistings(edit tx: Tx) -> List<List<Int>> {
   recorded = tx.all<ShortlistingRow>("select * from {access.shortlistings()} order by id")
-  links = past_mentions(edit tx, recorded.map(row => row.mark()))
+  links = links_from(edit tx, recorded.map(row => row.mark())).mentions()
   found = books.identify(recorded.map(row => row.mention()) + links)
 
   var by_book = Map<Size, List<Int>>()
@@ -134,32 +132,41 @@ pub fn links_joining(edit tx: Tx, first_id: Int, second_id: Int) -> List<Link> {
     (tx.find<ShortlistingRow>(access.shortlistings(), id) else panic("it's recorded")).mark()
   })
 
-  joins = findings_of_same(edit tx)
-  linked = believed_entries(edit tx, ends, joins)
-  links = linked.map(past => (Link.entry(past.entry_id), past.marks))
-    + joins.map(found => (Link.finding(found.id), found.marks))
+  known = links_from(edit tx, ends)
+  links = known.entries.map(past => (Link.entry(past.entry_id), past.marks))
+    + known.findings.map(found => (Link.finding(found.id), found.marks))
   chain =
     chains.shortest(links.map(link => link.1), ends[0], ends[1]) else panic("they're of one book")
   chain.map(at => links[at].0)
-}
-
-fn findings_of_same(edit tx: Tx) -> List<Pair> {
-  findings.load(edit tx, access.findings().where("same"))
 }
 
 pub fn findings_of_different(edit tx: Tx) -> List<Pair> {
   findings.load(edit tx, access.findings().where("not same"))
 }
 
-// Returns what findings and decided years' entries say of the books that have these marks.
-pub fn past_mentions(edit tx: Tx, wanted: [Mark]) -> List<Mention> {
-  joins = findings_of_same(edit tx)
-  mentions_of(joins, believed_entries(edit tx, wanted, joins), Map())
+// ## Following links
+
+// What can join books: every finding of "same", and the decided entries that a search reached.
+pub data Links { findings: List<Pair>, entries: List<PastEntry> }
+
+// Follows findings and decided entries from these marks. It leaves out the marks that older builds
+// stored for placeholder ISBNs, so some of the entries may turn out to be of other books.
+//
+// It also lengthens the transaction's idle time, so that the caller can compare what it returns.
+pub fn links_from(edit tx: Tx, wanted: [Mark]) -> Links {
+  joins = findings.load(edit tx, access.findings().where("same"))
+  var linked = linked_entries(edit tx, wanted, joins)
+  idle_time.allow_for_marks(edit tx, linked.sum(past => past.marks.size))
+
+  placeholders = Set.of(isbn.placeholders.map(number => marks.of_isbn(number)))
+  for edit past in linked { past.marks.retain(mark => not placeholders.has(mark)) }
+  Links { findings: joins, entries: linked }
 }
 
-fn mentions_of(joins: [Pair], linked: [PastEntry], by_id: Map<Int, Source>) -> List<Mention> {
-  var mentions = joins.map(found => books.named(found.marks))
-  for past in linked {
+// Returns what they say of their books. `by_id` has the eligible entries that may be named.
+pub fn Links.mentions(self, by_id: Map<Int, Source> = Map()) -> List<Mention> {
+  var mentions = @findings.map(found => books.named(found.marks))
+  for past in @entries {
     mentions.push(Mention { marks: past.marks, fact: :published(past.published_on) })
     if past.eligible_in is some(earlier) {
       source = by_id.get(past.entry_id)
@@ -168,16 +175,6 @@ fn mentions_of(joins: [Pair], linked: [PastEntry], by_id: Map<Int, Source>) -> L
   }
 
   mentions
-}
-
-// Like `linked_entries`, but without the marks that older builds stored for placeholder ISBNs. So
-// some of the entries may no longer be linked, and are then of other books.
-fn believed_entries(edit tx: Tx, wanted: [Mark], joins: [Pair]) -> List<PastEntry> {
-  placeholders = Set.of(isbn.placeholders.map(number => marks.of_isbn(number)))
-  var linked = linked_entries(edit tx, wanted, joins)
-  idle_time.allow_for_marks(edit tx, linked.sum(past => past.marks.size))
-  for edit past in linked { past.marks.retain(mark => not placeholders.has(mark)) }
-  linked
 }
 
 // Returns the past entries that have one of these marks, those that a mark or a finding links to

@@ -97,7 +97,8 @@ fn make_cards(edit tx: Tx, suspects: [Suspect], assessed: Assessment) -> (List<C
   names = history.findings_of_different(edit tx).flat_map(finding => finding.marks)
   asked = (suspects.map(one => one.record.mark()) + names).map(mark => books.named([mark]))
   entered = assessed.verdicts.map(one => books.named(assessed.marks_of(one)))
-  found = books.identify(asked + entered + assessed.history + history.past_mentions(edit tx, names))
+  past = history.links_from(edit tx, names).mentions()
+  found = books.identify(asked + entered + assessed.history + past)
 
   cards = List.filled_by(suspects.size, at => {
     features = likeness.features(suspects[at].short_title, suspects[at].record.authors)
