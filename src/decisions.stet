@@ -13,7 +13,7 @@ import ./eligibility { Verdict }
 import ./history
 import ./lookalikes
 import ./rules { Year }
-import ./shortlistings
+import ./shortlisted_twice
 import ./years { PrizeYear }
 
 pub fn add_routes(edit router: http.Router<Bearer>) {
@@ -79,7 +79,7 @@ fn decide(admin: Admin, edit tx: Tx, year: Year) {
   // again if something has changed, so the refusals below aren't for what's been mended since.
   tx.must_change("update {access.edit_years(admin)} set is_decided = true where year = {year}")
 
-  shortlistings.check_each_book_once(edit tx, admin)  // This has to see what was just recorded.
+  shortlisted_twice.check_none(edit tx, admin)  // This has to see what was just recorded.
   disputes.check_none(assessed, prize.rules)
   if not unsettled.is_empty() {
     fail error.conflict("Eligible entries have unsettled lookalikes.", code: "lookalikes")

@@ -7,7 +7,6 @@ import server/db { Tx }
 import ./access { Admin, Editable, Entries }
 import ./assessment { Assessment }
 import ./books { Mention }
-import ./chains
 import ./eligibility { Submission }
 import ./findings { Pair }
 import ./idle_time
@@ -16,7 +15,7 @@ import ./likeness { ShortTitle }
 import ./marks { Mark }
 import ./rules { Year }
 import ./rulings { Ruling }
-import ./shortlistings { ShortlistingRow }
+import ./shortlistings
 import ./sources { Source }
 
 pub data MarkRow { mark: Mark, entry_id: Int, published_on: Date, eligible_in: Year? }
@@ -110,34 +109,6 @@ pub fn sources_of(edit tx: Tx, book: Set<Mark>) -> Sources {
     ruling_ids: rulings.filter(ruled => book.has(ruled.mark())).map(ruled => ruled.id),
     finding_ids: links.findings.filter(found => book.has(found.marks[0])).map(found => found.id),
   }
-}
-
-// Returns the shortlistings' ids for each book that has more than one. Where their marks differ,
-// it's findings and the decided years' entries that show them to be one book.
-pub fn repeated_shortlistings(edit tx: Tx) -> List<List<Int>> {
-  recorded = tx.all<ShortlistingRow>("select * from {access.shortlistings()} order by id")
-  links = links_from(edit tx, recorded.map(row => row.mark())).mentions()
-  found = books.identify(recorded.map(row => row.mention()) + links)
-
-  var by_book = Map<Size, List<Int>>()
-  for at, row in recorded { by_book.get_or_insert(found[at].number, []).push(row.id) }
-  by_book.values().filter(ids => ids.size > 1)
-}
-
-pub type Link = entry(id: Int) | finding(id: Int)
-
-// Returns the fewest entries and findings that lead from one of a book's shortlistings to another.
-pub fn links_joining(edit tx: Tx, first_id: Int, second_id: Int) -> List<Link> {
-  ends = [first_id, second_id].map(id => {
-    (tx.find<ShortlistingRow>(access.shortlistings(), id) else panic("it's recorded")).mark()
-  })
-
-  known = links_from(edit tx, ends)
-  links = known.entries.map(past => (Link.entry(past.entry_id), past.marks))
-    + known.findings.map(found => (Link.finding(found.id), found.marks))
-  chain =
-    chains.shortest(links.map(link => link.1), ends[0], ends[1]) else panic("they're of one book")
-  chain.map(at => links[at].0)
 }
 
 pub fn findings_of_different(edit tx: Tx) -> List<Pair> {
