@@ -10,6 +10,7 @@ import ./eligibility { Context, Submission, Verdict }
 import ./entries
 import ./history
 import ./imprints
+import ./likeness { ShortTitle }
 import ./marks { Mark }
 import ./publishers
 import ./refusals { Reason }
@@ -114,6 +115,11 @@ pub fn assess_all(edit tx: Tx, admin: Admin, prize: PrizeYear) -> Assessment {
 
 pub fn Assessment.marks_of(self, verdict: Verdict) -> [Mark] {
   @marks.get(verdict.submission.id) else panic("it was assessed")
+}
+
+// Returns one for each verdict. They can be slow to make, and only some callers need them.
+pub fn Assessment.short_titles(self) -> List<ShortTitle> {
+  @verdicts.map(verdict => likeness.short_title(verdict.submission.entry.title))
 }
 
 pub data EntryResult {

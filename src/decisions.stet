@@ -7,10 +7,10 @@ import server/db { Tx }
 import server/http
 import server/verbs { Verbs }
 import ./access { Admin, Bearer, Judge }
+import ./archive
 import ./assessment { Assessment, Report }
 import ./disputes
 import ./eligibility { Verdict }
-import ./history
 import ./lookalikes
 import ./rules { Year }
 import ./shortlisted_twice
@@ -65,7 +65,7 @@ fn decide(admin: Admin, edit tx: Tx, year: Year) {
   }
 
   assessed = assessment.assess_all(edit tx, admin, prize)
-  titles = assessed.verdicts.map(verdict => history.short_title_of(verdict.submission))
+  titles = assessed.short_titles()
 
   // This comes before the year's own entries are recorded, or they'd count as decided ones too.
   unsettled = lookalikes.find(edit tx, admin, year, assessed, titles)
@@ -73,7 +73,7 @@ fn decide(admin: Admin, edit tx: Tx, year: Year) {
   _ = tx.insert_all(access.all_reports(admin), final_reports(prize, assessed))
   _ = tx.insert_all(access.edit_eligible_books(admin), judges_list(year, assessed.verdicts))
 
-  history.record(edit tx, admin, year, assessed, titles)
+  archive.save(edit tx, admin, year, assessed, titles)
 
   // The database now refuses to add anything to the year. This is also where the decision starts
   // again if something has changed, so the refusals below aren't for what's been mended since.

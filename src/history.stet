@@ -1,13 +1,12 @@
-// What the prize remembers of books from one year to the next, so that leaving an old edition out
-// of an entry doesn't make the book new.
+// Searches what's known of books from other years, rulings and findings, so that leaving an old
+// edition out of an entry doesn't make the book new. archive.stet saves a decided year's part.
 import json { AsText }
 import sql { Row }
 import time { Date }
 import server/db { Tx }
-import ./access { Admin, Editable, Entries }
-import ./assessment { Assessment }
+import ./access { Editable, Entries }
+import ./archive { MarkRow }
 import ./books { Mention }
-import ./eligibility { Submission }
 import ./findings { Pair }
 import ./idle_time
 import ./isbn
@@ -17,44 +16,6 @@ import ./rules { Year }
 import ./rulings { Ruling }
 import ./shortlistings
 import ./sources { Source }
-
-pub data MarkRow { mark: Mark, entry_id: Int, published_on: Date, eligible_in: Year? }
-pub MarkRow is Row
-
-pub data ShortTitleRow { short_title: ShortTitle, entry_id: Int }
-pub ShortTitleRow is Row
-
-pub fn short_title_of(submission: Submission) -> ShortTitleRow {
-  ShortTitleRow {
-    short_title: likeness.short_title(submission.entry.title),
-    entry_id: submission.id,
-  }
-}
-
-// Remembers a decided year's entries, including the refused ones.
-pub fn record(
-  edit tx: Tx,
-  admin: Admin,
-  year: Year,
-  assessed: Assessment,
-  titles: [ShortTitleRow],
-) {
-  rows = assessed.verdicts.flat_map(verdict => {
-    published_on = verdict.submission.entry.earliest_edition()
-    eligible_in: Year? = if verdict.is_eligible() { year } else { none }
-    assessed.marks_of(verdict).map(mark => {
-      MarkRow { mark, entry_id: verdict.submission.id, published_on, eligible_in }
-    })
-  })
-
-  _ = tx.insert_all(access.edit_entry_marks(admin), rows)
-  _ = tx.insert_all(access.edit_short_titles(admin), titles)
-}
-
-pub fn was_eligible(edit tx: Tx, entry_id: Int) -> Bool {
-  tx.all<MarkRow>("select * from {access.entry_marks()} where entry_id = {entry_id}")
-    .any(row => row.eligible_in is not none)
-}
 
 pub data PastEntry { entry_id: Int, marks: List<Mark>, published_on: Date, eligible_in: Year? }
 pub PastEntry is Row
@@ -96,6 +57,11 @@ pub fn entries_titled(edit tx: Tx, wanted: [ShortTitle]) -> List<Int> {
     select entry_id from {access.short_titles()} where short_title in (select unnest({wanted}::text[]))
     except select entry_id from {access.disregards()}
     """)
+}
+
+pub fn was_eligible(edit tx: Tx, entry_id: Int) -> Bool {
+  tx.all<MarkRow>("select * from {access.entry_marks()} where entry_id = {entry_id}")
+    .any(row => row.eligible_in is not none)
 }
 
 pub data Sources { entry_ids: List<Int>, ruling_ids: List<Int>, finding_ids: List<Int> }

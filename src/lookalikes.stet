@@ -8,7 +8,7 @@ import ./access { Admin, Bearer }
 import ./assessment { Assessment }
 import ./books
 import ./eligibility { Verdict }
-import ./history { ShortTitleRow }
+import ./history
 import ./likeness { Apart, Card, ShortTitle }
 import ./records { Record }
 import ./rules { Year }
@@ -29,10 +29,9 @@ pub fn find(
   admin: Admin,
   year: Year,
   assessed: Assessment,
-  titles: [ShortTitleRow],
+  titles: [ShortTitle],
 ) -> List<Unsettled> {
-  own_titles = titles.map(row => row.short_title)
-  suspects = sharing_a_short_title(edit tx, admin, year, assessed.verdicts, own_titles)
+  suspects = sharing_a_short_title(edit tx, admin, year, assessed.verdicts, titles)
   if suspects.is_empty() { return [] }
 
   (cards, apart) = make_cards(edit tx, suspects, assessed)
@@ -116,8 +115,7 @@ fn list_lookalikes(admin: Admin, edit tx: Tx, year: Year) -> Lookalikes {
   prize = years.load(edit tx, year)
   prize.check_undecided()
   assessed = assessment.assess_all(edit tx, admin, prize)
-  titles = assessed.verdicts.map(verdict => history.short_title_of(verdict.submission))
-  unsettled = find(edit tx, admin, year, assessed, titles)
+  unsettled = find(edit tx, admin, year, assessed, assessed.short_titles())
   Lookalikes {
     entries: unsettled.map(one => {
       Line {

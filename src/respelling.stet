@@ -3,8 +3,10 @@
 // the rest when the server starts.
 import server/db { Tx }
 import ./access
+import ./archive { MarkRow, ShortTitleRow }
 import ./entries
-import ./history { MarkRow, PastEntry }
+import ./history { PastEntry }
+import ./likeness
 import ./rules { Year }
 
 pub fn catch_up() {
@@ -41,7 +43,10 @@ fn respell_next_year(edit tx: Tx) -> Bool {
   without_year = rows.map(row => MarkRow { ..copy row, eligible_in: none })
   _ = tx.insert_all(tables.marks, without_year, on_conflict: "do nothing")
 
-  titles = submissions.map(one => history.short_title_of(one))
+  titles = submissions.map(one => {
+    ShortTitleRow { short_title: likeness.short_title(one.entry.title), entry_id: one.id }
+  })
+
   _ = tx.insert_all(tables.short_titles, titles, on_conflict: "do nothing")
   tx.execute("delete from {tables.years} where year = {year}")
   true
