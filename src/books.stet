@@ -81,6 +81,14 @@ pub fn marks_of_first(mentions: [Mention]) -> Set<Mark> {
   found
 }
 
+// Returns the number of each asked mark's book. Two have one number if the mentions join them.
+pub fn numbers_by_mark(asked: [Mark], take mentions: List<Mention>) -> Map<Mark, Size> {
+  numbers = number_books(asked.map(mark => named([mark])) + mentions)
+  var by_mark = Map<Mark, Size>()
+  for at, mark in asked { by_mark[mark] = numbers[at] }
+  by_mark
+}
+
 pub spec fn share_a_mark(a: [Mark], b: [Mark]) -> Bool {
   any mark in a { b.has(mark) }
 }

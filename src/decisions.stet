@@ -11,6 +11,7 @@ import ./archive
 import ./assessment { Assessment, Report }
 import ./disputes
 import ./eligibility { Verdict }
+import ./likeness { ShortTitle }
 import ./lookalikes
 import ./rules { Year }
 import ./shortlisted_twice
@@ -67,23 +68,26 @@ fn decide(admin: Admin, edit tx: Tx, year: Year) {
   assessed = assessment.assess_all(edit tx, admin, prize)
   titles = assessed.short_titles()
 
-  // This comes before the year's own entries are recorded, or they'd count as decided ones too.
+  // This comes before the year's own entries are saved, or they'd count as decided ones too.
   unsettled = lookalikes.find(edit tx, admin, year, assessed, titles)
+  save(edit tx, admin, prize, assessed, titles)
 
+  // The checks come last, in the order that their refusals take, and one that fails undoes it all.
+  // The first has to see the entries that were just saved. And saving starts the decision again if
+  // something has changed, so no refusal is for what's been mended since.
+  shortlisted_twice.check_none(edit tx, admin)
+  disputes.check_none(assessed, prize.rules)
+  lookalikes.check_none(unsettled)
+}
+
+fn save(edit tx: Tx, admin: Admin, prize: PrizeYear, assessed: Assessment, titles: [ShortTitle]) {
+  year = prize.year
   _ = tx.insert_all(access.all_reports(admin), final_reports(prize, assessed))
   _ = tx.insert_all(access.edit_eligible_books(admin), judges_list(year, assessed.verdicts))
-
   archive.save(edit tx, admin, year, assessed, titles)
 
-  // The database now refuses to add anything to the year. This is also where the decision starts
-  // again if something has changed, so the refusals below aren't for what's been mended since.
+  // After this, the database refuses to add anything to the year.
   tx.must_change("update {access.edit_years(admin)} set is_decided = true where year = {year}")
-
-  shortlisted_twice.check_none(edit tx, admin)  // This has to see what was just recorded.
-  disputes.check_none(assessed, prize.rules)
-  if not unsettled.is_empty() {
-    fail error.conflict("Eligible entries have unsettled lookalikes.", code: "lookalikes")
-  }
 }
 
 fn final_reports(prize: PrizeYear, assessed: Assessment) -> List<ReportRow> {

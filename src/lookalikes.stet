@@ -1,5 +1,6 @@
 // Finds the entries that a decision would take, though they look like a record of another book. An
 // administrator settles each pair with a finding.
+import error
 import json { Json }
 import server/db { Tx }
 import server/http
@@ -22,6 +23,15 @@ pub fn add_routes(edit router: http.Router<Bearer>) {
 
 // Many entries may look like one record, so they share it.
 pub data Unsettled { entry: Frozen<Record>, like: List<Frozen<Record>> }
+
+// Fails with 409 if `find` found any.
+pub fn check_none(unsettled: [Unsettled]) {
+  claim succeeds == unsettled.is_empty()
+
+  if not unsettled.is_empty() {
+    fail error.conflict("Eligible entries have unsettled lookalikes.", code: "lookalikes")
+  }
+}
 
 // Returns them by publisher and rank. `titles` has one for each verdict.
 pub fn find(
@@ -90,22 +100,26 @@ fn sharing_a_short_title(
   suspects
 }
 
-// The history covers the books of this year's entries, and this adds those that findings name. A
-// record of any other book is unsettled, whatever else that book has.
+// Returns each suspect's card, and the books that findings of "different" have set apart.
 fn make_cards(edit tx: Tx, suspects: [Suspect], assessed: Assessment) -> (List<Card>, Apart) {
-  names = history.findings_of_different(edit tx).flat_map(finding => finding.marks)
-  asked = (suspects.map(one => one.record.mark()) + names).map(mark => books.named([mark]))
-  entered = assessed.verdicts.map(one => books.named(assessed.marks_of(one)))
-  past = history.links_from(edit tx, names).mentions()
-  found = books.identify(asked + entered + assessed.history + past)
+  different = history.findings_of_different(edit tx)
+  named = different.flat_map(finding => finding.marks)
 
+  // The history covers the books of this year's entries, and this adds those that findings name. A
+  // record of any other book is unsettled, whatever else that book has.
+  known = assessed.verdicts.map(one => books.named(assessed.marks_of(one)))
+    + assessed.history
+    + history.links_from(edit tx, named).mentions()
+
+  own_marks = suspects.map(one => one.record.mark())
+  book_of = books.numbers_by_mark(own_marks + named, known)
   cards = List.filled_by(suspects.size, at => {
     features = likeness.features(suspects[at].short_title, suspects[at].record.authors)
-    Card { features, book: found[at].number }
+    Card { features, book: book_of[own_marks[at]] }
   })
 
-  of_names = found[suspects.size..][..names.size]
-  (cards, Set.of(of_names.chunks(2).map(pair => (pair[0].number, pair[1].number))))
+  apart = different.map(finding => (book_of[finding.marks[0]], book_of[finding.marks[1]]))
+  (cards, Set.of(apart))
 }
 
 data Line is Json { publisher_id: Int?, rank: Int?, title: Text, like: List<Frozen<Record>> }
