@@ -2,7 +2,6 @@
 import json { Json }
 import time { Date }
 import server/db { Tx }
-import server/http
 import ./access { Admin, Editable, Entries }
 import ./allowance { Allowance }
 import ./books { Mention }
@@ -18,10 +17,6 @@ import ./rules { Rules }
 import ./shortlistings
 import ./sources { SameAs }
 import ./years { PrizeYear }
-
-// The limits of a route that may go over whole years of entries. That's any which reads a book's
-// history, even for one entry, since a few false ISBNs can join thousands of past ones.
-pub const whole_year = http.Options { cpu: 30s, memory: 4 << 30, time_limit: 5m }
 
 pub type Assessment {
   pub readonly allowances: Map<Int, Allowance>,  // By publisher.

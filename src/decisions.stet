@@ -11,6 +11,7 @@ import ./archive
 import ./assessment { Assessment, Report }
 import ./disputes
 import ./eligibility { Verdict }
+import ./history
 import ./likeness { ShortTitle }
 import ./lookalikes
 import ./rules { Year }
@@ -18,7 +19,7 @@ import ./shortlisted_twice
 import ./years { PrizeYear }
 
 pub fn add_routes(edit router: http.Router<Bearer>) {
-  router.with(assessment.whole_year, group => group.change("POST /years/:year/decision", decide))
+  router.with(history.route_limits, group => group.change("POST /years/:year/decision", decide))
   router.query("GET /years/:year/eligible", list_eligible)
 }
 

@@ -1,4 +1,4 @@
-// An administrator's finding that a refused entry of a decided year shouldn't be believed. That
+// An administrator may disregard a refused entry of a decided year that shouldn't be believed. That
 // year stays as it is, but history.stet leaves the entry out of what it tells the others.
 import error
 import json { Json }

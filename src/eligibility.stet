@@ -3,7 +3,7 @@ import time { Date }
 import ./books { Book, Mention }
 import ./entry { Entry }
 import ./ownership { Imprint }
-import ./refusals { Findings, Refusal }
+import ./refusals { Circumstances, Refusal }
 import ./rules { Rules, Year }
 import ./selection { Candidate, Outcome }
 import ./sources { Source }
@@ -145,14 +145,14 @@ fn check_alone(take submission: Submission, book: Book, context: Context) -> Ver
   imprint =
     context.imprints.get(submission.entry.imprint_id) else panic("an entry's imprint exists")
   first_published = book.first_published() else panic("an entry has an edition")
-  findings = Findings {
+  circumstances = Circumstances {
     publisher_id: submission.publisher_id,
     owner_id: imprint.owner_on(context.rules.closes_on),
     first_published,
     eligible_in: book.eligible_in,
   }
 
-  broken = refusals.broken_rules(findings, submission.entry.authors, context.rules)
+  broken = refusals.broken_rules(circumstances, submission.entry.authors, context.rules)
   Verdict { submission, book, imprint_name: imprint.name, first_published, refusals: broken }
 }
 
@@ -271,14 +271,14 @@ spec fn Verdict.passes_own_checks(self) -> Bool {
 
 spec fn Verdict.is_checked(self, context: Context) -> Bool {
   imprint = context.imprints.get(@submission.entry.imprint_id) else return false
-  findings = Findings {
+  circumstances = Circumstances {
     publisher_id: @submission.publisher_id,
     owner_id: imprint.owner_on(context.rules.closes_on),
     first_published: @first_published,
     eligible_in: @book.eligible_in,
   }
 
-  broken = refusals.broken_rules(findings, @submission.entry.authors, context.rules)
+  broken = refusals.broken_rules(circumstances, @submission.entry.authors, context.rules)
   @book.first_published() == @first_published
     and if broken.is_empty() { @passes_own_checks() } else { @refusals == broken }
 }

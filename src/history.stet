@@ -4,6 +4,7 @@ import json { AsText }
 import sql { Row }
 import time { Date }
 import server/db { Tx }
+import server/http
 import ./access { Editable, Entries }
 import ./archive { MarkRow }
 import ./books { Mention }
@@ -16,6 +17,10 @@ import ./rules { Year }
 import ./rulings { Ruling }
 import ./shortlistings
 import ./sources { Source }
+
+// The limits of any route that reads a book's history. Even one that's about a single entry or
+// shortlisting needs them, since a few false ISBNs can join thousands of past entries.
+pub const route_limits = http.Options { cpu: 30s, memory: 4 << 30, time_limit: 5m }
 
 pub data PastEntry { entry_id: Int, marks: List<Mark>, published_on: Date, eligible_in: Year? }
 pub PastEntry is Row
@@ -64,13 +69,14 @@ pub fn was_eligible(edit tx: Tx, entry_id: Int) -> Bool {
     .any(row => row.eligible_in is not none)
 }
 
-pub data Sources { entry_ids: List<Int>, ruling_ids: List<Int>, finding_ids: List<Int> }
+pub data BookIds { entry_ids: List<Int>, ruling_ids: List<Int>, finding_ids: List<Int> }
 
-// Given all of a book's marks, returns its decided entries, rulings and findings of "same".
-pub fn sources_of(edit tx: Tx, book: Set<Mark>) -> Sources {
+// Given all of a book's marks, returns the ids of its decided entries, rulings and findings of
+// "same".
+pub fn ids_of(edit tx: Tx, book: Set<Mark>) -> BookIds {
   links = links_from(edit tx, book.keys())
   rulings = tx.all<Ruling>("select * from {access.rulings()} order by id")
-  Sources {
+  BookIds {
     entry_ids: links.entries.filter(past => book.has(past.marks[0])).map(past => past.entry_id),
     ruling_ids: rulings.filter(ruled => book.has(ruled.mark())).map(ruled => ruled.id),
     finding_ids: links.findings.filter(found => book.has(found.marks[0])).map(found => found.id),

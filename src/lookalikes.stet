@@ -16,7 +16,7 @@ import ./rules { Year }
 import ./years
 
 pub fn add_routes(edit router: http.Router<Bearer>) {
-  router.with(assessment.whole_year, group => {
+  router.with(history.route_limits, group => {
     group.query("GET /years/:year/lookalikes", list_lookalikes)
   })
 }
@@ -96,7 +96,7 @@ fn sharing_a_short_title(
     suspects.push(Suspect { record, short_title: own_titles[at] })
   }
 
-  suspects.sort_by(one => one.record.place())
+  suspects.sort_by(one => one.record.sort_key())
   suspects
 }
 

@@ -15,12 +15,13 @@ import ./entries { SavedEntry }
 import ./history
 import ./idle_time
 import ./marks { Mark }
+import ./record_order
 import ./rules { Year }
 import ./shortlistings
 import ./years
 
 pub fn add_routes(edit router: http.Router<Bearer>) {
-  router.with(assessment.whole_year, group => {
+  router.with(history.route_limits, group => {
     group.query("GET /years/:year/publishers/:publisher/entries/:rank/book", show_book)
   })
 }
@@ -40,9 +41,8 @@ pub data Record {
 
 pub Record is Json
 
-// Records are shown in this order. Ids start at 1, so a year's shortlistings come first.
-pub fn Record.place(self) -> (Int, Int, Int, Int) {
-  (@year, @publisher_id else 0, @rank else 0, @shortlisting_id else 0)
+pub fn Record.sort_key(self) -> record_order.Key {
+  record_order.key(@year, @shortlisting_id, @publisher_id, @rank)
 }
 
 // Any one of its marks is enough to tell which book it's of.
@@ -97,10 +97,10 @@ fn show_book(admin: Admin, edit tx: Tx, year: Year, publisher: Int, rank: Int) -
   own = assessed.verdicts.filter(one => one.book.number == asked.book.number)
   known_by = books.marks_of_first(own.map(one => one.submission.entry.mention()) + assessed.history)
 
-  past = history.sources_of(edit tx, known_by)
+  past = history.ids_of(edit tx, known_by)
   var records = own.map(verdict => of_verdict(year, verdict))
     + decided(edit tx, admin, year, past.entry_ids)
     + shortlisted_outside(edit tx, year).filter(record => known_by.has(record.mark()))
-  records.sort_by(record => record.place())
+  records.sort_by(record => record.sort_key())
   BookRecords { records, ruling_ids: past.ruling_ids, finding_ids: past.finding_ids }
 }

@@ -18,8 +18,8 @@ pub type Refusal =
 // Whether it's because another record has the book.
 pub fn Refusal.has_source(self) -> Bool { self is :duplicate | :already_eligible(_) }
 
-// What has been found out about an entry.
-pub data Findings {
+// What the register and the history say of an entry.
+pub data Circumstances {
   publisher_id: Int,
   owner_id: Int,  // Of its imprint, on the closing date.
   first_published: Date,
@@ -27,7 +27,7 @@ pub data Findings {
 }
 
 // Returns all that apply, so that a publisher doesn't mend one fault only to learn of the next.
-pub fn broken_rules(found: Findings, authors: [Author], rules: Rules) -> List<Refusal> {
+pub fn broken_rules(found: Circumstances, authors: [Author], rules: Rules) -> List<Refusal> {
   claim result.is_empty()
     == (found.owner_id == found.publisher_id
       and found.eligible_in is none

@@ -1,8 +1,8 @@
 import ./residence { Period }
 import ./samples { date, usual_rules }
 
-fn first_published(day: Str) -> Findings {
-  Findings { publisher_id: 1, owner_id: 1, first_published: date(day), eligible_in: none }
+fn first_published(day: Str) -> Circumstances {
+  Circumstances { publisher_id: 1, owner_id: 1, first_published: date(day), eligible_in: none }
 }
 
 fn resident_until(name: Str, day: Str) -> Author {
@@ -20,7 +20,7 @@ test "a day too late is refused" {
 }
 
 test "an entry is given every reason that applies" {
-  found = Findings { ..first_published("2026-03-31"), owner_id: 2, eligible_in: 2026 }
+  found = Circumstances { ..first_published("2026-03-31"), owner_id: 2, eligible_in: 2026 }
   authors = [resident_until("Ann", "2026-07-02"), resident_until("Bo", "2026-07-01")]
   broken = broken_rules(found, authors, usual_rules())
   expect broken.map(refusal => refusal.reason(usual_rules()).message) == [

@@ -9,13 +9,14 @@ import ./access { Admin, Bearer, ForPublisher }
 import ./allowance { Allowance }
 import ./assessment { Report }
 import ./entries
+import ./history
 import ./rules { Year }
 import ./shortlistings
 import ./years
 
 pub fn add_routes(edit router: http.Router<Bearer>) {
   router.query("GET /years/:year/publishers/:publisher/allowance", show_allowance)
-  router.with(assessment.whole_year, group => {
+  router.with(history.route_limits, group => {
     group.query("GET /years/:year/publishers/:publisher/results", show_report)
     group.query("GET /years/:year/results", show_all_reports)
   })

@@ -1,4 +1,4 @@
-// An administrator's finding of when a book was first published. It overrides every date that
+// An administrator's ruling on when a book was first published. It overrides every date that
 // publishers have stated, including a wrong one in a decided year, which can't be edited.
 import error
 import json { Json }

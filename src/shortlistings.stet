@@ -8,8 +8,8 @@ import server/row
 import server/verbs { Verbs }
 import ./access { Admin, Bearer }
 import ./allowance { Shortlisting }
-import ./assessment
 import ./books { Mention }
+import ./history
 import ./imprints
 import ./marks { Mark }
 import ./rules { Year }
@@ -18,7 +18,7 @@ import ./sources
 import ./wire { Added, Name, Paging }
 
 pub fn add_routes(edit router: http.Router<Bearer>) {
-  router.with(assessment.whole_year, group => group.change("POST /shortlistings", add_shortlisting))
+  router.with(history.route_limits, group => group.change("POST /shortlistings", add_shortlisting))
   router.read("GET /shortlistings", list_shortlistings)
   router.change("DELETE /shortlistings/:id", remove_shortlisting)
 }

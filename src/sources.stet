@@ -1,6 +1,7 @@
 // The record behind a refusal as `duplicate` or `already_eligible`, which is an eligible entry or a
 // shortlisting of the same book.
 import json { Json }
+import ./record_order
 import ./rules { Year }
 
 // All that results show of a record. A shortlisting has an id, and an entry has a rank.
@@ -18,10 +19,8 @@ pub fn of_shortlisting(year: Year, id: Int, title: Str) -> Source {
   Source { publisher_id: none, shown: SameAs { year, shortlisting_id: id, title } }
 }
 
-// Of one year's records, shortlistings come first, by id, and then entries by publisher and rank.
-// Ids start at 1.
-fn Source.place(self) -> (Int, Int, Int) {
-  (@publisher_id else 0, @shown.rank else 0, @shown.shortlisting_id else 0)
+fn Source.sort_key(self) -> record_order.Key {
+  record_order.key(@shown.year, @shown.shortlisting_id, @publisher_id, @shown.rank)
 }
 
 // Shortlistings are public, and an entry is private to its publisher.
@@ -43,7 +42,7 @@ pub fn Index.add(edit self, book: Size, source: Source) {
 
   for among in [none, source.publisher_id] {
     key = (book, source.shown.year, among)
-    if @firsts.get(key) is some(first) and first.place() <= source.place() { continue }
+    if @firsts.get(key) is some(first) and first.sort_key() <= source.sort_key() { continue }
     @firsts[key] = source
   }
 }
