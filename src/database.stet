@@ -1,4 +1,43 @@
-// The tables, and the rules that the database itself keeps.
+// The tables, and the rules that the database itself keeps. The steps below are their history, and
+// this is what's in force after the last. Bring it up to date when you add one.
+//
+// ## Tables
+// Each one's key comes first. The library has more of its own, such as for idempotency keys.
+//   publisher        id; name (unique)
+//   account          id; name, role, publisher_id, token_hash (unique)
+//   imprint          id; name (unique), first_owner_id
+//   sale             imprint_id, date; buyer_id
+//   shortlisting     id; year, imprint_id, title, author
+//   prize_year       year; the fields of rules.Rules, is_decided
+//   entry            id; year, publisher_id, rank (unique together), title, imprint_id, editions,
+//                    authors
+//   ruling           id; title, author, first_published
+//   finding          id; first, second, same, reason
+//   disregard        entry_id; reason
+//   year_to_respell  year, until respelling.stet has been over it
+// A decision adds to these four, and then sets is_decided:
+//   report           year, publisher_id; report, admin_report
+//   eligible_book    entry_id; year, title, authors, imprint, isbns, first_published
+//   entry_mark       mark, entry_id; published_on, eligible_in
+//   short_title      short_title, entry_id
+//
+// ## Rules
+// - Every id that a row gives exists, and so does the year of an entry, a report or an eligible
+//   book. An account has a publisher exactly when that's its role.
+// - A decided year's row is never changed or deleted, and nor is any row of the decision's four
+//   tables (the rules that end in _is_final and _is_kept).
+// - Nothing is added to those tables for a decided year, and its entries aren't added to, changed
+//   or deleted (decided_year_is_closed). A year in year_to_respell may still gain marks and short
+//   titles, and only a migration can put one there. The check_year_undecided that does this is the
+//   one in the step create_short_title.
+// - A report or an eligible book is only saved with its year's decision (report_needs_decision and
+//   eligible_book_needs_decision).
+// - No mark is eligible twice (eligible_once), or in a year that isn't its entry's
+//   (eligible_in_own_year).
+// - Only a refused entry of a decided year is disregarded (disregard_needs_refusal), and a
+//   disregard never moves to another (disregard_keeps_entry).
+// - A write to imprint, sale, shortlisting, ruling, finding or disregard conflicts with a running
+//   decision, so it either counts in it or waits (counts_in_decisions).
 import sql
 import server/db
 import server/db_rules
