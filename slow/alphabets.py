@@ -9,13 +9,13 @@ import pathlib
 import sys
 
 sys.path.append(str(pathlib.Path(__file__).resolve().parent.parent / "test"))
-from largest import add_publisher, serving
-from ligatures import run_year
+from helpers.prize import add_houses, serving
+from helpers.workloads import run_year_in_letter
 
 # A Hangul syllable, a letter with three accents, a word in one square, and the longest ligature.
 LETTERS = "\ud7a3\u1f82\u3316\ufdfa"
 
 with serving():
-    publishers = [add_publisher(f"House {number}") for number in range(120)]
+    houses = add_houses(120)
     for year, letter in enumerate(LETTERS, 2021):
-        run_year(year, publishers, letter)
+        run_year_in_letter(year, houses, letter)

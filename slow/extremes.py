@@ -11,45 +11,43 @@ import string
 import sys
 
 sys.path.append(str(pathlib.Path(__file__).resolve().parent.parent / "test"))
-from largest import MAX_ENTRIES, add_publisher, call, isbn, rules, serving, timed
-from sagas import enter_sagas
+from helpers.prize import (
+    ALLOWANCE, MAX_ENTRIES, add_houses, book, call, enter, enter_numbered, open_year, path_of, serving, timed,
+)
+from helpers.workloads import enter_sagas
 
 PAIRS = ["".join(pair) for pair in itertools.product(string.ascii_lowercase, repeat=2)]
 
 
-def run_editions(year, publishers):
+def in_twenty_editions(n):
+    return book(f"Book {n}", range(n * 20, n * 20 + 20))
+
+
+def run_editions(year, houses):
     """20,000 entries of 20 editions each."""
-    call("PUT", f"/years/{year}", rules("2021-01-31"))
-    for publisher, imprint, _ in publishers:
-        entries = [{
-            "title": f"Book {n}",
-            "imprint_id": imprint,
-            "editions": [{"isbn": isbn(n * 20 + at), "published_on": "2020-06-01"} for at in range(20)],
-            "authors": [{"name": "Ann Lee", "residence": [{"country": "GB", "from": "2020-01-01"}]}],
-        } for n in range(publisher * MAX_ENTRIES, (publisher + 1) * MAX_ENTRIES)]
-        call("PUT", f"/years/{year}/publishers/{publisher}/entries", {"entries": entries})
-    timed("GET", f"/years/{year}/publishers/1/entries/1/book")
+    open_year(year, like=2020, base_entries=ALLOWANCE)
+    enter_numbered(year, houses, in_twenty_editions)
+    timed("GET", path_of(year, houses[0], "entries/1/book"))
     timed("POST", f"/years/{year}/decision")
 
 
-def run_sagas(year, publishers, authors_of, listed):
+def run_sagas(year, houses, authors_of, listed):
     """20,000 eligible entries of one short title."""
-    enter_sagas(year, publishers, MAX_ENTRIES, authors_of)
+    enter_sagas(year, houses, MAX_ENTRIES, authors_of)
     assert len(timed("GET", f"/years/{year}/lookalikes")["entries"]) == listed
     timed("POST", f"/years/{year}/decision", status=409 if listed else 204)
 
 
-def run_findings(year, publisher, token, count):
+def run_findings(year, house, count):
     """A chain of findings, through books of a decided year."""
-    for n in range(MAX_ENTRIES, MAX_ENTRIES + count):
+    for n in range(count):
         first, second = ({"title": f"Book {n + at}", "author": "Ann Lee"} for at in (0, 1))
-        send = timed if n == MAX_ENTRIES + count - 1 else call
-        send("POST", "/findings", body={"first": first, "second": second, "same": True, "reason": "Asked"})
-    call("PUT", f"/years/{year}", rules("2021-01-31"))
-    own = f"/years/{year}/publishers/{publisher}"
-    call("PUT", f"{own}/entries", {"entries": call("GET", own.replace(str(year), "2001") + "/entries")["entries"]})
-    timed("GET", f"{own}/results", token=token)
-    assert len(timed("GET", f"{own}/entries/1/book")["finding_ids"]) == count
+        send = timed if n == count - 1 else call
+        send("POST", "/findings", {"first": first, "second": second, "same": True, "reason": "Asked"})
+    open_year(year, like=2020, base_entries=ALLOWANCE)
+    enter(year, house, [in_twenty_editions(n) for n in range(MAX_ENTRIES)])
+    timed("GET", path_of(year, house, "results"), token=house.token)
+    assert len(timed("GET", path_of(year, house, "entries/1/book"))["finding_ids"]) == count
     timed("POST", f"/years/{year}/decision")
 
 
@@ -70,11 +68,10 @@ def many_words(_):
 
 
 with serving():
-    publishers = [add_publisher(f"House {number}") for number in range(100)]
-    run_editions(2001, publishers)
-    run_editions(2002, publishers)
-    run_sagas(2003, publishers, own_name, listed=0)
-    run_sagas(2004, publishers, many_words, listed=20_000)
-    publisher, _, token = publishers[0]
-    run_findings(2005, publisher, token, 3000)
+    houses = add_houses(100)
+    run_editions(2001, houses)
+    run_editions(2002, houses)
+    run_sagas(2003, houses, own_name, listed=0)
+    run_sagas(2004, houses, many_words, listed=20_000)
+    run_findings(2005, houses[0], 3000)
     run_long_findings(300)

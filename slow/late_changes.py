@@ -11,31 +11,29 @@ import sys
 import time
 
 sys.path.append(str(pathlib.Path(__file__).resolve().parent.parent / "test"))
-from largest import MAX_ENTRIES, add_publisher, call, serving, timed
-from omnibus import book, enter, open_year, reasons
+from helpers.prize import (
+    MAX_ENTRIES, add_houses, book, call, enter_numbered, open_year, path_of, reasons, serving, timed,
+)
 
 
 def race(year, houses, change, reason):
+    def new_book(n):
+        return book(f"Book {n}", range(n * 20, n * 20 + 20), day=f"{year - 1}-09-01")
+
     open_year(year)
-    for at, house in enumerate(houses):
-        first = (year % 10 * len(houses) + at) * MAX_ENTRIES
-        enter(year, house, [
-            book(f"Book {n}", range(n * 20, n * 20 + 20), day=f"{year - 1}-09-01")
-            for n in range(first, first + MAX_ENTRIES)
-        ])
+    enter_numbered(year, houses, new_book, first=year % 10 * len(houses) * MAX_ENTRIES)
 
     with concurrent.futures.ThreadPoolExecutor() as pool:
         decision = pool.submit(timed, "POST", f"/years/{year}/decision")
         time.sleep(2)
-        method, path, body = change
-        timed(method, path, body=body)
+        timed(*change)
         was_in_time = not call("GET", f"/years/{year}")["is_decided"]
         decision.result()
-    assert not was_in_time or reasons(call("GET", f"/years/{year}/publishers/1/results"))[0] == [reason]
+    assert not was_in_time or reasons(call("GET", path_of(year, houses[0], "results")))[0] == [reason]
 
 
 with serving():
-    houses = [add_publisher(f"House {number}") for number in range(100)]
+    houses = add_houses(100)
     ruling = {"title": "Book 0", "author": "Ann Lee", "first_published": "1990-01-01"}
     race(2020, houses, ("POST", "/rulings", ruling), "published_too_early")
     race(2021, houses, ("PUT", "/imprints/1/sales/2021-01-01", {"buyer_id": 2}), "imprint_not_owned")

@@ -10,8 +10,8 @@ import random
 import sys
 
 sys.path.append(str(pathlib.Path(__file__).resolve().parent.parent / "test"))
-from largest import MAX_ENTRIES, add_publisher, call, serving, timed
-from omnibus import book, check_every_route, enter, open_year
+from helpers.prize import MAX_ENTRIES, add_houses, book, call, enter, enter_numbered, open_year, serving, timed
+from helpers.workloads import check_every_route
 
 EDITIONS = 20
 
@@ -30,16 +30,14 @@ def linked_book(n, earlier):
 
 
 with serving():
-    houses = [add_publisher(f"House {number}") for number in range(100)]
+    houses = add_houses(100)
     open_year(2026)
     enter(2026, houses[0], [book("Book 1", day="2025-09-01")])
     for number, (name, earlier) in enumerate(SHAPES.items()):
         print(name, flush=True)
         year = 2020 + number
         open_year(year)
-        for at, house in enumerate(houses):
-            first = (number * len(houses) + at) * MAX_ENTRIES
-            enter(year, house, [linked_book(n, earlier) for n in range(first, first + MAX_ENTRIES)])
+        enter_numbered(year, houses, lambda n: linked_book(n, earlier), first=number * len(houses) * MAX_ENTRIES)
         timed("POST", f"/years/{year}/decision")
         check_every_route(2026, houses[0], "Book 1")
     timed("POST", "/years/2026/decision")

@@ -1,53 +1,39 @@
 #!/usr/bin/env python3
 """Enters 20,000 books that were all eligible the year before, and reads what each refusal names."""
-import time
+from helpers.prize import MAX_ENTRIES, add_houses, book, enter, open_year, path_of, serving, timed
 
-from largest import MAX_ENTRIES, add_publisher, call, rules, serving, timed
+RANKS = range(1, MAX_ENTRIES + 1)
 
 
 def title(publisher, rank):
     return f"Book {publisher * MAX_ENTRIES + rank}"
 
 
-def enter_all(year, publishers):
-    call("PUT", f"/years/{year}", dict(rules("2021-01-31"), base_entries=MAX_ENTRIES))
-    for publisher, imprint, _ in publishers:
-        entries = [{
-            "title": title(publisher, rank),
-            "imprint_id": imprint,
-            "editions": [{"published_on": "2020-06-01"}],
-            "authors": [{"name": "Ann Lee", "residence": [{"country": "GB", "from": "2020-01-01"}]}],
-        } for rank in range(1, MAX_ENTRIES + 1)]
-        call("PUT", f"/years/{year}/publishers/{publisher}/entries", {"entries": entries})
+def enter_all(year, houses):
+    open_year(year, like=2020)
+    for house in houses:
+        enter(year, house, [book(title(house.id, rank)) for rank in RANKS])
 
 
-def within(seconds, path, **options):
-    began = time.monotonic()
-    reply = timed("GET", path, **options)
-    assert time.monotonic() - began < seconds
-    return reply
-
-
-def check_results(publishers):
-    reports = within(30, "/years/2021/results")["publishers"]
-    assert [report["publisher_id"] for report in reports] == [one[0] for one in publishers]
+def check_results(houses):
+    reports = timed("GET", "/years/2021/results", within=30)["publishers"]
+    assert [report["publisher_id"] for report in reports] == [house.id for house in houses]
     for report in reports:
         named = [[(why["code"], why.get("same_as")) for why in line["reasons"]] for line in report["entries"]]
         assert named == [
             [("already_eligible", {"year": 2020, "rank": rank, "title": title(report["publisher_id"], rank)})]
-            for rank in range(1, MAX_ENTRIES + 1)
+            for rank in RANKS
         ]
 
-    publisher, _, token = publishers[-1]
-    assert within(5, f"/years/2021/publishers/{publisher}/results", token=token) == reports[-1]
+    last = houses[-1]
+    assert timed("GET", path_of(2021, last, "results"), token=last.token, within=5) == reports[-1]
 
 
-if __name__ == "__main__":
-    with serving():
-        publishers = [add_publisher(f"House {number}") for number in range(100)]
-        enter_all(2020, publishers)
-        timed("POST", "/years/2020/decision")
-        enter_all(2021, publishers)
-        check_results(publishers)
-        timed("POST", "/years/2021/decision")
-        check_results(publishers)
+with serving():
+    houses = add_houses(100)
+    enter_all(2020, houses)
+    timed("POST", "/years/2020/decision")
+    enter_all(2021, houses)
+    check_results(houses)
+    timed("POST", "/years/2021/decision")
+    check_results(houses)
