@@ -1,22 +1,16 @@
 # Book prize entry allowances
 
-An HTTP service on Postgres that decides which books are eligible for a prize, and how many each publisher may enter. SPEC.md has the brief, and NOTES.md the rules.
+This is an HTTP service on Postgres that decides which books are eligible for a prize, and how many each publisher may enter. SPEC.md has the brief, and NOTES.md has the rules that must always hold.
 
-Administrators record publishers, imprints and their sales, past shortlistings and each year's rules. Publishers submit ranked entries until the closing date, and can see provisional results. An administrator then reviews the year, settles any entry that looks like another book or whose date is disputed, and decides it. That's final: judges receive the eligible list, and publishers the reasons for each refusal.
+Administrators record publishers, imprints and their sales, past shortlistings and each year's rules. Publishers submit ranked entries until the closing date, and can see provisional results. An administrator then reviews the year, settles any entry that looks like another book or whose date is disputed, and decides it. That decision is final. Judges receive the eligible list, and publishers receive the reasons for each refusal.
 
-## Running it
-Build it with `stet build`, and run it on Postgres 14 or later. It creates its own tables, and listens on `HOST` and `PORT`, which are 127.0.0.1 and 8080 unless they're set.
+## Deciding a year: an example
+Run this in bash, from the project's folder. It builds the server, starts it on a new development database, and decides 2026. That year has already closed, so the administrator enters the publisher's list.
 
+    stet build
     export ADMIN_TOKEN=$(openssl rand -hex 16)
-    DATABASE_URL=postgres://user:password@localhost/prize tmp/main
-
-To upgrade, stop every copy of the older build first. It can't run on the new tables. The first start then takes a few seconds for each large decided year, to bring its spellings and short titles up to date.
-
-While a large year is being decided, other writes may wait for up to 15 seconds. A decision that takes over 15 seconds can lose to other writes. It then gets 503 and changes nothing, so send it again at a quiet time. A publisher that keeps saving a list can keep a very large year from being decided. A change that counts in a running decision makes it start again.
-
-False ISBNs can join thousands of past entries into one book. Results and shortlistings that touch it then take seconds, and hundreds of megabytes, until the entries that join them are disregarded.
-
-To try it on a development database, run `kit/bin/with-database tmp/main` instead. In another shell with the same `ADMIN_TOKEN`, this runs a year that has already closed, so the administrator enters the publisher's list:
+    DATA=$(mktemp -d) kit/bin/with-database tmp/main &
+    until curl -sf -o /dev/null 127.0.0.1:8080/healthz; do sleep 1; done
 
     call() { curl -s -X "$1" "127.0.0.1:8080$2" -H "Authorization: Bearer $ADMIN_TOKEN" ${3:+--json "$3"}; echo; }
     call POST /publishers '{"name": "Alder"}'
@@ -38,37 +32,40 @@ To try it on a development database, run `kit/bin/with-database tmp/main` instea
     call POST /years/2026/decision
     call GET /years/2026/publishers/2/results
     call GET /years/2026/eligible
+    kill $!
 
-Birch has an allowance of 2, since it bought Wren before the closing date. Salt is eligible, and Stone is refused for both its first publication and its author's residence.
+The results give Birch an allowance of 2, since it bought Wren before the closing date. Stone is refused for both its first publication and its author's residence. The last call prints the judges' list:
+
+    {"books":[{"title":"Salt","authors":["Ann Lee"],"imprint":"Wren","isbns":["9780804429573"],"first_published":"2025-09-01"}]}
 
 ## Routes
-Every route but `GET /healthz` needs a bearer token. `ADMIN_TOKEN` is the first administrator's. A token outlasts the administrator who made it, and anyone who's signed in can read a sale that's still to come.
+Every route but `GET /healthz` needs a bearer token, and `ADMIN_TOKEN` is the first administrator's. A failed request gets `{error, code}`, though not every error has a code. A list with `items` takes `?limit=`, and `?after=` with the last reply's `next`. A write that's repeated with the same `Idempotency-Key` header is done once, apart from making a token.
 
-| Route | Who | What |
+### Accounts and the register
+| Route | Who | Body or reply |
 |-|-|-|
-| `POST /accounts` | admin | `{name, role, publisher_id}`. The role is `admin`, `judge` or `publisher`, and only the last has a `publisher_id` |
-| `POST /accounts/:id/token` | admin | Shows a new token once, and ends the last |
+| `POST /accounts` | admin | `{name, role, publisher_id}` |
+| `POST /accounts/:id/token` | admin | A new token |
 | `GET /accounts`, `DELETE /accounts/:id` | admin | |
 | `GET /me` | anyone | The caller's role and publisher |
 | `POST /publishers` | admin | `{name}` |
 | `POST /imprints`, `PUT /imprints/:id` | admin | `{name, first_owner_id}` |
 | `PUT`, `DELETE /imprints/:id/sales/:date` | admin | `{buyer_id}`, who owns it from that day |
-| `POST /shortlistings`, `DELETE /shortlistings/:id` | admin | `{year, imprint_id, title, author}`, with the book's first author |
-| `PUT /years/:year` | admin | The rules, as above |
+| `POST /shortlistings`, `DELETE /shortlistings/:id` | admin | `{year, imprint_id, title, author}` |
+| `PUT /years/:year` | admin | The rules, as in the example |
 | `GET /publishers`, `/imprints`, `/imprints/:id`, `/shortlistings`, `/years`, `/years/:year` | anyone | |
+
+An account's role is `admin`, `judge` or `publisher`, and only the last has a `publisher_id`. A new token is shown once, and ends the account's last one. A token outlasts the administrator who made it.
+
+A shortlisting gives its book's first author. Anyone who's signed in can read the register, including a sale that's still to come.
+
+### Entries and results
+| Route | Who | Body or reply |
+|-|-|-|
 | `PUT`, `GET /years/:year/publishers/:id/entries` | that publisher, admin | The whole list, first choice first |
 | `GET /years/:year/publishers/:id/allowance` | that publisher, admin | The allowance, and the shortlistings behind it |
 | `GET /years/:year/publishers/:id/results` | that publisher, admin | The allowance, and each entry's outcome and reasons |
-| `GET /years/:year/results` | admin | The same for every publisher, as deciding now would leave it, and with `same_as` for rivals' entries too |
-| `POST /rulings`, `GET /rulings`, `DELETE /rulings/:id` | admin | `{title, author, first_published}`, which overrides the dates that publishers state |
-| `PUT /years/:year/publishers/:id/entries/:rank/disregard` | admin | `{reason}`, limited as a title is. The entry then joins no books and gives no date, though its own year stays as it was. A repeat replaces the reason. It's refused with `not_decided` or `was_eligible` unless it's a refused entry of a decided year |
-| `DELETE` on that path | admin | Undoes it, or gets 404 if there's nothing to undo |
-| `GET /disregards` | admin | `{year, publisher_id, rank, title, reason}` for each, by year, publisher and rank |
-| `POST /findings`, `GET /findings`, `DELETE /findings/:id` | admin | `{first, second, same, reason}`, where `first` and `second` are each a `{title, author}`, and `reason` is limited as a title is. Two equal names get 400, and a pair that has a finding, in either order, gets `already_found` |
-| `GET /years/:year/publishers/:id/entries/:rank/book` | admin | `{records, ruling_ids, finding_ids}`: every record of the entry's book, and its rulings and findings of "same". It's refused with `decided` once the year is |
-| `GET /years/:year/lookalikes` | admin | `{entries}`, with a `{publisher_id, rank, title, like}` for each entry that deciding now would make eligible, and that has an unsettled lookalike. `like` has its first 20 such records. It's refused with `decided` once the year is |
-| `POST /years/:year/decision` | admin | Decides the year, once its closing date has passed. It's refused with `shortlisted_twice` while entries or findings show two shortlistings to be one book. The message names each link of one shortest chain between them: an entry by year, publisher id and rank, and a finding by id. After that, it's refused with `disputed` while any entry is, and then with `lookalikes` while there are any |
-| `GET /years/:year/eligible` | judge, admin | The eligible books, by title, once the year is decided |
+| `GET /years/:year/results` | admin | Every publisher's results, as deciding now would leave them |
 
 A reason has a `message`, and one of these as its `code`: `imprint_not_owned`, `already_eligible`, `published_too_early`, `published_too_late`, `not_resident`, `duplicate` or `over_allowance`.
 
@@ -78,7 +75,40 @@ A reason has a `message`, and one of these as its `code`: `imprint_not_owned`, `
 - **A publisher's own results never name a rival's entry,** since its title and rank are private. They name the first of the other records, and leave the field out if there's none. `GET /years/:year/results` names any publisher's entry.
 - A decision saves it with the results, so it stays if the record is later removed. Years that were decided before there was a `same_as` don't have it.
 
-A list with `items` takes `?limit=`, and `?after=` with the last reply's `next`. A write that's repeated with the same `Idempotency-Key` header is done once, apart from making a token. A failed request gets `{error, code}`, though not every error has a code.
+### Reviewing a year
+Only administrators may use these.
+
+| Route | Body or reply |
+|-|-|
+| `GET /years/:year/publishers/:id/entries/:rank/book` | `{records, ruling_ids, finding_ids}` |
+| `GET /years/:year/lookalikes` | `{entries}`, each a `{publisher_id, rank, title, like}` |
+| `POST /rulings`, `GET /rulings`, `DELETE /rulings/:id` | `{title, author, first_published}` |
+| `POST /findings`, `GET /findings`, `DELETE /findings/:id` | `{first, second, same, reason}` |
+| `PUT`, `DELETE /years/:year/publishers/:id/entries/:rank/disregard` | `{reason}` |
+| `GET /disregards` | `{year, publisher_id, rank, title, reason}` for each |
+
+An entry's **book** has every record of that book, and its rulings and findings of "same". The **lookalikes** list each entry that deciding now would make eligible, and that has an unsettled lookalike. `like` has its first 20 such records. Both routes are refused with `decided` once the year is.
+
+A **ruling** says when a book was first published, and overrides the dates that publishers state.
+
+A **finding** says that two names are of the same book, or of different ones. `first` and `second` are each a `{title, author}`. Two equal names get 400, and a pair that has a finding, in either order, gets `already_found`.
+
+A **disregarded** entry joins no books and gives no date, though its own year stays as it was. Only a refused entry of a decided year can be disregarded, and any other gets `not_decided` or `was_eligible`. A repeat replaces the reason. `DELETE` undoes it, or gets 404 if there's nothing to undo. Disregards are listed by year, publisher and rank.
+
+The `reason` of a finding or a disregard is limited as a title is.
+
+### Deciding a year
+| Route | Who | Body or reply |
+|-|-|-|
+| `POST /years/:year/decision` | admin | |
+| `GET /years/:year/eligible` | judge, admin | The eligible books, by title, once the year is decided |
+
+A year can be decided once its closing date has passed. The decision is then refused with the first of these that applies, and changes nothing.
+1. It gets `shortlisted_twice` while entries or findings show two shortlistings to be one book. The message names each link of one shortest chain between them: an entry by year, publisher id and rank, and a finding by id. An administrator has to remove one of the two, correct or disregard an entry, or remove a finding.
+2. It gets `disputed` while any entry's date is disputed.
+3. It gets `lookalikes` while an entry that it would take has an unsettled lookalike.
+
+A sale, shortlisting, ruling or finding that's recorded after a decision affects only undecided years.
 
 ## Recognizing a book
 Two entries are one book if they share an ISBN, or a title and an author, directly or through other entries. A finding of "same" joins its two names in that way too, and gives no date. A finding of "different" only settles a lookalike. It never parts what's joined, and changes no result.
@@ -116,8 +146,19 @@ The rule has limits, so an administrator should still read the lists.
 - **It doesn't search rulings, or compare shortlistings with each other.** So a subtitle gets round a ruling, and "Smoke" and "Smoke: Stories" can both earn entries.
 - **It only knows this service's records,** and not another undecided year's entries. Those count once their year is decided.
 
+## Running it for real
+The server needs Postgres 14 or later, and creates its own tables. It listens on `HOST` and `PORT`, which are 127.0.0.1 and 8080 unless they're set. With `ADMIN_TOKEN` set as in the example, start it like this:
+
+    DATABASE_URL=postgres://user:password@localhost/prize tmp/main
+
+**To upgrade,** stop every copy of the older build first, since it may not be able to run on the new tables. If the upgrade changes how titles are compared, the first start takes a few seconds for each large decided year.
+
+**While a large year is being decided,** other writes may wait for up to 15 seconds. A change that counts in a running decision makes it start again. A decision that takes over 15 seconds can lose to other writes. It then gets 503 and changes nothing, so send it again at a quiet time. A publisher that keeps saving a list can keep a very large year from being decided.
+
+**False ISBNs can join thousands of past entries into one book.** Results and shortlistings that touch it then take seconds, and hundreds of megabytes, until the entries that join them are disregarded.
+
 ## What's proved
-These hold for every input. The numbers are those of the rules in NOTES.md. "The history" is what's loaded from the database about a year's books: decided years' entries, other years' shortlistings, rulings and findings of "same".
+`stet prove` shows that these hold for every input. The numbers are those of the rules in NOTES.md. "The history" is what's loaded from the database about a year's books: decided years' entries, other years' shortlistings, rulings and findings of "same".
 - **Ownership and allowances (1).** An imprint's owner on a day is the buyer in its latest sale on or before that day, or its first owner if there's none. An allowance is the base, and one share for each recent shortlisting on record whose imprint the publisher owns on the closing date. Each such record adds its share to that publisher and to no other.
 - **Recognizing a book (2).** An entry is known by each of its ISBNs that isn't a placeholder, by its title with each of its authors, and by nothing else. Two entries are one book exactly when they share one of those, directly or through other entries or the history. A book has the earliest edition, ruling and year of eligibility that any of its records gives.
 - **No book twice (2).** No two of a year's eligible entries are one book, even through a finding. None is a book that the history says was eligible.
@@ -134,9 +175,34 @@ These hold for every input. The numbers are those of the rules in NOTES.md. "The
 - which ISBNs are placeholders, or that a ruling overrides the editions' dates;
 - that a request gets an answer, and isn't stopped by an error or a limit on its time.
 
-## What's only tested, or checked at run time
-- **Tested:** all that the proofs leave out, including finding a book's history in the database, and leaving disregarded entries and stored placeholders out of it. Also that an entry is given every reason that applies; that a book is shortlisted once, and that `shortlisted_twice` names a shortest chain; the records of an entry's book; the closing date; and requests that race or meet crashes, including each kind of change that's made during a decision (11). Drawn years of lists, sales, shortlistings, rulings, disputes, disregards and findings run through the server against a plain model, src/model.tests. Which spellings are equal is tried on whole alphabets. test/largest.py runs lists at the size limit through the built server, and times them with their books linked in several ways. test/ligatures.py and slow/alphabets.py decide large years in the text that's costliest to compare. test/sagas.py has 20,000 entries that all look alike, test/repeats.py has 20,000 that were all eligible before, and slow/extremes.py times the largest years of editions, lookalikes and findings. test/omnibus.py and slow/tangles.py ask about a book that thousands of past entries have been joined to, and slow/late_changes.py makes a ruling and a sale during a large decision.
-- **Ended tokens (8) are checked on every write,** in its own transaction. That each route does so is only tested, by ending a token while the request is arriving.
-- **Privacy (7) is otherwise only tested,** including that a publisher is sent the report that was made for it. Every route is called as a rival, and those for findings, lookalikes and an entry's book as a judge too. Scenes are also played twice, with lists that differ in what has to stay hidden, and a rival or a judge has to get the same replies. Timing isn't compared.
-- **Checked by the database on every write (2, 6):** no ISBN other than a placeholder, and no title with its author, is eligible twice, whatever is disregarded. Only a refused entry of a decided year can be disregarded. A decided year's rules, entries, reports and eligible books, and what it stored of its entries for later years, can't be added to, changed or deleted. That holds for other programs too, short of a change to the schema.
-- **Not checked:** whether the dates and residence that publishers state are true.
+## What's only tested
+`stet test` runs the real server on Postgres, with a file for each subject in src/scenes/. Those tests cover all that the proofs leave out, and these in particular.
+- **A book's history is found in the database,** and leaves out disregarded entries and stored placeholders. An entry's book lists the right records.
+- **An entry is given every reason that applies,** and a publisher can't change its list after the closing date.
+- **A book is shortlisted once,** and `shortlisted_twice` names a shortest chain.
+- **The right spellings are equal.** That's tried on whole alphabets.
+- **A change during a decision counts in it (11).** Each kind of write is raced against one. Other requests are raced too, and a decision meets crashes.
+- **A token that has ended changes nothing (8).** Every write checks its token in its own transaction. That each route does so is tested by ending a token while the request is arriving.
+- **Lists stay private (7),** and a publisher is sent the report that was made for it. Every route is called as a rival, and those for findings, lookalikes and an entry's book as a judge too. Scenes are also played twice, with lists that differ in what has to stay hidden, and a rival or a judge has to get the same replies. Timing isn't compared.
+- **What older builds saved still counts** after an upgrade.
+- **The rules work together.** Drawn years of lists, sales, shortlistings, rulings, disputes, disregards and findings are compared with a plain model, src/model.tests.
+
+Scripts try the largest years on the built server. `stet test --scripts` runs those in test/. Those in slow/ take minutes, and each says at its top how to run it.
+
+| What's tried | In test/ | In slow/ |
+|-|-|-|
+| Lists at the size limit, with their books linked in several ways | largest.py | |
+| The text that's costliest to compare | ligatures.py | alphabets.py |
+| 20,000 entries that all look alike | sagas.py | extremes.py |
+| The largest years of editions and of findings | | extremes.py |
+| 20,000 entries that were all eligible before | repeats.py | |
+| A book that thousands of past entries are joined to | omnibus.py | tangles.py |
+| A ruling and a sale during a large decision | | late_changes.py |
+
+## What the database checks
+The database checks parts of rules 2 and 6 on every write, even another program's, short of a change to the schema.
+- No ISBN other than a placeholder, and no title with its author, is eligible twice, whatever is disregarded.
+- Only a refused entry of a decided year can be disregarded.
+- A decided year's rules, entries, reports and eligible books can't be added to, changed or deleted. Nor can what it stored of its entries for later years.
+
+Nothing checks whether the dates and residence that publishers state are true. Administrators have to verify those when they review a year.

@@ -1,4 +1,5 @@
-// NOTES.md says which spellings of a title or a name are equal. These try whole alphabets.
+// README.md and NOTES.md say which spellings of a title or a name are equal. These try whole
+// alphabets.
 import random
 import unicode
 

@@ -1,6 +1,6 @@
-// A slow, plain version of the rules about books, written from SPEC.md and NOTES.md, and entries to
-// try it on. It compares titles, authors and ISBNs as they are, apart from a few signs and
-// invisible characters in titles, and uses none of the rules' code. Its dates are text, and its
+// A slow, plain version of the rules about books, written from SPEC.md, README.md and NOTES.md, and
+// entries to try it on. It compares titles, authors and ISBNs as they are, apart from a few signs
+// and invisible characters in titles, and uses none of the rules' code. Its dates are text, and its
 // rules are the usual ones of 2027.
 import json
 import random { Rng }
