@@ -181,7 +181,7 @@ The server needs Postgres 14 or later, and creates its own tables. It listens on
 - **An entry is given every reason that applies,** and a publisher can't change its list after the closing date.
 - **A book is shortlisted once,** and `shortlisted_twice` names a shortest chain.
 - **The right spellings are equal.** That's tried on whole alphabets.
-- **A change during a decision counts in it (11).** Each kind of write is raced against one. Other requests are raced too, and a decision meets crashes.
+- **A change during a decision counts in it (11).** Each kind of write that can change a result is raced against a decision. Other requests are raced too, and a decision is tried with crashes.
 - **A token that has ended changes nothing (8).** Every write checks its token in its own transaction. That each route does so is tested by ending a token while the request is arriving.
 - **Lists stay private (7),** and a publisher is sent the report that was made for it. Every route is called as a rival, and those for findings, lookalikes and an entry's book as a judge too. Scenes are also played twice, with lists that differ in what has to stay hidden, and a rival or a judge has to get the same replies. Timing isn't compared.
 - **What older builds saved still counts** after an upgrade.
